@@ -1,0 +1,3 @@
+import ./fleet { ServerId }
+
+pub fn ids(numbers: [Int]) -> List<ServerId> { numbers.map(number => ServerId(number)) }

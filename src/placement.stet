@@ -1,0 +1,89 @@
+// The controller's record of one customer's servers, and the three stages of a move:
+//
+// 1. The new servers are told to accept the customer.
+// 2. Once they've all confirmed, the customer's client is told to switch to the new set.
+// 3. Once it has confirmed, the old servers are told to stop, and each is let go as it confirms.
+//
+// A new move may begin at any stage, so a server that never answers can't hold up the next one.
+import ./fleet { CustomerId, ServerId }
+import ./messages { Order, Route, Version }
+
+pub type Stage = admitting | switching | steady
+
+pub type Placement {
+  pub readonly version: Version = 0,
+  pub readonly stage: Stage = :steady,
+
+  // The set that the customer is moving to, or has reached. It's empty until the first move.
+  pub readonly target: List<ServerId> = [],
+
+  // The new servers that haven't confirmed yet.
+  pub readonly awaited: List<ServerId> = [],
+
+  // The newest set that the client has been told to use.
+  pub readonly route: List<ServerId> = [],
+
+  // Every server that the client may be using, since it may still be on an older route.
+  pub readonly in_use: List<ServerId> = [],
+
+  // Every server that may accept the customer, old or new. These count toward the overlap limit.
+  pub readonly held: List<ServerId> = [],
+}
+
+pub fn Placement.new() -> Placement { Placement {} }
+
+pub fn union(first: [ServerId], second: [ServerId]) -> List<ServerId> {
+  var both = copy first
+  for server in second { both.push_unique(server) }
+  both
+}
+
+pub fn Placement.move_to(edit self, target: [ServerId]) {
+  @version += 1
+  @target = target
+  @held = union(@held, target)
+  @awaited = target.filter(server => not @in_use.has(server))
+  @stage = :admitting
+  @switch_if_admitted()
+}
+
+fn Placement.switch_if_admitted(edit self) {
+  if @stage is :admitting and @awaited.is_empty() {
+    @route = @target
+    @in_use = union(@in_use, @target)
+    @stage = :switching
+  }
+}
+
+// Whether the server is only held because it hasn't yet confirmed that it stopped.
+pub fn Placement.is_draining(self, server: ServerId) -> Bool {
+  @held.has(server) and not @in_use.has(server) and not @target.has(server)
+}
+
+// The order that this server still has to confirm.
+pub fn Placement.order_for(self, customer: CustomerId, server: ServerId) -> Order? {
+  if not @awaited.has(server) and not @is_draining(server) { return none }
+  Order { customer, version: @version, accept: @target.has(server) }
+}
+
+// The route that the client still has to confirm.
+pub fn Placement.pending_route(self) -> Route? {
+  if @stage is :switching { Route { version: @version, servers: @route } } else { none }
+}
+
+pub fn Placement.confirm_order(edit self, server: ServerId, version: Version) {
+  if version != @version { return }
+  if @is_draining(server) {
+    @held.retain(other => other != server)
+  } else {
+    @awaited.retain(other => other != server)
+    @switch_if_admitted()
+  }
+}
+
+pub fn Placement.confirm_route(edit self, version: Version) {
+  if version == @version and @stage is :switching {
+    @in_use = @target
+    @stage = :steady
+  }
+}
