@@ -10,3 +10,6 @@ pub type CustomerId = index of Fleet.customers
 pub type Pool = ordinary | quarantine
 
 pub data Machine { name: Text, zone: ZoneId, pool: Pool }
+
+// A sender or receiver on the network. Each customer has one client.
+pub type Node = controller | server(ServerId) | client(CustomerId)

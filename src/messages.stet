@@ -1,5 +1,5 @@
 // What the nodes say to each other. Any message may be lost, repeated or overtaken by a later one.
-import ./fleet { CustomerId, ServerId }
+import ./fleet { CustomerId, Node, ServerId }
 
 // Counts one customer's moves, so that a node can tell a late message from a new one.
 pub type Version = Int
@@ -9,3 +9,18 @@ pub data Order { customer: CustomerId, version: Version, accept: Bool }
 
 // Tells a customer's client where to send its traffic.
 pub data Route { version: Version, servers: List<ServerId> }
+
+pub type Message =
+  | order(ServerId, Order)
+  | order_confirmed(ServerId, CustomerId, Version)
+  | route(CustomerId, Route)
+  | route_confirmed(CustomerId, Version)
+
+pub fn Message.sender_and_receiver(self) -> (Node, Node) {
+  match self {
+    :order(server, _) => (:controller, :server(server))
+    :order_confirmed(server, _, _) => (:server(server), :controller)
+    :route(customer, _) => (:controller, :client(customer))
+    :route_confirmed(customer, _) => (:client(customer), :controller)
+  }
+}
