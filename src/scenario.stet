@@ -1,0 +1,189 @@
+// Reads a scenario: the fleet, the limits, the state of the network, and what happens when.
+// README.md gives the format.
+import time
+import ./fleet { CustomerId, Fleet, Machine, Node, Pool, ServerId, ZoneId }
+import ./ledger { Policy }
+import ./network { Conditions, Percent }
+
+pub type Action = join(CustomerId) | add(ServerId) | cut(Node) | reconnect(Node)
+
+pub data Event { at: Duration, action: Action }
+
+pub data Scenario {
+  fleet: Fleet,
+  policy: Policy,
+  conditions: Conditions,
+  events: List<Event>,  // In order of time. The first servers and customers arrive at 0s.
+  until: Duration,
+}
+
+// A mistake in a scenario. It has no line if it's about the scenario as a whole.
+pub data Invalid { message: Text, line: Int? = none }
+
+// How long a run goes on after its last event, unless the scenario says.
+const time_to_settle = 60s
+
+type Known { node: Node, arrives: Duration }
+
+type Draft {
+  fleet: Fleet = Fleet {},
+  names: Map<Text, Known> =
+    Map.of_pairs([("controller", Known { node: :controller, arrives: 0s })]),
+  events: List<Event> = [],
+  settings_seen: Set<Text> = Set(),
+  set_size: Size? = none,
+  max_overlap: Size? = none,
+  max_per_zone: Size? = none,
+  conditions: Conditions = Conditions {},
+  until: Duration? = none,
+}
+
+pub fn parse(text: Str) -> Scenario {
+  var draft = Draft {}
+  for index, line in text.lines() {
+    (content, _) = line.cut('#')
+    draft.read_line(content.words().list()) catch e { fail Invalid { ..e, line: index + 1 } }
+  }
+
+  draft.finish()
+}
+
+fn invalid(take message: Text) -> Invalid { Invalid { message } }
+
+fn Draft.read_line(edit self, words: [Str]) {
+  match words {
+    [] => {}
+    ["zone", zone, _, ..] => @add_servers(0s, zone, :ordinary, words[2..])
+    ["customers", _, ..] => @add_customers(0s, words[1..])
+    ["at", time, _, ..] => @read_event(parse_time(time), words[2..])
+    else => @read_setting(words)
+  }
+}
+
+fn Draft.read_setting(edit self, words: [Str]) {
+  match words {
+    ["set-size", count] => @set_size = parse_count(count, 1)
+    ["max-overlap", count] => @max_overlap = parse_count(count, 0)
+    ["max-per-zone", count] => @max_per_zone = parse_count(count, 1)
+    ["loss", percent] => @conditions.loss = parse_percent(percent)
+    ["duplicates", percent] => @conditions.duplicates = parse_percent(percent)
+    ["delay", shortest, longest] => {
+      min_delay = parse_time(shortest)
+      max_delay = parse_time(longest)
+      if min_delay > max_delay { fail invalid("the shorter delay has to come first") }
+      @conditions = Conditions { ..@conditions, min_delay, max_delay }
+    }
+    ["until", time] => @until = parse_time(time)
+    else => fail invalid("can't understand `{words.join(" ")}`")
+  }
+
+  if not @settings_seen.add(words[0]) { fail invalid("{words[0]} is set twice") }
+}
+
+fn Draft.read_event(edit self, at: Duration, words: [Str]) {
+  action: Action = match words {
+    ["join", _, ..] => return @add_customers(at, words[1..])
+    ["add", "zone", zone, _, ..] => return @add_servers(at, zone, :ordinary, words[3..])
+    ["cut", name] => :cut(@node(name, at))
+    ["reconnect", name] => :reconnect(@node(name, at))
+    else => fail invalid("can't understand the event `{words.join(" ")}`")
+  }
+
+  @events.push(Event { at, action })
+}
+
+fn Draft.add_servers(edit self, at: Duration, zone_name: Str, pool: Pool, names: [Str]) {
+  check_name(zone_name)
+  @fleet.zones.push_unique(zone_name)
+  zone = ZoneId(@fleet.zones.find(zone_name) else panic("the zone was just added"))
+  for name in names {
+    server = ServerId(@fleet.servers.size)
+    @declare(name, :server(server), at)
+    @fleet.servers.push(Machine { name, zone, pool })
+    @events.push(Event { at, action: :add(server) })
+  }
+}
+
+fn Draft.add_customers(edit self, at: Duration, names: [Str]) {
+  for name in names {
+    customer = CustomerId(@fleet.customers.size)
+    @declare(name, :client(customer), at)
+    @fleet.customers.push(name)
+    @events.push(Event { at, action: :join(customer) })
+  }
+}
+
+fn Draft.declare(edit self, name: Str, node: Node, arrives: Duration) {
+  check_name(name)
+  if @names.has(name) { fail invalid("the name {name} is already taken") }
+  @names[name] = Known { node, arrives }
+}
+
+fn Draft.node(self, name: Str, at: Duration) -> Node {
+  known = @names.get(name) else fail invalid("no earlier line declares {name}")
+  if at < known.arrives {
+    fail invalid("{name} doesn't arrive until {time.format_duration(known.arrives)}")
+  }
+
+  known.node
+}
+
+fn Draft.finish(self) -> Scenario {
+  set_size = @set_size else fail invalid("set-size is missing")
+  max_overlap = @max_overlap else fail invalid("max-overlap is missing")
+  if max_overlap >= set_size {
+    fail invalid(
+      "max-overlap has to be less than set-size, or one customer could take down another"
+    )
+  }
+
+  first_zones = Set.of(@events.filter_map(event => @zone_opened_by(event)))
+  if first_zones.is_empty() { fail invalid("there has to be at least one zone line") }
+  max_per_zone = @max_per_zone else set_size.ceil_div(first_zones.size)
+
+  events = @events.sorted_by(event => event.at)
+  last_event = events[events.size - 1].at
+  until = @until else (last_event + time_to_settle)
+  if last_event > until {
+    fail invalid("the event at {time.format_duration(last_event)} comes after until")
+  }
+
+  policy = Policy { set_size, max_overlap, max_per_zone }
+  Scenario { fleet: @fleet, policy, conditions: @conditions, events, until }
+}
+
+// The zone in which this event puts an ordinary server at the start of the run.
+fn Draft.zone_opened_by(self, event: Event) -> ZoneId? {
+  :add(server) = event.action else return none
+  machine = @fleet.servers[server]
+  if event.at == 0s and machine.pool is :ordinary { machine.zone } else { none }
+}
+
+fn check_name(name: Str) {
+  for char in name.chars {
+    if char.is_unsafe_to_print() { fail invalid("a name can't have a control character") }
+  }
+}
+
+fn parse_count(word: Str, least: Size) -> Size {
+  if word.to_int() is some(number) and number >= least {
+    return Size.of(number) else fail invalid("{word} is too large")
+  }
+
+  fail invalid("expected a whole number of at least {least}, but found {word}")
+}
+
+fn parse_percent(word: Str) -> Percent {
+  if word.strip_suffix("%") is some(digits)
+      and digits.to_int() is some(number)
+      and 0 <= number <= 100 {
+    return number
+  }
+
+  fail invalid("expected a whole percentage from 0% to 100%, but found {word}")
+}
+
+fn parse_time(word: Str) -> Duration {
+  if time.parse_duration(word) is some(duration) and duration >= 0s { return duration }
+  fail invalid("expected a time such as 250ms, 10s or 2m, but found {word}")
+}

@@ -1,0 +1,68 @@
+const basics = "zone east e1 e2\ncustomers acme\nset-size 2\nmax-overlap 1\n"
+
+fn mistake_in(text: Str) -> Text {
+  _ = parse(text) catch e { return "{e.line else 0}: {e.message}" }
+  "no mistake"
+}
+
+test "reads a scenario, and puts its events in order" {
+  scenario = parse("""
+    zone east e1  # A comment.
+    zone west w1
+
+    customers acme
+    set-size 3
+    max-overlap 1
+    loss 20%
+    duplicates 5%
+    delay 1ms 2s
+    at 1m reconnect controller
+    at 9s add zone east e2
+    at 5s join globex
+    at 5s cut globex
+    """)
+  expect scenario.fleet.zones == ["east", "west"] and scenario.fleet.customers == ["acme", "globex"]
+  expect scenario.fleet.servers[2] == Machine { name: "e2", zone: ZoneId(0), pool: :ordinary }
+  expect scenario.policy == Policy { set_size: 3, max_overlap: 1, max_per_zone: 2 }
+  expect scenario.conditions
+    == Conditions { loss: 20, duplicates: 5, min_delay: 1ms, max_delay: 2s }
+  expect scenario.until == 2m
+  expect scenario.events[2..] == [
+    Event { at: 0s, action: :join(CustomerId(0)) },
+    Event { at: 5s, action: :join(CustomerId(1)) },
+    Event { at: 5s, action: :cut(:client(CustomerId(1))) },
+    Event { at: 9s, action: :add(ServerId(2)) },
+    Event { at: 1m, action: :reconnect(:controller) },
+  ]
+}
+
+test "a zone that opens later doesn't tighten the default zone limit" {
+  expect parse(basics + "at 1s add zone west w1").policy.max_per_zone == 2
+  expect parse(basics + "max-per-zone 1").policy.max_per_zone == 1
+}
+
+fn mistake_after_basics(lines: Str) -> Text { mistake_in(basics + lines) }
+
+test mistake_after_basics {
+  "zone west"                           => "5: can't understand `zone west`"
+  "at 1s explode e1"                    => "5: can't understand the event `explode e1`"
+  "customers e1"                        => "5: the name e1 is already taken"
+  "customers controller"                => "5: the name controller is already taken"
+  "customers a\u{1b}b"                  => "5: a name can't have a control character"
+  "set-size 2"                          => "5: set-size is set twice"
+  "max-per-zone 0"                      => "5: expected a whole number of at least 1, but found 0"
+  "max-per-zone 9000000000000000000"    => "5: 9000000000000000000 is too large"
+  "loss 101%"                           => "5: expected a whole percentage from 0% to 100%, but found 101%"
+  "delay 2s 1s"                         => "5: the shorter delay has to come first"
+  "at -1s cut e1"                       => "5: expected a time such as 250ms, 10s or 2m, but found -1s"
+  "at 1s cut e9"                        => "5: no earlier line declares e9"
+  "at 5s join globex\nat 4s cut globex" => "6: globex doesn't arrive until 5s"
+  "until 1s\nat 2s cut e1"              => "0: the event at 2s comes after until"
+}
+
+test mistake_in {
+  ""                          => "0: set-size is missing"
+  "set-size 2"                => "0: max-overlap is missing"
+  "set-size 2\nmax-overlap 1" => "0: there has to be at least one zone line"
+  "set-size 2\nmax-overlap 2" => "0: max-overlap has to be less than set-size, or one customer could take down another"
+}
