@@ -1,0 +1,144 @@
+// The rules that the controller follows. It learns about the other nodes only from their messages.
+import random { Rng }
+import ./fleet { CustomerId, Fleet, ServerId }
+import ./ledger { Ledger, Policy }
+import ./messages { Message }
+import ./search { NoSet, Request, find_set }
+
+// Something that calls for a new set of servers.
+pub type Need = place(CustomerId)
+
+// What the controller tells its operators.
+pub type Notice =
+  | moving(Need, CustomerId, List<ServerId>)
+  | refused(Need, NoSet)
+  | switched(CustomerId)
+  | drained(CustomerId, ServerId)
+
+pub data Refusal { why: NoSet, openings: Int }
+
+pub type Controller {
+  pub readonly fleet: Fleet,
+  pub readonly ledger: Ledger,
+  rng: Rng,
+  pub readonly customers: List<CustomerId> = [],  // Those who have joined, earliest first.
+  pub readonly in_service: Set<ServerId> = Set(),
+  usable: Set<ServerId> = Set(),
+
+  // Counts the changes that may have made room. A refused search isn't repeated until there's one.
+  openings: Int = 0,
+
+  // The needs that were refused in the latest review.
+  pub readonly refusals: Map<Need, Refusal> = Map(),
+
+  // All newcomers need the same thing, so one failed search answers for the rest of them.
+  newcomer_refusal: Refusal? = none,
+  notices: List<Notice> = [],
+}
+
+pub fn Controller.new(take fleet: Fleet, policy: Policy, take rng: Rng) -> Controller {
+  ledger = Ledger(policy, fleet.customers.size)
+  Controller { fleet, ledger, rng }
+}
+
+pub fn Controller.join(edit self, customer: CustomerId) { @customers.push(customer) }
+
+pub fn Controller.add(edit self, server: ServerId) { @in_service.add(server) }
+
+pub fn Controller.take_notices(edit self) -> List<Notice> { replace(edit @notices, []) }
+
+pub fn Controller.receive(edit self, message: Message) {
+  match message {
+    :order_confirmed(server, customer, version) => {
+      was_draining = @ledger.placement(customer).is_draining(server)
+      @ledger.confirm_order(customer, server, version)
+      if was_draining and not @ledger.placement(customer).held.has(server) {
+        @openings += 1
+        @notices.push(:drained(customer, server))
+      }
+    }
+    :route_confirmed(customer, version) => {
+      was_switching = @ledger.placement(customer).stage is :switching
+      @ledger.confirm_route(customer, version)
+      if was_switching and @ledger.placement(customer).stage is :steady {
+        @notices.push(:switched(customer))
+      }
+    }
+    :order(_, _) | :route(_, _) => panic("this message isn't for the controller")
+  }
+}
+
+// Every order and route that hasn't been confirmed. They're sent again and again until they are.
+pub fn Controller.unconfirmed(self) -> List<Message> {
+  var messages = List<Message>()
+  for customer in @customers {
+    placement = @ledger.placement(customer)
+    if placement.pending_route() is some(route) { messages.push(:route(customer, route)) }
+    for server in placement.held {
+      if placement.order_for(customer, server) is some(order) {
+        messages.push(:order(server, order))
+      }
+    }
+  }
+
+  messages
+}
+
+// Decides which moves to begin.
+pub fn Controller.review(edit self) {
+  usable = @in_service
+  if not @usable.has_all(usable) { @openings += 1 }
+  @usable = usable
+
+  earlier = replace(edit @refusals, Map())
+  for customer in copy @customers {
+    for need in @needs_of(customer) {
+      if @attempt(need, earlier.get(need)) { break }
+    }
+  }
+}
+
+// The moves that this customer is ready for, most pressing first. Only one begins in a review.
+fn Controller.needs_of(self, customer: CustomerId) -> List<Need> {
+  if @ledger.placement(customer).target.is_empty() { [:place(customer)] } else { [] }
+}
+
+// Begins the moves that meet this need, or records a refusal and returns false.
+fn Controller.attempt(edit self, need: Need, earlier: Refusal?) -> Bool {
+  known = if need is :place(_) { @newcomer_refusal } else { earlier }
+  if known is some(refusal) and refusal.openings == @openings {
+    @refuse(need, refusal.why, earlier)
+    return false
+  }
+
+  moves = @plan(need) catch why {
+    @refuse(need, why, earlier)
+    return false
+  }
+
+  for (customer, set) in moves {
+    if not @ledger.try_move(customer, set) { panic("the search only proposes acceptable sets") }
+    @notices.push(:moving(need, customer, set))
+  }
+
+  true
+}
+
+fn Controller.refuse(edit self, need: Need, why: NoSet, earlier: Refusal?) {
+  refusal = Refusal { why, openings: @openings }
+  if earlier?.why != why { @notices.push(:refused(need, why)) }
+  if need is :place(_) { @newcomer_refusal = refusal }
+  @refusals[need] = refusal
+}
+
+// Finds a set for each customer that the need is about, without changing the ledger.
+fn Controller.plan(edit self, need: Need) -> List<(CustomerId, List<ServerId>)> {
+  match need {
+    :place(customer) => [(customer, @complete(customer, []))]
+  }
+}
+
+fn Controller.complete(edit self, customer: CustomerId, keep: [ServerId]) -> List<ServerId> {
+  request = Request { customer, keep, candidates: @usable.keys() }
+  find_set(@fleet, @ledger, request, edit @rng)
+}
