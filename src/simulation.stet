@@ -1,0 +1,114 @@
+// Runs the controller, the servers and the clients over the simulated network.
+import random
+import ./audit { Audit }
+import ./client { Client }
+import ./controller { Controller, Notice }
+import ./fleet { CustomerId, ServerId }
+import ./messages { Message }
+import ./network { Network }
+import ./scenario { Action, Scenario }
+import ./server { Server }
+
+// How often the nodes send what they have to repeat.
+const tick = 250ms
+const ticks_per_second = 4
+
+pub type Happening = action(Action) | notice(Notice)
+pub data Entry { at: Duration, what: Happening }
+
+pub type Simulation {
+  pub readonly controller: Controller,
+  pub readonly servers: SideTable<ServerId, Server>,
+  pub readonly clients: SideTable<CustomerId, Client>,
+  pub readonly network: Network,
+  pub readonly audit: Audit,
+  pub readonly timeline: List<Entry> = [],
+  pub readonly now: Duration = 0s,
+  ticks: Int = 0,
+}
+
+// The same scenario and seed always give the same run.
+pub fn run(scenario: Scenario, seed: Int) -> Simulation {
+  fleet = scenario.fleet
+  var simulation = Simulation {
+    controller: Controller(fleet, scenario.policy, random.stream(seed, 0)),
+    servers: SideTable.filled(fleet.servers, Server()),
+    clients: SideTable.filled(fleet.customers, Client()),
+    network: Network(scenario.conditions, random.stream(seed, 1)),
+    audit: Audit(scenario.policy),
+  }
+
+  for event in scenario.events {
+    simulation.run_until(event.at)
+    simulation.apply(event.action)
+  }
+
+  simulation.run_until(scenario.until)
+  simulation
+}
+
+// Operators talk to the controller directly, and not over the network.
+fn Simulation.apply(edit self, action: Action) {
+  @timeline.push(Entry { at: @now, what: :action(action) })
+  match action {
+    :join(customer) => @controller.join(customer)
+    :add(server) => @controller.add(server)
+    :cut(node) => @network.cut(node)
+    :reconnect(node) => @network.reconnect(node)
+  }
+}
+
+fn Simulation.run_until(edit self, time: Duration) {
+  while tick * @ticks < time {
+    @deliver_until(tick * @ticks)
+    @run_tick()
+    @ticks += 1
+  }
+
+  @deliver_until(time)
+}
+
+fn Simulation.deliver_until(edit self, time: Duration) {
+  while @network.next_by(time) is some(delivery) {
+    @now = delivery.at
+    @deliver(delivery.message)
+  }
+
+  @now = time
+}
+
+fn Simulation.deliver(edit self, message: Message) {
+  match message {
+    :order(server, order) => {
+      @servers[server].obey(order)
+      if order.accept { @audit.check_overlap(@servers.items, order.customer) }
+      @network.send(@now, :order_confirmed(server, order.customer, order.version))
+    }
+    :route(customer, route) => {
+      @clients[customer].follow(route)
+      @network.send(@now, :route_confirmed(customer, route.version))
+    }
+    :order_confirmed(_, _, _) | :route_confirmed(_, _) => {
+      @controller.receive(message)
+      @record_notices()
+    }
+  }
+}
+
+fn Simulation.run_tick(edit self) {
+  if @ticks % ticks_per_second == 0 {
+    @controller.review()
+    @record_notices()
+  }
+
+  for message in @controller.unconfirmed() { @network.send(@now, message) }
+  for customer in @controller.customers {
+    @audit.check_route(@servers, customer, @clients[customer])
+  }
+}
+
+fn Simulation.record_notices(edit self) {
+  for notice in @controller.take_notices() {
+    @timeline.push(Entry { at: @now, what: :notice(notice) })
+  }
+}
