@@ -1,0 +1,140 @@
+// Puts a finished run into words.
+import unicode
+import ./controller { Controller, Need, Notice }
+import ./fleet { CustomerId, Fleet, Node, ServerId }
+import ./scenario { Action }
+import ./search { NoSet, max_tries }
+import ./simulation { Simulation }
+
+pub fn report(run: Simulation) -> Text {
+  sections = [
+    section("Timeline", timeline(run)),
+    section("Sets at {seconds(run.now)}", sets(run.controller)),
+    section("Still refused", refusals(run.controller)),
+    section("Summary", summary(run)),
+  ]
+
+  sections.filter(text => not text.is_empty()).join("\n")
+}
+
+// A section with no lines is left out.
+fn section(title: Str, lines: [Text]) -> Text {
+  if lines.is_empty() { return "" }
+  var text = "{title}\n"
+  for line in lines { text.add("  {line}\n") }
+  text
+}
+
+fn columns(rows: [List<Text>], alignments: [unicode.Align] = []) -> List<Text> {
+  unicode.format_table(rows, alignments).lines().map(line => "{line}")
+}
+
+fn seconds(time: Duration) -> Text { "{time.seconds()}.{(time.ms() % 1000 / 10).zero_pad(2)}s" }
+
+fn server_names(fleet: Fleet, servers: [ServerId]) -> Text {
+  servers.map(server => fleet.servers[server].name).join(" ")
+}
+
+fn node_name(fleet: Fleet, node: Node) -> Str {
+  match node {
+    :controller => "the controller"
+    :server(server) => fleet.servers[server].name
+    :client(customer) => fleet.customers[customer]
+  }
+}
+
+fn timeline(run: Simulation) -> List<Text> {
+  fleet = run.controller.fleet
+  var rows = List<List<Text>>()
+  for entry in run.timeline {
+    // The servers and customers that the scenario starts with aren't news.
+    if entry.at == 0s and entry.what is :action(:add(_) | :join(_)) { continue }
+    text = match entry.what {
+      :action(action) => "* {describe_action(fleet, action)}"
+      :notice(notice) => describe_notice(fleet, notice)
+    }
+
+    rows.push([seconds(entry.at), text])
+  }
+
+  columns(rows, [:right])
+}
+
+fn describe_action(fleet: Fleet, action: Action) -> Text {
+  match action {
+    :join(customer) => "{fleet.customers[customer]} joins"
+    :add(server) => "{fleet.servers[server].name} is added"
+    :cut(node) => "{node_name(fleet, node)} is cut off"
+    :reconnect(node) => "{node_name(fleet, node)} is reconnected"
+  }
+}
+
+fn describe_notice(fleet: Fleet, notice: Notice) -> Text {
+  match notice {
+    :moving(need, customer, set) => {
+      "{fleet.customers[customer]} {describe_move(fleet, need)} {server_names(fleet, set)}"
+    }
+    :refused(need, why) => describe_refusal(fleet, need, why)
+    :switched(customer) => "{fleet.customers[customer]} has switched to its new set"
+    :drained(customer, server) =>
+      "{fleet.customers[customer]} has left {fleet.servers[server].name}"
+  }
+}
+
+fn describe_move(_fleet: Fleet, need: Need) -> Text {
+  match need {
+    :place(_) => "is assigned"
+  }
+}
+
+fn describe_refusal(fleet: Fleet, need: Need, why: NoSet) -> Text {
+  job = match need {
+    :place(customer) => "place {fleet.customers[customer]}"
+  }
+
+  reason = match why {
+    :none_exists => "there is no acceptable set"
+    :gave_up => "no acceptable set was found in {max_tries.with_commas()} tries"
+  }
+
+  "can't {job}: {reason}, so nothing changes"
+}
+
+fn sets(controller: Controller) -> List<Text> {
+  columns(controller.customers.map(customer => set_row(controller, customer)))
+}
+
+fn set_row(controller: Controller, customer: CustomerId) -> List<Text> {
+  fleet = controller.fleet
+  placement = controller.ledger.placement(customer)
+  var notes = List<Text>()
+  match placement.stage {
+    :admitting => notes.push("moving to {server_names(fleet, placement.target)}")
+    :switching => notes.push("its client hasn't confirmed this set")
+    :steady => {}
+  }
+
+  left_behind = placement.held.filter(server => {
+    not placement.route.has(server) and not placement.target.has(server)
+  })
+
+  if not left_behind.is_empty() {
+    notes.push("still counted on {server_names(fleet, left_behind)}")
+  }
+
+  servers = if placement.route.is_empty() { "(none)" } else { server_names(fleet, placement.route) }
+  [fleet.customers[customer], servers, notes.join("; ")]
+}
+
+fn refusals(controller: Controller) -> List<Text> {
+  controller.refusals.map((need, refusal) => describe_refusal(controller.fleet, need, refusal.why))
+}
+
+fn summary(run: Simulation) -> List<Text> {
+  limit = run.controller.ledger.policy.max_overlap
+  messages = run.network.totals
+  [
+    "Most servers that two customers ever shared: {run.audit.peak_overlap} (the limit is {limit})",
+    "Messages: {messages.sent} sent, {messages.lost} lost, {messages.duplicated} duplicated",
+  ]
+}
