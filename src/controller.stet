@@ -3,10 +3,11 @@ import random { Rng }
 import ./fleet { CustomerId, Fleet, ServerId }
 import ./ledger { Ledger, Policy }
 import ./messages { Message }
+import ./placement { Placement }
 import ./search { NoSet, Request, find_set }
 
 // Something that calls for a new set of servers.
-pub type Need = place(CustomerId)
+pub type Need = place(CustomerId) | replace(CustomerId, ServerId)
 
 // What the controller tells its operators.
 pub type Notice =
@@ -44,6 +45,9 @@ pub fn Controller.new(take fleet: Fleet, policy: Policy, take rng: Rng) -> Contr
 pub fn Controller.join(edit self, customer: CustomerId) { @customers.push(customer) }
 
 pub fn Controller.add(edit self, server: ServerId) { @in_service.add(server) }
+
+// A retired server gets no new customers, and serves the ones it has until they've moved.
+pub fn Controller.retire(edit self, server: ServerId) { @in_service.swap_remove(server) }
 
 pub fn Controller.take_notices(edit self) -> List<Notice> { replace(edit @notices, []) }
 
@@ -100,7 +104,18 @@ pub fn Controller.review(edit self) {
 
 // The moves that this customer is ready for, most pressing first. Only one begins in a review.
 fn Controller.needs_of(self, customer: CustomerId) -> List<Need> {
-  if @ledger.placement(customer).target.is_empty() { [:place(customer)] } else { [] }
+  placement = @ledger.placement(customer)
+  if placement.target.is_empty() { return [:place(customer)] }
+
+  // Members are replaced one at a time, which adds the least overlap during the move.
+  replaceable = if @has_finished_move(placement) { placement.target } else { placement.awaited }
+  replaceable
+    .filter(server => not @in_service.has(server))
+    .map(server => :replace(customer, server))
+}
+
+fn Controller.has_finished_move(self, placement: Placement) -> Bool {
+  placement.stage is :steady and not placement.held.any(server => placement.is_draining(server))
 }
 
 // Begins the moves that meet this need, or records a refusal and returns false.
@@ -135,6 +150,10 @@ fn Controller.refuse(edit self, need: Need, why: NoSet, earlier: Refusal?) {
 fn Controller.plan(edit self, need: Need) -> List<(CustomerId, List<ServerId>)> {
   match need {
     :place(customer) => [(customer, @complete(customer, []))]
+    :replace(customer, server) => {
+      keep = @ledger.placement(customer).target.filter(member => member != server)
+      [(customer, @complete(customer, keep))]
+    }
   }
 }
 

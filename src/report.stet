@@ -64,6 +64,7 @@ fn describe_action(fleet: Fleet, action: Action) -> Text {
   match action {
     :join(customer) => "{fleet.customers[customer]} joins"
     :add(server) => "{fleet.servers[server].name} is added"
+    :retire(server) => "{fleet.servers[server].name} is retired"
     :cut(node) => "{node_name(fleet, node)} is cut off"
     :reconnect(node) => "{node_name(fleet, node)} is reconnected"
   }
@@ -81,15 +82,18 @@ fn describe_notice(fleet: Fleet, notice: Notice) -> Text {
   }
 }
 
-fn describe_move(_fleet: Fleet, need: Need) -> Text {
+fn describe_move(fleet: Fleet, need: Need) -> Text {
   match need {
     :place(_) => "is assigned"
+    :replace(_, server) => "is replacing {fleet.servers[server].name}, by moving to"
   }
 }
 
 fn describe_refusal(fleet: Fleet, need: Need, why: NoSet) -> Text {
   job = match need {
     :place(customer) => "place {fleet.customers[customer]}"
+    :replace(customer, server) =>
+      "replace {fleet.servers[server].name} for {fleet.customers[customer]}"
   }
 
   reason = match why {

@@ -5,7 +5,7 @@ import ./fleet { CustomerId, Fleet, Machine, Node, Pool, ServerId, ZoneId }
 import ./ledger { Policy }
 import ./network { Conditions, Percent }
 
-pub type Action = join(CustomerId) | add(ServerId) | cut(Node) | reconnect(Node)
+pub type Action = join(CustomerId) | add(ServerId) | retire(ServerId) | cut(Node) | reconnect(Node)
 
 pub data Event { at: Duration, action: Action }
 
@@ -84,6 +84,7 @@ fn Draft.read_event(edit self, at: Duration, words: [Str]) {
   action: Action = match words {
     ["join", _, ..] => return @add_customers(at, words[1..])
     ["add", "zone", zone, _, ..] => return @add_servers(at, zone, :ordinary, words[3..])
+    ["retire", name] => :retire(@server(name, at))
     ["cut", name] => :cut(@node(name, at))
     ["reconnect", name] => :reconnect(@node(name, at))
     else => fail invalid("can't understand the event `{words.join(" ")}`")
@@ -126,6 +127,11 @@ fn Draft.node(self, name: Str, at: Duration) -> Node {
   }
 
   known.node
+}
+
+fn Draft.server(self, name: Str, at: Duration) -> ServerId {
+  :server(server) = @node(name, at) else fail invalid("{name} isn't a server")
+  server
 }
 
 fn Draft.finish(self) -> Scenario {

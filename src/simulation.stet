@@ -53,6 +53,7 @@ fn Simulation.apply(edit self, action: Action) {
   match action {
     :join(customer) => @controller.join(customer)
     :add(server) => @controller.add(server)
+    :retire(server) => @controller.retire(server)
     :cut(node) => @network.cut(node)
     :reconnect(node) => @network.reconnect(node)
   }

@@ -52,3 +52,52 @@ test "a seed repeats a run exactly" {
   expect first.timeline == run_lines([twelve_servers, bad_network], 7).timeline
   expect first.timeline != run_lines([twelve_servers, bad_network], 8).timeline
 }
+
+fn Simulation.notices(self) -> List<Notice> {
+  @timeline.filter_map(entry => if entry.what is :notice(notice) { notice } else { none })
+}
+
+test "a retired server is replaced for all of its customers, over a bad network" (seed: u32) {
+  end = run_lines(
+    [twelve_servers, bad_network, "at 20s add zone east e5 e6", "at 20s retire e1"],
+    seed,
+  )
+  expect end.is_at_rest() and end.controller.refusals.is_empty()
+  for name in end.controller.fleet.customers {
+    expect end.route_of(name).size == 3 and not end.route_of(name).has("e1")
+  }
+}
+
+const one_customer = "zone east e1 e2\nset-size 2\nmax-overlap 1\ncustomers a"
+
+test "two retired members are replaced one after the other" {
+  end = run_lines([one_customer, "at 5s add zone east e3 e4", "at 5s retire e1", "at 5s retire e2"])
+  expect end.route_of("a") == ["e3", "e4"]
+  expect end.notices()[2..] is [
+    :moving(_, _, _),
+    :switched(_),
+    :drained(_, _),
+    :moving(_, _, _),
+    :switched(_),
+    :drained(_, _),
+  ]
+}
+
+test "a retired server keeps serving until there's an acceptable replacement" {
+  stuck = run_lines([one_customer, "at 5s retire e1"])
+  expect stuck.route_of("a") == ["e1", "e2"] and stuck.is_at_rest()
+  expect stuck.notices()[2..] == [:refused(:replace(CustomerId(0), ServerId(0)), :none_exists)]
+
+  freed = run_lines([one_customer, "at 5s retire e1", "at 30s add zone east e3"])
+  expect freed.route_of("a") == ["e2", "e3"] and freed.controller.refusals.is_empty()
+}
+
+test "a replacement is refused if it would break the limit only during the move" (seed: u32) {
+  // The only replacement for the server that they share is the other one's second server.
+  fleet = "zone east e1 e2 e3\nset-size 2\nmax-overlap 1\ncustomers a b"
+  before = run_lines([fleet], seed)
+  common = before.route_of("a").first_where(server => before.route_of("b").has(server))
+    else panic("two pairs out of three servers overlap")
+  after = run_lines([fleet, "at 10s retire {common}"], seed)
+  expect after.controller.ledger == before.controller.ledger and after.controller.refusals.size == 2
+}
