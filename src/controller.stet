@@ -3,6 +3,7 @@ import random { Rng }
 import ./fleet { CustomerId, Fleet, ServerId }
 import ./ledger { Ledger, Policy }
 import ./messages { Message }
+import ./monitor { Monitor }
 import ./placement { Placement }
 import ./search { NoSet, Request, find_set }
 
@@ -21,10 +22,11 @@ pub data Refusal { why: NoSet, openings: Int }
 pub type Controller {
   pub readonly fleet: Fleet,
   pub readonly ledger: Ledger,
+  monitor: Monitor,
   rng: Rng,
   pub readonly customers: List<CustomerId> = [],  // Those who have joined, earliest first.
   pub readonly in_service: Set<ServerId> = Set(),
-  usable: Set<ServerId> = Set(),
+  usable: Set<ServerId> = Set(),  // Those in service that were healthy at the latest review.
 
   // Counts the changes that may have made room. A refused search isn't repeated until there's one.
   openings: Int = 0,
@@ -39,7 +41,8 @@ pub type Controller {
 
 pub fn Controller.new(take fleet: Fleet, policy: Policy, take rng: Rng) -> Controller {
   ledger = Ledger(policy, fleet.customers.size)
-  Controller { fleet, ledger, rng }
+  monitor = Monitor(fleet)
+  Controller { fleet, ledger, monitor, rng }
 }
 
 pub fn Controller.join(edit self, customer: CustomerId) { @customers.push(customer) }
@@ -51,7 +54,7 @@ pub fn Controller.retire(edit self, server: ServerId) { @in_service.swap_remove(
 
 pub fn Controller.take_notices(edit self) -> List<Notice> { replace(edit @notices, []) }
 
-pub fn Controller.receive(edit self, message: Message) {
+pub fn Controller.receive(edit self, now: Duration, message: Message) {
   match message {
     :order_confirmed(server, customer, version) => {
       was_draining = @ledger.placement(customer).is_draining(server)
@@ -68,6 +71,7 @@ pub fn Controller.receive(edit self, message: Message) {
         @notices.push(:switched(customer))
       }
     }
+    :heartbeat(server, heartbeat) => @monitor.hear(now, server, heartbeat)
     :order(_, _) | :route(_, _) => panic("this message isn't for the controller")
   }
 }
@@ -89,33 +93,41 @@ pub fn Controller.unconfirmed(self) -> List<Message> {
 }
 
 // Decides which moves to begin.
-pub fn Controller.review(edit self) {
-  usable = @in_service
+pub fn Controller.review(edit self, now: Duration) {
+  usable = @in_service.filter(server => @monitor.health(now, server) is :healthy)
   if not @usable.has_all(usable) { @openings += 1 }
   @usable = usable
 
   earlier = replace(edit @refusals, Map())
   for customer in copy @customers {
-    for need in @needs_of(customer) {
+    for need in @needs_of(now, customer) {
       if @attempt(need, earlier.get(need)) { break }
     }
   }
 }
 
 // The moves that this customer is ready for, most pressing first. Only one begins in a review.
-fn Controller.needs_of(self, customer: CustomerId) -> List<Need> {
+fn Controller.needs_of(self, now: Duration, customer: CustomerId) -> List<Need> {
   placement = @ledger.placement(customer)
   if placement.target.is_empty() { return [:place(customer)] }
 
   // Members are replaced one at a time, which adds the least overlap during the move.
-  replaceable = if @has_finished_move(placement) { placement.target } else { placement.awaited }
-  replaceable
-    .filter(server => not @in_service.has(server))
-    .map(server => :replace(customer, server))
+  to_replace = if @has_finished_move(now, placement) {
+    placement.target.filter(server => not @in_service.has(server))
+  } else {
+    placement.awaited.filter(
+      server => not @in_service.has(server) or @monitor.is_silent(now, server)
+    )
+  }
+
+  to_replace.map(server => :replace(customer, server))
 }
 
-fn Controller.has_finished_move(self, placement: Placement) -> Bool {
-  placement.stage is :steady and not placement.held.any(server => placement.is_draining(server))
+// A silent server may never confirm that it has stopped, so the next move doesn't wait for it.
+fn Controller.has_finished_move(self, now: Duration, placement: Placement) -> Bool {
+  placement.stage is :steady and placement.held.all(server => {
+    not placement.is_draining(server) or @monitor.is_silent(now, server)
+  })
 }
 
 // Begins the moves that meet this need, or records a refusal and returns false.

@@ -31,7 +31,7 @@ test "a refusal is reported, and the exit code is 1" with scenarios {
 
     Summary
       Most servers that two customers ever shared: 0 (the limit is 1)
-      Messages: 6 sent, 0 lost, 0 duplicated
+      Messages: 14 sent, 0 lost, 0 duplicated
 
     """
   with_tool(() => {

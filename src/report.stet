@@ -65,6 +65,8 @@ fn describe_action(fleet: Fleet, action: Action) -> Text {
     :join(customer) => "{fleet.customers[customer]} joins"
     :add(server) => "{fleet.servers[server].name} is added"
     :retire(server) => "{fleet.servers[server].name} is retired"
+    :break_down(server) => "{fleet.servers[server].name} breaks"
+    :repair(server) => "{fleet.servers[server].name} is repaired"
     :cut(node) => "{node_name(fleet, node)} is cut off"
     :reconnect(node) => "{node_name(fleet, node)} is reconnected"
   }

@@ -5,7 +5,14 @@ import ./fleet { CustomerId, Fleet, Machine, Node, Pool, ServerId, ZoneId }
 import ./ledger { Policy }
 import ./network { Conditions, Percent }
 
-pub type Action = join(CustomerId) | add(ServerId) | retire(ServerId) | cut(Node) | reconnect(Node)
+pub type Action =
+  | join(CustomerId)
+  | add(ServerId)
+  | retire(ServerId)
+  | break_down(ServerId)
+  | repair(ServerId)
+  | cut(Node)
+  | reconnect(Node)
 
 pub data Event { at: Duration, action: Action }
 
@@ -85,6 +92,8 @@ fn Draft.read_event(edit self, at: Duration, words: [Str]) {
     ["join", _, ..] => return @add_customers(at, words[1..])
     ["add", "zone", zone, _, ..] => return @add_servers(at, zone, :ordinary, words[3..])
     ["retire", name] => :retire(@server(name, at))
+    ["break", name] => :break_down(@server(name, at))
+    ["repair", name] => :repair(@server(name, at))
     ["cut", name] => :cut(@node(name, at))
     ["reconnect", name] => :reconnect(@node(name, at))
     else => fail invalid("can't understand the event `{words.join(" ")}`")

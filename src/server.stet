@@ -1,11 +1,15 @@
 // The rules that a server follows.
 import ./fleet { CustomerId }
-import ./messages { Order }
+import ./messages { Heartbeat, Order }
+
+const restart_time = 2s
 
 pub type Server {
   // The newest order about each customer. An order to stop is kept too, or a late copy of the order
-  // to start would undo it.
+  // to start would undo it. Orders are on disk, and survive a crash.
   pub readonly orders: Map<CustomerId, Order> = Map(),
+  last_crash: Duration? = none,
+  is_broken: Bool = false,
 }
 
 pub fn Server.new() -> Server { Server {} }
@@ -17,6 +21,32 @@ pub fn Server.accepts(self, customer: CustomerId) -> Bool {
 pub fn Server.obey(edit self, order: Order) {
   if @orders.get(order.customer) is some(known) and known.version >= order.version { return }
   @orders[order.customer] = order
+}
+
+// A server that's down sends and receives nothing.
+pub fn Server.is_up(self, now: Duration) -> Bool {
+  is_restarting = @last_crash is some(crash) and now < crash + restart_time
+  not @is_broken and not is_restarting
+}
+
+pub fn Server.heartbeat(self, now: Duration) -> Heartbeat? {
+  if @is_up(now) { Heartbeat { sent_at: now, last_crash: @last_crash } } else { none }
+}
+
+// Crashes, and stays down until it's repaired.
+pub fn Server.break_down(edit self, now: Duration) {
+  if not @is_broken { @last_crash = now }
+  @is_broken = true
+}
+
+pub fn Server.repair(edit self) { @is_broken = false }
+
+test "a broken server is silent until it's repaired, and then reports its crash" {
+  var server = Server()
+  server.break_down(1s)
+  expect server.heartbeat(1m) is none
+  server.repair()
+  expect server.heartbeat(1m) == Heartbeat { sent_at: 1m, last_crash: 1s }
 }
 
 test "a late order to start doesn't undo an order to stop" {

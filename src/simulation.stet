@@ -54,6 +54,8 @@ fn Simulation.apply(edit self, action: Action) {
     :join(customer) => @controller.join(customer)
     :add(server) => @controller.add(server)
     :retire(server) => @controller.retire(server)
+    :break_down(server) => @servers[server].break_down(@now)
+    :repair(server) => @servers[server].repair()
     :cut(node) => @network.cut(node)
     :reconnect(node) => @network.reconnect(node)
   }
@@ -81,6 +83,7 @@ fn Simulation.deliver_until(edit self, time: Duration) {
 fn Simulation.deliver(edit self, message: Message) {
   match message {
     :order(server, order) => {
+      if not @servers[server].is_up(@now) { return }
       @servers[server].obey(order)
       if order.accept { @audit.check_overlap(@servers.items, order.customer) }
       @network.send(@now, :order_confirmed(server, order.customer, order.version))
@@ -89,8 +92,8 @@ fn Simulation.deliver(edit self, message: Message) {
       @clients[customer].follow(route)
       @network.send(@now, :route_confirmed(customer, route.version))
     }
-    :order_confirmed(_, _, _) | :route_confirmed(_, _) => {
-      @controller.receive(message)
+    :order_confirmed(_, _, _) | :route_confirmed(_, _) | :heartbeat(_, _) => {
+      @controller.receive(@now, message)
       @record_notices()
     }
   }
@@ -98,11 +101,16 @@ fn Simulation.deliver(edit self, message: Message) {
 
 fn Simulation.run_tick(edit self) {
   if @ticks % ticks_per_second == 0 {
-    @controller.review()
+    @controller.review(@now)
     @record_notices()
   }
 
   for message in @controller.unconfirmed() { @network.send(@now, message) }
+  for server: ServerId, _ in @controller.fleet.servers {
+    heartbeat = @servers[server].heartbeat(@now) else continue
+    @network.send(@now, :heartbeat(server, heartbeat))
+  }
+
   for customer in @controller.customers {
     @audit.check_route(@servers, customer, @clients[customer])
   }

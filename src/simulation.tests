@@ -101,3 +101,33 @@ test "a replacement is refused if it would break the limit only during the move"
   after = run_lines([fleet, "at 10s retire {common}"], seed)
   expect after.controller.ledger == before.controller.ledger and after.controller.refusals.size == 2
 }
+
+test "a dead server is replaced, stays counted until it answers, and doesn't block the next move" {
+  lines = [
+    one_customer,
+    "at 5s add zone east e3 e4",
+    "at 5s break e1",
+    "at 5s retire e1",
+    "at 20s retire e2",
+  ]
+  dead = run_lines(lines)
+  expect dead.route_of("a") == ["e3", "e4"]
+  expect dead.controller.ledger.placement(dead.customer("a")).is_draining(ServerId(0))
+  expect run_lines([lines.join("\n"), "at 40s repair e1"]).is_at_rest()
+}
+
+test "a move to a server that turns out to be dead goes elsewhere" {
+  end = run_lines([one_customer, "at 0s break e2", "at 2s add zone east e3"])
+  expect end.route_of("a") == ["e1", "e3"]
+}
+
+test "a server that's silent or has just crashed gets no new customers" (seed: u32) {
+  end = run_lines(
+    [
+      "zone east e1 e2 e3 e4\nset-size 2\nmax-overlap 1",
+      "at 1s cut e1\nat 5s break e2\nat 8s repair e2\nat 10s join a",
+    ],
+    seed,
+  )
+  expect end.route_of("a") == ["e3", "e4"] and end.notices().size == 2
+}
