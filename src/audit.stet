@@ -4,9 +4,17 @@ import ./fleet { CustomerId, ServerId }
 import ./ledger { Policy }
 import ./server { Server }
 
-pub type Audit { policy: Policy, pub readonly peak_overlap: Int = 0 }
+pub type Audit {
+  policy: Policy,
+  pub readonly peak_overlap: Int = 0,
 
-pub fn Audit.new(policy: Policy) -> Audit { Audit { policy } }
+  // How long each customer has had a route on which every server was down.
+  pub readonly outages: SideTable<CustomerId, Duration>,
+}
+
+pub fn Audit.new(policy: Policy, customer_count: Size) -> Audit {
+  Audit { policy, outages: SideTable.with_size(customer_count, 0s) }
+}
 
 // An overlap can only grow when a server starts to accept a customer, so this is called then.
 pub fn Audit.check_overlap(edit self, servers: [Server], customer: CustomerId) {
@@ -33,4 +41,8 @@ pub fn Audit.check_route(
   if route.count(server => servers[server].accepts(customer)) != @policy.set_size {
     panic("a customer doesn't have a full set of servers that accept it")
   }
+}
+
+pub fn Audit.add_outage(edit self, customer: CustomerId, length: Duration) {
+  @outages[customer] += length
 }

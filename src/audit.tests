@@ -25,11 +25,11 @@ fn panics(check: fn()) -> Bool {
 
 test "the audit stops a run in which two customers share too many servers" {
   sim.allow_panics(1)
-  var audit = Audit(policy)
+  var audit = Audit(policy, 3)
   audit.check_overlap(servers_accepting([[0, 1], [0, 2]]).items, acme)
   expect audit.peak_overlap == 1
   expect panics(() => {
-    var strict = Audit(policy)
+    var strict = Audit(policy, 3)
     strict.check_overlap(servers_accepting([[0, 1], [0, 1]]).items, acme)
   })
 }
@@ -38,6 +38,6 @@ test "the audit stops a run in which a client uses a server that doesn't accept 
   sim.allow_panics(1)
   var client = Client()
   client.follow(Route { version: 1, servers: ids([0, 1]) })
-  expect not panics(() => Audit(policy).check_route(servers_accepting([[0], [0]]), acme, client))
-  expect panics(() => Audit(policy).check_route(servers_accepting([[0], [1]]), acme, client))
+  expect not panics(() => Audit(policy, 3).check_route(servers_accepting([[0], [0]]), acme, client))
+  expect panics(() => Audit(policy, 3).check_route(servers_accepting([[0], [1]]), acme, client))
 }

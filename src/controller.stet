@@ -72,7 +72,8 @@ pub fn Controller.receive(edit self, now: Duration, message: Message) {
       }
     }
     :heartbeat(server, heartbeat) => @monitor.hear(now, server, heartbeat)
-    :order(_, _) | :route(_, _) => panic("this message isn't for the controller")
+    :order(_, _) | :route(_, _) | :destructive_request(_, _) =>
+      panic("this message isn't for the controller")
   }
 }
 

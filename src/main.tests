@@ -31,6 +31,7 @@ test "a refusal is reported, and the exit code is 1" with scenarios {
 
     Summary
       Most servers that two customers ever shared: 0 (the limit is 1)
+      Lost every server: nobody
       Messages: 14 sent, 0 lost, 0 duplicated
 
     """

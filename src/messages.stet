@@ -19,6 +19,7 @@ pub type Message =
   | route(CustomerId, Route)
   | route_confirmed(CustomerId, Version)
   | heartbeat(ServerId, Heartbeat)
+  | destructive_request(CustomerId, ServerId)
 
 pub fn Message.sender_and_receiver(self) -> (Node, Node) {
   match self {
@@ -26,5 +27,6 @@ pub fn Message.sender_and_receiver(self) -> (Node, Node) {
     :order_confirmed(server, _, _) | :heartbeat(server, _) => (:server(server), :controller)
     :route(customer, _) => (:controller, :client(customer))
     :route_confirmed(customer, _) => (:client(customer), :controller)
+    :destructive_request(customer, server) => (:client(customer), :server(server))
   }
 }

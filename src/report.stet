@@ -67,6 +67,8 @@ fn describe_action(fleet: Fleet, action: Action) -> Text {
     :retire(server) => "{fleet.servers[server].name} is retired"
     :break_down(server) => "{fleet.servers[server].name} breaks"
     :repair(server) => "{fleet.servers[server].name} is repaired"
+    :attack(customer) => "{fleet.customers[customer]} starts sending destructive traffic"
+    :calm(customer) => "{fleet.customers[customer]} stops sending destructive traffic"
     :cut(node) => "{node_name(fleet, node)} is cut off"
     :reconnect(node) => "{node_name(fleet, node)} is reconnected"
   }
@@ -139,8 +141,14 @@ fn refusals(controller: Controller) -> List<Text> {
 fn summary(run: Simulation) -> List<Text> {
   limit = run.controller.ledger.policy.max_overlap
   messages = run.network.totals
+  outages = run.controller.customers
+    .filter(customer => run.audit.outages[customer] > 0s)
+    .map(
+      customer => "{run.controller.fleet.customers[customer]} for {seconds(run.audit.outages[customer])}"
+    )
   [
     "Most servers that two customers ever shared: {run.audit.peak_overlap} (the limit is {limit})",
+    "Lost every server: {if outages.is_empty() { "nobody" } else { outages.join(", ") }}",
     "Messages: {messages.sent} sent, {messages.lost} lost, {messages.duplicated} duplicated",
   ]
 }

@@ -11,6 +11,8 @@ pub type Action =
   | retire(ServerId)
   | break_down(ServerId)
   | repair(ServerId)
+  | attack(CustomerId)
+  | calm(CustomerId)
   | cut(Node)
   | reconnect(Node)
 
@@ -94,6 +96,8 @@ fn Draft.read_event(edit self, at: Duration, words: [Str]) {
     ["retire", name] => :retire(@server(name, at))
     ["break", name] => :break_down(@server(name, at))
     ["repair", name] => :repair(@server(name, at))
+    ["attack", name] => :attack(@customer(name, at))
+    ["calm", name] => :calm(@customer(name, at))
     ["cut", name] => :cut(@node(name, at))
     ["reconnect", name] => :reconnect(@node(name, at))
     else => fail invalid("can't understand the event `{words.join(" ")}`")
@@ -141,6 +145,11 @@ fn Draft.node(self, name: Str, at: Duration) -> Node {
 fn Draft.server(self, name: Str, at: Duration) -> ServerId {
   :server(server) = @node(name, at) else fail invalid("{name} isn't a server")
   server
+}
+
+fn Draft.customer(self, name: Str, at: Duration) -> CustomerId {
+  :client(customer) = @node(name, at) else fail invalid("{name} isn't a customer")
+  customer
 }
 
 fn Draft.finish(self) -> Scenario {

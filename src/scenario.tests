@@ -56,6 +56,7 @@ test mistake_after_basics {
   "delay 2s 1s"                         => "5: the shorter delay has to come first"
   "at -1s cut e1"                       => "5: expected a time such as 250ms, 10s or 2m, but found -1s"
   "at 1s retire acme"                   => "5: acme isn't a server"
+  "at 1s attack e1"                     => "5: e1 isn't a customer"
   "at 1s cut e9"                        => "5: no earlier line declares e9"
   "at 5s join globex\nat 4s cut globex" => "6: globex doesn't arrive until 5s"
   "until 1s\nat 2s cut e1"              => "0: the event at 2s comes after until"

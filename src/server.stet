@@ -33,6 +33,11 @@ pub fn Server.heartbeat(self, now: Duration) -> Heartbeat? {
   if @is_up(now) { Heartbeat { sent_at: now, last_crash: @last_crash } } else { none }
 }
 
+// Crashes and begins to restart, unless the request is from a customer that it doesn't accept.
+pub fn Server.take_destructive_request(edit self, now: Duration, customer: CustomerId) {
+  if @is_up(now) and @accepts(customer) { @last_crash = now }
+}
+
 // Crashes, and stays down until it's repaired.
 pub fn Server.break_down(edit self, now: Duration) {
   if not @is_broken { @last_crash = now }
@@ -40,6 +45,18 @@ pub fn Server.break_down(edit self, now: Duration) {
 }
 
 pub fn Server.repair(edit self) { @is_broken = false }
+
+test "only an accepted customer can crash a server, which then restarts" {
+  customer = CustomerId(0)
+  var server = Server()
+  server.take_destructive_request(1s, customer)
+  expect server.is_up(1s)
+
+  server.obey(Order { customer, version: 1, accept: true })
+  server.take_destructive_request(1s, customer)
+  server.take_destructive_request(2s, customer)
+  expect not server.is_up(2999ms) and server.is_up(3s) and server.accepts(customer)
+}
 
 test "a broken server is silent until it's repaired, and then reports its crash" {
   var server = Server()

@@ -35,7 +35,7 @@ pub fn run(scenario: Scenario, seed: Int) -> Simulation {
     servers: SideTable.filled(fleet.servers, Server()),
     clients: SideTable.filled(fleet.customers, Client()),
     network: Network(scenario.conditions, random.stream(seed, 1)),
-    audit: Audit(scenario.policy),
+    audit: Audit(scenario.policy, fleet.customers.size),
   }
 
   for event in scenario.events {
@@ -56,6 +56,8 @@ fn Simulation.apply(edit self, action: Action) {
     :retire(server) => @controller.retire(server)
     :break_down(server) => @servers[server].break_down(@now)
     :repair(server) => @servers[server].repair()
+    :attack(customer) => @clients[customer].is_attacking = true
+    :calm(customer) => @clients[customer].is_attacking = false
     :cut(node) => @network.cut(node)
     :reconnect(node) => @network.reconnect(node)
   }
@@ -92,6 +94,8 @@ fn Simulation.deliver(edit self, message: Message) {
       @clients[customer].follow(route)
       @network.send(@now, :route_confirmed(customer, route.version))
     }
+    :destructive_request(customer, server) =>
+      @servers[server].take_destructive_request(@now, customer)
     :order_confirmed(_, _, _) | :route_confirmed(_, _) | :heartbeat(_, _) => {
       @controller.receive(@now, message)
       @record_notices()
@@ -103,6 +107,9 @@ fn Simulation.run_tick(edit self) {
   if @ticks % ticks_per_second == 0 {
     @controller.review(@now)
     @record_notices()
+    for customer in @controller.customers {
+      for request in @clients[customer].requests(customer) { @network.send(@now, request) }
+    }
   }
 
   for message in @controller.unconfirmed() { @network.send(@now, message) }
@@ -111,8 +118,16 @@ fn Simulation.run_tick(edit self) {
     @network.send(@now, :heartbeat(server, heartbeat))
   }
 
+  @audit_routes()
+}
+
+fn Simulation.audit_routes(edit self) {
   for customer in @controller.customers {
     @audit.check_route(@servers, customer, @clients[customer])
+    route = @clients[customer].route.servers
+    if not route.is_empty() and not route.any(server => @servers[server].is_up(@now)) {
+      @audit.add_outage(customer, tick)
+    }
   }
 }
 

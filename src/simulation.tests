@@ -131,3 +131,20 @@ test "a server that's silent or has just crashed gets no new customers" (seed: u
   )
   expect end.route_of("a") == ["e3", "e4"] and end.notices().size == 2
 }
+
+// The customers who at some time had no working server.
+fn Simulation.victims(self) -> List<Text> {
+  @controller.customers
+    .filter(customer => @audit.outages[customer] > 0s)
+    .map(customer => @controller.fleet.customers[customer])
+}
+
+test "an attacker takes down its own servers, and leaves everyone else one" (seed: u32) {
+  end = run_lines([twelve_servers, bad_network, "at 20s attack c"], seed)
+  expect end.victims() == ["c"]
+}
+
+test "an outage ends soon after the attack does" {
+  end = run_lines([one_customer, "delay 10ms 10ms", "at 10s attack a", "at 11s calm a"])
+  expect end.audit.outages[end.customer("a")] == 2s
+}
