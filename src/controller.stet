@@ -6,6 +6,7 @@ import ./messages { Message }
 import ./monitor { Monitor }
 import ./placement { Placement }
 import ./search { NoSet, Request, find_set }
+import ./suspicion { Evidence, Tier, rank }
 
 // Something that calls for a new set of servers.
 pub type Need = place(CustomerId) | replace(CustomerId, ServerId)
@@ -16,6 +17,7 @@ pub type Notice =
   | refused(Need, NoSet)
   | switched(CustomerId)
   | drained(CustomerId, ServerId)
+  | suspects(List<Tier>)
 
 pub data Refusal { why: NoSet, openings: Int }
 
@@ -36,6 +38,7 @@ pub type Controller {
 
   // All newcomers need the same thing, so one failed search answers for the rest of them.
   newcomer_refusal: Refusal? = none,
+  pub readonly suspects: List<Tier> = [],
   notices: List<Notice> = [],
 }
 
@@ -61,6 +64,7 @@ pub fn Controller.receive(edit self, now: Duration, message: Message) {
       @ledger.confirm_order(customer, server, version)
       if was_draining and not @ledger.placement(customer).held.has(server) {
         @openings += 1
+        @monitor.note_departure(now, server)
         @notices.push(:drained(customer, server))
       }
     }
@@ -95,7 +99,10 @@ pub fn Controller.unconfirmed(self) -> List<Message> {
 
 // Decides which moves to begin.
 pub fn Controller.review(edit self, now: Duration) {
-  usable = @in_service.filter(server => @monitor.health(now, server) is :healthy)
+  evidence = @monitor.evidence(now)
+  @report_suspects(evidence)
+
+  usable = @in_service.intersection(evidence.healthy)
   if not @usable.has_all(usable) { @openings += 1 }
   @usable = usable
 
@@ -105,6 +112,12 @@ pub fn Controller.review(edit self, now: Duration) {
       if @attempt(need, earlier.get(need)) { break }
     }
   }
+}
+
+fn Controller.report_suspects(edit self, evidence: Evidence) {
+  suspects = rank(evidence, @ledger, @customers)
+  if suspects != @suspects { @notices.push(:suspects(suspects)) }
+  @suspects = suspects
 }
 
 // The moves that this customer is ready for, most pressing first. Only one begins in a review.

@@ -2,6 +2,7 @@
 // reports counts as a failure. Silence doesn't, since that may be the network's fault.
 import ./fleet { Fleet, ServerId }
 import ./messages { Heartbeat }
+import ./suspicion { Evidence }
 
 const silent_after = 5s
 const crash_remembered_for = 10s
@@ -12,6 +13,7 @@ type Record {
   heard_at: Duration = 0s,
   last_crash: Duration? = none,
   crash_forgotten_at: Duration = 0s,
+  customer_left_at: Duration? = none,
 }
 
 pub type Monitor { records: SideTable<ServerId, Record> }
@@ -31,11 +33,34 @@ pub fn Monitor.hear(edit self, now: Duration, server: ServerId, heartbeat: Heart
   record.crash_forgotten_at = now + crash_remembered_for - (heartbeat.sent_at - crash)
 }
 
+pub fn Monitor.note_departure(edit self, now: Duration, server: ServerId) {
+  @records[server].customer_left_at = now
+}
+
 pub fn Monitor.is_silent(self, now: Duration, server: ServerId) -> Bool {
   now - @records[server].heard_at >= silent_after
 }
 
 pub fn Monitor.health(self, now: Duration, server: ServerId) -> Health {
-  if now < @records[server].crash_forgotten_at { return :failing }
+  record = @records[server]
+  if record.last_crash is some(crash) and now < record.crash_forgotten_at {
+    // A crash that a departed customer may have caused isn't held against the ones who stayed.
+    return if record.customer_left_at is some(left) and crash <= left { :unknown } else { :failing }
+  }
+
   if @is_silent(now, server) { :unknown } else { :healthy }
+}
+
+pub fn Monitor.evidence(self, now: Duration) -> Evidence {
+  var evidence = Evidence { failing: Set(), healthy: Set() }
+  for index in 0..@records.items.size {
+    server = ServerId(index)
+    match @health(now, server) {
+      :failing => evidence.failing.add(server)
+      :healthy => evidence.healthy.add(server)
+      :unknown => {}
+    }
+  }
+
+  evidence
 }

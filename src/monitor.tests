@@ -26,3 +26,13 @@ test "a crash counts even if the news was slow, but not if it was old when it wa
   monitor.hear(60s, server, Heartbeat { sent_at: 30s, last_crash: 28s })
   expect monitor.health(60s, server) == :failing
 }
+
+test "a crash stops being evidence when a customer leaves, but the next one counts" {
+  var monitor = new_monitor()
+  monitor.note_departure(3s, server)
+  monitor.hear(4s, server, Heartbeat { sent_at: 3s, last_crash: 1s })
+  expect monitor.health(4s, server) == :unknown
+
+  monitor.hear(6s, server, Heartbeat { sent_at: 6s, last_crash: 4s })
+  expect monitor.health(6s, server) == :failing
+}

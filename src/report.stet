@@ -5,11 +5,16 @@ import ./fleet { CustomerId, Fleet, Node, ServerId }
 import ./scenario { Action }
 import ./search { NoSet, max_tries }
 import ./simulation { Simulation }
+import ./suspicion { Tier }
 
 pub fn report(run: Simulation) -> Text {
   sections = [
     section("Timeline", timeline(run)),
     section("Sets at {seconds(run.now)}", sets(run.controller)),
+    section(
+      "Still suspect",
+      run.controller.suspects.map(tier => describe_tier(run.controller.fleet, tier)),
+    ),
     section("Still refused", refusals(run.controller)),
     section("Summary", summary(run)),
   ]
@@ -33,6 +38,10 @@ fn seconds(time: Duration) -> Text { "{time.seconds()}.{(time.ms() % 1000 / 10).
 
 fn server_names(fleet: Fleet, servers: [ServerId]) -> Text {
   servers.map(server => fleet.servers[server].name).join(" ")
+}
+
+fn customer_names(fleet: Fleet, customers: [CustomerId]) -> Text {
+  customers.map(customer => fleet.customers[customer]).join(", ")
 }
 
 fn node_name(fleet: Fleet, node: Node) -> Str {
@@ -80,10 +89,23 @@ fn describe_notice(fleet: Fleet, notice: Notice) -> Text {
       "{fleet.customers[customer]} {describe_move(fleet, need)} {server_names(fleet, set)}"
     }
     :refused(need, why) => describe_refusal(fleet, need, why)
+    :suspects(tiers) => describe_suspects(fleet, tiers)
     :switched(customer) => "{fleet.customers[customer]} has switched to its new set"
     :drained(customer, server) =>
       "{fleet.customers[customer]} has left {fleet.servers[server].name}"
   }
+}
+
+fn describe_suspects(fleet: Fleet, tiers: [Tier]) -> Text {
+  if tiers.is_empty() { return "nobody is suspect" }
+  tiers.map(tier => describe_tier(fleet, tier)).join("; less so, ")
+}
+
+fn describe_tier(fleet: Fleet, tier: Tier) -> Text {
+  names = customer_names(fleet, tier.customers)
+  failures = tier.failing.with_noun("failing server", "failing servers")
+  if tier.customers.size == 1 { return "{names} is suspect, with {failures}" }
+  "{names} are equally suspect, with {failures} each"
 }
 
 fn describe_move(fleet: Fleet, need: Need) -> Text {

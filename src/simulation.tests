@@ -148,3 +148,29 @@ test "an outage ends soon after the attack does" {
   end = run_lines([one_customer, "delay 10ms 10ms", "at 10s attack a", "at 11s calm a"])
   expect end.audit.outages[end.customer("a")] == 2s
 }
+
+// The names of the customers in the top tier of suspects.
+fn Simulation.prime_suspects(self) -> List<Text> {
+  tier = @controller.suspects.first() else return []
+  tier.customers.map(customer => @controller.fleet.customers[customer])
+}
+
+test "the attacker is the prime suspect, until it stops" {
+  expect run_lines([twelve_servers, bad_network, "at 20s attack c"]).prime_suspects() == ["c"]
+  expect run_lines([twelve_servers, bad_network, "at 20s attack c", "at 40s calm c"])
+      .prime_suspects()
+    == []
+}
+
+test "a network that loses most messages makes nobody suspect" (seed: u32) {
+  end = run_lines([twelve_servers, "loss 90%", "at 30s cut controller"], seed)
+  expect not end.notices().any(notice => notice is :suspects(_))
+}
+
+// There are only three pairs, so any two customers cover both servers of the third.
+const triangle = "zone east e1 e2 e3\nset-size 2\nmax-overlap 1\ncustomers a b c"
+
+test "a bystander whose servers two attackers cover is as suspect as they are" {
+  end = run_lines([triangle, "at 10s attack a", "at 10s attack c"])
+  expect end.prime_suspects() == ["a", "b", "c"]
+}
