@@ -4,12 +4,14 @@ import ./messages { Heartbeat, Order }
 
 const restart_time = 2s
 
+type Power = up | restarting | broken
+
 pub type Server {
   // The newest order about each customer. An order to stop is kept too, or a late copy of the order
   // to start would undo it. Orders are on disk, and survive a crash.
   pub readonly orders: Map<CustomerId, Order> = Map(),
   last_crash: Duration? = none,
-  is_broken: Bool = false,
+  power: Power = :up,
 }
 
 pub fn Server.new() -> Server { Server {} }
@@ -24,46 +26,56 @@ pub fn Server.obey(edit self, order: Order) {
 }
 
 // A server that's down sends and receives nothing.
-pub fn Server.is_up(self, now: Duration) -> Bool {
-  is_restarting = @last_crash is some(crash) and now < crash + restart_time
-  not @is_broken and not is_restarting
-}
+pub fn Server.is_up(self) -> Bool { @power is :up }
 
-pub fn Server.heartbeat(self, now: Duration) -> Heartbeat? {
-  if @is_up(now) { Heartbeat { sent_at: now, last_crash: @last_crash } } else { none }
+// Finishes a restart that's due, and returns the heartbeat to send. The two go together so that a
+// server reports each crash before the next request can bring it down again.
+pub fn Server.tick(edit self, now: Duration) -> Heartbeat? {
+  if @power is :restarting and @last_crash is some(crash) and now >= crash + restart_time {
+    @power = :up
+  }
+
+  if @is_up() { Heartbeat { sent_at: now, last_crash: @last_crash } } else { none }
 }
 
 // Crashes and begins to restart, unless the request is from a customer that it doesn't accept.
 pub fn Server.take_destructive_request(edit self, now: Duration, customer: CustomerId) {
-  if @is_up(now) and @accepts(customer) { @last_crash = now }
+  if @is_up() and @accepts(customer) {
+    @power = :restarting
+    @last_crash = now
+  }
 }
 
 // Crashes, and stays down until it's repaired.
 pub fn Server.break_down(edit self, now: Duration) {
-  if not @is_broken { @last_crash = now }
-  @is_broken = true
+  if @is_up() { @last_crash = now }
+  @power = :broken
 }
 
-pub fn Server.repair(edit self) { @is_broken = false }
+pub fn Server.repair(edit self) {
+  if @power is :broken { @power = :restarting }
+}
 
-test "only an accepted customer can crash a server, which then restarts" {
+test "only an accepted customer can crash a server, which then restarts and says so" {
   customer = CustomerId(0)
   var server = Server()
   server.take_destructive_request(1s, customer)
-  expect server.is_up(1s)
+  expect server.is_up()
 
   server.obey(Order { customer, version: 1, accept: true })
   server.take_destructive_request(1s, customer)
   server.take_destructive_request(2s, customer)
-  expect not server.is_up(2999ms) and server.is_up(3s) and server.accepts(customer)
+  expect server.tick(2999ms) is none and not server.is_up()
+  expect server.tick(3s) == Heartbeat { sent_at: 3s, last_crash: 1s }
+  expect server.is_up() and server.accepts(customer)
 }
 
 test "a broken server is silent until it's repaired, and then reports its crash" {
   var server = Server()
   server.break_down(1s)
-  expect server.heartbeat(1m) is none
+  expect server.tick(1m) is none
   server.repair()
-  expect server.heartbeat(1m) == Heartbeat { sent_at: 1m, last_crash: 1s }
+  expect server.tick(1m) == Heartbeat { sent_at: 1m, last_crash: 1s }
 }
 
 test "a late order to start doesn't undo an order to stop" {

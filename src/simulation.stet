@@ -85,7 +85,7 @@ fn Simulation.deliver_until(edit self, time: Duration) {
 fn Simulation.deliver(edit self, message: Message) {
   match message {
     :order(server, order) => {
-      if not @servers[server].is_up(@now) { return }
+      if not @servers[server].is_up() { return }
       @servers[server].obey(order)
       if order.accept { @audit.check_overlap(@servers.items, order.customer) }
       @network.send(@now, :order_confirmed(server, order.customer, order.version))
@@ -114,7 +114,7 @@ fn Simulation.run_tick(edit self) {
 
   for message in @controller.unconfirmed() { @network.send(@now, message) }
   for server: ServerId, _ in @controller.fleet.servers {
-    heartbeat = @servers[server].heartbeat(@now) else continue
+    heartbeat = @servers[server].tick(@now) else continue
     @network.send(@now, :heartbeat(server, heartbeat))
   }
 
@@ -125,7 +125,7 @@ fn Simulation.audit_routes(edit self) {
   for customer in @controller.customers {
     @audit.check_route(@servers, customer, @clients[customer])
     route = @clients[customer].route.servers
-    if not route.is_empty() and not route.any(server => @servers[server].is_up(@now)) {
+    if not route.is_empty() and not route.any(server => @servers[server].is_up()) {
       @audit.add_outage(customer, tick)
     }
   }

@@ -144,6 +144,11 @@ test "an attacker takes down its own servers, and leaves everyone else one" (see
   expect end.victims() == ["c"]
 }
 
+test "a server that crashes again as soon as it's up is never taken for silent" (seed: u32) {
+  end = run_lines([triangle, "at 10s attack a", "at 10s attack c"], seed)
+  expect end.timeline.all(entry => entry.at < 15s)
+}
+
 test "an outage ends soon after the attack does" {
   end = run_lines([one_customer, "delay 10ms 10ms", "at 10s attack a", "at 11s calm a"])
   expect end.audit.outages[end.customer("a")] == 2s
