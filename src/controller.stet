@@ -1,15 +1,18 @@
 // The rules that the controller follows. It learns about the other nodes only from their messages.
 import random { Rng }
-import ./fleet { CustomerId, Fleet, ServerId }
+import ./fleet { CustomerId, Fleet, Pool, ServerId }
 import ./ledger { Ledger, Policy }
 import ./messages { Message }
 import ./monitor { Monitor }
 import ./placement { Placement }
 import ./search { NoSet, Request, find_set }
-import ./suspicion { Evidence, Tier, rank }
+import ./suspicion { Evidence, Tier, prime_suspects, rank }
+
+// Reports of one attack arrive at different times. Waiting lets a tie show before anyone is moved.
+const wait_for_evidence = 3s
 
 // Something that calls for a new set of servers.
-pub type Need = place(CustomerId) | replace(CustomerId, ServerId)
+pub type Need = place(CustomerId) | replace(CustomerId, ServerId) | isolate(List<CustomerId>)
 
 // What the controller tells its operators.
 pub type Notice =
@@ -39,6 +42,11 @@ pub type Controller {
   // All newcomers need the same thing, so one failed search answers for the rest of them.
   newcomer_refusal: Refusal? = none,
   pub readonly suspects: List<Tier> = [],
+
+  // The customers who are next to be isolated, and when the wait for more evidence began.
+  accused: List<CustomerId> = [],
+  accused_since: Duration = 0s,
+  pub readonly isolated: Set<CustomerId> = Set(),
   notices: List<Notice> = [],
 }
 
@@ -107,6 +115,7 @@ pub fn Controller.review(edit self, now: Duration) {
   @usable = usable
 
   earlier = replace(edit @refusals, Map())
+  if @isolation_due(now, evidence) is some(need) { _ = @attempt(need, earlier.get(need)) }
   for customer in copy @customers {
     for need in @needs_of(now, customer) {
       if @attempt(need, earlier.get(need)) { break }
@@ -118,6 +127,17 @@ fn Controller.report_suspects(edit self, evidence: Evidence) {
   suspects = rank(evidence, @ledger, @customers)
   if suspects != @suspects { @notices.push(:suspects(suspects)) }
   @suspects = suspects
+}
+
+// Equal suspects make up one need, so they're all isolated or none is.
+fn Controller.isolation_due(edit self, now: Duration, evidence: Evidence) -> Need? {
+  accused =
+    prime_suspects(evidence, @ledger, @customers.filter(customer => not @isolated.has(customer)))
+
+  // A new suspect doesn't restart the wait, or a stream of them would put off isolation forever.
+  if @accused.is_empty() or not Set.of(accused).has_all(Set.of(@accused)) { @accused_since = now }
+  @accused = accused
+  if now - @accused_since >= wait_for_evidence { :isolate(accused) } else { none }
 }
 
 // The moves that this customer is ready for, most pressing first. Only one begins in a review.
@@ -159,6 +179,7 @@ fn Controller.attempt(edit self, need: Need, earlier: Refusal?) -> Bool {
 
   for (customer, set) in moves {
     if not @ledger.try_move(customer, set) { panic("the search only proposes acceptable sets") }
+    if need is :isolate(_) { @isolated.add(customer) }
     @notices.push(:moving(need, customer, set))
   }
 
@@ -175,15 +196,33 @@ fn Controller.refuse(edit self, need: Need, why: NoSet, earlier: Refusal?) {
 // Finds a set for each customer that the need is about, without changing the ledger.
 fn Controller.plan(edit self, need: Need) -> List<(CustomerId, List<ServerId>)> {
   match need {
-    :place(customer) => [(customer, @complete(customer, []))]
+    :place(customer) => [(customer, @find(customer, [], :ordinary))]
     :replace(customer, server) => {
       keep = @ledger.placement(customer).target.filter(member => member != server)
-      [(customer, @complete(customer, keep))]
+      [(customer, @find(customer, keep, @fleet.servers[server].pool))]
+    }
+    :isolate(customers) => {
+      var moves = List<(CustomerId, List<ServerId>)>(), taken = List<ServerId>()
+      for customer in customers {
+        set = @find(customer, [], :quarantine, taken)
+        taken.extend(set)
+        moves.push((customer, set))
+      }
+
+      moves
     }
   }
 }
 
-fn Controller.complete(edit self, customer: CustomerId, keep: [ServerId]) -> List<ServerId> {
-  request = Request { customer, keep, candidates: @usable.keys() }
+fn Controller.find(
+  edit self,
+  customer: CustomerId,
+  keep: [ServerId],
+  pool: Pool,
+  taken: [ServerId] = [],
+) -> List<ServerId> {
+  candidates =
+    @usable.keys().filter(server => @fleet.servers[server].pool == pool and not taken.has(server))
+  request = Request { customer, keep, candidates, exclusive: pool is :quarantine }
   find_set(@fleet, @ledger, request, edit @rng)
 }

@@ -111,6 +111,7 @@ fn describe_tier(fleet: Fleet, tier: Tier) -> Text {
 fn describe_move(fleet: Fleet, need: Need) -> Text {
   match need {
     :place(_) => "is assigned"
+    :isolate(_) => "is being isolated on"
     :replace(_, server) => "is replacing {fleet.servers[server].name}, by moving to"
   }
 }
@@ -118,6 +119,7 @@ fn describe_move(fleet: Fleet, need: Need) -> Text {
 fn describe_refusal(fleet: Fleet, need: Need, why: NoSet) -> Text {
   job = match need {
     :place(customer) => "place {fleet.customers[customer]}"
+    :isolate(customers) => "isolate {customer_names(fleet, customers)}"
     :replace(customer, server) =>
       "replace {fleet.servers[server].name} for {fleet.customers[customer]}"
   }
@@ -138,6 +140,7 @@ fn set_row(controller: Controller, customer: CustomerId) -> List<Text> {
   fleet = controller.fleet
   placement = controller.ledger.placement(customer)
   var notes = List<Text>()
+  if controller.isolated.has(customer) { notes.push("isolated") }
   match placement.stage {
     :admitting => notes.push("moving to {server_names(fleet, placement.target)}")
     :switching => notes.push("its client hasn't confirmed this set")

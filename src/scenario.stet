@@ -63,6 +63,7 @@ fn Draft.read_line(edit self, words: [Str]) {
   match words {
     [] => {}
     ["zone", zone, _, ..] => @add_servers(0s, zone, :ordinary, words[2..])
+    ["quarantine", zone, _, ..] => @add_servers(0s, zone, :quarantine, words[2..])
     ["customers", _, ..] => @add_customers(0s, words[1..])
     ["at", time, _, ..] => @read_event(parse_time(time), words[2..])
     else => @read_setting(words)
@@ -93,6 +94,7 @@ fn Draft.read_event(edit self, at: Duration, words: [Str]) {
   action: Action = match words {
     ["join", _, ..] => return @add_customers(at, words[1..])
     ["add", "zone", zone, _, ..] => return @add_servers(at, zone, :ordinary, words[3..])
+    ["add", "quarantine", zone, _, ..] => return @add_servers(at, zone, :quarantine, words[3..])
     ["retire", name] => :retire(@server(name, at))
     ["break", name] => :break_down(@server(name, at))
     ["repair", name] => :repair(@server(name, at))

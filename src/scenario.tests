@@ -36,8 +36,9 @@ test "reads a scenario, and puts its events in order" {
   ]
 }
 
-test "a zone that opens later doesn't tighten the default zone limit" {
+test "a later zone, or one for quarantine, doesn't tighten the default zone limit" {
   expect parse(basics + "at 1s add zone west w1").policy.max_per_zone == 2
+  expect parse(basics + "quarantine west q1").policy.max_per_zone == 2
   expect parse(basics + "max-per-zone 1").policy.max_per_zone == 1
 }
 

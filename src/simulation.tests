@@ -146,7 +146,7 @@ test "an attacker takes down its own servers, and leaves everyone else one" (see
 
 test "a server that crashes again as soon as it's up is never taken for silent" (seed: u32) {
   end = run_lines([triangle, "at 10s attack a", "at 10s attack c"], seed)
-  expect end.timeline.all(entry => entry.at < 15s)
+  expect end.timeline.all(entry => entry.at < 15s or entry.what is not :notice(:suspects(_)))
 }
 
 test "an outage ends soon after the attack does" {
@@ -178,4 +178,55 @@ const triangle = "zone east e1 e2 e3\nset-size 2\nmax-overlap 1\ncustomers a b c
 test "a bystander whose servers two attackers cover is as suspect as they are" {
   end = run_lines([triangle, "at 10s attack a", "at 10s attack c"])
   expect end.prime_suspects() == ["a", "b", "c"]
+}
+
+const room_for_one = "quarantine east qe\nquarantine west qw\nquarantine north qn"
+
+// Everyone who has been isolated at some time, in that order.
+fn Simulation.ever_isolated(self) -> List<Text> {
+  @notices().filter_map(notice => {
+    :moving(:isolate(_), customer, _) = notice else return none
+    @controller.fleet.customers[customer]
+  })
+}
+
+test "the attacker alone is isolated, and the ordinary servers recover" (seed: u32) {
+  end = run_lines([twelve_servers, room_for_one, bad_network, "at 20s attack c", "until 2m"], seed)
+  expect end.ever_isolated() == ["c"] and end.route_of("c") == ["qe", "qw", "qn"]
+  expect end.is_at_rest() and end.victims() == ["c"]
+  expect end.servers.items[..12].all(server => server.is_up())
+}
+
+test "an attacker is isolated even though one of its servers is dead" {
+  end = run_lines([
+    "zone east e1 e2 e3\nquarantine east q1 q2 q3\nset-size 3\nmax-overlap 1\ncustomers a",
+    "at 5s break e1\nat 5s attack a",
+  ])
+  expect end.route_of("a") == ["q1", "q2", "q3"]
+}
+
+const two_attackers = "at 10s attack a\nat 10s attack c"
+
+test "equal suspects are isolated together or not at all" {
+  cramped = run_lines([triangle, "quarantine east q1 q2 q3 q4 q5", two_attackers])
+  expect cramped.controller.ledger
+    == run_lines([triangle, "quarantine east q1 q2 q3 q4 q5"]).controller.ledger
+  expect cramped.controller.refusals.keys() is [:isolate(customers)] and customers.size == 3
+
+  roomy = run_lines([
+    triangle,
+    "quarantine east q1 q2 q3 q4 q5",
+    two_attackers,
+    "at 30s add quarantine east q6",
+  ])
+  expect roomy.ever_isolated() == ["a", "b", "c"] and roomy.prime_suspects() == ["a", "c"]
+}
+
+test "a retired quarantine server is replaced from the quarantine pool" {
+  end = run_lines([
+    one_customer,
+    "quarantine east q1 q2\nat 5s attack a",
+    "at 30s add zone east e3\nat 30s retire q1\nat 40s add quarantine east q3",
+  ])
+  expect end.route_of("a") == ["q2", "q3"]
 }

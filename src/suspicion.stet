@@ -25,3 +25,17 @@ pub fn rank(evidence: Evidence, ledger: Ledger, customers: [CustomerId]) -> List
 
   tiers
 }
+
+// The top tier, if it has more failing servers than it could share with any one other customer.
+pub fn prime_suspects(
+  evidence: Evidence,
+  ledger: Ledger,
+  customers: [CustomerId],
+) -> List<CustomerId> {
+  tiers = rank(evidence, ledger, customers)
+  if tiers.first() is some(top) and top.failing > ledger.policy.max_overlap {
+    top.customers
+  } else {
+    []
+  }
+}

@@ -42,3 +42,8 @@ test "customers who explain the same number of failures are in one tier" {
 test "a customer who explains more failures ranks higher" {
   expect ranking([0, 1], [5]) == "2:0 1:3,4"
 }
+
+test "failures that one neighbor could have caused aren't enough for isolation" {
+  expect prime_suspects(evidence_of([0], []), square(), everyone()).is_empty()
+  expect prime_suspects(evidence_of([0, 1], []), square(), everyone()) == [CustomerId(0)]
+}
