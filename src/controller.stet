@@ -11,8 +11,15 @@ import ./suspicion { Evidence, Tier, prime_suspects, rank }
 // Reports of one attack arrive at different times. Waiting lets a tie show before anyone is moved.
 const wait_for_evidence = 3s
 
+// How long an isolated customer's servers have to stay sound before it may leave quarantine.
+const probation = 20s
+
 // Something that calls for a new set of servers.
-pub type Need = place(CustomerId) | replace(CustomerId, ServerId) | isolate(List<CustomerId>)
+pub type Need =
+  | place(CustomerId)
+  | replace(CustomerId, ServerId)
+  | isolate(List<CustomerId>)
+  | release(CustomerId)
 
 // What the controller tells its operators.
 pub type Notice =
@@ -46,7 +53,9 @@ pub type Controller {
   // The customers who are next to be isolated, and when the wait for more evidence began.
   accused: List<CustomerId> = [],
   accused_since: Duration = 0s,
-  pub readonly isolated: Set<CustomerId> = Set(),
+
+  // Each isolated customer, and when its probation last began.
+  pub readonly isolated: Map<CustomerId, Duration> = Map(),
   notices: List<Notice> = [],
 }
 
@@ -109,16 +118,17 @@ pub fn Controller.unconfirmed(self) -> List<Message> {
 pub fn Controller.review(edit self, now: Duration) {
   evidence = @monitor.evidence(now)
   @report_suspects(evidence)
+  @restart_probations(now, evidence)
 
   usable = @in_service.intersection(evidence.healthy)
   if not @usable.has_all(usable) { @openings += 1 }
   @usable = usable
 
   earlier = replace(edit @refusals, Map())
-  if @isolation_due(now, evidence) is some(need) { _ = @attempt(need, earlier.get(need)) }
+  if @isolation_due(now, evidence) is some(need) { _ = @attempt(now, need, earlier.get(need)) }
   for customer in copy @customers {
     for need in @needs_of(now, customer) {
-      if @attempt(need, earlier.get(need)) { break }
+      if @attempt(now, need, earlier.get(need)) { break }
     }
   }
 }
@@ -127,6 +137,15 @@ fn Controller.report_suspects(edit self, evidence: Evidence) {
   suspects = rank(evidence, @ledger, @customers)
   if suspects != @suspects { @notices.push(:suspects(suspects)) }
   @suspects = suspects
+}
+
+fn Controller.restart_probations(edit self, now: Duration, evidence: Evidence) {
+  for customer in @isolated.keys() {
+    placement = @ledger.placement(customer)
+    if placement.stage is not :steady or not evidence.shows_calm(placement.route) {
+      @isolated[customer] = now
+    }
+  }
 }
 
 // Equal suspects make up one need, so they're all isolated or none is.
@@ -154,7 +173,12 @@ fn Controller.needs_of(self, now: Duration, customer: CustomerId) -> List<Need> 
     )
   }
 
-  to_replace.map(server => :replace(customer, server))
+  var needs: List<Need> = to_replace.map(server => :replace(customer, server))
+  if @isolated.get(customer) is some(since) and now - since >= probation {
+    needs.insert(0, :release(customer))
+  }
+
+  needs
 }
 
 // A silent server may never confirm that it has stopped, so the next move doesn't wait for it.
@@ -165,7 +189,7 @@ fn Controller.has_finished_move(self, now: Duration, placement: Placement) -> Bo
 }
 
 // Begins the moves that meet this need, or records a refusal and returns false.
-fn Controller.attempt(edit self, need: Need, earlier: Refusal?) -> Bool {
+fn Controller.attempt(edit self, now: Duration, need: Need, earlier: Refusal?) -> Bool {
   known = if need is :place(_) { @newcomer_refusal } else { earlier }
   if known is some(refusal) and refusal.openings == @openings {
     @refuse(need, refusal.why, earlier)
@@ -179,7 +203,8 @@ fn Controller.attempt(edit self, need: Need, earlier: Refusal?) -> Bool {
 
   for (customer, set) in moves {
     if not @ledger.try_move(customer, set) { panic("the search only proposes acceptable sets") }
-    if need is :isolate(_) { @isolated.add(customer) }
+    if need is :isolate(_) { @isolated[customer] = now }
+    if need is :release(_) { @isolated.swap_remove(customer) }
     @notices.push(:moving(need, customer, set))
   }
 
@@ -196,7 +221,7 @@ fn Controller.refuse(edit self, need: Need, why: NoSet, earlier: Refusal?) {
 // Finds a set for each customer that the need is about, without changing the ledger.
 fn Controller.plan(edit self, need: Need) -> List<(CustomerId, List<ServerId>)> {
   match need {
-    :place(customer) => [(customer, @find(customer, [], :ordinary))]
+    :place(customer) | :release(customer) => [(customer, @find(customer, [], :ordinary))]
     :replace(customer, server) => {
       keep = @ledger.placement(customer).target.filter(member => member != server)
       [(customer, @find(customer, keep, @fleet.servers[server].pool))]

@@ -111,6 +111,7 @@ fn describe_tier(fleet: Fleet, tier: Tier) -> Text {
 fn describe_move(fleet: Fleet, need: Need) -> Text {
   match need {
     :place(_) => "is assigned"
+    :release(_) => "is cleared, and is leaving quarantine for"
     :isolate(_) => "is being isolated on"
     :replace(_, server) => "is replacing {fleet.servers[server].name}, by moving to"
   }
@@ -119,6 +120,7 @@ fn describe_move(fleet: Fleet, need: Need) -> Text {
 fn describe_refusal(fleet: Fleet, need: Need, why: NoSet) -> Text {
   job = match need {
     :place(customer) => "place {fleet.customers[customer]}"
+    :release(customer) => "release {fleet.customers[customer]}"
     :isolate(customers) => "isolate {customer_names(fleet, customers)}"
     :replace(customer, server) =>
       "replace {fleet.servers[server].name} for {fleet.customers[customer]}"

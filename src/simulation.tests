@@ -230,3 +230,50 @@ test "a retired quarantine server is replaced from the quarantine pool" {
   ])
   expect end.route_of("a") == ["q2", "q3"]
 }
+
+fn Simulation.isolated(self) -> List<Text> {
+  @controller.isolated.map((customer, _) => @controller.fleet.customers[customer]).sorted()
+}
+
+test "quarantine tells a bystander from the attackers, and lets it go" (seed: u32) {
+  end = run_lines(
+    [triangle, "quarantine east q1 q2 q3 q4 q5 q6", bad_network, two_attackers, "until 3m"],
+    seed,
+  )
+  expect end.isolated() == ["a", "c"] and end.route_of("b").all(server => server.starts_with("e"))
+}
+
+test "a customer who calms down is released, and its quarantine servers take the next attacker" {
+  end = run_lines([
+    twelve_servers,
+    room_for_one,
+    "at 5s attack c",
+    "at 30s calm c",
+    "at 40s attack e",
+    "until 2m",
+  ])
+  expect end.ever_isolated() == ["c", "e"] and end.isolated() == ["e"] and end.is_at_rest()
+}
+
+test "an attacker isn't released while the controller can't hear its servers" {
+  end = run_lines([
+    one_customer,
+    "quarantine east q1 q2",
+    "at 5s attack a",
+    "at 30s cut q1",
+    "at 30s cut q2",
+  ])
+  expect end.isolated() == ["a"]
+}
+
+test "a cleared customer stays in quarantine if there's no acceptable set outside it" {
+  end = run_lines([
+    one_customer,
+    "quarantine east q1 q2",
+    "at 5s attack a",
+    "at 30s calm a",
+    "at 30s join b",
+  ])
+  expect end.route_of("a") == ["q1", "q2"]
+  expect end.controller.refusals.keys() == [:release(end.customer("a"))]
+}

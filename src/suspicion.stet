@@ -15,6 +15,11 @@ fn Evidence.score(self, route: [ServerId]) -> Int {
   route.count(server => @failing.has(server))
 }
 
+// Silence alone doesn't show that a customer has calmed down.
+pub fn Evidence.shows_calm(self, route: [ServerId]) -> Bool {
+  route.any(server => @healthy.has(server)) and not route.any(server => @failing.has(server))
+}
+
 // The suspects among these customers, most suspect first.
 pub fn rank(evidence: Evidence, ledger: Ledger, customers: [CustomerId]) -> List<Tier> {
   var tiers = List<Tier>()
