@@ -34,7 +34,7 @@ pub data Refusal { why: NoSet, openings: Int }
 pub type Controller {
   pub readonly fleet: Fleet,
   pub readonly ledger: Ledger,
-  monitor: Monitor,
+  pub readonly monitor: Monitor,
   rng: Rng,
   pub readonly customers: List<CustomerId> = [],  // Those who have joined, earliest first.
   pub readonly in_service: Set<ServerId> = Set(),

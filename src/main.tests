@@ -29,6 +29,9 @@ test "a refusal is reported, and the exit code is 1" with scenarios {
     Still refused
       can't place globex: there is no acceptable set, so nothing changes
 
+    Worst days
+      acme would take down e1 w1, affecting nobody else
+
     Summary
       Most servers that two customers ever shared: 0 (the limit is 1)
       Lost every server: nobody
@@ -44,6 +47,19 @@ test "the exit code is 0 if the refusal was overcome" with scenarios {
   with_tool(() => {
     result = run_command("- --seed 5", input: one_too_many + "\nat 0s add zone east e2")
     expect result.exit_code == 0 and result.stdout.contains("globex has switched to its new set")
+  })
+}
+
+test "a worst day warns of a neighbor whose other server is already dead" with scenarios {
+  input = one_too_many.replace("until 1s", "at 1s add zone east e2\nat 5s break e2")
+  with_tool(() => {
+    expect run_command("-", input: input).stdout.contains("""
+      Worst days
+        acme would take down e1 w1, affecting 1 customer
+          left with NO healthy server: globex (loses w1)
+        globex would take down w1 e2, affecting 1 customer
+          left with 1 healthy server: acme (loses w1)
+      """)
   })
 }
 

@@ -6,6 +6,7 @@ import ./scenario { Action }
 import ./search { NoSet, max_tries }
 import ./simulation { Simulation }
 import ./suspicion { Tier }
+import ./worst_day { Impact, worst_day }
 
 pub fn report(run: Simulation) -> Text {
   sections = [
@@ -16,6 +17,7 @@ pub fn report(run: Simulation) -> Text {
       run.controller.suspects.map(tier => describe_tier(run.controller.fleet, tier)),
     ),
     section("Still refused", refusals(run.controller)),
+    section("Worst days", worst_days(run.controller, run.now)),
     section("Summary", summary(run)),
   ]
 
@@ -163,6 +165,44 @@ fn set_row(controller: Controller, customer: CustomerId) -> List<Text> {
 
 fn refusals(controller: Controller) -> List<Text> {
   controller.refusals.map((need, refusal) => describe_refusal(controller.fleet, need, refusal.why))
+}
+
+fn worst_days(controller: Controller, now: Duration) -> List<Text> {
+  fleet = controller.fleet
+  healthy = controller.monitor.evidence(now).healthy
+  var lines = List<Text>()
+  for culprit in controller.customers {
+    held = controller.ledger.placement(culprit).held
+    if held.is_empty() { continue }
+    impacts = worst_day(controller.ledger, healthy, culprit)
+    affected = if impacts.is_empty() {
+      "nobody else"
+    } else {
+      impacts.size.with_noun("customer", "customers")
+    }
+
+    lines.push(
+      "{fleet.customers[culprit]} would take down {server_names(fleet, held)}, affecting {affected}"
+    )
+    for left, group in impacts.sorted_by(impact => impact.left).group_by(impact => impact.left) {
+      lines.push("  {describe_impacts(fleet, left, group)}")
+    }
+  }
+
+  lines
+}
+
+fn describe_impacts(fleet: Fleet, left: Int, impacts: [Impact]) -> Text {
+  losses = impacts.map(
+    impact => "{fleet.customers[impact.customer]} (loses {server_names(fleet, impact.lost)})"
+  )
+  servers = if left == 0 {
+    "NO healthy server"
+  } else {
+    left.with_noun("healthy server", "healthy servers")
+  }
+
+  "left with {servers}: {losses.join(", ")}"
 }
 
 fn summary(run: Simulation) -> List<Text> {
