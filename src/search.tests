@@ -82,6 +82,17 @@ test "the small zones aren't used up while the large one has servers" (seed: u32
   expect place_all(fleet_of([1, 1, 2], 2), policy, seed).size == 2
 }
 
+// Isolating several suspects relies on this, since it finds their sets one after another.
+test "with no overlap allowed, as many sets are found as the zones can hold" (seed: u32) {
+  var rng = random.new(seed)
+  zone_sizes = List.filled_by(4, _ => rng.between(1, 8))
+  policy = Policy { set_size: rng.between(1, 4), max_overlap: 0, max_per_zone: rng.between(1, 3) }
+  placed = place_all(fleet_of(zone_sizes, 40), policy, seed).size
+  one_more = placed + 1
+  expect zone_sizes.sum(size => min(size, one_more * policy.max_per_zone))
+    < one_more * policy.set_size
+}
+
 test "a search that runs out of tries doesn't say that no set exists" {
   fleet = fleet_of([3], 1)
   ledger = Ledger(Policy { set_size: 3, max_overlap: 1, max_per_zone: 3 }, 1)
