@@ -2,7 +2,7 @@
 // the overlap limit.
 import ./fleet { CustomerId, ServerId }
 import ./messages { Version }
-import ./placement { Placement, union }
+import ./placement { Placement, is_distinct, is_within, union }
 
 pub data Policy { set_size: Size, max_overlap: Size, max_per_zone: Size }
   where max_overlap < set_size
@@ -10,6 +10,28 @@ pub data Policy { set_size: Size, max_overlap: Size, max_per_zone: Size }
 pub type Ledger {
   pub readonly policy: Policy,
   pub readonly placements: List<Placement>,  // One for each customer, in order of their ids.
+}
+  // No two customers hold more servers in common than the limit.
+  claim every i, first in @placements {
+    every j, second in @placements {
+      i == j or overlap(first.held, second.held) <= @policy.max_overlap
+    }
+  }
+
+pub spec fn overlap(first: [ServerId], second: [ServerId]) -> Int {
+  first.count(server => second.has(server))
+}
+
+// Two sets overlap no more than another two, if all that they share is shared by those too.
+pub proof fn overlap_is_at_most(a: [ServerId], b: [ServerId], c: [ServerId], d: [ServerId]) {
+  require is_distinct(a),
+    every server in a {
+      if b.has(server) { c.has(server) and d.has(server) }
+    }
+
+  claim overlap(a, b) <= overlap(c, d)
+
+  pigeonhole(a.filter(server => b.has(server)), server => server, c.filter(server => d.has(server)))
 }
 
 pub fn Ledger.new(policy: Policy, customer_count: Size) -> Ledger {
@@ -19,6 +41,14 @@ pub fn Ledger.new(policy: Policy, customer_count: Size) -> Ledger {
 pub fn Ledger.placement(self, customer: CustomerId) -> read Placement { @placements[Int(customer)] }
 
 fn Ledger.allows(self, customer: CustomerId, target: [ServerId]) -> Bool {
+  claim result
+    == (target.size == @policy.set_size
+      and is_distinct(target)
+      and every index, other in @placements {
+        index == Int(customer)
+          or overlap(union(@placement(customer).held, target), other.held) <= @policy.max_overlap
+      })
+
   if target.size != @policy.set_size { return false }
   for at, server in target {
     if target[..at].has(server) { return false }
@@ -35,15 +65,51 @@ fn Ledger.allows(self, customer: CustomerId, target: [ServerId]) -> Bool {
 
 // Begins a move, or returns false and changes nothing.
 pub fn Ledger.try_move(edit self, customer: CustomerId, target: [ServerId]) -> Bool {
+  claim result == (old self).allows(customer, target)
+  claim if result { @placement(customer).target == target } else { identical(self, old self) }
+
   if not @allows(customer, target) { return false }
+  spec during_move = union(@placement(customer).held, target)
   @placements[Int(customer)].move_to(target)
+  spec held = @placements[Int(customer)].held
+  prove every other in @placements {
+    overlap(held, other.held) <= overlap(during_move, other.held)
+      and overlap(other.held, held) <= overlap(during_move, other.held)
+  } by {
+    overlap_is_at_most(held, other.held, during_move, other.held)
+    overlap_is_at_most(other.held, held, during_move, other.held)
+  }
+
   true
 }
 
 pub fn Ledger.confirm_order(edit self, customer: CustomerId, server: ServerId, version: Version) {
   @placements[Int(customer)].confirm_order(server, version)
+  spec before = (old @placements)[Int(customer)].held
+  spec held = @placements[Int(customer)].held
+  prove every other in @placements {
+    overlap(held, other.held) <= overlap(before, other.held)
+      and overlap(other.held, held) <= overlap(other.held, before)
+  } by {
+    overlap_is_at_most(held, other.held, before, other.held)
+    overlap_is_at_most(other.held, held, other.held, before)
+  }
 }
 
 pub fn Ledger.confirm_route(edit self, customer: CustomerId, version: Version) {
   @placements[Int(customer)].confirm_route(version)
+}
+
+// Whichever servers one customer takes down, each other customer with a full set has one left.
+pub proof fn a_server_survives(ledger: Ledger, culprit: Int, other: Int, route: [ServerId]) {
+  require 0 <= culprit < ledger.placements.size,
+    0 <= other < ledger.placements.size,
+    culprit != other
+  require route.size == ledger.policy.set_size,
+    is_distinct(route),
+    is_within(route, ledger.placements[other].held)
+  claim any server in route { not ledger.placements[culprit].held.has(server) }
+
+  down = ledger.placements[culprit].held
+  overlap_is_at_most(route, down, ledger.placements[other].held, down)
 }

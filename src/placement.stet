@@ -29,16 +29,38 @@ pub type Placement {
   // Every server that may accept the customer, old or new. These count toward the overlap limit.
   pub readonly held: List<ServerId> = [],
 }
+  claim is_distinct(@held) and is_distinct(@target) and is_distinct(@route)
+  claim is_within(@route, @in_use) and is_within(@in_use, @held) and is_within(@target, @held)
+  claim is_within(@awaited, @target)
+  claim @stage is :admitting or (@awaited.is_empty() and @route == @target)
+
+pub spec fn is_distinct(servers: [ServerId]) -> Bool { servers.all_distinct(server => server) }
+
+pub spec fn is_within(part: [ServerId], whole: [ServerId]) -> Bool {
+  every server in part { whole.has(server) }
+}
 
 pub fn Placement.new() -> Placement { Placement {} }
 
 pub fn union(first: [ServerId], second: [ServerId]) -> List<ServerId> {
+  claim every server: ServerId {
+    result.has(server) == (first.has(server) or second.has(server))
+  }
+
+  claim if is_distinct(first) { is_distinct(result) }
+
   var both = copy first
   for server in second { both.push_unique(server) }
   both
 }
 
 pub fn Placement.move_to(edit self, target: [ServerId]) {
+  proved require is_distinct(target)
+  claim @target == target and @version == old @version + 1
+  claim every server: ServerId {
+    @held.has(server) == ((old @held).has(server) or target.has(server))
+  }
+
   @version += 1
   @target = target
   @held = union(@held, target)
@@ -72,6 +94,8 @@ pub fn Placement.pending_route(self) -> Route? {
 }
 
 pub fn Placement.confirm_order(edit self, server: ServerId, version: Version) {
+  claim is_within(@held, old @held)
+
   if version != @version { return }
   if @is_draining(server) {
     @held.retain(other => other != server)
