@@ -190,6 +190,17 @@ fn Controller.has_finished_move(self, now: Duration, placement: Placement) -> Bo
 
 // Begins the moves that meet this need, or records a refusal and returns false.
 fn Controller.attempt(edit self, now: Duration, need: Need, earlier: Refusal?) -> Bool {
+  // A refusal is on record, and moves nobody, not even part of a group.
+  claim result
+    or (@refusals.has(need)
+      and identical(@ledger, old @ledger)
+      and identical(@isolated, old @isolated))
+
+  // It's announced, unless the last review refused the same need for the same reason.
+  claim result
+    or earlier?.why == @refusals[need].why
+    or @notices == old @notices + [:refused(need, @refusals[need].why)]
+
   known = if need is :place(_) { @newcomer_refusal } else { earlier }
   if known is some(refusal) and refusal.openings == @openings {
     @refuse(need, refusal.why, earlier)

@@ -10,6 +10,16 @@ pub data Impact {
 }
 
 pub fn worst_day(ledger: Ledger, healthy: Set<ServerId>, culprit: CustomerId) -> List<Impact> {
+  // Everyone else who uses one of the culprit's servers is listed.
+  claim every index, other in ledger.placements {
+    if index != Int(culprit)
+        and any server in other.in_use { ledger.placements[Int(culprit)].held.has(server) } {
+      any impact in result { Int(impact.customer) == index }
+    }
+  }
+
+  claim every impact in result { is_true_of(impact, ledger, healthy, Int(culprit)) }
+
   down = ledger.placement(culprit).held
   var impacts = List<Impact>()
   for index, placement in ledger.placements {
@@ -19,6 +29,19 @@ pub fn worst_day(ledger: Ledger, healthy: Set<ServerId>, culprit: CustomerId) ->
   }
 
   impacts
+}
+
+// The impact is on someone else, who loses exactly these servers and has exactly this many left.
+spec fn is_true_of(impact: Impact, ledger: Ledger, healthy: Set<ServerId>, culprit: Int) -> Bool {
+  victim = ledger.placements.get(Int(impact.customer)) else return false
+  source = ledger.placements.get(culprit) else return false
+  down = source.held
+  Int(impact.customer) != culprit
+    and not impact.lost.is_empty()
+    and (every server: ServerId {
+      impact.lost.has(server) == (victim.in_use.has(server) and down.has(server))
+    })
+    and impact.left == victim.route.count(server => healthy.has(server) and not down.has(server))
 }
 
 fn impact_on(
