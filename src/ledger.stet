@@ -90,9 +90,6 @@ pub fn Ledger.confirm_order(edit self, customer: CustomerId, server: ServerId, v
   prove every other in @placements {
     overlap(held, other.held) <= overlap(before, other.held)
       and overlap(other.held, held) <= overlap(other.held, before)
-  } by {
-    overlap_is_at_most(held, other.held, before, other.held)
-    overlap_is_at_most(other.held, held, other.held, before)
   }
 }
 
