@@ -40,6 +40,8 @@ pub fn Server.tick(edit self, now: Duration) -> Heartbeat? {
 
 // Crashes and begins to restart, unless the request is from a customer that it doesn't accept.
 pub fn Server.take_destructive_request(edit self, now: Duration, customer: CustomerId) {
+  claim if not (old self).accepts(customer) { identical(self, old self) }
+
   if @is_up() and @accepts(customer) {
     @power = :restarting
     @last_crash = now
