@@ -26,6 +26,15 @@ echo 'customers globex' >> small.txt
 expect_exit 1 "$PROGRAM" small.txt
 expect_text out "can't place globex"
 
+examples=$(dirname "$0")/../examples
+expect_exit 0 "$PROGRAM" "$examples/busy-day.txt"
+expect_text out 'hooli is being isolated on qe qw qn'
+expect_text out 'Lost every server: hooli for 8.00s'
+
+expect_exit 0 "$PROGRAM" "$examples/tie.txt"
+expect_text out 'acme, globex, hooli are equally suspect'
+expect_text out 'globex is cleared'
+
 expect_exit 2 "$PROGRAM" missing
 expect_text err 'no such file or folder'
 
