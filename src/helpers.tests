@@ -1,3 +1,4 @@
+import random
 import ./fleet { CustomerId, Fleet, Machine, ServerId, ZoneId }
 import ./ledger { Ledger }
 
@@ -31,4 +32,41 @@ pub fn fleet_of(zone_sizes: [Int], customer_count: Size) -> Fleet {
 
 pub fn all_servers(fleet: Fleet) -> List<ServerId> {
   List.filled_by(fleet.servers.size, index => ServerId(index))
+}
+
+// A minute of random events in a small fleet, where moves often get in each other's way. Everything
+// is mended at the end of the minute. Only the given customers attack.
+pub fn turmoil(seed: Int, attackers: [Str], servers_break: Bool) -> Text {
+  var rng = random.new(seed)
+  set_size = rng.between(2, 3)
+  servers = ["e1", "e2", "e3", "e4", "e5", "w1", "w2", "w3", "w4", "w5", "q1", "q2", "q3", "q4"]
+  nodes = ["controller", "a", "b", "c", "d", "e1", "e2", "w1", "w2", "q1"]
+  var lines: List<Text> = [
+    "zone east e1 e2 e3 e4 e5\nzone west w1 w2 w3 w4 w5\nquarantine east q1 q2\nquarantine west q3 q4",
+    "customers a b c d\nat {rng.below(60)}s join e f\nuntil 200s",
+    "set-size {set_size}\nmax-overlap {rng.below(set_size)}",
+    "loss {rng.below(50)}%\nduplicates {rng.below(50)}%\ndelay 0s {rng.below(3000)}ms",
+  ]
+
+  for _ in 0..rng.below(30) {
+    server = servers[rng.below(servers.size)]
+    node = nodes[rng.below(nodes.size)]
+    attacker = attackers[rng.below(attackers.size)]
+    event = match rng.below(8) {
+      0 | 1 => "retire {server}"
+      2 => "cut {node}"
+      3 => "reconnect {node}"
+      4 => "attack {attacker}"
+      5 => "calm {attacker}"
+      6 if servers_break => "break {server}"
+      else => "repair {server}"
+    }
+
+    lines.push("at {rng.below(60_000)}ms {event}")
+  }
+
+  for node in nodes { lines.push("at 60s reconnect {node}") }
+  for server in servers { lines.push("at 60s repair {server}") }
+  for attacker in attackers { lines.push("at 60s calm {attacker}") }
+  lines.join("\n")
 }

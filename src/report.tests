@@ -1,0 +1,210 @@
+import ./helpers { turmoil }
+import ./scenario { Scenario, parse }
+import ./simulation
+
+// The lines under this title, without the section's indent.
+fn lines_under(title: Str, run: Simulation) -> List<Text> {
+  text = report(run)
+  for part in text.split_text("\n\n") {
+    if part.starts_with(title) { return part.lines()[1..].map(line => "{line[2..]}") }
+  }
+
+  []
+}
+
+fn section_of(title: Str, lines: [Str]) -> Text {
+  lines_under(title, simulation.run(parse(lines.join("\n")), 1)).join("\n")
+}
+
+// Acme has e1 and e2, and Globex has e2 and e3.
+const neighbors = """
+  zone east e1 e2
+  set-size 2
+  max-overlap 1
+  delay 10ms 10ms
+  customers acme
+  at 1s add zone east e3
+  at 1s join globex
+  """
+
+test "a customer who is held up at any stage of a move has a worst day on old and new servers" {
+  (obstacle, row, globex_day) = each(
+    (
+      "cut e4",
+      "e1 e2  moving to e1 e4",
+      "1 customer\n  left with 1 healthy server: acme (loses e2)",
+    ),
+    (
+      "cut acme",
+      "e1 e4  its client hasn't confirmed this set; still counted on e2",
+      "1 customer\n  left with 2 healthy servers: acme (loses e2)",
+    ),
+    ("cut e2", "e1 e4  still counted on e2", "nobody else"),
+  )
+
+  lines = [neighbors, "at 3s add zone east e4\nat 3s retire e2\nuntil 5s", "at 3s {obstacle}"]
+  expect section_of("Sets at 5.00s", lines) == "acme    {row}\nglobex  e2 e3"
+  expect section_of("Worst days", lines) == """
+    acme would take down e1 e2 e4, affecting 1 customer
+      left with 1 healthy server: globex (loses e2)
+    globex would take down e2 e3, affecting {globex_day}
+    """
+}
+
+// A random run that's stopped while it's still in turmoil.
+fn interrupted_run(seed: u32) -> Simulation {
+  whole = parse(turmoil(seed, ["a", "b", "c"], servers_break: true))
+  until = (seed % 240 + 1) * 250ms
+  events = whole.events.filter(event => event.at <= until)
+  simulation.run(Scenario { ..whole, events, until }, seed)
+}
+
+// Writes one customer's worst day from the records, without the report's code or worst_day.
+fn plain_worst_day(run: Simulation, culprit: CustomerId) -> List<Text> {
+  controller = run.controller
+  fleet = controller.fleet
+  down = controller.ledger.placement(culprit).held
+  if down.is_empty() { return [] }
+  var groups = List<Text>(), affected = 0
+  for left in 0..=controller.ledger.policy.set_size {
+    var victims = List<Text>()
+    for other: CustomerId, name in fleet.customers {
+      placement = controller.ledger.placement(other)
+      lost = placement.in_use.filter(server => down.has(server))
+      survivors = placement.route.count(server => {
+        not down.has(server) and controller.monitor.health(run.now, server) is :healthy
+      })
+
+      if other == culprit or lost.is_empty() or survivors != left { continue }
+      victims.push("{name} (loses {lost.map(server => fleet.servers[server].name).join(" ")})")
+    }
+
+    if victims.is_empty() { continue }
+    affected += victims.size
+    servers = ["NO healthy server", "1 healthy server", "2 healthy servers", "3 healthy servers"]
+    groups.push("  left with {servers[left]}: {victims.join(", ")}")
+  }
+
+  names = down.map(server => fleet.servers[server].name).join(" ")
+  whom = if affected == 0 { "nobody else" } else { affected.with_noun("customer", "customers") }
+  groups.insert(0, "{fleet.customers[culprit]} would take down {names}, affecting {whom}")
+  groups
+}
+
+test "whenever a run stops, the report has every customer's whole worst day" (seed: u32) {
+  run = interrupted_run(seed)
+  expect lines_under("Worst days", run)
+    == run.controller.customers.flat_map(culprit => plain_worst_day(run, culprit))
+}
+
+// This asks the servers and the clients, and not the controller's records.
+test "nobody who would really lose a server is missing from a worst day" (seed: u32) {
+  run = interrupted_run(seed)
+  fleet = run.controller.fleet
+  lines = lines_under("Worst days", run)
+  var day_of = Map<Text, Text>(), current = ""
+  for line in lines {
+    if not line.starts_with(" ") { current = line.cut(' ').0 }
+    day_of.get_or_insert(current, "").add(line)
+  }
+
+  for culprit: CustomerId, culprit_name in fleet.customers {
+    for victim: CustomerId, victim_name in fleet.customers {
+      is_hit = run.clients[victim].route.servers.any(server => run.servers[server].accepts(culprit))
+      expect victim == culprit
+        or not is_hit
+        or day_of[culprit_name].contains(" {victim_name} (loses ")
+    }
+  }
+}
+
+test "the timeline and the end of the report name every tier of suspects" {
+  // Globex's neighbors each have a silent server, so nothing clears them.
+  lines = [
+    neighbors,
+    "at 2s cut e1\nat 7s add zone east e4\nat 7s join initech\nat 8s cut e4",
+    "at 15s attack globex\nuntil 19s",
+  ]
+  top = "globex is suspect, with 2 failing servers"
+  lower = "acme, initech are equally suspect, with 1 failing server each"
+  expect section_of("Timeline", lines).ends_with("\n18.00s  {top}; less so, {lower}")
+  expect section_of("Still suspect", lines) == "{top}\n{lower}"
+}
+
+test "the timeline has a line for everything that happened, and no suspect is left out" (
+  seed: u32,
+) {
+  run = interrupted_run(seed)
+  news =
+    run.timeline.filter(entry => entry.at > 0s or entry.what is not :action(:add(_) | :join(_)))
+  lines = lines_under("Timeline", run)
+  expect lines.size == news.size
+  for at, entry in news {
+    :notice(:suspects(tiers)) = entry.what else continue
+    parts = lines[at].split_text("; less so,").list()
+    expect parts.size == max(tiers.size, 1)
+    for place, tier in tiers {
+      words = parts[place].replace(",", "").words().map(word => "{word}")
+      for customer: CustomerId, name in run.controller.fleet.customers {
+        expect words.has(name) == tier.customers.has(customer)
+      }
+    }
+  }
+}
+
+test "the timeline tells of a customer's isolation, release and move" {
+  lines = [
+    "zone east e1 e2\nquarantine east q1 q2\nset-size 2\nmax-overlap 1\ndelay 10ms 10ms",
+    "customers acme\nat 2s attack acme\nat 9s calm acme\nat 12s break e1",
+    "at 14s cut controller\nat 15s reconnect controller\nat 35s repair e1",
+    "at 40s cut acme\nat 41s add zone east e3\nat 41s retire e2\nat 43s reconnect acme",
+  ]
+  expect section_of("Timeline", lines).lines().map(line => line.trim()).join("\n") == """
+    0.00s  acme is assigned e1 e2
+    0.27s  acme has switched to its new set
+    2.00s  * acme starts sending destructive traffic
+    5.00s  acme is suspect, with 2 failing servers
+    8.00s  acme is being isolated on q1 q2
+    8.27s  acme has switched to its new set
+    9.00s  * acme stops sending destructive traffic
+    9.00s  nobody is suspect
+    10.27s  acme has left e1
+    10.27s  acme has left e2
+    12.00s  * e1 breaks
+    14.00s  * the controller is cut off
+    15.00s  * the controller is reconnected
+    28.00s  can't release acme: there is no acceptable set, so nothing changes
+    35.00s  * e1 is repaired
+    36.00s  acme is cleared, and is leaving quarantine for e1 e2
+    36.27s  acme has switched to its new set
+    36.52s  acme has left q1
+    36.52s  acme has left q2
+    40.00s  * acme is cut off
+    41.00s  * e3 is added
+    41.00s  * e2 is retired
+    41.00s  acme is replacing e2, by moving to e1 e3
+    43.00s  * acme is reconnected
+    43.02s  acme has switched to its new set
+    43.27s  acme has left e2
+    """
+  expect section_of("Summary", lines).contains("Lost every server: acme for 4.25s\n")
+}
+
+test "every need that's still refused is listed" {
+  lines = [
+    neighbors,
+    "at 2s join initech hooli\nat 4s retire e2",
+    "at 5s attack acme\nat 5s attack globex\nuntil 20s",
+  ]
+  expect section_of("Still refused", lines) == """
+    can't isolate acme, globex, initech: there is no acceptable set, so nothing changes
+    can't replace e2 for acme: there is no acceptable set, so nothing changes
+    can't replace e2 for globex: there is no acceptable set, so nothing changes
+    can't place hooli: there is no acceptable set, so nothing changes
+    """
+}
+
+test "a search that gave up isn't reported as proof that there's no set" {
+  expect describe_refusal(Fleet { customers: ["acme"] }, :place(CustomerId(0)), :gave_up)
+    == "can't place acme: no acceptable set was found in 100,000 tries, so nothing changes"
+}
