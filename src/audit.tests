@@ -1,6 +1,5 @@
 import sim
-import tasks
-import ./helpers { ids }
+import ./helpers { ids, panics }
 import ./messages { Order, Route }
 
 const acme = CustomerId(0)
@@ -16,11 +15,6 @@ fn servers_accepting(tenants: [List<Int>]) -> SideTable<ServerId, Server> {
 
     server
   })
-}
-
-fn panics(check: fn()) -> Bool {
-  tasks.isolated(() => check()) catch _ { return true }
-  false
 }
 
 test "the audit stops a run in which two customers share too many servers" {

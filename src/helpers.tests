@@ -1,8 +1,14 @@
 import random
+import tasks
 import ./fleet { CustomerId, Fleet, Machine, ServerId, ZoneId }
 import ./ledger { Ledger }
 
 pub fn ids(numbers: [Int]) -> List<ServerId> { numbers.map(number => ServerId(number)) }
+
+pub fn panics(check: fn()) -> Bool {
+  tasks.isolated(() => check()) catch _ { return true }
+  false
+}
 
 // Has every node confirm its part of the customer's move.
 pub fn finish_move(edit ledger: Ledger, customer: CustomerId) {

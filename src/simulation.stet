@@ -83,6 +83,11 @@ fn Simulation.deliver_until(edit self, time: Duration) {
 }
 
 fn Simulation.deliver(edit self, message: Message) {
+  // Whenever a server is told to accept a customer, that customer's overlap is audited.
+  claim after Server.obey(_, obeyed) returned _ {
+    not obeyed.accept or Audit.check_overlap(customer: obeyed.customer) called
+  }
+
   match message {
     :order(server, order) => {
       if not @servers[server].is_up() { return }
@@ -104,6 +109,8 @@ fn Simulation.deliver(edit self, message: Message) {
 }
 
 fn Simulation.run_tick(edit self) {
+  claim Simulation.audit_routes called
+
   if @ticks % ticks_per_second == 0 {
     @controller.review(@now)
     @record_notices()
@@ -122,6 +129,8 @@ fn Simulation.run_tick(edit self) {
 }
 
 fn Simulation.audit_routes(edit self) {
+  claim every joined in @controller.customers { Audit.check_route(customer: joined) called }
+
   for customer in @controller.customers {
     @audit.check_route(@servers, customer, @clients[customer])
     route = @clients[customer].route.servers

@@ -1,4 +1,6 @@
-import ./helpers { turmoil }
+import sim
+import ./helpers { panics, turmoil }
+import ./messages { Order }
 import ./scenario { parse }
 
 const twelve_servers = """
@@ -52,6 +54,38 @@ test "a seed repeats a run exactly" {
   first = run_lines([twelve_servers, bad_network], 7)
   expect first.timeline == run_lines([twelve_servers, bad_network], 7).timeline
   expect first.timeline != run_lines([twelve_servers, bad_network], 8).timeline
+}
+
+// Delivers an order that the controller never gave, and goes on for one more tick.
+fn Simulation.forge_order(edit self, server: ServerId, customer: CustomerId, accept: Bool) {
+  @deliver(:order(server, Order { customer, version: 99, accept }))
+  @run_until(@now + tick)
+}
+
+test "a run stops within a tick if any customer's server drops it" {
+  sim.allow_panics(1)
+  sound = run_lines([twelve_servers, "until 2250ms"])
+  customer = CustomerId(each(0..6))
+  server = sound.clients[customer].route.servers[each(0..3)]
+  accept = each(true, false)
+  stops = panics(() => {
+    var tampered = copy sound
+    tampered.forge_order(server, customer, accept)
+  })
+
+  expect stops == not accept
+}
+
+test "a run stops if a server's new customer would share too many with another" {
+  sim.allow_panics(1)
+  sound = run_lines([twelve_servers, "until 2s"])
+  servers = sound.clients[sound.customer("a")].route.servers
+  expect panics(() => {
+    var tampered = copy sound
+    for server in servers[..2] {
+      tampered.forge_order(server, sound.customer("f"), accept: true)
+    }
+  })
 }
 
 fn Simulation.notices(self) -> List<Notice> {
