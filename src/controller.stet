@@ -60,7 +60,7 @@ pub type Controller {
 }
 
 pub fn Controller.new(take fleet: Fleet, policy: Policy, take rng: Rng) -> Controller {
-  ledger = Ledger(policy, fleet.customers.size)
+  ledger = Ledger(fleet, policy)
   monitor = Monitor(fleet)
   Controller { fleet, ledger, monitor, rng }
 }
@@ -259,6 +259,6 @@ fn Controller.find(
 ) -> List<ServerId> {
   candidates =
     @usable.keys().filter(server => @fleet.servers[server].pool == pool and not taken.has(server))
-  request = Request { customer, keep, candidates, exclusive: pool is :quarantine }
+  request = Request { customer, keep, candidates }
   find_set(@fleet, @ledger, request, edit @rng)
 }

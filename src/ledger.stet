@@ -1,6 +1,6 @@
 // Which servers each customer holds. Every move goes through here, and is refused if it would break
-// the overlap limit.
-import ./fleet { CustomerId, ServerId }
+// the overlap limit or the zone limit, or share a quarantine server.
+import ./fleet { CustomerId, Fleet, Machine, ServerId, ZoneId }
 import ./messages { Version }
 import ./placement { Placement, is_distinct, is_within, union }
 
@@ -9,6 +9,7 @@ pub data Policy { set_size: Size, max_overlap: Size, max_per_zone: Size }
 
 pub type Ledger {
   pub readonly policy: Policy,
+  pub readonly machines: List<Machine>,
   pub readonly placements: List<Placement>,  // One for each customer, in order of their ids.
 }
   // No two customers hold more servers in common than the limit.
@@ -17,6 +18,37 @@ pub type Ledger {
       i == j or overlap(first.held, second.held) <= @policy.max_overlap
     }
   }
+
+  // No two customers hold the same quarantine server.
+  claim every i, first in @placements {
+    every j, second in @placements {
+      i == j or not shares_quarantine(@machines, first.held, second.held)
+    }
+  }
+
+  // Every set that a customer is moving to, or has been told to use, is within the zone limit.
+  claim every placement in @placements {
+    is_spread(@machines, placement.target, @policy.max_per_zone)
+      and is_spread(@machines, placement.route, @policy.max_per_zone)
+  }
+
+pub spec fn is_quarantine(machines: [Machine], server: ServerId) -> Bool {
+  machines.get(Int(server)) is some(machine) and machine.pool is :quarantine
+}
+
+spec fn shares_quarantine(machines: [Machine], first: [ServerId], second: [ServerId]) -> Bool {
+  any server in first { is_quarantine(machines, server) and second.has(server) }
+}
+
+spec fn zone_of(machines: [Machine], server: ServerId) -> ZoneId? {
+  machines.get(Int(server))?.zone
+}
+
+spec fn is_spread(machines: [Machine], set: [ServerId], max_per_zone: Int) -> Bool {
+  every server in set {
+    set.count(other => zone_of(machines, other) == zone_of(machines, server)) <= max_per_zone
+  }
+}
 
 pub spec fn overlap(first: [ServerId], second: [ServerId]) -> Int {
   first.count(server => second.has(server))
@@ -34,8 +66,12 @@ pub proof fn overlap_is_at_most(a: [ServerId], b: [ServerId], c: [ServerId], d: 
   pigeonhole(a.filter(server => b.has(server)), server => server, c.filter(server => d.has(server)))
 }
 
-pub fn Ledger.new(policy: Policy, customer_count: Size) -> Ledger {
-  Ledger { policy, placements: List.filled(customer_count, Placement()) }
+pub fn Ledger.new(fleet: Fleet, policy: Policy) -> Ledger {
+  Ledger {
+    policy,
+    machines: fleet.servers,
+    placements: List.filled(fleet.customers.size, Placement()),
+  }
 }
 
 pub fn Ledger.placement(self, customer: CustomerId) -> read Placement { @placements[Int(customer)] }
@@ -44,9 +80,11 @@ fn Ledger.allows(self, customer: CustomerId, target: [ServerId]) -> Bool {
   claim result
     == (target.size == @policy.set_size
       and is_distinct(target)
+      and is_spread(@machines, target, @policy.max_per_zone)
       and every index, other in @placements {
         index == Int(customer)
-          or overlap(union(@placement(customer).held, target), other.held) <= @policy.max_overlap
+          or (overlap(union(@placement(customer).held, target), other.held) <= @policy.max_overlap
+            and not shares_quarantine(@machines, target, other.held))
       })
 
   if target.size != @policy.set_size { return false }
@@ -54,10 +92,26 @@ fn Ledger.allows(self, customer: CustomerId, target: [ServerId]) -> Bool {
     if target[..at].has(server) { return false }
   }
 
+  if not @keeps_zone_limit(target) { return false }
   during_move = union(@placement(customer).held, target)
+  exclusive = target.filter(server => @machines[Int(server)].pool is :quarantine)
   for index, other in @placements {
     if index == Int(customer) { continue }
     if during_move.count(server => other.held.has(server)) > @policy.max_overlap { return false }
+    if exclusive.any(server => other.held.has(server)) { return false }
+  }
+
+  true
+}
+
+fn Ledger.keeps_zone_limit(self, set: [ServerId]) -> Bool {
+  claim result == is_spread(@machines, set, @policy.max_per_zone)
+
+  for server in set {
+    zone = @machines[Int(server)].zone
+    if set.count(other => @machines[Int(other)].zone == zone) > @policy.max_per_zone {
+      return false
+    }
   }
 
   true

@@ -1,10 +1,10 @@
-import ./helpers { finish_move, ids }
+import ./helpers { finish_move, fleet_of, ids }
 
 const acme = CustomerId(0)
 const globex = CustomerId(1)
 
 fn empty_ledger() -> Ledger {
-  Ledger(Policy { set_size: 3, max_overlap: 1, max_per_zone: 3 }, 2)
+  Ledger(fleet_of([7], 2), Policy { set_size: 3, max_overlap: 1, max_per_zone: 3 })
 }
 
 test "a set is refused if it's short, long, repeats a server or shares too many" {
@@ -39,4 +39,22 @@ test "an old server counts until it confirms that it has stopped" {
 
   ledger.confirm_order(acme, ServerId(2), 2)
   expect ledger.try_move(globex, ids([1, 2, 3]))
+}
+
+test "a set is refused if it has too many servers in one zone" {
+  var ledger = Ledger(fleet_of([3, 1], 1), Policy { set_size: 3, max_overlap: 1, max_per_zone: 2 })
+  expect not ledger.try_move(acme, ids([0, 1, 2]))
+  expect ledger.try_move(acme, ids([0, 1, 3]))
+}
+
+test "a quarantine server is refused to a second customer until the first has left it" {
+  var fleet = fleet_of([7], 2)
+  fleet.servers[0].pool = :quarantine
+  var ledger = Ledger(fleet, Policy { set_size: 3, max_overlap: 1, max_per_zone: 3 })
+  expect ledger.try_move(acme, ids([0, 1, 2]))
+  expect ledger.try_move(acme, ids([1, 2, 3]))
+  expect not ledger.try_move(globex, ids([0, 4, 5]))
+
+  finish_move(edit ledger, acme)
+  expect ledger.try_move(globex, ids([0, 4, 5]))
 }

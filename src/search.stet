@@ -11,7 +11,6 @@ pub data Request {
   customer: CustomerId,
   keep: List<ServerId>,        // Servers that it already holds, and that stay in its set.
   candidates: List<ServerId>,  // Servers that may fill the rest of the set.
-  exclusive: Bool = false,     // Whether the new servers have to be free of other customers.
 }
 
 pub type NoSet = none_exists | gave_up
@@ -38,7 +37,9 @@ pub fn find_set(
 ) -> List<ServerId> {
   var search = Search(fleet, ledger, request, tries)
   candidates = request.candidates.filter(server => {
-    not request.keep.has(server) and (not request.exclusive or search.tenants[server].is_empty())
+    is_reserved =
+      fleet.servers[server].pool is :quarantine and not search.tenants[server].is_empty()
+    not request.keep.has(server) and not is_reserved
   })
 
   if not search.fill(search.best_first(candidates, edit rng)) { fail NoSet.none_exists }

@@ -16,7 +16,9 @@ fn is_acceptable(fleet: Fleet, ledger: Ledger, request: Request, set: [ServerId]
   for index, other in ledger.placements {
     if index == Int(request.customer) { continue }
     if during_move.intersection(Set.of(other.held)).size > policy.max_overlap { return false }
-    if request.exclusive and added.has_any(Set.of(other.held)) { return false }
+    if other.held.any(server => members.has(server) and fleet.servers[server].pool is :quarantine) {
+      return false
+    }
   }
 
   true
@@ -28,18 +30,21 @@ fn subset(servers: [ServerId], mask: Int) -> List<ServerId> {
 
 test "the search finds a set exactly when trying every subset does" (seed: u32) {
   var rng = random.new(seed)
-  fleet = fleet_of([4, 3, 1], 5)
+  var fleet = fleet_of([4, 3, 1], 5)
+  for edit machine in fleet.servers {
+    if rng.chance(0.2) { machine.pool = :quarantine }
+  }
+
   servers = all_servers(fleet)
   set_size = rng.between(1, 4)
   policy = Policy { set_size, max_overlap: rng.below(set_size), max_per_zone: rng.between(1, 4) }
-  var ledger = Ledger(policy, 5)
+  var ledger = Ledger(fleet, policy)
   for _ in 0..10 {
     customer = CustomerId(rng.below(5))
     request = Request {
       customer,
       keep: subset(ledger.placement(customer).target, rng.below(256)),
       candidates: servers.filter(_ => rng.chance(0.8)),
-      exclusive: rng.chance(0.2),
     }
 
     set = find_set(fleet, ledger, request, edit rng) catch reason {
@@ -59,7 +64,7 @@ test "the search finds a set exactly when trying every subset does" (seed: u32) 
 
 // Gives each customer in turn a set from the whole fleet, until there's none.
 fn place_all(fleet: Fleet, policy: Policy, seed: Int) -> List<List<ServerId>> {
-  var ledger = Ledger(policy, fleet.customers.size), rng = random.new(seed)
+  var ledger = Ledger(fleet, policy), rng = random.new(seed)
   var sets = List<List<ServerId>>()
   for customer: CustomerId, _ in fleet.customers {
     request = Request { customer, keep: [], candidates: all_servers(fleet) }
@@ -95,7 +100,7 @@ test "with no overlap allowed, as many sets are found as the zones can hold" (se
 
 test "a search that runs out of tries doesn't say that no set exists" {
   fleet = fleet_of([3], 1)
-  ledger = Ledger(Policy { set_size: 3, max_overlap: 1, max_per_zone: 3 }, 1)
+  ledger = Ledger(fleet, Policy { set_size: 3, max_overlap: 1, max_per_zone: 3 })
   request = Request { customer: CustomerId(0), keep: [], candidates: all_servers(fleet) }
   var rng = random.new(1)
   expect find_set(fleet, ledger, request, edit rng, tries: 2) fails :gave_up

@@ -257,6 +257,26 @@ test "equal suspects are isolated together or not at all" {
   expect roomy.ever_isolated() == ["a", "b", "c"] and roomy.prime_suspects() == ["a", "c"]
 }
 
+test "an isolated customer's server isn't shared, even within the overlap limit" {
+  lines = [
+    "zone east e1 e2 e3 e4\nquarantine east q1 q2 q3\nset-size 2\nmax-overlap 1\ncustomers a b",
+    "at 5s attack a\nat 12s calm a\nat 12s attack b\nuntil 30s",
+  ]
+  end = run_lines(lines)
+  expect end.isolated() == ["a"]
+  expect end.controller.refusals.keys() == [:isolate([end.customer("b")])]
+}
+
+test "a retired quarantine server isn't replaced by another isolated customer's" {
+  end = run_lines([
+    "zone east e1 e2 e3 e4\nquarantine east q1 q2\nset-size 2\nmax-overlap 1\ncustomers a b",
+    "at 5s attack a\nat 20s add quarantine east q3 q4\nat 20s attack b",
+    "at 30s calm b\nat 39s retire q1\nuntil 45s",
+  ])
+  expect end.route_of("a") == ["q1", "q2"] and end.route_of("b") == ["q3", "q4"]
+  expect end.controller.refusals.keys() == [:replace(end.customer("a"), ServerId(4))]
+}
+
 test "a retired quarantine server is replaced from the quarantine pool" {
   end = run_lines([
     one_customer,

@@ -1,9 +1,9 @@
-import ./helpers { finish_move, ids }
+import ./helpers { finish_move, fleet_of, ids }
 import ./ledger { Policy }
 
 // Nine servers in a square. Customers 0 to 2 have its rows, and 3 to 5 have its columns.
 fn square() -> Ledger {
-  var ledger = Ledger(Policy { set_size: 3, max_overlap: 1, max_per_zone: 3 }, 6)
+  var ledger = Ledger(fleet_of([9], 6), Policy { set_size: 3, max_overlap: 1, max_per_zone: 3 })
   for index, set in [[0, 1, 2], [3, 4, 5], [6, 7, 8], [0, 3, 6], [1, 4, 7], [2, 5, 8]] {
     expect ledger.try_move(CustomerId(index), ids(set))
     finish_move(edit ledger, CustomerId(index))

@@ -1,4 +1,4 @@
-import ./helpers { finish_move, ids }
+import ./helpers { finish_move, fleet_of, ids }
 import ./ledger { Policy }
 
 const acme = CustomerId(0)
@@ -7,7 +7,7 @@ const initech = CustomerId(2)
 
 // Acme shares two servers with Globex, and none with Initech.
 fn three_customers() -> Ledger {
-  var ledger = Ledger(Policy { set_size: 3, max_overlap: 2, max_per_zone: 3 }, 3)
+  var ledger = Ledger(fleet_of([7], 3), Policy { set_size: 3, max_overlap: 2, max_per_zone: 3 })
   for index, set in [[0, 1, 2], [1, 2, 3], [4, 5, 6]] {
     expect ledger.try_move(CustomerId(index), ids(set))
     finish_move(edit ledger, CustomerId(index))
