@@ -5,6 +5,7 @@ import ./ledger { Ledger, Policy }
 import ./messages { Message }
 import ./monitor { Monitor }
 import ./placement { Placement }
+import ./quarantine { find_room }
 import ./search { NoSet, Request, find_set }
 import ./suspicion { Evidence, Tier, prime_suspects, rank }
 
@@ -238,14 +239,9 @@ fn Controller.plan(edit self, need: Need) -> List<(CustomerId, List<ServerId>)> 
       [(customer, @find(customer, keep, @fleet.servers[server].pool))]
     }
     :isolate(customers) => {
-      var moves = List<(CustomerId, List<ServerId>)>(), taken = List<ServerId>()
-      for customer in customers {
-        set = @find(customer, [], :quarantine, taken)
-        taken.extend(set)
-        moves.push((customer, set))
-      }
-
-      moves
+      sets = find_room(@fleet, @ledger, customers, @usable_in(:quarantine), edit @rng)
+        else fail NoSet.none_exists
+      List.filled_by(customers.size, at => (customers[at], sets[at]))
     }
   }
 }
@@ -255,10 +251,10 @@ fn Controller.find(
   customer: CustomerId,
   keep: [ServerId],
   pool: Pool,
-  taken: [ServerId] = [],
 ) -> List<ServerId> {
-  candidates =
-    @usable.keys().filter(server => @fleet.servers[server].pool == pool and not taken.has(server))
-  request = Request { customer, keep, candidates }
-  find_set(@fleet, @ledger, request, edit @rng)
+  find_set(@fleet, @ledger, Request { customer, keep, candidates: @usable_in(pool) }, edit @rng)
+}
+
+fn Controller.usable_in(self, pool: Pool) -> List<ServerId> {
+  @usable.keys().filter(server => @fleet.servers[server].pool == pool)
 }

@@ -76,3 +76,30 @@ pub fn turmoil(seed: Int, attackers: [Str], servers_break: Bool) -> Text {
   for attacker in attackers { lines.push("at 60s calm {attacker}") }
   lines.join("\n")
 }
+
+// Every choice of this many of the servers.
+pub fn subsets(servers: [ServerId], size: Int) -> List<List<ServerId>> {
+  if size == 0 { return [[]] }
+  var all = List<List<ServerId>>()
+  for at, server in servers {
+    for rest in take subsets(servers[..at], size - 1) { all.push(rest + [server]) }
+  }
+
+  all
+}
+
+// Whether the ledger would accept a set for each of the customers, found by trying them all.
+pub fn has_room_for_all(ledger: Ledger, customers: [CustomerId], candidates: [ServerId]) -> Bool {
+  first = customers.first() else return true
+  var trial = copy ledger
+  for set in subsets(candidates, ledger.policy.set_size) {
+    if not trial.try_move(first, set) { continue }
+    if has_room_for_all(trial, customers[1..], candidates.filter(server => not set.has(server))) {
+      return true
+    }
+
+    trial = ledger
+  }
+
+  false
+}

@@ -87,7 +87,6 @@ test "the small zones aren't used up while the large one has servers" (seed: u32
   expect place_all(fleet_of([1, 1, 2], 2), policy, seed).size == 2
 }
 
-// Isolating several suspects relies on this, since it finds their sets one after another.
 test "with no overlap allowed, as many sets are found as the zones can hold" (seed: u32) {
   var rng = random.new(seed)
   zone_sizes = List.filled_by(4, _ => rng.between(1, 8))

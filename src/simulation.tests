@@ -257,6 +257,21 @@ test "equal suspects are isolated together or not at all" {
   expect roomy.ever_isolated() == ["a", "b", "c"] and roomy.prime_suspects() == ["a", "c"]
 }
 
+test "a tie is isolated if it only fits with a member back on the servers it still holds" (
+  seed: u32,
+) {
+  // A's client is cut off as it's released, so its quarantine servers can't go to anyone else.
+  end = run_lines(
+    [
+      triangle,
+      "quarantine east q1 q2 q3 q4 q5 q6",
+      "at 5s attack a\nat 12s calm a\nat 25s cut a\nat 50s attack b\nat 50s attack c\nuntil 60s",
+    ],
+    seed,
+  )
+  expect end.ever_isolated() == ["a", "a", "b", "c"] and end.controller.refusals.is_empty()
+}
+
 test "an isolated customer's server isn't shared, even within the overlap limit" {
   lines = [
     "zone east e1 e2 e3 e4\nquarantine east q1 q2 q3\nset-size 2\nmax-overlap 1\ncustomers a b",
