@@ -78,7 +78,7 @@ pub fn turmoil(seed: Int, attackers: [Str], servers_break: Bool) -> Text {
 }
 
 // Every choice of this many of the servers.
-pub fn subsets(servers: [ServerId], size: Int) -> List<List<ServerId>> {
+fn subsets(servers: [ServerId], size: Int) -> List<List<ServerId>> {
   if size == 0 { return [[]] }
   var all = List<List<ServerId>>()
   for at, server in servers {
@@ -88,16 +88,20 @@ pub fn subsets(servers: [ServerId], size: Int) -> List<List<ServerId>> {
   all
 }
 
-// Whether the ledger would accept a set for each of the customers, found by trying them all.
-pub fn has_room_for_all(ledger: Ledger, customers: [CustomerId], candidates: [ServerId]) -> Bool {
+// Whether the ledger would accept a set for each of the customers, found by trying them all. Each
+// set has the kept servers, and candidates that no other set has.
+pub fn has_room_for_all(
+  ledger: Ledger,
+  customers: [CustomerId],
+  candidates: [ServerId],
+  keep: [ServerId] = [],
+) -> Bool {
   first = customers.first() else return true
   var trial = copy ledger
-  for set in subsets(candidates, ledger.policy.set_size) {
-    if not trial.try_move(first, set) { continue }
-    if has_room_for_all(trial, customers[1..], candidates.filter(server => not set.has(server))) {
-      return true
-    }
-
+  for added in subsets(candidates, ledger.policy.set_size - keep.size) {
+    if not trial.try_move(first, added + keep) { continue }
+    rest = candidates.filter(server => not added.has(server))
+    if has_room_for_all(trial, customers[1..], rest) { return true }
     trial = ledger
   }
 

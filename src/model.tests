@@ -1,0 +1,268 @@
+// Runs the controller beside a slow, plain version of the rules in NOTES.md, and compares all that
+// they say and do. The model remembers no refusals, and tries every subset in every review. It only
+// follows the controller's choice among acceptable sets, and shares its ledger's code.
+import random { Rng }
+import ./controller { Controller, Need, Notice }
+import ./fleet { CustomerId, Fleet, Node, Pool, ServerId }
+import ./helpers { all_servers, fleet_of, has_room_for_all }
+import ./ledger { Ledger, Policy }
+import ./messages { Heartbeat, Message }
+import ./suspicion { Tier }
+
+type Model {
+  fleet: Fleet,
+  ledger: Ledger,
+  now: Duration = 0s,
+  joined: List<CustomerId> = [],
+  in_service: List<ServerId> = [],
+  heard_at: Map<ServerId, Duration> = Map(),
+  crashed_at: Map<ServerId, Duration> = Map(),
+  left_at: Map<ServerId, Duration> = Map(),
+  tiers: List<Tier> = [],
+  accused: List<List<CustomerId>> = [],        // At each review so far.
+  calm_reviews: Map<CustomerId, Int> = Map(),  // For each isolated customer, how many in a row.
+  refused: List<Need> = [],
+}
+
+fn Model.is_silent(self, server: ServerId) -> Bool { @now >= (@heard_at.get(server) else 0s) + 5s }
+
+fn Model.has_just_crashed(self, server: ServerId) -> Bool {
+  @crashed_at.get(server) is some(crash) and @now < crash + 10s
+}
+
+fn Model.is_failing(self, server: ServerId) -> Bool {
+  @has_just_crashed(server) and @crashed_at[server] > (@left_at.get(server) else -1s)
+}
+
+fn Model.is_healthy(self, server: ServerId) -> Bool {
+  not @has_just_crashed(server) and not @is_silent(server)
+}
+
+fn Model.usable(self, pool: Pool) -> List<ServerId> {
+  @in_service.filter(server => @is_healthy(server) and @fleet.servers[server].pool == pool)
+}
+
+fn Model.rank(self, customers: [CustomerId]) -> List<Tier> {
+  var tiers = List<Tier>()
+  for failing in reverse 1..=@ledger.policy.set_size {
+    tied = customers.filter(customer => {
+      route = @ledger.placement(customer).route
+      route.count(server => @is_failing(server)) == failing
+        and not route.any(server => @is_healthy(server))
+    })
+
+    if not tied.is_empty() { tiers.push(Tier { failing, customers: tied }) }
+  }
+
+  tiers
+}
+
+// Those who are accused now, if someone has been for three seconds and nobody has dropped out.
+fn Model.accuse(edit self) -> List<CustomerId> {
+  free = @joined.filter(customer => not @calm_reviews.has(customer))
+  top = @rank(free).first_where(tier => tier.failing > @ledger.policy.max_overlap)?.customers
+    else []
+  @accused.push(top)
+  recent = @accused.last_items(4)
+  if recent.size < 4 or recent[0].is_empty() { return [] }
+  for at in 0..3 {
+    if not recent[at].all(customer => recent[at + 1].has(customer)) { return [] }
+  }
+
+  top
+}
+
+fn Model.count_calm_reviews(edit self) {
+  for customer in @calm_reviews.keys() {
+    placement = @ledger.placement(customer)
+    is_calm = placement.stage is :steady
+      and placement.route.any(server => @is_healthy(server))
+      and placement.route.all(server => not @is_failing(server))
+    @calm_reviews[customer] = if is_calm { @calm_reviews[customer] + 1 } else { 0 }
+  }
+}
+
+fn Model.needs_of(self, customer: CustomerId) -> List<Need> {
+  placement = @ledger.placement(customer)
+  var needs = List<Need>()
+  if placement.version == 0 { needs.push(:place(customer)) }
+  if (@calm_reviews.get(customer) else 0) >= 20 { needs.push(:release(customer)) }
+  is_at_rest = placement.stage is :steady
+    and placement.held.all(server => placement.target.has(server) or @is_silent(server))
+  for server in placement.target {
+    is_retired = not @in_service.has(server)
+    is_stuck = placement.awaited.has(server) and (is_retired or @is_silent(server))
+    if is_stuck or (is_at_rest and is_retired) { needs.push(:replace(customer, server)) }
+  }
+
+  needs
+}
+
+// Who would move, which servers each would keep, and where the rest may come from.
+fn Model.terms(self, need: Need) -> (List<CustomerId>, List<ServerId>, List<ServerId>) {
+  match need {
+    :place(customer) | :release(customer) => ([customer], [], @usable(:ordinary))
+    :isolate(customers) => (customers, [], @usable(:quarantine))
+    :replace(customer, server) => {
+      keep = @ledger.placement(customer).target.filter(member => member != server)
+      pool: Pool = if @calm_reviews.has(customer) { :quarantine } else { :ordinary }
+      ([customer], keep, @usable(pool).filter(other => not keep.has(other)))
+    }
+  }
+}
+
+// Meets the need as the controller says that it did, if there's any way to meet it.
+fn Model.meet(edit self, need: Need, said: [Notice], edit expected: List<Notice>) -> Bool {
+  (customers, keep, candidates) = @terms(need)
+  if not has_room_for_all(@ledger, customers, candidates, keep) { return false }
+  for customer in customers {
+    notice = said.get(expected.size)
+    expect notice is some(:moving(its_need, _, _)) and its_need == need
+    some(:moving(_, _, set)) = notice else return true
+    expect set.count(server => keep.has(server)) == keep.size
+    expect set.all(server => keep.has(server) or candidates.has(server))
+    expect @ledger.try_move(customer, set)
+    if need is :isolate(_) { @calm_reviews[customer] = 0 }
+    if need is :release(_) { @calm_reviews.swap_remove(customer) }
+    expected.push(:moving(need, customer, set))
+  }
+
+  true
+}
+
+// Meets the first of these needs that it can, and refuses those before it.
+fn Model.meet_first(
+  edit self,
+  needs: [Need],
+  earlier: [Need],
+  said: [Notice],
+  edit expected: List<Notice>,
+) {
+  for need in needs {
+    if @meet(need, said, edit expected) { return }
+    @refused.push(need)
+    if not earlier.has(need) { expected.push(:refused(need, :none_exists)) }
+  }
+}
+
+fn Model.review(edit self, edit controller: Controller) {
+  controller.review(@now)
+  said = controller.take_notices()
+  earlier = replace(edit @refused, [])
+  var expected = List<Notice>()
+  tiers = @rank(@joined)
+  if tiers != @tiers { expected.push(:suspects(tiers)) }
+  @tiers = tiers
+  @count_calm_reviews()
+
+  due = @accuse()
+  if not due.is_empty() { @meet_first([:isolate(due)], earlier, said, edit expected) }
+  for customer in copy @joined {
+    @meet_first(@needs_of(customer), earlier, said, edit expected)
+  }
+
+  expect said == expected
+  expect controller.ledger == @ledger and controller.suspects == @tiers
+  expect controller.refusals.keys() == @refused
+  expect controller.isolated.keys().sorted() == @calm_reviews.keys().sorted()
+}
+
+// Has the node that this message is for confirm it.
+fn Model.confirm(edit self, edit controller: Controller, message: Message) {
+  var expected = List<Notice>()
+  if message is :order(server, order) {
+    controller.receive(@now, :order_confirmed(server, order.customer, order.version))
+    @ledger.confirm_order(order.customer, server, order.version)
+    if not order.accept {
+      @left_at[server] = @now
+      expected.push(:drained(order.customer, server))
+    }
+  }
+
+  if message is :route(customer, route) {
+    controller.receive(@now, :route_confirmed(customer, route.version))
+    @ledger.confirm_route(customer, route.version)
+    expected.push(:switched(customer))
+  }
+
+  expect controller.take_notices() == expected
+}
+
+// Adds the item or removes it, with these chances.
+fn toggle<T: Key + Copy>(edit set: Set<T>, take item: T, add: F64, remove: F64, edit rng: Rng) {
+  if not set.has(item) {
+    if rng.chance(add) { set.add(item) }
+  } else if rng.chance(remove) {
+    set.swap_remove(item)
+  }
+}
+
+// Three minutes in a tight fleet, with a review each second. Nodes are cut off for long stretches,
+// so moves hang at every stage.
+fn compare_with_model(edit rng: Rng) {
+  var fleet = fleet_of([5, 5, 3], 5)
+  for edit machine in fleet.servers {
+    if rng.chance(0.45) { machine.pool = :quarantine }
+  }
+
+  set_size = rng.between(2, 3)
+  policy = Policy { set_size, max_overlap: rng.below(set_size), max_per_zone: rng.between(1, 2) }
+  var controller = Controller(fleet, policy, random.new(rng.next()))
+  var model = Model { fleet, ledger: Ledger(fleet, policy) }
+  var waiting = all_servers(fleet), attackers = Set<CustomerId>(), cut_off = Set<Node>()
+  rng.shuffle(edit waiting)
+
+  for second in 0..180 {
+    model.now = second * 1s
+    for _ in 0..if second == 0 { 9 } else { Int(rng.chance(0.05)) } {
+      server = waiting.pop() else break
+      controller.add(server)
+      model.in_service.push(server)
+    }
+
+    if rng.chance(0.02) and not model.in_service.is_empty() {
+      controller.retire(model.in_service.remove(rng.below(model.in_service.size)))
+    }
+
+    if rng.chance(0.2) and model.joined.size < fleet.customers.size {
+      customer = CustomerId(model.joined.size)
+      controller.join(customer)
+      model.joined.push(customer)
+    }
+
+    model.review(edit controller)
+
+    model.now += 250ms
+    for customer in model.joined {
+      toggle(edit attackers, customer, 0.02, 0.1, edit rng)
+      toggle(edit cut_off, :client(customer), 0.02, 0.1, edit rng)
+    }
+
+    for server in all_servers(fleet) {
+      toggle(edit cut_off, :server(server), 0.01, 0.1, edit rng)
+      if cut_off.has(:server(server)) { continue }
+      if rng.chance(0.003)
+          or attackers.any(attacker => model.ledger.placement(attacker).route.has(server)) {
+        model.crashed_at[server] = model.now
+      }
+
+      model.heard_at[server] = model.now
+      heartbeat = Heartbeat { sent_at: model.now, last_crash: model.crashed_at.get(server) }
+      controller.receive(model.now, :heartbeat(server, heartbeat))
+    }
+
+    model.now += 250ms
+    for message in controller.unconfirmed() {
+      if rng.chance(0.7) and not cut_off.has(message.sender_and_receiver().1) {
+        model.confirm(edit controller, message)
+      }
+    }
+  }
+}
+
+test "the controller does all that the plain rules call for, when they do, and no more" (
+  seed: u32,
+) {
+  var rng = random.new(seed)
+  compare_with_model(edit rng)
+}
