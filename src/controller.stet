@@ -76,6 +76,13 @@ pub fn Controller.retire(edit self, server: ServerId) { @in_service.swap_remove(
 pub fn Controller.take_notices(edit self) -> List<Notice> { replace(edit @notices, []) }
 
 pub fn Controller.receive(edit self, now: Duration, message: Message) {
+  // Whenever a customer stops holding a server, the monitor is told when.
+  claim every index, before in old @ledger.placements {
+    every server in before.held {
+      @ledger.placements[index].held.has(server) or @monitor.left_at(server) == now
+    }
+  }
+
   match message {
     :order_confirmed(server, customer, version) => {
       was_draining = @ledger.placement(customer).is_draining(server)

@@ -1,4 +1,5 @@
 import ./helpers { all_servers, fleet_of, ids }
+import ./messages { Heartbeat }
 
 const acme = CustomerId(0)
 const globex = CustomerId(1)
@@ -49,4 +50,63 @@ test "an order or a route is repeated until it's confirmed" {
 
   for _ in 0..2 { controller.receive(0s, :route_confirmed(acme, 1)) }
   expect controller.unconfirmed().is_empty() and controller.take_notices() == [:switched(acme)]
+}
+
+// Has the nodes confirm everything, until no move is left unfinished.
+fn Controller.confirm_all(edit self, now: Duration) {
+  while @unconfirmed().first() is some(message) {
+    match copy message {
+      :order(server, order) =>
+        @receive(now, :order_confirmed(server, order.customer, order.version))
+      :route(customer, route) => @receive(now, :route_confirmed(customer, route.version))
+      else => panic("only orders and routes are confirmed")
+    }
+  }
+}
+
+// Has these servers report a crash at this time.
+fn Controller.hear_crash(edit self, now: Duration, servers: [Int]) {
+  for server in ids(servers) {
+    @receive(now, :heartbeat(server, Heartbeat { sent_at: now, last_crash: now }))
+  }
+}
+
+// Has these servers report that they're running, and then reviews.
+fn Controller.review_hearing(edit self, now: Duration, servers: [Int]) {
+  for server in ids(servers) {
+    @receive(now, :heartbeat(server, Heartbeat { sent_at: now, last_crash: none }))
+  }
+
+  @review(now)
+}
+
+const spares = [4, 5, 6, 7]
+
+// Acme and Globex are on these servers out of the first four, and the other four are for
+// quarantine.
+fn settled_on(acme_set: [Int], globex_set: [Int]) -> Controller {
+  var fleet = fleet_of([8], 2)
+  for server in spares { fleet.servers[ServerId(server)].pool = :quarantine }
+  var controller =
+    Controller(fleet, Policy { set_size: 2, max_overlap: 1, max_per_zone: 2 }, random.new(1))
+  for server in all_servers(fleet) { controller.add(server) }
+  for customer in [acme, globex] { controller.join(customer) }
+  expect controller.ledger.try_move(acme, ids(acme_set))
+  expect controller.ledger.try_move(globex, ids(globex_set))
+  controller.confirm_all(0s)
+  controller
+}
+
+test "the crashes of a customer who has left aren't held against one who stayed" {
+  var controller = settled_on([0, 1], [1, 2])
+  controller.hear_crash(10s, [0, 1])
+  for second in 10..=13 { controller.review_hearing(second * 1s, spares) }
+  expect controller.isolated.keys() == [acme] and controller.suspects.size == 2
+
+  // With server 1 still counted against it, this would be enough to isolate Globex.
+  controller.confirm_all(13s)
+  controller.hear_crash(14s, [2])
+  for second in 14..=19 { controller.review_hearing(second * 1s, spares) }
+  expect controller.suspects == [Tier { failing: 1, customers: [globex] }]
+  expect controller.isolated.keys() == [acme]
 }

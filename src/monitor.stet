@@ -23,6 +23,8 @@ pub fn Monitor.new(fleet: Fleet) -> Monitor {
 }
 
 pub fn Monitor.hear(edit self, now: Duration, server: ServerId, heartbeat: Heartbeat) {
+  claim every other: ServerId { @left_at(other) == (old self).left_at(other) }
+
   edit record = @records[server]
   record.heard_at = now
   crash = heartbeat.last_crash else return
@@ -31,6 +33,17 @@ pub fn Monitor.hear(edit self, now: Duration, server: ServerId, heartbeat: Heart
   // The time in transit isn't added to the crash's age, so a slow network can't hide a crash.
   record.last_crash = crash
   record.crash_forgotten_at = now + crash_remembered_for - (heartbeat.sent_at - crash)
+}
+
+// When a customer last left the server.
+pub spec fn Monitor.left_at(self, server: ServerId) -> Duration? {
+  @records.items.get(Int(server))?.customer_left_at
+}
+
+// Whether the server has reported a crash that came after the last customer left it.
+spec fn Monitor.has_crashed_since_departure(self, server: ServerId) -> Bool {
+  some(crash) = @records.items.get(Int(server))?.last_crash else return false
+  if @left_at(server) is some(left) { crash > left } else { true }
 }
 
 pub fn Monitor.note_departure(edit self, now: Duration, server: ServerId) {
@@ -52,8 +65,29 @@ pub fn Monitor.health(self, now: Duration, server: ServerId) -> Health {
 }
 
 pub fn Monitor.evidence(self, now: Duration) -> Evidence {
+  // Neither silence nor a crash from before a departure is held against anyone.
+  claim every server in result.failing { @has_crashed_since_departure(server) }
+
+  claim every index in 0..@records.items.size {
+    result.failing.has(ServerId(index)) == (@health(now, ServerId(index)) is :failing)
+      and result.healthy.has(ServerId(index)) == (@health(now, ServerId(index)) is :healthy)
+  }
+
   var evidence = Evidence { failing: Set(), healthy: Set() }
   for index in 0..@records.items.size {
+    invariant every server in evidence.failing {
+      Int(server) < index and @health(now, server) is :failing
+    }
+
+    invariant every server in evidence.healthy {
+      Int(server) < index and @health(now, server) is :healthy
+    }
+
+    invariant every done in 0..index {
+      evidence.failing.has(ServerId(done)) == (@health(now, ServerId(done)) is :failing)
+        and evidence.healthy.has(ServerId(done)) == (@health(now, ServerId(done)) is :healthy)
+    }
+
     server = ServerId(index)
     match @health(now, server) {
       :failing => evidence.failing.add(server)
