@@ -148,16 +148,40 @@ fn Controller.report_suspects(edit self, evidence: Evidence) {
 }
 
 fn Controller.restart_probations(edit self, now: Duration, evidence: Evidence) {
-  for customer in @isolated.keys() {
-    placement = @ledger.placement(customer)
-    if placement.stage is not :steady or not evidence.shows_calm(placement.route) {
-      @isolated[customer] = now
-    }
+  // Probation only runs once the customer has switched, while its servers are seen to be sound.
+  claim every customer, since in old @isolated {
+    @isolated.get(customer) == if is_sound(@ledger, evidence, customer) { since } else { now }
   }
+
+  claim every customer, _ in @isolated { (old @isolated).has(customer) }
+
+  for customer, edit since in @isolated {
+    placement = @ledger.placement(customer)
+    if placement.stage is not :steady or not evidence.shows_calm(placement.route) { since = now }
+  }
+}
+
+spec fn is_sound(ledger: Ledger, evidence: Evidence, customer: CustomerId) -> Bool {
+  placement = ledger.placements.get(Int(customer)) else return false
+  placement.stage is :steady
+    and (any server in placement.route { evidence.healthy.has(server) })
+    and (every server in placement.route { not evidence.failing.has(server) })
 }
 
 // Equal suspects make up one need, so they're all isolated or none is.
 fn Controller.isolation_due(edit self, now: Duration, evidence: Evidence) -> Need? {
+  // The wait goes on for as long as nobody drops out, whoever joins, and ends after 3 s.
+  claim @accused_since
+    == if not (old @accused).is_empty()
+        and every customer in old @accused { @accused.has(customer) } {
+          old @accused_since
+        } else {
+          now
+        }
+
+  claim (result is not none) == (now - @accused_since >= 3s)
+  claim result is none or (result is some(:isolate(customers)) and customers == @accused)
+
   accused =
     prime_suspects(evidence, @ledger, @customers.filter(customer => not @isolated.has(customer)))
 
@@ -169,6 +193,12 @@ fn Controller.isolation_due(edit self, now: Duration, evidence: Evidence) -> Nee
 
 // The moves that this customer is ready for, most pressing first. Only one begins in a review.
 fn Controller.needs_of(self, now: Duration, customer: CustomerId) -> List<Need> {
+  // A release is asked for exactly when probation has run for 20 s.
+  claim if not @ledger.placement(customer).target.is_empty() {
+    result.has(:release(customer))
+      == (@isolated.get(customer) is some(since) and now - since >= 20s)
+  }
+
   placement = @ledger.placement(customer)
   if placement.target.is_empty() { return [:place(customer)] }
 

@@ -110,3 +110,55 @@ test "the crashes of a customer who has left aren't held against one who stayed"
   expect controller.suspects == [Tier { failing: 1, customers: [globex] }]
   expect controller.isolated.keys() == [acme]
 }
+
+test "a new suspect joins the wait for evidence, and doesn't restart it" {
+  var controller = settled_on([0, 1], [2, 3])
+  controller.hear_crash(10s, [0, 1])
+  for second in 10..=11 { controller.review_hearing(second * 1s, spares) }
+  controller.hear_crash(12s, [2, 3])
+  controller.review_hearing(12s, spares)
+  controller.review_hearing(12999ms, spares)
+  expect controller.isolated.is_empty()
+
+  controller.review_hearing(13s, spares)
+  expect controller.isolated.keys() == [acme, globex]
+}
+
+test "the wait starts again when a suspect is cleared" {
+  var controller = settled_on([0, 1], [2, 3])
+  controller.hear_crash(1s, [0, 1])
+  controller.hear_crash(10s, [2, 3])
+  for second in 10..=13 { controller.review_hearing(second * 1s, spares) }
+  expect controller.isolated.is_empty()
+
+  controller.review_hearing(14s, spares)
+  expect controller.isolated.keys() == [globex]
+}
+
+test "probation is 20 s, from the last review that saw an unfinished move or a failure" {
+  (switched, crash, released) = each((13, 0, 33), (40, 0, 60), (13, 25, 54))
+  var controller = settled_on([0, 1], [2, 3])
+  controller.hear_crash(10s, [0, 1])
+  for second in 10..=released {
+    if second == crash {
+      controller.hear_crash(second * 1s, [Int(controller.ledger.placement(acme).route[0])])
+    }
+
+    controller.review_hearing(second * 1s, [0, 1, 4, 5, 6, 7])
+    expect controller.isolated.has(acme) == (13 <= second < released)
+    if second == switched { controller.confirm_all(second * 1s) }
+  }
+}
+
+test "probation doesn't run while the client hasn't confirmed its move into quarantine" {
+  var controller = settled_on([0, 1], [2, 3])
+  controller.hear_crash(10s, [0, 1])
+  for second in 10..=60 {
+    controller.review_hearing(second * 1s, [0, 1, 4, 5, 6, 7])
+    for server in ids(spares) {
+      controller.receive(second * 1s, :order_confirmed(server, acme, 2))
+    }
+  }
+
+  expect controller.isolated.has(acme) and controller.ledger.placement(acme).stage is :switching
+}
