@@ -22,6 +22,14 @@ pub type Need =
   | isolate(List<CustomerId>)
   | release(CustomerId)
 
+// Whether the need calls for this customer to move.
+spec fn is_about(need: Need, customer: CustomerId) -> Bool {
+  match need {
+    :place(one) | :replace(one, _) | :release(one) => one == customer
+    :isolate(group) => group.has(customer)
+  }
+}
+
 // What the controller tells its operators.
 pub type Notice =
   | moving(Need, CustomerId, List<ServerId>)
@@ -239,9 +247,27 @@ fn Controller.attempt(edit self, now: Duration, need: Need, earlier: Refusal?) -
     or earlier?.why == @refusals[need].why
     or @notices == old @notices + [:refused(need, @refusals[need].why)]
 
-  known = if need is :place(_) { @newcomer_refusal } else { earlier }
-  if known is some(refusal) and refusal.openings == @openings {
-    @refuse(need, refusal.why, earlier)
+  // It only refuses if a search fails, or one has since the last change that could have made room.
+  claim result
+    or find_set failed
+    or find_room returned none
+    or (old self).remembered(need, earlier) is not none
+
+  // Otherwise each customer that the need is about begins a move, and nobody else does.
+  claim if result {
+    every customer: CustomerId {
+      has_moved(old @ledger, @ledger, customer) == is_about(need, customer)
+        and @isolated.get(customer)
+          == if is_about(need, customer) {
+            probation_after(need, now, (old @isolated).get(customer))
+          } else {
+            (old @isolated).get(customer)
+          }
+    }
+  }
+
+  if @remembered(need, earlier) is some(why) {
+    @refuse(need, why, earlier)
     return false
   }
 
@@ -250,14 +276,75 @@ fn Controller.attempt(edit self, now: Duration, need: Need, earlier: Refusal?) -
     return false
   }
 
-  for (customer, set) in moves {
-    if not @ledger.try_move(customer, set) { panic("the search only proposes acceptable sets") }
-    if need is :isolate(_) { @isolated[customer] = now }
-    if need is :release(_) { @isolated.swap_remove(customer) }
-    @notices.push(:moving(need, customer, set))
+  for at, (mover, set) in moves {
+    invariant every customer: CustomerId {
+      is_done = any move in moves[..at] { move.0 == customer }
+      version_of(@ledger, customer) >= version_of(old @ledger, customer)
+        and has_moved(old @ledger, @ledger, customer) == is_done
+        and @isolated.get(customer)
+          == if is_done {
+            probation_after(need, now, (old @isolated).get(customer))
+          } else {
+            (old @isolated).get(customer)
+          }
+    }
+
+    @begin_move(now, need, mover, set)
   }
 
   true
+}
+
+fn Controller.begin_move(
+  edit self,
+  now: Duration,
+  need: Need,
+  customer: CustomerId,
+  set: [ServerId],
+) {
+  claim every other: CustomerId {
+    version_of(@ledger, other) == version_of(old @ledger, other) + Int(other == customer)
+      and @isolated.get(other)
+        == if other == customer {
+          probation_after(need, now, (old @isolated).get(other))
+        } else {
+          (old @isolated).get(other)
+        }
+  }
+
+  if not @ledger.try_move(customer, set) { panic("the search only proposes acceptable sets") }
+  if need is :isolate(_) { @isolated[customer] = now }
+  if need is :release(_) { @isolated.swap_remove(customer) }
+  @notices.push(:moving(need, customer, set))
+}
+
+spec fn version_of(ledger: Ledger, customer: CustomerId) -> Int {
+  ledger.placements.get(Int(customer))?.version else 0
+}
+
+spec fn has_moved(before: Ledger, after: Ledger, customer: CustomerId) -> Bool {
+  version_of(after, customer) > version_of(before, customer)
+}
+
+// When a customer's probation began, once this need of its own is met. It's none if it isn't
+// isolated.
+spec fn probation_after(need: Need, now: Duration, before: Duration?) -> Duration? {
+  match need {
+    :isolate(_) => now
+    :release(_) => none
+    :place(_) | :replace(_, _) => before
+  }
+}
+
+// Why the same search failed before, if nothing since then could have made room.
+fn Controller.remembered(self, need: Need, earlier: Refusal?) -> NoSet? {
+  claim if result is not none {
+    earlier?.openings == @openings
+      or (need is :place(_) and @newcomer_refusal?.openings == @openings)
+  }
+
+  refusal = try if need is :place(_) { @newcomer_refusal } else { earlier }
+  if refusal.openings == @openings { refusal.why } else { none }
 }
 
 fn Controller.refuse(edit self, need: Need, why: NoSet, earlier: Refusal?) {
@@ -269,6 +356,13 @@ fn Controller.refuse(edit self, need: Need, why: NoSet, earlier: Refusal?) {
 
 // Finds a set for each customer that the need is about, without changing the ledger.
 fn Controller.plan(edit self, need: Need) -> List<(CustomerId, List<ServerId>)> {
+  claim if fails { find_set failed or find_room returned none }
+  claim if succeeds {
+    every customer: CustomerId {
+      is_about(need, customer) == any move in result { move.0 == customer }
+    }
+  }
+
   match need {
     :place(customer) | :release(customer) => [(customer, @find(customer, [], :ordinary))]
     :replace(customer, server) => {

@@ -121,6 +121,13 @@ fn Ledger.keeps_zone_limit(self, set: [ServerId]) -> Bool {
 pub fn Ledger.try_move(edit self, customer: CustomerId, target: [ServerId]) -> Bool {
   claim result == (old self).allows(customer, target)
   claim if result { @placement(customer).target == target } else { identical(self, old self) }
+  claim @placements.size == (old @placements).size and every index, before in old @placements {
+    if result and index == Int(customer) {
+      @placements[index].version == before.version + 1
+    } else {
+      identical(@placements[index], before)
+    }
+  }
 
   if not @allows(customer, target) { return false }
   spec during_move = union(@placement(customer).held, target)
