@@ -7,7 +7,7 @@ import ./monitor { Monitor }
 import ./placement { Placement }
 import ./quarantine { find_room }
 import ./search { NoSet, Request, find_set }
-import ./suspicion { Evidence, Tier, prime_suspects, rank }
+import ./suspicion { Evidence, Tier, are_equally_suspect, prime_suspects, rank }
 
 // Reports of one attack arrive at different times. Waiting lets a tie show before anyone is moved.
 const wait_for_evidence = 3s
@@ -21,14 +21,6 @@ pub type Need =
   | replace(CustomerId, ServerId)
   | isolate(List<CustomerId>)
   | release(CustomerId)
-
-// Whether the need calls for this customer to move.
-spec fn is_about(need: Need, customer: CustomerId) -> Bool {
-  match need {
-    :place(one) | :replace(one, _) | :release(one) => one == customer
-    :isolate(group) => group.has(customer)
-  }
-}
 
 // What the controller tells its operators.
 pub type Notice =
@@ -132,6 +124,27 @@ pub fn Controller.unconfirmed(self) -> List<Message> {
 
 // Decides which moves to begin.
 pub fn Controller.review(edit self, now: Duration) {
+  // Customers who are equally consistent with the failures are isolated together or not at all.
+  claim every first in @customers {
+    every second in @customers {
+      if not (old @isolated).has(first)
+          and not (old @isolated).has(second)
+          and are_equally_suspect((old @monitor).evidence(now), old @ledger, first, second) {
+        @isolated.has(first) == @isolated.has(second)
+      }
+    }
+  }
+
+  // If one customer holds every failing server, nobody else is isolated.
+  claim every culprit, placement in old @ledger.placements {
+    if every server in (old @monitor).evidence(now).failing { placement.held.has(server) } {
+      every customer, _ in @isolated { (old @isolated).has(customer) or Int(customer) == culprit }
+    }
+  }
+
+  // No newcomer is passed over in silence.
+  claim every customer in @customers { is_answered(self, customer) }
+
   evidence = @monitor.evidence(now)
   @report_suspects(evidence)
   @restart_probations(now, evidence)
@@ -142,10 +155,35 @@ pub fn Controller.review(edit self, now: Duration) {
 
   earlier = replace(edit @refusals, Map())
   if @isolation_due(now, evidence) is some(need) { _ = @attempt(now, need, earlier.get(need)) }
-  for customer in copy @customers {
-    for need in @needs_of(now, customer) {
-      if @attempt(now, need, earlier.get(need)) { break }
-    }
+  @meet_needs(now, earlier)
+}
+
+fn Controller.meet_needs(edit self, now: Duration, earlier: Map<Need, Refusal>) {
+  claim keeps_isolation(old @isolated, @isolated, now)
+  claim every customer in @customers { is_answered(self, customer) }
+
+  for at, customer in copy @customers {
+    invariant keeps_isolation(old @isolated, @isolated, now)
+    invariant every done in @customers[..at] { is_answered(self, done) }
+
+    @meet_first_need(now, customer, earlier)
+  }
+}
+
+fn Controller.meet_first_need(
+  edit self,
+  now: Duration,
+  customer: CustomerId,
+  earlier: Map<Need, Refusal>,
+) {
+  claim keeps_isolation(old @isolated, @isolated, now)
+  claim is_answered(self, customer)
+  claim every other: CustomerId {
+    if is_answered(old self, other) { is_answered(self, other) }
+  }
+
+  for need in @needs_of(now, customer) {
+    if @attempt(now, need, earlier.get(need)) { break }
   }
 }
 
@@ -167,13 +205,6 @@ fn Controller.restart_probations(edit self, now: Duration, evidence: Evidence) {
     placement = @ledger.placement(customer)
     if placement.stage is not :steady or not evidence.shows_calm(placement.route) { since = now }
   }
-}
-
-spec fn is_sound(ledger: Ledger, evidence: Evidence, customer: CustomerId) -> Bool {
-  placement = ledger.placements.get(Int(customer)) else return false
-  placement.stage is :steady
-    and (any server in placement.route { evidence.healthy.has(server) })
-    and (every server in placement.route { not evidence.failing.has(server) })
 }
 
 // Equal suspects make up one need, so they're all isolated or none is.
@@ -201,8 +232,11 @@ fn Controller.isolation_due(edit self, now: Duration, evidence: Evidence) -> Nee
 
 // The moves that this customer is ready for, most pressing first. Only one begins in a review.
 fn Controller.needs_of(self, now: Duration, customer: CustomerId) -> List<Need> {
+  claim every need in result { need is not :isolate(_) and is_about(need, customer) }
+  claim has_set(@ledger, customer) or result == [:place(customer)]
+
   // A release is asked for exactly when probation has run for 20 s.
-  claim if not @ledger.placement(customer).target.is_empty() {
+  claim if has_set(@ledger, customer) {
     result.has(:release(customer))
       == (@isolated.get(customer) is some(since) and now - since >= 20s)
   }
@@ -266,6 +300,14 @@ fn Controller.attempt(edit self, now: Duration, need: Need, earlier: Refusal?) -
     }
   }
 
+  claim every customer: CustomerId {
+    if has_set(old @ledger, customer) or (result and is_about(need, customer)) {
+      has_set(@ledger, customer)
+    }
+  }
+
+  claim every other, _ in old @refusals { @refusals.has(other) }
+
   if @remembered(need, earlier) is some(why) {
     @refuse(need, why, earlier)
     return false
@@ -287,6 +329,12 @@ fn Controller.attempt(edit self, now: Duration, need: Need, earlier: Refusal?) -
           } else {
             (old @isolated).get(customer)
           }
+    }
+
+    invariant every customer: CustomerId {
+      if has_set(old @ledger, customer) or has_moved(old @ledger, @ledger, customer) {
+        has_set(@ledger, customer)
+      }
     }
 
     @begin_move(now, need, mover, set)
@@ -312,28 +360,14 @@ fn Controller.begin_move(
         }
   }
 
+  claim every other: CustomerId {
+    has_set(@ledger, other) == (other == customer or has_set(old @ledger, other))
+  }
+
   if not @ledger.try_move(customer, set) { panic("the search only proposes acceptable sets") }
   if need is :isolate(_) { @isolated[customer] = now }
   if need is :release(_) { @isolated.swap_remove(customer) }
   @notices.push(:moving(need, customer, set))
-}
-
-spec fn version_of(ledger: Ledger, customer: CustomerId) -> Int {
-  ledger.placements.get(Int(customer))?.version else 0
-}
-
-spec fn has_moved(before: Ledger, after: Ledger, customer: CustomerId) -> Bool {
-  version_of(after, customer) > version_of(before, customer)
-}
-
-// When a customer's probation began, once this need of its own is met. It's none if it isn't
-// isolated.
-spec fn probation_after(need: Need, now: Duration, before: Duration?) -> Duration? {
-  match need {
-    :isolate(_) => now
-    :release(_) => none
-    :place(_) | :replace(_, _) => before
-  }
 }
 
 // Why the same search failed before, if nothing since then could have made room.
@@ -388,4 +422,57 @@ fn Controller.find(
 
 fn Controller.usable_in(self, pool: Pool) -> List<ServerId> {
   @usable.keys().filter(server => @fleet.servers[server].pool == pool)
+}
+
+// Whether the need calls for this customer to move.
+spec fn is_about(need: Need, customer: CustomerId) -> Bool {
+  match need {
+    :place(one) | :replace(one, _) | :release(one) => one == customer
+    :isolate(group) => group.has(customer)
+  }
+}
+
+// Nobody else has been isolated, and nobody whose probation has only just begun has been released.
+spec fn keeps_isolation(
+  before: Map<CustomerId, Duration>,
+  after: Map<CustomerId, Duration>,
+  now: Duration,
+) -> Bool {
+  every customer: CustomerId {
+    after.get(customer) == before.get(customer)
+      or (not after.has(customer) and before.get(customer) != now)
+  }
+}
+
+spec fn is_answered(controller: Controller, customer: CustomerId) -> Bool {
+  has_set(controller.ledger, customer) or controller.refusals.has(:place(customer))
+}
+
+spec fn has_set(ledger: Ledger, customer: CustomerId) -> Bool {
+  ledger.placements.get(Int(customer)) is some(placement) and not placement.target.is_empty()
+}
+
+spec fn is_sound(ledger: Ledger, evidence: Evidence, customer: CustomerId) -> Bool {
+  placement = ledger.placements.get(Int(customer)) else return false
+  placement.stage is :steady
+    and (any server in placement.route { evidence.healthy.has(server) })
+    and (every server in placement.route { not evidence.failing.has(server) })
+}
+
+spec fn version_of(ledger: Ledger, customer: CustomerId) -> Int {
+  ledger.placements.get(Int(customer))?.version else 0
+}
+
+spec fn has_moved(before: Ledger, after: Ledger, customer: CustomerId) -> Bool {
+  version_of(after, customer) > version_of(before, customer)
+}
+
+// When a customer's probation began, once this need of its own is met. It's none if it isn't
+// isolated.
+spec fn probation_after(need: Need, now: Duration, before: Duration?) -> Duration? {
+  match need {
+    :isolate(_) => now
+    :release(_) => none
+    :place(_) | :replace(_, _) => before
+  }
 }

@@ -90,8 +90,7 @@ pub fn prime_suspects(
   // Those who are equally consistent with the failures are accused together or not at all.
   claim every first in customers {
     every second in customers {
-      if failing_count(evidence, ledger, first) == failing_count(evidence, ledger, second)
-          and healthy_count(evidence, ledger, first) == healthy_count(evidence, ledger, second) {
+      if are_equally_suspect(evidence, ledger, first, second) {
         result.has(first) == result.has(second)
       }
     }
@@ -156,6 +155,16 @@ spec fn failing_count(evidence: Evidence, ledger: Ledger, customer: CustomerId) 
 
 spec fn healthy_count(evidence: Evidence, ledger: Ledger, customer: CustomerId) -> Int {
   route_of(ledger, customer).count(server => evidence.healthy.has(server))
+}
+
+pub spec fn are_equally_suspect(
+  evidence: Evidence,
+  ledger: Ledger,
+  first: CustomerId,
+  second: CustomerId,
+) -> Bool {
+  failing_count(evidence, ledger, first) == failing_count(evidence, ledger, second)
+    and healthy_count(evidence, ledger, first) == healthy_count(evidence, ledger, second)
 }
 
 spec fn is_whole_tier(
