@@ -1,7 +1,7 @@
 // The rules that the controller follows. It learns about the other nodes only from their messages.
 import random { Rng }
 import ./fleet { CustomerId, Fleet, Pool, ServerId }
-import ./ledger { Ledger, Policy }
+import ./ledger { Ledger, Policy, is_quarantine }
 import ./messages { Message }
 import ./monitor { Monitor }
 import ./placement { Placement }
@@ -59,6 +59,11 @@ pub type Controller {
   pub readonly isolated: Map<CustomerId, Duration> = Map(),
   notices: List<Notice> = [],
 }
+  // The isolated customers are the ones whose sets are in quarantine, where the ledger lets nobody
+  // share.
+  claim every customer: CustomerId {
+    is_in_pool(@ledger, target_of(@ledger, customer), @isolated.has(customer))
+  }
 
 pub fn Controller.new(take fleet: Fleet, policy: Policy, take rng: Rng) -> Controller {
   ledger = Ledger(fleet, policy)
@@ -350,6 +355,7 @@ fn Controller.begin_move(
   customer: CustomerId,
   set: [ServerId],
 ) {
+  proved require is_in_pool(@ledger, set, ends_isolated(need, @isolated.has(customer)))
   claim every other: CustomerId {
     version_of(@ledger, other) == version_of(old @ledger, other) + Int(other == customer)
       and @isolated.get(other)
@@ -392,16 +398,23 @@ fn Controller.refuse(edit self, need: Need, why: NoSet, earlier: Refusal?) {
 fn Controller.plan(edit self, need: Need) -> List<(CustomerId, List<ServerId>)> {
   claim if fails { find_set failed or find_room returned none }
   claim if succeeds {
+    every move in result {
+      is_in_pool(@ledger, move.1, ends_isolated(need, @isolated.has(move.0)))
+    }
+  }
+
+  claim if succeeds {
     every customer: CustomerId {
       is_about(need, customer) == any move in result { move.0 == customer }
     }
   }
 
   match need {
-    :place(customer) | :release(customer) => [(customer, @find(customer, [], :ordinary))]
+    :place(customer) => [(customer, @find(customer, [], @pool_of(customer)))]
+    :release(customer) => [(customer, @find(customer, [], :ordinary))]
     :replace(customer, server) => {
       keep = @ledger.placement(customer).target.filter(member => member != server)
-      [(customer, @find(customer, keep, @fleet.servers[server].pool))]
+      [(customer, @find(customer, keep, @pool_of(customer)))]
     }
     :isolate(customers) => {
       sets = find_room(@fleet, @ledger, customers, @usable_in(:quarantine), edit @rng)
@@ -417,11 +430,32 @@ fn Controller.find(
   keep: [ServerId],
   pool: Pool,
 ) -> List<ServerId> {
+  claim if succeeds {
+    every server in result {
+      keep.has(server) or is_quarantine(@ledger.machines, server) == (pool is :quarantine)
+    }
+  }
+
   find_set(@fleet, @ledger, Request { customer, keep, candidates: @usable_in(pool) }, edit @rng)
 }
 
 fn Controller.usable_in(self, pool: Pool) -> List<ServerId> {
-  @usable.keys().filter(server => @fleet.servers[server].pool == pool)
+  claim is_in_pool(@ledger, result, pool is :quarantine)
+
+  @usable.keys().filter(server => @ledger.machines[Int(server)].pool == pool)
+}
+
+fn Controller.pool_of(self, customer: CustomerId) -> Pool {
+  if @isolated.has(customer) { :quarantine } else { :ordinary }
+}
+
+// Nobody else holds any server of an isolated customer's set, even one that's on its way out.
+pub proof fn isolation_is_exclusive(controller: Controller, customer: CustomerId) {
+  require controller.isolated.has(customer)
+  claim every index, other in controller.ledger.placements {
+    index == Int(customer)
+      or every server in target_of(controller.ledger, customer) { not other.held.has(server) }
+  }
 }
 
 // Whether the need calls for this customer to move.
@@ -449,7 +483,7 @@ spec fn is_answered(controller: Controller, customer: CustomerId) -> Bool {
 }
 
 spec fn has_set(ledger: Ledger, customer: CustomerId) -> Bool {
-  ledger.placements.get(Int(customer)) is some(placement) and not placement.target.is_empty()
+  not target_of(ledger, customer).is_empty()
 }
 
 spec fn is_sound(ledger: Ledger, evidence: Evidence, customer: CustomerId) -> Bool {
@@ -475,4 +509,16 @@ spec fn probation_after(need: Need, now: Duration, before: Duration?) -> Duratio
     :release(_) => none
     :place(_) | :replace(_, _) => before
   }
+}
+
+pub spec fn target_of(ledger: Ledger, customer: CustomerId) -> [ServerId] {
+  if ledger.placements.get(Int(customer)) is some(placement) { placement.target } else { [] }
+}
+
+spec fn is_in_pool(ledger: Ledger, set: [ServerId], in_quarantine: Bool) -> Bool {
+  every server in set { is_quarantine(ledger.machines, server) == in_quarantine }
+}
+
+spec fn ends_isolated(need: Need, was_isolated: Bool) -> Bool {
+  need is :isolate(_) or (was_isolated and need is not :release(_))
 }

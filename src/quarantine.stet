@@ -4,6 +4,7 @@
 import random { Rng }
 import ./fleet { CustomerId, Fleet, ServerId, ZoneId }
 import ./ledger { Ledger, Policy }
+import ./placement { is_within }
 
 type Member {
   kept: List<ServerId>,        // Servers that it still holds from an earlier stay.
@@ -13,9 +14,14 @@ type Member {
 type Group {
   fleet: read Fleet,
   policy: Policy,
+  candidates: [ServerId],
   members: List<Member> = [],
   free: SideTable<ZoneId, List<ServerId>>,
 }
+  claim every member in @members {
+    is_within(member.kept, @candidates) and is_within(member.taken, @candidates)
+  }
+  claim every servers in @free.items { is_within(servers, @candidates) }
 
 // A set for each customer in turn, or none if there's no way to give them all one.
 pub fn find_room(
@@ -25,7 +31,17 @@ pub fn find_room(
   candidates: [ServerId],
   edit rng: Rng,
 ) -> List<List<ServerId>>? {
-  var group = Group { fleet, policy: ledger.policy, free: SideTable.filled(fleet.zones, []) }
+  claim if result is some(sets) {
+    every set in sets { is_within(set, candidates) }
+  }
+
+  var group = Group {
+    fleet,
+    policy: ledger.policy,
+    candidates,
+    free: SideTable.filled(fleet.zones, []),
+  }
+
   var held = Set<ServerId>(), shuffled = copy candidates
   for placement in ledger.placements { held.extend(placement.held) }
   rng.shuffle(edit shuffled)
@@ -44,6 +60,8 @@ pub fn find_room(
 // Gives one more member a full set. It keeps all of its own servers that fit, since those are of no
 // use to anyone else.
 fn Group.admit(edit self, own: [ServerId]) -> Bool {
+  proved require is_within(own, @candidates)
+
   member = @members.size
   @members.push(Member { kept: [] })
   for server in own {
@@ -65,6 +83,9 @@ fn Group.admit(edit self, own: [ServerId]) -> Bool {
 // member gives one up, provided that it can get a substitute in the same way. This is the
 // augmenting path of a matching, so it only fails if no rearrangement would help.
 fn Group.server_for(edit self, member: Int, edit tried: Set<ZoneId>) -> ServerId? {
+  claim @candidates == old @candidates
+  claim if result is some(server) { @candidates.has(server) }
+
   for zone in @open_zones(member) {
     if @free[zone].pop() is some(server) { return server }
     if not tried.add(zone) { continue }

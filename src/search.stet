@@ -35,6 +35,10 @@ pub fn find_set(
   edit rng: Rng,
   tries: Int = max_tries,
 ) -> List<ServerId> {
+  claim if succeeds {
+    every server in result { request.keep.has(server) or request.candidates.has(server) }
+  }
+
   var search = Search(fleet, ledger, request, tries)
   candidates = request.candidates.filter(server => {
     is_reserved =
@@ -75,6 +79,8 @@ fn Search.new(fleet: Fleet, ledger: Ledger, request: Request, tries: Int) -> Sea
 // Puts the least loaded servers first. Among equals, the zone with the most left goes first, so
 // that a small zone isn't used up early, and chance decides the rest.
 fn Search.best_first(self, candidates: [ServerId], edit rng: Rng) -> List<ServerId> {
+  claim every server in result { candidates.has(server) }
+
   var shuffled = copy candidates, seen = Map<(Int, ZoneId), Int>()
   rng.shuffle(edit shuffled)
   ranked = shuffled.map(server => {
@@ -89,6 +95,10 @@ fn Search.best_first(self, candidates: [ServerId], edit rng: Rng) -> List<Server
 
 // Completes the set from these candidates, or returns false and leaves it as it was.
 fn Search.fill(edit self, candidates: [ServerId]) -> Bool {
+  claim if succeeds {
+    every server in @chosen { (old @chosen).has(server) or candidates.has(server) }
+  }
+
   if @chosen.size == @policy.set_size { return true }
   fitting = candidates.filter(server => @fits(server))
   var left_in_zone = SideTable<ZoneId, Int>.filled(@fleet.zones, 0)
