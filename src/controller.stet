@@ -1,7 +1,7 @@
 // The rules that the controller follows. It learns about the other nodes only from their messages.
 import random { Rng }
 import ./fleet { CustomerId, Fleet, Pool, ServerId }
-import ./ledger { Ledger, Policy, is_quarantine }
+import ./ledger { Ledger, Policy, holds_no_less, is_quarantine }
 import ./messages { Message }
 import ./monitor { Monitor }
 import ./placement { Placement }
@@ -63,6 +63,15 @@ pub type Controller {
   // share.
   claim every customer: CustomerId {
     is_in_pool(@ledger, target_of(@ledger, customer), @isolated.has(customer))
+  }
+
+  // Remembered refusals rely on this. Until `openings` rises, nobody lets go of a server and no
+  // other server becomes usable, so no set can become acceptable (see `more_held_is_never_easier`).
+  claim every method {
+    @openings > old @openings
+      or (@openings == old @openings
+        and holds_no_less(old @ledger, @ledger)
+        and every server in @usable { (old @usable).has(server) })
   }
 
 pub fn Controller.new(take fleet: Fleet, policy: Policy, take rng: Rng) -> Controller {

@@ -76,16 +76,26 @@ pub fn Ledger.new(fleet: Fleet, policy: Policy) -> Ledger {
 
 pub fn Ledger.placement(self, customer: CustomerId) -> read Placement { @placements[Int(customer)] }
 
+// Whether the customer may begin a move to this set.
+pub spec fn is_acceptable(ledger: Ledger, customer: CustomerId, target: [ServerId]) -> Bool {
+  own = ledger.placements.get(Int(customer)) else return false
+  target.size == ledger.policy.set_size
+    and is_distinct(target)
+    and is_spread(ledger.machines, target, ledger.policy.max_per_zone)
+    and every index, other in ledger.placements {
+      index == Int(customer)
+        or (overlap(during(own.held, target), other.held) <= ledger.policy.max_overlap
+          and not shares_quarantine(ledger.machines, target, other.held))
+    }
+}
+
+// The old servers and the new ones.
+pub spec fn during(held: [ServerId], target: [ServerId]) -> [ServerId] {
+  held + target.filter(server => not held.has(server))
+}
+
 fn Ledger.allows(self, customer: CustomerId, target: [ServerId]) -> Bool {
-  claim result
-    == (target.size == @policy.set_size
-      and is_distinct(target)
-      and is_spread(@machines, target, @policy.max_per_zone)
-      and every index, other in @placements {
-        index == Int(customer)
-          or (overlap(union(@placement(customer).held, target), other.held) <= @policy.max_overlap
-            and not shares_quarantine(@machines, target, other.held))
-      })
+  claim result == is_acceptable(self, customer, target)
 
   if target.size != @policy.set_size { return false }
   for at, server in target {
@@ -94,6 +104,14 @@ fn Ledger.allows(self, customer: CustomerId, target: [ServerId]) -> Bool {
 
   if not @keeps_zone_limit(target) { return false }
   during_move = union(@placement(customer).held, target)
+  spec stated = during(@placement(customer).held, target)
+  prove every other in @placements {
+    overlap(during_move, other.held) == overlap(stated, other.held)
+  } by {
+    overlap_is_at_most(during_move, other.held, stated, other.held)
+    overlap_is_at_most(stated, other.held, during_move, other.held)
+  }
+
   exclusive = target.filter(server => @machines[Int(server)].pool is :quarantine)
   for index, other in @placements {
     if index == Int(customer) { continue }
@@ -119,7 +137,7 @@ fn Ledger.keeps_zone_limit(self, set: [ServerId]) -> Bool {
 
 // Begins a move, or returns false and changes nothing.
 pub fn Ledger.try_move(edit self, customer: CustomerId, target: [ServerId]) -> Bool {
-  claim result == (old self).allows(customer, target)
+  claim result == is_acceptable(old self, customer, target)
   claim if result { @placement(customer).target == target } else { identical(self, old self) }
   claim @placements.size == (old @placements).size and every index, before in old @placements {
     if result and index == Int(customer) {
@@ -130,7 +148,7 @@ pub fn Ledger.try_move(edit self, customer: CustomerId, target: [ServerId]) -> B
   }
 
   if not @allows(customer, target) { return false }
-  spec during_move = union(@placement(customer).held, target)
+  spec during_move = during(@placement(customer).held, target)
   @placements[Int(customer)].move_to(target)
   spec held = @placements[Int(customer)].held
   prove every other in @placements {
@@ -170,4 +188,37 @@ pub proof fn a_server_survives(ledger: Ledger, culprit: Int, other: Int, route: 
 
   down = ledger.placements[culprit].held
   overlap_is_at_most(route, down, ledger.placements[other].held, down)
+}
+
+pub spec fn holds_no_less(before: Ledger, after: Ledger) -> Bool {
+  after.policy == before.policy
+    and after.machines == before.machines
+    and after.placements.size == before.placements.size
+    and every index, placement in before.placements {
+      is_within(placement.held, after.placements[index].held)
+    }
+}
+
+// A move that's refused stays refused until somebody lets go of a server.
+pub proof fn more_held_is_never_easier(
+  before: Ledger,
+  after: Ledger,
+  customer: CustomerId,
+  target: [ServerId],
+) {
+  require holds_no_less(before, after), Int(customer) < before.placements.size
+  claim if is_acceptable(after, customer, target) { is_acceptable(before, customer, target) }
+
+  if not is_distinct(target) { return }
+  prove every index, other in before.placements {
+    overlap(during(before.placements[Int(customer)].held, target), other.held)
+      <= overlap(during(after.placements[Int(customer)].held, target), after.placements[index].held)
+  } by {
+    overlap_is_at_most(
+      during(before.placements[Int(customer)].held, target),
+      other.held,
+      during(after.placements[Int(customer)].held, target),
+      after.placements[index].held,
+    )
+  }
 }
