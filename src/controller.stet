@@ -4,9 +4,9 @@ import ./fleet { CustomerId, Fleet, Pool, ServerId }
 import ./ledger { Ledger, Policy, holds_no_less, is_quarantine }
 import ./messages { Message }
 import ./monitor { Monitor }
-import ./placement { Placement }
+import ./placement { Placement, is_distinct, is_within }
 import ./quarantine { find_room }
-import ./search { NoSet, Request, find_set }
+import ./search { NoSet, Request, find_set, held_by }
 import ./suspicion { Evidence, Tier, are_equally_suspect, prime_suspects, rank }
 
 // Reports of one attack arrive at different times. Waiting lets a tie show before anyone is moved.
@@ -439,6 +439,7 @@ fn Controller.find(
   keep: [ServerId],
   pool: Pool,
 ) -> List<ServerId> {
+  proved require is_distinct(keep), is_within(keep, held_by(@ledger, customer))
   claim if succeeds {
     every server in result {
       keep.has(server) or is_quarantine(@ledger.machines, server) == (pool is :quarantine)

@@ -1,6 +1,6 @@
 // Which servers each customer holds. Every move goes through here, and is refused if it would break
 // the overlap limit or the zone limit, or share a quarantine server.
-import ./fleet { CustomerId, Fleet, Machine, ServerId, ZoneId }
+import ./fleet { CustomerId, Fleet, Machine, ServerId }
 import ./messages { Version }
 import ./placement { Placement, is_distinct, is_within, union }
 
@@ -40,8 +40,8 @@ spec fn shares_quarantine(machines: [Machine], first: [ServerId], second: [Serve
   any server in first { is_quarantine(machines, server) and second.has(server) }
 }
 
-spec fn zone_of(machines: [Machine], server: ServerId) -> ZoneId? {
-  machines.get(Int(server))?.zone
+pub spec fn zone_of(machines: [Machine], server: ServerId) -> Int {
+  if machines.get(Int(server)) is some(machine) { Int(machine.zone) } else { -1 }
 }
 
 spec fn is_spread(machines: [Machine], set: [ServerId], max_per_zone: Int) -> Bool {

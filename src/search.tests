@@ -1,7 +1,7 @@
 import ./helpers { all_servers, finish_move, fleet_of, ids }
 
 // Judges a set in the plainest way, without the search's counts or the ledger's check.
-fn is_acceptable(fleet: Fleet, ledger: Ledger, request: Request, set: [ServerId]) -> Bool {
+fn passes_plain_check(fleet: Fleet, ledger: Ledger, request: Request, set: [ServerId]) -> Bool {
   policy = ledger.policy
   members = Set.of(set)
   if set.size != policy.set_size or members.size != set.size { return false }
@@ -50,13 +50,13 @@ test "the search finds a set exactly when trying every subset does" (seed: u32) 
     set = find_set(fleet, ledger, request, edit rng) catch reason {
       expect reason == :none_exists
       for mask in 0..256 {
-        expect not is_acceptable(fleet, ledger, request, subset(servers, mask))
+        expect not passes_plain_check(fleet, ledger, request, subset(servers, mask))
       }
 
       continue
     }
 
-    expect is_acceptable(fleet, ledger, request, set)
+    expect passes_plain_check(fleet, ledger, request, set)
     expect ledger.try_move(customer, set)
     if rng.chance(0.5) { finish_move(edit ledger, customer) }
   }
