@@ -1,7 +1,7 @@
 // The rules that the controller follows. It learns about the other nodes only from their messages.
 import random { Rng }
 import ./fleet { CustomerId, Fleet, Pool, ServerId }
-import ./ledger { Ledger, Policy, holds_no_less, is_quarantine }
+import ./ledger { Ledger, Policy, holds_no_less, is_acceptable, is_quarantine }
 import ./messages { Message }
 import ./monitor { Monitor }
 import ./placement { Placement, is_distinct, is_within }
@@ -156,6 +156,12 @@ pub fn Controller.review(edit self, now: Duration) {
     }
   }
 
+  // The servers that may get new customers are the healthy ones that aren't retired.
+  claim every server: ServerId {
+    @usable.has(server)
+      == (@in_service.has(server) and (old @monitor).evidence(now).healthy.has(server))
+  }
+
   // No newcomer is passed over in silence.
   claim every customer in @customers { is_answered(self, customer) }
 
@@ -301,7 +307,14 @@ fn Controller.attempt(edit self, now: Duration, need: Need, earlier: Refusal?) -
     or find_room returned none
     or (old self).remembered(need, earlier) is not none
 
-  // Otherwise each customer that the need is about begins a move, and nobody else does.
+  // If it has searched for one customer, and says that there's no acceptable set, there is none.
+  claim if not result
+      and (old self).remembered(need, earlier) is none
+      and @refusals[need].why is :none_exists {
+    every set: List<ServerId> { not would_meet(old self, need, set) }
+  }
+
+  // Unless it refuses, each customer that the need is about begins a move, and nobody else does.
   claim if result {
     every customer: CustomerId {
       has_moved(old @ledger, @ledger, customer) == is_about(need, customer)
@@ -406,6 +419,10 @@ fn Controller.refuse(edit self, need: Need, why: NoSet, earlier: Refusal?) {
 // Finds a set for each customer that the need is about, without changing the ledger.
 fn Controller.plan(edit self, need: Need) -> List<(CustomerId, List<ServerId>)> {
   claim if fails { find_set failed or find_room returned none }
+  claim if fails :none_exists {
+    every set: List<ServerId> { not would_meet(old self, need, set) }
+  }
+
   claim if succeeds {
     every move in result {
       is_in_pool(@ledger, move.1, ends_isolated(need, @isolated.has(move.0)))
@@ -440,6 +457,12 @@ fn Controller.find(
   pool: Pool,
 ) -> List<ServerId> {
   proved require is_distinct(keep), is_within(keep, held_by(@ledger, customer))
+  claim if fails :none_exists {
+    every set: List<ServerId> {
+      not can_move_to(old self, customer, keep, pool is :quarantine, set)
+    }
+  }
+
   claim if succeeds {
     every server in result {
       keep.has(server) or is_quarantine(@ledger.machines, server) == (pool is :quarantine)
@@ -450,7 +473,10 @@ fn Controller.find(
 }
 
 fn Controller.usable_in(self, pool: Pool) -> List<ServerId> {
-  claim is_in_pool(@ledger, result, pool is :quarantine)
+  claim every server: ServerId {
+    result.has(server)
+      == (@usable.has(server) and is_quarantine(@ledger.machines, server) == (pool is :quarantine))
+  }
 
   @usable.keys().filter(server => @ledger.machines[Int(server)].pool == pool)
 }
@@ -531,4 +557,34 @@ spec fn is_in_pool(ledger: Ledger, set: [ServerId], in_quarantine: Bool) -> Bool
 
 spec fn ends_isolated(need: Need, was_isolated: Bool) -> Bool {
   need is :isolate(_) or (was_isolated and need is not :release(_))
+}
+
+// Whether a move to this set would meet a need of one customer's. It says nothing about a group.
+spec fn would_meet(controller: Controller, need: Need, set: [ServerId]) -> Bool {
+  match need {
+    :place(customer) =>
+      can_move_to(controller, customer, [], controller.isolated.has(customer), set)
+    :release(customer) => can_move_to(controller, customer, [], false, set)
+    :replace(customer, server) => {
+      keep = target_of(controller.ledger, customer).filter(member => member != server)
+      can_move_to(controller, customer, keep, controller.isolated.has(customer), set)
+    }
+    :isolate(_) => false
+  }
+}
+
+// Whether the ledger would accept the set, which has the kept servers and usable ones from the
+// pool.
+spec fn can_move_to(
+  controller: Controller,
+  customer: CustomerId,
+  keep: [ServerId],
+  in_quarantine: Bool,
+  set: [ServerId],
+) -> Bool {
+  is_acceptable(controller.ledger, customer, set) and is_within(keep, set) and every server in set {
+    keep.has(server)
+      or (controller.usable.has(server)
+        and is_quarantine(controller.ledger.machines, server) == in_quarantine)
+  }
 }
