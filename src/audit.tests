@@ -10,7 +10,7 @@ fn servers_accepting(tenants: [List<Int>]) -> SideTable<ServerId, Server> {
   SideTable.filled_by(tenants, customers => {
     var server = Server()
     for id in customers {
-      server.obey(Order { customer: CustomerId(id), version: 1, accept: true })
+      expect server.obey(Order { customer: CustomerId(id), version: 1, accept: true })
     }
 
     server

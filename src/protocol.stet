@@ -21,6 +21,8 @@ pub type World {
   order_confirmations: List<Version> = [],
   routes: List<Route> = [],
   route_confirmations: List<Version> = [],
+  // Whether the server is still down from this customer's traffic.
+  is_crashed_by_customer: Bool = false,
 }
   // A server only accepts a customer while the controller counts it toward the overlap limit.
   claim if @server.accepts(@customer) { @placement.held.has(@server_id) }
@@ -30,6 +32,12 @@ pub type World {
 
   // Once a client has a route, it always has a full one.
   claim @client.route.version == 0 or is_full(@client.route.servers, @set_size)
+
+  // A server that the customer has crashed counts toward its overlap until it's back up. So all
+  // that one customer has down at any time is among the servers that it holds.
+  claim if @is_crashed_by_customer {
+    not @server.is_up() and @server.accepts(@customer) and @placement.held.has(@server_id)
+  }
 
   // The rest say why no step can break those.
   claim @placement.version >= 0
@@ -116,8 +124,7 @@ pub fn World.send_order(edit self) {
 
 pub fn World.deliver_order(edit self, which: Int) {
   order = @orders.get(which) else return
-  @server.obey(order)
-  @order_confirmations.push(order.version)
+  if @server.obey(order) { @order_confirmations.push(order.version) }
 }
 
 pub fn World.deliver_order_confirmation(edit self, which: Int) {
@@ -145,17 +152,22 @@ pub fn World.hear_from_another_server(edit self, other: ServerId, version: Versi
 }
 
 pub fn World.deliver_order_about_another_customer(edit self, order: Order) {
-  if order.customer != @customer { @server.obey(order) }
+  if order.customer != @customer { _ = @server.obey(order) }
 }
 
 pub type Upset = attack(CustomerId) | break_down | repair | tick
 
 pub fn World.upset_server(edit self, now: Duration, upset: Upset) {
+  was_up = @server.is_up()
   match upset {
     :attack(attacker) => @server.take_destructive_request(now, attacker)
     :break_down => @server.break_down(now)
     :repair => @server.repair()
     :tick => _ = @server.tick(now)
+  }
+
+  if was_up != @server.is_up() {
+    @is_crashed_by_customer = was_up and upset == :attack(@customer)
   }
 }
 
@@ -181,4 +193,22 @@ test "the steps can move a customer onto the server and off it again" {
   world.deliver_order_confirmation(1)
   world.deliver_order(0)
   expect not world.server.accepts(customer) and world.placement.held == [ServerId(1)]
+}
+
+test "the steps can't take a customer off a server while it has that server down" {
+  customer = CustomerId(0)
+  var world = World(customer, ServerId(0), 1)
+  world.move_to([ServerId(0)])
+  world.send_order()
+  world.deliver_order(0)
+  world.upset_server(0s, :attack(customer))
+  world.move_to([ServerId(1)])
+  world.send_order()
+  world.deliver_order(1)
+  expect world.is_crashed_by_customer and world.order_confirmations == [1]
+
+  world.upset_server(2s, :tick)
+  world.deliver_order(1)
+  world.deliver_order_confirmation(1)
+  expect not world.is_crashed_by_customer and world.placement.held == [ServerId(1)]
 }

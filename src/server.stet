@@ -20,9 +20,13 @@ pub fn Server.accepts(self, customer: CustomerId) -> Bool {
   @orders.get(customer) is some(order) and order.accept
 }
 
-pub fn Server.obey(edit self, order: Order) {
-  if @orders.get(order.customer) is some(known) and known.version >= order.version { return }
+// Returns whether to confirm the order. A server that's down doesn't hear it, so a customer can't
+// leave a server that it has crashed until that server is back up.
+pub fn Server.obey(edit self, order: Order) -> Bool {
+  if not @is_up() { return false }
+  if @orders.get(order.customer) is some(known) and known.version >= order.version { return true }
   @orders[order.customer] = order
+  true
 }
 
 // A server that's down sends and receives nothing.
@@ -64,7 +68,7 @@ test "only an accepted customer can crash a server, which then restarts and says
   server.take_destructive_request(1s, customer)
   expect server.is_up()
 
-  server.obey(Order { customer, version: 1, accept: true })
+  expect server.obey(Order { customer, version: 1, accept: true })
   server.take_destructive_request(1s, customer)
   server.take_destructive_request(2s, customer)
   expect server.tick(2999ms) is none and not server.is_up()
@@ -80,16 +84,24 @@ test "a broken server is silent until it's repaired, and then reports its crash"
   expect server.tick(1m) == Heartbeat { sent_at: 1m, last_crash: 1s }
 }
 
+test "a server that's down neither obeys an order nor confirms it" {
+  customer = CustomerId(0)
+  var server = Server()
+  server.break_down(1s)
+  expect not server.obey(Order { customer, version: 1, accept: true })
+  expect not server.accepts(customer)
+}
+
 test "a late order to start doesn't undo an order to stop" {
   customer = CustomerId(0)
   start = Order { customer, version: 1, accept: true }
   var server = Server()
   expect not server.accepts(customer)
 
-  server.obey(start)
+  expect server.obey(start)
   expect server.accepts(customer) and not server.accepts(CustomerId(1))
 
-  server.obey(Order { customer, version: 2, accept: false })
-  server.obey(start)
+  expect server.obey(Order { customer, version: 2, accept: false })
+  expect server.obey(start)
   expect not server.accepts(customer)
 }

@@ -84,14 +84,13 @@ fn Simulation.deliver_until(edit self, time: Duration) {
 
 fn Simulation.deliver(edit self, message: Message) {
   // Whenever a server is told to accept a customer, that customer's overlap is audited.
-  claim after Server.obey(_, obeyed) returned _ {
+  claim after Server.obey(_, obeyed) returned true {
     not obeyed.accept or Audit.check_overlap(customer: obeyed.customer) called
   }
 
   match message {
     :order(server, order) => {
-      if not @servers[server].is_up() { return }
-      @servers[server].obey(order)
+      if not @servers[server].obey(order) { return }
       if order.accept { @audit.check_overlap(@servers.items, order.customer) }
       @network.send(@now, :order_confirmed(server, order.customer, order.version))
     }
