@@ -168,6 +168,11 @@ fn refusals(controller: Controller) -> List<Text> {
 }
 
 fn worst_days(controller: Controller, now: Duration) -> List<Text> {
+  // Everyone who holds a server gets a worst day, at any stage of a move.
+  claim every customer in controller.customers {
+    controller.ledger.placement(customer).held.is_empty() or worst_day(culprit: customer) called
+  }
+
   fleet = controller.fleet
   healthy = controller.monitor.evidence(now).healthy
   var lines = List<Text>()

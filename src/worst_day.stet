@@ -20,9 +20,14 @@ pub fn worst_day(ledger: Ledger, healthy: Set<ServerId>, culprit: CustomerId) ->
 
   claim every impact in result { is_true_of(impact, ledger, healthy, Int(culprit)) }
 
+  // Nobody is listed twice, so the list's size is the number of customers who are affected.
+  claim result.all_distinct(impact => impact.customer)
+
   down = ledger.placement(culprit).held
   var impacts = List<Impact>()
   for index, placement in ledger.placements {
+    invariant every impact in impacts { Int(impact.customer) < index }
+
     if index != Int(culprit) and placement.in_use.any(server => down.has(server)) {
       impacts.push(impact_on(CustomerId(index), placement, down, healthy))
     }
