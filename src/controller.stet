@@ -400,9 +400,9 @@ fn Controller.begin_move(
 
 // Why the same search failed before, if nothing since then could have made room.
 fn Controller.remembered(self, need: Need, earlier: Refusal?) -> NoSet? {
-  claim if result is not none {
-    earlier?.openings == @openings
-      or (need is :place(_) and @newcomer_refusal?.openings == @openings)
+  claim if result is some(why) {
+    refusal = Refusal { why, openings: @openings }
+    earlier == refusal or (need is :place(_) and @newcomer_refusal == refusal)
   }
 
   refusal = try if need is :place(_) { @newcomer_refusal } else { earlier }

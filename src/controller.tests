@@ -162,3 +162,58 @@ test "probation doesn't run while the client hasn't confirmed its move into quar
 
   expect controller.isolated.has(acme) and controller.ledger.placement(acme).stage is :switching
 }
+
+// All but one customer have sets with nothing in common, which use up the fleet. The last could
+// only have one server from each, which is one too few, and a search has to try the combinations.
+fn one_set_short(set_size: Size) -> Controller {
+  fleet = fleet_of([set_size * (set_size - 1)], set_size + 1)
+  policy = Policy { set_size, max_overlap: 1, max_per_zone: set_size }
+  var controller = Controller(fleet, policy, random.new(1))
+  for server in all_servers(fleet) { controller.add(server) }
+  for index in 0..set_size - 1 { controller.join(CustomerId(index)) }
+  controller.review(0s)
+  _ = controller.take_notices()
+  controller.join(CustomerId(set_size - 1))
+  controller
+}
+
+test "a search that takes thousands of tries is finished" {
+  var controller = one_set_short(6)
+  controller.review(0s)
+  expect controller.take_notices() == [:refused(:place(CustomerId(5)), :none_exists)]
+}
+
+test "giving up is never turned into saying that there's no set, until a search shows it" {
+  (first, second) = (Need.place(CustomerId(7)), Need.place(CustomerId(8)))
+  var controller = one_set_short(8)
+  controller.review(0s)
+  controller.join(CustomerId(8))
+  controller.review(0s)
+  expect controller.take_notices() == [:refused(first, :gave_up), :refused(second, :gave_up)]
+
+  // With few servers left, the search that a returning one sets off can finish.
+  for server in all_servers(controller.fleet)[8..] { controller.retire(server) }
+  controller.review(0s)
+  _ = controller.take_notices()
+  controller.add(ServerId(8))
+  controller.review(0s)
+  expect controller.take_notices().filter(notice => notice is :refused(:place(_), _))
+    == [:refused(first, :none_exists), :refused(second, :none_exists)]
+}
+
+// A search draws random numbers, so the generator shows whether there has been one.
+test "a refused search isn't repeated while nothing has changed" {
+  var controller = crowded()
+  controller.review(0s)
+  controller.confirm_all(0s)
+  controller.add(ServerId(2))
+  controller.add(ServerId(3))
+  controller.review(0s)
+  controller.retire(ServerId(0))
+  controller.review(0s)
+  expect controller.refusals.keys() == [:replace(acme, ServerId(0)), :place(initech)]
+
+  before = controller.rng.stand_in()
+  controller.review(0s)
+  expect controller.rng.stand_in() == before and controller.refusals.size == 2
+}

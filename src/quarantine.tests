@@ -79,3 +79,31 @@ test "one customer doesn't use up the small zones while a large one has servers"
     expect sets is [set] and ledger.try_move(customer, set)
   }
 }
+
+// Random ledgers seldom call for a trade. Here each member holds servers of its own, of which only
+// some are usable, and there are just enough free ones for the group.
+test "trades fill a tight pool exactly when trying every combination does" (seed: u32) {
+  var rng = random.new(seed)
+  fleet = quarantine_of([8, 8, 8, 8], 4)
+  policy = Policy { set_size: 3, max_overlap: 0, max_per_zone: 1 }
+  group = first_customers(4)
+  var ledger = Ledger(fleet, policy), candidates = List<ServerId>(), missing = 0
+  for at, customer in group {
+    own = ids(rng.sample([0, 8, 16, 24], 3).map(first => first + at))
+    expect ledger.try_move(customer, own)
+    usable = rng.between(1, 2)
+    candidates.extend(own[..usable])
+    missing += 3 - usable
+  }
+
+  candidates.extend(rng.sample(all_servers(fleet).filter(server => Int(server) % 8 >= 4), missing))
+  found = find_room(fleet, ledger, group, candidates, edit rng)
+  sets = found else {
+    expect not has_room_for_all(ledger, group, candidates)
+    return
+  }
+
+  for at, set in sets {
+    expect set.all(server => candidates.has(server)) and ledger.try_move(group[at], set)
+  }
+}

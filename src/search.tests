@@ -105,3 +105,23 @@ test "a search that runs out of tries doesn't say that no set exists" {
   expect find_set(fleet, ledger, request, edit rng, tries: 2) fails :gave_up
   expect find_set(fleet, ledger, request, edit rng, tries: 3) == ids([0, 1, 2])
 }
+
+test "too few zones are seen at once, however many servers they have" {
+  fleet = fleet_of([50, 50], 1)
+  ledger = Ledger(fleet, Policy { set_size: 3, max_overlap: 1, max_per_zone: 1 })
+  request = Request { customer: CustomerId(0), keep: [], candidates: all_servers(fleet) }
+  var rng = random.new(1)
+  expect find_set(fleet, ledger, request, edit rng, tries: 0) fails :none_exists
+}
+
+test "the least loaded servers are chosen, even when none is empty" (seed: u32) {
+  fleet = fleet_of([6], 6)
+  var ledger = Ledger(fleet, Policy { set_size: 2, max_overlap: 1, max_per_zone: 2 })
+  for index, set in [[0, 1], [0, 2], [1, 3], [2, 4], [3, 5]] {
+    expect ledger.try_move(CustomerId(index), ids(set))
+  }
+
+  request = Request { customer: CustomerId(5), keep: [], candidates: all_servers(fleet) }
+  var rng = random.new(seed)
+  expect find_set(fleet, ledger, request, edit rng) == ids([4, 5])
+}
