@@ -50,6 +50,32 @@ test "the exit code is 0 if the refusal was overcome" with scenarios {
   })
 }
 
+test "the exit code is 1 for any kind of refusal that's left" with scenarios {
+  settled = "zone east e1 e2\nset-size 2\nmax-overlap 1\ncustomers acme\n"
+  (events, refusal) = each(
+    ("at 5s retire e1", "can't replace e1 for acme"),
+    ("at 5s attack acme", "can't isolate acme"),
+    (
+      "quarantine east q1 q2\nat 5s attack acme\nat 20s calm acme\nat 20s retire e1",
+      "can't release acme",
+    ),
+  )
+
+  with_tool(() => {
+    result = run_command("-", input: settled + events)
+    expect result.exit_code == 1 and result.stdout.contains("Still refused\n  {refusal}:")
+  })
+}
+
+test "the seed is 1 unless another is given" with scenarios {
+  input = one_too_many.replace("until 1s", "loss 50%")
+  with_tool(() => {
+    usual = run_command("-", input: input)
+    expect usual == run_command("- --seed 1", input: input)
+    expect usual != run_command("- --seed 2", input: input)
+  })
+}
+
 test "a worst day warns of a neighbor whose other server is already dead" with scenarios {
   input = one_too_many.replace("until 1s", "at 1s add zone east e2\nat 5s break e2")
   with_tool(() => {

@@ -36,3 +36,10 @@ test "a crash stops being evidence when a customer leaves, but the next one coun
   monitor.hear(6s, server, Heartbeat { sent_at: 6s, last_crash: 4s })
   expect monitor.health(6s, server) == :failing
 }
+
+test "a crash at the very moment of a departure isn't evidence" {
+  var monitor = new_monitor()
+  monitor.note_departure(3s, server)
+  monitor.hear(5s, server, Heartbeat { sent_at: 5s, last_crash: 3s })
+  expect monitor.health(5s, server) == :unknown
+}

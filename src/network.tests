@@ -1,4 +1,5 @@
-import ./fleet { CustomerId }
+import ./fleet { CustomerId, ServerId }
+import ./messages { Heartbeat, Order, Route }
 
 const acme = CustomerId(0)
 
@@ -43,4 +44,22 @@ test "a message doesn't arrive early" {
   var network = Network(Conditions { min_delay: 2s, max_delay: 2s }, random.new(1))
   network.send(1s, :route_confirmed(acme, 1))
   expect network.next_by(2999ms) is none and network.next_by(3s) is not none
+}
+
+test "each kind of message is lost exactly when its own sender or receiver is cut off" {
+  server = ServerId(0)
+  node = each(Node.controller, Node.client(acme), Node.server(server))
+  (message, bystander) = each(
+    (Message.order(server, Order { customer: acme, version: 1, accept: true }), Node.client(acme)),
+    (Message.order_confirmed(server, acme, 1), Node.client(acme)),
+    (Message.heartbeat(server, Heartbeat { sent_at: 0s, last_crash: none }), Node.client(acme)),
+    (Message.route(acme, Route { version: 1, servers: [server] }), Node.server(server)),
+    (Message.route_confirmed(acme, 1), Node.server(server)),
+    (Message.destructive_request(acme, server), Node.controller),
+  )
+
+  var network = Network(Conditions {}, random.new(1))
+  network.cut(node)
+  network.send(0s, message)
+  expect (network.next_by(1s) is not none) == (node == bystander)
 }

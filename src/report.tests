@@ -208,3 +208,22 @@ test "a search that gave up isn't reported as proof that there's no set" {
   expect describe_refusal(Fleet { customers: ["acme"] }, :place(CustomerId(0)), :gave_up)
     == "can't place acme: no acceptable set was found in 100,000 tries, so nothing changes"
 }
+
+test "a large tie is named in full, in the suspects, the sets and the summary" {
+  // The six customers have every pair of the four servers, so any four cover them all.
+  lines = [
+    "zone east e1 e2 e3 e4\nset-size 2\nmax-overlap 1\ncustomers a b c d e f\nloss 10%",
+    "at 10s attack a\nat 10s attack b\nat 10s attack c\nat 10s attack d\nuntil 30s",
+  ]
+  expect section_of("Still suspect", lines)
+    == "a, b, c, d, e, f are equally suspect, with 2 failing servers each"
+
+  lines_with_room = [lines.join("\n"), "quarantine east q1 q2 q3 q4 q5 q6 q7 q8 q9 q10 q11 q12"]
+  run = simulation.run(parse(lines_with_room.join("\n")), 1)
+  expect lines_under("Sets", run).count(line => line.contains("  isolated")) == 6
+  summary_lines = lines_under("Summary", run)
+  expect ["a", "b", "c", "d", "e", "f"].all(name => summary_lines[1].contains(" {name} for "))
+  totals = run.network.totals
+  expect totals.lost > 0
+  expect summary_lines[2] == "Messages: {totals.sent} sent, {totals.lost} lost, 0 duplicated"
+}

@@ -60,6 +60,7 @@ test mistake_after_basics {
   "at 1s attack e1"                     => "5: e1 isn't a customer"
   "at 1s cut e9"                        => "5: no earlier line declares e9"
   "at 5s join globex\nat 4s cut globex" => "6: globex doesn't arrive until 5s"
+  "until 2s\nat 2s cut e1"              => "no mistake"
   "until 1s\nat 2s cut e1"              => "0: the event at 2s comes after until"
 }
 
@@ -68,4 +69,11 @@ test mistake_in {
   "set-size 2"                => "0: max-overlap is missing"
   "set-size 2\nmax-overlap 1" => "0: there has to be at least one zone line"
   "set-size 2\nmax-overlap 2" => "0: max-overlap has to be less than set-size, or one customer could take down another"
+}
+
+test "the defaults are the ones that README.md gives" {
+  scenario = parse("zone a a1\nzone b b1\nzone c c1\nzone d d1\nset-size 4\nmax-overlap 1")
+  expect scenario.policy.max_per_zone == 1 and scenario.until == 1m
+  expect scenario.conditions
+    == Conditions { loss: 0, duplicates: 0, min_delay: 5ms, max_delay: 50ms }
 }

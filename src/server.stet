@@ -84,6 +84,16 @@ test "a broken server is silent until it's repaired, and then reports its crash"
   expect server.tick(1m) == Heartbeat { sent_at: 1m, last_crash: 1s }
 }
 
+test "a server that breaks as it restarts has crashed only once, and a repair isn't instant" {
+  var server = Server()
+  server.break_down(1s)
+  server.repair()
+  server.break_down(2s)
+  server.repair()
+  expect server.tick(2999ms) is none
+  expect server.tick(3s) == Heartbeat { sent_at: 3s, last_crash: 1s }
+}
+
 test "a server that's down neither obeys an order nor confirms it" {
   customer = CustomerId(0)
   var server = Server()

@@ -56,6 +56,19 @@ test "a seed repeats a run exactly" {
   expect first.timeline != run_lines([twelve_servers, bad_network], 8).timeline
 }
 
+test "the seed decides both the controller's choices and the network's" {
+  steady = [twelve_servers, "delay 10ms 10ms"]
+  expect run_lines(steady, 7).controller.ledger != run_lines(steady, 8).controller.ledger
+
+  forced = [one_customer, bad_network]
+  expect run_lines(forced, 7).network.totals != run_lines(forced, 8).network.totals
+}
+
+test "an attacker who is cut off crashes nothing" {
+  end = run_lines([one_customer, "at 5s cut a", "at 5s attack a"])
+  expect end.victims().is_empty() and end.notices().size == 2
+}
+
 // Delivers an order that the controller never gave, and goes on for one more tick.
 fn Simulation.forge_order(edit self, server: ServerId, customer: CustomerId, accept: Bool) {
   @deliver(:order(server, Order { customer, version: 99, accept }))

@@ -38,5 +38,16 @@ expect_text out 'globex is cleared'
 expect_exit 2 "$PROGRAM" missing
 expect_text err 'no such file or folder'
 
+printf 'zone east \377\n' > binary.txt
+expect_exit 2 "$PROGRAM" binary.txt
+expect_text err "isn't UTF-8"
+
+expect_exit 2 "$PROGRAM" small.txt --seed many
+
+if [ -w /dev/full ]; then
+  expect_exit 3 sh -c '"$PROGRAM" small.txt > /dev/full'
+  expect_text err 'the output is incomplete'
+fi
+
 expect_exit 0 "$PROGRAM" --help
 expect_text out usage
