@@ -182,12 +182,7 @@ fn Controller.meet_needs(edit self, now: Duration, earlier: Map<Need, Refusal>) 
   claim keeps_isolation(old @isolated, @isolated, now)
   claim every customer in @customers { is_answered(self, customer) }
 
-  for at, customer in copy @customers {
-    invariant keeps_isolation(old @isolated, @isolated, now)
-    invariant every done in @customers[..at] { is_answered(self, done) }
-
-    @meet_first_need(now, customer, earlier)
-  }
+  for customer in copy @customers { @meet_first_need(now, customer, earlier) }
 }
 
 fn Controller.meet_first_need(

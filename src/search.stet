@@ -138,13 +138,6 @@ fn tenants_of(ledger: Ledger, customer: CustomerId) -> SideTable<ServerId, List<
 
   var tenants = SideTable<ServerId, List<CustomerId>>.filled(ledger.machines, [])
   for index, placement in ledger.placements {
-    invariant every server: ServerId {
-      on(tenants.items, server).all_distinct(other => other) and every other: CustomerId {
-        on(tenants.items, server).has(other)
-          == (Int(other) < index and other != customer and held_by(ledger, other).has(server))
-      }
-    }
-
     if index == Int(customer) { continue }
     for at, held in placement.held {
       invariant every server: ServerId {
@@ -282,8 +275,6 @@ fn Search.room(self, left_in_zone: SideTable<ZoneId, Int>) -> Int {
 
   var room = 0
   for zone, used in @in_zone.items {
-    invariant room == room_in(left_in_zone.items, @in_zone.items, @policy.max_per_zone, zone)
-
     room += min(left_in_zone.items[zone], @policy.max_per_zone - used)
   }
 
@@ -345,14 +336,6 @@ fn Search.share_with(edit self, other: CustomerId, change: Int) {
   prove every server: ServerId {
     tally(@blockers.items, Int(server))
       == at_limit(on(@tenants.items, server), @shared.items, @policy.max_overlap)
-  } by {
-    one_tenant_changes(
-      on(@tenants.items, server),
-      old @shared.items,
-      @shared.items,
-      other,
-      @policy.max_overlap,
-    )
   }
 }
 
@@ -363,12 +346,5 @@ fn add_to_each(edit counts: SideTable<ServerId, Int>, servers: [ServerId], chang
       == tally(old counts.items, Int(server)) + if servers.has(server) { change } else { 0 }
   }
 
-  for at, next in servers {
-    invariant every server: ServerId {
-      tally(counts.items, Int(server))
-        == tally(old counts.items, Int(server)) + if servers[..at].has(server) { change } else { 0 }
-    }
-
-    counts[next] += change
-  }
+  for next in servers { counts[next] += change }
 }

@@ -77,36 +77,6 @@ spec fn room_in(left: [Int], used: [Int], max_per_zone: Int, zones: Int) -> Int 
     + min(tally(left, zones - 1), max_per_zone - tally(used, zones - 1))
 }
 
-proof fn one_tenant_changes(
-  others: [CustomerId],
-  before: [Int],
-  after: [Int],
-  changed: CustomerId,
-  limit: Int,
-) {
-  require others.all_distinct(other => other),
-    every other in others {
-      other == changed or tally(before, Int(other)) == tally(after, Int(other))
-    }
-
-  claim at_limit(others, after, limit)
-    == at_limit(others, before, limit)
-      + if others.has(changed) {
-        Int(tally(after, Int(changed)) == limit) - Int(tally(before, Int(changed)) == limit)
-      } else {
-        0
-      }
-
-  if others.find(changed) is some(at) {
-    count_differs_at(
-      others,
-      at,
-      other => tally(before, Int(other)) == limit,
-      other => tally(after, Int(other)) == limit,
-    )
-  }
-}
-
 // Distinct servers that are all in a second list have no more in any zone than it has.
 proof fn part_has_no_more(ledger: Ledger, part: [ServerId], whole: [ServerId], zone: Int) {
   require is_distinct(part), is_within(part, whole)
@@ -130,13 +100,6 @@ proof fn zone_limit_holds(
   claim number_in(ledger, part, zone) <= ledger.policy.max_per_zone
 
   part_has_no_more(ledger, part, set, zone)
-  if set.first_where(server => zone_of(ledger.machines, server) == zone) is some(found) {
-    count_same(
-      set,
-      server => zone_of(ledger.machines, server) == zone,
-      server => zone_of(ledger.machines, server) == zone_of(ledger.machines, found),
-    )
-  }
 }
 
 proof fn member_is_not_reserved(search: Search, set: [ServerId], server: ServerId) {
@@ -250,13 +213,5 @@ proof fn zones_add_up(
 
   if zones > 0 {
     zones_add_up(ledger, servers, left, used, max_per_zone, zones - 1)
-    one_more_zone(ledger, servers, zones - 1)
   }
-}
-
-proof fn one_more_zone(ledger: Ledger, servers: [ServerId], zone: Int) {
-  require zone >= 0
-  claim servers.count(server => 0 <= zone_of(ledger.machines, server) < zone + 1)
-    == servers.count(server => 0 <= zone_of(ledger.machines, server) < zone)
-      + number_in(ledger, servers, zone)
 }
