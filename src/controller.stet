@@ -162,6 +162,10 @@ pub fn Controller.review(edit self, now: Duration) {
       == (@in_service.has(server) and (old @monitor).evidence(now).healthy.has(server))
   }
 
+  // Both clocks are looked at in every review, and an isolation that's due is attempted.
+  claim Controller.restart_probations called and Controller.isolation_due called
+  claim after Controller.isolation_due returned some(due) { Controller.attempt(need: due) called }
+
   // No newcomer is passed over in silence.
   claim every customer in @customers { is_answered(self, customer) }
 
