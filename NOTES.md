@@ -9,10 +9,12 @@
 1. No two customers share more servers than the limit, counting both old and new servers during a move, whatever the network loses, repeats or delays.
 2. One customer's destructive traffic leaves every other customer a working server.
 3. A move never leaves a customer short: it's only ever sent to a full set of servers that all accept it.
-4. If the controller finds no acceptable set, it says so and changes nothing.
+4. If the controller finds no acceptable set, it says so and changes nothing. It never says that there is none when there is one, for a customer or for a whole tie.
 5. Customers who are equally consistent with the failures are reported as equally suspect, and are isolated together or not at all.
 6. Nobody is isolated for failures that one other customer caused alone.
 7. A customer's worst day lists everyone who would lose a server, and nobody else.
+8. No two customers hold the same quarantine server, and an isolated customer's set has no other kind.
+9. No set has more servers in one zone than the zone limit.
 
 ## Other rules
 - The nodes repeat unconfirmed messages and send heartbeats every 250 ms. The controller decides on moves once a second, and an attacker sends to each of its servers once a second. Ordinary requests aren't simulated.
@@ -20,10 +22,11 @@
 - A server is failing for 10 s after a crash that it has reported. Otherwise it's healthy, unless it has been silent for 5 s. Silence neither accuses nor clears anyone.
 - Once a customer has left a server, that server's earlier crashes aren't held against those who stayed. Judging this assumes that the nodes' clocks agree, but the overlap limit doesn't.
 - "Equally consistent" means the same number of failing servers, and no healthy one. Of two suspects, the one with a silent server in place of a failing one ranks lower.
-- Isolation takes more failing servers than the overlap limit, and waits 3 s for more evidence. Only the top tier of those who aren't yet isolated is moved, and a lower tier doesn't pass one that was refused.
-- An isolated customer is released after 20 s in which none of its servers was failing and at least one was healthy. It gets a new set, which needn't be its old one.
+- Isolation takes more failing servers than the overlap limit, and waits 3 s for more evidence. A new suspect joins that wait, and it only starts again if one drops out. Only the top tier of those who aren't yet isolated is moved, and a lower tier doesn't pass one that was refused.
+- An isolated customer is released after 20 s in which none of its servers was failing and at least one was healthy. That is counted from the last review that saw otherwise, or saw that its client hadn't yet confirmed its set. It gets a new set, which needn't be its old one.
 - Only healthy servers that aren't retired get new customers, the least loaded first. "No acceptable set" is about those, and about the other customers' sets as they are: nobody is moved to make room.
+- A customer who is isolated again while it still holds usable quarantine servers goes back to those.
 - Retired members are replaced one at a time. A new server that's retired or goes silent before it confirms is replaced too. A dead server that's already in a set stays there until it's retired.
-- A search stops after trying 100,000 servers, and then says that it found no set, and not that there is none. A refusal is tried again when a customer leaves a server or another server becomes usable.
+- A search for one customer's set stops after trying 100,000 servers, and then says that it found no set, and not that there is none. Looking for room to isolate never stops early. A refusal is tried again when a customer leaves a server or another server becomes usable.
 - Worst days are for the end of the run. A customer who is moving can take down its old and new servers, and can lose either. What it has left is counted on the newest set that its client has been told to use.
 - "Lost every server" is sampled every 250 ms, and doesn't count the time before a customer has its first set.

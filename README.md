@@ -45,17 +45,23 @@ A move has three stages, and each is repeated until it's confirmed: the new serv
 
 Servers report their crashes in heartbeats. A customer is suspect if it has a failing server and no healthy one, and more so the more are failing. The top suspects move to quarantine servers of their own, where the innocent stop looking guilty and are released. NOTES.md has the details.
 
-In src/, the nodes' rules are in controller.stet, server.stet and client.stet. ledger.stet guards the overlap limit, and simulation.stet joins the nodes to network.stet.
+In src/, the nodes' rules are in controller.stet, server.stet and client.stet. search.stet proposes a set for one customer, and quarantine.stet for a group of suspects. ledger.stet refuses any that would break a limit, and simulation.stet joins the nodes to network.stet.
 
 ## What's proved
-- In the controller's records, no two customers share more servers than the limit, counting old and new ones during a move. So whichever of its servers one customer takes down, any other customer's full set has a server outside them.
-- Whatever the network loses, repeats or delays, a server only accepts a customer that the records count on it, and a client that has been given servers always has a full set that accepts it. A customer can only crash a server that accepts it. The proof about the network (src/protocol.stet) runs the nodes' real rules, but that the simulator passes messages between them in the same way is only tested.
-- When the controller refuses a need, it records the refusal and moves nobody. It says so, unless it's repeating its last refusal of that need.
-- For any evidence about the servers, every suspect is ranked, and customers with the same numbers of failing and healthy servers rank equally and are picked for isolation together or not at all. If one customer holds every failing server, nobody else is picked. Working out that evidence from heartbeats, and acting on the pick, are only tested.
-- A worst day lists exactly the other customers who use one of the culprit's servers, with the servers that each loses and the number of healthy ones that it has left.
+- **The limits.** In the controller's records, no two customers share more servers than the limit, counting old and new ones during a move. So whichever of its servers one customer takes down, any other customer's full set has a server outside them. Every set keeps to the zone limit. An isolated customer's new set is in quarantine, and nobody else holds any of it.
+- **The nodes.** Whatever the network loses, repeats or delays, a server only accepts a customer that the records count on it, and a client that has been given servers always has a full set that accepts it. A customer can only crash a server that accepts it, and stays counted on that server until it's back up. The proof about the network (src/protocol.stet) runs the nodes' real rules, but that the simulator passes messages between them in the same way is only tested.
+- **Refusals.** When the controller takes up a need, it either begins a move for everyone that the need is about, or records a refusal and moves nobody. It announces a refusal unless it's repeating its last one of that need. Each review places or refuses every newcomer. That it takes up every replacement is only tested.
+- **"There is no acceptable set."** The controller only refuses when a search fails, or has failed since the last time that anyone left a server or a server became usable. When a search for one customer says that there's no acceptable set, there is none. That a remembered refusal still applies to the need, that there's really no room for a group of suspects, and that a search doesn't give up early, are only tested.
+- **Suspects.** For any evidence about the servers, every suspect is ranked, and customers with the same numbers of failing and healthy servers rank equally. Those of them who aren't yet isolated are isolated together or not at all. If one customer holds every failing server, nobody else is isolated. The time is noted whenever a customer leaves a server, and a server only counts as failing for a crash after that. The rest of judging a server's health from its heartbeats, and that the top suspects do get picked, are only tested.
+- **Timing.** An isolation is attempted once its suspects have waited 3 s, and a new suspect doesn't restart that wait. Probation starts again in any review in which the customer hasn't switched to its set, or has a failing server or no healthy one. A release is only called for after 20 s of it. That the release is then attempted, and that there's a review every second, are only tested.
+- **Worst days.** A worst day lists exactly the other customers who use one of the culprit's servers, once each, with the servers that each loses and the number of healthy ones that it has left. The report works one out for every customer who holds a server, at any stage of a move. Putting them into words is only tested.
 
-## What's only tested, or checked at run time
-- Every run is audited from the servers' and clients' own state, and stops if two customers share too many servers or a client's servers don't all accept it.
-- The search keeps to the zone limit, gives isolated customers servers of their own, and finds a set whenever trying every subset does.
+## What's checked at run time
+- Every run is audited from the servers' and clients' own state. It stops if two customers share too many servers, which is checked whenever a server accepts one, or if a client's servers don't all accept it, which is checked every 250 ms. That the simulator calls those checks is proved, and that they stop a run is tested.
+- A proposed set is checked by the ledger on every move, and the run stops if it isn't acceptable. That this never happens is only tested.
+
+## What's only tested
+- In random runs, the controller says and does just what a plain model of its rules does (src/model.tests). The model tries every subset for every need in every review, so this covers remembered refusals and whole ties. It uses the real ledger.
 - In random runs with one attacker and no broken servers, nobody else loses every server or is isolated. In those with any faults, once the faults end, every move finishes or is reported as refused.
-- Reading a scenario, the timing of isolation and release, and the wording of the report.
+- In random runs that are stopped partway, the printed worst days match a plain version, and the timeline names every tier of suspects.
+- The preference for the least loaded servers, the network's faults, reading a scenario, the rest of the report, and the exit codes.
