@@ -270,6 +270,20 @@ test "equal suspects are isolated together or not at all" {
   expect roomy.ever_isolated() == ["a", "b", "c"] and roomy.prime_suspects() == ["a", "c"]
 }
 
+test "a steady attacker is isolated even though other suspects keep coming and going" {
+  var lines: List<Text> = [
+    "zone east e1 e2 e3 e4 e5 e6 e7\nset-size 1\nmax-overlap 0\ncustomers a b0 b1 b2 b3 b4 b5",
+    "at 20s attack a\nat 30s add quarantine east q1 q2 q3 q4 q5 q6 q7\nuntil 2m",
+  ]
+
+  // The others take turns to attack for a second, so one of them is cleared every two seconds.
+  for turn in 1..60 {
+    lines.push("at {turn * 2}s attack b{turn % 6}\nat {turn * 2 + 1}s calm b{turn % 6}")
+  }
+
+  expect run_lines([lines.join("\n")]).isolated().has("a")
+}
+
 test "a tie is isolated if it only fits with a member back on the servers it still holds" (
   seed: u32,
 ) {
