@@ -135,6 +135,31 @@ test "the wait starts again when a suspect is cleared" {
   expect controller.isolated.keys() == [globex]
 }
 
+// Each customer has one server to itself, so it's a top suspect just while that one is failing.
+// There's no quarantine, so an attempt to isolate shows as a refusal.
+test "isolation is attempted just when someone has been a top suspect for 3 s" (seed: u32) {
+  var rng = random.new(seed)
+  fleet = fleet_of([6], 6)
+  var controller =
+    Controller(fleet, Policy { set_size: 1, max_overlap: 0, max_per_zone: 1 }, random.new(1))
+  for server in all_servers(fleet) { controller.add(server) }
+  for customer: CustomerId, _ in fleet.customers { controller.join(customer) }
+  controller.review(0s)
+  controller.confirm_all(0s)
+
+  var history = List<List<CustomerId>>()
+  for second in 1..=60 {
+    crashed = [0, 1, 2, 3, 4, 5].filter(_ => rng.chance(0.05))
+    controller.hear_crash(second * 1s, crashed)
+    controller.review_hearing(second * 1s, [0, 1, 2, 3, 4, 5])
+    top = controller.suspects.first()?.customers else []
+    history.push(top)
+    is_due = top.any(customer => history.last_items(4).count(earlier => earlier.has(customer)) == 4)
+    expected: List<Need> = if is_due { [:isolate(top)] } else { [] }
+    expect controller.refusals.keys() == expected
+  }
+}
+
 test "probation is 20 s, from the last review that saw an unfinished move or a failure" {
   (switched, crash, released) = each((13, 0, 33), (40, 0, 60), (13, 25, 54))
   var controller = settled_on([0, 1], [2, 3])
