@@ -22,7 +22,7 @@
 - A server is failing for 10 s after a crash that it has reported. Otherwise it's healthy, unless it has been silent for 5 s. Silence neither accuses nor clears anyone.
 - Once a customer has left a server, that server's earlier crashes aren't held against those who stayed. Judging this assumes that the nodes' clocks agree, but the overlap limit doesn't.
 - "Equally consistent" means the same number of failing servers, and no healthy one. Of two suspects, the one with a silent server in place of a failing one ranks lower.
-- Isolation takes more failing servers than the overlap limit, and waits 3 s for more evidence. A new suspect joins that wait, and it only starts again if one drops out. Only the top tier of those who aren't yet isolated is moved, and a lower tier doesn't pass one that was refused.
+- Isolation takes more failing servers than the overlap limit, and waits 3 s for more evidence. The wait ends once any one of the top suspects has been among them for that long, whoever else has come or gone, and a newer one goes along with it. Only the top tier of those who aren't yet isolated is moved, and a lower tier doesn't pass one that was refused.
 - An isolated customer is released after 20 s in which none of its servers was failing and at least one was healthy. That is counted from the last review that saw otherwise, or saw that its client hadn't yet confirmed its set. It gets a new set, which needn't be its old one.
 - Only healthy servers that aren't retired get new customers, the least loaded first. "No acceptable set" is about those, and about the other customers' sets as they are: nobody is moved to make room.
 - A customer who is isolated again while it still holds usable quarantine servers goes back to those.

@@ -51,9 +51,8 @@ pub type Controller {
   newcomer_refusal: Refusal? = none,
   pub readonly suspects: List<Tier> = [],
 
-  // The customers who are next to be isolated, and when the wait for more evidence began.
-  accused: List<CustomerId> = [],
-  accused_since: Duration = 0s,
+  // The customers who are next to be isolated, and since when each has been among them.
+  accused: Map<CustomerId, Duration> = Map(),
 
   // Each isolated customer, and when its probation last began.
   pub readonly isolated: Map<CustomerId, Duration> = Map(),
@@ -228,25 +227,22 @@ fn Controller.restart_probations(edit self, now: Duration, evidence: Evidence) {
 
 // Equal suspects make up one need, so they're all isolated or none is.
 fn Controller.isolation_due(edit self, now: Duration, evidence: Evidence) -> Need? {
-  // The wait goes on for as long as nobody drops out, whoever joins, and ends after 3 s.
-  claim @accused_since
-    == if not (old @accused).is_empty()
-        and every customer in old @accused { @accused.has(customer) } {
-          old @accused_since
-        } else {
-          now
-        }
+  // Each suspect's wait runs from when it was accused, whoever else joins or drops out.
+  claim every customer, since in @accused { since == ((old @accused).get(customer) else now) }
 
-  claim (result is not none) == (now - @accused_since >= 3s)
-  claim result is none or (result is some(:isolate(customers)) and customers == @accused)
+  // As soon as one of them has waited 3 s, they're all due.
+  claim (result is not none) == any _, since in @accused { now - since >= 3s }
+  claim result is none
+    or (result is some(:isolate(customers))
+      and every customer: CustomerId { customers.has(customer) == @accused.has(customer) })
 
   accused =
     prime_suspects(evidence, @ledger, @customers.filter(customer => not @isolated.has(customer)))
 
-  // A new suspect doesn't restart the wait, or a stream of them would put off isolation forever.
-  if @accused.is_empty() or not Set.of(accused).has_all(Set.of(@accused)) { @accused_since = now }
-  @accused = accused
-  if now - @accused_since >= wait_for_evidence { :isolate(accused) } else { none }
+  // Each has its own wait, or a stream of other suspects could put off isolation forever.
+  @accused = Map.of(accused, customer => (customer, @accused.get(customer) else now))
+  is_due = @accused.any((_, since) => now - since >= wait_for_evidence)
+  if is_due { :isolate(accused) } else { none }
 }
 
 // The moves that this customer is ready for, most pressing first. Only one begins in a review.

@@ -124,14 +124,15 @@ test "a new suspect joins the wait for evidence, and doesn't restart it" {
   expect controller.isolated.keys() == [acme, globex]
 }
 
-test "the wait starts again when a suspect is cleared" {
+test "a suspect who is cleared neither lengthens nor shortens another's wait" {
   var controller = settled_on([0, 1], [2, 3])
   controller.hear_crash(1s, [0, 1])
+  for second in 8..=9 { controller.review_hearing(second * 1s, spares) }
   controller.hear_crash(10s, [2, 3])
-  for second in 10..=13 { controller.review_hearing(second * 1s, spares) }
+  for second in 10..=12 { controller.review_hearing(second * 1s, spares) }
   expect controller.isolated.is_empty()
 
-  controller.review_hearing(14s, spares)
+  controller.review_hearing(13s, spares)
   expect controller.isolated.keys() == [globex]
 }
 

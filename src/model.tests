@@ -57,19 +57,15 @@ fn Model.rank(self, customers: [CustomerId]) -> List<Tier> {
   tiers
 }
 
-// Those who are accused now, if someone has been for three seconds and nobody has dropped out.
+// Those who are accused now, if one of them has been for three seconds.
 fn Model.accuse(edit self) -> List<CustomerId> {
   free = @joined.filter(customer => not @calm_reviews.has(customer))
   top = @rank(free).first_where(tier => tier.failing > @ledger.policy.max_overlap)?.customers
     else []
   @accused.push(top)
   recent = @accused.last_items(4)
-  if recent.size < 4 or recent[0].is_empty() { return [] }
-  for at in 0..3 {
-    if not recent[at].all(customer => recent[at + 1].has(customer)) { return [] }
-  }
-
-  top
+  has_waited = top.any(customer => recent.count(earlier => earlier.has(customer)) == 4)
+  if has_waited { top } else { [] }
 }
 
 fn Model.count_calm_reviews(edit self) {
