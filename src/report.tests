@@ -51,6 +51,12 @@ test "a customer who is held up at any stage of a move has a worst day on old an
     """
 }
 
+test "a worst day doesn't count on a new server that the client may not have heard of" {
+  // Acme's client is still on e1, which is dead, and e2.
+  lines = [neighbors, "at 3s add zone east e4\nat 3s retire e2\nat 3s cut acme\nat 3s break e1"]
+  expect section_of("Worst days", lines).ends_with("left with NO healthy server: acme (loses e2)")
+}
+
 // A random run that's stopped while it's still in turmoil.
 fn interrupted_run(seed: u32) -> Simulation {
   whole = parse(turmoil(seed, ["a", "b", "c"], servers_break: true))
