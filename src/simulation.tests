@@ -2,6 +2,7 @@ import sim
 import ./helpers { panics, turmoil }
 import ./messages { Order }
 import ./scenario { parse }
+import ./worst_day { worst_day }
 
 const twelve_servers = """
   zone east e1 e2 e3 e4
@@ -398,4 +399,39 @@ test "after any turmoil, each need has been met or is being refused" (seed: u32)
         <= controller.ledger.policy.max_per_zone
     }
   }
+}
+
+// Runs the scenario, and looks at it just after each tick.
+fn watch(text: Str, seed: Int, look: fn(Simulation)) -> Simulation {
+  scenario = parse(text)
+  var simulation = run(Scenario { ..scenario, events: [], until: 0s }, seed), applied = 0
+  while tick * simulation.ticks < scenario.until {
+    next_tick = tick * simulation.ticks
+    while scenario.events.get(applied) is some(event) and event.at <= next_tick {
+      simulation.run_until(event.at)
+      simulation.apply(event.action)
+      applied += 1
+    }
+
+    simulation.deliver_until(next_tick)
+    simulation.run_tick()
+    simulation.ticks += 1
+    look(simulation)
+  }
+
+  simulation
+}
+
+// This asks the clients which servers they really use, and not the controller's records.
+test "a worst day never leaves anyone more servers than it would really have" (seed: u32) {
+  _ = watch(turmoil(seed, ["a", "b", "c"], servers_break: true), seed, seen => {
+    healthy = seen.controller.monitor.evidence(seen.now).healthy
+    for culprit in seen.controller.customers {
+      for impact in worst_day(seen.controller.ledger, healthy, culprit) {
+        route = seen.clients[impact.customer].route.servers
+        spared = route.filter(server => not seen.servers[server].accepts(culprit))
+        expect route.is_empty() or impact.left <= spared.count(server => healthy.has(server))
+      }
+    }
+  })
 }
