@@ -23,7 +23,10 @@ pub type Placement {
   // The newest set that the client has been told to use.
   pub readonly route: List<ServerId> = [],
 
-  // Every server that the client may be using, since it may still be on an older route.
+  // The sets that it was told to use before that one, and may still be on.
+  pub readonly older_routes: List<List<ServerId>> = [],
+
+  // Every server that the client may be using, on any of those routes.
   pub readonly in_use: List<ServerId> = [],
 
   // Every server that may accept the customer, old or new. These count toward the overlap limit.
@@ -33,11 +36,18 @@ pub type Placement {
   claim is_within(@route, @in_use) and is_within(@in_use, @held) and is_within(@target, @held)
   claim is_within(@awaited, @target)
   claim @stage is :admitting or (@awaited.is_empty() and @route == @target)
+  claim @stage is not :steady or @older_routes.is_empty()
+  claim every route in @older_routes { not route.is_empty() }
 
 pub spec fn is_distinct(servers: [ServerId]) -> Bool { servers.all_distinct(server => server) }
 
 pub spec fn is_within(part: [ServerId], whole: [ServerId]) -> Bool {
   every server in part { whole.has(server) }
+}
+
+// Whether the records allow that the client is using this set.
+pub spec fn Placement.may_be_on(self, servers: List<ServerId>) -> Bool {
+  servers == @route or @older_routes.has(servers)
 }
 
 pub fn Placement.new() -> Placement { Placement {} }
@@ -71,6 +81,7 @@ pub fn Placement.move_to(edit self, target: [ServerId]) {
 
 fn Placement.switch_if_admitted(edit self) {
   if @stage is :admitting and @awaited.is_empty() {
+    if not @route.is_empty() { @older_routes.push(@route) }
     @route = @target
     @in_use = union(@in_use, @target)
     @stage = :switching
@@ -107,6 +118,7 @@ pub fn Placement.confirm_order(edit self, server: ServerId, version: Version) {
 
 pub fn Placement.confirm_route(edit self, version: Version) {
   if version == @version and @stage is :switching {
+    @older_routes = []
     @in_use = @target
     @stage = :steady
   }

@@ -60,3 +60,16 @@ test "no server is drained while the client may be on a route that has it" {
   placement.move_to(ids([0, 3]))
   expect not placement.is_draining(ServerId(1)) and not placement.is_draining(ServerId(2))
 }
+
+test "the client may be on any route that it has been sent, until it confirms the newest" {
+  var placement = settled()
+  for server in ids([2, 3]) {
+    placement.move_to([ServerId(0), server])
+    placement.confirm_order(server, placement.version)
+  }
+
+  expect placement.older_routes == [ids([0, 1]), ids([0, 2])] and placement.route == ids([0, 3])
+
+  placement.confirm_route(3)
+  expect placement.older_routes.is_empty()
+}

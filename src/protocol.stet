@@ -33,6 +33,9 @@ pub type World {
   // Once a client has a route, it always has a full one.
   claim @client.route.version == 0 or is_full(@client.route.servers, @set_size)
 
+  // The client's route is one that the controller knows it may be on.
+  claim @client.route.servers.is_empty() or @placement.may_be_on(@client.route.servers)
+
   // A server that the customer has crashed counts toward its overlap until it's back up. So all
   // that one customer has down at any time is among the servers that it holds.
   claim if @is_crashed_by_customer {
@@ -56,6 +59,11 @@ pub type World {
     is_sound_route(@placement, route)
       and is_full(route.servers, @set_size)
       and (route.version <= @client.route.version or is_within(route.servers, @placement.in_use))
+  }
+  claim every route in @routes {
+    route.version <= @client.route.version
+      or route.servers.is_empty()
+      or @placement.may_be_on(route.servers)
   }
   claim every version in @route_confirmations { version <= @client.route.version }
 

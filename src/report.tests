@@ -37,7 +37,7 @@ test "a customer who is held up at any stage of a move has a worst day on old an
     (
       "cut acme",
       "e1 e4  its client hasn't confirmed this set; still counted on e2",
-      "1 customer\n  left with 2 healthy servers: acme (loses e2)",
+      "1 customer\n  left with 1 healthy server: acme (loses e2)",
     ),
     ("cut e2", "e1 e4  still counted on e2", "nobody else"),
   )
@@ -77,11 +77,11 @@ fn plain_worst_day(run: Simulation, culprit: CustomerId) -> List<Text> {
     for other: CustomerId, name in fleet.customers {
       placement = controller.ledger.placement(other)
       lost = placement.in_use.filter(server => down.has(server))
-      survivors = placement.route.count(server => {
+      survivors = (placement.older_routes + [placement.route]).map(route => route.count(server => {
         not down.has(server) and controller.monitor.health(run.now, server) is :healthy
-      })
+      }))
 
-      if other == culprit or lost.is_empty() or survivors != left { continue }
+      if other == culprit or lost.is_empty() or survivors.min() != left { continue }
       victims.push("{name} (loses {lost.map(server => fleet.servers[server].name).join(" ")})")
     }
 

@@ -6,7 +6,7 @@ import ./placement { Placement }
 pub data Impact {
   customer: CustomerId,
   lost: List<ServerId>,  // During a move, this covers its old servers as well as its new ones.
-  left: Int,             // How many healthy servers it would still have on its newest route.
+  left: Int,             // The fewest healthy servers it would have on a route that it may be on.
 }
 
 pub fn worst_day(ledger: Ledger, healthy: Set<ServerId>, culprit: CustomerId) -> List<Impact> {
@@ -46,7 +46,25 @@ spec fn is_true_of(impact: Impact, ledger: Ledger, healthy: Set<ServerId>, culpr
     and (every server: ServerId {
       impact.lost.has(server) == (victim.in_use.has(server) and down.has(server))
     })
-    and impact.left == victim.route.count(server => healthy.has(server) and not down.has(server))
+    and is_fewest_left(impact.left, victim, down, healthy)
+}
+
+// It has this many left on one route that it may be on, and no fewer on any other.
+spec fn is_fewest_left(
+  left: Int,
+  victim: Placement,
+  down: [ServerId],
+  healthy: Set<ServerId>,
+) -> Bool {
+  (left == survivors(victim.route, down, healthy)
+      or any route in victim.older_routes { left == survivors(route, down, healthy) })
+    and every route: List<ServerId> {
+      if victim.may_be_on(route) { left <= survivors(route, down, healthy) }
+    }
+}
+
+spec fn survivors(route: [ServerId], down: [ServerId], healthy: Set<ServerId>) -> Int {
+  route.count(server => healthy.has(server) and not down.has(server))
 }
 
 fn impact_on(
@@ -58,6 +76,20 @@ fn impact_on(
   Impact {
     customer,
     lost: placement.in_use.filter(server => down.has(server)),
-    left: placement.route.count(server => healthy.has(server) and not down.has(server)),
+    left: fewest_left(placement, down, healthy),
   }
+}
+
+fn fewest_left(placement: Placement, down: [ServerId], healthy: Set<ServerId>) -> Int {
+  claim is_fewest_left(result, placement, down, healthy)
+
+  var fewest = left_on(placement.route, down, healthy)
+  for route in placement.older_routes { fewest = min(fewest, left_on(route, down, healthy)) }
+  fewest
+}
+
+fn left_on(route: [ServerId], down: [ServerId], healthy: Set<ServerId>) -> Int {
+  claim result == survivors(route, down, healthy)
+
+  route.count(server => healthy.has(server) and not down.has(server))
 }
