@@ -198,6 +198,14 @@ test "a server that crashes again as soon as it's up is never taken for silent" 
   expect end.timeline.all(entry => entry.at < 15s or entry.what is not :notice(:suspects(_)))
 }
 
+test "a newcomer gets its set beside an attacker, on a network with no delay" {
+  end = run_lines([
+    one_customer,
+    "delay 0s 0s\nat 1s add zone east e3\nat 10s attack a\nat 10s join b",
+  ])
+  expect end.is_at_rest() and end.route_of("b").size == 2
+}
+
 test "an outage ends soon after the attack does" {
   end = run_lines([one_customer, "delay 10ms 10ms", "at 10s attack a", "at 11s calm a"])
   expect end.audit.outages[end.customer("a")] == 2s
