@@ -206,6 +206,18 @@ test "a newcomer gets its set beside an attacker, on a network with no delay" {
   expect end.is_at_rest() and end.route_of("b").size == 2
 }
 
+// A fixed delay keeps the attack in step with the ticks, so it can't miss an order by luck.
+test "every move finishes during an attack that never ends, whatever the delay" {
+  delay = each(0..17) * 125
+  start = each(8..13)
+  move = each("join c", "retire e1", "retire e2", "retire e3")
+  end = run_lines([
+    "zone east e1 e2 e3 e4\nset-size 3\nmax-overlap 2\ncustomers a b\ndelay {delay}ms {delay}ms",
+    "at 10s attack a\nat {start}s add zone east e5\nat {start}s {move}",
+  ])
+  expect end.is_at_rest()
+}
+
 test "an outage ends soon after the attack does" {
   end = run_lines([one_customer, "delay 10ms 10ms", "at 10s attack a", "at 11s calm a"])
   expect end.audit.outages[end.customer("a")] == 2s
