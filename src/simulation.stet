@@ -119,6 +119,10 @@ fn Simulation.run_tick(edit self) {
   }
 
   for message in @controller.unconfirmed() { @network.send(@now, message) }
+
+  // What arrives at this very moment comes before any restart, even if it was only just sent.
+  // Otherwise a server under attack could go down again in no time, and never hear an order.
+  @deliver_until(@now)
   for server: ServerId, _ in @controller.fleet.servers {
     heartbeat = @servers[server].tick(@now) else continue
     @network.send(@now, :heartbeat(server, heartbeat))
