@@ -218,6 +218,11 @@ test "every move finishes during an attack that never ends, whatever the delay" 
   expect end.is_at_rest()
 }
 
+test "a server that's cut off is lost to its customers, like one that's down" {
+  end = run_lines([one_customer, "at 10s cut e1\nat 20s break e2\nat 30s reconnect e1"])
+  expect end.audit.outages[end.customer("a")] == 10s
+}
+
 test "an outage ends soon after the attack does" {
   end = run_lines([one_customer, "delay 10ms 10ms", "at 10s attack a", "at 11s calm a"])
   expect end.audit.outages[end.customer("a")] == 2s
