@@ -460,3 +460,25 @@ test "a worst day never leaves anyone more servers than it would really have" (s
     }
   })
 }
+
+// Whether the scenario has cut the server off, going by the timeline and not by the network.
+fn Simulation.was_cut(self, server: ServerId) -> Bool {
+  cut = Happening.action(:cut(:server(server)))
+  reconnect = Happening.action(:reconnect(:server(server)))
+  @timeline.last_where(entry => entry.what == cut or entry.what == reconnect)?.what == cut
+}
+
+test "an outage is just the ticks in which none of a customer's servers could answer" (seed: u32) {
+  var outages = Map<CustomerId, Duration>()
+  end = watch(turmoil(seed, ["a", "b", "c"], servers_break: true), seed, seen => {
+    for customer in seen.controller.customers {
+      route = seen.clients[customer].route.servers
+      is_served = route.any(server => seen.servers[server].is_up() and not seen.was_cut(server))
+      if not route.is_empty() and not is_served { outages.get_or_insert(customer, 0s) += 250ms }
+    }
+  })
+
+  for customer in end.controller.customers {
+    expect end.audit.outages[customer] == (outages.get(customer) else 0s)
+  }
+}
