@@ -29,4 +29,4 @@
 - Retired members are replaced one at a time. A new server that's retired or goes silent before it confirms is replaced too. A dead server that's already in a set stays there until it's retired.
 - A search for one customer's set stops after trying 100,000 servers, and then says that it found no set, and not that there is none. Looking for room to isolate never stops early. A refusal is tried again when a customer leaves a server or another server becomes usable.
 - Worst days are for the end of the run. A customer who is moving can take down its old and new servers, and can lose either. What it has left is counted on the worst of the sets that its client may still be on.
-- "Lost every server" is sampled every 250 ms, and doesn't count the time before a customer has its first set.
+- "Lost every server" is sampled every 250 ms, and doesn't count the time before a customer has its first set. A server that's cut off counts as lost, but a customer who is itself cut off hasn't lost its servers.

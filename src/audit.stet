@@ -8,7 +8,7 @@ pub type Audit {
   policy: Policy,
   pub readonly peak_overlap: Int = 0,
 
-  // How long each customer has had a route on which every server was down.
+  // How long each customer has had a route on which every server was down or cut off.
   pub readonly outages: SideTable<CustomerId, Duration>,
 }
 

@@ -31,6 +31,8 @@ pub fn Network.cut(edit self, node: Node) { @cut_off.add(node) }
 
 pub fn Network.reconnect(edit self, node: Node) { @cut_off.swap_remove(node) }
 
+pub fn Network.is_cut_off(self, node: Node) -> Bool { @cut_off.has(node) }
+
 pub fn Network.send(edit self, now: Duration, message: Message) {
   @totals.sent += 1
   (sender, receiver) = message.sender_and_receiver()

@@ -137,10 +137,14 @@ fn Simulation.audit_routes(edit self) {
   for customer in @controller.customers {
     @audit.check_route(@servers, customer, @clients[customer])
     route = @clients[customer].route.servers
-    if not route.is_empty() and not route.any(server => @servers[server].is_up()) {
+    if not route.is_empty() and not route.any(server => @is_working(server)) {
       @audit.add_outage(customer, tick)
     }
   }
+}
+
+fn Simulation.is_working(self, server: ServerId) -> Bool {
+  @servers[server].is_up() and not @network.is_cut_off(:server(server))
 }
 
 fn Simulation.record_notices(edit self) {

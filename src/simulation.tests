@@ -401,9 +401,30 @@ test "a cleared customer stays in quarantine if there's no acceptable set outsid
   expect end.controller.refusals.keys() == [:release(end.customer("a"))]
 }
 
-test "in any turmoil, a lone attacker harms only itself, and nobody else is isolated" (seed: u32) {
-  end = run_lines([turmoil(seed, ["a"], servers_break: false)], seed)
-  expect end.victims().all(name => name == "a") and end.ever_isolated().all(name => name == "a")
+// The server that's left may be one that the scenario has cut off, so a neighbor can have an
+// outage.
+test "in any turmoil, a lone attacker leaves the others a server up, and none is isolated" (
+  seed: u32,
+) {
+  end = watch(turmoil(seed, ["a"], servers_break: false), seed, seen => {
+    for customer in seen.controller.customers {
+      route = seen.clients[customer].route.servers
+      expect customer == seen.customer("a")
+        or route.is_empty()
+        or route.any(server => seen.servers[server].is_up())
+    }
+  })
+
+  expect end.ever_isolated().all(name => name == "a")
+}
+
+test "an attacker does take out a neighbor whose other server is broken or cut off" {
+  fault = each("break", "cut")
+  end = run_lines([
+    one_customer,
+    "at 1s add zone east e3\nat 1s join b\nat 5s {fault} e3\nat 10s attack a",
+  ])
+  expect end.victims() == ["a", "b"]
 }
 
 // The audit checks the overlap and the routes all through these runs.
