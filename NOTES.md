@@ -1,13 +1,17 @@
 # Notes
 
 ## Open questions about the spec
-- **What is isolation?** The spec doesn't say. Here it's a move to servers that nobody else has, from a quarantine pool that the scenario declares.
+- **Should a dead server be replaced without being retired?** Here it stays in its customers' sets until an operator retires it, even if there are spares. So one attacker can take a neighbor's last working server: with sets of 2 that share 1, a single dead server is enough. The worst days warn of it. Replacing silent servers would close the gap, but a network fault could then set off many moves.
+- **Should an attacker be isolated on less evidence, if some of its servers are dead?** Here it takes more failing servers than the overlap limit, so that nobody is blamed for a neighbor. With sets of 2 that share 1, an attacker with one dead server is reported as suspect, but is never isolated, and nothing is refused.
+- **Is a suspect with a silent server "equally consistent" with one whose servers are all failing?** Here it ranks lower, although nothing clears it. So of two real attackers, the one with no silent server gets the last room in quarantine. A lower tier also waits behind a refused one, even if there's room for it.
+- **Should a run that ends with a move unfinished exit with 1?** Here only a refusal does. A customer whose client is cut off stays on its retired servers, and the exit code is 0. The report's sets show that the move is unfinished.
+- **What is isolation?** The spec doesn't say. Here it's a move to servers that nobody else has, from a quarantine pool that the scenario declares. The zone limit applies there too, so if it calls for several zones, a pool that's all in one can never be used.
 - **What if there's room to isolate only some of the customers who are equally suspect?** Picking among them would be arbitrary, so none is isolated, and the controller says so. The cost is that a real troublemaker stays where it is until there's room for all.
 - **When does an old server stop counting toward the overlap?** Here, only once it has confirmed that it dropped the customer. A server that never answers again counts forever, which can block later moves. Giving up on it sooner would break the limit if it was only cut off.
 
 ## Rules that must always hold
 1. No two customers share more servers than the limit, counting both old and new servers during a move, whatever the network loses, repeats or delays.
-2. One customer's destructive traffic leaves every other customer a working server.
+2. One customer's destructive traffic leaves every other customer a server that it can't crash. That server is working unless it's broken or cut off (see the first question).
 3. A move never leaves a customer short: it's only ever sent to a full set of servers that all accept it.
 4. If the controller finds no acceptable set, it says so and changes nothing. It never says that there is none when there is one, for a customer or for a whole tie.
 5. Customers who are equally consistent with the failures are reported as equally suspect, and are isolated together or not at all.
@@ -17,7 +21,7 @@
 9. No set has more servers in one zone than the zone limit.
 
 ## Other rules
-- The nodes repeat unconfirmed messages and send heartbeats every 250 ms. The controller decides on moves once a second, and an attacker sends to each of its servers once a second. Ordinary requests aren't simulated.
+- The nodes repeat unconfirmed messages and send heartbeats every 250 ms. The controller decides on moves once a second, and an attacker sends to each of its servers once a second. Ordinary requests aren't simulated. A server that's added later sends heartbeats from the start, and they count as messages.
 - A crashed server is down for about 2 s, and remembers its customers. The controller can be cut off, but never crashes. Operators' commands reach it directly.
 - A server is failing for 10 s after a crash that it has reported. Otherwise it's healthy, unless it has been silent for 5 s. Silence neither accuses nor clears anyone.
 - Once a customer has left a server, that server's earlier crashes aren't held against those who stayed. Judging this assumes that the nodes' clocks agree, but the overlap limit doesn't.
@@ -28,5 +32,5 @@
 - A customer who is isolated again while it still holds usable quarantine servers goes back to those.
 - Retired members are replaced one at a time. A new server that's retired or goes silent before it confirms is replaced too. A dead server that's already in a set stays there until it's retired.
 - A search for one customer's set stops after trying 100,000 servers, and then says that it found no set, and not that there is none. Looking for room to isolate never stops early. A refusal is tried again when a customer leaves a server or another server becomes usable.
-- Worst days are for the end of the run. A customer who is moving can take down its old and new servers, and can lose either. What it has left is counted on the worst of the sets that its client may still be on.
+- Worst days are for the end of the run, and go by what the controller knows, so a server that died in the last 5 s may still count as healthy. A customer who is moving can take down its old and new servers, and can lose either. What it has left is counted on the worst of the sets that its client may still be on.
 - "Lost every server" is sampled every 250 ms, and doesn't count the time before a customer has its first set. A server that's cut off counts as lost, but a customer who is itself cut off hasn't lost its servers.

@@ -17,7 +17,7 @@ The first run prints, among other lines:
     initech would take down e2 w2 n3, affecting 2 customers
       left with 2 healthy servers: acme (loses w2), globex (loses e2)
 
-A `*` marks an event from the scenario. The same scenario and seed always give the same run, and `-` reads the scenario from standard input. The exit code is 0, or 1 if the controller is still refusing something at the end, 2 for a bad scenario or option, and 3 if output was lost. 10,000 customers on 1,000 servers take about 7 seconds, and the time grows with the square of the number of customers.
+A `*` marks an event from the scenario. The same scenario and seed always give the same run, and `-` reads the scenario from standard input. The exit code is 0, or 1 if the controller is still refusing something at the end, 2 for a bad scenario or option, and 3 if output was lost. 10,000 customers on 1,000 servers take about 7 seconds, and the time grows with the square of the number of customers. Refused moves are searched for again in each second in which there may be new room, so retiring a whole zone of that fleet and adding a server every second takes over a minute. So does a loss of 90%.
 
 ## Scenarios
 A scenario has one statement on each line, and `#` starts a comment. Declare a name before you use it.
@@ -48,11 +48,11 @@ Servers report their crashes in heartbeats. A customer is suspect if it has a fa
 In src/, the nodes' rules are in controller.stet, server.stet and client.stet. search.stet proposes a set for one customer, and quarantine.stet for a group of suspects. ledger.stet refuses any that would break a limit, and simulation.stet joins the nodes to network.stet.
 
 ## What's proved
-- **The limits.** In the controller's records, no two customers share more servers than the limit, counting old and new ones during a move. So whichever of its servers one customer takes down, any other customer's full set has a server outside them. Every set keeps to the zone limit. An isolated customer's new set is in quarantine, and nobody else holds any of it.
+- **The limits.** In the controller's records, no two customers share more servers than the limit, counting old and new ones during a move. So whichever of its servers one customer takes down, any other customer's full set has a server outside them, though it may be one that's broken or cut off. Every set keeps to the zone limit. An isolated customer's new set is in quarantine, and nobody else holds any of it.
 - **The nodes.** Whatever the network loses, repeats or delays, a server only accepts a customer that the records count on it, and a client that has been given servers always has a full set that accepts it. A customer can only crash a server that accepts it, and stays counted on that server until it's back up. The proof about the network (src/protocol.stet) runs the nodes' real rules, but that the simulator passes messages between them in the same way is only tested.
-- **Refusals.** When the controller takes up a need, it either begins a move for everyone that the need is about, or records a refusal and moves nobody. It announces a refusal unless it's repeating its last one of that need. Each review places or refuses every newcomer. That it takes up every replacement is only tested.
+- **Refusals.** When the controller takes up a need, it either begins a move for everyone that the need is about, or records a refusal and moves nobody. It announces a refusal unless it's repeating its last one of that need. Each review places or refuses every newcomer. That it takes up every replacement, that a move drops the retired server and adds only healthy ones, and that a move ever finishes, are only tested.
 - **"There is no acceptable set."** The controller only refuses when a search fails, or has failed since the last time that anyone left a server or a server became usable. When a search for one customer says that there's no acceptable set, there is none. That a remembered refusal still applies to the need, that there's really no room for a group of suspects, and that a search doesn't give up early, are only tested.
-- **Suspects.** For any evidence about the servers, every suspect is ranked, and customers with the same numbers of failing and healthy servers rank equally. Those of them who aren't yet isolated are isolated together or not at all. If one customer holds every failing server, nobody else is isolated. The time is noted whenever a customer leaves a server, and a server only counts as failing for a crash after that. The rest of judging a server's health from its heartbeats, and that the top suspects do get picked, are only tested.
+- **Suspects.** For any evidence about the servers, every suspect is ranked, and customers with the same numbers of failing and healthy servers rank equally. Those of them who aren't yet isolated are isolated together or not at all. If one customer holds every failing server, nobody else is isolated. The time is noted whenever a customer leaves a server, and a server only counts as failing for a crash after that. The rest of judging a server's health from its heartbeats, and that the ranking is reported and the top suspects do get picked, are only tested.
 - **Timing.** An isolation is attempted once any one of its suspects has waited 3 s, whoever else has joined them or been cleared. Probation starts again in any review in which the customer hasn't switched to its set, or has a failing server or no healthy one. A release is only called for after 20 s of it. That the release is then attempted, and that there's a review every second, are only tested.
 - **Worst days.** A worst day lists exactly the other customers who use one of the culprit's servers, once each, with the servers that each loses and the number of healthy ones that it has left. If its client may still be on an older set, that is the lowest number on any of them, and whatever the network does, the client is on one of them. The report works one out for every customer who holds a server, at any stage of a move. Putting them into words is only tested.
 
@@ -62,6 +62,7 @@ In src/, the nodes' rules are in controller.stet, server.stet and client.stet. s
 
 ## What's only tested
 - In random runs, the controller says and does just what a plain model of its rules does (src/model.tests). The model tries every subset for every need in every review, so this covers remembered refusals and whole ties. It uses the real ledger.
-- In random runs with one attacker and no broken servers, nobody else loses every server or is isolated. In those with any faults, once the faults end, every move finishes or is reported as refused.
+- In random runs with one attacker and no broken servers, everyone else always has a server that's up, and nobody else is isolated. In those with any faults, once the faults end, every move finishes or is reported as refused, and the summary's outages match what the servers and the network did.
+- Moves finish during an attack that never ends, with fixed delays from 0 to 2 s.
 - In random runs that are stopped partway, the printed worst days match a plain version, and the timeline names every tier of suspects.
 - The preference for the least loaded servers, the network's faults, reading a scenario, the rest of the report, and the exit codes.
