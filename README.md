@@ -54,7 +54,7 @@ In src/, the nodes' rules are in controller.stet, server.stet and client.stet. s
 - **"There is no acceptable set."** The controller only refuses when a search fails, or has failed since the last time that anyone left a server or a server became usable. When a search for one customer says that there's no acceptable set, there is none. That a remembered refusal still applies to the need, that there's really no room for a group of suspects, and that a search doesn't give up early, are only tested.
 - **Suspects.** For any evidence about the servers, every suspect is ranked, and customers with the same numbers of failing and healthy servers rank equally. Those of them who aren't yet isolated are isolated together or not at all. If one customer holds every failing server, nobody else is isolated. The time is noted whenever a customer leaves a server, and a server only counts as failing for a crash after that. The rest of judging a server's health from its heartbeats, and that the ranking is reported and the top suspects do get picked, are only tested.
 - **Timing.** An isolation is attempted once any one of its suspects has waited 3 s, whoever else has joined them or been cleared. Probation starts again in any review in which the customer hasn't switched to its set, or has a failing server or no healthy one. A release is only called for after 20 s of it. That the release is then attempted, and that there's a review every second, are only tested.
-- **Worst days.** A worst day lists exactly the other customers who use one of the culprit's servers, once each, with the servers that each loses and the number of healthy ones that it has left. If its client may still be on an older set, that is the lowest number on any of them, and whatever the network does, the client is on one of them. The report works one out for every customer who holds a server, at any stage of a move. Putting them into words is only tested.
+- **Worst days.** A worst day lists exactly the other customers who use one of the culprit's servers, once each, with the servers that each loses and the number of healthy ones that it has left. During a move, that's counted on the worst of the sets that its client may be using, whatever the network has done. The report works one out for every customer who holds a server, at any stage of a move. Putting them into words is only tested.
 
 ## What's checked at run time
 - Every run is audited from the servers' and clients' own state. It stops if two customers share too many servers, which is checked whenever a server accepts one, or if a client's servers don't all accept it, which is checked every 250 ms. That the simulator calls those checks is proved, and that they stop a run is tested.
