@@ -101,3 +101,64 @@ test "a scenario that can't be read is explained, and the exit code is 2" with s
     expect run_command("--help").stdout.contains("usage")
   })
 }
+
+test "a neighbor is moved off a dead server, so a later attack leaves it one" with scenarios {
+  input = """
+    zone x s1
+    zone y s2
+    quarantine x q1
+    quarantine y q2
+    customers a
+    set-size 2
+    max-overlap 1
+    delay 10ms 10ms
+    at 2s add zone x s3
+    at 2s join b
+    at 5s add zone x s4
+    at 10s break s3
+    at 60s attack a
+    until 80s
+    """
+  stdout = """
+    Timeline
+       0.00s  a is assigned s1 s2
+       0.27s  a has switched to its new set
+       2.00s  * s3 is added
+       2.00s  * b joins
+       2.00s  b is assigned s2 s3
+       2.27s  b has switched to its new set
+       5.00s  * s4 is added
+      10.00s  * s3 breaks
+      40.00s  s3 is presumed dead
+      40.00s  b is replacing s3, by moving to s2 s4
+      40.27s  b has switched to its new set
+      60.00s  * a starts sending destructive traffic
+      63.00s  a is suspect, with 2 failing servers
+      66.00s  a is being isolated on q1 q2
+      66.27s  a has switched to its new set
+      67.00s  nobody is suspect
+      68.27s  a has left s1
+      68.27s  a has left s2
+      70.00s  a is suspect, with 2 failing servers
+
+    Sets at 80.00s
+      a  q1 q2  isolated
+      b  s2 s4  still counted on s3
+
+    Still suspect
+      a is suspect, with 2 failing servers
+
+    Worst days
+      a would take down q1 q2, affecting nobody else
+      b would take down s2 s3 s4, affecting nobody else
+
+    Summary
+      Most servers that two customers ever shared: 1 (the limit is 1)
+      Lost every server: a for 13.00s
+      Messages: 1760 sent, 0 lost, 0 duplicated
+
+    """
+  with_tool(() => {
+    expect run_command("-", input: input) == CommandResult { exit_code: 0, stdout }
+  })
+}
