@@ -503,3 +503,42 @@ test "an outage is just the ticks in which none of a customer's servers could an
     expect end.audit.outages[customer] == (outages.get(customer) else 0s)
   }
 }
+
+// A random fleet in which a few servers, in either pool, break or are cut off for good in the first
+// 30 s. There may or may not be room to replace them.
+fn decay(seed: Int) -> Text {
+  var rng = random.new(seed)
+  var servers = ["e1", "e2", "e3", "e4", "e5", "w1", "w2", "w3", "w4", "w5", "q1", "q2", "q3", "q4"]
+  set_size = rng.between(2, 3)
+  var lines: List<Text> = [
+    "zone east e1 e2 e3 e4 e5\nzone west w1 w2 w3 w4 w5\nquarantine east q1 q2\nquarantine west q3 q4",
+    "customers {["a", "b", "c", "d", "e"][..rng.between(2, 5)].join(" ")}",
+    "set-size {set_size}\nmax-overlap {rng.below(set_size)}",
+    "loss {rng.below(30)}%\nduplicates {rng.below(30)}%\ndelay 0s {rng.below(500)}ms",
+  ]
+
+  rng.shuffle(edit servers)
+  for server in servers[..rng.between(1, 4)] {
+    lines.push("at {rng.below(30_000)}ms {if rng.chance(0.5) { "break" } else { "cut" }} {server}")
+  }
+
+  lines.join("\n")
+}
+
+// Whether the controller is saying that it can't replace one of this customer's servers.
+fn Simulation.is_stranded(self, customer: CustomerId) -> Bool {
+  @controller.refusals.any((need, _) => need is :replace(whose, _) and whose == customer)
+}
+
+test "long after servers die, everyone is off them and outlasts an attack, or has been refused" (
+  seed: u32,
+) {
+  before = run_lines([decay(seed), "until 90s"], seed)
+  after = run_lines([decay(seed), "at 90s attack a\nuntil 110s"], seed)
+  for customer in before.controller.customers {
+    if before.is_stranded(customer) { continue }
+    expect before.clients[customer].route.servers.all(server => before.is_working(server))
+    expect customer == after.customer("a")
+      or after.audit.outages[customer] == before.audit.outages[customer]
+  }
+}
