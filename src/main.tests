@@ -162,3 +162,56 @@ test "a neighbor is moved off a dead server, so a later attack leaves it one" wi
     expect run_command("-", input: input) == CommandResult { exit_code: 0, stdout }
   })
 }
+
+test "an attacker's dead server is replaced, and it's then isolated as usual" with scenarios {
+  input = """
+    zone z s1 s2
+    quarantine z q1 q2
+    customers a
+    set-size 2
+    max-overlap 1
+    delay 10ms 10ms
+    at 5s add zone z s3
+    at 10s break s1
+    at 30s attack a
+    until 60s
+    """
+  stdout = """
+    Timeline
+       0.00s  a is assigned s1 s2
+       0.27s  a has switched to its new set
+       5.00s  * s3 is added
+      10.00s  * s1 breaks
+      30.00s  * a starts sending destructive traffic
+      33.00s  a is suspect, with 1 failing server
+      40.00s  s1 is presumed dead
+      40.00s  a is replacing s1, by moving to s2 s3
+      40.27s  a has switched to its new set
+      41.00s  nobody is suspect
+      44.00s  a is suspect, with 2 failing servers
+      47.00s  a is being isolated on q1 q2
+      47.27s  a has switched to its new set
+      47.52s  a has left s2
+      48.00s  nobody is suspect
+      49.27s  a has left s3
+      51.00s  a is suspect, with 2 failing servers
+
+    Sets at 60.00s
+      a  q1 q2  isolated; still counted on s1
+
+    Still suspect
+      a is suspect, with 2 failing servers
+
+    Worst days
+      a would take down s1 q1 q2, affecting nobody else
+
+    Summary
+      Most servers that two customers ever shared: 0 (the limit is 1)
+      Lost every server: a for 17.25s
+      Messages: 1029 sent, 0 lost, 0 duplicated
+
+    """
+  with_tool(() => {
+    expect run_command("-", input: input) == CommandResult { exit_code: 0, stdout }
+  })
+}
