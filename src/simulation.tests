@@ -542,3 +542,15 @@ test "long after servers die, everyone is off them and outlasts an attack, or ha
       or after.audit.outages[customer] == before.audit.outages[customer]
   }
 }
+
+test "an attacker who never stops is isolated or refused a move, whichever servers have died" (
+  seed: u32,
+) {
+  end = run_lines([decay(seed), "at {seed % 60}s attack a\nuntil 2m"], seed)
+  attacker = end.customer("a")
+  expect end.ever_isolated().all(name => name == "a")
+  expect end.isolated() == ["a"]
+    or end.notices().has(:refused(:isolate([attacker]), :none_exists))
+    or end.is_stranded(attacker)
+    or end.controller.refusals.has(:place(attacker))
+}
