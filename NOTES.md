@@ -1,7 +1,6 @@
 # Notes
 
 ## Open questions about the spec
-- **Should a dead server be replaced without being retired?** Here it stays in its customers' sets until an operator retires it, even if there are spares. So one attacker can take a neighbor's last working server: with sets of 2 that share 1, a single dead server is enough. The worst days warn of it. Replacing silent servers would close the gap, but a network fault could then set off many moves.
 - **Should an attacker be isolated on less evidence, if some of its servers are dead?** Here it takes more failing servers than the overlap limit, so that nobody is blamed for a neighbor. With sets of 2 that share 1, an attacker with one dead server is reported as suspect, but is never isolated, and nothing is refused.
 - **Is a suspect with a silent server "equally consistent" with one whose servers are all failing?** Here it ranks lower, although nothing clears it. So of two real attackers, the one with no silent server gets the last room in quarantine. A lower tier also waits behind a refused one, even if there's room for it.
 - **Should a run that ends with a move unfinished exit with 1?** Here only a refusal does. A customer whose client is cut off stays on its retired servers, and the exit code is 0. The report's sets show that the move is unfinished.
@@ -10,8 +9,8 @@
 - **When does an old server stop counting toward the overlap?** Here, only once it has confirmed that it dropped the customer. A server that never answers again counts forever, which can block later moves. Giving up on it sooner would break the limit if it was only cut off.
 
 ## Rules that must always hold
-1. No two customers share more servers than the limit, counting both old and new servers during a move, whatever the network loses, repeats or delays.
-2. One customer's destructive traffic leaves every other customer a server that it can't crash. That server is working unless it's broken or cut off (see the first question).
+1. No two customers share more servers than the limit, counting both old and new servers during a move, whatever the network loses, repeats or delays, and even when a server that was presumed dead comes back.
+2. One customer's destructive traffic leaves every other customer a server that it can't crash. That server is working unless it's broken or cut off, which rule 10 is for.
 3. A move never leaves a customer short: it's only ever sent to a full set of servers that all accept it.
 4. If the controller finds no acceptable set, it says so and changes nothing. It never says that there is none when there is one, for a customer or for a whole tie.
 5. Customers who are equally consistent with the failures are reported as equally suspect, and are isolated together or not at all.
@@ -19,18 +18,22 @@
 7. A customer's worst day lists everyone who would lose a server, and nobody else.
 8. No two customers hold the same quarantine server, and an isolated customer's set has no other kind.
 9. No set has more servers in one zone than the zone limit.
+10. A customer whose server is presumed dead is moved off it, or the controller says that it can't be.
+11. No server is presumed dead within 30 s of being heard.
 
 ## Other rules
 - The nodes repeat unconfirmed messages and send heartbeats every 250 ms. The controller decides on moves once a second, and an attacker sends to each of its servers once a second. Ordinary requests aren't simulated. A server that's added later sends heartbeats from the start, and they count as messages.
 - A crashed server is down for about 2 s, and remembers its customers. The controller can be cut off, but never crashes. Operators' commands reach it directly.
-- A server is failing for 10 s after a crash that it has reported. Otherwise it's healthy, unless it has been silent for 5 s. Silence neither accuses nor clears anyone.
+- A server is failing for 10 s after a crash that it has reported. Otherwise it's healthy, unless it has been silent for 5 s. Silence neither accuses nor clears anyone, even once the server is presumed dead.
 - Once a customer has left a server, that server's earlier crashes aren't held against those who stayed. Judging this assumes that the nodes' clocks agree, but the overlap limit doesn't.
 - "Equally consistent" means the same number of failing servers, and no healthy one. Of two suspects, the one with a silent server in place of a failing one ranks lower.
 - Isolation takes more failing servers than the overlap limit, and waits 3 s for more evidence. The wait ends once any one of the top suspects has been among them for that long, whoever else has come or gone, and a newer one goes along with it. Only the top tier of those who aren't yet isolated is moved, and a lower tier doesn't pass one that was refused.
 - An isolated customer is released after 20 s in which none of its servers was failing and at least one was healthy. That is counted from the last review that saw otherwise, or saw that its client hadn't yet confirmed its set. It gets a new set, which needn't be its old one.
 - Only healthy servers that aren't retired get new customers, the least loaded first. "No acceptable set" is about those, and about the other customers' sets as they are: nobody is moved to make room.
 - A customer who is isolated again while it still holds usable quarantine servers goes back to those.
-- Retired members are replaced one at a time. A new server that's retired or goes silent before it confirms is replaced too. A dead server that's already in a set stays there until it's retired.
+- Members that are retired or presumed dead are replaced one at a time, once any earlier move has finished, though that doesn't wait for a silent server to confirm a drop. A new server that's retired or goes silent before it confirms is replaced too.
+- Only a heartbeat counts as hearing a server, and a confirmation doesn't. A review with no server in service counts as one in which all are silent.
+- The lines `is presumed dead` and `is back` come first in a review, in the order that the servers were declared. A retired server gets neither, and stays retired.
 - A search for one customer's set stops after trying 100,000 servers, and then says that it found no set, and not that there is none. Looking for room to isolate never stops early. A refusal is tried again when a customer leaves a server or another server becomes usable.
 - Worst days are for the end of the run, and go by what the controller knows, so a server that died in the last 5 s may still count as healthy. A customer who is moving can take down its old and new servers, and can lose either. What it has left is counted on the worst of the sets that its client may still be on.
 - "Lost every server" is sampled every 250 ms, and doesn't count the time before a customer has its first set. A server that's cut off counts as lost, but a customer who is itself cut off hasn't lost its servers.

@@ -1,6 +1,6 @@
 # Keeping Tenants Apart
 
-Simulates a service that gives each customer a small, mostly distinct set of servers, so that one customer's destructive traffic leaves everyone else a working server. A controller assigns the sets, replaces retired servers in stages, and isolates suspects, all over a network that loses, repeats and reorders messages. At the end it reports who would be affected by each customer's worst day.
+Simulates a service that gives each customer a small, mostly distinct set of servers, so that one customer's destructive traffic leaves everyone else a working server. A controller assigns the sets, replaces retired and dead servers in stages, and isolates suspects, all over a network that loses, repeats and reorders messages. At the end it reports who would be affected by each customer's worst day.
 
     stet build
     tmp/main examples/busy-day.txt
@@ -44,6 +44,10 @@ A scenario has one statement on each line, and `#` starts a comment. Declare a n
 A move has three stages, and each is repeated until it's confirmed: the new servers accept the customer, its client switches to the new set, and the old servers drop it. A server counts toward the overlap from before it's asked to accept a customer until it confirms that it has dropped it.
 
 Servers report their crashes in heartbeats. A customer is suspect if it has a failing server and no healthy one, and more so the more are failing. The top suspects move to quarantine servers of their own, where the innocent stop looking guilty and are released. NOTES.md has the details.
+
+A server in service, in either pool, is presumed dead in the first review that comes at least 30 s after its last heartbeat arrived, or after the start if none has. Its customers are then moved as if it were retired. The first review after another heartbeat says that it's back, and it serves as before: moves that have begun carry on, nobody is moved back, and refusals to replace it lapse. If every server in service has been silent for 5 s, it's probably the controller that's cut off, so nobody is newly presumed dead in that review, and every count of 30 s starts again.
+
+**The limit of that rule** is that silence can't tell a dead server from one that's cut off. A server that's only cut off, or whose heartbeats are all lost for 30 s, has its customers moved too, and if every server really has died, none is newly presumed dead. Until a dead server has been replaced, which takes at least 30 s and needs room, one attacker can still take a neighbor's last working server. And a dead server counts toward the overlap until it comes back and confirms the drop, which can block later moves.
 
 In src/, the nodes' rules are in controller.stet, server.stet and client.stet. search.stet proposes a set for one customer, and quarantine.stet for a group of suspects. ledger.stet refuses any that would break a limit, and simulation.stet joins the nodes to network.stet.
 

@@ -15,6 +15,9 @@ const wait_for_evidence = 3s
 // How long an isolated customer's servers have to stay sound before it may leave quarantine.
 const probation = 20s
 
+// How long a server can go without a heartbeat before its customers are moved off it.
+const presumed_dead_after = 30s
+
 // Something that calls for a new set of servers.
 pub type Need =
   | place(CustomerId)
@@ -29,6 +32,8 @@ pub type Notice =
   | switched(CustomerId)
   | drained(CustomerId, ServerId)
   | suspects(List<Tier>)
+  | presumed_dead(ServerId)
+  | back(ServerId)
 
 pub data Refusal { why: NoSet, openings: Int }
 
@@ -40,6 +45,10 @@ pub type Controller {
   pub readonly customers: List<CustomerId> = [],  // Those who have joined, earliest first.
   pub readonly in_service: Set<ServerId> = Set(),
   usable: Set<ServerId> = Set(),  // Those in service that were healthy at the latest review.
+  presumed_dead: Set<ServerId> = Set(),
+
+  // The latest review in which every server in service was silent, or else the start of the run.
+  all_silent_at: Duration = 0s,
 
   // Counts the changes that may have made room. A refused search isn't repeated until there's one.
   openings: Int = 0,
@@ -168,6 +177,7 @@ pub fn Controller.review(edit self, now: Duration) {
   // No newcomer is passed over in silence.
   claim every customer in @customers { is_answered(self, customer) }
 
+  @call_roll(now)
   evidence = @monitor.evidence(now)
   @report_suspects(evidence)
   @restart_probations(now, evidence)
@@ -202,6 +212,21 @@ fn Controller.meet_first_need(
 
   for need in @needs_of(now, customer) {
     if @attempt(now, need, earlier.get(need)) { break }
+  }
+}
+
+// Decides which servers are presumed dead, and which are back.
+fn Controller.call_roll(edit self, now: Duration) {
+  // If nobody can be heard, it's probably the controller that's cut off, so every count restarts.
+  if @in_service.all(server => @monitor.is_silent(now, server)) { @all_silent_at = now }
+
+  for server: ServerId, _ in @fleet.servers {
+    if not @in_service.has(server) { continue }
+    if now - @monitor.heard_at(server) < presumed_dead_after {
+      if @presumed_dead.swap_remove(server) { @notices.push(:back(server)) }
+    } else if now - @all_silent_at >= presumed_dead_after {
+      if @presumed_dead.add(server) { @notices.push(:presumed_dead(server)) }
+    }
   }
 }
 
@@ -261,7 +286,7 @@ fn Controller.needs_of(self, now: Duration, customer: CustomerId) -> List<Need> 
 
   // Members are replaced one at a time, which adds the least overlap during the move.
   to_replace = if @has_finished_move(now, placement) {
-    placement.target.filter(server => not @in_service.has(server))
+    placement.target.filter(server => not @in_service.has(server) or @presumed_dead.has(server))
   } else {
     placement.awaited.filter(
       server => not @in_service.has(server) or @monitor.is_silent(now, server)

@@ -170,7 +170,7 @@ test "probation is 20 s, from the last review that saw an unfinished move or a f
       controller.hear_crash(second * 1s, [Int(controller.ledger.placement(acme).route[0])])
     }
 
-    controller.review_hearing(second * 1s, [0, 1, 4, 5, 6, 7])
+    controller.review_hearing(second * 1s, [0, 1, 2, 3, 4, 5, 6, 7])
     expect controller.isolated.has(acme) == (13 <= second < released)
     if second == switched { controller.confirm_all(second * 1s) }
   }

@@ -16,6 +16,8 @@ type Model {
   joined: List<CustomerId> = [],
   in_service: List<ServerId> = [],
   heard_at: Map<ServerId, Duration> = Map(),
+  unheard_since: Map<ServerId, Duration> = Map(),  // When each server's count of 30 s began.
+  dead: Map<ServerId, Bool> = Map(),               // For each, whether it has been heard since.
   crashed_at: Map<ServerId, Duration> = Map(),
   left_at: Map<ServerId, Duration> = Map(),
   tiers: List<Tier> = [],
@@ -40,6 +42,22 @@ fn Model.is_healthy(self, server: ServerId) -> Bool {
 
 fn Model.usable(self, pool: Pool) -> List<ServerId> {
   @in_service.filter(server => @is_healthy(server) and @fleet.servers[server].pool == pool)
+}
+
+fn Model.call_roll(edit self, edit expected: List<Notice>) {
+  if @in_service.all(server => @is_silent(server)) {
+    for server in all_servers(@fleet) { @unheard_since[server] = @now }
+  }
+
+  for server in @in_service.sorted() {
+    if @dead.get(server) == true {
+      @dead.swap_remove(server)
+      expected.push(:back(server))
+    } else if not @dead.has(server) and @now >= (@unheard_since.get(server) else 0s) + 30s {
+      @dead[server] = false
+      expected.push(:presumed_dead(server))
+    }
+  }
 }
 
 fn Model.rank(self, customers: [CustomerId]) -> List<Tier> {
@@ -86,9 +104,9 @@ fn Model.needs_of(self, customer: CustomerId) -> List<Need> {
   is_at_rest = placement.stage is :steady
     and placement.held.all(server => placement.target.has(server) or @is_silent(server))
   for server in placement.target {
-    is_retired = not @in_service.has(server)
-    is_stuck = placement.awaited.has(server) and (is_retired or @is_silent(server))
-    if is_stuck or (is_at_rest and is_retired) { needs.push(:replace(customer, server)) }
+    is_gone = not @in_service.has(server) or @dead.has(server)
+    is_stuck = placement.awaited.has(server) and (is_gone or @is_silent(server))
+    if is_stuck or (is_at_rest and is_gone) { needs.push(:replace(customer, server)) }
   }
 
   needs
@@ -146,6 +164,7 @@ fn Model.review(edit self, edit controller: Controller) {
   said = controller.take_notices()
   earlier = replace(edit @refused, [])
   var expected = List<Notice>()
+  @call_roll(edit expected)
   tiers = @rank(@joined)
   if tiers != @tiers { expected.push(:suspects(tiers)) }
   @tiers = tiers
@@ -194,8 +213,9 @@ fn toggle<T: Key + Copy>(edit set: Set<T>, take item: T, add: F64, remove: F64, 
 }
 
 // Three minutes in a tight fleet, with a review each second. Nodes are cut off for long stretches,
-// so moves hang at every stage.
-fn compare_with_model(edit rng: Rng) {
+// so moves hang at every stage. With long outages, servers often stay away until they're presumed
+// dead, and at times the controller hears none of them.
+fn compare_with_model(edit rng: Rng, long_outages: Bool) {
   var fleet = fleet_of([5, 5, 3], 5)
   for edit machine in fleet.servers {
     if rng.chance(0.45) { machine.pool = :quarantine }
@@ -234,15 +254,18 @@ fn compare_with_model(edit rng: Rng) {
       toggle(edit cut_off, :client(customer), 0.02, 0.1, edit rng)
     }
 
+    if long_outages { toggle(edit cut_off, :controller, 0.01, 0.1, edit rng) }
     for server in all_servers(fleet) {
-      toggle(edit cut_off, :server(server), 0.01, 0.1, edit rng)
-      if cut_off.has(:server(server)) { continue }
+      toggle(edit cut_off, :server(server), 0.01, if long_outages { 0.025 } else { 0.1 }, edit rng)
+      if cut_off.has(:server(server)) or cut_off.has(:controller) { continue }
       if rng.chance(0.003)
           or attackers.any(attacker => model.ledger.placement(attacker).route.has(server)) {
         model.crashed_at[server] = model.now
       }
 
       model.heard_at[server] = model.now
+      model.unheard_since[server] = model.now
+      if model.dead.has(server) { model.dead[server] = true }
       heartbeat = Heartbeat { sent_at: model.now, last_crash: model.crashed_at.get(server) }
       controller.receive(model.now, :heartbeat(server, heartbeat))
     }
@@ -260,5 +283,12 @@ test "the controller does all that the plain rules call for, when they do, and n
   seed: u32,
 ) {
   var rng = random.new(seed)
-  compare_with_model(edit rng)
+  compare_with_model(edit rng, long_outages: false)
+}
+
+test "the controller keeps to the plain rules while servers are presumed dead and come back" (
+  seed: u32,
+) {
+  var rng = random.new(seed)
+  compare_with_model(edit rng, long_outages: true)
 }

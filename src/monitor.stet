@@ -50,6 +50,9 @@ pub fn Monitor.note_departure(edit self, now: Duration, server: ServerId) {
   @records[server].customer_left_at = now
 }
 
+// When the server's last heartbeat arrived, or the start of the run if none has.
+pub fn Monitor.heard_at(self, server: ServerId) -> Duration { @records[server].heard_at }
+
 pub fn Monitor.is_silent(self, now: Duration, server: ServerId) -> Bool {
   now - @records[server].heard_at >= silent_after
 }

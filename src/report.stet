@@ -92,6 +92,8 @@ fn describe_notice(fleet: Fleet, notice: Notice) -> Text {
     }
     :refused(need, why) => describe_refusal(fleet, need, why)
     :suspects(tiers) => describe_suspects(fleet, tiers)
+    :presumed_dead(server) => "{fleet.servers[server].name} is presumed dead"
+    :back(server) => "{fleet.servers[server].name} is back"
     :switched(customer) => "{fleet.customers[customer]} has switched to its new set"
     :drained(customer, server) =>
       "{fleet.customers[customer]} has left {fleet.servers[server].name}"

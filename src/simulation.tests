@@ -178,7 +178,7 @@ test "a server that's silent or has just crashed gets no new customers" (seed: u
     ],
     seed,
   )
-  expect end.route_of("a") == ["e3", "e4"] and end.notices().size == 2
+  expect end.route_of("a") == ["e3", "e4"] and end.notices()[2..] == [:presumed_dead(ServerId(0))]
 }
 
 // The customers who at some time had no working server.
