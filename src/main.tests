@@ -215,3 +215,170 @@ test "an attacker's dead server is replaced, and it's then isolated as usual" wi
     expect run_command("-", input: input) == CommandResult { exit_code: 0, stdout }
   })
 }
+
+test "a dead server that can't be replaced is refused, like a retired one" with scenarios {
+  input = """
+    zone z s1 s2
+    customers a
+    set-size 2
+    max-overlap 1
+    delay 10ms 10ms
+    at 10s break s1
+    until 50s
+    """
+  stdout = """
+    Timeline
+       0.00s  a is assigned s1 s2
+       0.27s  a has switched to its new set
+      10.00s  * s1 breaks
+      40.00s  s1 is presumed dead
+      40.00s  can't replace s1 for a: there is no acceptable set, so nothing changes
+
+    Sets at 50.00s
+      a  s1 s2
+
+    Still refused
+      can't replace s1 for a: there is no acceptable set, so nothing changes
+
+    Worst days
+      a would take down s1 s2, affecting nobody else
+
+    Summary
+      Most servers that two customers ever shared: 0 (the limit is 1)
+      Lost every server: nobody
+      Messages: 246 sent, 0 lost, 0 duplicated
+
+    """
+  with_tool(() => {
+    expect run_command("-", input: input) == CommandResult { exit_code: 1, stdout }
+  })
+}
+
+test "the refusal to replace a dead server lapses when it's back" with scenarios {
+  input = """
+    zone z s1 s2
+    customers a
+    set-size 2
+    max-overlap 1
+    delay 10ms 10ms
+    at 10s break s1
+    at 50s repair s1
+    at 55s add zone z s3
+    until 60s
+    """
+  stdout = """
+    Timeline
+       0.00s  a is assigned s1 s2
+       0.27s  a has switched to its new set
+      10.00s  * s1 breaks
+      40.00s  s1 is presumed dead
+      40.00s  can't replace s1 for a: there is no acceptable set, so nothing changes
+      50.00s  * s1 is repaired
+      51.00s  s1 is back
+      55.00s  * s3 is added
+
+    Sets at 60.00s
+      a  s1 s2
+
+    Worst days
+      a would take down s1 s2, affecting nobody else
+
+    Summary
+      Most servers that two customers ever shared: 0 (the limit is 1)
+      Lost every server: nobody
+      Messages: 566 sent, 0 lost, 0 duplicated
+
+    """
+  with_tool(() => {
+    expect run_command("-", input: input) == CommandResult { exit_code: 0, stdout }
+  })
+}
+
+test "a server that's heard just in time stays, and nobody is moved back to one that wasn't"
+    with scenarios {
+  input = """
+    zone z s1 s2
+    customers a
+    set-size 2
+    max-overlap 1
+    delay 10ms 10ms
+    at 5s add zone z s3
+    at 10s cut s1
+    at 10s cut s2
+    at 39750ms reconnect s1
+    at 50s reconnect s2
+    until 60s
+    """
+  stdout = """
+    Timeline
+       0.00s  a is assigned s1 s2
+       0.27s  a has switched to its new set
+       5.00s  * s3 is added
+      10.00s  * s1 is cut off
+      10.00s  * s2 is cut off
+      39.75s  * s1 is reconnected
+      40.00s  s2 is presumed dead
+      40.00s  a is replacing s2, by moving to s1 s3
+      40.27s  a has switched to its new set
+      50.00s  * s2 is reconnected
+      50.02s  a has left s2
+      51.00s  s2 is back
+
+    Sets at 60.00s
+      a  s1 s3
+
+    Worst days
+      a would take down s1 s3, affecting nobody else
+
+    Summary
+      Most servers that two customers ever shared: 0 (the limit is 1)
+      Lost every server: a for 29.75s
+      Messages: 770 sent, 317 lost, 0 duplicated
+
+    """
+  with_tool(() => {
+    expect run_command("-", input: input) == CommandResult { exit_code: 0, stdout }
+  })
+}
+
+test "the 30 s start again while the controller can't hear any server" with scenarios {
+  input = """
+    zone z s1 s2
+    customers a
+    set-size 2
+    max-overlap 1
+    delay 10ms 10ms
+    at 5s add zone z s3
+    at 10s break s1
+    at 10s cut controller
+    at 60s reconnect controller
+    until 95s
+    """
+  stdout = """
+    Timeline
+       0.00s  a is assigned s1 s2
+       0.27s  a has switched to its new set
+       5.00s  * s3 is added
+      10.00s  * s1 breaks
+      10.00s  * the controller is cut off
+      60.00s  * the controller is reconnected
+      90.00s  s1 is presumed dead
+      90.00s  a is replacing s1, by moving to s2 s3
+      90.27s  a has switched to its new set
+
+    Sets at 95.00s
+      a  s2 s3  still counted on s1
+
+    Worst days
+      a would take down s1 s2 s3, affecting nobody else
+
+    Summary
+      Most servers that two customers ever shared: 0 (the limit is 1)
+      Lost every server: nobody
+      Messages: 828 sent, 400 lost, 0 duplicated
+
+    """
+  with_tool(() => {
+    expect run_command("-", input: input) == CommandResult { exit_code: 0, stdout }
+  })
+}

@@ -233,3 +233,19 @@ test "a large tie is named in full, in the suspects, the sets and the summary" {
   expect totals.lost > 0
   expect summary_lines[2] == "Messages: {totals.sent} sent, {totals.lost} lost, 0 duplicated"
 }
+
+test "the dead and the returned come first in a review, in the order that they were declared" {
+  lines = [
+    "at 2s add quarantine east q1\nzone east e1 e2\nat 1s add zone east e3",
+    "set-size 2\nmax-overlap 1\ndelay 10ms 10ms\ncustomers acme",
+    "at 5s cut e3\nat 10s cut e1\nat 10s cut q1\nat 37s attack acme\nat 39s reconnect e3",
+  ]
+  expect section_of("Timeline", lines).contains("""
+    39.00s  * e3 is reconnected
+    40.00s  q1 is presumed dead
+    40.00s  e1 is presumed dead
+    40.00s  e3 is back
+    40.00s  acme is suspect, with 1 failing server
+    40.00s  acme is replacing e1, by moving to e2 e3
+    """)
+}

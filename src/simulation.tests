@@ -554,3 +554,40 @@ test "an attacker who never stops is isolated or refused a move, whichever serve
     or end.is_stranded(attacker)
     or end.controller.refusals.has(:place(attacker))
 }
+
+test "two dead members are replaced one after the other, though neither confirms its drop" {
+  end = run_lines([one_customer, "at 5s add zone east e3 e4", "at 5s break e1", "at 5s cut e2"])
+  expect end.route_of("a") == ["e3", "e4"] and end.controller.refusals.is_empty()
+}
+
+test "a dead quarantine server is replaced from the quarantine pool" {
+  end = run_lines([
+    one_customer,
+    "quarantine east q1 q2\nat 5s attack a",
+    "at 20s add zone east e3\nat 20s add quarantine east q3\nat 20s break q1",
+  ])
+  expect end.route_of("a") == ["q2", "q3"] and end.isolated() == ["a"]
+}
+
+test "a move carries on if the dead server comes back, which then takes new customers" {
+  end = run_lines([
+    one_customer,
+    "at 5s add zone east e3\nat 5s cut e1\nat 30s cut a",
+    "at 40s reconnect e1\nat 45s reconnect a\nat 50s join b",
+  ])
+  expect end.route_of("a") == ["e2", "e3"] and end.route_of("b").has("e1") and end.is_at_rest()
+}
+
+test "a server that's presumed dead counts toward the overlap until it confirms the drop" {
+  // They share e1, and e2 is the only spare. It can't go to both while e1 may still accept both.
+  lines = [
+    "zone east e1\nzone west w1\nset-size 2\nmax-overlap 1\ncustomers a",
+    "at 1s add zone west w2\nat 1s join b\nat 5s add zone east e2\nat 10s cut e1",
+  ]
+  away = run_lines(lines)
+  expect away.route_of("a") == ["w1", "e2"] and away.route_of("b") == ["e1", "w2"]
+  expect away.is_stranded(away.customer("b"))
+
+  back = run_lines([lines.join("\n"), "at 60s reconnect e1"])
+  expect back.is_at_rest() and back.controller.refusals.is_empty() and back.audit.peak_overlap == 1
+}
