@@ -382,3 +382,45 @@ test "the 30 s start again while the controller can't hear any server" with scen
     expect run_command("-", input: input) == CommandResult { exit_code: 0, stdout }
   })
 }
+
+test "a client that's still on a retired server is still moving, and the exit code is 1"
+    with scenarios {
+  input = """
+    zone z s1 s2
+    customers a
+    set-size 2
+    max-overlap 1
+    delay 10ms 10ms
+    at 5s add zone z s3
+    at 9s cut a
+    at 10s retire s1
+    until 20s
+    """
+  stdout = """
+    Timeline
+       0.00s  a is assigned s1 s2
+       0.27s  a has switched to its new set
+       5.00s  * s3 is added
+       9.00s  * a is cut off
+      10.00s  * s1 is retired
+      10.00s  a is replacing s1, by moving to s2 s3
+
+    Sets at 20.00s
+      a  s2 s3  its client hasn't confirmed this set; still counted on s1
+
+    Still moving
+      a is moving to s2 s3
+
+    Worst days
+      a would take down s1 s2 s3, affecting nobody else
+
+    Summary
+      Most servers that two customers ever shared: 0 (the limit is 1)
+      Lost every server: nobody
+      Messages: 287 sent, 39 lost, 0 duplicated
+
+    """
+  with_tool(() => {
+    expect run_command("-", input: input) == CommandResult { exit_code: 1, stdout }
+  })
+}
