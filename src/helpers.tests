@@ -2,6 +2,8 @@ import random
 import tasks
 import ./fleet { CustomerId, Fleet, Machine, ServerId, ZoneId }
 import ./ledger { Ledger }
+import ./scenario { Scenario, parse }
+import ./simulation { Simulation }
 
 pub fn ids(numbers: [Int]) -> List<ServerId> { numbers.map(number => ServerId(number)) }
 
@@ -75,6 +77,14 @@ pub fn turmoil(seed: Int, attackers: [Str], servers_break: Bool) -> Text {
   for server in servers { lines.push("at 60s repair {server}") }
   for attacker in attackers { lines.push("at 60s calm {attacker}") }
   lines.join("\n")
+}
+
+// A random run that's stopped while it's still in turmoil.
+pub fn interrupted_run(seed: u32) -> Simulation {
+  whole = parse(turmoil(seed, ["a", "b", "c"], servers_break: true))
+  until = (seed % 240 + 1) * 250ms
+  events = whole.events.filter(event => event.at <= until)
+  simulation.run(Scenario { ..whole, events, until }, seed)
 }
 
 // Every choice of this many of the servers.

@@ -2,6 +2,7 @@
 import cli
 import io
 import system
+import ./controller { Controller }
 import ./report { report }
 import ./scenario
 import ./simulation
@@ -18,6 +19,17 @@ Options is cli.Cli { scenario as "SCENARIO", seed as "--seed N" }
 // Prints the message on standard error, with any control characters escaped, and returns the code.
 fn report_error(exit_code: u8, message: Str) -> u8 {
   io.report(exit_code, "tenants: {system.unquoted_line(message)}")
+}
+
+fn exit_code_for(controller: Controller) -> u8 {
+  // It's 0 just when nothing is refused and every move has been confirmed by its client, which is
+  // then on the set that the report shows (see protocol.stet).
+  claim (result == 0)
+    == (controller.refusals.is_empty() and every customer in controller.customers {
+      controller.ledger.placement(customer).stage is :steady
+    })
+
+  if controller.refusals.is_empty() { 0 } else { 1 }
 }
 
 fn main() -> u8 {
@@ -39,5 +51,5 @@ fn main() -> u8 {
     return report_error(3, "the output is incomplete: {e.text()}")
   }
 
-  if run.controller.refusals.is_empty() { 0 } else { 1 }
+  exit_code_for(run.controller)
 }

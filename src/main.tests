@@ -1,5 +1,6 @@
 // These tests run the real main on a simulated machine.
 import server/scenarios { CommandResult, run_command }
+import ./helpers { interrupted_run }
 
 const one_too_many = """
   zone east e1
@@ -423,4 +424,18 @@ test "a client that's still on a retired server is still moving, and the exit co
   with_tool(() => {
     expect run_command("-", input: input) == CommandResult { exit_code: 1, stdout }
   })
+}
+
+// This asks the clients which servers they really use.
+test "whenever a run stops with exit code 0, every client is on the last set that it was given" (
+  seed: u32,
+) {
+  run = interrupted_run(seed)
+  if exit_code_for(run.controller) != 0 { return }
+  expect not report(run).contains("Still refused")
+  for customer in run.controller.customers {
+    placement = run.controller.ledger.placement(customer)
+    expect run.clients[customer].route.servers == placement.route
+      and placement.route == placement.target
+  }
 }

@@ -36,6 +36,9 @@ pub type World {
   // The client's route is one that the controller knows it may be on.
   claim @client.route.servers.is_empty() or @placement.may_be_on(@client.route.servers)
 
+  // Once the controller takes a move for finished, the client really is using the new set.
+  claim if @placement.stage is :steady { @client.route.servers == @placement.route }
+
   // A server that the customer has crashed counts toward its overlap until it's back up. So all
   // that one customer has down at any time is among the servers that it holds.
   claim if @is_crashed_by_customer {

@@ -1,5 +1,5 @@
-import ./helpers { turmoil }
-import ./scenario { Scenario, parse }
+import ./helpers { interrupted_run }
+import ./scenario { parse }
 import ./simulation
 
 // The lines under this title, without the section's indent.
@@ -55,14 +55,6 @@ test "a worst day doesn't count on a new server that the client may not have hea
   // Acme's client is still on e1, which is dead, and e2.
   lines = [neighbors, "at 3s add zone east e4\nat 3s retire e2\nat 3s cut acme\nat 3s break e1"]
   expect section_of("Worst days", lines).ends_with("left with NO healthy server: acme (loses e2)")
-}
-
-// A random run that's stopped while it's still in turmoil.
-fn interrupted_run(seed: u32) -> Simulation {
-  whole = parse(turmoil(seed, ["a", "b", "c"], servers_break: true))
-  until = (seed % 240 + 1) * 250ms
-  events = whole.events.filter(event => event.at <= until)
-  simulation.run(Scenario { ..whole, events, until }, seed)
 }
 
 // Writes one customer's worst day from the records, without the report's code or worst_day.
