@@ -3,7 +3,6 @@
 ## Open questions about the spec
 - **Should an attacker be isolated on less evidence, if some of its servers are dead?** Here it takes more failing servers than the overlap limit, so that nobody is blamed for a neighbor. With sets of 2 that share 1, an attacker with one dead server is reported as suspect, but is never isolated, and nothing is refused.
 - **Is a suspect with a silent server "equally consistent" with one whose servers are all failing?** Here it ranks lower, although nothing clears it. So of two real attackers, the one with no silent server gets the last room in quarantine. A lower tier also waits behind a refused one, even if there's room for it.
-- **Should a run that ends with a move unfinished exit with 1?** Here only a refusal does. A customer whose client is cut off stays on its retired servers, and the exit code is 0. The report's sets show that the move is unfinished.
 - **What is isolation?** The spec doesn't say. Here it's a move to servers that nobody else has, from a quarantine pool that the scenario declares. The zone limit applies there too, so if it calls for several zones, a pool that's all in one can never be used.
 - **What if there's room to isolate only some of the customers who are equally suspect?** Picking among them would be arbitrary, so none is isolated, and the controller says so. The cost is that a real troublemaker stays where it is until there's room for all.
 - **When does an old server stop counting toward the overlap?** Here, only once it has confirmed that it dropped the customer. A server that never answers again counts forever, which can block later moves. Giving up on it sooner would break the limit if it was only cut off.
@@ -20,6 +19,7 @@
 9. No set has more servers in one zone than the zone limit.
 10. A customer whose server is presumed dead is moved off it, or the controller says that it can't be.
 11. No server is presumed dead within 30 s of being heard.
+12. Exit code 0 means that nothing is refused, and that every customer is using the set that the report shows.
 
 ## Other rules
 - The nodes repeat unconfirmed messages and send heartbeats every 250 ms. The controller decides on moves once a second, and an attacker sends to each of its servers once a second. Ordinary requests aren't simulated. A server that's added later sends heartbeats from the start, and they count as messages.

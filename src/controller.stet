@@ -144,6 +144,11 @@ pub fn Controller.unconfirmed(self) -> List<Message> {
   messages
 }
 
+// Those who have been given a set that their client hasn't confirmed, in order of joining.
+pub fn Controller.still_moving(self) -> List<CustomerId> {
+  @customers.filter(customer => @ledger.placement(customer).stage is not :steady)
+}
+
 // Decides which moves to begin.
 pub fn Controller.review(edit self, now: Duration) {
   // Customers who are equally consistent with the failures are isolated together or not at all.

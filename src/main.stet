@@ -8,7 +8,7 @@ import ./scenario
 import ./simulation
 
 // Simulates a service that keeps its customers on mostly separate servers, and reports what
-// happened. Exits with 1 if the controller is still refusing something at the end.
+// happened. Exits with 1 if something is still refused at the end, or a customer is still moving.
 data Options {
   scenario: cli.FileOrDash,  // the scenario to run, or - for standard input
   seed: Int = 1,             // the same seed gives the same run
@@ -29,7 +29,7 @@ fn exit_code_for(controller: Controller) -> u8 {
       controller.ledger.placement(customer).stage is :steady
     })
 
-  if controller.refusals.is_empty() { 0 } else { 1 }
+  if controller.refusals.is_empty() and controller.still_moving().is_empty() { 0 } else { 1 }
 }
 
 fn main() -> u8 {

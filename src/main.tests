@@ -439,3 +439,43 @@ test "whenever a run stops with exit code 0, every client is on the last set tha
       and placement.route == placement.target
   }
 }
+
+test "a customer whose first set isn't confirmed is still moving" with scenarios {
+  input = """
+    zone z s1 s2
+    customers a b
+    set-size 2
+    max-overlap 1
+    delay 10ms 10ms
+    at 0s cut controller
+    until 3s
+    """
+  stdout = """
+    Timeline
+      0.00s  * the controller is cut off
+      0.00s  a is assigned s1 s2
+      0.00s  can't place b: there is no acceptable set, so nothing changes
+
+    Sets at 3.00s
+      a  (none)  moving to s1 s2
+      b  (none)
+
+    Still refused
+      can't place b: there is no acceptable set, so nothing changes
+
+    Still moving
+      a is moving to s1 s2
+
+    Worst days
+      a would take down s1 s2, affecting nobody else
+
+    Summary
+      Most servers that two customers ever shared: 0 (the limit is 1)
+      Lost every server: nobody
+      Messages: 48 sent, 48 lost, 0 duplicated
+
+    """
+  with_tool(() => {
+    expect run_command("-", input: input) == CommandResult { exit_code: 1, stdout }
+  })
+}

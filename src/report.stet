@@ -17,6 +17,7 @@ pub fn report(run: Simulation) -> Text {
       run.controller.suspects.map(tier => describe_tier(run.controller.fleet, tier)),
     ),
     section("Still refused", refusals(run.controller)),
+    section("Still moving", unfinished_moves(run.controller)),
     section("Worst days", worst_days(run.controller, run.now)),
     section("Summary", summary(run)),
   ]
@@ -167,6 +168,13 @@ fn set_row(controller: Controller, customer: CustomerId) -> List<Text> {
 
 fn refusals(controller: Controller) -> List<Text> {
   controller.refusals.map((need, refusal) => describe_refusal(controller.fleet, need, refusal.why))
+}
+
+fn unfinished_moves(controller: Controller) -> List<Text> {
+  controller.still_moving().map(customer => {
+    set = server_names(controller.fleet, controller.ledger.placement(customer).target)
+    "{controller.fleet.customers[customer]} is moving to {set}"
+  })
 }
 
 fn worst_days(controller: Controller, now: Duration) -> List<Text> {

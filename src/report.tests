@@ -202,6 +202,17 @@ test "every need that's still refused is listed" {
     """
 }
 
+test "those who are still moving are listed in order of joining, but not for a drop alone" {
+  lines = [
+    "zone east e1\nset-size 1\nmax-overlap 0\ndelay 10ms 10ms\nuntil 9s",
+    "at 7s join initech\nat 5s join globex\ncustomers acme",
+    "at 2s add zone east e2\nat 2s cut e1\nat 2s retire e1",
+    "at 5s add zone east e3\nat 5s cut globex\nat 7s add zone east e4\nat 7s cut e4",
+  ]
+  expect section_of("Sets", lines).starts_with("acme     e2      still counted on e1\n")
+  expect section_of("Still moving", lines) == "globex is moving to e3\ninitech is moving to e4"
+}
+
 test "a search that gave up isn't reported as proof that there's no set" {
   expect describe_refusal(Fleet { customers: ["acme"] }, :place(CustomerId(0)), :gave_up)
     == "can't place acme: no acceptable set was found in 100,000 tries, so nothing changes"
