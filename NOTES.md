@@ -1,11 +1,7 @@
 # Notes
 
 ## Open questions about the spec
-- **Should an attacker be isolated on less evidence, if some of its servers are dead?** Here it takes more failing servers than the overlap limit, so that nobody is blamed for a neighbor. With sets of 2 that share 1, an attacker with one dead server is reported as suspect, but is never isolated, and nothing is refused.
-- **Is a suspect with a silent server "equally consistent" with one whose servers are all failing?** Here it ranks lower, although nothing clears it. So of two real attackers, the one with no silent server gets the last room in quarantine. A lower tier also waits behind a refused one, even if there's room for it.
-- **What is isolation?** The spec doesn't say. Here it's a move to servers that nobody else has, from a quarantine pool that the scenario declares. The zone limit applies there too, so if it calls for several zones, a pool that's all in one can never be used.
-- **What if there's room to isolate only some of the customers who are equally suspect?** Picking among them would be arbitrary, so none is isolated, and the controller says so. The cost is that a real troublemaker stays where it is until there's room for all.
-- **When does an old server stop counting toward the overlap?** Here, only once it has confirmed that it dropped the customer. A server that never answers again counts forever, which can block later moves. Giving up on it sooner would break the limit if it was only cut off.
+- **Should a run that ends between two replacements exit with 1?** Members are replaced one at a time, so a customer with two that are retired or dead finishes one move before it's given the next. If the run ends in that gap, or before the first review after a retirement or a join, nothing is refused and nobody is still moving, so the exit code is 0. The report's sets are true, but may include a retired server. Check them before switching one off.
 
 ## Rules that must always hold
 1. No two customers share more servers than the limit, counting both old and new servers during a move, whatever the network loses, repeats or delays, and even when a server that was presumed dead comes back.
@@ -26,12 +22,14 @@
 - A crashed server is down for about 2 s, and remembers its customers. The controller can be cut off, but never crashes. Operators' commands reach it directly.
 - A server is failing for 10 s after a crash that it has reported. Otherwise it's healthy, unless it has been silent for 5 s. Silence neither accuses nor clears anyone, even once the server is presumed dead.
 - Once a customer has left a server, that server's earlier crashes aren't held against those who stayed. Judging this assumes that the nodes' clocks agree, but the overlap limit doesn't.
-- "Equally consistent" means the same number of failing servers, and no healthy one. Of two suspects, the one with a silent server in place of a failing one ranks lower.
-- Isolation takes more failing servers than the overlap limit, and waits 3 s for more evidence. The wait ends once any one of the top suspects has been among them for that long, whoever else has come or gone, and a newer one goes along with it. Only the top tier of those who aren't yet isolated is moved, and a lower tier doesn't pass one that was refused.
-- An isolated customer is released after 20 s in which none of its servers was failing and at least one was healthy. That is counted from the last review that saw otherwise, or saw that its client hadn't yet confirmed its set. It gets a new set, which needn't be its old one.
+- "Equally consistent" means the same number of failing servers, and no healthy one. Of two suspects, the one with a silent server in place of a failing one ranks lower, although nothing clears it.
+- Isolation is a move to quarantine servers that nobody else holds, within the zone limit. So a pool that's all in one zone can't be used if the limit calls for several. A tie moves whole or not at all, so a troublemaker stays where it is until there's room for all of its equals.
+- Isolation takes more failing servers than the overlap limit, so an attacker with a dead server may not be isolated until that's replaced. It waits 3 s for more evidence. The wait ends once any one of the top suspects has been among them for that long, whoever else has come or gone, and a newer one goes along with it. Only the top tier of those who aren't yet isolated is moved, and a lower tier waits behind one that was refused, even if there's room for it.
+- An isolated customer is released after 20 s in which none of its servers was failing and at least one was healthy. That is counted in whole reviews, from the last one that saw otherwise, or saw that its client hadn't yet confirmed its set. It gets a new set, which needn't be its old one.
 - Only healthy servers that aren't retired get new customers, the least loaded first. "No acceptable set" is about those, and about the other customers' sets as they are: nobody is moved to make room.
 - A customer who is isolated again while it still holds usable quarantine servers goes back to those.
 - Members that are retired or presumed dead are replaced one at a time, once any earlier move has finished, though that doesn't wait for a silent server to confirm a drop. A new server that's retired or goes silent before it confirms is replaced too.
+- An old server counts toward the overlap until it confirms the drop, even if it's presumed dead. One that never answers again counts forever, which can block later moves.
 - Only a heartbeat counts as hearing a server, and a confirmation doesn't. A review with no server in service counts as one in which all are silent.
 - The lines `is presumed dead` and `is back` come first in a review, in the order that the servers were declared. A retired server gets neither, and stays retired.
 - A search for one customer's set stops after trying 100,000 servers, and then says that it found no set, and not that there is none. Looking for room to isolate never stops early. A refusal is tried again when a customer leaves a server or another server becomes usable.
