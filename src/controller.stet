@@ -105,6 +105,9 @@ pub fn Controller.receive(edit self, now: Duration, message: Message) {
     }
   }
 
+  // A server counts as heard from the moment that a heartbeat arrives.
+  claim if message is :heartbeat(server, _) { @monitor.heard_at(server) == now }
+
   match message {
     :order_confirmed(server, customer, version) => {
       was_draining = @ledger.placement(customer).is_draining(server)
@@ -182,6 +185,14 @@ pub fn Controller.review(edit self, now: Duration) {
   // No newcomer is passed over in silence.
   claim every customer in @customers { is_answered(self, customer) }
 
+  // No server is presumed dead within 30 s of being heard, and none that is gets new customers.
+  claim Controller.call_roll called
+  claim every server: ServerId, _ in @fleet.servers {
+    if @in_service.has(server) and @presumed_dead.has(server) {
+      @monitor.is_unheard_for(30s, now, server) and not @usable.has(server)
+    }
+  }
+
   @call_roll(now)
   evidence = @monitor.evidence(now)
   @report_suspects(evidence)
@@ -222,10 +233,33 @@ fn Controller.meet_first_need(
 
 // Decides which servers are presumed dead, and which are back.
 fn Controller.call_roll(edit self, now: Duration) {
+  claim @all_silent_at
+    == if every server in @in_service { @monitor.is_unheard_for(5s, now, server) } {
+      now
+    } else {
+      old @all_silent_at
+    }
+
+  // A server is presumed dead once its count reaches 30 s, and stays so until it's heard.
+  claim every server in @in_service {
+    if Int(server) < @fleet.servers.size {
+      @presumed_dead.has(server) == is_due_dead(old self, now, @all_silent_at, server)
+    }
+  }
+
   // If nobody can be heard, it's probably the controller that's cut off, so every count restarts.
   if @in_service.all(server => @monitor.is_silent(now, server)) { @all_silent_at = now }
 
   for server: ServerId, _ in @fleet.servers {
+    invariant every other: ServerId {
+      @presumed_dead.has(other)
+        == if Int(other) < Int(server) and @in_service.has(other) {
+          is_due_dead(old self, now, @all_silent_at, other)
+        } else {
+          (old @presumed_dead).has(other)
+        }
+    }
+
     if not @in_service.has(server) { continue }
     if now - @monitor.heard_at(server) < presumed_dead_after {
       if @presumed_dead.swap_remove(server) { @notices.push(:back(server)) }
@@ -541,6 +575,13 @@ spec fn keeps_isolation(
 
 spec fn is_answered(controller: Controller, customer: CustomerId) -> Bool {
   has_set(controller.ledger, customer) or controller.refusals.has(:place(customer))
+}
+
+// Whether a review should leave this server presumed dead, if every count began at `start` or
+// later.
+spec fn is_due_dead(before: Controller, now: Duration, start: Duration, server: ServerId) -> Bool {
+  before.monitor.is_unheard_for(30s, now, server)
+    and (before.presumed_dead.has(server) or now - start >= 30s)
 }
 
 spec fn has_set(ledger: Ledger, customer: CustomerId) -> Bool {

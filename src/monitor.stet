@@ -53,6 +53,15 @@ pub fn Monitor.note_departure(edit self, now: Duration, server: ServerId) {
 // When the server's last heartbeat arrived, or the start of the run if none has.
 pub fn Monitor.heard_at(self, server: ServerId) -> Duration { @records[server].heard_at }
 
+pub spec fn Monitor.is_unheard_for(
+  self,
+  length: Duration,
+  now: Duration,
+  server: ServerId,
+) -> Bool {
+  now - (@records.items.get(Int(server))?.heard_at else 0s) >= length
+}
+
 pub fn Monitor.is_silent(self, now: Duration, server: ServerId) -> Bool {
   now - @records[server].heard_at >= silent_after
 }
@@ -70,6 +79,8 @@ pub fn Monitor.health(self, now: Duration, server: ServerId) -> Health {
 pub fn Monitor.evidence(self, now: Duration) -> Evidence {
   // Neither silence nor a crash from before a departure is held against anyone.
   claim every server in result.failing { @has_crashed_since_departure(server) }
+
+  claim every server in result.healthy { not @is_unheard_for(5s, now, server) }
 
   claim every index in 0..@records.items.size {
     result.failing.has(ServerId(index)) == (@health(now, ServerId(index)) is :failing)
