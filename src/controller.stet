@@ -193,6 +193,9 @@ pub fn Controller.review(edit self, now: Duration) {
     }
   }
 
+  // Nobody is left on such a server in silence.
+  claim every customer in @customers { is_seen_to(self, now, customer) }
+
   @call_roll(now)
   evidence = @monitor.evidence(now)
   @report_suspects(evidence)
@@ -210,6 +213,7 @@ pub fn Controller.review(edit self, now: Duration) {
 fn Controller.meet_needs(edit self, now: Duration, earlier: Map<Need, Refusal>) {
   claim keeps_isolation(old @isolated, @isolated, now)
   claim every customer in @customers { is_answered(self, customer) }
+  claim every customer in @customers { is_seen_to(self, now, customer) }
 
   for customer in copy @customers { @meet_first_need(now, customer, earlier) }
 }
@@ -226,7 +230,16 @@ fn Controller.meet_first_need(
     if is_answered(old self, other) { is_answered(self, other) }
   }
 
-  for need in @needs_of(now, customer) {
+  claim is_seen_to(self, now, customer)
+  claim every other: CustomerId {
+    if is_seen_to(old self, now, other) { is_seen_to(self, now, other) }
+  }
+
+  needs = @needs_of(now, customer)
+  for at, need in needs {
+    invariant identical(@ledger, old @ledger)
+    invariant every refused in needs[..at] { @refusals.has(refused) }
+
     if @attempt(now, need, earlier.get(need)) { break }
   }
 }
@@ -320,6 +333,10 @@ fn Controller.needs_of(self, now: Duration, customer: CustomerId) -> List<Need> 
       == (@isolated.get(customer) is some(since) and now - since >= 20s)
   }
 
+  claim is_busy(@ledger, @monitor, now, customer) or every server in target_of(@ledger, customer) {
+    if @presumed_dead.has(server) { result.has(:replace(customer, server)) }
+  }
+
   placement = @ledger.placement(customer)
   if placement.target.is_empty() { return [:place(customer)] }
 
@@ -392,6 +409,16 @@ fn Controller.attempt(edit self, now: Duration, need: Need, earlier: Refusal?) -
     }
   }
 
+  // A move adds only usable servers, and a replacement drops the one that it's for.
+  claim every customer: CustomerId {
+    if result and is_about(need, customer) {
+      is_moving(@ledger, customer)
+        and is_fresh(old self, need, customer, target_of(@ledger, customer))
+    } else {
+      is_left_alone(old @ledger, @ledger, customer)
+    }
+  }
+
   claim every other, _ in old @refusals { @refusals.has(other) }
 
   if @remembered(need, earlier) is some(why) {
@@ -423,6 +450,15 @@ fn Controller.attempt(edit self, now: Duration, need: Need, earlier: Refusal?) -
       }
     }
 
+    invariant every customer: CustomerId {
+      if has_moved(old @ledger, @ledger, customer) {
+        is_moving(@ledger, customer)
+          and is_fresh(old self, need, customer, target_of(@ledger, customer))
+      } else {
+        is_left_alone(old @ledger, @ledger, customer)
+      }
+    }
+
     @begin_move(now, need, mover, set)
   }
 
@@ -449,6 +485,11 @@ fn Controller.begin_move(
 
   claim every other: CustomerId {
     has_set(@ledger, other) == (other == customer or has_set(old @ledger, other))
+  }
+
+  claim is_moving(@ledger, customer) and target_of(@ledger, customer) == set
+  claim every other: CustomerId {
+    other == customer or is_left_alone(old @ledger, @ledger, other)
   }
 
   if not @ledger.try_move(customer, set) { panic("the search only proposes acceptable sets") }
@@ -494,6 +535,10 @@ fn Controller.plan(edit self, need: Need) -> List<(CustomerId, List<ServerId>)> 
     }
   }
 
+  claim if succeeds {
+    every move in result { is_fresh(old self, need, move.0, move.1) }
+  }
+
   match need {
     :place(customer) => [(customer, @find(customer, [], @pool_of(customer)))]
     :release(customer) => [(customer, @find(customer, [], :ordinary))]
@@ -524,7 +569,9 @@ fn Controller.find(
 
   claim if succeeds {
     every server in result {
-      keep.has(server) or is_quarantine(@ledger.machines, server) == (pool is :quarantine)
+      keep.has(server)
+        or (@usable.has(server)
+          and is_quarantine(@ledger.machines, server) == (pool is :quarantine))
     }
   }
 
@@ -582,6 +629,42 @@ spec fn is_answered(controller: Controller, customer: CustomerId) -> Bool {
 spec fn is_due_dead(before: Controller, now: Duration, start: Duration, server: ServerId) -> Bool {
   before.monitor.is_unheard_for(30s, now, server)
     and (before.presumed_dead.has(server) or now - start >= 30s)
+}
+
+// The customer is in the middle of a move, or a refusal is on record for each of its dead servers.
+spec fn is_seen_to(controller: Controller, now: Duration, customer: CustomerId) -> Bool {
+  is_busy(controller.ledger, controller.monitor, now, customer)
+    or every server in target_of(controller.ledger, customer) {
+      if controller.presumed_dead.has(server) {
+        controller.refusals.has(:replace(customer, server))
+      }
+    }
+}
+
+// It's still moving, or is waiting to leave an old server that isn't silent.
+spec fn is_busy(ledger: Ledger, monitor: Monitor, now: Duration, customer: CustomerId) -> Bool {
+  placement = ledger.placements.get(Int(customer)) else return false
+  placement.stage is not :steady or any server in placement.held {
+    not placement.target.has(server) and not monitor.is_unheard_for(5s, now, server)
+  }
+}
+
+spec fn is_moving(ledger: Ledger, customer: CustomerId) -> Bool {
+  ledger.placements.get(Int(customer)) is some(placement) and placement.stage is not :steady
+}
+
+spec fn is_left_alone(before: Ledger, after: Ledger, customer: CustomerId) -> Bool {
+  identical(after.placements.get(Int(customer)), before.placements.get(Int(customer)))
+}
+
+// Each server in the set is usable, or is one of the other members that a replacement keeps.
+spec fn is_fresh(before: Controller, need: Need, customer: CustomerId, set: [ServerId]) -> Bool {
+  every server in set {
+    before.usable.has(server)
+      or (need is :replace(_, gone)
+        and server != gone
+        and target_of(before.ledger, customer).has(server))
+  }
 }
 
 spec fn has_set(ledger: Ledger, customer: CustomerId) -> Bool {

@@ -139,6 +139,7 @@ fn Ledger.keeps_zone_limit(self, set: [ServerId]) -> Bool {
 pub fn Ledger.try_move(edit self, customer: CustomerId, target: [ServerId]) -> Bool {
   claim result == is_acceptable(old self, customer, target)
   claim if result { @placement(customer).target == target } else { identical(self, old self) }
+  claim if result { @placement(customer).stage is not :steady }
   claim @placements.size == (old @placements).size and every index, before in old @placements {
     if result and index == Int(customer) {
       @placements[index].version == before.version + 1
