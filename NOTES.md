@@ -5,7 +5,7 @@
 
 ## Rules that must always hold
 1. No two customers share more servers than the limit, counting both old and new servers during a move, whatever the network loses, repeats or delays, and even when a server that was presumed dead comes back.
-2. One customer's destructive traffic leaves every other customer a server that it can't crash. That server is working unless it's broken or cut off, which rule 10 is for.
+2. One customer's destructive traffic leaves every other customer a server that it can't crash. That server is working unless it's broken or cut off, and hasn't been replaced (see rule 10).
 3. A move never leaves a customer short: it's only ever sent to a full set of servers that all accept it.
 4. If the controller finds no acceptable set, it says so and changes nothing. It never says that there is none when there is one, for a customer or for a whole tie.
 5. Customers who are equally consistent with the failures are reported as equally suspect, and are isolated together or not at all.

@@ -57,7 +57,7 @@ In src/, the nodes' rules are in controller.stet, server.stet and client.stet. s
 - **The limits.** In the controller's records, no two customers share more servers than the limit, counting old and new ones during a move. So whichever of its servers one customer takes down, any other customer's full set has a server outside them, though it may be one that's broken or cut off. Every set keeps to the zone limit. An isolated customer's new set is in quarantine, and nobody else holds any of it.
 - **The nodes.** Whatever the network loses, repeats or delays, a server only accepts a customer that the records count on it, and a client that has been given servers always has a full set that accepts it. A customer can only crash a server that accepts it, and stays counted on that server until it's back up. The proof about the network (src/protocol.stet) runs the nodes' real rules, but that the simulator passes messages between them in the same way is only tested.
 - **Refusals.** When the controller takes up a need, it either begins a move for everyone that the need is about, or records a refusal and moves nobody. It announces a refusal unless it's repeating its last one of that need. Each review places or refuses every newcomer. A move adds only healthy servers that are in service, and a replacement keeps only the other members. That it takes up every retirement, and that a move ever finishes, are only tested.
-- **Dead servers.** Each review presumes dead just the servers that the rule above calls for. So it leaves none presumed dead that was heard in the last 30 s, and gives no new customers to one that is. After it, a customer with such a server in its newest set is in the middle of a move, perhaps an earlier one, or has a refusal on record for that server. The limits above hold whether or not it comes back. The lines `is presumed dead` and `is back`, and their order, are only tested.
+- **Dead servers.** A heartbeat's time is noted as it arrives, and going by those times, each review presumes dead just the servers that the rule above calls for. So it leaves none presumed dead that was heard in the last 30 s, and gives no new customers to one that is. After it, a customer with such a server in its newest set is in the middle of a move, perhaps an earlier one, or has a refusal on record for that server. The limits above hold whether or not it comes back. That nothing else changes those times, and the lines `is presumed dead` and `is back` and their order, are only tested.
 - **The exit code.** A finished run's code is 0 just when nothing is refused and the records show every customer's newest set as confirmed. Whatever the network has done, a client whose set is recorded as confirmed really is using it. That the command exits with that code, and prints those sets and `Still moving`, are only tested.
 - **"There is no acceptable set."** The controller only refuses when a search fails, or has failed since the last time that anyone left a server or a server became usable. When a search for one customer says that there's no acceptable set, there is none. That a remembered refusal still applies to the need, that there's really no room for a group of suspects, and that a search doesn't give up early, are only tested.
 - **Suspects.** For any evidence about the servers, every suspect is ranked, and customers with the same numbers of failing and healthy servers rank equally. Those of them who aren't yet isolated are isolated together or not at all. If one customer holds every failing server, nobody else is isolated. The time is noted whenever a customer leaves a server, and a server only counts as failing for a crash after that. The rest of judging a server's health from its heartbeats, and that the ranking is reported and the top suspects do get picked, are only tested.

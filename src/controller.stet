@@ -44,8 +44,8 @@ pub type Controller {
   rng: Rng,
   pub readonly customers: List<CustomerId> = [],  // Those who have joined, earliest first.
   pub readonly in_service: Set<ServerId> = Set(),
-  usable: Set<ServerId> = Set(),  // Those in service that were healthy at the latest review.
-  presumed_dead: Set<ServerId> = Set(),
+  usable: Set<ServerId> = Set(),         // Those in service that were healthy at the latest review.
+  presumed_dead: Set<ServerId> = Set(),  // A server's entry stops mattering once it's retired.
 
   // The latest review in which every server in service was silent, or else the start of the run.
   all_silent_at: Duration = 0s,
@@ -185,8 +185,15 @@ pub fn Controller.review(edit self, now: Duration) {
   // No newcomer is passed over in silence.
   claim every customer in @customers { is_answered(self, customer) }
 
-  // No server is presumed dead within 30 s of being heard, and none that is gets new customers.
+  // The roll is called in every review, and what it decides stands.
   claim Controller.call_roll called
+  claim every server in @in_service {
+    if Int(server) < @fleet.servers.size {
+      @presumed_dead.has(server) == is_due_dead(old self, now, @all_silent_at, server)
+    }
+  }
+
+  // No server is presumed dead within 30 s of being heard, and none that is gets new customers.
   claim every server: ServerId, _ in @fleet.servers {
     if @in_service.has(server) and @presumed_dead.has(server) {
       @monitor.is_unheard_for(30s, now, server) and not @usable.has(server)
