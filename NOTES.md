@@ -1,10 +1,10 @@
 # Notes
 
 ## Open questions about the spec
-- **Should a run that ends between two replacements exit with 1?** Members are replaced one at a time, so a customer with two that are retired or dead finishes one move before it's given the next. If the run ends in that gap, or before the first review after a retirement or a join, nothing is refused and nobody is still moving, so the exit code is 0. The report's sets are true, but may include a retired server. Check them before switching one off.
+None.
 
 ## Rules that must always hold
-1. No two customers share more servers than the limit, counting both old and new servers during a move, whatever the network loses, repeats or delays, and even when a server that was presumed dead comes back.
+1. No two customers share more servers than the limit, from the first moment and counting both old and new servers during a move, whatever the network loses, repeats or delays, and even when a server that was presumed dead comes back.
 2. One customer's destructive traffic leaves every other customer a server that it can't crash. That server is working unless it's broken or cut off, and hasn't been replaced (see rule 10).
 3. A move never leaves a customer short: it's only ever sent to a full set of servers that all accept it.
 4. If the controller finds no acceptable set, it says so and changes nothing. It never says that there is none when there is one, for a customer or for a whole tie.
@@ -15,7 +15,9 @@
 9. No set has more servers in one zone than the zone limit.
 10. A customer whose server is presumed dead is moved off it, or the controller says that it can't be.
 11. No server is presumed dead within 30 s of being heard.
-12. Exit code 0 means that nothing is refused, and that every customer is using the set that the report shows.
+12. Exit code 0 means that nothing is refused, and that every customer has a set, with no retired or presumed-dead server in it, and is using the set that the report shows.
+13. A start is used exactly as given, or is refused for a reason that README.md gives.
+14. Whatever `--state` prints is accepted as a scenario, and starts every customer with the same set, isolation and counted servers.
 
 ## Other rules
 - The nodes repeat unconfirmed messages and send heartbeats every 250 ms. The controller decides on moves once a second, and an attacker sends to each of its servers once a second. Ordinary requests aren't simulated. A server that's added later sends heartbeats from the start, and they count as messages.
@@ -35,3 +37,8 @@
 - A search for one customer's set stops after trying 100,000 servers, and then says that it found no set, and not that there is none. Looking for room to isolate never stops early. A refusal is tried again when a customer leaves a server or another server becomes usable.
 - Worst days are for the end of the run, and go by what the controller knows, so a server that died in the last 5 s may still count as healthy. A customer who is moving can take down its old and new servers, and can lose either. What it has left is counted on the worst of the sets that its client may still be on.
 - "Lost every server" is sampled every 250 ms, and doesn't count the time before a customer has its first set. A server that's cut off counts as lost, but a customer who is itself cut off hasn't lost its servers.
+- The lines `set`, `leaving` and `dead` take effect before any event at 0 s, wherever they stand. They can name what's added or joins at 0 s. A `dead` line names one server, and repeating it changes nothing. Like any server that broke at 0 s, a dead one reports that crash if it's repaired within 10 s.
+- The set size, the zone limit and keeping to one pool are about a set, so a `leaving` line can name any number of servers, in any zones and both pools. A `leaving` with no `set` is a bad scenario. A worst day lists the set's servers before those that it started out leaving.
+- The limits are only judged once the scenario has no other mistake. A failed line's message gives every rule that it breaks, and for each, the first customer in declared order that it clashes with. A `leaving` whose `set` failed isn't judged any further.
+- A customer who is named in any refusal, even one to isolate or release it, isn't also listed as waiting to move.
+- `--state` writes `dead` for the servers that really are broken, whatever the controller thinks. So one that has only just broken starts the next run presumed dead, and one that was only cut off, or is restarting, starts it healthy. Suspicions and recent crashes aren't carried forward, and probation starts again.
