@@ -17,7 +17,7 @@ The first run prints, among other lines:
     initech would take down e2 w2 n3, affecting 2 customers
       left with 2 healthy servers: acme (loses w2), globex (loses e2)
 
-A `*` marks an event from the scenario. The same scenario and seed always give the same run, and `-` reads the scenario from standard input. The exit code is 0, or 1 if something is still refused or a customer is still moving at the end, 2 for a bad scenario or option, and 3 if output was lost. A customer is still moving if it has been given a set, its first included, that its client hasn't confirmed, and the section `Still moving` lists those in order of joining. Waiting only for an old server to confirm a drop doesn't count.
+A `*` marks an event from the scenario. The same scenario and seed always give the same run, and `-` reads the scenario from standard input. The exit code is 0, or 1 if something is still refused or a customer is still moving at the end, 2 for a bad scenario or option, and 3 if output was lost. A customer is still moving if it has been given a set, its first included, that its client hasn't confirmed, or if it's `waiting to move`: it has no set, or has a retired or presumed-dead server in it, and isn't named in `Still refused`. The section `Still moving` lists both kinds in order of joining. Waiting only for an old server to confirm a drop doesn't count.
 
 10,000 customers on 1,000 servers take about 7 seconds, and the time grows with the square of the number of customers. Refused moves are searched for again in each second in which there may be new room, so retiring a whole zone of that fleet and adding a server every second takes over a minute. So does a loss of 90%.
 

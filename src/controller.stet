@@ -44,8 +44,10 @@ pub type Controller {
   rng: Rng,
   pub readonly customers: List<CustomerId> = [],  // Those who have joined, earliest first.
   pub readonly in_service: Set<ServerId> = Set(),
-  usable: Set<ServerId> = Set(),         // Those in service that were healthy at the latest review.
-  presumed_dead: Set<ServerId> = Set(),  // A server's entry stops mattering once it's retired.
+  usable: Set<ServerId> = Set(),  // Those in service that were healthy at the latest review.
+
+  // A server's entry stops mattering once it's retired.
+  pub readonly presumed_dead: Set<ServerId> = Set(),
 
   // The latest review in which every server in service was silent, or else the start of the run.
   all_silent_at: Duration = 0s,
@@ -147,9 +149,34 @@ pub fn Controller.unconfirmed(self) -> List<Message> {
   messages
 }
 
-// Those who have been given a set that their client hasn't confirmed, in order of joining.
+// Whether the customer's client has confirmed the newest set that it was given, if any.
+pub fn Controller.is_confirmed(self, customer: CustomerId) -> Bool {
+  @ledger.placement(customer).stage is :steady
+}
+
+// Those who are in the middle of a move, or are waiting for one that hasn't been refused, in order
+// of joining.
 pub fn Controller.still_moving(self) -> List<CustomerId> {
-  @customers.filter(customer => @ledger.placement(customer).stage is not :steady)
+  var refused = Set<CustomerId>()
+  for need, _ in @refusals {
+    match need {
+      :place(customer) | :replace(customer, _) | :release(customer) => refused.add(customer)
+      :isolate(customers) => refused.extend(customers)
+    }
+  }
+
+  @customers.filter(customer => {
+    not @is_confirmed(customer) or (@has_to_move(customer) and not refused.has(customer))
+  })
+}
+
+fn Controller.has_to_move(self, customer: CustomerId) -> Bool {
+  set = @ledger.placement(customer).target
+  set.is_empty() or set.any(server => @is_gone(server))
+}
+
+fn Controller.is_gone(self, server: ServerId) -> Bool {
+  not @in_service.has(server) or @presumed_dead.has(server)
 }
 
 // Decides which moves to begin.
@@ -349,7 +376,7 @@ fn Controller.needs_of(self, now: Duration, customer: CustomerId) -> List<Need> 
 
   // Members are replaced one at a time, which adds the least overlap during the move.
   to_replace = if @has_finished_move(now, placement) {
-    placement.target.filter(server => not @in_service.has(server) or @presumed_dead.has(server))
+    placement.target.filter(server => @is_gone(server))
   } else {
     placement.awaited.filter(
       server => not @in_service.has(server) or @monitor.is_silent(now, server)

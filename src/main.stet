@@ -22,11 +22,16 @@ fn report_error(exit_code: u8, message: Str) -> u8 {
 }
 
 fn exit_code_for(controller: Controller) -> u8 {
-  // It's 0 just when nothing is refused and every move has been confirmed by its client, which is
-  // then on the set that the report shows (see protocol.stet).
+  // It's 0 just when nothing is refused, and everyone has a set with no retired or presumed-dead
+  // server. Its client has confirmed that set, and so is on it (see protocol.stet).
   claim (result == 0)
     == (controller.refusals.is_empty() and every customer in controller.customers {
-      controller.ledger.placement(customer).stage is :steady
+      placement = controller.ledger.placement(customer)
+      placement.stage is :steady
+        and not placement.route.is_empty()
+        and every server in placement.route {
+          controller.in_service.has(server) and not controller.presumed_dead.has(server)
+        }
     })
 
   if controller.refusals.is_empty() and controller.still_moving().is_empty() { 0 } else { 1 }

@@ -1,5 +1,6 @@
 // These tests run the real main on a simulated machine.
 import server/scenarios { CommandResult, run_command }
+import ./fleet { CustomerId, ServerId }
 import ./helpers { interrupted_run }
 
 const one_too_many = """
@@ -478,4 +479,41 @@ test "a customer whose first set isn't confirmed is still moving" with scenarios
   with_tool(() => {
     expect run_command("-", input: input) == CommandResult { exit_code: 1, stdout }
   })
+}
+
+test "a run that ends before a needed move has begun exits with 1" with scenarios {
+  settled = "zone east e1 e2\nset-size 2\nmax-overlap 1\ncustomers acme\n"
+  spares = "at 2s add zone east e3 e4\n"
+  events = each(
+    "until 0s",
+    "at 5s retire e1\nuntil 5s",
+    "{spares}at 5s retire e1\nat 5s retire e2\nuntil 6s",
+    "{spares}at 5s break e1\nat 5s break e2\nuntil 36s",
+  )
+
+  with_tool(() => {
+    result = run_command("-", input: settled + events)
+    expect result.exit_code == 1 and not result.stdout.contains("Still refused")
+    expect result.stdout.contains("Still moving\n  acme is waiting to move\n\n")
+  })
+}
+
+// This goes by the timeline and the clients, and not by the controller's records.
+test "whenever a run stops with exit code 0, nobody is on a retired or presumed-dead server" (
+  seed: u32,
+) {
+  run = interrupted_run(seed)
+  if exit_code_for(run.controller) != 0 { return }
+  var retired = Set<ServerId>(), dead = Set<ServerId>(), joined = List<CustomerId>()
+  for entry in run.timeline {
+    if entry.what is :action(:join(customer)) { joined.push(customer) }
+    if entry.what is :action(:retire(server)) { retired.add(server) }
+    if entry.what is :notice(:presumed_dead(server)) { dead.add(server) }
+    if entry.what is :notice(:back(server)) { dead.swap_remove(server) }
+  }
+
+  for customer in joined {
+    route = run.clients[customer].route.servers
+    expect not route.is_empty() and not route.any(server => retired.has(server) or dead.has(server))
+  }
 }

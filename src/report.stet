@@ -172,8 +172,10 @@ fn refusals(controller: Controller) -> List<Text> {
 
 fn unfinished_moves(controller: Controller) -> List<Text> {
   controller.still_moving().map(customer => {
+    name = controller.fleet.customers[customer]
+    if controller.is_confirmed(customer) { return "{name} is waiting to move" }
     set = server_names(controller.fleet, controller.ledger.placement(customer).target)
-    "{controller.fleet.customers[customer]} is moving to {set}"
+    "{name} is moving to {set}"
   })
 }
 

@@ -213,6 +213,34 @@ test "those who are still moving are listed in order of joining, but not for a d
   expect section_of("Still moving", lines) == "globex is moving to e3\ninitech is moving to e4"
 }
 
+test "those who are waiting to move are listed with the rest, in order of joining" {
+  lines = [
+    "zone east e1\nset-size 1\nmax-overlap 0\ndelay 10ms 10ms\nuntil 9s",
+    "at 9s join initech\nat 5s join globex\ncustomers acme",
+    "at 5s add zone east e2\nat 5s cut globex\nat 9s retire e1\nat 9s retire e2",
+  ]
+  expect section_of("Still moving", lines)
+    == "acme is waiting to move\nglobex is moving to e2\ninitech is waiting to move"
+}
+
+test "a customer who is named in any kind of refusal isn't listed as waiting" {
+  (events, refusal) = each(
+    ("at 5s join globex", "can't place globex"),
+    ("at 5s retire e1\nat 50s retire e2", "can't replace e1 for acme"),
+    ("at 5s attack acme\nat 50s retire e1", "can't isolate acme"),
+    (
+      "quarantine east q1 q2\nat 5s attack acme\nat 12s calm acme\nat 20s retire e1\nat 50s retire q1",
+      "can't release acme",
+    ),
+  )
+
+  lines = ["zone east e1 e2\nset-size 2\nmax-overlap 1\ncustomers acme\nuntil 50s", events]
+  expect section_of("Still refused", lines).starts_with(refusal)
+  expect section_of("Still moving", lines) == ""
+  expect section_of("Still moving", [lines.join("\n"), "at 50s join hooli"])
+    == "hooli is waiting to move"
+}
+
 test "a search that gave up isn't reported as proof that there's no set" {
   expect describe_refusal(Fleet { customers: ["acme"] }, :place(CustomerId(0)), :gave_up)
     == "can't place acme: no acceptable set was found in 100,000 tries, so nothing changes"
