@@ -112,7 +112,7 @@ fn Ledger.allows(self, customer: CustomerId, target: [ServerId]) -> Bool {
     overlap_is_at_most(stated, other.held, during_move, other.held)
   }
 
-  exclusive = target.filter(server => @machines[Int(server)].pool is :quarantine)
+  exclusive = target.filter(server => @is_in_quarantine(server))
   for index, other in @placements {
     if index == Int(customer) { continue }
     if during_move.count(server => other.held.has(server)) > @policy.max_overlap { return false }
@@ -122,7 +122,11 @@ fn Ledger.allows(self, customer: CustomerId, target: [ServerId]) -> Bool {
   true
 }
 
-fn Ledger.keeps_zone_limit(self, set: [ServerId]) -> Bool {
+pub fn Ledger.is_in_quarantine(self, server: ServerId) -> Bool {
+  @machines[Int(server)].pool is :quarantine
+}
+
+pub fn Ledger.keeps_zone_limit(self, set: [ServerId]) -> Bool {
   claim result == is_spread(@machines, set, @policy.max_per_zone)
 
   for server in set {
@@ -133,6 +137,11 @@ fn Ledger.keeps_zone_limit(self, set: [ServerId]) -> Bool {
   }
 
   true
+}
+
+// Records where a customer is as the run begins. start.stet has checked the limits.
+pub fn Ledger.start_on(edit self, customer: CustomerId, set: [ServerId], leaving: [ServerId]) {
+  @placements[Int(customer)] = Placement.already_on(set, leaving)
 }
 
 // Begins a move, or returns false and changes nothing.

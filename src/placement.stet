@@ -52,6 +52,14 @@ pub spec fn Placement.may_be_on(self, servers: List<ServerId>) -> Bool {
 
 pub fn Placement.new() -> Placement { Placement {} }
 
+// A customer that's already on its set. This is recorded as the end of a second move, after a first
+// to all of these servers, so that an order to drop it is newer than the one that they've obeyed.
+pub fn Placement.already_on(set: [ServerId], leaving: [ServerId]) -> Placement {
+  proved require is_distinct(set)
+
+  Placement { version: 2, target: set, route: set, in_use: set, held: union(set, leaving) }
+}
+
 pub fn union(first: [ServerId], second: [ServerId]) -> List<ServerId> {
   claim every server: ServerId {
     result.has(server) == (first.has(server) or second.has(server))
