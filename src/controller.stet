@@ -1,12 +1,13 @@
 // The rules that the controller follows. It learns about the other nodes only from their messages.
 import random { Rng }
 import ./fleet { CustomerId, Fleet, Pool, ServerId }
-import ./ledger { Ledger, Policy, holds_no_less, is_acceptable, is_quarantine }
+import ./ledger { Ledger, holds_no_less, is_acceptable, is_quarantine }
 import ./messages { Message }
 import ./monitor { Monitor }
 import ./placement { Placement, is_distinct, is_within }
 import ./quarantine { find_room }
 import ./search { NoSet, Request, find_set, held_by }
+import ./start { Start }
 import ./suspicion { Evidence, Tier, are_equally_suspect, prime_suspects, rank }
 
 // Reports of one attack arrive at different times. Waiting lets a tie show before anyone is moved.
@@ -84,10 +85,17 @@ pub type Controller {
         and every server in @usable { (old @usable).has(server) })
   }
 
-pub fn Controller.new(take fleet: Fleet, policy: Policy, take rng: Rng) -> Controller {
-  ledger = Ledger(fleet, policy)
+pub fn Controller.new(take fleet: Fleet, start: Start, take rng: Rng) -> Controller {
+  ledger = start.ledger
+  var isolated = Map<CustomerId, Duration>()
+  for index, placement in ledger.placements {
+    if placement.target.any(server => ledger.is_in_quarantine(server)) {
+      isolated[CustomerId(index)] = 0s
+    }
+  }
+
   monitor = Monitor(fleet)
-  Controller { fleet, ledger, monitor, rng }
+  Controller { fleet, ledger, monitor, rng, isolated }
 }
 
 pub fn Controller.join(edit self, customer: CustomerId) { @customers.push(customer) }

@@ -1,4 +1,5 @@
 import ./helpers { all_servers, fleet_of, ids }
+import ./ledger { Policy }
 import ./messages { Heartbeat }
 
 const acme = CustomerId(0)
@@ -9,8 +10,11 @@ const initech = CustomerId(2)
 // service.
 fn crowded() -> Controller {
   fleet = fleet_of([4], 3)
-  var controller =
-    Controller(fleet, Policy { set_size: 2, max_overlap: 0, max_per_zone: 2 }, random.new(1))
+  var controller = Controller(
+    fleet,
+    Start(fleet, Policy { set_size: 2, max_overlap: 0, max_per_zone: 2 }),
+    random.new(1),
+  )
   for server in all_servers(fleet)[..2] { controller.add(server) }
   for customer in [acme, globex, initech] { controller.join(customer) }
   controller
@@ -87,8 +91,11 @@ const spares = [4, 5, 6, 7]
 fn settled_on(acme_set: [Int], globex_set: [Int]) -> Controller {
   var fleet = fleet_of([8], 2)
   for server in spares { fleet.servers[ServerId(server)].pool = :quarantine }
-  var controller =
-    Controller(fleet, Policy { set_size: 2, max_overlap: 1, max_per_zone: 2 }, random.new(1))
+  var controller = Controller(
+    fleet,
+    Start(fleet, Policy { set_size: 2, max_overlap: 1, max_per_zone: 2 }),
+    random.new(1),
+  )
   for server in all_servers(fleet) { controller.add(server) }
   for customer in [acme, globex] { controller.join(customer) }
   expect controller.ledger.try_move(acme, ids(acme_set))
@@ -141,8 +148,11 @@ test "a suspect who is cleared neither lengthens nor shortens another's wait" {
 test "isolation is attempted just when someone has been a top suspect for 3 s" (seed: u32) {
   var rng = random.new(seed)
   fleet = fleet_of([6], 6)
-  var controller =
-    Controller(fleet, Policy { set_size: 1, max_overlap: 0, max_per_zone: 1 }, random.new(1))
+  var controller = Controller(
+    fleet,
+    Start(fleet, Policy { set_size: 1, max_overlap: 0, max_per_zone: 1 }),
+    random.new(1),
+  )
   for server in all_servers(fleet) { controller.add(server) }
   for customer: CustomerId, _ in fleet.customers { controller.join(customer) }
   controller.review(0s)
@@ -194,7 +204,7 @@ test "probation doesn't run while the client hasn't confirmed its move into quar
 fn one_set_short(set_size: Size) -> Controller {
   fleet = fleet_of([set_size * (set_size - 1)], set_size + 1)
   policy = Policy { set_size, max_overlap: 1, max_per_zone: set_size }
-  var controller = Controller(fleet, policy, random.new(1))
+  var controller = Controller(fleet, Start(fleet, policy), random.new(1))
   for server in all_servers(fleet) { controller.add(server) }
   for index in 0..set_size - 1 { controller.join(CustomerId(index)) }
   controller.review(0s)

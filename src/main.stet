@@ -4,7 +4,7 @@ import io
 import system
 import ./controller { Controller }
 import ./report { report }
-import ./scenario
+import ./scenario { Invalid, RefusedStart }
 import ./simulation
 
 // Simulates a service that keeps its customers on mostly separate servers, and reports what
@@ -19,6 +19,15 @@ Options is cli.Cli { scenario as "SCENARIO", seed as "--seed N" }
 // Prints the message on standard error, with any control characters escaped, and returns the code.
 fn report_error(exit_code: u8, message: Str) -> u8 {
   io.report(exit_code, "tenants: {system.unquoted_line(message)}")
+}
+
+fn report_errors(exit_code: u8, messages: [Text]) -> u8 {
+  for message in messages { _ = report_error(exit_code, message) }
+  exit_code
+}
+
+fn describe_mistake(mistake: Invalid) -> Text {
+  if mistake.line is some(line) { "line {line}: {mistake.message}" } else { mistake.message }
 }
 
 fn exit_code_for(controller: Controller) -> u8 {
@@ -45,10 +54,10 @@ fn main() -> u8 {
 
   text = input.utf8() else return report_error(2, "the scenario isn't UTF-8")
   parsed = scenario.parse(text) catch e {
-    return report_error(
-      2,
-      if e.line is some(line) { "line {line}: {e.message}" } else { e.message },
-    )
+    return match e {
+      Invalid(mistake) => report_errors(2, [describe_mistake(mistake)])
+      RefusedStart(start) => report_errors(2, start.mistakes.map(describe_mistake))
+    }
   }
 
   run = simulation.run(parsed, options.seed)

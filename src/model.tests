@@ -7,6 +7,7 @@ import ./fleet { CustomerId, Fleet, Node, Pool, ServerId }
 import ./helpers { all_servers, fleet_of, has_room_for_all }
 import ./ledger { Ledger, Policy }
 import ./messages { Heartbeat, Message }
+import ./start { Start }
 import ./suspicion { Tier }
 
 type Model {
@@ -223,7 +224,7 @@ fn compare_with_model(edit rng: Rng, long_outages: Bool) {
 
   set_size = rng.between(2, 3)
   policy = Policy { set_size, max_overlap: rng.below(set_size), max_per_zone: rng.between(1, 2) }
-  var controller = Controller(fleet, policy, random.new(rng.next()))
+  var controller = Controller(fleet, Start(fleet, policy), random.new(rng.next()))
   var model = Model { fleet, ledger: Ledger(fleet, policy) }
   var waiting = all_servers(fleet), attackers = Set<CustomerId>(), cut_off = Set<Node>()
   rng.shuffle(edit waiting)

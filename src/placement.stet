@@ -60,6 +60,11 @@ pub fn Placement.already_on(set: [ServerId], leaving: [ServerId]) -> Placement {
   Placement { version: 2, target: set, route: set, in_use: set, held: union(set, leaving) }
 }
 
+// The order that each of those servers has already obeyed.
+pub fn order_before_start(customer: CustomerId) -> Order {
+  Order { customer, version: 1, accept: true }
+}
+
 pub fn union(first: [ServerId], second: [ServerId]) -> List<ServerId> {
   claim every server: ServerId {
     result.has(server) == (first.has(server) or second.has(server))
@@ -107,9 +112,11 @@ pub fn Placement.order_for(self, customer: CustomerId, server: ServerId) -> Orde
   Order { customer, version: @version, accept: @target.has(server) }
 }
 
+pub fn Placement.newest_route(self) -> Route { Route { version: @version, servers: @route } }
+
 // The route that the client still has to confirm.
 pub fn Placement.pending_route(self) -> Route? {
-  if @stage is :switching { Route { version: @version, servers: @route } } else { none }
+  if @stage is :switching { @newest_route() } else { none }
 }
 
 pub fn Placement.confirm_order(edit self, server: ServerId, version: Version) {

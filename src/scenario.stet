@@ -4,6 +4,7 @@ import time
 import ./fleet { CustomerId, Fleet, Machine, Node, Pool, ServerId, ZoneId }
 import ./ledger { Policy }
 import ./network { Conditions, Percent }
+import ./start { Breach, Start }
 
 pub type Action =
   | join(CustomerId)
@@ -21,6 +22,7 @@ pub data Event { at: Duration, action: Action }
 pub data Scenario {
   fleet: Fleet,
   policy: Policy,
+  start: Start,
   conditions: Conditions,
   events: List<Event>,  // In order of time. The first servers and customers arrive at 0s.
   until: Duration,
@@ -29,16 +31,25 @@ pub data Scenario {
 // A mistake in a scenario. It has no line if it's about the scenario as a whole.
 pub data Invalid { message: Text, line: Int? = none }
 
+// The `set` and `leaving` lines that break a limit, in order.
+pub data RefusedStart { mistakes: List<Invalid> }
+
 // How long a run goes on after its last event, unless the scenario says.
 const time_to_settle = 60s
 
 type Known { node: Node, arrives: Duration }
+
+type StartKind = set | leaving
+
+// A line of the start, which can't be judged until the limits are known.
+type StartLine { number: Int, servers: List<ServerId> }
 
 type Draft {
   fleet: Fleet = Fleet {},
   names: Map<Text, Known> =
     Map.of_pairs([("controller", Known { node: :controller, arrives: 0s })]),
   events: List<Event> = [],
+  start_lines: Map<(CustomerId, StartKind), StartLine> = Map(),
   settings_seen: Set<Text> = Set(),
   set_size: Size? = none,
   max_overlap: Size? = none,
@@ -51,7 +62,8 @@ pub fn parse(text: Str) -> Scenario {
   var draft = Draft {}
   for index, line in text.lines() {
     (content, _) = line.cut('#')
-    draft.read_line(content.words().list()) catch e { fail Invalid { ..e, line: index + 1 } }
+    number = index + 1
+    draft.read_line(number, content.words().list()) catch e { fail Invalid { ..e, line: number } }
   }
 
   draft.finish()
@@ -59,15 +71,35 @@ pub fn parse(text: Str) -> Scenario {
 
 fn invalid(take message: Text) -> Invalid { Invalid { message } }
 
-fn Draft.read_line(edit self, words: [Str]) {
+fn Draft.read_line(edit self, number: Int, words: [Str]) {
   match words {
     [] => {}
     ["zone", zone, _, ..] => @add_servers(0s, zone, :ordinary, words[2..])
     ["quarantine", zone, _, ..] => @add_servers(0s, zone, :quarantine, words[2..])
     ["customers", _, ..] => @add_customers(0s, words[1..])
+    ["set", name, ..] => @read_start_line(number, :set, name, words[2..])
+    ["leaving", name, _, ..] => @read_start_line(number, :leaving, name, words[2..])
     ["at", time, _, ..] => @read_event(parse_time(time), words[2..])
     else => @read_setting(words)
   }
+}
+
+fn Draft.read_start_line(edit self, number: Int, kind: StartKind, name: Str, server_names: [Str]) {
+  customer = @customer(name, 0s)
+  if @start_lines.has((customer, kind)) { fail invalid("{name} already has a {kind.name} line") }
+  var given = Set<ServerId>(), servers = List<ServerId>()
+  if kind is :leaving {
+    set = @start_lines.get((customer, :set)) else fail invalid("no earlier line gives {name} a set")
+    given.extend(set.servers)
+  }
+
+  for server_name in server_names {
+    server = @server(server_name, 0s)
+    if not given.add(server) { fail invalid("{name} is given {server_name} twice") }
+    servers.push(server)
+  }
+
+  @start_lines[(customer, kind)] = StartLine { number, servers: servers.sorted() }
 }
 
 fn Draft.read_setting(edit self, words: [Str]) {
@@ -175,7 +207,40 @@ fn Draft.finish(self) -> Scenario {
   }
 
   policy = Policy { set_size, max_overlap, max_per_zone }
-  Scenario { fleet: @fleet, policy, conditions: @conditions, events, until }
+  start = @judge_start(policy)
+  Scenario { fleet: @fleet, policy, start, conditions: @conditions, events, until }
+}
+
+// Judges each line with the earlier ones that passed.
+fn Draft.judge_start(self, policy: Policy) -> Start {
+  var start = Start(@fleet, policy), mistakes = List<Invalid>()
+  for (customer, kind), line in @start_lines {
+    breaches = match kind {
+      :set => start.add_set(customer, line.servers)
+      :leaving => start.add_leaving(customer, line.servers)
+    }
+
+    if breaches.is_empty() { continue }
+    reasons = breaches.map(breach => @describe_breach(policy, customer, breach))
+    mistakes.push(Invalid { message: reasons.join("; "), line: line.number })
+  }
+
+  if not mistakes.is_empty() { fail RefusedStart { mistakes } }
+  start
+}
+
+fn Draft.describe_breach(self, policy: Policy, customer: CustomerId, breach: Breach) -> Text {
+  name = @fleet.customers[customer]
+  match breach {
+    :set_size => "{name}'s set breaks the set size of {policy.set_size}"
+    :zone_limit => "{name}'s set breaks the zone limit of {policy.max_per_zone}"
+    :mixed_pools => "{name}'s set mixes pools, with both ordinary and quarantine servers"
+    :overlap(other) =>
+      "{name} breaks the overlap limit of {policy.max_overlap} with {@fleet.customers[other]}"
+    :shared_quarantine(other) =>
+      "{name} takes a quarantine server that {@fleet.customers[other]} holds"
+    :no_set => "{name}'s set failed, so its leaving line does too"
+  }
 }
 
 // The zone in which this event puts an ordinary server at the start of the run.

@@ -1,7 +1,15 @@
 const basics = "zone east e1 e2\ncustomers acme\nset-size 2\nmax-overlap 1\n"
 
 fn mistake_in(text: Str) -> Text {
-  _ = parse(text) catch e { return "{e.line else 0}: {e.message}" }
+  _ = parse(text) catch e {
+    mistakes = match e {
+      Invalid(mistake) => [mistake]
+      RefusedStart(start) => start.mistakes
+    }
+
+    return mistakes.map(mistake => "{mistake.line else 0}: {mistake.message}").join("\n")
+  }
+
   "no mistake"
 }
 
@@ -76,4 +84,36 @@ test "the defaults are the ones that README.md gives" {
   expect scenario.policy.max_per_zone == 1 and scenario.until == 1m
   expect scenario.conditions
     == Conditions { loss: 0, duplicates: 0, min_delay: 5ms, max_delay: 50ms }
+}
+
+fn mistake_in_start(lines: Str) -> Text {
+  mistake_in(basics + "zone west w1 w2\nquarantine west q1\ncustomers globex\n" + lines)
+}
+
+test mistake_in_start {
+  "set acme e1 w1\nleaving acme e2 w2 q1"            => "no mistake"
+  "at 0s join c\nat 0s add zone x x1\nset c e1 x1"   => "no mistake"
+  "at 1s join c\nset c e1 w1"                        => "9: c doesn't arrive until 1s"
+  "at 1s add zone x x1\nset acme e1 x1"              => "9: x1 doesn't arrive until 1s"
+  "at 1s add zone x x1\nset acme e1 w1\nleaving acme x1" => "10: x1 doesn't arrive until 1s"
+  "set e1 w1 e2"                                     => "8: e1 isn't a customer"
+  "set acme e1 globex"                               => "8: globex isn't a server"
+  "set acme e1 e1"                                   => "8: acme is given e1 twice"
+  "set acme e1 w1\nleaving acme w1"                  => "9: acme is given w1 twice"
+  "set acme e1 w1\nleaving acme w2 w2"               => "9: acme is given w2 twice"
+  "set acme e1\nset acme e2 w2"                      => "9: acme already has a set line"
+  "set acme e1 w1\nleaving acme e2\nleaving acme w2" => "10: acme already has a leaving line"
+  "leaving acme e2\nset acme e1 w1"                  => "8: no earlier line gives acme a set"
+  "set acme e1 w1\nleaving acme"                     => "9: can't understand `leaving acme`"
+  "set acme"                                         => "8: acme's set breaks the set size of 2"
+  "set acme e1 e2 w1"                                => "8: acme's set breaks the set size of 2; acme's set breaks the zone limit of 1"
+  "set acme e1 q1"                                   => "8: acme's set mixes pools, with both ordinary and quarantine servers"
+  "set acme e1 w1\nset globex e2 w2\nleaving globex q1\nleaving acme q1" => "11: acme takes a quarantine server that globex holds"
+  "set acme e1\nleaving acme e2"                     => "8: acme's set breaks the set size of 2\n9: acme's set failed, so its leaving line does too"
+}
+
+test "the order of servers on a line makes no difference" {
+  fleet = basics + "zone west w1 w2\n"
+  expect parse(fleet + "set acme w1 e2\nleaving acme w2 e1").start.ledger
+    == parse(fleet + "set acme e2 w1\nleaving acme e1 w2").start.ledger
 }

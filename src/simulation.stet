@@ -6,8 +6,10 @@ import ./controller { Controller, Notice }
 import ./fleet { CustomerId, ServerId }
 import ./messages { Message }
 import ./network { Network }
+import ./placement { order_before_start }
 import ./scenario { Action, Scenario }
 import ./server { Server }
+import ./start { Start }
 
 // How often the nodes send what they have to repeat.
 const tick = 250ms
@@ -31,13 +33,14 @@ pub type Simulation {
 pub fn run(scenario: Scenario, seed: Int) -> Simulation {
   fleet = scenario.fleet
   var simulation = Simulation {
-    controller: Controller(fleet, scenario.policy, random.stream(seed, 0)),
+    controller: Controller(fleet, scenario.start, random.stream(seed, 0)),
     servers: SideTable.filled(fleet.servers, Server()),
     clients: SideTable.filled(fleet.customers, Client()),
     network: Network(scenario.conditions, random.stream(seed, 1)),
     audit: Audit(scenario.policy, fleet.customers.size),
   }
 
+  simulation.set_up(scenario.start)
   for event in scenario.events {
     simulation.run_until(event.at)
     simulation.apply(event.action)
@@ -45,6 +48,17 @@ pub fn run(scenario: Scenario, seed: Int) -> Simulation {
 
   simulation.run_until(scenario.until)
   simulation
+}
+
+// Puts the servers and the clients where the start says that they are, without any messages.
+fn Simulation.set_up(edit self, start: Start) {
+  for index, placement in start.ledger.placements {
+    if placement.held.is_empty() { continue }
+    customer = CustomerId(index)
+    for server in placement.held { _ = @servers[server].obey(order_before_start(customer)) }
+    @audit.check_overlap(@servers.items, customer)
+    @clients[customer].follow(placement.newest_route())
+  }
 }
 
 // Operators talk to the controller directly, and not over the network.

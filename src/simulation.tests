@@ -591,3 +591,16 @@ test "a server that's presumed dead counts toward the overlap until it confirms 
   back = run_lines([lines.join("\n"), "at 60s reconnect e1"])
   expect back.is_at_rest() and back.controller.refusals.is_empty() and back.audit.peak_overlap == 1
 }
+
+test "a server that's being left accepts the customer, and counts, until it's told to drop it" {
+  lines = [
+    "zone east e1 e2 e3 e4\nset-size 2\nmax-overlap 1\ncustomers a b",
+    "set a e1 e2\nset b e3 e4\nleaving b e1",
+  ]
+  start = run_lines([lines.join("\n"), "until 0s"])
+  expect start.route_of("b") == ["e3", "e4"] and start.audit.peak_overlap == 1
+  expect start.servers[ServerId(0)].accepts(start.customer("b"))
+
+  end = run_lines(lines)
+  expect end.is_at_rest() and end.notices() == [:drained(end.customer("b"), ServerId(0))]
+}
