@@ -31,6 +31,7 @@ A scenario has one statement on each line, and `#` starts a comment. Declare a n
 | `customers NAME...` | The customers at the start |
 | `set CUSTOMER SERVER...` | The customer's client is already using this set, and its servers accept it. A set in quarantine makes it isolated, on probation from 0 s |
 | `leaving CUSTOMER SERVER...` | These other servers still accept the customer. They're asked to drop it from 0 s, and count toward the overlap until they confirm |
+| `dead SERVER` | The server breaks at 0 s, and is already silent and presumed dead. It can be repaired |
 | `set-size 3` | How many servers each customer gets. Required |
 | `max-overlap 1` | How many servers two customers may share. Required, and less than `set-size` |
 | `max-per-zone 1` | How many of a set's servers may be in one zone, in quarantine too. The default is `set-size` divided by the number of zones with ordinary servers at the start, rounded up |
@@ -45,7 +46,7 @@ A scenario has one statement on each line, and `#` starts a comment. Declare a n
 | `at 10s cut NAME`, `at 30s reconnect NAME` | A server, a customer or `controller` loses or regains the network |
 
 ### Starting from a real fleet
-`set` and `leaving` lines describe the start, and add nothing to the timeline. The order of servers on a line makes no difference, and customers without a `set` are placed around the others. It's a bad scenario to name anything that arrives after 0 s, to give a customer the same server or kind of line twice, or to put its `leaving` before its `set`.
+`set`, `leaving` and `dead` lines describe the start, and add nothing to the timeline. The order of servers on a line makes no difference, and customers without a `set` are placed around the others. It's a bad scenario to name anything that arrives after 0 s, to give a customer the same server or kind of line twice, or to put its `leaving` before its `set`.
 
 The `set` and `leaving` lines are judged in order, each with the earlier ones that passed. A line fails if it breaks the set size, zone limit or overlap limit, mixes pools in a set, or takes a quarantine server that another customer holds. A `leaving` also fails if its `set` did. If any fails, nothing runs, the exit code is 2, and standard error has a message for each. Deleting just those lines gives a start that's accepted.
 

@@ -94,8 +94,9 @@ pub fn Controller.new(take fleet: Fleet, start: Start, take rng: Rng) -> Control
     }
   }
 
-  monitor = Monitor(fleet)
-  Controller { fleet, ledger, monitor, rng, isolated }
+  var monitor = Monitor(fleet)
+  for server in start.dead { monitor.start_unheard(server, presumed_dead_after) }
+  Controller { fleet, ledger, monitor, rng, isolated, presumed_dead: Set.of(start.dead) }
 }
 
 pub fn Controller.join(edit self, customer: CustomerId) { @customers.push(customer) }

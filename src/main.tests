@@ -679,3 +679,43 @@ test "every line that breaks a limit is named, and the rest make a start" with s
     expect run_command("-", input: rest.join("\n")).exit_code == 0
   })
 }
+
+test "a server that starts dead is counted until it's repaired, and is then back" with scenarios {
+  input = """
+    zone z s1 s2 s3 s4
+    customers a b
+    set-size 2
+    max-overlap 1
+    delay 10ms 10ms
+    set a s2 s3
+    leaving a s1
+    set b s1 s4
+    dead s1
+    at 5s repair s1
+    until 12s
+    """
+  stdout = """
+    Timeline
+      0.00s  can't replace s1 for b: there is no acceptable set, so nothing changes
+      5.00s  * s1 is repaired
+      5.02s  a has left s1
+      6.00s  s1 is back
+
+    Sets at 12.00s
+      a  s2 s3
+      b  s1 s4
+
+    Worst days
+      a would take down s2 s3, affecting nobody else
+      b would take down s1 s4, affecting nobody else
+
+    Summary
+      Most servers that two customers ever shared: 1 (the limit is 1)
+      Lost every server: nobody
+      Messages: 194 sent, 0 lost, 0 duplicated
+
+    """
+  with_tool(() => {
+    expect run_command("-", input: input) == CommandResult { exit_code: 0, stdout }
+  })
+}

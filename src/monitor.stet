@@ -22,6 +22,11 @@ pub fn Monitor.new(fleet: Fleet) -> Monitor {
   Monitor { records: SideTable.filled(fleet.servers, Record {}) }
 }
 
+// Has the server begin the run with this much silence behind it.
+pub fn Monitor.start_unheard(edit self, server: ServerId, silence: Duration) {
+  @records[server].heard_at = 0s - silence
+}
+
 pub fn Monitor.hear(edit self, now: Duration, server: ServerId, heartbeat: Heartbeat) {
   claim every other: ServerId { @left_at(other) == (old self).left_at(other) }
 
@@ -50,7 +55,7 @@ pub fn Monitor.note_departure(edit self, now: Duration, server: ServerId) {
   @records[server].customer_left_at = now
 }
 
-// When the server's last heartbeat arrived, or the start of the run if none has.
+// When the server's last heartbeat arrived, or when its silence began if none has.
 pub fn Monitor.heard_at(self, server: ServerId) -> Duration { @records[server].heard_at }
 
 pub spec fn Monitor.is_unheard_for(

@@ -50,6 +50,7 @@ type Draft {
     Map.of_pairs([("controller", Known { node: :controller, arrives: 0s })]),
   events: List<Event> = [],
   start_lines: Map<(CustomerId, StartKind), StartLine> = Map(),
+  dead: List<ServerId> = [],
   settings_seen: Set<Text> = Set(),
   set_size: Size? = none,
   max_overlap: Size? = none,
@@ -79,6 +80,7 @@ fn Draft.read_line(edit self, number: Int, words: [Str]) {
     ["customers", _, ..] => @add_customers(0s, words[1..])
     ["set", name, ..] => @read_start_line(number, :set, name, words[2..])
     ["leaving", name, _, ..] => @read_start_line(number, :leaving, name, words[2..])
+    ["dead", name] => @dead.push(@server(name, 0s))
     ["at", time, _, ..] => @read_event(parse_time(time), words[2..])
     else => @read_setting(words)
   }
@@ -213,7 +215,7 @@ fn Draft.finish(self) -> Scenario {
 
 // Judges each line with the earlier ones that passed.
 fn Draft.judge_start(self, policy: Policy) -> Start {
-  var start = Start(@fleet, policy), mistakes = List<Invalid>()
+  var start = Start(@fleet, policy, @dead), mistakes = List<Invalid>()
   for (customer, kind), line in @start_lines {
     breaches = match kind {
       :set => start.add_set(customer, line.servers)

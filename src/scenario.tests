@@ -96,6 +96,10 @@ test mistake_in_start {
   "at 1s join c\nset c e1 w1"                        => "9: c doesn't arrive until 1s"
   "at 1s add zone x x1\nset acme e1 x1"              => "9: x1 doesn't arrive until 1s"
   "at 1s add zone x x1\nset acme e1 w1\nleaving acme x1" => "10: x1 doesn't arrive until 1s"
+  "at 1s add zone x x1\ndead x1"                     => "9: x1 doesn't arrive until 1s"
+  "dead acme"                                        => "8: acme isn't a server"
+  "dead e1 e2"                                       => "8: can't understand `dead e1 e2`"
+  "dead e1\ndead e1"                                 => "no mistake"
   "set e1 w1 e2"                                     => "8: e1 isn't a customer"
   "set acme e1 globex"                               => "8: globex isn't a server"
   "set acme e1 e1"                                   => "8: acme is given e1 twice"

@@ -59,6 +59,8 @@ fn Simulation.set_up(edit self, start: Start) {
     @audit.check_overlap(@servers.items, customer)
     @clients[customer].follow(placement.newest_route())
   }
+
+  for server in start.dead { @servers[server].break_down(0s) }
 }
 
 // Operators talk to the controller directly, and not over the network.

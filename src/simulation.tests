@@ -604,3 +604,35 @@ test "a server that's being left accepts the customer, and counts, until it's to
   end = run_lines(lines)
   expect end.is_at_rest() and end.notices() == [:drained(end.customer("b"), ServerId(0))]
 }
+
+test "a server that starts dead is replaced at once, gets nobody new, and isn't announced" (
+  seed: u32,
+) {
+  lines = ["zone east e1 e2 e3 e4\nset-size 2\nmax-overlap 1\ncustomers a b\nset a e1 e2\ndead e1"]
+  end = run_lines(lines, seed)
+  expect end.timeline.any(entry => {
+    entry.at == 0s and entry.what is :notice(:moving(:replace(_, _), _, _))
+  })
+
+  expect not end.route_of("a").has("e1") and not end.route_of("b").has("e1")
+  expect not end.notices().any(notice => notice is :presumed_dead(_) | :back(_))
+  expect end.servers[ServerId(0)].accepts(end.customer("a"))
+}
+
+test "a move doesn't wait for a server that starts dead to confirm a drop" {
+  end = run_lines([
+    "zone east e1 e2 e3\nset-size 1\nmax-overlap 0\ncustomers a",
+    "set a e2\nleaving a e1\ndead e1\nat 0s retire e2\nuntil 1s",
+  ])
+  expect end.route_of("a") == ["e3"]
+}
+
+test "a server that starts dead can be repaired at 0 s, by an earlier line too" {
+  end = run_lines([one_customer, "at 0s repair e1\nset a e1 e2\ndead e1"])
+  expect end.notices().has(:back(ServerId(0))) and end.controller.refusals.is_empty()
+}
+
+test "servers that start dead stay so, even if they're the whole fleet" {
+  end = run_lines([one_customer, "set a e1 e2\ndead e1\ndead e2"])
+  expect end.controller.refusals.size == 2 and end.audit.outages[end.customer("a")] == 1m
+}

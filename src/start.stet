@@ -12,10 +12,15 @@ pub type Breach =
   | shared_quarantine(CustomerId)
   | no_set
 
-pub type Start { pub readonly ledger: Ledger }
+pub type Start {
+  pub readonly ledger: Ledger,
+  pub readonly dead: List<ServerId>,  // These are broken, and are already presumed dead.
+}
 
 // A start in which nobody has a set.
-pub fn Start.new(fleet: Fleet, policy: Policy) -> Start { Start { ledger: Ledger(fleet, policy) } }
+pub fn Start.new(fleet: Fleet, policy: Policy, dead: [ServerId] = []) -> Start {
+  Start { ledger: Ledger(fleet, policy), dead }
+}
 
 // Gives the customer this set, or returns the rules that it breaks and changes nothing.
 pub fn Start.add_set(edit self, customer: CustomerId, set: [ServerId]) -> List<Breach> {
