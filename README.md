@@ -53,6 +53,20 @@ The `set` and `leaving` lines are judged in order, each with the earlier ones th
     tenants: line 5: globex breaks the overlap limit of 1 with acme
     tenants: line 8: hooli's set breaks the zone limit of 1
 
+### Carrying a run forward
+With `--state`, it prints a scenario that starts where the run ended, in place of the report:
+
+    tmp/main examples/busy-day.txt --state > tomorrow.txt
+
+1. `set-size`, `max-overlap` and `max-per-zone`.
+2. One `zone` or `quarantine` line for each server.
+3. One `customers` line, in order of joining, if there are any.
+4. Each one's `set`, if it has one, and then its `leaving`, if it's still counted elsewhere.
+5. `dead` for each broken server.
+6. `at 0s retire s1` for each retired one, followed by ` # empty` if nobody is counted on it, so it may be switched off.
+
+Servers are in declared order throughout. **Attacks, cuts, network settings and `until` aren't written,** so add those that still apply. The exit code is as without the option. But if any client hasn't confirmed its newest set, it prints nothing, names those customers on standard error, and exits with 1. A customer who is only waiting to move doesn't stop it.
+
 ## How it works
 A move has three stages, and each is repeated until it's confirmed: the new servers accept the customer, its client switches to the new set, and the old servers drop it. A server counts toward the overlap from before it's asked to accept a customer until it confirms that it has dropped it.
 

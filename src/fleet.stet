@@ -11,5 +11,9 @@ pub type Pool = ordinary | quarantine
 
 pub data Machine { name: Text, zone: ZoneId, pool: Pool }
 
+pub fn Fleet.server_names(self, servers: [ServerId]) -> Text {
+  servers.map(server => @servers[server].name).join(" ")
+}
+
 // A sender or receiver on the network. Each customer has one client.
 pub type Node = controller | server(ServerId) | client(CustomerId)

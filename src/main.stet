@@ -1,4 +1,4 @@
-// tenants SCENARIO [--seed N]
+// tenants SCENARIO [--seed N] [--state]
 import cli
 import io
 import system
@@ -6,12 +6,14 @@ import ./controller { Controller }
 import ./report { report }
 import ./scenario { Invalid, RefusedStart }
 import ./simulation
+import ./state { state }
 
 // Simulates a service that keeps its customers on mostly separate servers, and reports what
 // happened. Exits with 1 if something is still refused at the end, or a customer is still moving.
 data Options {
   scenario: cli.FileOrDash,  // the scenario to run, or - for standard input
-  seed: Int = 1,             // the same seed gives the same run
+  seed: Int = 1,  // the same seed gives the same run
+  state: Bool,  // in place of the report, print a scenario that starts where this run ended
 }
 
 Options is cli.Cli { scenario as "SCENARIO", seed as "--seed N" }
@@ -61,7 +63,13 @@ fn main() -> u8 {
   }
 
   run = simulation.run(parsed, options.seed)
-  io.with_stdout(print => print(report(run))) catch e {
+  output = (if options.state { state(run) } else { report(run) }) catch e {
+    return report_errors(1, e.customers.map(customer => {
+      "there's no state to print: {parsed.fleet.customers[customer]}'s client hasn't confirmed its newest set"
+    }))
+  }
+
+  io.with_stdout(print => print(output)) catch e {
     return report_error(3, "the output is incomplete: {e.text()}")
   }
 

@@ -719,3 +719,81 @@ test "a server that starts dead is counted until it's repaired, and is then back
     expect run_command("-", input: input) == CommandResult { exit_code: 0, stdout }
   })
 }
+
+test "--state prints where a run ended, with the run's exit code" with scenarios {
+  input = """
+    zone e e1 e2
+    zone w w1 w2
+    quarantine e qe
+    quarantine w qw
+    customers a b c
+    set-size 2
+    max-overlap 1
+    delay 10ms 10ms
+    set a e1 w1
+    set b e2 w2
+    set c e2 w1
+    at 1s add zone e e3
+    at 1s retire e1
+    at 5s break w2
+    at 10s add zone w w3
+    at 40s attack a
+    at 60s join d
+    at 60s retire e2
+    until 60s
+    """
+  stdout = """
+    set-size 2
+    max-overlap 1
+    max-per-zone 1
+    zone e e1
+    zone e e2
+    zone w w1
+    zone w w2
+    quarantine e qe
+    quarantine w qw
+    zone e e3
+    zone w w3
+    customers a b c d
+    set a qe qw
+    set b e2 w3
+    leaving b w2
+    set c e2 w1
+    dead w2
+    at 0s retire e1 # empty
+    at 0s retire e2
+
+    """
+  with_tool(() => {
+    expect run_command("- --state", input: input) == CommandResult { exit_code: 1, stdout }
+
+    // Reading it back changes nothing.
+    expect run_command("- --state", input: stdout + "until 0s\n")
+      == CommandResult { exit_code: 1, stdout }
+  })
+}
+
+test "--state prints nothing while a client hasn't confirmed its set, and names each"
+    with scenarios {
+  input = """
+    zone z s1 s2 s3
+    customers acme
+    set-size 2
+    max-overlap 1
+    delay 10ms 10ms
+    set acme s1 s2
+    at 9s cut acme
+    at 10s retire s1
+    until 20s
+    """
+  about_acme = "tenants: there's no state to print: acme's client hasn't confirmed its newest set\n"
+  with_tool(() => {
+    expect run_command("- --state", input: input)
+      == CommandResult { exit_code: 1, stderr: about_acme }
+
+    // Globex is given its first set, and Initech is only waiting for one.
+    more = "\nat 15s add zone z s4\nat 15s join globex\nat 15s cut globex\nat 20s join initech"
+    expect run_command("- --state", input: input + more)
+      == CommandResult { exit_code: 1, stderr: about_acme + about_acme.replace("acme", "globex") }
+  })
+}

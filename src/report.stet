@@ -39,10 +39,6 @@ fn columns(rows: [List<Text>], alignments: [unicode.Align] = []) -> List<Text> {
 
 fn seconds(time: Duration) -> Text { "{time.seconds()}.{(time.ms() % 1000 / 10).zero_pad(2)}s" }
 
-fn server_names(fleet: Fleet, servers: [ServerId]) -> Text {
-  servers.map(server => fleet.servers[server].name).join(" ")
-}
-
 fn customer_names(fleet: Fleet, customers: [CustomerId]) -> Text {
   customers.map(customer => fleet.customers[customer]).join(", ")
 }
@@ -89,7 +85,7 @@ fn describe_action(fleet: Fleet, action: Action) -> Text {
 fn describe_notice(fleet: Fleet, notice: Notice) -> Text {
   match notice {
     :moving(need, customer, set) => {
-      "{fleet.customers[customer]} {describe_move(fleet, need)} {server_names(fleet, set)}"
+      "{fleet.customers[customer]} {describe_move(fleet, need)} {fleet.server_names(set)}"
     }
     :refused(need, why) => describe_refusal(fleet, need, why)
     :suspects(tiers) => describe_suspects(fleet, tiers)
@@ -149,7 +145,7 @@ fn set_row(controller: Controller, customer: CustomerId) -> List<Text> {
   var notes = List<Text>()
   if controller.isolated.has(customer) { notes.push("isolated") }
   match placement.stage {
-    :admitting => notes.push("moving to {server_names(fleet, placement.target)}")
+    :admitting => notes.push("moving to {fleet.server_names(placement.target)}")
     :switching => notes.push("its client hasn't confirmed this set")
     :steady => {}
   }
@@ -159,10 +155,10 @@ fn set_row(controller: Controller, customer: CustomerId) -> List<Text> {
   })
 
   if not left_behind.is_empty() {
-    notes.push("still counted on {server_names(fleet, left_behind)}")
+    notes.push("still counted on {fleet.server_names(left_behind)}")
   }
 
-  servers = if placement.route.is_empty() { "(none)" } else { server_names(fleet, placement.route) }
+  servers = if placement.route.is_empty() { "(none)" } else { fleet.server_names(placement.route) }
   [fleet.customers[customer], servers, notes.join("; ")]
 }
 
@@ -174,7 +170,7 @@ fn unfinished_moves(controller: Controller) -> List<Text> {
   controller.still_moving().map(customer => {
     name = controller.fleet.customers[customer]
     if controller.is_confirmed(customer) { return "{name} is waiting to move" }
-    set = server_names(controller.fleet, controller.ledger.placement(customer).target)
+    set = controller.fleet.server_names(controller.ledger.placement(customer).target)
     "{name} is moving to {set}"
   })
 }
@@ -199,7 +195,7 @@ fn worst_days(controller: Controller, now: Duration) -> List<Text> {
     }
 
     lines.push(
-      "{fleet.customers[culprit]} would take down {server_names(fleet, held)}, affecting {affected}"
+      "{fleet.customers[culprit]} would take down {fleet.server_names(held)}, affecting {affected}"
     )
     for left, group in impacts.sorted_by(impact => impact.left).group_by(impact => impact.left) {
       lines.push("  {describe_impacts(fleet, left, group)}")
@@ -211,7 +207,7 @@ fn worst_days(controller: Controller, now: Duration) -> List<Text> {
 
 fn describe_impacts(fleet: Fleet, left: Int, impacts: [Impact]) -> Text {
   losses = impacts.map(
-    impact => "{fleet.customers[impact.customer]} (loses {server_names(fleet, impact.lost)})"
+    impact => "{fleet.customers[impact.customer]} (loses {fleet.server_names(impact.lost)})"
   )
   servers = if left == 0 {
     "NO healthy server"

@@ -32,6 +32,8 @@ pub fn Server.obey(edit self, order: Order) -> Bool {
 // A server that's down sends and receives nothing.
 pub fn Server.is_up(self) -> Bool { @power is :up }
 
+pub fn Server.is_broken(self) -> Bool { @power is :broken }
+
 // Finishes a restart that's due, and returns the heartbeat to send. The two go together so that a
 // server reports each crash before the next request can bring it down again.
 pub fn Server.tick(edit self, now: Duration) -> Heartbeat? {
