@@ -72,8 +72,11 @@ fn Start.first_to_share(
   servers: [ServerId],
   limit: Int,
 ) -> CustomerId? {
+  // Every line is compared with every customer, so the servers are looked up in a table.
+  var is_given = SideTable<ServerId, Bool>.filled(@ledger.machines, false)
+  for server in servers { is_given[server] = true }
   for index, other in @ledger.placements {
-    if index != Int(customer) and servers.count(server => other.held.has(server)) > limit {
+    if index != Int(customer) and other.held.count(server => is_given[server]) > limit {
       return CustomerId(index)
     }
   }
