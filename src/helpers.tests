@@ -1,8 +1,8 @@
 import random
 import tasks
-import ./fleet { CustomerId, Fleet, Machine, ServerId, ZoneId }
+import ./fleet { CustomerId, Fleet, Machine, Pool, ServerId, ZoneId }
 import ./ledger { Ledger }
-import ./scenario { Scenario, parse }
+import ./scenario { RefusedStart, Scenario, parse }
 import ./simulation { Simulation }
 
 pub fn ids(numbers: [Int]) -> List<ServerId> { numbers.map(number => ServerId(number)) }
@@ -79,9 +79,45 @@ pub fn turmoil(seed: Int, attackers: [Str], servers_break: Bool) -> Text {
   lines.join("\n")
 }
 
+// Turmoil from a random start. It's the lines that pass, out of many that break a limit.
+pub fn turmoil_with_start(seed: Int, attackers: [Str], servers_break: Bool) -> Text {
+  var rng = random.stream(seed, 1)
+  text = turmoil(seed, attackers, servers_break)
+  plain = parse(text)
+  var lines = text.lines().map(line => "{line}"), leaving_lines = List<Text>()
+  for customer in ["a", "b", "c", "d"] {
+    pool: Pool = if rng.chance(0.2) { :quarantine } else { :ordinary }
+    var servers = all_servers(plain.fleet)
+    rng.shuffle(edit servers)
+    set = servers.filter(
+      server => plain.fleet.servers[server].pool == pool
+    )[..plain.policy.set_size]
+    leaving = servers.filter(server => not set.has(server)).last_items(rng.between(1, 2))
+    lines.push("set {customer} {plain.fleet.server_names(set)}")
+    leaving_lines.push("leaving {customer} {plain.fleet.server_names(leaving)}")
+    if rng.chance(0.5) { lines += replace(edit leaving_lines, []) }
+  }
+
+  for machine in plain.fleet.servers {
+    if servers_break and rng.chance(0.1) { lines.push("dead {machine.name}") }
+  }
+
+  _ = parse(lines.join("\n")) catch RefusedStart(start) {
+    for _, mistake in reverse start.mistakes {
+      _ = lines.remove((mistake.line else panic("no line")) - 1)
+    }
+  }
+
+  lines.join("\n")
+}
+
 // A random run that's stopped while it's still in turmoil.
 pub fn interrupted_run(seed: u32) -> Simulation {
-  whole = parse(turmoil(seed, ["a", "b", "c"], servers_break: true))
+  interrupt(turmoil(seed, ["a", "b", "c"], servers_break: true), seed)
+}
+
+pub fn interrupt(text: Str, seed: u32) -> Simulation {
+  whole = parse(text)
   until = (seed % 240 + 1) * 250ms
   events = whole.events.filter(event => event.at <= until)
   simulation.run(Scenario { ..whole, events, until }, seed)

@@ -160,6 +160,16 @@ fn Model.meet_first(
   }
 }
 
+fn Model.still_moving(self) -> List<CustomerId> {
+  @joined.filter(customer => {
+    placement = @ledger.placement(customer)
+    is_served = placement.version > 0
+      and placement.route.all(server => @in_service.has(server) and not @dead.has(server))
+    is_named = @refused.any(need => @terms(need).0.has(customer))
+    placement.stage is not :steady or not (is_served or is_named)
+  })
+}
+
 fn Model.review(edit self, edit controller: Controller) {
   controller.review(@now)
   said = controller.take_notices()
@@ -213,10 +223,39 @@ fn toggle<T: Key + Copy>(edit set: Set<T>, take item: T, add: F64, remove: F64, 
   }
 }
 
+// Gives some customers a set and a server to leave, all out of these servers, and has some of the
+// servers start out dead.
+fn Model.draw_start(edit self, servers: [ServerId], edit rng: Rng) -> Start {
+  policy = @ledger.policy
+  var start = Start(@fleet, policy, servers.filter(_ => rng.chance(0.15)))
+  for server in start.dead {
+    @heard_at[server] = -1h
+    @dead[server] = false
+  }
+
+  for index in 0..3 {
+    customer = CustomerId(index)
+    @joined.push(customer)
+    for _ in 0..5 {
+      var drawn = copy servers
+      rng.shuffle(edit drawn)
+      if not start.add_set(customer, drawn[..policy.set_size].sorted()).is_empty() { continue }
+      _ = start.add_leaving(customer, drawn.last_items(1))
+
+      // No time has passed by the review at 0 s, so that one doesn't count.
+      if @fleet.servers[drawn[0]].pool is :quarantine { @calm_reviews[customer] = -1 }
+      break
+    }
+  }
+
+  @ledger = start.ledger
+  start
+}
+
 // Three minutes in a tight fleet, with a review each second. Nodes are cut off for long stretches,
 // so moves hang at every stage. With long outages, servers often stay away until they're presumed
 // dead, and at times the controller hears none of them.
-fn compare_with_model(edit rng: Rng, long_outages: Bool) {
+fn compare_with_model(edit rng: Rng, long_outages: Bool, given_start: Bool = false) {
   var fleet = fleet_of([5, 5, 3], 5)
   for edit machine in fleet.servers {
     if rng.chance(0.45) { machine.pool = :quarantine }
@@ -224,10 +263,20 @@ fn compare_with_model(edit rng: Rng, long_outages: Bool) {
 
   set_size = rng.between(2, 3)
   policy = Policy { set_size, max_overlap: rng.below(set_size), max_per_zone: rng.between(1, 2) }
-  var controller = Controller(fleet, Start(fleet, policy), random.new(rng.next()))
+  controller_rng = random.new(rng.next())
   var model = Model { fleet, ledger: Ledger(fleet, policy) }
   var waiting = all_servers(fleet), attackers = Set<CustomerId>(), cut_off = Set<Node>()
   rng.shuffle(edit waiting)
+
+  start = if given_start {
+    model.draw_start(waiting.last_items(9), edit rng)
+  } else {
+    Start(fleet, policy)
+  }
+
+  var controller = Controller(fleet, start, controller_rng)
+  for customer in model.joined { controller.join(customer) }
+  for server in start.dead { cut_off.add(:server(server)) }
 
   for second in 0..180 {
     model.now = second * 1s
@@ -247,6 +296,7 @@ fn compare_with_model(edit rng: Rng, long_outages: Bool) {
       model.joined.push(customer)
     }
 
+    expect controller.still_moving() == model.still_moving()
     model.review(edit controller)
 
     model.now += 250ms
@@ -292,4 +342,9 @@ test "the controller keeps to the plain rules while servers are presumed dead an
 ) {
   var rng = random.new(seed)
   compare_with_model(edit rng, long_outages: true)
+}
+
+test "the controller keeps to the plain rules from a given start" (seed: u32) {
+  var rng = random.new(seed)
+  compare_with_model(edit rng, long_outages: seed % 2 == 0, given_start: true)
 }

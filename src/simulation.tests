@@ -1,5 +1,5 @@
 import sim
-import ./helpers { panics, turmoil }
+import ./helpers { panics, turmoil, turmoil_with_start }
 import ./messages { Order }
 import ./scenario { parse }
 import ./worst_day { worst_day }
@@ -406,7 +406,17 @@ test "a cleared customer stays in quarantine if there's no acceptable set outsid
 test "in any turmoil, a lone attacker leaves the others a server up, and none is isolated" (
   seed: u32,
 ) {
-  end = watch(turmoil(seed, ["a"], servers_break: false), seed, seen => {
+  expect_others_are_spared(turmoil(seed, ["a"], servers_break: false), seed)
+}
+
+test "from any start, a lone attacker leaves the others a server up, and none is isolated" (
+  seed: u32,
+) {
+  expect_others_are_spared(turmoil_with_start(seed, ["a"], servers_break: false), seed)
+}
+
+fn expect_others_are_spared(text: Str, seed: Int) {
+  end = watch(text, seed, seen => {
     for customer in seen.controller.customers {
       route = seen.clients[customer].route.servers
       expect customer == seen.customer("a")
@@ -429,7 +439,15 @@ test "an attacker does take out a neighbor whose other server is broken or cut o
 
 // The audit checks the overlap and the routes all through these runs.
 test "after any turmoil, each need has been met or is being refused" (seed: u32) {
-  end = run_lines([turmoil(seed, ["a", "b", "c"], servers_break: true)], seed)
+  expect_needs_are_answered(run_lines([turmoil(seed, ["a", "b", "c"], servers_break: true)], seed))
+}
+
+test "after any turmoil from any start, each need has been met or is being refused" (seed: u32) {
+  text = turmoil_with_start(seed, ["a", "b", "c"], servers_break: true)
+  expect_needs_are_answered(run_lines([text], seed))
+}
+
+fn expect_needs_are_answered(end: Simulation) {
   controller = end.controller
   expect end.is_at_rest() and controller.suspects.is_empty()
   for customer in controller.customers {
@@ -635,4 +653,38 @@ test "a server that starts dead can be repaired at 0 s, by an earlier line too" 
 test "servers that start dead stay so, even if they're the whole fleet" {
   end = run_lines([one_customer, "set a e1 e2\ndead e1\ndead e2"])
   expect end.controller.refusals.size == 2 and end.audit.outages[end.customer("a")] == 1m
+}
+
+// The servers on the line that begins with these words, in alphabetical order.
+fn servers_on_line(text: Str, beginning: Str) -> List<Text> {
+  line = text.lines().first_where(line => line.starts_with("{beginning} ")) else return []
+  line.words().list()[2..].map(word => "{word}").sorted()
+}
+
+// This compares the scenario's text with the servers and the clients.
+test "a start that's accepted is used exactly as it's given" (seed: u32) {
+  text = turmoil_with_start(seed, ["a"], servers_break: true)
+  start = run(Scenario { ..parse(text), events: [], until: 0s }, seed)
+  fleet = start.controller.fleet
+  expect start.timeline.is_empty() and start.network.totals.sent == 0
+
+  var earlier = List<List<Text>>(), most_shared = 0
+  for customer: CustomerId, name in fleet.customers {
+    set = servers_on_line(text, "set {name}")
+    held = set + servers_on_line(text, "leaving {name}")
+    expect start.route_of(name).sorted() == set
+    expect start.controller.isolated.has(customer) == set.any(server => server.starts_with("q"))
+    for server: ServerId, machine in fleet.servers {
+      expect start.servers[server].accepts(customer) == held.has(machine.name)
+      expect start.servers[server].is_up() != text.lines().has("dead {machine.name}")
+    }
+
+    for other in earlier {
+      most_shared = max(most_shared, held.count(server => other.has(server)))
+    }
+
+    earlier.push(held)
+  }
+
+  expect start.audit.peak_overlap == most_shared
 }

@@ -1,3 +1,4 @@
+import ./helpers { interrupt, interrupted_run, turmoil_with_start }
 import ./scenario { parse }
 import ./simulation
 
@@ -53,4 +54,47 @@ test "a server is written as dead just if it's broken, whatever the controller t
     until 60s
     """
   expect state_after(lines).ends_with("\nset a crashed\ndead fresh\n")
+}
+
+// Each customer's name, the set that its client is on, its isolation and its counted servers.
+fn standings(run: Simulation) -> List<(Text, List<ServerId>, Bool, List<ServerId>)> {
+  controller = run.controller
+  controller.customers.map(
+    customer => (
+      controller.fleet.customers[customer],
+      run.clients[customer].route.servers,
+      controller.isolated.has(customer),
+      controller.ledger.placement(customer).held.sorted(),
+    )
+  )
+}
+
+fn expect_round_trip(end: Simulation) {
+  text = state(end) catch e {
+    expect e.customers.any(
+      customer => end.controller.ledger.placement(customer).stage is not :steady
+    )
+    return
+  }
+
+  next = simulation.run(parse(text + "until 0s"), 1)
+  expect standings(next) == standings(end) and state(next) == text
+  expect next.controller.in_service == end.controller.in_service
+  for server: ServerId, machine in end.controller.fleet.servers {
+    expect next.servers[server].is_broken() == end.servers[server].is_broken()
+
+    // Switching off a server that's marked as empty harms nobody.
+    if text.contains("retire {machine.name} # empty\n") {
+      expect end.servers[server].orders.all((_, order) => not order.accept)
+      expect end.clients.items.all(client => not client.route.servers.has(server))
+    }
+  }
+}
+
+test "whenever a run stops, its state starts everyone where they were" (seed: u32) {
+  expect_round_trip(interrupted_run(seed))
+}
+
+test "a run from a given start can be carried forward too" (seed: u32) {
+  expect_round_trip(interrupt(turmoil_with_start(seed, ["a", "b", "c"], servers_break: true), seed))
 }
