@@ -36,7 +36,7 @@ pub spec fn is_quarantine(machines: [Machine], server: ServerId) -> Bool {
   machines.get(Int(server)) is some(machine) and machine.pool is :quarantine
 }
 
-spec fn shares_quarantine(machines: [Machine], first: [ServerId], second: [ServerId]) -> Bool {
+pub spec fn shares_quarantine(machines: [Machine], first: [ServerId], second: [ServerId]) -> Bool {
   any server in first { is_quarantine(machines, server) and second.has(server) }
 }
 
@@ -44,7 +44,7 @@ pub spec fn zone_of(machines: [Machine], server: ServerId) -> Int {
   if machines.get(Int(server)) is some(machine) { Int(machine.zone) } else { -1 }
 }
 
-spec fn is_spread(machines: [Machine], set: [ServerId], max_per_zone: Int) -> Bool {
+pub spec fn is_spread(machines: [Machine], set: [ServerId], max_per_zone: Int) -> Bool {
   every server in set {
     set.count(other => zone_of(machines, other) == zone_of(machines, server)) <= max_per_zone
   }
@@ -139,9 +139,30 @@ pub fn Ledger.keeps_zone_limit(self, set: [ServerId]) -> Bool {
   true
 }
 
-// Records where a customer is as the run begins. start.stet has checked the limits.
+// Whether the customer could hold these servers, as far as the other customers are concerned.
+pub spec fn keeps_apart(ledger: Ledger, customer: CustomerId, held: [ServerId]) -> Bool {
+  every index, other in ledger.placements {
+    index == Int(customer)
+      or (overlap(other.held, held) <= ledger.policy.max_overlap
+        and not shares_quarantine(ledger.machines, held, other.held))
+  }
+}
+
+// Records where a customer is as the run begins.
 pub fn Ledger.start_on(edit self, customer: CustomerId, set: [ServerId], leaving: [ServerId]) {
+  proved require is_distinct(set),
+    is_spread(@machines, set, @policy.max_per_zone),
+    keeps_apart(self, customer, set + leaving)
+
   @placements[Int(customer)] = Placement.already_on(set, leaving)
+  spec held = @placements[Int(customer)].held
+  prove every other in @placements {
+    overlap(held, other.held) <= overlap(other.held, set + leaving)
+      and overlap(other.held, held) <= overlap(other.held, set + leaving)
+  } by {
+    overlap_is_at_most(held, other.held, other.held, set + leaving)
+    overlap_is_at_most(other.held, held, other.held, set + leaving)
+  }
 }
 
 // Begins a move, or returns false and changes nothing.

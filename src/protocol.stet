@@ -7,7 +7,7 @@
 import ./client { Client }
 import ./fleet { CustomerId, ServerId }
 import ./messages { Order, Route, Version }
-import ./placement { Placement, is_distinct, is_within }
+import ./placement { Placement, is_distinct, is_within, order_before_start }
 import ./server { Server }
 
 pub type World {
@@ -122,6 +122,23 @@ pub fn World.new(customer: CustomerId, server_id: ServerId, set_size: Size) -> W
   World { customer, server_id, set_size }
 }
 
+// A customer that a scenario starts on a set, which start.stet only accepts if it's a full one.
+pub fn World.already_on(
+  customer: CustomerId,
+  server_id: ServerId,
+  set_size: Size,
+  set: [ServerId],
+  leaving: [ServerId],
+) -> World {
+  proved require is_full(set, set_size)
+
+  placement = Placement.already_on(set, leaving)
+  var server = Server(), client = Client()
+  if placement.held.has(server_id) { _ = server.obey(order_before_start(customer)) }
+  client.follow(placement.newest_route())
+  World { customer, server_id, set_size, placement, server, client }
+}
+
 // The ledger only begins a move to a full set.
 pub fn World.move_to(edit self, target: [ServerId]) {
   proved require is_full(target, @set_size)
@@ -222,4 +239,15 @@ test "the steps can't take a customer off a server while it has that server down
   world.deliver_order(1)
   world.deliver_order_confirmation(1)
   expect not world.is_crashed_by_customer and world.placement.held == [ServerId(1)]
+}
+
+test "the steps can take a customer off a server that it starts out leaving" {
+  customer = CustomerId(0)
+  var world = World.already_on(customer, ServerId(0), 1, [ServerId(1)], [ServerId(0)])
+  expect world.server.accepts(customer) and world.client.route.servers == [ServerId(1)]
+
+  world.send_order()
+  world.deliver_order(0)
+  world.deliver_order_confirmation(0)
+  expect not world.server.accepts(customer) and world.placement.held == [ServerId(1)]
 }
