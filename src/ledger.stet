@@ -230,6 +230,26 @@ pub spec fn holds_no_less(before: Ledger, after: Ledger) -> Bool {
     }
 }
 
+// As a run's records are read back a line at a time, no line clashes with the earlier ones.
+pub proof fn read_back_never_clashes(
+  end: Ledger,
+  so_far: Ledger,
+  customer: CustomerId,
+  held: [ServerId],
+) {
+  require holds_no_less(so_far, end),
+    Int(customer) < end.placements.size,
+    is_within(held, end.placements[Int(customer)].held)
+  claim keeps_apart(so_far, customer, held)
+
+  own = end.placements[Int(customer)].held
+  prove every index, other in so_far.placements {
+    overlap(other.held, held) <= overlap(end.placements[index].held, own)
+  } by {
+    overlap_is_at_most(other.held, held, end.placements[index].held, own)
+  }
+}
+
 // A move that's refused stays refused until somebody lets go of a server.
 pub proof fn more_held_is_never_easier(
   before: Ledger,

@@ -7,6 +7,11 @@ import ./simulation { Simulation }
 pub data Unconfirmed { customers: List<CustomerId> }
 
 pub fn state(run: Simulation) -> Text {
+  // There's a state just if every client has confirmed its newest set.
+  claim fails == any customer in run.controller.customers {
+    run.controller.ledger.placement(customer).stage is not :steady
+  }
+
   controller = run.controller
   unconfirmed = controller.customers.filter(customer => not controller.is_confirmed(customer))
   if not unconfirmed.is_empty() { fail Unconfirmed { customers: unconfirmed } }
