@@ -1,6 +1,6 @@
 #!/bin/sh
 # Runs 10,000 customers on 1,000 servers, with a retirement, a dead server and an attack, over a
-# lossy network.
+# lossy network, and then carries that run forward.
 set -eu
 
 {
@@ -25,3 +25,23 @@ grep -q 'is replacing west1,' out
 grep -q '^  c[0-9]*  *east[0-9]* west2 ' out
 grep -q 'ever shared: 1 ' out
 grep -q 'Lost every server: c7 for [0-9.]*s$' out
+
+# Its state reads back as it was written, and in far less time than drawing the sets takes.
+began=$(date +%s)
+"$PROGRAM" large.txt --state > state.txt
+drawn=$(date +%s)
+{ cat state.txt; echo 'until 0s'; } | "$PROGRAM" - --state > again.txt
+[ $(($(date +%s) - drawn)) -le $((drawn - began)) ]
+cmp state.txt again.txt
+[ "$(grep -c '^set ' state.txt)" = 10000 ]
+grep -q '^set c7 qeast qwest qnorth qsouth$' state.txt
+grep -q '^leaving c[0-9]* west1$' state.txt
+grep -q '^dead west1$' state.txt
+grep -q '^at 0s retire east1 # empty$' state.txt
+
+# The next day goes on from there. The attack isn't carried forward, so c7 is released.
+"$PROGRAM" state.txt > out
+[ "$(grep -c ' is assigned ' out)" = 0 ]
+[ "$(grep -c ' would take down ' out)" = 10000 ]
+grep -q '20.00s  c7 is cleared' out
+grep -q 'ever shared: 1 ' out

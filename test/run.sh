@@ -47,6 +47,7 @@ expect_exit 2 "$PROGRAM" small.txt --seed many
 if [ -w /dev/full ]; then
   expect_exit 3 sh -c '"$PROGRAM" small.txt > /dev/full'
   expect_text err 'the output is incomplete'
+  expect_exit 3 sh -c '"$PROGRAM" small.txt --state > /dev/full'
 fi
 
 expect_exit 0 "$PROGRAM" --help
