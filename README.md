@@ -19,7 +19,7 @@ The first run prints, among other lines:
 
 A `*` marks an event from the scenario. The same scenario and seed always give the same run, and `-` reads the scenario from standard input. The exit code is 0, or 1 if something is still refused or a customer is still moving at the end, 2 for a bad scenario or option, and 3 if output was lost. A customer is still moving if it has been given a set, its first included, that its client hasn't confirmed, or if it's `waiting to move`: it has no set, or has a retired or presumed-dead server in it, and isn't named in `Still refused`. The section `Still moving` lists both kinds in order of joining. Waiting only for an old server to confirm a drop doesn't count.
 
-10,000 customers on 1,000 servers take about 7 seconds, and the time grows with the square of the number of customers. Refused moves are searched for again in each second in which there may be new room, so retiring a whole zone of that fleet and adding a server every second takes over a minute. So does a loss of 90%.
+10,000 customers on 1,000 servers take about 7 seconds, and the time grows with the square of the number of customers. Reading their sets from a scenario takes about a tenth as long as drawing them. Refused moves are searched for again in each second in which there may be new room, so retiring a whole zone of that fleet and adding a server every second takes over a minute. So does a loss of 90%.
 
 ## Scenarios
 A scenario has one statement on each line, and `#` starts a comment. Declare a name before you use it.
@@ -76,14 +76,16 @@ A server in service, in either pool, is presumed dead in the first review that c
 
 **The limit of that rule** is that silence can't tell a dead server from one that's cut off. A server that's only cut off, or whose heartbeats are all lost for 30 s, has its customers moved too, and if every server really has died, none is newly presumed dead. Until a dead server has been replaced, which takes at least 30 s and needs room, one attacker can still take a neighbor's last working server. And a dead server counts toward the overlap until it comes back and confirms the drop, which can block later moves.
 
-In src/, the nodes' rules are in controller.stet, server.stet and client.stet. search.stet proposes a set for one customer, and quarantine.stet for a group of suspects. ledger.stet refuses any that would break a limit, and simulation.stet joins the nodes to network.stet.
+In src/, the nodes' rules are in controller.stet, server.stet and client.stet. search.stet proposes a set for one customer, and quarantine.stet for a group of suspects. ledger.stet refuses any that would break a limit, and simulation.stet joins the nodes to network.stet. start.stet judges the sets that a scenario gives, and state.stet writes them out again.
 
 ## What's proved
-- **The limits.** In the controller's records, no two customers share more servers than the limit, counting old and new ones during a move. So whichever of its servers one customer takes down, any other customer's full set has a server outside them, though it may be one that's broken or cut off. Every set keeps to the zone limit. An isolated customer's new set is in quarantine, and nobody else holds any of it.
-- **The nodes.** Whatever the network loses, repeats or delays, a server only accepts a customer that the records count on it, and a client that has been given servers always has a full set that accepts it. A customer can only crash a server that accepts it, and stays counted on that server until it's back up. The proof about the network (src/protocol.stet) runs the nodes' real rules, but that the simulator passes messages between them in the same way is only tested.
+- **The limits.** In the controller's records, no two customers share more servers than the limit, from the first moment and counting old and new ones during a move. So whichever of its servers one customer takes down, any other customer's full set has a server outside them, though it may be one that's broken or cut off. Every set keeps to the zone limit. An isolated customer's new set is in quarantine, and nobody else holds any of it.
+- **The nodes.** Whatever the network loses, repeats or delays, a server only accepts a customer that the records count on it, and a client that has been given servers always has a full set that accepts it. A customer can only crash a server that accepts it, and stays counted on that server until it's back up. The proof about the network (src/protocol.stet) runs the nodes' real rules, from no set or from a given one, but that the simulator sets them up and passes messages between them in the same way is only tested.
+- **The start.** Given a line's customer and servers, the line is refused just if it breaks one of the rules above, and then changes nothing. Each rule and customer that's returned for it is a real clash. Otherwise the records have just those servers, and nobody else's change. The controller begins with those records, with just the customers in quarantine isolated, from 0 s, and with just the `dead` servers presumed dead. Reading the lines, judging them in order, and wording the messages are only tested.
+- **`--state`.** There's a state just when every client has confirmed its newest set. When a run's records are read back, no line can break the overlap limit or share a quarantine server. That the printed text has those records, is accepted and starts everyone where they were, and its `dead` and `# empty`, are only tested.
 - **Refusals.** When the controller takes up a need, it either begins a move for everyone that the need is about, or records a refusal and moves nobody. It announces a refusal unless it's repeating its last one of that need. Each review places or refuses every newcomer. A move adds only healthy servers that are in service, and a replacement keeps only the other members. That it takes up every retirement, and that a move ever finishes, are only tested.
 - **Dead servers.** A heartbeat's time is noted as it arrives, and going by those times, each review presumes dead just the servers that the rule above calls for. So it leaves none presumed dead that was heard in the last 30 s, and gives no new customers to one that is. After it, a customer with such a server in its newest set is in the middle of a move, perhaps an earlier one, or has a refusal on record for that server. The limits above hold whether or not it comes back. That nothing else changes those times, and the lines `is presumed dead` and `is back` and their order, are only tested.
-- **The exit code.** A finished run's code is 0 just when nothing is refused and the records show every customer's newest set as confirmed. Whatever the network has done, a client whose set is recorded as confirmed really is using it. That the command exits with that code, and prints those sets and `Still moving`, are only tested.
+- **The exit code.** A finished run's code is 0 just when nothing is refused and the records show that every customer has a set, that its newest is confirmed, and that none of its servers is retired or presumed dead. Whatever the network has done, a client whose set is recorded as confirmed really is using it. That the command exits with that code, and prints those sets and `Still moving`, are only tested.
 - **"There is no acceptable set."** The controller only refuses when a search fails, or has failed since the last time that anyone left a server or a server became usable. When a search for one customer says that there's no acceptable set, there is none. That a remembered refusal still applies to the need, that there's really no room for a group of suspects, and that a search doesn't give up early, are only tested.
 - **Suspects.** For any evidence about the servers, every suspect is ranked, and customers with the same numbers of failing and healthy servers rank equally. Those of them who aren't yet isolated are isolated together or not at all. If one customer holds every failing server, nobody else is isolated. The time is noted whenever a customer leaves a server, and a server only counts as failing for a crash after that. The rest of judging a server's health from its heartbeats, and that the ranking is reported and the top suspects do get picked, are only tested.
 - **Timing.** An isolation is attempted once any one of its suspects has waited 3 s, whoever else has joined them or been cleared. Probation starts again in any review in which the customer hasn't switched to its set, or has a failing server or no healthy one. A release is only called for after 20 s of it. That the release is then attempted, and that there's a review every second, are only tested.
@@ -94,9 +96,10 @@ In src/, the nodes' rules are in controller.stet, server.stet and client.stet. s
 - A proposed set is checked by the ledger on every move, and the run stops if it isn't acceptable. That this never happens is only tested.
 
 ## What's only tested
-- In random runs, the controller says and does just what a plain model of its rules does (src/model.tests). The model tries every subset for every need in every review, so this covers remembered refusals and whole ties, and servers that are presumed dead and come back. It uses the real ledger.
+- In random runs, the controller says and does just what a plain model of its rules does (src/model.tests). The model tries every subset for every need in every review, so this covers remembered refusals and whole ties, servers that are presumed dead and come back, given starts, and who is waiting to move. It uses the real ledger.
 - In random runs with one attacker and no broken servers, everyone else always has a server that's up, and nobody else is isolated. In those with any faults, once the faults end, every move finishes or is reported as refused, and the summary's outages match what the servers and the network did.
 - In random runs in which servers die for good, everyone is off them a minute later and outlasts a neighbor's attack, unless a replacement is refused. An attacker who never stops is isolated, or is refused a move.
+- From random starts, the servers and clients begin just as the text says, a lone attacker leaves the others a server, and every need is met or refused. Random runs that are stopped partway read back from `--state` unchanged, and no server that's marked `# empty` accepts anyone.
 - Moves finish during an attack that never ends, with fixed delays from 0 to 2 s.
 - In random runs that are stopped partway, the printed worst days match a plain version, and the timeline names every tier of suspects.
 - The preference for the least loaded servers, the network's faults, reading a scenario, the rest of the report, and the other exit codes.
