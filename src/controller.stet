@@ -89,7 +89,7 @@ pub fn Controller.new(take fleet: Fleet, start: Start, take rng: Rng) -> Control
   // The start is taken as it is. Anyone in quarantine is on probation from 0 s, and the servers
   // that are presumed dead are the start's, which have already been silent for 30 s.
   claim identical(result.ledger, start.ledger)
-  claim every _, since in result.isolated { since == 0s }
+  claim every customer, since in result.isolated { has_set(start.ledger, customer) and since == 0s }
   claim every server: ServerId { result.presumed_dead.has(server) == start.dead.has(server) }
   claim every server in start.dead { result.monitor.is_unheard_for(30s, 0s, server) }
 

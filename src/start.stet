@@ -174,7 +174,7 @@ spec fn is_clash(ledger: Ledger, customer: CustomerId, held: [ServerId], breach:
 }
 
 // The customer is on just this set, and is counted on just it and those that it's leaving. Nobody
-// else's record has changed.
+// else's record has changed, and nor have the limits.
 spec fn is_recorded(
   before: Ledger,
   after: Ledger,
@@ -183,7 +183,9 @@ spec fn is_recorded(
   leaving: [ServerId],
 ) -> Bool {
   placement = after.placements.get(Int(customer)) else return false
-  placement.route == set
+  after.policy == before.policy
+    and after.machines == before.machines
+    and placement.route == set
     and (every server: ServerId {
       placement.held.has(server) == (set.has(server) or leaving.has(server))
     })
