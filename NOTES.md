@@ -1,10 +1,14 @@
 # Notes
 
 ## Open questions about the spec
-None.
+1. **What should `write-off` do to a server that hasn't really burned out?** It may be running, only cut off, or repaired later. If customers just left it in the records, it would go on accepting them, and one attacker could take down or incriminate a neighbor who is still on it, against rules 1, 2 and 6. For now, the operator is taken to look after a written-off server by hand, without the network:
+   - Each customer who leaves it is struck off the server itself, so it never accepts that customer again.
+   - A customer whose own traffic has it down doesn't leave while someone else is using it or moving to it, until it's back up or breaks. That's at most 2.25 s, and is the one case in which `has left` comes later than the ticket says.
+
+   If operators can't do that, should a write-off switch the server off for good, or be refused unless the server is broken?
 
 ## Rules that must always hold
-1. No two customers share more servers than the limit, from the first moment and counting both old and new servers during a move, whatever the network loses, repeats or delays, and even when a server that was presumed dead comes back.
+1. No two customers share more servers than the limit, from the first moment and counting both old and new servers during a move, whatever the network loses, repeats or delays, and even when a server that was presumed dead or written off comes back.
 2. One customer's destructive traffic leaves every other customer a server that it can't crash. That server is working unless it's broken or cut off, and hasn't been replaced (see rule 10).
 3. A move never leaves a customer short: it's only ever sent to a full set of servers that all accept it.
 4. If the controller finds no acceptable set, it says so and changes nothing. It never says that there is none when there is one, for a customer or for a whole tie.
@@ -18,6 +22,7 @@ None.
 12. Exit code 0 means that nothing is refused, and that every customer has a set, with no retired or presumed-dead server in it, and is using the set that the report shows.
 13. A start is used exactly as given, or is refused for a reason that README.md gives.
 14. Whatever `--state` prints is accepted as a scenario, and starts every customer with the same set, isolation and counted servers.
+15. A written-off server is never given a new customer, and is never asked to drop one.
 
 ## Other rules
 - The nodes repeat unconfirmed messages and send heartbeats every 250 ms. The controller decides on moves once a second, and an attacker sends to each of its servers once a second. Ordinary requests aren't simulated. A server that's added later sends heartbeats from the start, and they count as messages.
@@ -31,7 +36,9 @@ None.
 - Only healthy servers that aren't retired get new customers, the least loaded first. "No acceptable set" is about those, and about the other customers' sets as they are: nobody is moved to make room.
 - A customer who is isolated again while it still holds usable quarantine servers goes back to those.
 - Members that are retired or presumed dead are replaced one at a time, once any earlier move has finished, though that doesn't wait for a silent server to confirm a drop. A new server that's retired or goes silent before it confirms is replaced too.
-- An old server counts toward the overlap until it confirms the drop, even if it's presumed dead. One that never answers again counts forever, which can block later moves.
+- An old server counts toward the overlap until it confirms the drop, even if it's presumed dead. One that never answers again counts until it's written off, and can block later moves until then.
+- A written-off server is otherwise like a retired one: it serves those who haven't left, sends heartbeats, and can break or be repaired. A move to it that had already begun carries on until the server is replaced. If the client was never told to use it, the customer leaves it right after the line for that replacement, and the rest of the same review can use the room.
+- A write-off at 0 s also lets go of those whose `leaving` line names the server, wherever their lines stand.
 - Only a heartbeat counts as hearing a server, and a confirmation doesn't. A review with no server in service counts as one in which all are silent.
 - The lines `is presumed dead` and `is back` come first in a review, in the order that the servers were declared. A retired server gets neither, and stays retired.
 - A search for one customer's set stops after trying 100,000 servers, and then says that it found no set, and not that there is none. Looking for room to isolate never stops early. A refusal is tried again when a customer leaves a server or another server becomes usable.
