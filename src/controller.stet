@@ -47,6 +47,8 @@ pub type Controller {
   pub readonly in_service: Set<ServerId> = Set(),
   usable: Set<ServerId> = Set(),  // Those in service that were healthy at the latest review.
 
+  pub readonly written_off: Set<ServerId> = Set(),
+
   // A server's entry stops mattering once it's retired.
   pub readonly presumed_dead: Set<ServerId> = Set(),
 
@@ -112,6 +114,11 @@ pub fn Controller.add(edit self, server: ServerId) { @in_service.add(server) }
 
 // A retired server gets no new customers, and serves the ones it has until they've moved.
 pub fn Controller.retire(edit self, server: ServerId) { @in_service.swap_remove(server) }
+
+pub fn Controller.write_off(edit self, server: ServerId) {
+  @retire(server)
+  @written_off.add(server)
+}
 
 pub fn Controller.take_notices(edit self) -> List<Notice> { replace(edit @notices, []) }
 

@@ -797,3 +797,11 @@ test "--state prints nothing while a client hasn't confirmed its set, and names 
       == CommandResult { exit_code: 1, stderr: about_acme + about_acme.replace("acme", "globex") }
   })
 }
+
+test "only a server can be written off" with scenarios {
+  input = "zone z s1 s2\ncustomers a\nset-size 1\nmax-overlap 0\nat 5s write-off a\n"
+  with_tool(() => {
+    expect run_command("-", input: input)
+      == CommandResult { exit_code: 2, stderr: "tenants: line 5: a isn't a server\n" }
+  })
+}

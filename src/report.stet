@@ -73,6 +73,7 @@ fn describe_action(fleet: Fleet, action: Action) -> Text {
     :join(customer) => "{fleet.customers[customer]} joins"
     :add(server) => "{fleet.servers[server].name} is added"
     :retire(server) => "{fleet.servers[server].name} is retired"
+    :write_off(server) => "{fleet.servers[server].name} is written off"
     :break_down(server) => "{fleet.servers[server].name} breaks"
     :repair(server) => "{fleet.servers[server].name} is repaired"
     :attack(customer) => "{fleet.customers[customer]} starts sending destructive traffic"

@@ -10,6 +10,7 @@ pub type Action =
   | join(CustomerId)
   | add(ServerId)
   | retire(ServerId)
+  | write_off(ServerId)
   | break_down(ServerId)
   | repair(ServerId)
   | attack(CustomerId)
@@ -130,6 +131,7 @@ fn Draft.read_event(edit self, at: Duration, words: [Str]) {
     ["add", "zone", zone, _, ..] => return @add_servers(at, zone, :ordinary, words[3..])
     ["add", "quarantine", zone, _, ..] => return @add_servers(at, zone, :quarantine, words[3..])
     ["retire", name] => :retire(@server(name, at))
+    ["write-off", name] => :write_off(@server(name, at))
     ["break", name] => :break_down(@server(name, at))
     ["repair", name] => :repair(@server(name, at))
     ["attack", name] => :attack(@customer(name, at))

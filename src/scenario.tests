@@ -53,23 +53,29 @@ test "a later zone, or one for quarantine, doesn't tighten the default zone limi
 fn mistake_after_basics(lines: Str) -> Text { mistake_in(basics + lines) }
 
 test mistake_after_basics {
-  "zone west"                           => "5: can't understand `zone west`"
-  "at 1s explode e1"                    => "5: can't understand the event `explode e1`"
-  "customers e1"                        => "5: the name e1 is already taken"
-  "customers controller"                => "5: the name controller is already taken"
-  "customers a\u{1b}b"                  => "5: a name can't have a control character"
-  "set-size 2"                          => "5: set-size is set twice"
-  "max-per-zone 0"                      => "5: expected a whole number of at least 1, but found 0"
-  "max-per-zone 9000000000000000000"    => "5: 9000000000000000000 is too large"
-  "loss 101%"                           => "5: expected a whole percentage from 0% to 100%, but found 101%"
-  "delay 2s 1s"                         => "5: the shorter delay has to come first"
-  "at -1s cut e1"                       => "5: expected a time such as 250ms, 10s or 2m, but found -1s"
-  "at 1s retire acme"                   => "5: acme isn't a server"
-  "at 1s attack e1"                     => "5: e1 isn't a customer"
-  "at 1s cut e9"                        => "5: no earlier line declares e9"
-  "at 5s join globex\nat 4s cut globex" => "6: globex doesn't arrive until 5s"
-  "until 2s\nat 2s cut e1"              => "no mistake"
-  "until 1s\nat 2s cut e1"              => "0: the event at 2s comes after until"
+  "zone west"                               => "5: can't understand `zone west`"
+  "at 1s explode e1"                        => "5: can't understand the event `explode e1`"
+  "customers e1"                            => "5: the name e1 is already taken"
+  "customers controller"                    => "5: the name controller is already taken"
+  "customers a\u{1b}b"                      => "5: a name can't have a control character"
+  "set-size 2"                              => "5: set-size is set twice"
+  "max-per-zone 0"                          => "5: expected a whole number of at least 1, but found 0"
+  "max-per-zone 9000000000000000000"        => "5: 9000000000000000000 is too large"
+  "loss 101%"                               => "5: expected a whole percentage from 0% to 100%, but found 101%"
+  "delay 2s 1s"                             => "5: the shorter delay has to come first"
+  "at -1s cut e1"                           => "5: expected a time such as 250ms, 10s or 2m, but found -1s"
+  "at 1s retire acme"                       => "5: acme isn't a server"
+  "at 1s write-off acme"                    => "5: acme isn't a server"
+  "at 1s write-off controller"              => "5: controller isn't a server"
+  "at 1s write-off e9"                      => "5: no earlier line declares e9"
+  "at 1s write-off e1 e2"                   => "5: can't understand the event `write-off e1 e2`"
+  "at 5s add zone w w1\nat 4s write-off w1" => "6: w1 doesn't arrive until 5s"
+  "at 1s write-off e1\nat 1s write-off e1"  => "no mistake"
+  "at 1s attack e1"                         => "5: e1 isn't a customer"
+  "at 1s cut e9"                            => "5: no earlier line declares e9"
+  "at 5s join globex\nat 4s cut globex"     => "6: globex doesn't arrive until 5s"
+  "until 2s\nat 2s cut e1"                  => "no mistake"
+  "until 1s\nat 2s cut e1"                  => "0: the event at 2s comes after until"
 }
 
 test mistake_in {

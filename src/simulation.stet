@@ -70,6 +70,7 @@ fn Simulation.apply(edit self, action: Action) {
     :join(customer) => @controller.join(customer)
     :add(server) => @controller.add(server)
     :retire(server) => @controller.retire(server)
+    :write_off(server) => @controller.write_off(server)
     :break_down(server) => @servers[server].break_down(@now)
     :repair(server) => @servers[server].repair()
     :attack(customer) => @clients[customer].is_attacking = true

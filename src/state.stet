@@ -76,7 +76,8 @@ fn retirements(controller: Controller) -> List<Text> {
   for server: ServerId, machine in controller.fleet.servers {
     if controller.in_service.has(server) { continue }
     remark = if counted.has(server) { "" } else { " # empty" }
-    lines.push("at 0s retire {machine.name}{remark}")
+    event = if controller.written_off.has(server) { "write-off" } else { "retire" }
+    lines.push("at 0s {event} {machine.name}{remark}")
   }
 
   lines

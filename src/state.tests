@@ -56,6 +56,31 @@ test "a server is written as dead just if it's broken, whatever the controller t
   expect state_after(lines).ends_with("\nset a crashed\ndead fresh\n")
 }
 
+test "a write-off takes the place of a retirement, whichever came first" {
+  lines = """
+    zone z used before after retired
+    quarantine z spare
+    customers a
+    set a used
+    at 0s write-off spare
+    at 0s retire before
+    at 0s write-off before
+    at 0s write-off after
+    at 0s retire after
+    at 0s retire retired
+    at 0s write-off used
+    """
+  expect state_after(lines).ends_with("""
+    set a used
+    at 0s write-off used
+    at 0s write-off before # empty
+    at 0s write-off after # empty
+    at 0s retire retired # empty
+    at 0s write-off spare # empty
+
+    """)
+}
+
 // Each customer's name, the set that its client is on, its isolation and its counted servers.
 fn standings(run: Simulation) -> List<(Text, List<ServerId>, Bool, List<ServerId>)> {
   controller = run.controller
