@@ -2,7 +2,7 @@
 import random { Rng }
 import ./fleet { CustomerId, Fleet, Pool, ServerId }
 import ./ledger { Ledger, holds_no_less, is_acceptable, is_quarantine }
-import ./messages { Message }
+import ./messages { Message, Version }
 import ./monitor { Monitor }
 import ./placement { Placement, is_distinct, is_within }
 import ./quarantine { find_room }
@@ -115,9 +115,44 @@ pub fn Controller.add(edit self, server: ServerId) { @in_service.add(server) }
 // A retired server gets no new customers, and serves the ones it has until they've moved.
 pub fn Controller.retire(edit self, server: ServerId) { @in_service.swap_remove(server) }
 
-pub fn Controller.write_off(edit self, server: ServerId) {
+// Retires the server, and stops waiting for it to drop anyone.
+pub fn Controller.write_off(edit self, now: Duration, server: ServerId) {
   @retire(server)
   @written_off.add(server)
+
+  var waiting = List<CustomerId>()
+  for index, placement in @ledger.placements {
+    if placement.is_draining(server) { waiting.push(CustomerId(index)) }
+  }
+
+  // At 0 s, some of the start's customers may be yet to join, which they do in order of their ids.
+  waiting.sort_by(customer => @customers.find(customer) else @customers.size)
+  for customer in waiting { @leave_written_off(now, customer) }
+}
+
+// Has the customer leave each written-off server that it would otherwise wait for.
+fn Controller.leave_written_off(edit self, now: Duration, customer: CustomerId) {
+  placement = @ledger.placement(customer)
+  version = placement.version
+  servers =
+    placement.held.filter(server => @written_off.has(server) and placement.is_draining(server))
+  for server in servers.sorted() { @confirm_order(now, customer, server, version) }
+}
+
+fn Controller.confirm_order(
+  edit self,
+  now: Duration,
+  customer: CustomerId,
+  server: ServerId,
+  version: Version,
+) {
+  was_draining = @ledger.placement(customer).is_draining(server)
+  @ledger.confirm_order(customer, server, version)
+  if was_draining and not @ledger.placement(customer).held.has(server) {
+    @openings += 1
+    @monitor.note_departure(now, server)
+    @notices.push(:drained(customer, server))
+  }
 }
 
 pub fn Controller.take_notices(edit self) -> List<Notice> { replace(edit @notices, []) }
@@ -134,20 +169,13 @@ pub fn Controller.receive(edit self, now: Duration, message: Message) {
   claim if message is :heartbeat(server, _) { @monitor.heard_at(server) == now }
 
   match message {
-    :order_confirmed(server, customer, version) => {
-      was_draining = @ledger.placement(customer).is_draining(server)
-      @ledger.confirm_order(customer, server, version)
-      if was_draining and not @ledger.placement(customer).held.has(server) {
-        @openings += 1
-        @monitor.note_departure(now, server)
-        @notices.push(:drained(customer, server))
-      }
-    }
+    :order_confirmed(server, customer, version) => @confirm_order(now, customer, server, version)
     :route_confirmed(customer, version) => {
       was_switching = @ledger.placement(customer).stage is :switching
       @ledger.confirm_route(customer, version)
       if was_switching and @ledger.placement(customer).stage is :steady {
         @notices.push(:switched(customer))
+        @leave_written_off(now, customer)
       }
     }
     :heartbeat(server, heartbeat) => @monitor.hear(now, server, heartbeat)
@@ -553,6 +581,9 @@ fn Controller.begin_move(
   if need is :isolate(_) { @isolated[customer] = now }
   if need is :release(_) { @isolated.swap_remove(customer) }
   @notices.push(:moving(need, customer, set))
+
+  // The move may have given up on a new server that the client was never told to use.
+  @leave_written_off(now, customer)
 }
 
 // Why the same search failed before, if nothing since then could have made room.

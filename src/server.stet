@@ -1,6 +1,6 @@
 // The rules that a server follows.
 import ./fleet { CustomerId }
-import ./messages { Heartbeat, Order }
+import ./messages { Heartbeat, Order, Version }
 
 const restart_time = 2s
 
@@ -27,6 +27,11 @@ pub fn Server.obey(edit self, order: Order) -> Bool {
   if @orders.get(order.customer) is some(known) and known.version >= order.version { return true }
   @orders[order.customer] = order
   true
+}
+
+// An operator records an order to stop by hand, which works even while the server is down.
+pub fn Server.strike_off(edit self, customer: CustomerId, version: Version) {
+  @orders[customer] = Order { customer, version, accept: false }
 }
 
 // A server that's down sends and receives nothing.
@@ -115,5 +120,17 @@ test "a late order to start doesn't undo an order to stop" {
 
   expect server.obey(Order { customer, version: 2, accept: false })
   expect server.obey(start)
+  expect not server.accepts(customer)
+}
+
+test "a customer who is struck off stays so after a repair and a late order to start" {
+  customer = CustomerId(0)
+  start = Order { customer, version: 1, accept: true }
+  var server = Server()
+  expect server.obey(start)
+  server.break_down(1s)
+  server.strike_off(customer, 2)
+  server.repair()
+  expect server.tick(3s) is not none and server.obey(start)
   expect not server.accepts(customer)
 }

@@ -70,7 +70,7 @@ fn Simulation.apply(edit self, action: Action) {
     :join(customer) => @controller.join(customer)
     :add(server) => @controller.add(server)
     :retire(server) => @controller.retire(server)
-    :write_off(server) => @controller.write_off(server)
+    :write_off(server) => @controller.write_off(@now, server)
     :break_down(server) => @servers[server].break_down(@now)
     :repair(server) => @servers[server].repair()
     :attack(customer) => @clients[customer].is_attacking = true
@@ -78,6 +78,8 @@ fn Simulation.apply(edit self, action: Action) {
     :cut(node) => @network.cut(node)
     :reconnect(node) => @network.reconnect(node)
   }
+
+  @record_notices()
 }
 
 fn Simulation.run_until(edit self, time: Duration) {
@@ -164,8 +166,14 @@ fn Simulation.is_working(self, server: ServerId) -> Bool {
   @servers[server].is_up() and not @network.is_cut_off(:server(server))
 }
 
+// A written-off server may be running, or come back, and is never asked to drop anyone. So the
+// operator strikes off each customer who leaves it, or they'd share it without being counted.
 fn Simulation.record_notices(edit self) {
   for notice in @controller.take_notices() {
+    if notice is :drained(customer, server) and @controller.written_off.has(server) {
+      @servers[server].strike_off(customer, @controller.ledger.placement(customer).version)
+    }
+
     @timeline.push(Entry { at: @now, what: :notice(notice) })
   }
 }
