@@ -280,3 +280,61 @@ test "the dead and the returned come first in a review, in the order that they w
     40.00s  acme is replacing e1, by moving to e2 e3
     """)
 }
+
+fn timeline_of(lines: [Str]) -> Text {
+  section_of("Timeline", lines).lines().map(line => line.trim()).join("\n")
+}
+
+test "those who wait leave a written-off server in order of joining, and not of declaring" {
+  lines = [
+    "zone east e1\nzone west w1\nset-size 2\nmax-overlap 1\ndelay 10ms 10ms\nuntil 9s",
+    "at 1s join globex\ncustomers acme\nat 1s add zone west w2",
+    "at 2s add zone east e2 e3\nat 2s cut e1\nat 2s retire e1\nat 9s write-off e1",
+  ]
+  expect timeline_of(lines)
+    .ends_with("9.00s  * e1 is written off\n9.00s  acme has left e1\n9.00s  globex has left e1")
+}
+
+test "a write-off at 0 s lets go of a customer who is declared after it" {
+  lines = [
+    "zone east e1 e2 e3 e4 e5\nset-size 2\nmax-overlap 1\nuntil 0s",
+    "customers acme\nat 0s write-off e1\ncustomers globex",
+    "set globex e4 e5\nleaving globex e1\nset acme e2 e3\nleaving acme e1",
+  ]
+  expect timeline_of(lines)
+    == "0.00s  * e1 is written off\n0.00s  acme has left e1\n0.00s  globex has left e1"
+}
+
+test "several written-off servers are left in declared order, and others are still asked" {
+  // Acme's replacement makes e1 the last of the servers that it holds.
+  lines = [
+    "zone east e1 e2 e3 e4\nquarantine east q1 q2 q3\nset-size 3\nmax-overlap 1\ndelay 10ms 10ms",
+    "customers acme\nset acme e2 e3 e4\nat 0s retire e4\nat 1s attack acme",
+    "at 5s write-off e3\nat 5s write-off e1\nuntil 10s",
+  ]
+  expect timeline_of(lines).ends_with("""
+    7.00s  acme is being isolated on q1 q2 q3
+    7.27s  acme has switched to its new set
+    7.27s  acme has left e1
+    7.27s  acme has left e3
+    8.00s  nobody is suspect
+    9.27s  acme has left e2
+    """)
+}
+
+test "a written-off server that a client was never told to use is left as it's replaced" {
+  lines = [
+    "zone east e1\nzone west w1 w2\nset-size 2\nmax-overlap 1\ndelay 10ms 10ms",
+    "at 0s break e1\nat 0s retire w2\ncustomers acme\nat 1s add zone west w3\nat 1s join globex",
+    "at 2s add zone east e2\nat 2s write-off e1\nuntil 3s",
+  ]
+  expect timeline_of(lines).ends_with("""
+    2.00s  * e1 is written off
+    2.00s  acme is replacing e1, by moving to w1 e2
+    2.00s  acme has left e1
+    2.00s  globex is replacing e1, by moving to w3 e2
+    2.00s  globex has left e1
+    2.27s  acme has switched to its new set
+    2.27s  globex has switched to its new set
+    """)
+}

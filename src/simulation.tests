@@ -688,3 +688,37 @@ test "a start that's accepted is used exactly as it's given" (seed: u32) {
 
   expect start.audit.peak_overlap == most_shared
 }
+
+// They share e1, and e2 is the only spare.
+const one_spare = """
+  zone east e1 e2
+  zone west w1 w2
+  set-size 2
+  max-overlap 1
+  customers a b
+  set a e1 w1
+  set b e1 w2
+  """
+
+test "a written-off server that's running, or comes back, accepts nobody who has left" (seed: u32) {
+  fate = each("", "at 0s cut e1\nat 40s reconnect e1", "at 0s break e1\nat 40s repair e1")
+  end = run_lines([one_spare, bad_network, fate, "at 2s write-off e1"], seed)
+  expect end.route_of("a") == ["e2", "w1"] and end.route_of("b") == ["e2", "w2"]
+  expect end.is_working(ServerId(0)) and end.is_at_rest() and end.audit.peak_overlap == 1
+}
+
+test "a written-off server serves those who can't move, and takes no newcomer" {
+  end = run_lines([one_customer, "at 5s write-off e1\nat 6s join b"])
+  expect end.route_of("a") == ["e1", "e2"] and end.is_at_rest() and end.victims().is_empty()
+  expect end.controller.refusals.keys()
+    == [:replace(end.customer("a"), ServerId(0)), :place(end.customer("b"))]
+}
+
+test "a written-off server's earlier crash isn't held against those who stay on it" {
+  end = run_lines([
+    one_spare,
+    "at 0s break e1\nat 0s cut b\nat 1s write-off e1\nat 2s repair e1\nuntil 5s",
+  ])
+  expect end.route_of("b") == ["e1", "w2"]
+  expect end.controller.monitor.health(end.now, ServerId(0)) is :unknown
+}
