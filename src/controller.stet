@@ -1,4 +1,5 @@
-// The rules that the controller follows. It learns about the other nodes only from their messages.
+// The rules that the controller follows. It learns about the other nodes only from their messages,
+// apart from what the operator sees at a written-off server.
 import random { Rng }
 import ./fleet { CustomerId, Fleet, Pool, ServerId }
 import ./ledger { Ledger, holds_no_less, is_acceptable, is_quarantine }
@@ -48,6 +49,9 @@ pub type Controller {
   usable: Set<ServerId> = Set(),  // Those in service that were healthy at the latest review.
 
   pub readonly written_off: Set<ServerId> = Set(),
+
+  // Each written-off server that a customer's traffic has down, and that customer.
+  crashed_by: Map<ServerId, CustomerId> = Map(),
 
   // A server's entry stops mattering once it's retired.
   pub readonly presumed_dead: Set<ServerId> = Set(),
@@ -130,13 +134,37 @@ pub fn Controller.write_off(edit self, now: Duration, server: ServerId) {
   for customer in waiting { @leave_written_off(now, customer) }
 }
 
+// The operator says whose traffic has a written-off server down, if anyone's. Heartbeats can't
+// tell that from a server that has just burned out.
+pub fn Controller.note_inspection(
+  edit self,
+  now: Duration,
+  server: ServerId,
+  crashed_by: CustomerId?,
+) {
+  earlier = @crashed_by.swap_remove(server)
+  if crashed_by is some(customer) { @crashed_by[server] = customer }
+  if earlier is some(customer) { @leave_written_off(now, customer) }
+}
+
 // Has the customer leave each written-off server that it would otherwise wait for.
 fn Controller.leave_written_off(edit self, now: Duration, customer: CustomerId) {
   placement = @ledger.placement(customer)
   version = placement.version
-  servers =
-    placement.held.filter(server => @written_off.has(server) and placement.is_draining(server))
+  servers = placement.held.filter(server => {
+    @written_off.has(server)
+      and placement.is_draining(server)
+      and not @has_to_stay(customer, server)
+  })
+
   for server in servers.sorted() { @confirm_order(now, customer, server, version) }
+}
+
+// A customer stays counted on a server that it has down, if anyone needs that server. Otherwise it
+// could come to share another of theirs, and have both down at once.
+fn Controller.has_to_stay(self, customer: CustomerId, server: ServerId) -> Bool {
+  @crashed_by.get(server) == customer
+    and @ledger.placements.any(other => other.in_use.has(server) or other.target.has(server))
 }
 
 fn Controller.confirm_order(
@@ -191,9 +219,8 @@ pub fn Controller.unconfirmed(self) -> List<Message> {
     placement = @ledger.placement(customer)
     if placement.pending_route() is some(route) { messages.push(:route(customer, route)) }
     for server in placement.held {
-      if placement.order_for(customer, server) is some(order) {
-        messages.push(:order(server, order))
-      }
+      order = placement.order_for(customer, server) else continue
+      if order.accept or not @written_off.has(server) { messages.push(:order(server, order)) }
     }
   }
 

@@ -12,6 +12,9 @@ pub type Server {
   pub readonly orders: Map<CustomerId, Order> = Map(),
   last_crash: Duration? = none,
   power: Power = :up,
+
+  // The customer whose traffic has it down, until it's back up or breaks.
+  pub readonly crashed_by: CustomerId? = none,
 }
 
 pub fn Server.new() -> Server { Server {} }
@@ -44,6 +47,7 @@ pub fn Server.is_broken(self) -> Bool { @power is :broken }
 pub fn Server.tick(edit self, now: Duration) -> Heartbeat? {
   if @power is :restarting and @last_crash is some(crash) and now >= crash + restart_time {
     @power = :up
+    @crashed_by = none
   }
 
   if @is_up() { Heartbeat { sent_at: now, last_crash: @last_crash } } else { none }
@@ -56,6 +60,7 @@ pub fn Server.take_destructive_request(edit self, now: Duration, customer: Custo
   if @is_up() and @accepts(customer) {
     @power = :restarting
     @last_crash = now
+    @crashed_by = customer
   }
 }
 
@@ -63,6 +68,7 @@ pub fn Server.take_destructive_request(edit self, now: Duration, customer: Custo
 pub fn Server.break_down(edit self, now: Duration) {
   if @is_up() { @last_crash = now }
   @power = :broken
+  @crashed_by = none
 }
 
 pub fn Server.repair(edit self) {

@@ -70,8 +70,14 @@ fn Simulation.apply(edit self, action: Action) {
     :join(customer) => @controller.join(customer)
     :add(server) => @controller.add(server)
     :retire(server) => @controller.retire(server)
-    :write_off(server) => @controller.write_off(@now, server)
-    :break_down(server) => @servers[server].break_down(@now)
+    :write_off(server) => {
+      @controller.note_inspection(@now, server, @servers[server].crashed_by)
+      @controller.write_off(@now, server)
+    }
+    :break_down(server) => {
+      @servers[server].break_down(@now)
+      @inspect_if_written_off(server)
+    }
     :repair(server) => @servers[server].repair()
     :attack(customer) => @clients[customer].is_attacking = true
     :calm(customer) => @clients[customer].is_attacking = false
@@ -117,8 +123,10 @@ fn Simulation.deliver(edit self, message: Message) {
       @clients[customer].follow(route)
       @network.send(@now, :route_confirmed(customer, route.version))
     }
-    :destructive_request(customer, server) =>
+    :destructive_request(customer, server) => {
       @servers[server].take_destructive_request(@now, customer)
+      @inspect_if_written_off(server)
+    }
     :order_confirmed(_, _, _) | :route_confirmed(_, _) | :heartbeat(_, _) => {
       @controller.receive(@now, message)
       @record_notices()
@@ -143,8 +151,11 @@ fn Simulation.run_tick(edit self) {
   // Otherwise a server under attack could go down again in no time, and never hear an order.
   @deliver_until(@now)
   for server: ServerId, _ in @controller.fleet.servers {
-    heartbeat = @servers[server].tick(@now) else continue
-    @network.send(@now, :heartbeat(server, heartbeat))
+    if @servers[server].tick(@now) is some(heartbeat) {
+      @network.send(@now, :heartbeat(server, heartbeat))
+    }
+
+    @inspect_if_written_off(server)
   }
 
   @audit_routes()
@@ -164,6 +175,13 @@ fn Simulation.audit_routes(edit self) {
 
 fn Simulation.is_working(self, server: ServerId) -> Bool {
   @servers[server].is_up() and not @network.is_cut_off(:server(server))
+}
+
+// The operator watches each written-off server, and tells the controller whose traffic has it down.
+fn Simulation.inspect_if_written_off(edit self, server: ServerId) {
+  if not @controller.written_off.has(server) { return }
+  @controller.note_inspection(@now, server, @servers[server].crashed_by)
+  @record_notices()
 }
 
 // A written-off server may be running, or come back, and is never asked to drop anyone. So the

@@ -722,3 +722,68 @@ test "a written-off server's earlier crash isn't held against those who stay on 
   expect end.route_of("b") == ["e1", "w2"]
   expect end.controller.monitor.health(end.now, ServerId(0)) is :unknown
 }
+
+// A crashes w1 as it moves to e2. If it left w1 at once, b could move to e2 and w1, with both down.
+const crashed_on_the_way_out = """
+  zone east e1 e2
+  zone west w1
+  zone north n1
+  set-size 2
+  max-overlap 1
+  customers a b
+  set a w1 n1
+  set b e1 w1
+  at 3s attack a
+  at 3s retire e1
+  at 3s retire n1
+  at 3s write-off w1
+  until 8s
+  """
+
+test "a write-off doesn't let an attacker take down all of a neighbor's servers" (seed: u32) {
+  expect run_lines([crashed_on_the_way_out], seed).victims() == ["a"]
+}
+
+// When a leaves w1, which it has down from 3.01 s to 5.25 s. It switches at 3.27 s.
+fn attacker_leaves_at(events: Str) -> Duration? {
+  end = run_lines([crashed_on_the_way_out, "delay 10ms 10ms", events])
+  end.timeline.first_where(
+    entry => entry.what == :notice(:drained(end.customer("a"), ServerId(2)))
+  )?.at
+}
+
+test attacker_leaves_at {
+  ""                                        => 5250ms
+  "at 4s cut w1"                            => 5250ms
+  "at 4s write-off w1"                      => 5250ms
+  "at 4100ms break w1"                      => 4100ms
+  "at 3100ms break w1\nat 3200ms repair w1" => 3270ms
+}
+
+test "a written-off server isn't asked to drop the customer who has it down" {
+  end = run_lines([crashed_on_the_way_out.replace("until 8s", "until 5s")])
+  expect end.controller.ledger.placement(end.customer("a")).is_draining(ServerId(2))
+  expect end.controller.unconfirmed().is_empty()
+}
+
+test "a bystander leaves a written-off server that an attacker has down" {
+  end = run_lines([one_spare, "at 7s attack b\nat 7s write-off e1\nuntil 8s"])
+  expect end.servers[ServerId(0)].crashed_by == end.customer("b")
+  expect end.notices().has(:drained(end.customer("a"), ServerId(0)))
+}
+
+// Late requests could otherwise crash it, and that would be held against those who are still on it.
+test "nobody can crash a written-off server after leaving it" {
+  var end = run_lines([one_spare, "at 0s cut b\nat 1s write-off e1\nuntil 2s"])
+  end.deliver(:destructive_request(end.customer("a"), ServerId(0)))
+  expect end.route_of("b") == ["e1", "w2"] and end.servers[ServerId(0)].is_up()
+}
+
+test "an attacker stops waiting for a written-off server once nobody else needs it" {
+  end = run_lines([
+    one_spare,
+    "delay 10ms 10ms\nat 0s add zone east e3\nat 3s attack a\nat 3s write-off e1\nuntil 3600ms",
+  ])
+  expect end.servers[ServerId(0)].crashed_by == end.customer("a")
+  expect end.is_at_rest()
+}
