@@ -48,4 +48,4 @@
 - The set size, the zone limit and keeping to one pool are about a set, so a `leaving` line can name any number of servers, in any zones and both pools. A `leaving` with no `set` is a bad scenario. A worst day lists the set's servers before those that it started out leaving.
 - The limits are only judged once the scenario has no other mistake. A failed line's message gives every rule that it breaks, and for each, the first customer in declared order that it clashes with. A `leaving` whose `set` failed isn't judged any further.
 - A customer who is named in any refusal, even one to isolate or release it, isn't also listed as waiting to move.
-- `--state` writes `dead` for the servers that really are broken, whatever the controller thinks. So one that has only just broken starts the next run presumed dead, and one that was only cut off, or is restarting, starts it healthy. Suspicions and recent crashes aren't carried forward, and probation starts again.
+- `--state` writes `dead` for the servers that really are broken, whatever the controller thinks. So one that has only just broken starts the next run presumed dead, and one that was only cut off, or is restarting, starts it healthy. Suspicions and recent crashes aren't carried forward, and probation starts again. So an attacker that's still counted on a written-off server leaves it at 0 s of the next run.

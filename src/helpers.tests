@@ -111,6 +111,23 @@ pub fn turmoil_with_start(seed: Int, attackers: [Str], servers_break: Bool) -> T
   lines.join("\n")
 }
 
+// Turmoil, from a random start or none, in which some servers are written off in whatever state.
+pub fn turmoil_with_write_offs(seed: Int, attackers: [Str], servers_break: Bool) -> Text {
+  var rng = random.stream(seed, 2)
+  var text = if rng.chance(0.5) {
+    turmoil_with_start(seed, attackers, servers_break)
+  } else {
+    turmoil(seed, attackers, servers_break)
+  }
+
+  servers = parse(text).fleet.servers
+  for _ in 0..rng.between(1, 6) {
+    text.add("\nat {rng.below(60_000)}ms write-off {servers[rng.below(servers.size)].name}")
+  }
+
+  text
+}
+
 // A random run that's stopped while it's still in turmoil.
 pub fn interrupted_run(seed: u32) -> Simulation {
   interrupt(turmoil(seed, ["a", "b", "c"], servers_break: true), seed)

@@ -16,6 +16,7 @@ type Model {
   now: Duration = 0s,
   joined: List<CustomerId> = [],
   in_service: List<ServerId> = [],
+  written_off: Map<ServerId, List<CustomerId>> = Map(),  // For each, who has it down, if anyone.
   heard_at: Map<ServerId, Duration> = Map(),
   unheard_since: Map<ServerId, Duration> = Map(),  // When each server's count of 30 s began.
   dead: Map<ServerId, Bool> = Map(),               // For each, whether it has been heard since.
@@ -126,6 +127,52 @@ fn Model.terms(self, need: Need) -> (List<CustomerId>, List<ServerId>, List<Serv
   }
 }
 
+// Has the customer leave each written-off server that it no longer needs, unless it has that server
+// down and somebody else does need it.
+fn Model.leave_written_off(edit self, customer: CustomerId, edit expected: List<Notice>) {
+  for server in all_servers(@fleet) {
+    culprits = @written_off.get(server) else continue
+    users = @joined.filter(other => {
+      placement = @ledger.placement(other)
+      ([placement.target, placement.route] + placement.older_routes).any(set => set.has(server))
+    })
+
+    if not @ledger.placement(customer).held.has(server) or users.has(customer) { continue }
+    if culprits.has(customer) and not users.is_empty() { continue }
+    @ledger.confirm_order(customer, server, @ledger.placement(customer).version)
+    @left_at[server] = @now
+    expected.push(:drained(customer, server))
+  }
+}
+
+fn Model.write_off(edit self, edit controller: Controller, server: ServerId) {
+  controller.write_off(@now, server)
+  @in_service.retain(other => other != server)
+  _ = @written_off.get_or_insert(server, [])
+  var expected = List<Notice>()
+  for customer in copy @joined {
+    if @ledger.placement(customer).is_draining(server) {
+      @leave_written_off(customer, edit expected)
+    }
+  }
+
+  expect controller.take_notices() == expected
+}
+
+// Has the operator find each written-off server down from one customer's traffic, or not.
+fn Model.inspect(edit self, edit controller: Controller, edit rng: Rng) {
+  var expected = List<Notice>()
+  for server, earlier in copy @written_off {
+    culprits =
+      @joined.filter(customer => @ledger.placement(customer).held.has(server) and rng.chance(0.5))
+    controller.note_inspection(@now, server, culprits.first())
+    @written_off[server] = culprits.first_items(1)
+    for customer in earlier { @leave_written_off(customer, edit expected) }
+  }
+
+  expect controller.take_notices() == expected
+}
+
 // Meets the need as the controller says that it did, if there's any way to meet it.
 fn Model.meet(edit self, need: Need, said: [Notice], edit expected: List<Notice>) -> Bool {
   (customers, keep, candidates) = @terms(need)
@@ -140,6 +187,7 @@ fn Model.meet(edit self, need: Need, said: [Notice], edit expected: List<Notice>
     if need is :isolate(_) { @calm_reviews[customer] = 0 }
     if need is :release(_) { @calm_reviews.swap_remove(customer) }
     expected.push(:moving(need, customer, set))
+    @leave_written_off(customer, edit expected)
   }
 
   true
@@ -200,6 +248,7 @@ fn Model.confirm(edit self, edit controller: Controller, message: Message) {
     controller.receive(@now, :order_confirmed(server, order.customer, order.version))
     @ledger.confirm_order(order.customer, server, order.version)
     if not order.accept {
+      expect not @written_off.has(server)
       @left_at[server] = @now
       expected.push(:drained(order.customer, server))
     }
@@ -209,6 +258,7 @@ fn Model.confirm(edit self, edit controller: Controller, message: Message) {
     controller.receive(@now, :route_confirmed(customer, route.version))
     @ledger.confirm_route(customer, route.version)
     expected.push(:switched(customer))
+    @leave_written_off(customer, edit expected)
   }
 
   expect controller.take_notices() == expected
@@ -255,7 +305,12 @@ fn Model.draw_start(edit self, servers: [ServerId], edit rng: Rng) -> Start {
 // Three minutes in a tight fleet, with a review each second. Nodes are cut off for long stretches,
 // so moves hang at every stage. With long outages, servers often stay away until they're presumed
 // dead, and at times the controller hears none of them.
-fn compare_with_model(edit rng: Rng, long_outages: Bool, given_start: Bool = false) {
+fn compare_with_model(
+  edit rng: Rng,
+  long_outages: Bool,
+  given_start: Bool = false,
+  write_offs: Bool = false,
+) {
   var fleet = fleet_of([5, 5, 3], 5)
   for edit machine in fleet.servers {
     if rng.chance(0.45) { machine.pool = :quarantine }
@@ -288,6 +343,15 @@ fn compare_with_model(edit rng: Rng, long_outages: Bool, given_start: Bool = fal
 
     if rng.chance(0.02) and not model.in_service.is_empty() {
       controller.retire(model.in_service.remove(rng.below(model.in_service.size)))
+    }
+
+    if write_offs {
+      arrived = all_servers(fleet).filter(server => not waiting.has(server))
+      if rng.chance(0.04) {
+        model.write_off(edit controller, arrived[rng.below(arrived.size)])
+      }
+
+      model.inspect(edit controller, edit rng)
     }
 
     if rng.chance(0.2) and model.joined.size < fleet.customers.size {
@@ -347,4 +411,14 @@ test "the controller keeps to the plain rules while servers are presumed dead an
 test "the controller keeps to the plain rules from a given start" (seed: u32) {
   var rng = random.new(seed)
   compare_with_model(edit rng, long_outages: seed % 2 == 0, given_start: true)
+}
+
+test "the controller keeps to the plain rules as servers are written off" (seed: u32) {
+  var rng = random.new(seed)
+  compare_with_model(
+    edit rng,
+    long_outages: seed % 2 == 0,
+    given_start: seed % 4 < 2,
+    write_offs: true,
+  )
 }

@@ -1,5 +1,5 @@
 import sim
-import ./helpers { panics, turmoil, turmoil_with_start }
+import ./helpers { panics, turmoil, turmoil_with_start, turmoil_with_write_offs }
 import ./messages { Order }
 import ./scenario { parse }
 import ./worst_day { worst_day }
@@ -786,4 +786,30 @@ test "an attacker stops waiting for a written-off server once nobody else needs 
   ])
   expect end.servers[ServerId(0)].crashed_by == end.customer("a")
   expect end.is_at_rest()
+}
+
+test "whatever is written off, a lone attacker leaves the others a server up, and none is isolated" (
+  seed: u32,
+) {
+  text = turmoil_with_write_offs(seed, ["a"], servers_break: false)
+  expect_others_are_spared(text + "\nat {seed % 30}s attack a", seed)
+}
+
+test "after any turmoil with write-offs, each need has been met or is being refused" (seed: u32) {
+  text = turmoil_with_write_offs(seed, ["a", "b", "c"], servers_break: true)
+  expect_needs_are_answered(run_lines([text], seed))
+}
+
+test "a written-off server accepts only those it counts, and only its attacker waits for it" (
+  seed: u32,
+) {
+  _ = watch(turmoil_with_write_offs(seed, ["a", "b", "c"], servers_break: true), seed, seen => {
+    for server in seen.controller.written_off {
+      for customer in seen.controller.customers {
+        placement = seen.controller.ledger.placement(customer)
+        expect placement.held.has(server) or not seen.servers[server].accepts(customer)
+        expect not placement.is_draining(server) or seen.servers[server].crashed_by == customer
+      }
+    }
+  })
 }

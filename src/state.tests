@@ -1,5 +1,5 @@
-import ./helpers { interrupt, interrupted_run, turmoil_with_start }
-import ./scenario { parse }
+import ./helpers { interrupt, interrupted_run, turmoil_with_start, turmoil_with_write_offs }
+import ./scenario { Scenario, parse }
 import ./simulation
 
 const limits = "set-size 1\nmax-overlap 0\nmax-per-zone 1\n"
@@ -104,12 +104,13 @@ fn expect_round_trip(end: Simulation) {
 
   next = simulation.run(parse(text + "until 0s"), 1)
   expect standings(next) == standings(end) and state(next) == text
+  expect next.controller.written_off == end.controller.written_off
   expect next.controller.in_service == end.controller.in_service
   for server: ServerId, machine in end.controller.fleet.servers {
     expect next.servers[server].is_broken() == end.servers[server].is_broken()
 
     // Switching off a server that's marked as empty harms nobody.
-    if text.contains("retire {machine.name} # empty\n") {
+    if text.contains(" {machine.name} # empty\n") {
       expect end.servers[server].orders.all((_, order) => not order.accept)
       expect end.clients.items.all(client => not client.route.servers.has(server))
     }
@@ -122,4 +123,41 @@ test "whenever a run stops, its state starts everyone where they were" (seed: u3
 
 test "a run from a given start can be carried forward too" (seed: u32) {
   expect_round_trip(interrupt(turmoil_with_start(seed, ["a", "b", "c"], servers_break: true), seed))
+}
+
+// Whether a customer's own crash is keeping it on a written-off server.
+fn has_attacker_waiting(run: Simulation) -> Bool {
+  run.controller.written_off.any(server => {
+    run.servers[server].crashed_by is some(customer)
+      and run.controller.ledger.placement(customer).is_draining(server)
+  })
+}
+
+test "a run with write-offs can be carried forward" (seed: u32) {
+  end = interrupt(turmoil_with_write_offs(seed, ["a", "b", "c"], servers_break: true), seed)
+  if not has_attacker_waiting(end) { expect_round_trip(end) }
+
+  // A crash isn't carried forward, so such an attacker is only counted until the write-offs at 0 s.
+  next = parse(state(end) catch _ { return })
+  events = next.events.filter(event => event.action is not :write_off(_))
+  expect standings(simulation.run(Scenario { ..next, events, until: 0s }, 1)) == standings(end)
+}
+
+test "an attacker who is still counted on a written-off server leaves it as the next run starts" {
+  lines = """
+    zone z s1 s2 s3
+    set-size 2
+    max-overlap 1
+    customers a b
+    set a s1 s2
+    set b s1 s3
+    at 6s attack a
+    at 6s add zone y s5
+    at 6s write-off s1
+    until 7s
+    """
+  end = simulation.run(parse(lines), 1)
+  text = state(end)
+  expect text.ends_with("set a s2 s5\nleaving a s1\nset b s1 s3\nat 0s write-off s1\n")
+  expect state(simulation.run(parse(text + "until 0s"), 1)) == text.replace("leaving a s1\n", "")
 }
