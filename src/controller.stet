@@ -82,6 +82,9 @@ pub type Controller {
     is_in_pool(@ledger, target_of(@ledger, customer), @isolated.has(customer))
   }
 
+  // A written-off server stays retired.
+  claim every server in @written_off { not @in_service.has(server) }
+
   // Remembered refusals rely on this. Until `openings` rises, nobody lets go of a server and no
   // other server becomes usable, so no set can become acceptable (see `more_held_is_never_easier`).
   claim every method {
@@ -114,24 +117,45 @@ pub fn Controller.new(take fleet: Fleet, start: Start, take rng: Rng) -> Control
 
 pub fn Controller.join(edit self, customer: CustomerId) { @customers.push(customer) }
 
-pub fn Controller.add(edit self, server: ServerId) { @in_service.add(server) }
+pub fn Controller.add(edit self, server: ServerId) {
+  require not @written_off.has(server)
+
+  @in_service.add(server)
+}
 
 // A retired server gets no new customers, and serves the ones it has until they've moved.
 pub fn Controller.retire(edit self, server: ServerId) { @in_service.swap_remove(server) }
 
 // Retires the server, and stops waiting for it to drop anyone.
 pub fn Controller.write_off(edit self, now: Duration, server: ServerId) {
+  claim @written_off.has(server)
+
+  // Everyone who was waiting for it has left, unless they have to stay.
+  claim every customer: CustomerId { not is_due_to_leave(self, customer, server) }
+
   @retire(server)
   @written_off.add(server)
 
   var waiting = List<CustomerId>()
   for index, placement in @ledger.placements {
+    invariant every customer: CustomerId {
+      if Int(customer) < index and is_due_to_leave(self, customer, server) { waiting.has(customer) }
+    }
+
     if placement.is_draining(server) { waiting.push(CustomerId(index)) }
   }
 
   // At 0 s, some of the start's customers may be yet to join, which they do in order of their ids.
   waiting.sort_by(customer => @customers.find(customer) else @customers.size)
-  for customer in waiting { @leave_written_off(now, customer) }
+  for at, leaver in waiting {
+    invariant every customer: CustomerId {
+      if is_due_to_leave(self, customer, server) {
+        waiting.has(customer) and not waiting[..at].has(customer)
+      }
+    }
+
+    @leave_written_off(now, leaver)
+  }
 }
 
 // The operator says whose traffic has a written-off server down, if anyone's. Heartbeats can't
@@ -142,6 +166,12 @@ pub fn Controller.note_inspection(
   server: ServerId,
   crashed_by: CustomerId?,
 ) {
+  // Whoever had it down leaves it now, unless it still has to stay.
+  claim @crashed_by.get(server) == crashed_by
+  claim if (old @crashed_by).get(server) is some(customer) {
+    not is_due_to_leave(self, customer, server)
+  }
+
   earlier = @crashed_by.swap_remove(server)
   if crashed_by is some(customer) { @crashed_by[server] = customer }
   if earlier is some(customer) { @leave_written_off(now, customer) }
@@ -149,6 +179,16 @@ pub fn Controller.note_inspection(
 
 // Has the customer leave each written-off server that it would otherwise wait for.
 fn Controller.leave_written_off(edit self, now: Duration, customer: CustomerId) {
+  // It leaves just those that are due, and the monitor is told when.
+  claim every server: ServerId {
+    is_due = is_due_to_leave(old self, customer, server)
+    held_by(@ledger, customer).has(server)
+        == (held_by(old @ledger, customer).has(server) and not is_due)
+      and @monitor.left_at(server) == if is_due { now } else { (old @monitor).left_at(server) }
+  }
+
+  claim keeps_moves(old @ledger, @ledger, customer)
+
   placement = @ledger.placement(customer)
   version = placement.version
   servers = placement.held.filter(server => {
@@ -157,12 +197,33 @@ fn Controller.leave_written_off(edit self, now: Duration, customer: CustomerId) 
       and not @has_to_stay(customer, server)
   })
 
-  for server in servers.sorted() { @confirm_order(now, customer, server, version) }
+  in_order = servers.sorted()
+  prove every server: ServerId {
+    in_order.has(server) == is_due_to_leave(self, customer, server)
+  }
+
+  prove is_distinct(in_order)
+  for at, left in in_order {
+    invariant keeps_moves(old @ledger, @ledger, customer)
+    invariant every server: ServerId {
+      is_done = in_order[..at].has(server)
+      held_by(@ledger, customer).has(server)
+          == (held_by(old @ledger, customer).has(server) and not is_done)
+        and @monitor.left_at(server) == if is_done { now } else { (old @monitor).left_at(server) }
+    }
+
+    prove @ledger.placement(customer).is_draining(left)
+    @confirm_order(now, customer, left, version)
+  }
 }
 
 // A customer stays counted on a server that it has down, if anyone needs that server. Otherwise it
 // could come to share another of theirs, and have both down at once.
 fn Controller.has_to_stay(self, customer: CustomerId, server: ServerId) -> Bool {
+  claim result
+    == (@crashed_by.get(server) == customer
+      and any other in @ledger.placements { is_needed_by(other, server) })
+
   @crashed_by.get(server) == customer
     and @ledger.placements.any(other => other.in_use.has(server) or other.target.has(server))
 }
@@ -174,6 +235,16 @@ fn Controller.confirm_order(
   server: ServerId,
   version: Version,
 ) {
+  // A customer who was waiting for this very drop leaves that server, and no other.
+  spec before = (old @ledger).placement(customer)
+  claim if before.is_draining(server) and before.version == version {
+    keeps_moves(old @ledger, @ledger, customer) and every other: ServerId {
+      held_by(@ledger, customer).has(other) == (before.held.has(other) and other != server)
+        and @monitor.left_at(other)
+          == if other == server { now } else { (old @monitor).left_at(other) }
+    }
+  }
+
   was_draining = @ledger.placement(customer).is_draining(server)
   @ledger.confirm_order(customer, server, version)
   if was_draining and not @ledger.placement(customer).held.has(server) {
@@ -191,6 +262,13 @@ pub fn Controller.receive(edit self, now: Duration, message: Message) {
     every server in before.held {
       @ledger.placements[index].held.has(server) or @monitor.left_at(server) == now
     }
+  }
+
+  // A customer who switches doesn't go on to wait for a written-off server, unless it has to stay.
+  claim if message is :route_confirmed(customer, _)
+      and is_moving(old @ledger, customer)
+      and not is_moving(@ledger, customer) {
+    every server: ServerId { not is_due_to_leave(self, customer, server) }
   }
 
   // A server counts as heard from the moment that a heartbeat arrives.
@@ -214,6 +292,11 @@ pub fn Controller.receive(edit self, now: Duration, message: Message) {
 
 // Every order and route that hasn't been confirmed. They're sent again and again until they are.
 pub fn Controller.unconfirmed(self) -> List<Message> {
+  // A written-off server is never asked to drop anyone.
+  claim every message in result {
+    if message is :order(server, order) { order.accept or not @written_off.has(server) }
+  }
+
   var messages = List<Message>()
   for customer in @customers {
     placement = @ledger.placement(customer)
@@ -283,6 +366,13 @@ pub fn Controller.review(edit self, now: Duration) {
       == (@in_service.has(server) and (old @monitor).evidence(now).healthy.has(server))
   }
 
+  // A written-off server gets no new customers.
+  claim every server in @written_off {
+    every customer: CustomerId {
+      if target_of(@ledger, customer).has(server) { target_of(old @ledger, customer).has(server) }
+    }
+  }
+
   // Both clocks are looked at in every review, and an isolation that's due is attempted.
   claim Controller.restart_probations called and Controller.isolation_due called
   claim after Controller.isolation_due returned some(due) { Controller.attempt(need: due) called }
@@ -326,6 +416,7 @@ fn Controller.meet_needs(edit self, now: Duration, earlier: Map<Need, Refusal>) 
   claim keeps_isolation(old @isolated, @isolated, now)
   claim every customer in @customers { is_answered(self, customer) }
   claim every customer in @customers { is_seen_to(self, now, customer) }
+  claim adds_only(@usable, old @ledger, @ledger)
 
   for customer in copy @customers { @meet_first_need(now, customer, earlier) }
 }
@@ -342,6 +433,7 @@ fn Controller.meet_first_need(
     if is_answered(old self, other) { is_answered(self, other) }
   }
 
+  claim adds_only(@usable, old @ledger, @ledger)
   claim is_seen_to(self, now, customer)
   claim every other: CustomerId {
     if is_seen_to(old self, now, other) { is_seen_to(self, now, other) }
@@ -604,6 +696,8 @@ fn Controller.begin_move(
     other == customer or is_left_alone(old @ledger, @ledger, other)
   }
 
+  claim every server: ServerId { not is_due_to_leave(self, customer, server) }
+
   if not @ledger.try_move(customer, set) { panic("the search only proposes acceptable sets") }
   if need is :isolate(_) { @isolated[customer] = now }
   if need is :release(_) { @isolated.swap_remove(customer) }
@@ -770,6 +864,45 @@ spec fn is_moving(ledger: Ledger, customer: CustomerId) -> Bool {
 
 spec fn is_left_alone(before: Ledger, after: Ledger, customer: CustomerId) -> Bool {
   identical(after.placements.get(Int(customer)), before.placements.get(Int(customer)))
+}
+
+// Each server that's new to anyone's set is one of these.
+spec fn adds_only(usable: Set<ServerId>, before: Ledger, after: Ledger) -> Bool {
+  every customer: CustomerId {
+    every server in target_of(after, customer) {
+      usable.has(server) or target_of(before, customer).has(server)
+    }
+  }
+}
+
+// The customer is only waiting for this written-off server's drop, and doesn't have it down while
+// somebody needs it.
+spec fn is_due_to_leave(controller: Controller, customer: CustomerId, server: ServerId) -> Bool {
+  placement = controller.ledger.placements.get(Int(customer)) else return false
+  controller.written_off.has(server)
+    and placement.held.has(server)
+    and not is_needed_by(placement, server)
+    and (controller.crashed_by.get(server) != customer
+      or every other in controller.ledger.placements { not is_needed_by(other, server) })
+}
+
+spec fn is_needed_by(placement: Placement, server: ServerId) -> Bool {
+  placement.in_use.has(server) or placement.target.has(server)
+}
+
+// Everyone's move stands where it did, and only this customer's old servers may have changed.
+spec fn keeps_moves(before: Ledger, after: Ledger, customer: CustomerId) -> Bool {
+  after.placements.size == before.placements.size and every index, was in before.placements {
+    placement = after.placements[index]
+    if index == Int(customer) {
+      placement.version == was.version
+        and placement.stage == was.stage
+        and placement.target == was.target
+        and placement.in_use == was.in_use
+    } else {
+      identical(placement, was)
+    }
+  }
 }
 
 // Each server in the set is usable, or is one of the other members that a replacement keeps.

@@ -23,6 +23,11 @@ pub type World {
   route_confirmations: List<Version> = [],
   // Whether the server is still down from this customer's traffic.
   is_crashed_by_customer: Bool = false,
+  has_broken_since_crash: Bool = false,
+  is_written_off: Bool = false,
+  // Whether it's written off, and no other customer is using it or moving to it. That's for good,
+  // since it gets no new ones.
+  is_deserted: Bool = false,
 }
   // A server only accepts a customer while the controller counts it toward the overlap limit.
   claim if @server.accepts(@customer) { @placement.held.has(@server_id) }
@@ -40,12 +45,19 @@ pub type World {
   claim if @placement.stage is :steady { @client.route.servers == @placement.route }
 
   // A server that the customer has crashed counts toward its overlap until it's back up. So all
-  // that one customer has down at any time is among the servers that it holds.
+  // that one customer has down at any time is among the servers that it holds, apart from any that
+  // are written off and have since broken or been deserted.
   claim if @is_crashed_by_customer {
-    not @server.is_up() and @server.accepts(@customer) and @placement.held.has(@server_id)
+    not @server.is_up()
+      and ((@server.accepts(@customer) and @placement.held.has(@server_id))
+        or (@is_written_off and (@has_broken_since_crash or @is_deserted)))
   }
 
   // The rest say why no step can break those.
+  claim if @is_crashed_by_customer and not @has_broken_since_crash {
+    @server.crashed_by == @customer
+  }
+  claim @is_written_off or not @is_deserted
   claim @placement.version >= 0
     and is_sound_order_history(@placement, @server, @customer, @server_id, @orders)
   claim every version in @order_confirmations { 1 <= version <= version_at(@server, @customer) }
@@ -183,6 +195,18 @@ pub fn World.deliver_order_about_another_customer(edit self, order: Order) {
   if order.customer != @customer { _ = @server.obey(order) }
 }
 
+pub fn World.write_off(edit self) { @is_written_off = true }
+
+pub fn World.desert(edit self) { @is_deserted = @is_written_off }
+
+// The customer leaves without the server's confirmation, and the operator strikes it off.
+pub fn World.leave_written_off(edit self) {
+  if not @is_written_off or not @placement.is_draining(@server_id) { return }
+  if @server.crashed_by == @customer and not @is_deserted { return }
+  @placement.confirm_order(@server_id, @placement.version)
+  @server.strike_off(@customer, @placement.version)
+}
+
 pub type Upset = attack(CustomerId) | break_down | repair | tick
 
 pub fn World.upset_server(edit self, now: Duration, upset: Upset) {
@@ -196,7 +220,10 @@ pub fn World.upset_server(edit self, now: Duration, upset: Upset) {
 
   if was_up != @server.is_up() {
     @is_crashed_by_customer = was_up and upset == :attack(@customer)
+    @has_broken_since_crash = false
   }
+
+  if upset is :break_down { @has_broken_since_crash = true }
 }
 
 // The claims would say little if the steps couldn't get anywhere.
@@ -249,5 +276,23 @@ test "the steps can take a customer off a server that it starts out leaving" {
   world.send_order()
   world.deliver_order(0)
   world.deliver_order_confirmation(0)
+  expect not world.server.accepts(customer) and world.placement.held == [ServerId(1)]
+}
+
+test "the steps can take a customer off a written-off server, once its own crash can't matter" {
+  customer = CustomerId(0)
+  var world = World.already_on(customer, ServerId(0), 1, [ServerId(1)], [ServerId(0)])
+  world.upset_server(0s, :attack(customer))
+  world.write_off()
+  world.leave_written_off()
+  expect world.placement.held.has(ServerId(0))
+
+  if each(true, false) {
+    world.desert()
+  } else {
+    world.upset_server(2s, each(Upset.tick, :break_down))
+  }
+
+  world.leave_written_off()
   expect not world.server.accepts(customer) and world.placement.held == [ServerId(1)]
 }
