@@ -45,3 +45,8 @@ grep -q '^at 0s retire east1 # empty$' state.txt
 [ "$(grep -c ' would take down ' out)" = 10000 ]
 grep -q '20.00s  c7 is cleared' out
 grep -q 'ever shared: 1 ' out
+
+# Writing off the dead server lets go of everyone who was still counted on it, there and then.
+{ cat state.txt; printf 'at 1s write-off west1\nuntil 1s\n'; } | "$PROGRAM" - > out
+[ "$(grep -c '1.00s  c[0-9]* has left west1$' out)" = "$(grep -c '^leaving c[0-9]* west1$' state.txt)" ]
+[ "$(grep -c 'still counted on' out)" = 0 ]
