@@ -3,7 +3,7 @@
 ## Open questions about the spec
 1. **What should `write-off` do to a server that hasn't really burned out?** It may be running, only cut off, or repaired later. If customers just left it in the records, it would go on accepting them, and one attacker could take down or incriminate a neighbor who is still on it, against rules 1, 2 and 6. For now, the operator is taken to look after a written-off server by hand, without the network:
    - Each customer who leaves it is struck off the server itself, so it never accepts that customer again.
-   - A customer whose own traffic has it down doesn't leave while someone else is using it or moving to it, until it's back up or breaks. That's at most 2.25 s, and is the one case in which `has left` comes later than the ticket says.
+   - A customer whose own traffic has it down doesn't leave while someone else is using it or moving to it, until it's back up, breaks or is no longer needed. That's at most 2.25 s, and is the one case in which `has left` comes later than the ticket says.
 
    If operators can't do that, should a write-off switch the server off for good, or be refused unless the server is broken?
 

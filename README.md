@@ -41,6 +41,7 @@ A scenario has one statement on each line, and `#` starts a comment. Declare a n
 | `at 10s join NAME...` | New customers |
 | `at 10s add zone ZONE SERVER...`, `at 10s add quarantine ZONE SERVER...` | New servers |
 | `at 10s retire SERVER` | The server keeps working until its customers have been moved |
+| `at 10s write-off SERVER` | The server is retired, and nobody waits for it to confirm a drop. See below |
 | `at 10s attack CUSTOMER`, `at 30s calm CUSTOMER` | The customer starts or stops crashing the servers that it uses |
 | `at 10s break SERVER`, `at 30s repair SERVER` | The server dies, or comes back |
 | `at 10s cut NAME`, `at 30s reconnect NAME` | A server, a customer or `controller` loses or regains the network |
@@ -53,6 +54,17 @@ The `set` and `leaving` lines are judged in order, each with the earlier ones th
     tenants: line 5: globex breaks the overlap limit of 1 with acme
     tenants: line 8: hooli's set breaks the zone limit of 1
 
+### Writing off a server
+A server that has burned out never confirms a drop, so its customers stay `still counted on` it, and may have no room to move. `write-off` ends that. It works in either pool, retires the server if it isn't retired yet, and can be repeated. From then on the server isn't asked to drop anyone, and a customer leaves it at the moment that it would begin to wait:
+
+- Those who are already waiting leave right after the event, in order of joining.
+- One who is using it leaves on confirming a set without it. Until then it's counted there, also if its replacement is refused.
+- One who leaves several at once leaves them in declared order.
+
+Refused moves are tried again in the next review. A server that a customer has left is no longer in its set or its worst day, and doesn't add to the summary's overlap.
+
+**If the server is still alive,** or comes back, the limits depend on the operator, who is taken to do two things by hand. Each customer who leaves is struck off the server itself, so it can't crash it later. And a customer whose own traffic has the server down, while another is using it or moving to it, stays counted until it's back up, breaks or is no longer needed. That takes at most 2.25 s. Without that wait, one attacker could have all of a neighbor's servers down at once.
+
 ### Carrying a run forward
 With `--state`, it prints a scenario that starts where the run ended, in place of the report:
 
@@ -63,28 +75,29 @@ With `--state`, it prints a scenario that starts where the run ended, in place o
 3. One `customers` line, in order of joining, if there are any.
 4. Each one's `set`, if it has one, and then its `leaving`, if it's still counted elsewhere.
 5. `dead` for each broken server.
-6. `at 0s retire s1` for each retired one, followed by ` # empty` if nobody is counted on it, so it may be switched off.
+6. `at 0s retire s1` for each retired one, followed by ` # empty` if nobody is counted on it, so it may be switched off. One that's written off has `at 0s write-off s1` instead, on the same terms.
 
 Servers are in declared order throughout. **Attacks, cuts, network settings and `until` aren't written,** so add those that still apply. The exit code is as without the option. But if any client hasn't confirmed its newest set, it prints nothing, names those customers on standard error, and exits with 1. A customer who is only waiting to move doesn't stop it.
 
 ## How it works
-A move has three stages, and each is repeated until it's confirmed: the new servers accept the customer, its client switches to the new set, and the old servers drop it. A server counts toward the overlap from before it's asked to accept a customer until it confirms that it has dropped it.
+A move has three stages, and each is repeated until it's confirmed: the new servers accept the customer, its client switches to the new set, and the old servers drop it. A server counts toward the overlap from before it's asked to accept a customer until it confirms that it has dropped it, or the customer leaves it after a write-off.
 
 Servers report their crashes in heartbeats. A customer is suspect if it has a failing server and no healthy one, and more so the more are failing. The top suspects move to quarantine servers of their own, where the innocent stop looking guilty and are released. NOTES.md has the details.
 
 A server in service, in either pool, is presumed dead in the first review that comes at least 30 s after its last heartbeat arrived, or after the start if none has. Its customers are then moved as if it were retired. The first review after another heartbeat says that it's back, and it serves as before: moves that have begun carry on, nobody is moved back, and refusals to replace it lapse. If every server in service has been silent for 5 s, it's probably the controller that's cut off, so nobody is newly presumed dead in that review, and every count of 30 s starts again.
 
-**The limit of that rule** is that silence can't tell a dead server from one that's cut off. A server that's only cut off, or whose heartbeats are all lost for 30 s, has its customers moved too, and if every server really has died, none is newly presumed dead. Until a dead server has been replaced, which takes at least 30 s and needs room, one attacker can still take a neighbor's last working server. And a dead server counts toward the overlap until it comes back and confirms the drop, which can block later moves.
+**The limit of that rule** is that silence can't tell a dead server from one that's cut off. A server that's only cut off, or whose heartbeats are all lost for 30 s, has its customers moved too, and if every server really has died, none is newly presumed dead. Until a dead server has been replaced, which takes at least 30 s and needs room, one attacker can still take a neighbor's last working server. And a dead server counts toward the overlap until it comes back and confirms the drop, or is written off, and can block later moves until then.
 
 In src/, the nodes' rules are in controller.stet, server.stet and client.stet. search.stet proposes a set for one customer, and quarantine.stet for a group of suspects. ledger.stet refuses any that would break a limit, and simulation.stet joins the nodes to network.stet. start.stet judges the sets that a scenario gives, and state.stet writes them out again.
 
 ## What's proved
 - **The limits.** In the controller's records, no two customers share more servers than the limit, from the first moment and counting old and new ones during a move. So whichever of its servers one customer takes down, any other customer's full set has a server outside them, though it may be one that's broken or cut off. Every set keeps to the zone limit. An isolated customer's new set is in quarantine, and nobody else holds any of it.
-- **The nodes.** Whatever the network loses, repeats or delays, a server only accepts a customer that the records count on it, and a client that has been given servers always has a full set that accepts it. A customer can only crash a server that accepts it, and stays counted on that server until it's back up. The proof about the network (src/protocol.stet) runs the nodes' real rules, from no set or from a given one, but that the simulator sets them up and passes messages between them in the same way is only tested.
+- **The nodes.** Whatever the network loses, repeats or delays, a server only accepts a customer that the records count on it, and a client that has been given servers always has a full set that accepts it. A customer can only crash a server that accepts it, and stays counted on that server until it's back up, unless it's written off and has since broken or is needed by nobody else. The proof about the network (src/protocol.stet) runs the nodes' real rules, from no set or from a given one, but that the simulator sets them up and passes messages between them in the same way is only tested. So is that it acts on a write-off as that proof's steps do.
 - **The start.** Given a line's customer and servers, the line is refused just if it breaks one of the rules above, and then changes nothing. Each rule and customer that's returned for it is a real clash. Otherwise the records have just those servers, and nobody else's change. The controller begins with those records, with just the customers in quarantine isolated, from 0 s, and with just the `dead` servers presumed dead. Reading the lines, judging them in order, and wording the messages are only tested.
-- **`--state`.** There's a state just when every client has confirmed its newest set. When a run's records are read back, no line can break the overlap limit or share a quarantine server. That the printed text has those records, is accepted and starts everyone where they were, and its `dead` and `# empty`, are only tested.
+- **`--state`.** There's a state just when every client has confirmed its newest set. When a run's records are read back, no line can break the overlap limit or share a quarantine server. That the printed text has those records, is accepted and starts everyone where they were, and its `dead`, `write-off` and `# empty`, are only tested.
 - **Refusals.** When the controller takes up a need, it either begins a move for everyone that the need is about, or records a refusal and moves nobody. It announces a refusal unless it's repeating its last one of that need. Each review places or refuses every newcomer. A move adds only healthy servers that are in service, and a replacement keeps only the other members. That it takes up every retirement, and that a move ever finishes, are only tested.
 - **Dead servers.** A heartbeat's time is noted as it arrives, and going by those times, each review presumes dead just the servers that the rule above calls for. So it leaves none presumed dead that was heard in the last 30 s, and gives no new customers to one that is. After it, a customer with such a server in its newest set is in the middle of a move, perhaps an earlier one, or has a refusal on record for that server. The limits above hold whether or not it comes back. That nothing else changes those times, and the lines `is presumed dead` and `is back` and their order, are only tested.
+- **Write-offs.** A written-off server stays retired, no review adds it to anyone's set, and the controller has no drop to send it. After the write-off, a switch, the start of a move, or word that a crash is over, the customers concerned aren't left waiting for it, unless one has it down while another needs it. Leaving takes a customer off just those written-off servers that it was only waiting for, and never one that it has down while another needs it. The limits above hold throughout. The order of the lines, and that the simulator tells the controller who has a server down and strikes off those who leave, are only tested.
 - **The exit code.** A finished run's code is 0 just when nothing is refused and the records show that every customer has a set, that its newest is confirmed, and that none of its servers is retired or presumed dead. Whatever the network has done, a client whose set is recorded as confirmed really is using it. That the command exits with that code, and prints those sets and `Still moving`, are only tested.
 - **"There is no acceptable set."** The controller only refuses when a search fails, or has failed since the last time that anyone left a server or a server became usable. When a search for one customer says that there's no acceptable set, there is none. That a remembered refusal still applies to the need, that there's really no room for a group of suspects, and that a search doesn't give up early, are only tested.
 - **Suspects.** For any evidence about the servers, every suspect is ranked, and customers with the same numbers of failing and healthy servers rank equally. Those of them who aren't yet isolated are isolated together or not at all. If one customer holds every failing server, nobody else is isolated. The time is noted whenever a customer leaves a server, and a server only counts as failing for a crash after that. The rest of judging a server's health from its heartbeats, and that the ranking is reported and the top suspects do get picked, are only tested.
@@ -96,10 +109,11 @@ In src/, the nodes' rules are in controller.stet, server.stet and client.stet. s
 - A proposed set is checked by the ledger on every move, and the run stops if it isn't acceptable. That this never happens is only tested.
 
 ## What's only tested
-- In random runs, the controller says and does just what a plain model of its rules does (src/model.tests). The model tries every subset for every need in every review, so this covers remembered refusals and whole ties, servers that are presumed dead and come back, given starts, and who is waiting to move. It uses the real ledger.
+- In random runs, the controller says and does just what a plain model of its rules does (src/model.tests). The model tries every subset for every need in every review, so this covers remembered refusals and whole ties, servers that are presumed dead and come back, given starts, write-offs, and who is waiting to move. It uses the real ledger.
 - In random runs with one attacker and no broken servers, everyone else always has a server that's up, and nobody else is isolated. In those with any faults, once the faults end, every move finishes or is reported as refused, and the summary's outages match what the servers and the network did.
 - In random runs in which servers die for good, everyone is off them a minute later and outlasts a neighbor's attack, unless a replacement is refused. An attacker who never stops is isolated, or is refused a move.
 - From random starts, the servers and clients begin just as the text says, a lone attacker leaves the others a server, and every need is met or refused. Random runs that are stopped partway read back from `--state` unchanged, and no server that's marked `# empty` accepts anyone.
+- With random write-offs of servers in any state, a lone attacker leaves the others a server, every need is met or refused, and a written-off server accepts nobody who has left it. Those runs are carried forward by `--state` too.
 - Moves finish during an attack that never ends, with fixed delays from 0 to 2 s.
 - In random runs that are stopped partway, the printed worst days match a plain version, and the timeline names every tier of suspects.
 - The preference for the least loaded servers, the network's faults, reading a scenario, the rest of the report, and the other exit codes.
