@@ -91,18 +91,29 @@ A server in service, in either pool, is presumed dead in the first review that c
 In src/, the nodes' rules are in controller.stet, server.stet and client.stet. search.stet proposes a set for one customer, and quarantine.stet for a group of suspects. ledger.stet refuses any that would break a limit, and simulation.stet joins the nodes to network.stet. start.stet judges the sets that a scenario gives, and state.stet writes them out again.
 
 ## What's proved
-- **The limits.** In the controller's records, no two customers share more servers than the limit, from the first moment and counting old and new ones during a move. So whichever of its servers one customer takes down, any other customer's full set has a server outside them, though it may be one that's broken or cut off. Every set keeps to the zone limit. An isolated customer's new set is in quarantine, and nobody else holds any of it.
-- **The nodes.** Whatever the network loses, repeats or delays, a server only accepts a customer that the records count on it, and a client that has been given servers always has a full set that accepts it. A customer can only crash a server that accepts it, and stays counted on that server until it's back up, unless it's written off and has since broken or is needed by nobody else. The proof about the network (src/protocol.stet) runs the nodes' real rules, from no set or from a given one, but that the simulator sets them up and passes messages between them in the same way is only tested. So is that it acts on a write-off as that proof's steps do.
-- **The start.** Given a line's customer and servers, the line is refused just if it breaks one of the rules above, and then changes nothing. Each rule and customer that's returned for it is a real clash. Otherwise the records have just those servers, and nobody else's change. The controller begins with those records, with just the customers in quarantine isolated, from 0 s, and with just the `dead` servers presumed dead. Reading the lines, judging them in order, and wording the messages are only tested.
-- **`--state`.** There's a state just when every client has confirmed its newest set. When a run's records are read back, no line can break the overlap limit or share a quarantine server. That the printed text has those records, is accepted and starts everyone where they were, and its `dead`, `write-off` and `# empty`, are only tested.
-- **Refusals.** When the controller takes up a need, it either begins a move for everyone that the need is about, or records a refusal and moves nobody. It announces a refusal unless it's repeating its last one of that need. Each review places or refuses every newcomer. A move adds only healthy servers that are in service, and a replacement keeps only the other members. That it takes up every retirement, and that a move ever finishes, are only tested.
-- **Dead servers.** A heartbeat's time is noted as it arrives, and going by those times, each review presumes dead just the servers that the rule above calls for. So it leaves none presumed dead that was heard in the last 30 s, and gives no new customers to one that is. After it, a customer with such a server in its newest set is in the middle of a move, perhaps an earlier one, or has a refusal on record for that server. The limits above hold whether or not it comes back. That nothing else changes those times, and the lines `is presumed dead` and `is back` and their order, are only tested.
-- **Write-offs.** A written-off server stays retired, no review adds it to anyone's set, and the controller has no drop to send it. After the write-off, a switch, the start of a move, or word that a crash is over, the customers concerned aren't left waiting for it, unless one has it down while another needs it. Leaving takes a customer off just those written-off servers that it was only waiting for, and never one that it has down while another needs it. The limits above hold throughout. The order of the lines, and that the simulator tells the controller who has a server down and strikes off those who leave, are only tested.
-- **The exit code.** A finished run's code is 0 just when nothing is refused and the records show that every customer has a set, that its newest is confirmed, and that none of its servers is retired or presumed dead. Whatever the network has done, a client whose set is recorded as confirmed really is using it. That the command exits with that code, and prints those sets and `Still moving`, are only tested.
-- **"There is no acceptable set."** The controller only refuses when a search fails, or has failed since the last time that anyone left a server or a server became usable. When a search for one customer says that there's no acceptable set, there is none. That a remembered refusal still applies to the need, that there's really no room for a group of suspects, and that a search doesn't give up early, are only tested.
-- **Suspects.** For any evidence about the servers, every suspect is ranked, and customers with the same numbers of failing and healthy servers rank equally. Those of them who aren't yet isolated are isolated together or not at all. If one customer holds every failing server, nobody else is isolated. The time is noted whenever a customer leaves a server, and a server only counts as failing for a crash after that. The rest of judging a server's health from its heartbeats, and that the ranking is reported and the top suspects do get picked, are only tested.
-- **Timing.** An isolation is attempted once any one of its suspects has waited 3 s, whoever else has joined them or been cleared. Probation starts again in any review in which the customer hasn't switched to its set, or has a failing server or no healthy one. A release is only called for after 20 s of it. That the release is then attempted, and that there's a review every second, are only tested.
-- **Worst days.** A worst day lists exactly the other customers who use one of the culprit's servers, once each, with the servers that each loses and the number of healthy ones that it has left. During a move, that's counted on the worst of the sets that its client may be using, whatever the network has done. The report works one out for every customer who holds a server, at any stage of a move. Putting them into words is only tested.
+The proofs are about the controller's records and decisions, and the rules that servers and clients follow. These gaps apply to all of them:
+
+- Reading a scenario, running a review every second, and printing the results are only tested.
+- The proof about the network (src/protocol.stet) uses the real server, client and record of a customer's move, but joins them with steps of its own. That the controller and the simulator set them up, pass their messages and carry out a write-off in the same way is only tested.
+- "Healthy" and "failing" mean what the controller makes of the heartbeats. It's proved that a healthy server isn't silent, and that a failing one has crashed since a customer last left it. The rest of that judgment is only tested.
+- Nothing proves that a move finishes. One whose new server dies, and can't be replaced, stays unfinished.
+
+With those gaps, this is proved:
+
+- **The limits.** In the controller's records, no two customers ever share more servers than the limit, counting old and new ones during a move. So whatever one customer takes down, any other's full set has a server outside it, though that server may be broken or cut off. Every set keeps to the zone limit. An isolated customer's newest set is in quarantine, and nobody else holds any of it.
+- **The nodes.** Whatever the network loses, repeats or delays, a server only accepts customers who are counted on it, and a client that has servers has a full set that accepts it. The client is on a set that the records allow for, and on its newest once that's recorded as confirmed.
+- **Crashes.** A customer can only crash a server that accepts it, and stays counted there until it's back up. The exception is a written-off server that has since broken, or that nobody else is using or moving to.
+- **The start.** A `set` or `leaving` line is refused just if it breaks a rule under "Starting from a real fleet", and then changes nothing. Each clash that's named is real. Any other line is recorded as given. The controller begins with those records, with just the customers in quarantine isolated, and just the `dead` servers presumed dead. Judging the lines in order is only tested.
+- **`--state`.** There's a state just when every client has confirmed its newest set. A run's records can't break the overlap limit or share a quarantine server when they're read back. That the printed scenario is accepted, and starts where the run ended, is only tested.
+- **Moves and refusals.** When the controller tries to place, move, isolate or release customers, it either begins a move for all of them, or records a refusal and moves nobody. After each review, every newcomer has a set or a refusal. A move adds only healthy servers that aren't retired. That a replacement keeps the rest of the set, that every retirement is acted on, and that each new refusal reaches the timeline, are only tested.
+- **"There is no acceptable set."** When a search for one customer says so, there is none among the healthy servers that aren't retired, with everyone else left where they are. The controller only refuses after a failed search, or by repeating a refusal that it remembers. That a remembered refusal is still right, that there's really no room for a group of suspects, and that a search doesn't give up early, are only tested.
+- **Dead servers.** Going by the times noted for heartbeats, each review presumes dead just the servers that the rule under "How it works" calls for. None of them was heard in the last 30 s, and none gets new customers. That only a heartbeat changes those times is only tested.
+- **Getting off a dead server.** After each review, a customer with such a server in its newest set is in the middle of a move, or has a refusal for that server. But the move may be an earlier one that never finishes, and the customer then stays on the dead server with no refusal for it (see REVIEWS.md).
+- **Write-offs.** A written-off server stays retired, is never asked to drop anyone, and is added to nobody's set. A move to it that had already begun can still put a customer on it. A customer leaves it as soon as only the drop remains, and no sooner, unless its own traffic has the server down while another needs it. Then it leaves once the controller is told that the crash is over. Telling the controller who has a server down, and the order of leaving, are only tested.
+- **Suspects.** Every suspect is ranked, and customers with the same numbers of failing and healthy servers rank equally. Those equals who aren't yet isolated are isolated together or not at all. If one customer holds every failing server, nobody else is isolated. That the top suspects do get picked is only tested.
+- **Timing.** An isolation is attempted once any one of its suspects has waited 3 s, whoever else has joined them or been cleared. Probation starts again in any review in which the customer hasn't switched to its set, or has a failing server or no healthy one. A release is only called for after 20 s of probation. That nothing else restarts a suspect's wait, and that the release is then attempted, are only tested.
+- **Worst days.** One is worked out for every customer who holds a server. It lists exactly the others whose clients may be using one of those servers, once each, with the servers that each loses and the number of healthy ones that it has left. During a move, that number is for the worst of the sets that the client may be on. That the report hands it the right list of healthy servers is only tested.
+- **The exit code.** A finished run's code is 0 just when nothing is refused, and every customer has confirmed its newest set, which has no retired or presumed-dead server. That doesn't mean that its servers are working. That the command exits with that code is only tested.
 
 ## What's checked at run time
 - Every run is audited from the servers' and clients' own state. It stops if two customers share too many servers, which is checked whenever a server accepts one, or if a client's servers don't all accept it, which is checked every 250 ms. That the simulator calls those checks is proved, and that they stop a run is tested.
