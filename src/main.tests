@@ -1052,3 +1052,49 @@ test "--state carries a write-off forward, until there's room to leave the serve
     ) == CommandResult { exit_code: 0, stdout: freed }
   })
 }
+
+test "the last spare goes to a dead server's customer, and not to a retired one's" with scenarios {
+  input = """
+    zone A s1 s2 s3 s4 s5
+    customers x y
+    set x s1 s2
+    set y s3 s4
+    dead s4
+    set-size 2
+    max-overlap 0
+    delay 10ms 10ms
+    at 0s retire s1
+    at 0s retire s3
+    until 5s
+    """
+  stdout = """
+    Timeline
+      0.00s  * s1 is retired
+      0.00s  * s3 is retired
+      0.00s  y is replacing s4, by moving to s3 s5
+      0.00s  can't replace s1 for x: there is no acceptable set, so nothing changes
+      0.27s  y has switched to its new set
+      1.00s  can't replace s3 for y: there is no acceptable set, so nothing changes
+
+    Sets at 5.00s
+      x  s1 s2
+      y  s3 s5  still counted on s4
+
+    Still refused
+      can't replace s1 for x: there is no acceptable set, so nothing changes
+      can't replace s3 for y: there is no acceptable set, so nothing changes
+
+    Worst days
+      x would take down s1 s2, affecting nobody else
+      y would take down s3 s4 s5, affecting nobody else
+
+    Summary
+      Most servers that two customers ever shared: 0 (the limit is 0)
+      Lost every server: nobody
+      Messages: 102 sent, 0 lost, 0 duplicated
+
+    """
+  with_tool(() => {
+    expect run_command("-", input: input) == CommandResult { exit_code: 1, stdout }
+  })
+}
