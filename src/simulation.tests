@@ -1,7 +1,8 @@
 import sim
-import ./helpers { panics, turmoil, turmoil_with_start, turmoil_with_write_offs }
+import ./helpers { has_room_for_all, panics, turmoil, turmoil_with_start, turmoil_with_write_offs }
 import ./messages { Order }
 import ./scenario { parse }
+import ./state { state }
 import ./worst_day { worst_day }
 
 const twelve_servers = """
@@ -812,4 +813,60 @@ test "a written-off server accepts only those it counts, and only its attacker w
       }
     }
   })
+}
+
+// A tight fleet in which, as the run begins, some servers are lost in each of the three ways, some
+// that work are retired, and a newcomer wants a set. The lost ones are returned too.
+fn scramble_for_room(seed: Int) -> (Text, List<ServerId>) {
+  var rng = random.new(seed), lost = List<ServerId>()
+  set_size = rng.between(1, 3)
+  settled = run_lines([
+    "zone east e1 e2 e3 e4 e5\nzone west w1 w2 w3 w4\ncustomers a b c\nuntil 2s",
+    "set-size {set_size}\nmax-overlap {rng.below(set_size)}",
+  ])
+
+  var lines: List<Text> = [state(settled), "at 0s join d\nuntil 1ms"]
+  for server: ServerId, machine in settled.controller.fleet.servers {
+    name = machine.name
+    fates: List<Text> = [
+      "dead {name}",
+      "at 0s write-off {name}",
+      "dead {name}\nat 0s retire {name}",
+    ]
+    if rng.chance(0.25) {
+      lines.push(fates[rng.below(fates.size)])
+      lost.push(server)
+    } else if rng.chance(0.25) {
+      lines.push("at 0s retire {name}")
+    }
+  }
+
+  (lines.join("\n"), lost)
+}
+
+test "nobody is kept on a defunct server because the room went to a less pressing move" (
+  seed: u32,
+) {
+  (text, lost) = scramble_for_room(seed)
+  scenario = parse(text)
+  end = run(scenario, seed)
+
+  // These are the records as they'd be if nobody had moved but to get off a lost server.
+  var ledger = copy scenario.start.ledger, rescued = Set<CustomerId>()
+  for notice in end.notices() {
+    if notice is :moving(:replace(_, server), customer, set) and lost.has(server) {
+      expect ledger.try_move(customer, set)
+      rescued.add(customer)
+    }
+  }
+
+  spares = end.controller.in_service.keys().filter(server => not lost.has(server))
+  for customer in end.controller.customers {
+    if rescued.has(customer) { continue }
+    set = ledger.placement(customer).target
+    for server in set.filter(member => lost.has(member)) {
+      keep = set.filter(member => member != server)
+      expect not has_room_for_all(ledger, [customer], spares, keep)
+    }
+  }
 }
