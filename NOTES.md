@@ -35,6 +35,7 @@
 - An isolated customer is released after 20 s in which none of its servers was failing and at least one was healthy. That is counted in whole reviews, from the last one that saw otherwise, or saw that its client hadn't yet confirmed its set. It gets a new set, which needn't be its old one.
 - Only healthy servers that aren't retired get new customers, the least loaded first. "No acceptable set" is about those, and about the other customers' sets as they are: nobody is moved to make room.
 - A customer who is isolated again while it still holds usable quarantine servers goes back to those.
+- A customer who is due for release has a defunct quarantine server replaced first, if it can be. If a customer's defunct servers can't be replaced, its other moves are still tried in that review.
 - Members that are retired or presumed dead are replaced one at a time, once any earlier move has finished, though that doesn't wait for a silent server to confirm a drop. A new server that's retired or goes silent before it confirms is replaced too.
 - An old server counts toward the overlap until it confirms the drop, even if it's presumed dead. One that never answers again counts until it's written off, and can block later moves until then.
 - A written-off server is otherwise like a retired one: it serves those who haven't left, sends heartbeats, and can break or be repaired. A move to it that had already begun carries on until the server is replaced. If the client was never told to use it, the customer leaves it right after the line for that replacement, and the rest of the same review can use the room.

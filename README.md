@@ -88,6 +88,12 @@ A server in service, in either pool, is presumed dead in the first review that c
 
 **The limit of that rule** is that silence can't tell a dead server from one that's cut off. A server that's only cut off, or whose heartbeats are all lost for 30 s, has its customers moved too, and if every server really has died, none is newly presumed dead. Until a dead server has been replaced, which takes at least 30 s and needs room, one attacker can still take a neighbor's last working server. And a dead server counts toward the overlap until it comes back and confirms the drop, or is written off, and can block later moves until then.
 
+### Defunct servers
+A server is *defunct* if it's presumed dead, written off, or both retired and silent (unheard for 5 s). In each review, defunct servers are replaced before any other move but an isolation, with customers in order of joining. `Still refused` follows that order.
+
+**The limits of that rule.** No room is held back. A spare that has gone to a retirement isn't there for a server that dies later, or that's broken but not yet defunct. A customer begins one move in a review, and the next once that has finished, so a less pressing move can take the room in between. While the controller is cut off, every retired server is silent, and so defunct.
+
+### The code
 In src/, the nodes' rules are in controller.stet, server.stet and client.stet. search.stet proposes a set for one customer, and quarantine.stet for a group of suspects. ledger.stet refuses any that would break a limit, and simulation.stet joins the nodes to network.stet. start.stet judges the sets that a scenario gives, and state.stet writes them out again.
 
 ## What's proved

@@ -56,6 +56,9 @@ pub type Controller {
   // A server's entry stops mattering once it's retired.
   pub readonly presumed_dead: Set<ServerId> = Set(),
 
+  // As of the latest review, those that are presumed dead, written off, or both retired and silent.
+  defunct: Set<ServerId> = Set(),
+
   // The latest review in which every server in service was silent, or else the start of the run.
   all_silent_at: Duration = 0s,
 
@@ -399,6 +402,7 @@ pub fn Controller.review(edit self, now: Duration) {
   claim every customer in @customers { is_seen_to(self, now, customer) }
 
   @call_roll(now)
+  @defunct = @find_defunct(now)
   evidence = @monitor.evidence(now)
   @report_suspects(evidence)
   @restart_probations(now, evidence)
@@ -418,34 +422,38 @@ fn Controller.meet_needs(edit self, now: Duration, earlier: Map<Need, Refusal>) 
   claim every customer in @customers { is_seen_to(self, now, customer) }
   claim adds_only(@usable, old @ledger, @ledger)
 
-  for customer in copy @customers { @meet_first_need(now, customer, earlier) }
+  // Defunct servers get the first pick of the room. Each customer begins one move at most.
+  var unmoved = List<CustomerId>()
+  for customer in copy @customers {
+    if not @replace_defunct(now, customer, earlier) { unmoved.push(customer) }
+  }
+
+  for customer in unmoved { _ = @meet_first(now, @other_needs(now, customer), earlier) }
 }
 
-fn Controller.meet_first_need(
+// Returns whether the customer has begun a move.
+fn Controller.replace_defunct(
   edit self,
   now: Duration,
   customer: CustomerId,
   earlier: Map<Need, Refusal>,
-) {
-  claim keeps_isolation(old @isolated, @isolated, now)
-  claim is_answered(self, customer)
-  claim every other: CustomerId {
-    if is_answered(old self, other) { is_answered(self, other) }
+) -> Bool {
+  servers = @defunct_to_replace(now, @ledger.placement(customer))
+  @meet_first(now, servers.map(server => :replace(customer, server)), earlier)
+}
+
+// Meets the first of these needs that it can, and refuses those before it.
+fn Controller.meet_first(
+  edit self,
+  now: Duration,
+  needs: [Need],
+  earlier: Map<Need, Refusal>,
+) -> Bool {
+  for need in needs {
+    if @attempt(now, need, earlier.get(need)) { return true }
   }
 
-  claim adds_only(@usable, old @ledger, @ledger)
-  claim is_seen_to(self, now, customer)
-  claim every other: CustomerId {
-    if is_seen_to(old self, now, other) { is_seen_to(self, now, other) }
-  }
-
-  needs = @needs_of(now, customer)
-  for at, need in needs {
-    invariant identical(@ledger, old @ledger)
-    invariant every refused in needs[..at] { @refusals.has(refused) }
-
-    if @attempt(now, need, earlier.get(need)) { break }
-  }
+  false
 }
 
 // Decides which servers are presumed dead, and which are back.
@@ -484,6 +492,21 @@ fn Controller.call_roll(edit self, now: Duration) {
       if @presumed_dead.add(server) { @notices.push(:presumed_dead(server)) }
     }
   }
+}
+
+fn Controller.find_defunct(self, now: Duration) -> Set<ServerId> {
+  var defunct = Set<ServerId>()
+  for server: ServerId, _ in @fleet.servers {
+    is_defunct = if @in_service.has(server) {
+      @presumed_dead.has(server)
+    } else {
+      @written_off.has(server) or @monitor.is_silent(now, server)
+    }
+
+    if is_defunct { defunct.add(server) }
+  }
+
+  defunct
 }
 
 fn Controller.report_suspects(edit self, evidence: Evidence) {
@@ -526,8 +549,15 @@ fn Controller.isolation_due(edit self, now: Duration, evidence: Evidence) -> Nee
   if is_due { :isolate(accused) } else { none }
 }
 
-// The moves that this customer is ready for, most pressing first. Only one begins in a review.
-fn Controller.needs_of(self, now: Duration, customer: CustomerId) -> List<Need> {
+// The defunct members that this customer is ready to have replaced.
+fn Controller.defunct_to_replace(self, now: Duration, placement: Placement) -> List<ServerId> {
+  defunct = placement.target.filter(server => @defunct.has(server))
+  if defunct.is_empty() or @has_finished_move(now, placement) { return defunct }
+  defunct.filter(server => placement.awaited.has(server))
+}
+
+// The other moves that this customer is ready for, most pressing first.
+fn Controller.other_needs(self, now: Duration, customer: CustomerId) -> List<Need> {
   claim every need in result { need is not :isolate(_) and is_about(need, customer) }
   claim has_set(@ledger, customer) or result == [:place(customer)]
 
@@ -538,7 +568,9 @@ fn Controller.needs_of(self, now: Duration, customer: CustomerId) -> List<Need> 
   }
 
   claim is_busy(@ledger, @monitor, now, customer) or every server in target_of(@ledger, customer) {
-    if @presumed_dead.has(server) { result.has(:replace(customer, server)) }
+    if @presumed_dead.has(server) and not @defunct.has(server) {
+      result.has(:replace(customer, server))
+    }
   }
 
   placement = @ledger.placement(customer)
@@ -553,7 +585,8 @@ fn Controller.needs_of(self, now: Duration, customer: CustomerId) -> List<Need> 
     )
   }
 
-  var needs: List<Need> = to_replace.map(server => :replace(customer, server))
+  var needs: List<Need> =
+    to_replace.filter(server => not @defunct.has(server)).map(server => :replace(customer, server))
   if @isolated.get(customer) is some(since) and now - since >= probation {
     needs.insert(0, :release(customer))
   }

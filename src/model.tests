@@ -42,6 +42,13 @@ fn Model.is_healthy(self, server: ServerId) -> Bool {
   not @has_just_crashed(server) and not @is_silent(server)
 }
 
+fn Model.is_defunct(self, server: ServerId) -> Bool {
+  is_retired = not @in_service.has(server)
+  (@dead.has(server) and not is_retired)
+    or @written_off.has(server)
+    or (is_retired and @is_silent(server))
+}
+
 fn Model.usable(self, pool: Pool) -> List<ServerId> {
   @in_service.filter(server => @is_healthy(server) and @fleet.servers[server].pool == pool)
 }
@@ -113,6 +120,8 @@ fn Model.needs_of(self, customer: CustomerId) -> List<Need> {
 
   needs
 }
+
+fn Model.is_urgent(self, need: Need) -> Bool { need is :replace(_, server) and @is_defunct(server) }
 
 // Who would move, which servers each would keep, and where the rest may come from.
 fn Model.terms(self, need: Need) -> (List<CustomerId>, List<ServerId>, List<ServerId>) {
@@ -200,12 +209,14 @@ fn Model.meet_first(
   earlier: [Need],
   said: [Notice],
   edit expected: List<Notice>,
-) {
+) -> Bool {
   for need in needs {
-    if @meet(need, said, edit expected) { return }
+    if @meet(need, said, edit expected) { return true }
     @refused.push(need)
     if not earlier.has(need) { expected.push(:refused(need, :none_exists)) }
   }
+
+  false
 }
 
 fn Model.still_moving(self) -> List<CustomerId> {
@@ -230,9 +241,17 @@ fn Model.review(edit self, edit controller: Controller) {
   @count_calm_reviews()
 
   due = @accuse()
-  if not due.is_empty() { @meet_first([:isolate(due)], earlier, said, edit expected) }
-  for customer in copy @joined {
-    @meet_first(@needs_of(customer), earlier, said, edit expected)
+  if not due.is_empty() {
+    _ = @meet_first([:isolate(due)], earlier, said, edit expected)
+  }
+
+  var moved = Set<CustomerId>()
+  for urgent in [true, false] {
+    for customer in copy @joined {
+      if moved.has(customer) { continue }
+      needs = @needs_of(customer).filter(need => @is_urgent(need) == urgent)
+      if @meet_first(needs, earlier, said, edit expected) { moved.add(customer) }
+    }
   }
 
   expect said == expected
