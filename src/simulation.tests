@@ -870,3 +870,60 @@ test "nobody is kept on a defunct server because the room went to a less pressin
     }
   }
 }
+
+// A tight fleet in which everyone has settled by 8 s. For the next 100 s, moves are set off and
+// servers are lost for good, often as a move to them begins. Clients may be cut off meanwhile.
+fn mishaps(seed: Int, clients_are_cut: Bool) -> Text {
+  var rng = random.new(seed)
+  set_size = rng.between(1, 3)
+  ordinary = List.filled_by(2 * set_size + rng.between(1, 2), index => "s{index}")
+  quarantine = List.filled_by(set_size + rng.below(2), index => "q{index}")
+  var lines: List<Text> = [
+    "zone east {ordinary.join(" ")}\nquarantine east {quarantine.join(" ")}",
+    "customers a b\nset-size {set_size}\nmax-overlap {rng.below(set_size)}",
+    "loss {rng.below(20)}%\nduplicates {rng.below(20)}%\ndelay 0s {rng.below(300)}ms",
+    "at {rng.between(10, 110)}s add zone east spare\nuntil 4m",
+  ]
+
+  for _ in 0..rng.between(1, 3) {
+    at = rng.between(10, 90)
+    customer = if rng.chance(0.5) { "a" } else { "b" }
+    is_attack = rng.chance(0.3)
+    if is_attack {
+      lines.push("at {at}s attack {customer}\nat {at + 7}s calm {customer}")
+    } else {
+      lines.push("at {at}s retire {ordinary[rng.below(ordinary.size)]}")
+    }
+
+    move_at = if is_attack { at + 6 } else { at }
+    if clients_are_cut {
+      lines.push("at {move_at}s cut {customer}\nat {move_at + rng.below(70)}s reconnect {customer}")
+    }
+
+    for server in ordinary + quarantine {
+      if not rng.chance(0.25) { continue }
+      fate = ["break", "cut", "write-off"][rng.below(3)]
+      lines.push("at {move_at * 1000 + rng.between(-2000, 2000)}ms {fate} {server}")
+    }
+  }
+
+  lines.join("\n")
+}
+
+// This asks the clients which servers they really use.
+test "once mishaps end, no move is left hanging, and a refusal names each dead server in use" (
+  seed: u32,
+) {
+  end = run_lines([mishaps(seed, clients_are_cut: seed % 2 == 0)], seed)
+  controller = end.controller
+  if not controller.in_service.any(server => end.is_working(server)) { return }
+  for customer in controller.customers {
+    route = end.clients[customer].route.servers
+    if route.is_empty() { continue }
+    for server in route {
+      expect end.is_working(server) or controller.refusals.has(:replace(customer, server))
+    }
+
+    expect controller.is_confirmed(customer)
+  }
+}
