@@ -11,18 +11,19 @@
 1. No two customers share more servers than the limit, from the first moment and counting both old and new servers during a move, whatever the network loses, repeats or delays, and even when a server that was presumed dead or written off comes back.
 2. One customer's destructive traffic leaves every other customer a server that it can't crash. That server is working unless it's broken or cut off, and hasn't been replaced (see rule 10).
 3. A move never leaves a customer short: it's only ever sent to a full set of servers that all accept it.
-4. If the controller finds no acceptable set, it says so and changes nothing. It never says that there is none when there is one, for a customer or for a whole tie.
-5. Customers who are equally consistent with the failures are reported as equally suspect, and are isolated together or not at all.
+4. If the controller finds no acceptable set, it says so and changes nothing, apart from calling off a move to a defunct server. It never says that there is none when there is one, for a customer or for a whole tie.
+5. Customers who are equally consistent with the failures are reported as equally suspect, and are isolated together or not at all. But a move that's called off takes just its own customer out of quarantine, or back in.
 6. Nobody is isolated for failures that one other customer caused alone.
 7. A customer's worst day lists everyone who would lose a server, and nobody else.
 8. No two customers hold the same quarantine server, and an isolated customer's set has no other kind.
 9. No set has more servers in one zone than the zone limit.
-10. A customer whose server is presumed dead is moved off it, or the controller says that it can't be.
+10. While the controller can hear the fleet and the client, a customer is moved off a presumed-dead server or a refusal names that server, even if an earlier move got stuck.
 11. No server is presumed dead within 30 s of being heard.
 12. Exit code 0 means that nothing is refused, and that every customer has a set, with no retired or presumed-dead server in it, and is using the set that the report shows.
 13. A start is used exactly as given, or is refused for a reason that README.md gives.
 14. Whatever `--state` prints is accepted as a scenario, and starts every customer with the same set, isolation and counted servers.
 15. A written-off server is never given a new customer, and is never asked to drop one.
+16. Calling off a move never breaks the overlap limit, or leaves a client without a full set that accepts it.
 
 ## Other rules
 - The nodes repeat unconfirmed messages and send heartbeats every 250 ms. The controller decides on moves once a second, and an attacker sends to each of its servers once a second. Ordinary requests aren't simulated. A server that's added later sends heartbeats from the start, and they count as messages.
@@ -37,6 +38,7 @@
 - A customer who is isolated again while it still holds usable quarantine servers goes back to those.
 - A customer who is due for release has a defunct quarantine server replaced first, if it can be. If a customer's defunct servers can't be replaced, its other moves are still tried in that review.
 - Members that are retired or presumed dead are replaced one at a time, once any earlier move has finished, though that doesn't wait for a silent server to confirm a drop. A new server that's retired or goes silent before it confirms is replaced too.
+- A move is called off in its customer's turn, right after that customer's own refusals, which stay in `Still refused` until the next review. A search that gave up counts as one of them. A confirmation that arrives after a newer move has begun doesn't count, so the customer goes back to the set before.
 - An old server counts toward the overlap until it confirms the drop, even if it's presumed dead. One that never answers again counts until it's written off, and can block later moves until then.
 - A written-off server is otherwise like a retired one: it serves those who haven't left, sends heartbeats, and can break or be repaired. A move to it that had already begun carries on until the server is replaced. If the client was never told to use it, the customer leaves it right after the line for that replacement, and the rest of the same review can use the room.
 - A write-off at 0 s also lets go of those whose `leaving` line names the server, wherever their lines stand.

@@ -91,7 +91,17 @@ A server in service, in either pool, is presumed dead in the first review that c
 ### Defunct servers
 A server is *defunct* if it's presumed dead, written off, or both retired and silent (unheard for 5 s). In each review, defunct servers are replaced before any other move but an isolation, with customers in order of joining. `Still refused` follows that order.
 
-**The limits of that rule.** No room is held back. A spare that has gone to a retirement isn't there for a server that dies later, or that's broken but not yet defunct. A customer begins one move in a review, and the next once that has finished, so a less pressing move can take the room in between. While the controller is cut off, every retired server is silent, and so defunct.
+If a move is waiting for defunct servers, and none of them can be replaced, it's called off in that review, after any new refusal lines:
+
+    40.00s  x's move is called off, and it's going back to a1 b1
+
+That's an ordinary move, to the set that the client last confirmed, even if that has retired or defunct servers. Those are replaced in later reviews, as usual. Calling off an isolation ends it for that customer alone, even in a tie. Calling off a release isolates the customer again, on a new probation. A first set has nothing to go back to, so it's never called off.
+
+**The limits of these rules:**
+
+- No room is held back. A spare that has gone to a retirement isn't there for a server that dies later, or that's broken but not yet defunct. A customer begins one move in a review, and the next once that has finished, so a less pressing move can take the room in between.
+- A move to a dead server hangs until that's defunct, which takes 30 s unless it's retired or written off. While no server in service can be heard, none is newly presumed dead, but every retired one that's silent is defunct.
+- Going back can put a customer on servers that are dead, or an attacker among its neighbors again until there's room to isolate it. The server that it gave up on counts toward the overlap until it confirms the drop or is written off.
 
 ### The code
 In src/, the nodes' rules are in controller.stet, server.stet and client.stet. search.stet proposes a set for one customer, and quarantine.stet for a group of suspects. ledger.stet refuses any that would break a limit, and simulation.stet joins the nodes to network.stet. start.stet judges the sets that a scenario gives, and state.stet writes them out again.
@@ -102,7 +112,7 @@ The proofs are about the controller's records and decisions, and the rules that 
 - Reading a scenario, running a review every second, and printing the results are only tested.
 - The proof about the network (src/protocol.stet) uses the real server, client and record of a customer's move, but joins them with steps of its own. That the controller and the simulator set them up, pass their messages and carry out a write-off in the same way is only tested.
 - "Healthy" and "failing" mean what the controller makes of the heartbeats. It's proved that a healthy server isn't silent, and that a failing one has crashed since a customer last left it. The rest of that judgment is only tested.
-- Nothing proves that a move finishes. One whose new server dies, and can't be replaced, stays unfinished.
+- Nothing proves that a move finishes. A first set whose server dies, and can't be replaced, stays unfinished.
 
 With those gaps, this is proved:
 

@@ -30,6 +30,7 @@ pub type Need =
 // What the controller tells its operators.
 pub type Notice =
   | moving(Need, CustomerId, List<ServerId>)
+  | called_off(CustomerId, List<ServerId>)
   | refused(Need, NoSet)
   | switched(CustomerId)
   | drained(CustomerId, ServerId)
@@ -431,7 +432,8 @@ fn Controller.meet_needs(edit self, now: Duration, earlier: Map<Need, Refusal>) 
   for customer in unmoved { _ = @meet_first(now, @other_needs(now, customer), earlier) }
 }
 
-// Returns whether the customer has begun a move.
+// Replaces one of the customer's defunct servers, or else calls off the move that they're holding
+// up. Returns whether the customer has begun a move.
 fn Controller.replace_defunct(
   edit self,
   now: Duration,
@@ -439,7 +441,27 @@ fn Controller.replace_defunct(
   earlier: Map<Need, Refusal>,
 ) -> Bool {
   servers = @defunct_to_replace(now, @ledger.placement(customer))
-  @meet_first(now, servers.map(server => :replace(customer, server)), earlier)
+  if servers.is_empty() { return false }
+  if @meet_first(now, servers.map(server => :replace(customer, server)), earlier) { return true }
+
+  // A first set has nothing to go back to.
+  if @is_confirmed(customer) or @ledger.placement(customer).confirmed.is_empty() { return false }
+  @call_off(now, customer)
+  true
+}
+
+// Going back undoes an isolation or a release, for this customer alone.
+fn Controller.call_off(edit self, now: Duration, customer: CustomerId) {
+  @ledger.call_off(customer)
+  set = @ledger.placement(customer).target
+  if set.any(server => @ledger.is_in_quarantine(server)) {
+    @isolated[customer] = now
+  } else {
+    @isolated.swap_remove(customer)
+  }
+
+  @notices.push(:called_off(customer, set))
+  @leave_written_off(now, customer)
 }
 
 // Meets the first of these needs that it can, and refuses those before it.

@@ -193,6 +193,10 @@ pub fn Ledger.try_move(edit self, customer: CustomerId, target: [ServerId]) -> B
   true
 }
 
+// Sends the customer back to its last confirmed set. It still holds that, so no limit is in the
+// way.
+pub fn Ledger.call_off(edit self, customer: CustomerId) { @placements[Int(customer)].call_off() }
+
 pub fn Ledger.confirm_order(edit self, customer: CustomerId, server: ServerId, version: Version) {
   @placements[Int(customer)].confirm_order(server, version)
   spec before = (old @placements)[Int(customer)].held

@@ -26,6 +26,7 @@ type Model {
   accused: List<List<CustomerId>> = [],        // At each review so far.
   calm_reviews: Map<CustomerId, Int> = Map(),  // For each isolated customer, how many in a row.
   refused: List<Need> = [],
+  last_confirmed: Map<CustomerId, List<ServerId>> = Map(),
 }
 
 fn Model.is_silent(self, server: ServerId) -> Bool { @now >= (@heard_at.get(server) else 0s) + 5s }
@@ -219,6 +220,19 @@ fn Model.meet_first(
   false
 }
 
+// Sends the customer back to the set that its client last confirmed, if it's in the middle of a
+// move and there is one.
+fn Model.call_off(edit self, customer: CustomerId, edit expected: List<Notice>) -> Bool {
+  set = @last_confirmed.get(customer) else return false
+  if @ledger.placement(customer).stage is :steady { return false }
+  expect @ledger.try_move(customer, set)
+  @calm_reviews.swap_remove(customer)
+  if @fleet.servers[set[0]].pool is :quarantine { @calm_reviews[customer] = 0 }
+  expected.push(:called_off(customer, set))
+  @leave_written_off(customer, edit expected)
+  true
+}
+
 fn Model.still_moving(self) -> List<CustomerId> {
   @joined.filter(customer => {
     placement = @ledger.placement(customer)
@@ -250,7 +264,10 @@ fn Model.review(edit self, edit controller: Controller) {
     for customer in copy @joined {
       if moved.has(customer) { continue }
       needs = @needs_of(customer).filter(need => @is_urgent(need) == urgent)
-      if @meet_first(needs, earlier, said, edit expected) { moved.add(customer) }
+      if @meet_first(needs, earlier, said, edit expected)
+          or (urgent and not needs.is_empty() and @call_off(customer, edit expected)) {
+        moved.add(customer)
+      }
     }
   }
 
@@ -276,6 +293,7 @@ fn Model.confirm(edit self, edit controller: Controller, message: Message) {
   if message is :route(customer, route) {
     controller.receive(@now, :route_confirmed(customer, route.version))
     @ledger.confirm_route(customer, route.version)
+    @last_confirmed[customer] = route.servers
     expected.push(:switched(customer))
     @leave_written_off(customer, edit expected)
   }
@@ -310,6 +328,7 @@ fn Model.draw_start(edit self, servers: [ServerId], edit rng: Rng) -> Start {
       rng.shuffle(edit drawn)
       if not start.add_set(customer, drawn[..policy.set_size].sorted()).is_empty() { continue }
       _ = start.add_leaving(customer, drawn.last_items(1))
+      @last_confirmed[customer] = drawn[..policy.set_size].sorted()
 
       // No time has passed by the review at 0 s, so that one doesn't count.
       if @fleet.servers[drawn[0]].pool is :quarantine { @calm_reviews[customer] = -1 }

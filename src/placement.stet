@@ -26,6 +26,9 @@ pub type Placement {
   // The sets that it was told to use before that one, and may still be on.
   pub readonly older_routes: List<List<ServerId>> = [],
 
+  // The last set that the client confirmed. It's empty until its first move has finished.
+  pub readonly confirmed: List<ServerId> = [],
+
   // Every server that the client may be using, on any of those routes.
   pub readonly in_use: List<ServerId> = [],
 
@@ -35,6 +38,8 @@ pub type Placement {
   claim is_distinct(@held) and is_distinct(@target) and is_distinct(@route)
   claim is_within(@route, @in_use) and is_within(@in_use, @held) and is_within(@target, @held)
   claim is_within(@awaited, @target)
+  claim is_distinct(@confirmed) and is_within(@confirmed, @in_use)
+  claim @stage is not :steady or @confirmed == @target
   claim @stage is :admitting or (@awaited.is_empty() and @route == @target)
   claim @stage is not :steady or @older_routes.is_empty()
   claim every route in @older_routes { not route.is_empty() }
@@ -57,7 +62,14 @@ pub fn Placement.new() -> Placement { Placement {} }
 pub fn Placement.already_on(set: [ServerId], leaving: [ServerId]) -> Placement {
   proved require is_distinct(set)
 
-  Placement { version: 2, target: set, route: set, in_use: set, held: union(set, leaving) }
+  Placement {
+    version: 2,
+    target: set,
+    route: set,
+    confirmed: set,
+    in_use: set,
+    held: union(set, leaving),
+  }
 }
 
 // The order that each of those servers has already obeyed.
@@ -91,6 +103,9 @@ pub fn Placement.move_to(edit self, target: [ServerId]) {
   @stage = :admitting
   @switch_if_admitted()
 }
+
+// Moves back to the last confirmed set, whose servers have never been told to stop.
+pub fn Placement.call_off(edit self) { @move_to(@confirmed) }
 
 fn Placement.switch_if_admitted(edit self) {
   if @stage is :admitting and @awaited.is_empty() {
@@ -134,6 +149,7 @@ pub fn Placement.confirm_order(edit self, server: ServerId, version: Version) {
 pub fn Placement.confirm_route(edit self, version: Version) {
   if version == @version and @stage is :switching {
     @older_routes = []
+    @confirmed = @target
     @in_use = @target
     @stage = :steady
   }

@@ -73,3 +73,17 @@ test "the client may be on any route that it has been sent, until it confirms th
   placement.confirm_route(3)
   expect placement.older_routes.is_empty()
 }
+
+test "a move that's called off goes back to the last confirmed set, and asks no server first" {
+  var placement = settled()
+  placement.move_to(ids([0, 2]))
+  placement.confirm_order(ServerId(2), 2)
+  placement.move_to(ids([0, 3]))
+  placement.call_off()
+  expect placement.pending_route() == Route { version: 4, servers: ids([0, 1]) }
+
+  // The client may have followed the first move, so that server stays until it has switched back.
+  expect placement.is_draining(ServerId(3)) and not placement.is_draining(ServerId(2))
+  placement.confirm_route(4)
+  expect placement.is_draining(ServerId(2))
+}

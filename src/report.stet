@@ -88,6 +88,9 @@ fn describe_notice(fleet: Fleet, notice: Notice) -> Text {
     :moving(need, customer, set) => {
       "{fleet.customers[customer]} {describe_move(fleet, need)} {fleet.server_names(set)}"
     }
+    :called_off(customer, set) => {
+      "{fleet.customers[customer]}'s move is called off, and it's going back to {fleet.server_names(set)}"
+    }
     :refused(need, why) => describe_refusal(fleet, need, why)
     :suspects(tiers) => describe_suspects(fleet, tiers)
     :presumed_dead(server) => "{fleet.servers[server].name} is presumed dead"

@@ -927,3 +927,23 @@ test "once mishaps end, no move is left hanging, and a refusal names each dead s
     expect controller.is_confirmed(customer)
   }
 }
+
+test "calling off an isolation ends it for that customer alone, even in a tie" {
+  end = run_lines([
+    "zone east e1 e2\nquarantine east q1 q2\nset-size 1\nmax-overlap 0\ncustomers a b",
+    "at 10s attack a\nat 10s attack b\nat 15s break q1\nuntil 46s",
+  ])
+  expect end.ever_isolated() == ["a", "b"] and end.isolated().size == 1
+  for name in ["a", "b"] {
+    expect end.route_of(name)[0].starts_with("e") != end.isolated().has(name)
+  }
+}
+
+test "a move is called off even to a set that's dead, which is then replaced as usual" {
+  end = run_lines([
+    "zone east e1 e2\nzone west w1\nset-size 1\nmax-overlap 0\ncustomers a b\nset a e1\nset b w1",
+    "dead e1\nat 0s break e2\nat 40s add zone east e3",
+  ])
+  expect end.notices().has(:called_off(end.customer("a"), [ServerId(0)]))
+  expect end.route_of("a") == ["e3"] and end.controller.refusals.is_empty()
+}
