@@ -1254,3 +1254,102 @@ test "calling off a release isolates the customer again, on a new probation" wit
     expect run_command("-", input: input) == CommandResult { exit_code: 1, stdout }
   })
 }
+
+test "a client that reconnects isn't sent to a server that died after accepting it" with scenarios {
+  input = """
+    zone A s1 s2 s3
+    customers x y
+    set x s1
+    set y s3
+    set-size 1
+    max-overlap 0
+    delay 10ms 10ms
+    at 9s cut x
+    at 10s retire s1
+    at 20s break s2
+    at 60s reconnect x
+    until 65s
+    """
+  stdout = """
+    Timeline
+       9.00s  * x is cut off
+      10.00s  * s1 is retired
+      10.00s  x is replacing s1, by moving to s2
+      20.00s  * s2 breaks
+      50.00s  s2 is presumed dead
+      50.00s  can't replace s2 for x: there is no acceptable set, so nothing changes
+      50.00s  x's move is called off, and it's going back to s1
+      60.00s  * x is reconnected
+      60.02s  x has switched to its new set
+      61.00s  can't replace s1 for x: there is no acceptable set, so nothing changes
+
+    Sets at 65.00s
+      x  s1  still counted on s2
+      y  s3
+
+    Still refused
+      can't replace s1 for x: there is no acceptable set, so nothing changes
+
+    Worst days
+      x would take down s1 s2, affecting nobody else
+      y would take down s3, affecting nobody else
+
+    Summary
+      Most servers that two customers ever shared: 0 (the limit is 0)
+      Lost every server: nobody
+      Messages: 822 sent, 199 lost, 0 duplicated
+
+    """
+  with_tool(() => {
+    expect run_command("-", input: input) == CommandResult { exit_code: 1, stdout }
+  })
+}
+
+test "a client that reconnects goes straight to the spare for a server that died meanwhile"
+    with scenarios {
+  input = """
+    zone A s1 s2 s3
+    customers x y
+    set x s1
+    set y s3
+    set-size 1
+    max-overlap 0
+    delay 10ms 10ms
+    at 9s cut x
+    at 10s retire s1
+    at 20s break s2
+    at 30s add zone A s4
+    at 60s reconnect x
+    until 65s
+    """
+  stdout = """
+    Timeline
+       9.00s  * x is cut off
+      10.00s  * s1 is retired
+      10.00s  x is replacing s1, by moving to s2
+      20.00s  * s2 breaks
+      30.00s  * s4 is added
+      50.00s  s2 is presumed dead
+      50.00s  x is replacing s2, by moving to s4
+      60.00s  * x is reconnected
+      60.02s  x has switched to its new set
+      60.27s  x has left s1
+
+    Sets at 65.00s
+      x  s4  still counted on s2
+      y  s3
+
+    Worst days
+      x would take down s2 s4, affecting nobody else
+      y would take down s3, affecting nobody else
+
+    Summary
+      Most servers that two customers ever shared: 0 (the limit is 0)
+      Lost every server: nobody
+      Messages: 1085 sent, 198 lost, 0 duplicated
+
+    """
+  with_tool(() => {
+    expect run_command("-", input: input) == CommandResult { exit_code: 0, stdout }
+  })
+}
