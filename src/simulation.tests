@@ -947,3 +947,23 @@ test "a move is called off even to a set that's dead, which is then replaced as 
   expect end.notices().has(:called_off(end.customer("a"), [ServerId(0)]))
   expect end.route_of("a") == ["e3"] and end.controller.refusals.is_empty()
 }
+
+// This goes by the timeline and the clients. The 5 s allow for a review for each member of a set,
+// and for a route that's already on its way.
+test "no client is switched to a new server that has long been presumed dead or written off" (
+  seed: u32,
+) {
+  var used = Set<(CustomerId, ServerId)>()
+  _ = watch(mishaps(seed, clients_are_cut: true), seed, seen => {
+    for customer in seen.controller.customers {
+      for server in seen.clients[customer].route.servers {
+        if not used.add((customer, server)) { continue }
+        expect not seen.timeline.any(entry => {
+          entry.at < seen.now - 5s
+            and (entry.what == :notice(:presumed_dead(server))
+              or entry.what == :action(:write_off(server)))
+        })
+      }
+    }
+  })
+}
