@@ -91,7 +91,7 @@ A server in service, in either pool, is presumed dead in the first review that c
 ### Defunct servers
 A server is *defunct* if it's presumed dead, written off, or both retired and silent (unheard for 5 s). In each review, defunct servers are replaced before any other move but an isolation, with customers in order of joining. `Still refused` follows that order.
 
-If a move is waiting for defunct servers, and none of them can be replaced, it's called off in that review, after any new refusal lines:
+Until a client confirms its newest set, a defunct member that wasn't in its last confirmed set is replaced, even one that has already accepted it. If there are such members and none can be replaced, the move is called off in that review, after any new refusal lines:
 
     40.00s  x's move is called off, and it's going back to a1 b1
 
@@ -101,6 +101,7 @@ That's an ordinary move, to the set that the client last confirmed, even if that
 
 - No room is held back. A spare that has gone to a retirement isn't there for a server that dies later, or that's broken but not yet defunct. A customer begins one move in a review, and the next once that has finished, so a less pressing move can take the room in between.
 - A move to a dead server hangs until that's defunct, which takes 30 s unless it's retired or written off. While no server in service can be heard, none is newly presumed dead, but every retired one that's silent is defunct.
+- A client can still be sent to a server that's dead but not yet defunct, or by a message that's already on its way. It can also be sent to a defunct one in a first set that can't be mended, or in the second or so that it takes to replace another member first.
 - Going back can put a customer on servers that are dead, or an attacker among its neighbors again until there's room to isolate it. The server that it gave up on counts toward the overlap until it confirms the drop or is written off.
 
 ### The code

@@ -571,11 +571,12 @@ fn Controller.isolation_due(edit self, now: Duration, evidence: Evidence) -> Nee
   if is_due { :isolate(accused) } else { none }
 }
 
-// The defunct members that this customer is ready to have replaced.
+// The defunct members that this customer is ready to have replaced. During a move those are the new
+// ones, even if they've accepted it, or its client would be sent to them.
 fn Controller.defunct_to_replace(self, now: Duration, placement: Placement) -> List<ServerId> {
   defunct = placement.target.filter(server => @defunct.has(server))
   if defunct.is_empty() or @has_finished_move(now, placement) { return defunct }
-  defunct.filter(server => placement.awaited.has(server))
+  defunct.filter(server => not placement.confirmed.has(server))
 }
 
 // The other moves that this customer is ready for, most pressing first.

@@ -116,7 +116,8 @@ fn Model.needs_of(self, customer: CustomerId) -> List<Need> {
   for server in placement.target {
     is_gone = not @in_service.has(server) or @dead.has(server)
     is_stuck = placement.awaited.has(server) and (is_gone or @is_silent(server))
-    if is_stuck or (is_at_rest and is_gone) { needs.push(:replace(customer, server)) }
+    is_lost = @is_defunct(server) and not (@last_confirmed.get(customer) else []).has(server)
+    if is_stuck or is_lost or (is_at_rest and is_gone) { needs.push(:replace(customer, server)) }
   }
 
   needs

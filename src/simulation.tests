@@ -1,5 +1,7 @@
 import sim
-import ./helpers { has_room_for_all, panics, turmoil, turmoil_with_start, turmoil_with_write_offs }
+import ./helpers {
+  has_room_for_all, ids, panics, turmoil, turmoil_with_start, turmoil_with_write_offs,
+}
 import ./messages { Order }
 import ./scenario { parse }
 import ./state { state }
@@ -966,4 +968,31 @@ test "no client is switched to a new server that has long been presumed dead or 
       }
     }
   })
+}
+
+test "a first set isn't called off, even to an earlier one that its client never confirmed" {
+  end = run_lines([
+    "zone east e1\nset-size 1\nmax-overlap 0\ncustomers a\nat 0s cut a\nat 2s add zone east e2",
+    "at 10s break e1\nat 10s retire e1\nat 20s break e2\nat 20s retire e2",
+  ])
+  expect end.controller.ledger.placement(end.customer("a")).older_routes == [[ServerId(0)]]
+  expect end.notices().last() == :refused(:replace(end.customer("a"), ServerId(1)), :none_exists)
+  expect not end.notices().any(notice => notice is :called_off(_, _))
+}
+
+test "a move isn't called off while one of its defunct servers can still be replaced" {
+  end = run_lines([
+    one_customer,
+    "quarantine east q1 q2\nat 10s attack a\nat 15s cut a\nat 18s add quarantine east q3",
+    "at 20s write-off q1\nat 20s write-off q2\nuntil 22s",
+  ])
+  customer = end.customer("a")
+  expect end.timeline.last_items(3) == [
+    Entry {
+      at: 20s,
+      what: :notice(:moving(:replace(customer, ServerId(2)), customer, ids([3, 4]))),
+    },
+    Entry { at: 21s, what: :notice(:refused(:replace(customer, ServerId(3)), :none_exists)) },
+    Entry { at: 21s, what: :notice(:called_off(customer, ids([0, 1]))) },
+  ]
 }
