@@ -1353,3 +1353,99 @@ test "a client that reconnects goes straight to the spare for a server that died
     expect run_command("-", input: input) == CommandResult { exit_code: 0, stdout }
   })
 }
+
+test "a move to a server that's written off is called off" with scenarios {
+  input = """
+    zone A s1 s2
+    customers x
+    set x s1
+    set-size 1
+    max-overlap 0
+    delay 10ms 10ms
+    at 10s cut s2
+    at 10s retire s1
+    at 20s write-off s2
+    at 25s reconnect s2
+    until 30s
+    """
+  stdout = """
+    Timeline
+      10.00s  * s2 is cut off
+      10.00s  * s1 is retired
+      10.00s  x is replacing s1, by moving to s2
+      15.00s  can't replace s2 for x: there is no acceptable set, so nothing changes
+      20.00s  * s2 is written off
+      20.00s  x's move is called off, and it's going back to s1
+      20.00s  x has left s2
+      20.02s  x has switched to its new set
+      21.00s  can't replace s1 for x: there is no acceptable set, so nothing changes
+      25.00s  * s2 is reconnected
+
+    Sets at 30.00s
+      x  s1
+
+    Still refused
+      can't replace s1 for x: there is no acceptable set, so nothing changes
+
+    Worst days
+      x would take down s1, affecting nobody else
+
+    Summary
+      Most servers that two customers ever shared: 0 (the limit is 0)
+      Lost every server: nobody
+      Messages: 282 sent, 100 lost, 0 duplicated
+
+    """
+  with_tool(() => {
+    expect run_command("-", input: input) == CommandResult { exit_code: 1, stdout }
+  })
+}
+
+test "a first set isn't called off, and its written-off server isn't asked to accept it"
+    with scenarios {
+  input = """
+    zone A s1 s2
+    customers y
+    set y s2
+    set-size 1
+    max-overlap 0
+    delay 10ms 10ms
+    at 9s cut s1
+    at 10s join x
+    at 20s write-off s1
+    at 25s reconnect s1
+    until 30s
+    """
+  stdout = """
+    Timeline
+       9.00s  * s1 is cut off
+      10.00s  * x joins
+      10.00s  x is assigned s1
+      14.00s  can't replace s1 for x: there is no acceptable set, so nothing changes
+      20.00s  * s1 is written off
+      25.00s  * s1 is reconnected
+
+    Sets at 30.00s
+      y  s2
+      x  (none)  moving to s1
+
+    Still refused
+      can't replace s1 for x: there is no acceptable set, so nothing changes
+
+    Still moving
+      x is moving to s1
+
+    Worst days
+      y would take down s2, affecting nobody else
+      x would take down s1, affecting nobody else
+
+    Summary
+      Most servers that two customers ever shared: 0 (the limit is 0)
+      Lost every server: nobody
+      Messages: 280 sent, 104 lost, 0 duplicated
+
+    """
+  with_tool(() => {
+    expect run_command("-", input: input) == CommandResult { exit_code: 1, stdout }
+  })
+}

@@ -996,3 +996,18 @@ test "a move isn't called off while one of its defunct servers can still be repl
     Entry { at: 21s, what: :notice(:called_off(customer, ids([0, 1]))) },
   ]
 }
+
+test "a move to a written-off server stands only if it's asked for before, and confirmed in time" {
+  (events, route) = each(
+    ("at 10005ms write-off e2", "e2"),
+    ("at 10s cut e2\nat 10005ms write-off e2\nat 10100ms reconnect e2", "e1"),
+    ("at 10s cut a\nat 10005ms write-off e2\nat 11100ms reconnect a", "e1"),
+  )
+
+  end = run_lines([
+    "zone east e1 e2\nset-size 1\nmax-overlap 0\ndelay 10ms 10ms\ncustomers a\nset a e1",
+    "at 10s retire e1",
+    events,
+  ])
+  expect end.route_of("a") == [route] and end.is_at_rest()
+}
