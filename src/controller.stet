@@ -296,9 +296,9 @@ pub fn Controller.receive(edit self, now: Duration, message: Message) {
 
 // Every order and route that hasn't been confirmed. They're sent again and again until they are.
 pub fn Controller.unconfirmed(self) -> List<Message> {
-  // A written-off server is never asked to drop anyone.
+  // A written-off server is never asked to accept or drop anyone.
   claim every message in result {
-    if message is :order(server, order) { order.accept or not @written_off.has(server) }
+    if message is :order(server, _) { not @written_off.has(server) }
   }
 
   var messages = List<Message>()
