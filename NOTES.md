@@ -1,11 +1,7 @@
 # Notes
 
 ## Open questions about the spec
-1. **What should `write-off` do to a server that hasn't really burned out?** It may be running, only cut off, or repaired later. If customers just left it in the records, it would go on accepting them, and one attacker could take down or incriminate a neighbor who is still on it, against rules 1, 2 and 6. For now, the operator is taken to look after a written-off server by hand, without the network:
-   - Each customer who leaves it is struck off the server itself, so it never accepts that customer again.
-   - A customer whose own traffic has it down doesn't leave while someone else is using it or moving to it, until it's back up, breaks or is no longer needed. That's at most 2.25 s, and is the one case in which `has left` comes later than the ticket says.
-
-   If operators can't do that, should a write-off switch the server off for good, or be refused unless the server is broken?
+None.
 
 ## Rules that must always hold
 1. No two customers share more servers than the limit, from the first moment and counting both old and new servers during a move, whatever the network loses, repeats or delays, and even when a server that was presumed dead or written off comes back.
@@ -22,7 +18,7 @@
 12. Exit code 0 means that nothing is refused, and that every customer has a set, with no retired or presumed-dead server in it, and is using the set that the report shows.
 13. A start is used exactly as given, or is refused for a reason that README.md gives.
 14. Whatever `--state` prints is accepted as a scenario, and starts every customer with the same set, isolation and counted servers.
-15. A written-off server is never given a new customer, and is never asked to drop one.
+15. A written-off server is never asked to accept or drop a customer, and is never picked for a new one.
 16. Calling off a move never breaks the overlap limit, or leaves a client without a full set that accepts it.
 
 ## Other rules
@@ -40,7 +36,8 @@
 - Members that are retired or presumed dead are replaced one at a time, once any earlier move has finished, though that doesn't wait for a silent server to confirm a drop. A new server that's retired or goes silent before it confirms is replaced too.
 - A move is called off in its customer's turn, right after that customer's own refusals, which stay in `Still refused` until the next review. A search that gave up counts as one of them. A confirmation that arrives after a newer move has begun doesn't count, so the customer goes back to the set before.
 - An old server counts toward the overlap until it confirms the drop, even if it's presumed dead. One that never answers again counts until it's written off, and can block later moves until then.
-- A written-off server is otherwise like a retired one: it serves those who haven't left, sends heartbeats, and can break or be repaired. A move to it that had already begun carries on until the server is replaced. If the client was never told to use it, the customer leaves it right after the line for that replacement, and the rest of the same review can use the room.
+- A written-off server is otherwise like a retired one: it serves those who haven't left, sends heartbeats, and can break or be repaired. If a move to it is given up before the client was told to use it, the customer leaves it right after the line for the replacement or the calling off, and the rest of the same review can use the room.
+- The operator looks after a written-off server that's still alive, by hand and without the network. Each customer who leaves it is struck off the server itself. One whose own traffic has it down doesn't leave while someone else is using it or moving to it, until it's back up, breaks or is no longer needed. Rules 1, 2 and 6 rely on both.
 - A write-off at 0 s also lets go of those whose `leaving` line names the server, wherever their lines stand.
 - Only a heartbeat counts as hearing a server, and a confirmation doesn't. A review with no server in service counts as one in which all are silent.
 - The lines `is presumed dead` and `is back` come first in a review, in the order that the servers were declared. A retired server gets neither, and stays retired.

@@ -55,15 +55,17 @@ The `set` and `leaving` lines are judged in order, each with the earlier ones th
     tenants: line 8: hooli's set breaks the zone limit of 1
 
 ### Writing off a server
-A server that has burned out never confirms a drop, so its customers stay `still counted on` it, and may have no room to move. `write-off` ends that. It works in either pool, retires the server if it isn't retired yet, and can be repeated. From then on the server isn't asked to drop anyone, and a customer leaves it at the moment that it would begin to wait:
+A server that has burned out never confirms a drop, so its customers stay `still counted on` it, and may have no room to move. `write-off` ends that. It works in either pool, retires the server if it isn't retired yet, and can be repeated. From then on the server isn't asked to accept or drop anyone, and a customer leaves it at the moment that it would begin to wait:
 
 - Those who are already waiting leave right after the event, in order of joining.
 - One who is using it leaves on confirming a set without it. Until then it's counted there, also if its replacement is refused.
 - One who leaves several at once leaves them in declared order.
 
+A move to it stands if the client confirms it before the next review, which can only happen if the server had already been asked. Otherwise the server is replaced, or the move is called off. A first set that can't do without it stays unfinished, even if the server works.
+
 Refused moves are tried again in the next review. A server that a customer has left is no longer in its set or its worst day, and doesn't add to the summary's overlap.
 
-**If the server is still alive,** or comes back, the limits depend on the operator, who is taken to do two things by hand. Each customer who leaves is struck off the server itself, so it can't crash it later. And a customer whose own traffic has the server down, while another is using it or moving to it, stays counted until it's back up, breaks or is no longer needed. That takes at most 2.25 s. Without that wait, one attacker could have all of a neighbor's servers down at once.
+**If the server is still alive,** or comes back, the limits depend on the operator, who does two things by hand. Each customer who leaves is struck off the server itself, so it can't crash it later. And a customer whose own traffic has the server down, while another is using it or moving to it, stays counted until it's back up, breaks or is no longer needed. That takes at most 2.25 s. Without that wait, one attacker could have all of a neighbor's servers down at once.
 
 ### Carrying a run forward
 With `--state`, it prints a scenario that starts where the run ended, in place of the report:

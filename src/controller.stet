@@ -307,7 +307,7 @@ pub fn Controller.unconfirmed(self) -> List<Message> {
     if placement.pending_route() is some(route) { messages.push(:route(customer, route)) }
     for server in placement.held {
       order = placement.order_for(customer, server) else continue
-      if order.accept or not @written_off.has(server) { messages.push(:order(server, order)) }
+      if not @written_off.has(server) { messages.push(:order(server, order)) }
     }
   }
 

@@ -282,10 +282,10 @@ fn Model.review(edit self, edit controller: Controller) {
 fn Model.confirm(edit self, edit controller: Controller, message: Message) {
   var expected = List<Notice>()
   if message is :order(server, order) {
+    expect not @written_off.has(server)
     controller.receive(@now, :order_confirmed(server, order.customer, order.version))
     @ledger.confirm_order(order.customer, server, order.version)
     if not order.accept {
-      expect not @written_off.has(server)
       @left_at[server] = @now
       expected.push(:drained(order.customer, server))
     }

@@ -31,11 +31,14 @@ fn Simulation.route_of(self, name: Str) -> List<Text> {
 
 // Whether every move has finished, so that the servers, the clients and the controller all agree.
 fn Simulation.is_at_rest(self) -> Bool {
-  @controller.unconfirmed().is_empty() and @controller.customers.all(customer => {
-    route = @clients[customer].route.servers
-    route == @controller.ledger.placement(customer).held.sorted()
-      and @servers.items.count(server => server.accepts(customer)) == route.size
-  })
+  @controller.unconfirmed().is_empty()
+    and @controller.customers.all(customer => @has_settled(customer))
+}
+
+fn Simulation.has_settled(self, customer: CustomerId) -> Bool {
+  route = @clients[customer].route.servers
+  route == @controller.ledger.placement(customer).held.sorted()
+    and @servers.items.count(server => server.accepts(customer)) == route.size
 }
 
 test "every customer gets a server in each zone, over a bad network" (seed: u32) {
@@ -452,8 +455,20 @@ test "after any turmoil from any start, each need has been met or is being refus
 
 fn expect_needs_are_answered(end: Simulation) {
   controller = end.controller
-  expect end.is_at_rest() and controller.suspects.is_empty()
+  expect controller.unconfirmed().is_empty() and controller.suspects.is_empty()
   for customer in controller.customers {
+    // A first set can't be called off, and a written-off server is never asked to accept it.
+    placement = controller.ledger.placement(customer)
+    if placement.confirmed.is_empty() and not placement.awaited.is_empty() {
+      for server in placement.awaited {
+        expect controller.written_off.has(server)
+          and controller.refusals.has(:replace(customer, server))
+      }
+
+      continue
+    }
+
+    expect end.has_settled(customer)
     route = end.clients[customer].route.servers
     expect route.is_empty() == controller.refusals.has(:place(customer))
     expect controller.isolated.has(customer) == controller.refusals.has(:release(customer))
