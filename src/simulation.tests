@@ -1026,3 +1026,22 @@ test "a move to a written-off server stands only if it's asked for before, and c
   ])
   expect end.route_of("a") == [route] and end.is_at_rest()
 }
+
+// The client hears of its first set, but is cut off before it can confirm.
+const unconfirmed_newcomer = "customers a\ndelay 100ms 100ms\nat 300ms cut a"
+
+test "a refusal names the dead server of a client whose first set was never confirmed" {
+  lines = [
+    "zone east e1\nset-size 1\nmax-overlap 0\nat 2s add zone east e2\nat 2s add quarantine east q1",
+    unconfirmed_newcomer,
+    "at 1s break e1\nat 30s break e2\nat 40s reconnect a",
+  ]
+  stuck = run_lines(lines)
+  customer = stuck.customer("a")
+  expect stuck.route_of("a") == ["e1"]
+  expect stuck.controller.refusals.keys()
+    == [:replace(customer, ServerId(1)), :replace(customer, ServerId(0))]
+
+  freed = run_lines([lines.join("\n"), "at 2m add zone east e3"])
+  expect freed.route_of("a") == ["e3"] and freed.controller.refusals.is_empty()
+}
