@@ -1045,3 +1045,28 @@ test "a refusal names the dead server of a client whose first set was never conf
   freed = run_lines([lines.join("\n"), "at 2m add zone east e3"])
   expect freed.route_of("a") == ["e3"] and freed.controller.refusals.is_empty()
 }
+
+// Servers are lost in waves, each just as the last wave's are presumed dead and replaced.
+test "a refusal names each dead server in use, whatever becomes of an unconfirmed first set" (
+  seed: u32,
+) {
+  var rng = random.new(seed)
+  set_size = rng.between(1, 3)
+  servers = List.filled_by(set_size + rng.between(1, 3), index => "s{index}")
+  var lines: List<Text> = [
+    "zone east {servers.join(" ")}\nquarantine east q1\nset-size {set_size}\nmax-overlap 0",
+    "{unconfirmed_newcomer}\nat {rng.between(30, 100)}s reconnect a\nuntil 3m",
+  ]
+
+  for server in servers {
+    if rng.chance(0.8) {
+      lines.push("at {[1, 30, 30, 60][rng.below(4)]}s break {server}")
+    }
+  }
+
+  end = run_lines([lines.join("\n")], seed)
+  customer = end.customer("a")
+  for server in end.clients[customer].route.servers {
+    expect end.is_working(server) or end.controller.refusals.has(:replace(customer, server))
+  }
+}
