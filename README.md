@@ -97,7 +97,7 @@ Until a client confirms its newest set, a defunct member that wasn't in its last
 
     40.00s  x's move is called off, and it's going back to a1 b1
 
-That's an ordinary move, to the set that the client last confirmed, even if that has retired or defunct servers. Those are replaced in later reviews, as usual. Calling off an isolation ends it for that customer alone, even in a tie. Calling off a release isolates the customer again, on a new probation. A first set has nothing to go back to, so it's never called off.
+That's an ordinary move, to the set that the client last confirmed, even if that has retired or defunct servers. Those are replaced in later reviews, as usual. Calling off an isolation ends it for that customer alone, even in a tie. Calling off a release isolates the customer again, on a new probation. A first set has nothing to go back to, so it's never called off. If it's waiting for a defunct server that can't be replaced, and the client may be on a presumed-dead server of an earlier set that it never confirmed, a refusal names that one too: `can't replace s1 for x: its first set is held up, so nothing changes`.
 
 **The limits of these rules:**
 

@@ -444,10 +444,29 @@ fn Controller.replace_defunct(
   if servers.is_empty() { return false }
   if @meet_first(now, servers.map(server => :replace(customer, server)), earlier) { return true }
 
-  // A first set has nothing to go back to.
-  if @is_confirmed(customer) or @ledger.placement(customer).confirmed.is_empty() { return false }
+  if @is_confirmed(customer) { return false }
+  if @ledger.placement(customer).confirmed.is_empty() {
+    @refuse_if_held_up(customer, earlier)
+    return false
+  }
+
   @call_off(now, customer)
   true
+}
+
+// A first set has nothing to go back to. But its client may have followed an earlier one without
+// being heard to confirm it, and can't leave that while this one waits for a defunct server.
+fn Controller.refuse_if_held_up(edit self, customer: CustomerId, earlier: Map<Need, Refusal>) {
+  placement = @ledger.placement(customer)
+  if not placement.awaited.any(server => @defunct.has(server)) { return }
+  dead = placement.in_use.filter(server => {
+    @in_service.has(server) and @presumed_dead.has(server) and not placement.target.has(server)
+  })
+
+  for server in dead {
+    need = Need.replace(customer, server)
+    @refuse(need, :held_up, earlier.get(need))
+  }
 }
 
 // Going back undoes an isolation or a release, for this customer alone.

@@ -234,6 +234,20 @@ fn Model.call_off(edit self, customer: CustomerId, edit expected: List<Notice>) 
   true
 }
 
+// Names each presumed-dead server that the client may be on, and that a set which is waiting for a
+// defunct server would take it off.
+fn Model.name_dead(edit self, customer: CustomerId, earlier: [Need], edit expected: List<Notice>) {
+  placement = @ledger.placement(customer)
+  if not placement.awaited.any(server => @is_defunct(server)) { return }
+  for server in placement.in_use {
+    need = Need.replace(customer, server)
+    if @dead.has(server) and @in_service.has(server) and not @refused.has(need) {
+      @refused.push(need)
+      if not earlier.has(need) { expected.push(:refused(need, :held_up)) }
+    }
+  }
+}
+
 fn Model.still_moving(self) -> List<CustomerId> {
   @joined.filter(customer => {
     placement = @ledger.placement(customer)
@@ -268,6 +282,8 @@ fn Model.review(edit self, edit controller: Controller) {
       if @meet_first(needs, earlier, said, edit expected)
           or (urgent and not needs.is_empty() and @call_off(customer, edit expected)) {
         moved.add(customer)
+      } else if urgent {
+        @name_dead(customer, earlier, edit expected)
       }
     }
   }

@@ -1,4 +1,4 @@
-import ./helpers { interrupted_run }
+import ./helpers { fleet_of, interrupted_run }
 import ./scenario { parse }
 import ./simulation
 
@@ -337,4 +337,9 @@ test "a written-off server that a client was never told to use is left as it's r
     2.27s  acme has switched to its new set
     2.27s  globex has switched to its new set
     """)
+}
+
+test "a first set that's held up isn't reported as a search that failed" {
+  expect describe_refusal(fleet_of([1], 1), :replace(CustomerId(0), ServerId(0)), :held_up)
+    == "can't replace s0 for c0: its first set is held up, so nothing changes"
 }

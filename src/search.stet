@@ -18,7 +18,11 @@ pub data Request {
   candidates: List<ServerId>,  // Servers that may fill the rest of the set.
 }
 
-pub type NoSet = none_exists | gave_up
+// Why a customer can't move. Only the first two come from a search.
+pub type NoSet =
+  | none_exists
+  | gave_up
+  | held_up  // Its first set is waiting for a defunct server.
 
 // Whether the ledger would accept this set, and it's made up as the request asks.
 pub spec fn answers(ledger: Ledger, request: Request, set: [ServerId]) -> Bool {
