@@ -662,6 +662,11 @@ fn Controller.attempt(edit self, now: Duration, need: Need, earlier: Refusal?) -
     or find_room returned none
     or (old self).remembered(need, earlier) is not none
 
+  // It only says that a search gave up if this need's own did, since there was last new room.
+  claim if not result and @refusals[need].why is :gave_up {
+    find_set failed or earlier == Refusal { why: :gave_up, openings: old @openings }
+  }
+
   // If it has searched for one customer, and says that there's no acceptable set, there is none.
   claim if not result
       and (old self).remembered(need, earlier) is none
