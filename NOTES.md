@@ -42,6 +42,7 @@ None.
 - Only a heartbeat counts as hearing a server, and a confirmation doesn't. A review with no server in service counts as one in which all are silent.
 - The lines `is presumed dead` and `is back` come first in a review, in the order that the servers were declared. A retired server gets neither, and stays retired.
 - A search for one customer's set stops after trying 100,000 servers, and then says that it found no set, and not that there is none. Looking for room to isolate never stops early. A refusal is tried again when a customer leaves a server or another server becomes usable.
+- Only newcomers' searches count toward the ten in a row, across reviews. The count starts again when one is placed, or there may be new room. Newcomers are then tried in order of joining, so ten more that give up can leave a later one without its turn. A search that shows there's no set answers for every newcomer who hasn't already been refused since there was last new room.
 - Worst days are for the end of the run, and go by what the controller knows, so a server that died in the last 5 s may still count as healthy. A customer who is moving can take down its old and new servers, and can lose either. What it has left is counted on the worst of the sets that its client may still be on.
 - "Lost every server" is sampled every 250 ms, and doesn't count the time before a customer has its first set. A server that's cut off counts as lost, but a customer who is itself cut off hasn't lost its servers.
 - The lines `set`, `leaving` and `dead` take effect before any event at 0 s, wherever they stand. They can name what's added or joins at 0 s. A `dead` line names one server, and repeating it changes nothing. Like any server that broke at 0 s, a dead one reports that crash if it's repaired within 10 s.

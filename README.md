@@ -106,6 +106,13 @@ That's an ordinary move, to the set that the client last confirmed, even if that
 - A client can still be sent to a server that's dead but not yet defunct, or by a message that's already on its way. It can also be sent to a defunct one in a first set that can't be mended, or in the second or so that it takes to replace another member first.
 - Going back can put a customer on servers that are dead, or an attacker among its neighbors again until there's room to isolate it. The server that it gave up on counts toward the overlap until it confirms the drop or is written off.
 
+### Searches that give up
+A search for one customer's set gives up after trying 100,000 servers. That answers only for its own newcomer, who is tried again when there may be new room: when a customer leaves a server, or another server becomes usable. Once ten in a row have given up, other newcomers are refused without a search until then:
+
+    can't place c70: ten searches in a row found no acceptable set, so nothing changes
+
+**The limit of that rule** is that either refusal can come while there's still room, and stands for as long as the fleet doesn't change. Another seed may place more. Each opening repeats the searches that gave up, at some hundredths of a second each.
+
 ### The code
 In src/, the nodes' rules are in controller.stet, server.stet and client.stet. search.stet proposes a set for one customer, and quarantine.stet for a group of suspects. ledger.stet refuses any that would break a limit, and simulation.stet joins the nodes to network.stet. start.stet judges the sets that a scenario gives, and state.stet writes them out again.
 

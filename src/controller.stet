@@ -20,6 +20,9 @@ const probation = 20s
 // How long a server can go without a heartbeat before its customers are moved off it.
 const presumed_dead_after = 30s
 
+// Once this many newcomers' searches in a row have given up, the rest wait for new room.
+const max_give_ups = 10
+
 // Something that calls for a new set of servers.
 pub type Need =
   | place(CustomerId)
@@ -69,8 +72,11 @@ pub type Controller {
   // The needs that were refused in the latest review.
   pub readonly refusals: Map<Need, Refusal> = Map(),
 
-  // All newcomers need the same thing, so one failed search answers for the rest of them.
-  newcomer_refusal: Refusal? = none,
+  // What newcomers' searches have shown since the latest opening. They all need the same thing, so
+  // one that shows there's no set answers for the rest. One that gives up may just be unlucky.
+  is_full: Bool = false,
+  give_ups_in_a_row: Int = 0,
+
   pub readonly suspects: List<Tier> = [],
 
   // The customers who are next to be isolated, and since when each has been among them.
@@ -252,10 +258,16 @@ fn Controller.confirm_order(
   was_draining = @ledger.placement(customer).is_draining(server)
   @ledger.confirm_order(customer, server, version)
   if was_draining and not @ledger.placement(customer).held.has(server) {
-    @openings += 1
+    @note_opening()
     @monitor.note_departure(now, server)
     @notices.push(:drained(customer, server))
   }
+}
+
+fn Controller.note_opening(edit self) {
+  @openings += 1
+  @is_full = false
+  @give_ups_in_a_row = 0
 }
 
 pub fn Controller.take_notices(edit self) -> List<Notice> { replace(edit @notices, []) }
@@ -409,7 +421,7 @@ pub fn Controller.review(edit self, now: Duration) {
   @restart_probations(now, evidence)
 
   usable = @in_service.intersection(evidence.healthy)
-  if not @usable.has_all(usable) { @openings += 1 }
+  if not @usable.has_all(usable) { @note_opening() }
   @usable = usable
 
   earlier = replace(edit @refusals, Map())
@@ -656,7 +668,8 @@ fn Controller.attempt(edit self, now: Duration, need: Need, earlier: Refusal?) -
     or earlier?.why == @refusals[need].why
     or @notices == old @notices + [:refused(need, @refusals[need].why)]
 
-  // It only refuses if a search fails, or one has since the last change that could have made room.
+  // It only refuses if a search fails, or others have since the last change that could have made
+  // room.
   claim result
     or find_set failed
     or find_room returned none
@@ -711,10 +724,15 @@ fn Controller.attempt(edit self, now: Duration, need: Need, earlier: Refusal?) -
   }
 
   moves = @plan(need) catch why {
+    if need is :place(_) {
+      if why is :gave_up { @give_ups_in_a_row += 1 } else { @is_full = true }
+    }
+
     @refuse(need, why, earlier)
     return false
   }
 
+  if need is :place(_) { @give_ups_in_a_row = 0 }
   for at, (mover, set) in moves {
     invariant every customer: CustomerId {
       is_done = any move in moves[..at] { move.0 == customer }
@@ -787,21 +805,23 @@ fn Controller.begin_move(
   @leave_written_off(now, customer)
 }
 
-// Why the same search failed before, if nothing since then could have made room.
+// Why there's no point in a search, if nothing since the ones that failed could have made room.
 fn Controller.remembered(self, need: Need, earlier: Refusal?) -> NoSet? {
   claim if result is some(why) {
-    refusal = Refusal { why, openings: @openings }
-    earlier == refusal or (need is :place(_) and @newcomer_refusal == refusal)
+    earlier == Refusal { why, openings: @openings }
+      or (need is :place(_) and why is :none_exists and @is_full)
+      or (need is :place(_) and why is :not_searched and @give_ups_in_a_row >= 10)
   }
 
-  refusal = try if need is :place(_) { @newcomer_refusal } else { earlier }
-  if refusal.openings == @openings { refusal.why } else { none }
+  if earlier is some(refusal) and refusal.openings == @openings { return refusal.why }
+  if need is not :place(_) { return none }
+  if @is_full { return :none_exists }
+  if @give_ups_in_a_row >= max_give_ups { :not_searched } else { none }
 }
 
 fn Controller.refuse(edit self, need: Need, why: NoSet, earlier: Refusal?) {
   refusal = Refusal { why, openings: @openings }
   if earlier?.why != why { @notices.push(:refused(need, why)) }
-  if need is :place(_) { @newcomer_refusal = refusal }
   @refusals[need] = refusal
 }
 

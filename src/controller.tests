@@ -202,7 +202,7 @@ test "probation doesn't run while the client hasn't confirmed its move into quar
 // All but one customer have sets with nothing in common, which use up the fleet. The last could
 // only have one server from each, which is one too few, and a search has to try the combinations.
 fn one_set_short(set_size: Size) -> Controller {
-  fleet = fleet_of([set_size * (set_size - 1)], set_size + 1)
+  fleet = fleet_of([set_size * (set_size - 1)], set_size + 12)
   policy = Policy { set_size, max_overlap: 1, max_per_zone: set_size }
   var controller = Controller(fleet, Start(fleet, policy), random.new(1))
   for server in all_servers(fleet) { controller.add(server) }
@@ -235,6 +235,39 @@ test "giving up is never turned into saying that there's no set, until a search 
   controller.review(0s)
   expect controller.take_notices().filter(notice => notice is :refused(:place(_), _))
     == [:refused(first, :none_exists), :refused(second, :none_exists)]
+}
+
+// Why each newcomer was refused in the latest review.
+fn Controller.reasons(self) -> List<NoSet> {
+  @refusals.filter_map((need, refusal) => if need is :place(_) { refusal.why } else { none })
+}
+
+test "after ten searches in a row give up, newcomers get none until there may be new room" {
+  var controller = one_set_short(8)
+  for index in 8..16 { controller.join(CustomerId(index)) }
+  controller.review(0s)
+  expect controller.reasons() == List.filled(9, NoSet.gave_up)
+
+  // The count carries on in a later review, and the first nine aren't searched for again.
+  expected = List.filled(10, NoSet.gave_up) + [NoSet.not_searched]
+  for index in 16..18 { controller.join(CustomerId(index)) }
+  controller.review(0s)
+  expect controller.reasons() == expected
+
+  before = controller.rng.stand_in()
+  controller.join(CustomerId(18))
+  controller.review(0s)
+  expect controller.rng.stand_in() == before
+  expect controller.reasons() == expected + [NoSet.not_searched]
+
+  // A server that's heard again may be new room, so the count starts again.
+  others = List.filled_by(55, index => index + 1)
+  controller.confirm_all(0s)
+  controller.review_hearing(5s, others)
+  expect controller.rng.stand_in() == before
+  controller.review_hearing(6s, [0])
+  expect controller.rng.stand_in() != before
+  expect controller.reasons() == expected + [NoSet.not_searched]
 }
 
 // A search draws random numbers, so the generator shows whether there has been one.

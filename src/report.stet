@@ -134,6 +134,7 @@ fn describe_refusal(fleet: Fleet, need: Need, why: NoSet) -> Text {
   reason = match why {
     :none_exists => "there is no acceptable set"
     :gave_up => "no acceptable set was found in {max_tries.with_commas()} tries"
+    :not_searched => "ten searches in a row found no acceptable set"
     :held_up => "its first set is held up"
   }
 

@@ -343,3 +343,8 @@ test "a first set that's held up isn't reported as a search that failed" {
   expect describe_refusal(fleet_of([1], 1), :replace(CustomerId(0), ServerId(0)), :held_up)
     == "can't replace s0 for c0: its first set is held up, so nothing changes"
 }
+
+test "a newcomer who had no search is told so" {
+  expect describe_refusal(Fleet { customers: ["c70"] }, :place(CustomerId(0)), :not_searched)
+    == "can't place c70: ten searches in a row found no acceptable set, so nothing changes"
+}

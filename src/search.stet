@@ -22,7 +22,8 @@ pub data Request {
 pub type NoSet =
   | none_exists
   | gave_up
-  | held_up  // Its first set is waiting for a defunct server.
+  | not_searched  // Too many other newcomers' searches have given up.
+  | held_up       // Its first set is waiting for a defunct server.
 
 // Whether the ledger would accept this set, and it's made up as the request asks.
 pub spec fn answers(ledger: Ledger, request: Request, set: [ServerId]) -> Bool {

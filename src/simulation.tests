@@ -1071,19 +1071,15 @@ test "a refusal names each dead server in use, whatever becomes of an unconfirme
   }
 }
 
-// Every set needs two of the small zone's four servers, so searches are long and some give up.
-fn lopsided(customers: Int) -> Text {
+// The small zone is soon crowded, so searches are long and some give up.
+test "one search that gives up doesn't turn away the next newcomer" {
   var lines: List<Text> = ["set-size 8\nmax-overlap 2\nuntil 3s"]
   for zone, size in [100, 100, 100, 4] {
     lines.push("zone z{zone} {List.filled_by(size, index => "s{zone}-{index}").join(" ")}")
   }
 
-  lines.push("customers {List.filled_by(customers, index => "c{index + 1}").join(" ")}")
-  lines.join("\n")
-}
-
-test "one search that gives up doesn't turn away the next newcomer" {
-  end = run_lines([lopsided(100)])
+  lines.push("customers {List.filled_by(100, index => "c{index + 1}").join(" ")}")
+  end = run_lines([lines.join("\n")])
   expect end.notices().first_where(notice => notice is :refused(_, _))
     == :refused(:place(end.customer("c59")), :gave_up)
   expect end.controller.customers[59..].any(customer => {
