@@ -436,12 +436,16 @@ fn Controller.meet_needs(edit self, now: Duration, earlier: Map<Need, Refusal>) 
   claim adds_only(@usable, old @ledger, @ledger)
 
   // Defunct servers get the first pick of the room. Each customer begins one move at most.
-  var unmoved = List<CustomerId>()
-  for customer in copy @customers {
-    if not @replace_defunct(now, customer, earlier) { unmoved.push(customer) }
+  var moved = Set<CustomerId>()
+  if not @defunct.is_empty() {
+    for customer in copy @customers {
+      if @replace_defunct(now, customer, earlier) { moved.add(customer) }
+    }
   }
 
-  for customer in unmoved { _ = @meet_first(now, @other_needs(now, customer), earlier) }
+  for customer in copy @customers {
+    if not moved.has(customer) { _ = @meet_first(now, @other_needs(now, customer), earlier) }
+  }
 }
 
 // Replaces one of the customer's defunct servers, or else calls off the move that they're holding
@@ -631,7 +635,7 @@ fn Controller.other_needs(self, now: Duration, customer: CustomerId) -> List<Nee
   if placement.target.is_empty() { return [:place(customer)] }
 
   // Members are replaced one at a time, which adds the least overlap during the move.
-  to_replace = if @has_finished_move(now, placement) {
+  var to_replace = if @has_finished_move(now, placement) {
     placement.target.filter(server => @is_gone(server))
   } else {
     placement.awaited.filter(
@@ -639,8 +643,8 @@ fn Controller.other_needs(self, now: Duration, customer: CustomerId) -> List<Nee
     )
   }
 
-  var needs: List<Need> =
-    to_replace.filter(server => not @defunct.has(server)).map(server => :replace(customer, server))
+  to_replace.retain(server => not @defunct.has(server))
+  var needs: List<Need> = to_replace.map(server => :replace(customer, server))
   if @isolated.get(customer) is some(since) and now - since >= probation {
     needs.insert(0, :release(customer))
   }
