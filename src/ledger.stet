@@ -26,10 +26,12 @@ pub type Ledger {
     }
   }
 
-  // Every set that a customer is moving to, or has been told to use, is within the zone limit.
+  // Every set that a customer is moving to, has been told to use or may go back to is within the
+  // zone limit.
   claim every placement in @placements {
     is_spread(@machines, placement.target, @policy.max_per_zone)
       and is_spread(@machines, placement.route, @policy.max_per_zone)
+      and is_spread(@machines, placement.confirmed, @policy.max_per_zone)
   }
 
 pub spec fn is_quarantine(machines: [Machine], server: ServerId) -> Bool {
@@ -195,7 +197,18 @@ pub fn Ledger.try_move(edit self, customer: CustomerId, target: [ServerId]) -> B
 
 // Sends the customer back to its last confirmed set. It still holds that, so no limit is in the
 // way.
-pub fn Ledger.call_off(edit self, customer: CustomerId) { @placements[Int(customer)].call_off() }
+pub fn Ledger.call_off(edit self, customer: CustomerId) {
+  @placements[Int(customer)].call_off()
+  spec before = (old @placements)[Int(customer)].held
+  spec held = @placements[Int(customer)].held
+  prove every other in @placements {
+    overlap(held, other.held) <= overlap(before, other.held)
+      and overlap(other.held, held) <= overlap(other.held, before)
+  } by {
+    overlap_is_at_most(held, other.held, before, other.held)
+    overlap_is_at_most(other.held, held, other.held, before)
+  }
+}
 
 pub fn Ledger.confirm_order(edit self, customer: CustomerId, server: ServerId, version: Version) {
   @placements[Int(customer)].confirm_order(server, version)

@@ -37,7 +37,7 @@ pub type Placement {
 }
   claim is_distinct(@held) and is_distinct(@target) and is_distinct(@route)
   claim is_within(@route, @in_use) and is_within(@in_use, @held) and is_within(@target, @held)
-  claim is_within(@awaited, @target)
+  claim every server in @awaited { @target.has(server) and not @in_use.has(server) }
   claim is_distinct(@confirmed) and is_within(@confirmed, @in_use)
   claim @stage is not :steady or @confirmed == @target
   claim @stage is :admitting or (@awaited.is_empty() and @route == @target)
@@ -105,7 +105,12 @@ pub fn Placement.move_to(edit self, target: [ServerId]) {
 }
 
 // Moves back to the last confirmed set, whose servers have never been told to stop.
-pub fn Placement.call_off(edit self) { @move_to(@confirmed) }
+pub fn Placement.call_off(edit self) {
+  claim @target == old @confirmed and @stage is :switching and @version == old @version + 1
+  claim every server: ServerId { @held.has(server) == (old @held).has(server) }
+
+  @move_to(@confirmed)
+}
 
 fn Placement.switch_if_admitted(edit self) {
   if @stage is :admitting and @awaited.is_empty() {

@@ -68,6 +68,7 @@ pub type World {
   } else {
     is_full(@placement.target, @set_size)
   }
+  claim @placement.confirmed.is_empty() or is_full(@placement.confirmed, @set_size)
   claim is_sound_route(@placement, @client.route)
     and is_within(@client.route.servers, @placement.in_use)
   claim every route in @routes {
@@ -156,6 +157,11 @@ pub fn World.move_to(edit self, target: [ServerId]) {
   proved require is_full(target, @set_size)
 
   @placement.move_to(target)
+}
+
+// A first set is never called off.
+pub fn World.call_off(edit self) {
+  if not @placement.confirmed.is_empty() { @placement.call_off() }
 }
 
 pub fn World.send_order(edit self) {
@@ -295,4 +301,18 @@ test "the steps can take a customer off a written-off server, once its own crash
 
   world.leave_written_off()
   expect not world.server.accepts(customer) and world.placement.held == [ServerId(1)]
+}
+
+test "the steps can call off a move that the client has already followed" {
+  var world = World.already_on(CustomerId(0), ServerId(0), 1, [ServerId(0)], [])
+  world.move_to([ServerId(1)])
+  world.hear_from_another_server(ServerId(1), 3)
+  world.send_route()
+  world.deliver_route(0)
+  expect world.client.route.servers == [ServerId(1)]
+
+  world.call_off()
+  world.send_route()
+  world.deliver_route(1)
+  expect world.client.route.servers == [ServerId(0)] and world.server.accepts(CustomerId(0))
 }
