@@ -92,6 +92,12 @@ pub type Controller {
     is_in_pool(@ledger, target_of(@ledger, customer), @isolated.has(customer))
   }
 
+  // So that holds again when a move is called off.
+  claim every customer: CustomerId {
+    is_in_pool(@ledger, confirmed_by(@ledger, customer), true)
+      or is_in_pool(@ledger, confirmed_by(@ledger, customer), false)
+  }
+
   // A written-off server stays retired.
   claim every server in @written_off { not @in_service.has(server) }
 
@@ -358,21 +364,28 @@ fn Controller.is_gone(self, server: ServerId) -> Bool {
 
 // Decides which moves to begin.
 pub fn Controller.review(edit self, now: Duration) {
-  // Customers who are equally consistent with the failures are isolated together or not at all.
+  // Customers who are equally consistent with the failures are isolated together or not at all,
+  // apart from any whose release may be called off.
   claim every first in @customers {
     every second in @customers {
       if not (old @isolated).has(first)
           and not (old @isolated).has(second)
+          and not is_release_in_doubt(@defunct, old @ledger, first)
+          and not is_release_in_doubt(@defunct, old @ledger, second)
           and are_equally_suspect((old @monitor).evidence(now), old @ledger, first, second) {
         @isolated.has(first) == @isolated.has(second)
       }
     }
   }
 
-  // If one customer holds every failing server, nobody else is isolated.
+  // If one customer holds every failing server, nobody else is isolated, on the same terms.
   claim every culprit, placement in old @ledger.placements {
     if every server in (old @monitor).evidence(now).failing { placement.held.has(server) } {
-      every customer, _ in @isolated { (old @isolated).has(customer) or Int(customer) == culprit }
+      every customer, _ in @isolated {
+        (old @isolated).has(customer)
+          or Int(customer) == culprit
+          or is_release_in_doubt(@defunct, old @ledger, customer)
+      }
     }
   }
 
@@ -382,10 +395,13 @@ pub fn Controller.review(edit self, now: Duration) {
       == (@in_service.has(server) and (old @monitor).evidence(now).healthy.has(server))
   }
 
-  // A written-off server gets no new customers.
+  // A written-off server gets no new customers, though one who never left may go back to it.
   claim every server in @written_off {
     every customer: CustomerId {
-      if target_of(@ledger, customer).has(server) { target_of(old @ledger, customer).has(server) }
+      if target_of(@ledger, customer).has(server) {
+        target_of(old @ledger, customer).has(server)
+          or confirmed_by(old @ledger, customer).has(server)
+      }
     }
   }
 
@@ -414,6 +430,16 @@ pub fn Controller.review(edit self, now: Duration) {
   // Nobody is left on such a server in silence.
   claim every customer in @customers { is_seen_to(self, now, customer) }
 
+  // The servers that it takes for defunct are just those that are.
+  claim every server: ServerId, _ in @fleet.servers {
+    @defunct.has(server) == is_due_defunct(self, now, server)
+  }
+
+  // No move to such a server is left hanging.
+  claim every customer in @customers {
+    has_moved(old @ledger, @ledger, customer) or is_not_hanging(self, customer)
+  }
+
   @call_roll(now)
   @defunct = @find_defunct(now)
   evidence = @monitor.evidence(now)
@@ -423,29 +449,146 @@ pub fn Controller.review(edit self, now: Duration) {
   usable = @in_service.intersection(evidence.healthy)
   if not @usable.has_all(usable) { @note_opening() }
   @usable = usable
+  prove every server in @usable { not @defunct.has(server) }
 
   earlier = replace(edit @refusals, Map())
-  if @isolation_due(now, evidence) is some(need) { _ = @attempt(now, need, earlier.get(need)) }
-  @meet_needs(now, earlier)
+  isolation = @isolation_due(now, evidence)
+  @begin_moves(now, isolation, earlier)
 }
 
-fn Controller.meet_needs(edit self, now: Duration, earlier: Map<Need, Refusal>) {
-  claim keeps_isolation(old @isolated, @isolated, now)
-  claim every customer in @customers { is_answered(self, customer) }
-  claim every customer in @customers { is_seen_to(self, now, customer) }
-  claim adds_only(@usable, old @ledger, @ledger)
+// An isolation comes before any other move.
+fn Controller.begin_moves(edit self, now: Duration, isolation: Need?, earlier: Map<Need, Refusal>) {
+  proved require isolation is none or isolation is some(:isolate(_))
+  proved require every server in @usable { not @defunct.has(server) }
+  claim if isolation is some(due) { Controller.attempt(need: due) called }
+  claim only_begins_moves(old self, self)
 
-  // Defunct servers get the first pick of the room. Each customer begins one move at most.
-  var moved = Set<CustomerId>()
-  if not @defunct.is_empty() {
-    for customer in copy @customers {
-      if @replace_defunct(now, customer, earlier) { moved.add(customer) }
+  // Of those who weren't isolated, and can't go back to quarantine, only that group is now, and
+  // it's all of them or none.
+  claim every first: CustomerId {
+    if is_free(old self, first) and @isolated.has(first) {
+      isolation is some(due) and is_about(due, first) and every second: CustomerId {
+        if is_about(due, second) and is_free(old self, second) { @isolated.has(second) }
+      }
     }
   }
 
-  for customer in copy @customers {
-    if not moved.has(customer) { _ = @meet_first(now, @other_needs(now, customer), earlier) }
+  claim every customer in @customers { is_answered(self, customer) }
+  claim every customer in @customers { is_seen_to(self, now, customer) }
+  claim every customer in @customers {
+    has_moved(old @ledger, @ledger, customer) or is_not_hanging(self, customer)
   }
+
+  if isolation is some(need) { _ = @attempt(now, need, earlier.get(need)) }
+
+  // A set that has only just been picked has no defunct server, so that isolation isn't called off.
+  prove every customer: CustomerId {
+    if has_moved(old @ledger, @ledger, customer) {
+      @isolated.get(customer) == now and not is_in_doubt(@defunct, @ledger, customer)
+    } else {
+      is_left_alone(old @ledger, @ledger, customer)
+        and @isolated.has(customer) == (old @isolated).has(customer)
+    }
+  }
+
+  spec picked = @isolated
+  @meet_needs(now, earlier)
+  prove every customer: CustomerId {
+    if is_free(old self, customer) { @isolated.has(customer) == picked.has(customer) }
+  }
+}
+
+fn Controller.meet_needs(edit self, now: Duration, earlier: Map<Need, Refusal>) {
+  proved require every server in @usable { not @defunct.has(server) }
+  claim only_begins_moves(old self, self)
+  claim every customer: CustomerId {
+    keeps_isolation(old @isolated, @isolated, now, customer)
+      or may_have_gone_back(old self, self, customer)
+  }
+
+  claim every customer in @customers { is_answered(self, customer) }
+  claim every customer in @customers { is_seen_to(self, now, customer) }
+  claim every customer in @customers {
+    has_moved(old @ledger, @ledger, customer) or is_not_hanging(self, customer)
+  }
+
+  // Defunct servers get the first pick of the room. Each customer begins one move at most.
+  moved = if @defunct.is_empty() { Set<CustomerId>() } else { @replace_all_defunct(now, earlier) }
+  @meet_other_needs(now, moved, earlier)
+}
+
+// Returns those who have begun a move.
+fn Controller.replace_all_defunct(
+  edit self,
+  now: Duration,
+  earlier: Map<Need, Refusal>,
+) -> Set<CustomerId> {
+  proved require every server in @usable { not @defunct.has(server) }
+  claim only_begins_moves(old self, self)
+  claim every customer: CustomerId {
+    result.has(customer) == has_moved(old @ledger, @ledger, customer)
+  }
+
+  claim every customer: CustomerId {
+    @isolated.get(customer) == (old @isolated).get(customer)
+      or may_have_gone_back(old self, self, customer)
+  }
+
+  claim every customer in @customers { result.has(customer) or is_not_hanging(self, customer) }
+  claim every customer in @customers { names_defunct(self, now, customer) }
+
+  var moved = Set<CustomerId>()
+  for at, customer in copy @customers {
+    invariant only_begins_moves(old self, self)
+    invariant every other: CustomerId { moved.has(other) == has_moved(old @ledger, @ledger, other) }
+    invariant every done in @customers[..at] { moved.has(done) or is_not_hanging(self, done) }
+    invariant every done in @customers[..at] { names_defunct(self, now, done) }
+
+    if @replace_defunct(now, customer, earlier) { moved.add(customer) }
+  }
+
+  moved
+}
+
+fn Controller.meet_other_needs(
+  edit self,
+  now: Duration,
+  moved: Set<CustomerId>,
+  earlier: Map<Need, Refusal>,
+) {
+  claim only_begins_moves(old self, self)
+  claim every customer: CustomerId { keeps_isolation(old @isolated, @isolated, now, customer) }
+  claim every customer in @customers {
+    moved.has(customer) or (is_answered(self, customer) and names_other_dead(self, now, customer))
+  }
+
+  for at, customer in copy @customers {
+    invariant every done in @customers[..at] {
+      moved.has(done) or (is_answered(self, done) and names_other_dead(self, now, done))
+    }
+
+    if not moved.has(customer) { @meet_other_need(now, customer, earlier) }
+  }
+}
+
+fn Controller.meet_other_need(
+  edit self,
+  now: Duration,
+  customer: CustomerId,
+  earlier: Map<Need, Refusal>,
+) {
+  claim only_begins_moves(old self, self)
+  claim every other: CustomerId { keeps_isolation(old @isolated, @isolated, now, other) }
+  claim is_answered(self, customer) and names_other_dead(self, now, customer)
+  claim every other: CustomerId {
+    if is_answered(old self, other) { is_answered(self, other) }
+  }
+
+  claim every other: CustomerId {
+    if names_other_dead(old self, now, other) { names_other_dead(self, now, other) }
+  }
+
+  _ = @meet_first(now, @other_needs(now, customer), earlier)
 }
 
 // Replaces one of the customer's defunct servers, or else calls off the move that they're holding
@@ -456,9 +599,32 @@ fn Controller.replace_defunct(
   customer: CustomerId,
   earlier: Map<Need, Refusal>,
 ) -> Bool {
+  claim only_begins_moves(old self, self)
+  claim every other: CustomerId {
+    has_moved(old @ledger, @ledger, other) == (result and other == customer)
+  }
+
+  claim every other: CustomerId {
+    @isolated.get(other) == (old @isolated).get(other) or may_have_gone_back(old self, self, other)
+  }
+
+  claim result or is_not_hanging(self, customer)
+  claim names_defunct(self, now, customer)
+  claim every other: CustomerId {
+    if names_defunct(old self, now, other) { names_defunct(self, now, other) }
+  }
+
+  claim every other: CustomerId {
+    if is_not_hanging(old self, other) and not has_moved(old @ledger, @ledger, other) {
+      is_not_hanging(self, other)
+    }
+  }
+
   servers = @defunct_to_replace(now, @ledger.placement(customer))
   if servers.is_empty() { return false }
-  if @meet_first(now, servers.map(server => :replace(customer, server)), earlier) { return true }
+  needs: List<Need> = servers.map(server => :replace(customer, server))
+  prove every server in servers { needs.has(:replace(customer, server)) }
+  if @meet_first(now, needs, earlier) { return true }
 
   if @is_confirmed(customer) { return false }
   if @ledger.placement(customer).confirmed.is_empty() {
@@ -466,6 +632,7 @@ fn Controller.replace_defunct(
     return false
   }
 
+  prove @defunct.has(servers[0]) and is_in_doubt(@defunct, @ledger, customer)
   @call_off(now, customer)
   true
 }
@@ -473,13 +640,25 @@ fn Controller.replace_defunct(
 // A first set has nothing to go back to. But its client may have followed an earlier one without
 // being heard to confirm it, and can't leave that while this one waits for a defunct server.
 fn Controller.refuse_if_held_up(edit self, customer: CustomerId, earlier: Map<Need, Refusal>) {
+  claim every need, _ in old @refusals { @refusals.has(need) }
+  spec own = (old @ledger).placement(customer)
+  claim if any server in own.awaited { @defunct.has(server) } {
+    every server in own.in_use {
+      if @in_service.has(server) and @defunct.has(server) and not own.target.has(server) {
+        @refusals.has(:replace(customer, server))
+      }
+    }
+  }
+
   placement = @ledger.placement(customer)
   if not placement.awaited.any(server => @defunct.has(server)) { return }
   dead = placement.in_use.filter(server => {
-    @in_service.has(server) and @presumed_dead.has(server) and not placement.target.has(server)
+    @in_service.has(server) and @defunct.has(server) and not placement.target.has(server)
   })
 
-  for server in dead {
+  for at, server in dead {
+    invariant every named in dead[..at] { @refusals.has(:replace(customer, named)) }
+
     need = Need.replace(customer, server)
     @refuse(need, :held_up, earlier.get(need))
   }
@@ -487,6 +666,16 @@ fn Controller.refuse_if_held_up(edit self, customer: CustomerId, earlier: Map<Ne
 
 // Going back undoes an isolation or a release, for this customer alone.
 fn Controller.call_off(edit self, now: Duration, customer: CustomerId) {
+  proved require not confirmed_by(@ledger, customer).is_empty()
+  claim only_begins_moves(old self, self)
+  claim target_of(@ledger, customer) == confirmed_by(old @ledger, customer)
+  claim @isolated.get(customer)
+    == if is_in_pool(@ledger, target_of(@ledger, customer), true) { now } else { none }
+  claim every other: CustomerId {
+    has_moved(old @ledger, @ledger, other) == (other == customer)
+      and (other == customer or @isolated.get(other) == (old @isolated).get(other))
+  }
+
   @ledger.call_off(customer)
   set = @ledger.placement(customer).target
   if set.any(server => @ledger.is_in_quarantine(server)) {
@@ -506,7 +695,19 @@ fn Controller.meet_first(
   needs: [Need],
   earlier: Map<Need, Refusal>,
 ) -> Bool {
-  for need in needs {
+  claim only_begins_moves(old self, self)
+  claim if result {
+    any need in needs { has_met(old self, self, now, need) }
+  } else {
+    identical(@ledger, old @ledger)
+      and identical(@isolated, old @isolated)
+      and every need in needs { @refusals.has(need) }
+  }
+
+  for at, need in needs {
+    invariant identical(@ledger, old @ledger) and identical(@isolated, old @isolated)
+    invariant every refused in needs[..at] { @refusals.has(refused) }
+
     if @attempt(now, need, earlier.get(need)) { return true }
   }
 
@@ -552,8 +753,16 @@ fn Controller.call_roll(edit self, now: Duration) {
 }
 
 fn Controller.find_defunct(self, now: Duration) -> Set<ServerId> {
+  claim every server: ServerId {
+    result.has(server) == (Int(server) < @fleet.servers.size and is_due_defunct(self, now, server))
+  }
+
   var defunct = Set<ServerId>()
   for server: ServerId, _ in @fleet.servers {
+    invariant every other: ServerId {
+      defunct.has(other) == (Int(other) < Int(server) and is_due_defunct(self, now, other))
+    }
+
     is_defunct = if @in_service.has(server) {
       @presumed_dead.has(server)
     } else {
@@ -609,6 +818,13 @@ fn Controller.isolation_due(edit self, now: Duration, evidence: Evidence) -> Nee
 // The defunct members that this customer is ready to have replaced. During a move those are the new
 // ones, even if they've accepted it, or its client would be sent to them.
 fn Controller.defunct_to_replace(self, now: Duration, placement: Placement) -> List<ServerId> {
+  claim every server: ServerId {
+    result.has(server)
+      == (placement.target.has(server)
+        and @defunct.has(server)
+        and (@has_finished_move(now, placement) or not placement.confirmed.has(server)))
+  }
+
   defunct = placement.target.filter(server => @defunct.has(server))
   if defunct.is_empty() or @has_finished_move(now, placement) { return defunct }
   defunct.filter(server => not placement.confirmed.has(server))
@@ -692,17 +908,7 @@ fn Controller.attempt(edit self, now: Duration, need: Need, earlier: Refusal?) -
   }
 
   // Unless it refuses, each customer that the need is about begins a move, and nobody else does.
-  claim if result {
-    every customer: CustomerId {
-      has_moved(old @ledger, @ledger, customer) == is_about(need, customer)
-        and @isolated.get(customer)
-          == if is_about(need, customer) {
-            probation_after(need, now, (old @isolated).get(customer))
-          } else {
-            (old @isolated).get(customer)
-          }
-    }
-  }
+  claim if result { has_met(old self, self, now, need) }
 
   claim every customer: CustomerId {
     if has_set(old @ledger, customer) or (result and is_about(need, customer)) {
@@ -721,6 +927,9 @@ fn Controller.attempt(edit self, now: Duration, need: Need, earlier: Refusal?) -
   }
 
   claim every other, _ in old @refusals { @refusals.has(other) }
+  claim every customer: CustomerId {
+    confirmed_by(@ledger, customer) == confirmed_by(old @ledger, customer)
+  }
 
   if @remembered(need, earlier) is some(why) {
     @refuse(need, why, earlier)
@@ -741,6 +950,7 @@ fn Controller.attempt(edit self, now: Duration, need: Need, earlier: Refusal?) -
     invariant every customer: CustomerId {
       is_done = any move in moves[..at] { move.0 == customer }
       version_of(@ledger, customer) >= version_of(old @ledger, customer)
+        and confirmed_by(@ledger, customer) == confirmed_by(old @ledger, customer)
         and has_moved(old @ledger, @ledger, customer) == is_done
         and @isolated.get(customer)
           == if is_done {
@@ -794,6 +1004,7 @@ fn Controller.begin_move(
   }
 
   claim is_moving(@ledger, customer) and target_of(@ledger, customer) == set
+  claim confirmed_by(@ledger, customer) == confirmed_by(old @ledger, customer)
   claim every other: CustomerId {
     other == customer or is_left_alone(old @ledger, @ledger, other)
   }
@@ -921,16 +1132,70 @@ spec fn is_about(need: Need, customer: CustomerId) -> Bool {
   }
 }
 
-// Nobody else has been isolated, and nobody whose probation has only just begun has been released.
+// Just the customers that the need is about have begun a move, and are isolated as it calls for.
+spec fn has_met(before: Controller, after: Controller, now: Duration, need: Need) -> Bool {
+  every customer: CustomerId {
+    has_moved(before.ledger, after.ledger, customer) == is_about(need, customer)
+      and after.isolated.get(customer)
+        == if is_about(need, customer) {
+          probation_after(need, now, before.isolated.get(customer))
+        } else {
+          before.isolated.get(customer)
+        }
+  }
+}
+
+// The customer hasn't been isolated, and hasn't been released if its probation has only just begun.
 spec fn keeps_isolation(
   before: Map<CustomerId, Duration>,
   after: Map<CustomerId, Duration>,
   now: Duration,
+  customer: CustomerId,
 ) -> Bool {
-  every customer: CustomerId {
-    after.get(customer) == before.get(customer)
-      or (not after.has(customer) and before.get(customer) != now)
+  after.get(customer) == before.get(customer)
+    or (not after.has(customer) and before.get(customer) != now)
+}
+
+// Its newest set has a defunct server that its last confirmed one doesn't.
+spec fn is_in_doubt(defunct: Set<ServerId>, ledger: Ledger, customer: CustomerId) -> Bool {
+  any server in target_of(ledger, customer) {
+    defunct.has(server) and not confirmed_by(ledger, customer).has(server)
   }
+}
+
+spec fn is_release_in_doubt(defunct: Set<ServerId>, ledger: Ledger, customer: CustomerId) -> Bool {
+  is_in_doubt(defunct, ledger, customer)
+    and any server in confirmed_by(ledger, customer) { is_quarantine(ledger.machines, server) }
+}
+
+spec fn is_free(controller: Controller, customer: CustomerId) -> Bool {
+  not controller.isolated.has(customer)
+    and not is_release_in_doubt(controller.defunct, controller.ledger, customer)
+}
+
+// Its move was in doubt, and it's only isolated if it had a set in quarantine to go back to.
+spec fn may_have_gone_back(before: Controller, after: Controller, customer: CustomerId) -> Bool {
+  is_in_doubt(before.defunct, before.ledger, customer)
+    and (not after.isolated.has(customer)
+      or is_release_in_doubt(before.defunct, before.ledger, customer))
+}
+
+// Only a first set is still in doubt, and a refusal names each of its defunct servers. If it's
+// waiting for one, a refusal also names each presumed-dead server that its client may be on.
+spec fn is_not_hanging(controller: Controller, customer: CustomerId) -> Bool {
+  placement = controller.ledger.placements.get(Int(customer)) else return true
+  (every server in placement.target {
+    if controller.defunct.has(server) and not placement.confirmed.has(server) {
+      placement.confirmed.is_empty() and controller.refusals.has(:replace(customer, server))
+    }
+  })
+    and if any server in placement.awaited { controller.defunct.has(server) } {
+      every server in placement.in_use {
+        if controller.defunct.has(server) and controller.in_service.has(server) {
+          controller.refusals.has(:replace(customer, server))
+        }
+      }
+    }
 }
 
 spec fn is_answered(controller: Controller, customer: CustomerId) -> Bool {
@@ -944,11 +1209,36 @@ spec fn is_due_dead(before: Controller, now: Duration, start: Duration, server: 
     and (before.presumed_dead.has(server) or now - start >= 30s)
 }
 
+// It's presumed dead, written off, or both retired and silent.
+spec fn is_due_defunct(controller: Controller, now: Duration, server: ServerId) -> Bool {
+  is_retired = not controller.in_service.has(server)
+  (controller.presumed_dead.has(server) and not is_retired)
+    or controller.written_off.has(server)
+    or (is_retired and controller.monitor.is_unheard_for(5s, now, server))
+}
+
 // The customer is in the middle of a move, or a refusal is on record for each of its dead servers.
 spec fn is_seen_to(controller: Controller, now: Duration, customer: CustomerId) -> Bool {
   is_busy(controller.ledger, controller.monitor, now, customer)
     or every server in target_of(controller.ledger, customer) {
       if controller.presumed_dead.has(server) {
+        controller.refusals.has(:replace(customer, server))
+      }
+    }
+}
+
+// The two halves of that, one for each pass of a review.
+spec fn names_defunct(controller: Controller, now: Duration, customer: CustomerId) -> Bool {
+  is_busy(controller.ledger, controller.monitor, now, customer)
+    or every server in target_of(controller.ledger, customer) {
+      if controller.defunct.has(server) { controller.refusals.has(:replace(customer, server)) }
+    }
+}
+
+spec fn names_other_dead(controller: Controller, now: Duration, customer: CustomerId) -> Bool {
+  is_busy(controller.ledger, controller.monitor, now, customer)
+    or every server in target_of(controller.ledger, customer) {
+      if controller.presumed_dead.has(server) and not controller.defunct.has(server) {
         controller.refusals.has(:replace(customer, server))
       }
     }
@@ -970,12 +1260,20 @@ spec fn is_left_alone(before: Ledger, after: Ledger, customer: CustomerId) -> Bo
   identical(after.placements.get(Int(customer)), before.placements.get(Int(customer)))
 }
 
-// Each server that's new to anyone's set is one of these.
-spec fn adds_only(usable: Set<ServerId>, before: Ledger, after: Ledger) -> Bool {
-  every customer: CustomerId {
-    every server in target_of(after, customer) {
-      usable.has(server) or target_of(before, customer).has(server)
-    }
+// No refusal has been lost. Each customer is either left alone, or has begun a move that adds only
+// usable servers, or ones from its last confirmed set.
+spec fn only_begins_moves(before: Controller, after: Controller) -> Bool {
+  (every need, _ in before.refusals { after.refusals.has(need) }) and every customer: CustomerId {
+    is_left_alone(before.ledger, after.ledger, customer)
+      or (has_moved(before.ledger, after.ledger, customer)
+        and is_moving(after.ledger, customer)
+        and has_set(after.ledger, customer)
+        and confirmed_by(after.ledger, customer) == confirmed_by(before.ledger, customer)
+        and every server in target_of(after.ledger, customer) {
+          before.usable.has(server)
+            or target_of(before.ledger, customer).has(server)
+            or confirmed_by(before.ledger, customer).has(server)
+        })
   }
 }
 
@@ -1002,6 +1300,7 @@ spec fn keeps_moves(before: Ledger, after: Ledger, customer: CustomerId) -> Bool
       placement.version == was.version
         and placement.stage == was.stage
         and placement.target == was.target
+        and placement.confirmed == was.confirmed
         and placement.in_use == was.in_use
     } else {
       identical(placement, was)
@@ -1050,6 +1349,10 @@ spec fn probation_after(need: Need, now: Duration, before: Duration?) -> Duratio
 
 pub spec fn target_of(ledger: Ledger, customer: CustomerId) -> [ServerId] {
   if ledger.placements.get(Int(customer)) is some(placement) { placement.target } else { [] }
+}
+
+spec fn confirmed_by(ledger: Ledger, customer: CustomerId) -> [ServerId] {
+  if ledger.placements.get(Int(customer)) is some(placement) { placement.confirmed } else { [] }
 }
 
 spec fn is_in_pool(ledger: Ledger, set: [ServerId], in_quarantine: Bool) -> Bool {
