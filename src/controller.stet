@@ -567,28 +567,8 @@ fn Controller.meet_other_needs(
       moved.has(done) or (is_answered(self, done) and names_other_dead(self, now, done))
     }
 
-    if not moved.has(customer) { @meet_other_need(now, customer, earlier) }
+    if not moved.has(customer) { _ = @meet_first(now, @other_needs(now, customer), earlier) }
   }
-}
-
-fn Controller.meet_other_need(
-  edit self,
-  now: Duration,
-  customer: CustomerId,
-  earlier: Map<Need, Refusal>,
-) {
-  claim only_begins_moves(old self, self)
-  claim every other: CustomerId { keeps_isolation(old @isolated, @isolated, now, other) }
-  claim is_answered(self, customer) and names_other_dead(self, now, customer)
-  claim every other: CustomerId {
-    if is_answered(old self, other) { is_answered(self, other) }
-  }
-
-  claim every other: CustomerId {
-    if names_other_dead(old self, now, other) { names_other_dead(self, now, other) }
-  }
-
-  _ = @meet_first(now, @other_needs(now, customer), earlier)
 }
 
 // Replaces one of the customer's defunct servers, or else calls off the move that they're holding
