@@ -1,7 +1,7 @@
 # Notes
 
 ## Open questions about the spec
-None.
+1. **Is `can't replace s1 for x: its first set is held up, so nothing changes` the right line?** A client may follow its first set without being heard to confirm it. If a server of that set dies, and so does the replacement, the move can't be called off and the client stays on the dead server. Rule 10 wants a refusal to name that server, but no wording was given, and no search for it has failed. The controller can't tell this client from one that never got the set, so both get the line.
 
 ## Rules that must always hold
 1. No two customers share more servers than the limit, from the first moment and counting both old and new servers during a move, whatever the network loses, repeats or delays, and even when a server that was presumed dead or written off comes back.
@@ -41,7 +41,7 @@ None.
 - A write-off at 0 s also lets go of those whose `leaving` line names the server, wherever their lines stand.
 - Only a heartbeat counts as hearing a server, and a confirmation doesn't. A review with no server in service counts as one in which all are silent.
 - The lines `is presumed dead` and `is back` come first in a review, in the order that the servers were declared. A retired server gets neither, and stays retired.
-- A search for one customer's set stops after trying 100,000 servers, and then says that it found no set, and not that there is none. Looking for room to isolate never stops early. A refusal is tried again when a customer leaves a server or another server becomes usable.
+- A search that gives up says that it found no set, and not that there is none. Looking for room to isolate never stops early. Any refusal is tried again when a customer leaves a server or another server becomes usable.
 - Only newcomers' searches count toward the ten in a row, across reviews. The count starts again when one is placed, or there may be new room. Newcomers are then tried in order of joining, so ten more that give up can leave a later one without its turn. A search that shows there's no set answers for every newcomer who hasn't already been refused since there was last new room.
 - Worst days are for the end of the run, and go by what the controller knows, so a server that died in the last 5 s may still count as healthy. A customer who is moving can take down its old and new servers, and can lose either. What it has left is counted on the worst of the sets that its client may still be on.
 - "Lost every server" is sampled every 250 ms, and doesn't count the time before a customer has its first set. A server that's cut off counts as lost, but a customer who is itself cut off hasn't lost its servers.

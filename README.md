@@ -86,7 +86,7 @@ A move has three stages, and each is repeated until it's confirmed: the new serv
 
 Servers report their crashes in heartbeats. A customer is suspect if it has a failing server and no healthy one, and more so the more are failing. The top suspects move to quarantine servers of their own, where the innocent stop looking guilty and are released. NOTES.md has the details.
 
-A server in service, in either pool, is presumed dead in the first review that comes at least 30 s after its last heartbeat arrived, or after the start if none has. Its customers are then moved as if it were retired. The first review after another heartbeat says that it's back, and it serves as before: moves that have begun carry on, nobody is moved back, and refusals to replace it lapse. If every server in service has been silent for 5 s, it's probably the controller that's cut off, so nobody is newly presumed dead in that review, and every count of 30 s starts again.
+A server in service, in either pool, is presumed dead in the first review that comes at least 30 s after its last heartbeat arrived, or after the start if none has. It's then defunct, and its customers are moved (see below). The first review after another heartbeat says that it's back, and it serves as before: moves that have begun carry on, nobody is moved back, and refusals to replace it lapse. If every server in service has been silent for 5 s, it's probably the controller that's cut off, so nobody is newly presumed dead in that review, and every count of 30 s starts again.
 
 **The limit of that rule** is that silence can't tell a dead server from one that's cut off. A server that's only cut off, or whose heartbeats are all lost for 30 s, has its customers moved too, and if every server really has died, none is newly presumed dead. Until a dead server has been replaced, which takes at least 30 s and needs room, one attacker can still take a neighbor's last working server. And a dead server counts toward the overlap until it comes back and confirms the drop, or is written off, and can block later moves until then.
 
@@ -120,23 +120,24 @@ In src/, the nodes' rules are in controller.stet, server.stet and client.stet. s
 The proofs are about the controller's records and decisions, and the rules that servers and clients follow. These gaps apply to all of them:
 
 - Reading a scenario, running a review every second, and printing the results are only tested.
-- The proof about the network (src/protocol.stet) uses the real server, client and record of a customer's move, but joins them with steps of its own. That the controller and the simulator set them up, pass their messages and carry out a write-off in the same way is only tested.
+- The proof about the network (src/protocol.stet) uses the real server, client and record of a customer's move, but joins them with steps of its own. That the controller and the simulator set them up, pass their messages, call off a move and carry out a write-off in the same way is only tested.
 - "Healthy" and "failing" mean what the controller makes of the heartbeats. It's proved that a healthy server isn't silent, and that a failing one has crashed since a customer last left it. The rest of that judgment is only tested.
 - Nothing proves that a move finishes. A first set whose server dies, and can't be replaced, stays unfinished.
 
 With those gaps, this is proved:
 
-- **The limits.** In the controller's records, no two customers ever share more servers than the limit, counting old and new ones during a move. So whatever one customer takes down, any other's full set has a server outside it, though that server may be broken or cut off. Every set keeps to the zone limit. An isolated customer's newest set is in quarantine, and nobody else holds any of it.
-- **The nodes.** Whatever the network loses, repeats or delays, a server only accepts customers who are counted on it, and a client that has servers has a full set that accepts it. The client is on a set that the records allow for, and on its newest once that's recorded as confirmed.
+- **The limits.** In the controller's records, no two customers ever share more servers than the limit, counting old and new ones during a move, or when one is called off. So whatever one customer takes down, any other's full set has a server outside it, though that server may be broken or cut off. Every set keeps to the zone limit. An isolated customer's newest set is in quarantine, and nobody else holds any of it.
+- **The nodes.** Whatever the network loses, repeats or delays, a server only accepts customers who are counted on it, and a client that has servers has a full set that accepts it, also when a move is called off at any stage. The client is on a set that the records allow for, and on its newest once that's recorded as confirmed.
 - **Crashes.** A customer can only crash a server that accepts it, and stays counted there until it's back up. The exception is a written-off server that has since broken, or that nobody else is using or moving to.
 - **The start.** A `set` or `leaving` line is refused just if it breaks a rule under "Starting from a real fleet", and then changes nothing. Each clash that's named is real. Any other line is recorded as given. The controller begins with those records, with just the customers in quarantine isolated, and just the `dead` servers presumed dead. Judging the lines in order is only tested.
 - **`--state`.** There's a state just when every client has confirmed its newest set. A run's records can't break the overlap limit or share a quarantine server when they're read back. That the printed scenario is accepted, and starts where the run ended, is only tested.
-- **Moves and refusals.** When the controller tries to place, move, isolate or release customers, it either begins a move for all of them, or records a refusal and moves nobody. After each review, every newcomer has a set or a refusal. A move adds only healthy servers that aren't retired. That a replacement keeps the rest of the set, that every retirement is acted on, and that each new refusal reaches the timeline, are only tested.
-- **"There is no acceptable set."** When a search for one customer says so, there is none among the healthy servers that aren't retired, with everyone else left where they are. The controller only refuses after a failed search, or by repeating a refusal that it remembers. That a remembered refusal is still right, that there's really no room for a group of suspects, and that a search doesn't give up early, are only tested.
+- **Moves and refusals.** When the controller tries to place, move, isolate or release customers, it either begins a move for all of them, or records a refusal and moves nobody. After each review, every newcomer has a set or a refusal. A move adds only healthy servers that aren't retired, unless it goes back to the last confirmed set. That a replacement keeps the rest of the set, that every retirement is acted on, and that each new refusal reaches the timeline, are only tested.
+- **"There is no acceptable set."** When a search for one customer says so, there is none among the healthy servers that aren't retired, with everyone else left where they are. It's only said that a search gave up if that need's own did. Apart from a first set that's held up, the controller only refuses after a failed search, by repeating a refusal that it remembers, or, for a newcomer, when its count of searches that gave up has reached ten. That this count is right, that a remembered refusal is still right, that there's really no room for a group of suspects, and that a search doesn't give up early, are only tested.
 - **Dead servers.** Going by the times noted for heartbeats, each review presumes dead just the servers that the rule under "How it works" calls for. None of them was heard in the last 30 s, and none gets new customers. That only a heartbeat changes those times is only tested.
-- **Getting off a dead server.** After each review, a customer with such a server in its newest set is in the middle of a move, or has a refusal for that server. But the move may be an earlier one that never finishes, and the customer then stays on the dead server with no refusal for it (see REVIEWS.md).
-- **Write-offs.** A written-off server stays retired, is never asked to drop anyone, and is added to nobody's set. A move to it that had already begun can still put a customer on it. A customer leaves it as soon as only the drop remains, and no sooner, unless its own traffic has the server down while another needs it. Then it leaves once the controller is told that the crash is over. Telling the controller who has a server down, and the order of leaving, are only tested.
-- **Suspects.** Every suspect is ranked, and customers with the same numbers of failing and healthy servers rank equally. Those equals who aren't yet isolated are isolated together or not at all. If one customer holds every failing server, nobody else is isolated. That the top suspects do get picked is only tested.
+- **Getting off a dead server.** After each review, a customer with such a server in its newest set is in the middle of a move, or has a refusal for that server. No move is left waiting for a defunct server: if a customer's newest set has one that its last confirmed set doesn't, it has begun another move in that review. The exception is a first set, where refusals name each such server and, while it's waiting for one, each presumed-dead server that the client may be on. The servers that are taken for defunct are just those that are. That they're replaced first, that a move is only called off when none can be replaced, and that the other moves finish, are only tested.
+- **Calling off.** The customer goes back to just the set that's recorded as last confirmed. It's isolated, on a new probation, just if that set is in quarantine, and nobody else's isolation changes.
+- **Write-offs.** A written-off server stays retired, is never asked to accept or drop anyone, and is added to nobody's set, though a customer who never left it may go back to it. An order that was sent before the write-off can still put a customer on it. A customer leaves it as soon as only the drop remains, and no sooner, unless its own traffic has the server down while another needs it. Then it leaves once the controller is told that the crash is over. Telling the controller who has a server down, and the order of leaving, are only tested.
+- **Suspects.** Every suspect is ranked, and customers with the same numbers of failing and healthy servers rank equally. Those equals who aren't yet isolated are isolated together or not at all. If one customer holds every failing server, nobody else is isolated. Both leave out a customer who is being released to a set with a defunct server, since calling that off isolates it again. That the top suspects do get picked is only tested.
 - **Timing.** An isolation is attempted once any one of its suspects has waited 3 s, whoever else has joined them or been cleared. Probation starts again in any review in which the customer hasn't switched to its set, or has a failing server or no healthy one. A release is only called for after 20 s of probation. That nothing else restarts a suspect's wait, and that the release is then attempted, are only tested.
 - **Worst days.** One is worked out for every customer who holds a server. It lists exactly the others whose clients may be using one of those servers, once each, with the servers that each loses and the number of healthy ones that it has left. During a move, that number is for the worst of the sets that the client may be on. That the report hands it the right list of healthy servers is only tested.
 - **The exit code.** A finished run's code is 0 just when nothing is refused, and every customer has confirmed its newest set, which has no retired or presumed-dead server. That doesn't mean that its servers are working. That the command exits with that code is only tested.
@@ -146,9 +147,11 @@ With those gaps, this is proved:
 - A proposed set is checked by the ledger on every move, and the run stops if it isn't acceptable. That this never happens is only tested.
 
 ## What's only tested
-- In random runs, the controller says and does just what a plain model of its rules does (src/model.tests). The model tries every subset for every need in every review, so this covers remembered refusals and whole ties, servers that are presumed dead and come back, given starts, write-offs, and who is waiting to move. It uses the real ledger.
+- In random runs, the controller says and does just what a plain model of its rules does (src/model.tests). The model tries every subset for every need in every review, so this covers remembered refusals and whole ties, servers that are presumed dead and come back, given starts, write-offs, the order of moves, calling them off, and who is waiting to move. It uses the real ledger.
 - In random runs with one attacker and no broken servers, everyone else always has a server that's up, and nobody else is isolated. In those with any faults, once the faults end, every move finishes or is reported as refused, and the summary's outages match what the servers and the network did.
 - In random runs in which servers die for good, everyone is off them a minute later and outlasts a neighbor's attack, unless a replacement is refused. An attacker who never stops is isolated, or is refused a move.
+- When servers are lost just as moves to them begin, no move is left hanging, a refusal names each dead server that a client ends up on, and no client is switched to a new one that has long been lost. In random tight fleets, no less pressing move takes the room to replace a defunct server.
+- Among 10,000 newcomers to a lopsided fleet, one goes without a search just when the last ten gave up (test/lopsided.sh).
 - From random starts, the servers and clients begin just as the text says, a lone attacker leaves the others a server, and every need is met or refused. Random runs that are stopped partway read back from `--state` unchanged, and no server that's marked `# empty` accepts anyone.
 - With random write-offs of servers in any state, a lone attacker leaves the others a server, every need is met or refused, and a written-off server accepts nobody who has left it. Those runs are carried forward by `--state` too.
 - Moves finish during an attack that never ends, with fixed delays from 0 to 2 s.
