@@ -111,7 +111,7 @@ A search for one customer's set gives up after trying 100,000 servers. That answ
 
     can't place c70: ten searches in a row found no acceptable set, so nothing changes
 
-**The limit of that rule** is that either refusal can come while there's still room, and stands for as long as the fleet doesn't change. Another seed may place more. Each opening repeats the searches that gave up, at some hundredths of a second each.
+**The limit of that rule** is that either refusal can come while there's still room, and stands for as long as the fleet doesn't change. Another seed may place more. Whenever there may be new room, the searches that gave up are repeated, at some hundredths of a second each. With hundreds of newcomers to a nearly full fleet, that can take several seconds.
 
 ### The code
 In src/, the nodes' rules are in controller.stet, server.stet and client.stet. search.stet proposes a set for one customer, and quarantine.stet for a group of suspects. ledger.stet refuses any that would break a limit, and simulation.stet joins the nodes to network.stet. start.stet judges the sets that a scenario gives, and state.stet writes them out again.
@@ -134,7 +134,7 @@ With those gaps, this is proved:
 - **Moves and refusals.** When the controller tries to place, move, isolate or release customers, it either begins a move for all of them, or records a refusal and moves nobody. After each review, every newcomer has a set or a refusal. A move adds only healthy servers that aren't retired, unless it goes back to the last confirmed set. That a replacement keeps the rest of the set, that every retirement is acted on, and that each new refusal reaches the timeline, are only tested.
 - **"There is no acceptable set."** When a search for one customer says so, there is none among the healthy servers that aren't retired, with everyone else left where they are. It's only said that a search gave up if that need's own did. Apart from a first set that's held up, the controller only refuses after a failed search, by repeating a refusal that it remembers, or, for a newcomer, when its count of searches that gave up has reached ten. That this count is right, that a remembered refusal is still right, that there's really no room for a group of suspects, and that a search doesn't give up early, are only tested.
 - **Dead servers.** Going by the times noted for heartbeats, each review presumes dead just the servers that the rule under "How it works" calls for. None of them was heard in the last 30 s, and none gets new customers. That only a heartbeat changes those times is only tested.
-- **Getting off a dead server.** After each review, a customer with such a server in its newest set is in the middle of a move, or has a refusal for that server. No move is left waiting for a defunct server: if a customer's newest set has one that its last confirmed set doesn't, it has begun another move in that review. The exception is a first set, where refusals name each such server and, while it's waiting for one, each presumed-dead server that the client may be on. The servers that are taken for defunct are just those that are. That they're replaced first, that a move is only called off when none can be replaced, and that the other moves finish, are only tested.
+- **Getting off a dead server.** After each review, a customer with such a server in its newest set is in the middle of a move, or has a refusal for that server. If a customer's newest set has a defunct server that its last confirmed set doesn't, it was only given that set in this review, so no such move is left hanging. The exception is a first set, where refusals name each such server and, while it's waiting for one, each presumed-dead server that the client may be on. The servers that are taken for defunct are just those that are. That they're replaced first, that a move is only called off when none can be replaced, and that the other moves finish, are only tested.
 - **Calling off.** The customer goes back to just the set that's recorded as last confirmed. It's isolated, on a new probation, just if that set is in quarantine, and nobody else's isolation changes.
 - **Write-offs.** A written-off server stays retired, is never asked to accept or drop anyone, and is added to nobody's set, though a customer who never left it may go back to it. An order that was sent before the write-off can still put a customer on it. A customer leaves it as soon as only the drop remains, and no sooner, unless its own traffic has the server down while another needs it. Then it leaves once the controller is told that the crash is over. Telling the controller who has a server down, and the order of leaving, are only tested.
 - **Suspects.** Every suspect is ranked, and customers with the same numbers of failing and healthy servers rank equally. Those equals who aren't yet isolated are isolated together or not at all. If one customer holds every failing server, nobody else is isolated. Both leave out a customer who is being released to a set with a defunct server, since calling that off isolates it again. That the top suspects do get picked is only tested.
