@@ -17,6 +17,17 @@ fn with_tool(scene: fn()) {
   scenarios.run(main, autostart: false, files: [("full.txt", one_too_many)], scene)
 }
 
+// Checks all that the command prints for this scenario, and its exit code.
+fn expect_report(input: Str, stdout: Str, exit_code: u8) {
+  with_tool(() => {
+    expect run_command("-", input: input) == CommandResult { exit_code, stdout }
+  })
+}
+
+fn usage_error(message: Str) -> CommandResult {
+  CommandResult { exit_code: 2, stderr: "tenants: {message}\n" }
+}
+
 test "a refusal is reported, and the exit code is 1" with scenarios {
   stdout = """
     Timeline
@@ -91,10 +102,6 @@ test "a worst day warns of a neighbor whose other server is already dead" with s
   })
 }
 
-fn usage_error(message: Str) -> CommandResult {
-  CommandResult { exit_code: 2, stderr: "tenants: {message}\n" }
-}
-
 test "a scenario that can't be read is explained, and the exit code is 2" with scenarios {
   with_tool(() => {
     expect run_command("x") == usage_error("\"x\": no such file or folder")
@@ -160,9 +167,7 @@ test "a neighbor is moved off a dead server, so a later attack leaves it one" wi
       Messages: 1760 sent, 0 lost, 0 duplicated
 
     """
-  with_tool(() => {
-    expect run_command("-", input: input) == CommandResult { exit_code: 0, stdout }
-  })
+  expect_report(input, stdout, exit_code: 0)
 }
 
 test "an attacker's dead server is replaced, and it's then isolated as usual" with scenarios {
@@ -213,9 +218,7 @@ test "an attacker's dead server is replaced, and it's then isolated as usual" wi
       Messages: 1029 sent, 0 lost, 0 duplicated
 
     """
-  with_tool(() => {
-    expect run_command("-", input: input) == CommandResult { exit_code: 0, stdout }
-  })
+  expect_report(input, stdout, exit_code: 0)
 }
 
 test "a dead server that can't be replaced is refused, like a retired one" with scenarios {
@@ -251,9 +254,7 @@ test "a dead server that can't be replaced is refused, like a retired one" with 
       Messages: 246 sent, 0 lost, 0 duplicated
 
     """
-  with_tool(() => {
-    expect run_command("-", input: input) == CommandResult { exit_code: 1, stdout }
-  })
+  expect_report(input, stdout, exit_code: 1)
 }
 
 test "the refusal to replace a dead server lapses when it's back" with scenarios {
@@ -291,9 +292,7 @@ test "the refusal to replace a dead server lapses when it's back" with scenarios
       Messages: 566 sent, 0 lost, 0 duplicated
 
     """
-  with_tool(() => {
-    expect run_command("-", input: input) == CommandResult { exit_code: 0, stdout }
-  })
+  expect_report(input, stdout, exit_code: 0)
 }
 
 test "a server that's heard just in time stays, and nobody is moved back to one that wasn't"
@@ -338,9 +337,7 @@ test "a server that's heard just in time stays, and nobody is moved back to one 
       Messages: 770 sent, 317 lost, 0 duplicated
 
     """
-  with_tool(() => {
-    expect run_command("-", input: input) == CommandResult { exit_code: 0, stdout }
-  })
+  expect_report(input, stdout, exit_code: 0)
 }
 
 test "the 30 s start again while the controller can't hear any server" with scenarios {
@@ -380,9 +377,7 @@ test "the 30 s start again while the controller can't hear any server" with scen
       Messages: 828 sent, 400 lost, 0 duplicated
 
     """
-  with_tool(() => {
-    expect run_command("-", input: input) == CommandResult { exit_code: 0, stdout }
-  })
+  expect_report(input, stdout, exit_code: 0)
 }
 
 test "a client that's still on a retired server is still moving, and the exit code is 1"
@@ -422,9 +417,7 @@ test "a client that's still on a retired server is still moving, and the exit co
       Messages: 287 sent, 39 lost, 0 duplicated
 
     """
-  with_tool(() => {
-    expect run_command("-", input: input) == CommandResult { exit_code: 1, stdout }
-  })
+  expect_report(input, stdout, exit_code: 1)
 }
 
 // This asks the clients which servers they really use.
@@ -476,9 +469,7 @@ test "a customer whose first set isn't confirmed is still moving" with scenarios
       Messages: 48 sent, 48 lost, 0 duplicated
 
     """
-  with_tool(() => {
-    expect run_command("-", input: input) == CommandResult { exit_code: 1, stdout }
-  })
+  expect_report(input, stdout, exit_code: 1)
 }
 
 test "a run that ends before a needed move has begun exits with 1" with scenarios {
@@ -570,9 +561,7 @@ test "a retirement is rehearsed on given sets, and a newcomer is placed around t
       Messages: 118 sent, 0 lost, 0 duplicated
 
     """
-  with_tool(() => {
-    expect run_command("-", input: input) == CommandResult { exit_code: 0, stdout }
-  })
+  expect_report(input, stdout, exit_code: 0)
 }
 
 test "a set in quarantine starts isolated, on probation from 0 s" with scenarios {
@@ -607,9 +596,7 @@ test "a set in quarantine starts isolated, on probation from 0 s" with scenarios
       Messages: 270 sent, 0 lost, 0 duplicated
 
     """
-  with_tool(() => {
-    expect run_command("-", input: input) == CommandResult { exit_code: 0, stdout }
-  })
+  expect_report(input, stdout, exit_code: 0)
 }
 
 test "a run that ends between two replacements says who is waiting to move" with scenarios {
@@ -648,9 +635,7 @@ test "a run that ends between two replacements says who is waiting to move" with
       Messages: 38 sent, 0 lost, 0 duplicated
 
     """
-  with_tool(() => {
-    expect run_command("-", input: input) == CommandResult { exit_code: 1, stdout }
-  })
+  expect_report(input, stdout, exit_code: 1)
 }
 
 test "every line that breaks a limit is named, and the rest make a start" with scenarios {
@@ -715,9 +700,7 @@ test "a server that starts dead is counted until it's repaired, and is then back
       Messages: 194 sent, 0 lost, 0 duplicated
 
     """
-  with_tool(() => {
-    expect run_command("-", input: input) == CommandResult { exit_code: 0, stdout }
-  })
+  expect_report(input, stdout, exit_code: 0)
 }
 
 test "--state prints where a run ended, with the run's exit code" with scenarios {
@@ -850,9 +833,7 @@ test "a write-off makes room for a move that was refused" with scenarios {
       Messages: 72 sent, 0 lost, 0 duplicated
 
     """
-  with_tool(() => {
-    expect run_command("-", input: input) == CommandResult { exit_code: 0, stdout }
-  })
+  expect_report(input, stdout, exit_code: 0)
 }
 
 test "those who are waiting for a written-off server leave it at once, in order of joining"
@@ -900,9 +881,7 @@ test "those who are waiting for a written-off server leave it at once, in order 
       Messages: 130 sent, 0 lost, 0 duplicated
 
     """
-  with_tool(() => {
-    expect run_command("-", input: input) == CommandResult { exit_code: 0, stdout }
-  })
+  expect_report(input, stdout, exit_code: 0)
 }
 
 test "a customer only leaves a written-off server once it has switched" with scenarios {
@@ -944,9 +923,7 @@ test "a customer only leaves a written-off server once it has switched" with sce
       Messages: 51 sent, 7 lost, 0 duplicated
 
     """
-  with_tool(() => {
-    expect run_command("-", input: input) == CommandResult { exit_code: 0, stdout }
-  })
+  expect_report(input, stdout, exit_code: 0)
 }
 
 test "a retired quarantine server can be written off" with scenarios {
@@ -983,9 +960,7 @@ test "a retired quarantine server can be written off" with scenarios {
       Messages: 42 sent, 0 lost, 0 duplicated
 
     """
-  with_tool(() => {
-    expect run_command("-", input: input) == CommandResult { exit_code: 0, stdout }
-  })
+  expect_report(input, stdout, exit_code: 0)
 }
 
 test "--state carries a write-off forward, until there's room to leave the server" with scenarios {
@@ -1094,9 +1069,7 @@ test "the last spare goes to a dead server's customer, and not to a retired one'
       Messages: 102 sent, 0 lost, 0 duplicated
 
     """
-  with_tool(() => {
-    expect run_command("-", input: input) == CommandResult { exit_code: 1, stdout }
-  })
+  expect_report(input, stdout, exit_code: 1)
 }
 
 test "a move that's stuck on a dead server is called off, so a later death is seen to"
@@ -1155,9 +1128,7 @@ test "a move that's stuck on a dead server is called off, so a later death is se
       Messages: 1744 sent, 0 lost, 0 duplicated
 
     """
-  with_tool(() => {
-    expect run_command("-", input: input) == CommandResult { exit_code: 1, stdout }
-  })
+  expect_report(input, stdout, exit_code: 1)
 }
 
 test "an isolation that's stuck on a dead server is called off" with scenarios {
@@ -1207,9 +1178,7 @@ test "an isolation that's stuck on a dead server is called off" with scenarios {
       Messages: 1550 sent, 0 lost, 0 duplicated
 
     """
-  with_tool(() => {
-    expect run_command("-", input: input) == CommandResult { exit_code: 0, stdout }
-  })
+  expect_report(input, stdout, exit_code: 0)
 }
 
 test "calling off a release isolates the customer again, on a new probation" with scenarios {
@@ -1250,9 +1219,7 @@ test "calling off a release isolates the customer again, on a new probation" wit
       Messages: 406 sent, 0 lost, 0 duplicated
 
     """
-  with_tool(() => {
-    expect run_command("-", input: input) == CommandResult { exit_code: 1, stdout }
-  })
+  expect_report(input, stdout, exit_code: 1)
 }
 
 test "a client that reconnects isn't sent to a server that died after accepting it" with scenarios {
@@ -1300,9 +1267,7 @@ test "a client that reconnects isn't sent to a server that died after accepting 
       Messages: 822 sent, 199 lost, 0 duplicated
 
     """
-  with_tool(() => {
-    expect run_command("-", input: input) == CommandResult { exit_code: 1, stdout }
-  })
+  expect_report(input, stdout, exit_code: 1)
 }
 
 test "a client that reconnects goes straight to the spare for a server that died meanwhile"
@@ -1349,9 +1314,7 @@ test "a client that reconnects goes straight to the spare for a server that died
       Messages: 1085 sent, 198 lost, 0 duplicated
 
     """
-  with_tool(() => {
-    expect run_command("-", input: input) == CommandResult { exit_code: 0, stdout }
-  })
+  expect_report(input, stdout, exit_code: 0)
 }
 
 test "a move to a server that's written off is called off" with scenarios {
@@ -1396,9 +1359,7 @@ test "a move to a server that's written off is called off" with scenarios {
       Messages: 282 sent, 100 lost, 0 duplicated
 
     """
-  with_tool(() => {
-    expect run_command("-", input: input) == CommandResult { exit_code: 1, stdout }
-  })
+  expect_report(input, stdout, exit_code: 1)
 }
 
 test "a first set isn't called off, and its written-off server isn't asked to accept it"
@@ -1445,7 +1406,5 @@ test "a first set isn't called off, and its written-off server isn't asked to ac
       Messages: 280 sent, 104 lost, 0 duplicated
 
     """
-  with_tool(() => {
-    expect run_command("-", input: input) == CommandResult { exit_code: 1, stdout }
-  })
+  expect_report(input, stdout, exit_code: 1)
 }
