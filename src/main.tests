@@ -1510,3 +1510,244 @@ test "a first set isn't called off, and its written-off server isn't asked to ac
     """
   expect_report(input, stdout, exit_code: 1)
 }
+
+test "a first set that's held up is refused for the dead server that its client is on"
+    with scenarios {
+  input = """
+    zone e e1
+    quarantine e q1
+    customers a
+    set-size 1
+    max-overlap 0
+    delay 100ms 100ms
+    at 300ms cut a
+    at 1s break e1
+    at 2s add zone e e2
+    at 30s break e2
+    at 40s reconnect a
+    until 65s
+    """
+  stdout = """
+    Timeline
+       0.00s  a is assigned e1
+       0.30s  * a is cut off
+       1.00s  * e1 breaks
+       2.00s  * e2 is added
+      30.00s  * e2 breaks
+      31.00s  e1 is presumed dead
+      31.00s  a is replacing e1, by moving to e2
+      35.00s  can't replace e2 for a: there is no acceptable set, so nothing changes
+      40.00s  * a is reconnected
+      60.00s  e2 is presumed dead
+      60.00s  can't replace e1 for a: its first set is held up, so nothing changes
+
+    Sets at 65.00s
+      a  e1  moving to e2
+
+    Still refused
+      can't replace e2 for a: there is no acceptable set, so nothing changes
+      can't replace e1 for a: its first set is held up, so nothing changes
+
+    Still moving
+      a is moving to e2
+
+    Worst days
+      a would take down e1 e2, affecting nobody else
+
+    Summary
+      Most servers that two customers ever shared: 0 (the limit is 0)
+      Lost every server: a for 64.00s
+      Messages: 646 sent, 123 lost, 0 duplicated
+
+    """
+  expect_report(input, stdout, exit_code: 1)
+}
+
+test "a tie that doesn't fit in quarantine is refused whole, and stays suspect" with scenarios {
+  input = """
+    zone z s1 s2 s3
+    quarantine z q1 q2 q3 q4 q5
+    customers a b c
+    set a s1 s2
+    set b s2 s3
+    set c s1 s3
+    set-size 2
+    max-overlap 1
+    delay 10ms 10ms
+    at 1s attack a
+    at 1s attack c
+    at 2s calm a
+    at 2s calm c
+    until 9s
+    """
+  stdout = """
+    Timeline
+      1.00s  * a starts sending destructive traffic
+      1.00s  * c starts sending destructive traffic
+      2.00s  * a stops sending destructive traffic
+      2.00s  * c stops sending destructive traffic
+      4.00s  a, b, c are equally suspect, with 2 failing servers each
+      7.00s  can't isolate a, b, c: there is no acceptable set, so nothing changes
+
+    Sets at 9.00s
+      a  s1 s2
+      b  s2 s3
+      c  s1 s3
+
+    Still suspect
+      a, b, c are equally suspect, with 2 failing servers each
+
+    Still refused
+      can't isolate a, b, c: there is no acceptable set, so nothing changes
+
+    Worst days
+      a would take down s1 s2, affecting 2 customers
+        left with NO healthy server: b (loses s2), c (loses s1)
+      b would take down s2 s3, affecting 2 customers
+        left with NO healthy server: a (loses s2), c (loses s3)
+      c would take down s1 s3, affecting 2 customers
+        left with NO healthy server: a (loses s1), b (loses s3)
+
+    Summary
+      Most servers that two customers ever shared: 1 (the limit is 1)
+      Lost every server: a for 2.00s, b for 2.00s, c for 2.00s
+      Messages: 268 sent, 0 lost, 0 duplicated
+
+    """
+  expect_report(input, stdout, exit_code: 1)
+}
+
+test "a neighbor with a silent server is suspect too, but less so" with scenarios {
+  input = """
+    zone z s1 s2 s3
+    customers a b
+    set a s1 s2
+    set b s2 s3
+    set-size 2
+    max-overlap 1
+    delay 10ms 10ms
+    at 0s cut s3
+    at 5s attack a
+    at 6s calm a
+    until 10s
+    """
+  stdout = """
+    Timeline
+      0.00s  * s3 is cut off
+      5.00s  * a starts sending destructive traffic
+      6.00s  * a stops sending destructive traffic
+      8.00s  a is suspect, with 2 failing servers; less so, b is suspect, with 1 failing server
+
+    Sets at 10.00s
+      a  s1 s2
+      b  s2 s3
+
+    Still suspect
+      a is suspect, with 2 failing servers
+      b is suspect, with 1 failing server
+
+    Worst days
+      a would take down s1 s2, affecting 1 customer
+        left with NO healthy server: b (loses s2)
+      b would take down s2 s3, affecting 1 customer
+        left with NO healthy server: a (loses s2)
+
+    Summary
+      Most servers that two customers ever shared: 1 (the limit is 1)
+      Lost every server: a for 2.00s, b for 2.00s
+      Messages: 106 sent, 40 lost, 0 duplicated
+
+    """
+  expect_report(input, stdout, exit_code: 0)
+}
+
+test "the exit code is 0 when every server has died, and only the summary shows it" with scenarios {
+  input = """
+    zone z s1 s2
+    customers a
+    set a s1 s2
+    set-size 2
+    max-overlap 1
+    delay 10ms 10ms
+    at 10s break s1
+    at 10s break s2
+    until 50s
+    """
+  stdout = """
+    Timeline
+      10.00s  * s1 breaks
+      10.00s  * s2 breaks
+
+    Sets at 50.00s
+      a  s1 s2
+
+    Worst days
+      a would take down s1 s2, affecting nobody else
+
+    Summary
+      Most servers that two customers ever shared: 0 (the limit is 1)
+      Lost every server: a for 40.00s
+      Messages: 80 sent, 0 lost, 0 duplicated
+
+    """
+  expect_report(input, stdout, exit_code: 0)
+}
+
+test "a worst day leaves out a customer who hasn't yet been told to use its new server"
+    with scenarios {
+  input = """
+    zone e e1 e2
+    zone w w1 w2
+    customers x y
+    set x e1 w1
+    set y e2 w2
+    set-size 2
+    max-overlap 1
+    delay 10ms 10ms
+    at 1s cut e2
+    at 1s retire e1
+    until 2s
+    """
+  stdout = """
+    Timeline
+      1.00s  * e2 is cut off
+      1.00s  * e1 is retired
+      1.00s  x is replacing e1, by moving to e2 w1
+
+    Sets at 2.00s
+      x  e1 w1  moving to e2 w1
+      y  e2 w2
+
+    Still moving
+      x is moving to e2 w1
+
+    Worst days
+      x would take down e1 w1 e2, affecting 1 customer
+        left with 1 healthy server: y (loses e2)
+      y would take down e2 w2, affecting nobody else
+
+    Summary
+      Most servers that two customers ever shared: 0 (the limit is 1)
+      Lost every server: nobody
+      Messages: 36 sent, 8 lost, 0 duplicated
+
+    """
+  expect_report(input, stdout, exit_code: 1)
+}
+
+test "a given set can't mix pools" with scenarios {
+  input = """
+    zone z s1 s2
+    quarantine z q1 q2
+    customers a b
+    set a q1 q2
+    set b s1 q1
+    set-size 2
+    max-overlap 1
+    """
+  with_tool(() => {
+    expect run_command("-", input: input) == usage_error(
+      "line 5: b's set mixes pools, with both ordinary and quarantine servers; b takes a quarantine server that a holds"
+    )
+  })
+}
