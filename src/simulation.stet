@@ -1,4 +1,6 @@
 // Runs the controller, the servers and the clients over the simulated network.
+part operator
+
 import random
 import ./audit { Audit }
 import ./client { Client }
@@ -70,13 +72,10 @@ fn Simulation.apply(edit self, action: Action) {
     :join(customer) => @controller.join(customer)
     :add(server) => @controller.add(server)
     :retire(server) => @controller.retire(server)
-    :write_off(server) => {
-      @controller.note_inspection(@now, server, @servers[server].crashed_by)
-      @controller.write_off(@now, server)
-    }
+    :write_off(server) => @operator_writes_off(server)
     :break_down(server) => {
       @servers[server].break_down(@now)
-      @inspect_if_written_off(server)
+      @operator_watches(server)
     }
     :repair(server) => @servers[server].repair()
     :attack(customer) => @clients[customer].is_attacking = true
@@ -85,7 +84,7 @@ fn Simulation.apply(edit self, action: Action) {
     :reconnect(node) => @network.reconnect(node)
   }
 
-  @record_notices()
+  @pass_on_notices()
 }
 
 fn Simulation.run_until(edit self, time: Duration) {
@@ -125,11 +124,11 @@ fn Simulation.deliver(edit self, message: Message) {
     }
     :destructive_request(customer, server) => {
       @servers[server].take_destructive_request(@now, customer)
-      @inspect_if_written_off(server)
+      @operator_watches(server)
     }
     :order_confirmed(_, _, _) | :route_confirmed(_, _) | :heartbeat(_, _) => {
       @controller.receive(@now, message)
-      @record_notices()
+      @pass_on_notices()
     }
   }
 }
@@ -139,7 +138,7 @@ fn Simulation.run_tick(edit self) {
 
   if @ticks % ticks_per_second == 0 {
     @controller.review(@now)
-    @record_notices()
+    @pass_on_notices()
     for customer in @controller.customers {
       for request in @clients[customer].requests(customer) { @network.send(@now, request) }
     }
@@ -155,7 +154,7 @@ fn Simulation.run_tick(edit self) {
       @network.send(@now, :heartbeat(server, heartbeat))
     }
 
-    @inspect_if_written_off(server)
+    @operator_watches(server)
   }
 
   @audit_routes()
@@ -177,21 +176,10 @@ fn Simulation.is_working(self, server: ServerId) -> Bool {
   @servers[server].is_up() and not @network.is_cut_off(:server(server))
 }
 
-// The operator watches each written-off server, and tells the controller whose traffic has it down.
-fn Simulation.inspect_if_written_off(edit self, server: ServerId) {
-  if not @controller.written_off.has(server) { return }
-  @controller.note_inspection(@now, server, @servers[server].crashed_by)
-  @record_notices()
-}
-
-// A written-off server may be running, or come back, and is never asked to drop anyone. So the
-// operator strikes off each customer who leaves it, or they'd share it without being counted.
-fn Simulation.record_notices(edit self) {
+// Hands what the controller has said to the operator, and to the timeline.
+fn Simulation.pass_on_notices(edit self) {
   for notice in @controller.take_notices() {
-    if notice is :drained(customer, server) and @controller.written_off.has(server) {
-      @servers[server].strike_off(customer, @controller.ledger.placement(customer).version)
-    }
-
+    @operator_strikes_off(notice)
     @timeline.push(Entry { at: @now, what: :notice(notice) })
   }
 }
