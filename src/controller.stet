@@ -2,12 +2,14 @@
 // apart from what the operator sees at a written-off server.
 import random { Rng }
 import ./fleet { CustomerId, Fleet, Pool, ServerId }
-import ./ledger { Ledger, holds_no_less, is_acceptable, is_quarantine }
+import ./ledger {
+  Ledger, confirmed_by, held_by, holds_no_less, is_acceptable, is_quarantine, target_of, version_of,
+}
 import ./messages { Message, Version }
 import ./monitor { Monitor }
 import ./placement { Placement, is_distinct, is_within }
 import ./quarantine { find_room }
-import ./search { NoSet, Request, find_set, held_by }
+import ./search { NoSet, Request, find_set }
 import ./start { Start }
 import ./suspicion { Evidence, Tier, are_equally_suspect, prime_suspects, rank }
 
@@ -1309,10 +1311,6 @@ spec fn is_sound(ledger: Ledger, evidence: Evidence, customer: CustomerId) -> Bo
     and (every server in placement.route { not evidence.failing.has(server) })
 }
 
-spec fn version_of(ledger: Ledger, customer: CustomerId) -> Int {
-  ledger.placements.get(Int(customer))?.version else 0
-}
-
 spec fn has_moved(before: Ledger, after: Ledger, customer: CustomerId) -> Bool {
   version_of(after, customer) > version_of(before, customer)
 }
@@ -1325,14 +1323,6 @@ spec fn probation_after(need: Need, now: Duration, before: Duration?) -> Duratio
     :release(_) => none
     :place(_) | :replace(_, _) => before
   }
-}
-
-pub spec fn target_of(ledger: Ledger, customer: CustomerId) -> [ServerId] {
-  if ledger.placements.get(Int(customer)) is some(placement) { placement.target } else { [] }
-}
-
-spec fn confirmed_by(ledger: Ledger, customer: CustomerId) -> [ServerId] {
-  if ledger.placements.get(Int(customer)) is some(placement) { placement.confirmed } else { [] }
 }
 
 spec fn is_in_pool(ledger: Ledger, set: [ServerId], in_quarantine: Bool) -> Bool {

@@ -78,6 +78,27 @@ pub fn Ledger.new(fleet: Fleet, policy: Policy) -> Ledger {
 
 pub fn Ledger.placement(self, customer: CustomerId) -> read Placement { @placements[Int(customer)] }
 
+// Claims look up a placement through these five, which answer for an unknown customer too.
+pub spec fn held_by(ledger: Ledger, customer: CustomerId) -> [ServerId] {
+  if ledger.placements.get(Int(customer)) is some(placement) { placement.held } else { [] }
+}
+
+pub spec fn route_of(ledger: Ledger, customer: CustomerId) -> [ServerId] {
+  if ledger.placements.get(Int(customer)) is some(placement) { placement.route } else { [] }
+}
+
+pub spec fn target_of(ledger: Ledger, customer: CustomerId) -> [ServerId] {
+  if ledger.placements.get(Int(customer)) is some(placement) { placement.target } else { [] }
+}
+
+pub spec fn confirmed_by(ledger: Ledger, customer: CustomerId) -> [ServerId] {
+  if ledger.placements.get(Int(customer)) is some(placement) { placement.confirmed } else { [] }
+}
+
+pub spec fn version_of(ledger: Ledger, customer: CustomerId) -> Int {
+  ledger.placements.get(Int(customer))?.version else 0
+}
+
 // Whether the customer may begin a move to this set.
 pub spec fn is_acceptable(ledger: Ledger, customer: CustomerId, target: [ServerId]) -> Bool {
   own = ledger.placements.get(Int(customer)) else return false

@@ -14,7 +14,8 @@ pub type Placement {
   pub readonly version: Version = 0,
   pub readonly stage: Stage = :steady,
 
-  // The set that the customer is moving to, or has reached. It's empty until the first move.
+  // The set that the customer is moving to, or has reached. It's empty until the customer has one,
+  // from a given start or from its first move.
   pub readonly target: List<ServerId> = [],
 
   // The new servers that haven't confirmed yet.
@@ -26,7 +27,8 @@ pub type Placement {
   // The sets that it was told to use before that one, and may still be on.
   pub readonly older_routes: List<List<ServerId>> = [],
 
-  // The last set that the client confirmed. It's empty until its first move has finished.
+  // The last set that the client confirmed. A given start counts as confirmed. Without one, this is
+  // empty until the client confirms its first set.
   pub readonly confirmed: List<ServerId> = [],
 
   // Every server that the client may be using, on any of those routes.

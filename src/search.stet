@@ -4,7 +4,8 @@ part proofs/search
 import random { Rng }
 import ./fleet { CustomerId, Fleet, ServerId, ZoneId }
 import ./ledger {
-  Ledger, Policy, during, is_acceptable, is_quarantine, overlap, overlap_is_at_most, zone_of,
+  Ledger, Policy, during, held_by, is_acceptable, is_quarantine, overlap, overlap_is_at_most,
+  zone_of,
 }
 import ./placement { is_distinct, is_within }
 
@@ -87,10 +88,6 @@ pub fn find_set(
 
   if not search.fill(ranked) { fail NoSet.none_exists }
   search.chosen.sorted()
-}
-
-pub spec fn held_by(ledger: Ledger, customer: CustomerId) -> [ServerId] {
-  if ledger.placements.get(Int(customer)) is some(placement) { placement.held } else { [] }
 }
 
 fn Search.new(fleet: Fleet, ledger: Ledger, request: Request, tries: Int) -> Search {

@@ -2,9 +2,8 @@
 // one at a time, and each is either recorded as it's given or refused.
 import ./fleet { CustomerId, Fleet, ServerId }
 import ./ledger {
-  Ledger, Policy, is_quarantine, is_spread, keeps_apart, overlap, shares_quarantine,
+  Ledger, Policy, held_by, is_quarantine, is_spread, keeps_apart, overlap, shares_quarantine,
 }
-import ./search { held_by }
 
 // A rule that a line breaks, and the customer that it clashes with.
 pub type Breach =

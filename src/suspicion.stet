@@ -1,6 +1,6 @@
 // Ranks customers by how well they explain the failures.
 import ./fleet { CustomerId, ServerId }
-import ./ledger { Ledger, overlap_is_at_most }
+import ./ledger { Ledger, overlap_is_at_most, route_of }
 
 // A server that's in neither set says nothing either way.
 pub data Evidence { failing: Set<ServerId>, healthy: Set<ServerId> }
@@ -143,10 +143,6 @@ proof fn neighbor_explains_few(
     down = ledger.placements[culprit].held
     overlap_is_at_most(placement.route, down, placement.held, down)
   }
-}
-
-spec fn route_of(ledger: Ledger, customer: CustomerId) -> [ServerId] {
-  if ledger.placements.get(Int(customer)) is some(placement) { placement.route } else { [] }
 }
 
 spec fn failing_count(evidence: Evidence, ledger: Ledger, customer: CustomerId) -> Int {
