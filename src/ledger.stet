@@ -68,6 +68,23 @@ pub proof fn overlap_is_at_most(a: [ServerId], b: [ServerId], c: [ServerId], d: 
   pigeonhole(a.filter(server => b.has(server)), server => server, c.filter(server => d.has(server)))
 }
 
+// A customer who holds only servers from `bound` overlaps each placement no more than `bound` does,
+// whichever way around either is counted.
+proof fn overlaps_are_bounded(placements: [Placement], customer: CustomerId, bound: [ServerId]) {
+  require Int(customer) < placements.size, is_within(placements[Int(customer)].held, bound)
+
+  spec held = placements[Int(customer)].held
+  claim every other in placements {
+    max(overlap(held, other.held), overlap(other.held, held))
+      <= min(overlap(bound, other.held), overlap(other.held, bound))
+  } by {
+    overlap_is_at_most(held, other.held, bound, other.held)
+    overlap_is_at_most(held, other.held, other.held, bound)
+    overlap_is_at_most(other.held, held, bound, other.held)
+    overlap_is_at_most(other.held, held, other.held, bound)
+  }
+}
+
 pub fn Ledger.new(fleet: Fleet, policy: Policy) -> Ledger {
   Ledger {
     policy,
@@ -178,14 +195,7 @@ pub fn Ledger.start_on(edit self, customer: CustomerId, set: [ServerId], leaving
     keeps_apart(self, customer, set + leaving)
 
   @placements[Int(customer)] = Placement.already_on(set, leaving)
-  spec held = @placements[Int(customer)].held
-  prove every other in @placements {
-    overlap(held, other.held) <= overlap(other.held, set + leaving)
-      and overlap(other.held, held) <= overlap(other.held, set + leaving)
-  } by {
-    overlap_is_at_most(held, other.held, other.held, set + leaving)
-    overlap_is_at_most(other.held, held, other.held, set + leaving)
-  }
+  proof overlaps_are_bounded(@placements, customer, set + leaving)
 }
 
 // Begins a move, or returns false and changes nothing.
@@ -204,15 +214,7 @@ pub fn Ledger.try_move(edit self, customer: CustomerId, target: [ServerId]) -> B
   if not @allows(customer, target) { return false }
   spec during_move = during(@placement(customer).held, target)
   @placements[Int(customer)].move_to(target)
-  spec held = @placements[Int(customer)].held
-  prove every other in @placements {
-    overlap(held, other.held) <= overlap(during_move, other.held)
-      and overlap(other.held, held) <= overlap(during_move, other.held)
-  } by {
-    overlap_is_at_most(held, other.held, during_move, other.held)
-    overlap_is_at_most(other.held, held, during_move, other.held)
-  }
-
+  proof overlaps_are_bounded(@placements, customer, during_move)
   true
 }
 
@@ -220,25 +222,12 @@ pub fn Ledger.try_move(edit self, customer: CustomerId, target: [ServerId]) -> B
 // way.
 pub fn Ledger.call_off(edit self, customer: CustomerId) {
   @placements[Int(customer)].call_off()
-  spec before = (old @placements)[Int(customer)].held
-  spec held = @placements[Int(customer)].held
-  prove every other in @placements {
-    overlap(held, other.held) <= overlap(before, other.held)
-      and overlap(other.held, held) <= overlap(other.held, before)
-  } by {
-    overlap_is_at_most(held, other.held, before, other.held)
-    overlap_is_at_most(other.held, held, other.held, before)
-  }
+  proof overlaps_are_bounded(@placements, customer, held_by(old self, customer))
 }
 
 pub fn Ledger.confirm_order(edit self, customer: CustomerId, server: ServerId, version: Version) {
   @placements[Int(customer)].confirm_order(server, version)
-  spec before = (old @placements)[Int(customer)].held
-  spec held = @placements[Int(customer)].held
-  prove every other in @placements {
-    overlap(held, other.held) <= overlap(before, other.held)
-      and overlap(other.held, held) <= overlap(other.held, before)
-  }
+  proof overlaps_are_bounded(@placements, customer, held_by(old self, customer))
 }
 
 pub fn Ledger.confirm_route(edit self, customer: CustomerId, version: Version) {
