@@ -7,8 +7,10 @@ import ./ledger {
 }
 import ./messages { Message, Version }
 import ./monitor { Monitor }
+import ./need { Need, is_about }
 import ./placement { Placement, is_distinct, is_within }
 import ./quarantine { find_room }
+import ./refusals { Reason, Refusal, Refusals }
 import ./search { NoSet, Request, find_set }
 import ./start { Start }
 import ./suspicion { Evidence, Tier, are_equally_suspect, prime_suspects, rank }
@@ -22,28 +24,16 @@ const probation = 20s
 // How long a server can go without a heartbeat before its customers are moved off it.
 const presumed_dead_after = 30s
 
-// Once this many newcomers' searches in a row have given up, the rest wait for new room.
-const max_give_ups = 10
-
-// Something that calls for a new set of servers.
-pub type Need =
-  | place(CustomerId)
-  | replace(CustomerId, ServerId)
-  | isolate(List<CustomerId>)
-  | release(CustomerId)
-
 // What the controller tells its operators.
 pub type Notice =
   | moving(Need, CustomerId, List<ServerId>)
   | called_off(CustomerId, List<ServerId>)
-  | refused(Need, NoSet)
+  | refused(Need, Reason)
   | switched(CustomerId)
   | drained(CustomerId, ServerId)
   | suspects(List<Tier>)
   | presumed_dead(ServerId)
   | back(ServerId)
-
-pub data Refusal { why: NoSet, openings: Int }
 
 pub type Controller {
   pub readonly fleet: Fleet,
@@ -68,17 +58,7 @@ pub type Controller {
   // The latest review in which every server in service was silent, or else the start of the run.
   all_silent_at: Duration = 0s,
 
-  // Counts the changes that may have made room. A refused search isn't repeated until there's one.
-  openings: Int = 0,
-
-  // The needs that were refused in the latest review.
-  pub readonly refusals: Map<Need, Refusal> = Map(),
-
-  // What newcomers' searches have shown since the latest opening. They all need the same thing, so
-  // one that shows there's no set answers for the rest. One that gives up may just be unlucky.
-  is_full: Bool = false,
-  give_ups_in_a_row: Int = 0,
-
+  pub readonly refusals: Refusals = Refusals(),
   pub readonly suspects: List<Tier> = [],
 
   // The customers who are next to be isolated, and since when each has been among them.
@@ -103,11 +83,11 @@ pub type Controller {
   // A written-off server stays retired.
   claim every server in @written_off { not @in_service.has(server) }
 
-  // Remembered refusals rely on this. Until `openings` rises, nobody lets go of a server and no
+  // Remembered refusals rely on this. Until there's an opening, nobody lets go of a server and no
   // other server becomes usable, so no set can become acceptable (see `more_held_is_never_easier`).
   claim every method {
-    @openings > old @openings
-      or (@openings == old @openings
+    @refusals.openings > old @refusals.openings
+      or (@refusals.openings == old @refusals.openings
         and holds_no_less(old @ledger, @ledger)
         and every server in @usable { (old @usable).has(server) })
   }
@@ -266,16 +246,10 @@ fn Controller.confirm_order(
   was_draining = @ledger.placement(customer).is_draining(server)
   @ledger.confirm_order(customer, server, version)
   if was_draining and not @ledger.placement(customer).held.has(server) {
-    @note_opening()
+    @refusals.note_opening()
     @monitor.note_departure(now, server)
     @notices.push(:drained(customer, server))
   }
-}
-
-fn Controller.note_opening(edit self) {
-  @openings += 1
-  @is_full = false
-  @give_ups_in_a_row = 0
 }
 
 pub fn Controller.take_notices(edit self) -> List<Notice> { replace(edit @notices, []) }
@@ -343,7 +317,7 @@ pub fn Controller.is_confirmed(self, customer: CustomerId) -> Bool {
 // of joining.
 pub fn Controller.still_moving(self) -> List<CustomerId> {
   var refused = Set<CustomerId>()
-  for need, _ in @refusals {
+  for need, _ in @refusals.latest {
     match need {
       :place(customer) | :replace(customer, _) | :release(customer) => refused.add(customer)
       :isolate(customers) => refused.extend(customers)
@@ -449,17 +423,17 @@ pub fn Controller.review(edit self, now: Duration) {
   @restart_probations(now, evidence)
 
   usable = @in_service.intersection(evidence.healthy)
-  if not @usable.has_all(usable) { @note_opening() }
+  if not @usable.has_all(usable) { @refusals.note_opening() }
   @usable = usable
   prove every server in @usable { not @defunct.has(server) }
 
-  earlier = replace(edit @refusals, Map())
+  @refusals.begin_review()
   isolation = @isolation_due(now, evidence)
-  @begin_moves(now, isolation, earlier)
+  @begin_moves(now, isolation)
 }
 
 // An isolation comes before any other move.
-fn Controller.begin_moves(edit self, now: Duration, isolation: Need?, earlier: Map<Need, Refusal>) {
+fn Controller.begin_moves(edit self, now: Duration, isolation: Need?) {
   proved require isolation is none or isolation is some(:isolate(_))
   proved require every server in @usable { not @defunct.has(server) }
   claim if isolation is some(due) { Controller.attempt(need: due) called }
@@ -481,7 +455,7 @@ fn Controller.begin_moves(edit self, now: Duration, isolation: Need?, earlier: M
     has_moved(old @ledger, @ledger, customer) or is_not_hanging(self, customer)
   }
 
-  if isolation is some(need) { _ = @attempt(now, need, earlier.get(need)) }
+  if isolation is some(need) { _ = @attempt(now, need) }
 
   // A set that has only just been picked has no defunct server, so that isolation isn't called off.
   prove every customer: CustomerId {
@@ -494,13 +468,13 @@ fn Controller.begin_moves(edit self, now: Duration, isolation: Need?, earlier: M
   }
 
   spec picked = @isolated
-  @meet_needs(now, earlier)
+  @meet_needs(now)
   prove every customer: CustomerId {
     if is_free(old self, customer) { @isolated.has(customer) == picked.has(customer) }
   }
 }
 
-fn Controller.meet_needs(edit self, now: Duration, earlier: Map<Need, Refusal>) {
+fn Controller.meet_needs(edit self, now: Duration) {
   proved require every server in @usable { not @defunct.has(server) }
   claim only_begins_moves(old self, self)
   claim every customer: CustomerId {
@@ -515,16 +489,12 @@ fn Controller.meet_needs(edit self, now: Duration, earlier: Map<Need, Refusal>) 
   }
 
   // Defunct servers get the first pick of the room. Each customer begins one move at most.
-  moved = if @defunct.is_empty() { Set<CustomerId>() } else { @replace_all_defunct(now, earlier) }
-  @meet_other_needs(now, moved, earlier)
+  moved = if @defunct.is_empty() { Set<CustomerId>() } else { @replace_all_defunct(now) }
+  @meet_other_needs(now, moved)
 }
 
 // Returns those who have begun a move.
-fn Controller.replace_all_defunct(
-  edit self,
-  now: Duration,
-  earlier: Map<Need, Refusal>,
-) -> Set<CustomerId> {
+fn Controller.replace_all_defunct(edit self, now: Duration) -> Set<CustomerId> {
   proved require every server in @usable { not @defunct.has(server) }
   claim only_begins_moves(old self, self)
   claim every customer: CustomerId {
@@ -546,18 +516,13 @@ fn Controller.replace_all_defunct(
     invariant every done in @customers[..at] { moved.has(done) or is_not_hanging(self, done) }
     invariant every done in @customers[..at] { names_defunct(self, now, done) }
 
-    if @replace_defunct(now, customer, earlier) { moved.add(customer) }
+    if @replace_defunct(now, customer) { moved.add(customer) }
   }
 
   moved
 }
 
-fn Controller.meet_other_needs(
-  edit self,
-  now: Duration,
-  moved: Set<CustomerId>,
-  earlier: Map<Need, Refusal>,
-) {
+fn Controller.meet_other_needs(edit self, now: Duration, moved: Set<CustomerId>) {
   claim only_begins_moves(old self, self)
   claim every customer: CustomerId { keeps_isolation(old @isolated, @isolated, now, customer) }
   claim every customer in @customers {
@@ -569,18 +534,13 @@ fn Controller.meet_other_needs(
       moved.has(done) or (is_answered(self, done) and names_other_dead(self, now, done))
     }
 
-    if not moved.has(customer) { _ = @meet_first(now, @other_needs(now, customer), earlier) }
+    if not moved.has(customer) { _ = @meet_first(now, @other_needs(now, customer)) }
   }
 }
 
 // Replaces one of the customer's defunct servers, or else calls off the move that they're holding
 // up. Returns whether the customer has begun a move.
-fn Controller.replace_defunct(
-  edit self,
-  now: Duration,
-  customer: CustomerId,
-  earlier: Map<Need, Refusal>,
-) -> Bool {
+fn Controller.replace_defunct(edit self, now: Duration, customer: CustomerId) -> Bool {
   claim only_begins_moves(old self, self)
   claim every other: CustomerId {
     has_moved(old @ledger, @ledger, other) == (result and other == customer)
@@ -606,11 +566,11 @@ fn Controller.replace_defunct(
   if servers.is_empty() { return false }
   needs: List<Need> = servers.map(server => :replace(customer, server))
   prove every server in servers { needs.has(:replace(customer, server)) }
-  if @meet_first(now, needs, earlier) { return true }
+  if @meet_first(now, needs) { return true }
 
   if @is_confirmed(customer) { return false }
   if @ledger.placement(customer).confirmed.is_empty() {
-    @refuse_if_held_up(customer, earlier)
+    @refuse_if_held_up(customer)
     return false
   }
 
@@ -621,8 +581,8 @@ fn Controller.replace_defunct(
 
 // A first set has nothing to go back to. But its client may have followed an earlier one without
 // being heard to confirm it, and can't leave that while this one waits for a defunct server.
-fn Controller.refuse_if_held_up(edit self, customer: CustomerId, earlier: Map<Need, Refusal>) {
-  claim every need, _ in old @refusals { @refusals.has(need) }
+fn Controller.refuse_if_held_up(edit self, customer: CustomerId) {
+  claim every need, _ in old @refusals.latest { @refusals.has(need) }
   spec own = (old @ledger).placement(customer)
   claim if any server in own.awaited { @defunct.has(server) } {
     every server in own.in_use {
@@ -642,7 +602,7 @@ fn Controller.refuse_if_held_up(edit self, customer: CustomerId, earlier: Map<Ne
     invariant every named in dead[..at] { @refusals.has(:replace(customer, named)) }
 
     need = Need.replace(customer, server)
-    @refuse(need, :held_up, earlier.get(need))
+    @refuse(need, :held_up)
   }
 }
 
@@ -671,12 +631,7 @@ fn Controller.call_off(edit self, now: Duration, customer: CustomerId) {
 }
 
 // Meets the first of these needs that it can, and refuses those before it.
-fn Controller.meet_first(
-  edit self,
-  now: Duration,
-  needs: [Need],
-  earlier: Map<Need, Refusal>,
-) -> Bool {
+fn Controller.meet_first(edit self, now: Duration, needs: [Need]) -> Bool {
   claim only_begins_moves(old self, self)
   claim if result {
     any need in needs { has_met(old self, self, now, need) }
@@ -690,7 +645,7 @@ fn Controller.meet_first(
     invariant identical(@ledger, old @ledger) and identical(@isolated, old @isolated)
     invariant every refused in needs[..at] { @refusals.has(refused) }
 
-    if @attempt(now, need, earlier.get(need)) { return true }
+    if @attempt(now, need) { return true }
   }
 
   false
@@ -858,7 +813,7 @@ fn Controller.has_finished_move(self, now: Duration, placement: Placement) -> Bo
 }
 
 // Begins the moves that meet this need, or records a refusal and returns false.
-fn Controller.attempt(edit self, now: Duration, need: Need, earlier: Refusal?) -> Bool {
+fn Controller.attempt(edit self, now: Duration, need: Need) -> Bool {
   // A refusal is on record, and moves nobody, not even part of a group.
   claim result
     or (@refusals.has(need)
@@ -867,25 +822,27 @@ fn Controller.attempt(edit self, now: Duration, need: Need, earlier: Refusal?) -
 
   // It's announced, unless the last review refused the same need for the same reason.
   claim result
-    or earlier?.why == @refusals[need].why
-    or @notices == old @notices + [:refused(need, @refusals[need].why)]
+    or (old @refusals).previous.get(need)?.why == @refusals.latest[need].why
+    or @notices == old @notices + [:refused(need, @refusals.latest[need].why)]
 
   // It only refuses if a search fails, or others have since the last change that could have made
   // room.
   claim result
     or find_set failed
     or find_room returned none
-    or (old self).remembered(need, earlier) is not none
+    or (old @refusals).remembered(need) is not none
 
   // It only says that a search gave up if this need's own did, since there was last new room.
-  claim if not result and @refusals[need].why is :gave_up {
-    find_set failed or earlier == Refusal { why: :gave_up, openings: old @openings }
+  claim if not result and @refusals.latest[need].why is :gave_up {
+    find_set failed
+      or (old @refusals).previous.get(need)
+        == Refusal { why: :gave_up, openings: old @refusals.openings }
   }
 
   // If it has searched for one customer, and says that there's no acceptable set, there is none.
   claim if not result
-      and (old self).remembered(need, earlier) is none
-      and @refusals[need].why is :none_exists {
+      and (old @refusals).remembered(need) is none
+      and @refusals.latest[need].why is :none_exists {
     every set: List<ServerId> { not would_meet(old self, need, set) }
   }
 
@@ -908,26 +865,23 @@ fn Controller.attempt(edit self, now: Duration, need: Need, earlier: Refusal?) -
     }
   }
 
-  claim every other, _ in old @refusals { @refusals.has(other) }
+  claim every other, _ in old @refusals.latest { @refusals.has(other) }
   claim every customer: CustomerId {
     confirmed_by(@ledger, customer) == confirmed_by(old @ledger, customer)
   }
 
-  if @remembered(need, earlier) is some(why) {
-    @refuse(need, why, earlier)
+  if @refusals.remembered(need) is some(why) {
+    @refuse(need, why)
     return false
   }
 
-  moves = @plan(need) catch why {
-    if need is :place(_) {
-      if why is :gave_up { @give_ups_in_a_row += 1 } else { @is_full = true }
-    }
-
-    @refuse(need, why, earlier)
+  moves = @plan(need) catch failure {
+    why = @refusals.note_no_set(need, failure)
+    @refuse(need, why)
     return false
   }
 
-  if need is :place(_) { @give_ups_in_a_row = 0 }
+  @refusals.note_set_found(need)
   for at, (mover, set) in moves {
     invariant every customer: CustomerId {
       is_done = any move in moves[..at] { move.0 == customer }
@@ -1002,24 +956,9 @@ fn Controller.begin_move(
   @leave_written_off(now, customer)
 }
 
-// Why there's no point in a search, if nothing since the ones that failed could have made room.
-fn Controller.remembered(self, need: Need, earlier: Refusal?) -> NoSet? {
-  claim if result is some(why) {
-    earlier == Refusal { why, openings: @openings }
-      or (need is :place(_) and why is :none_exists and @is_full)
-      or (need is :place(_) and why is :not_searched and @give_ups_in_a_row >= 10)
-  }
-
-  if earlier is some(refusal) and refusal.openings == @openings { return refusal.why }
-  if need is not :place(_) { return none }
-  if @is_full { return :none_exists }
-  if @give_ups_in_a_row >= max_give_ups { :not_searched } else { none }
-}
-
-fn Controller.refuse(edit self, need: Need, why: NoSet, earlier: Refusal?) {
-  refusal = Refusal { why, openings: @openings }
-  if earlier?.why != why { @notices.push(:refused(need, why)) }
-  @refusals[need] = refusal
+fn Controller.refuse(edit self, need: Need, why: Reason) {
+  is_news = @refusals.add(need, why)
+  if is_news { @notices.push(:refused(need, why)) }
 }
 
 // Finds a set for each customer that the need is about, without changing the ledger.
@@ -1103,14 +1042,6 @@ pub proof fn isolation_is_exclusive(controller: Controller, customer: CustomerId
   claim every index, other in controller.ledger.placements {
     index == Int(customer)
       or every server in target_of(controller.ledger, customer) { not other.held.has(server) }
-  }
-}
-
-// Whether the need calls for this customer to move.
-spec fn is_about(need: Need, customer: CustomerId) -> Bool {
-  match need {
-    :place(one) | :replace(one, _) | :release(one) => one == customer
-    :isolate(group) => group.has(customer)
   }
 }
 
@@ -1245,18 +1176,19 @@ spec fn is_left_alone(before: Ledger, after: Ledger, customer: CustomerId) -> Bo
 // No refusal has been lost. Each customer is either left alone, or has begun a move that adds only
 // usable servers, or ones from its last confirmed set.
 spec fn only_begins_moves(before: Controller, after: Controller) -> Bool {
-  (every need, _ in before.refusals { after.refusals.has(need) }) and every customer: CustomerId {
-    is_left_alone(before.ledger, after.ledger, customer)
-      or (has_moved(before.ledger, after.ledger, customer)
-        and is_moving(after.ledger, customer)
-        and has_set(after.ledger, customer)
-        and confirmed_by(after.ledger, customer) == confirmed_by(before.ledger, customer)
-        and every server in target_of(after.ledger, customer) {
-          before.usable.has(server)
-            or target_of(before.ledger, customer).has(server)
-            or confirmed_by(before.ledger, customer).has(server)
-        })
-  }
+  (every need, _ in before.refusals.latest { after.refusals.has(need) })
+    and every customer: CustomerId {
+      is_left_alone(before.ledger, after.ledger, customer)
+        or (has_moved(before.ledger, after.ledger, customer)
+          and is_moving(after.ledger, customer)
+          and has_set(after.ledger, customer)
+          and confirmed_by(after.ledger, customer) == confirmed_by(before.ledger, customer)
+          and every server in target_of(after.ledger, customer) {
+            before.usable.has(server)
+              or target_of(before.ledger, customer).has(server)
+              or confirmed_by(before.ledger, customer).has(server)
+          })
+    }
 }
 
 // The customer is only waiting for this written-off server's drop, and doesn't have it down while

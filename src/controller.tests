@@ -37,7 +37,7 @@ test "a refusal is said once, changes nothing, and is tried again when there's r
   controller.add(ServerId(3))
   controller.review(0s)
   expect controller.take_notices() == [:moving(:place(globex), globex, ids([2, 3]))]
-  expect controller.refusals.keys() == [:place(initech)]
+  expect controller.refusals.needs() == [:place(initech)]
 }
 
 test "an order or a route is repeated until it's confirmed" {
@@ -167,7 +167,7 @@ test "isolation is attempted just when someone has been a top suspect for 3 s" (
     history.push(top)
     is_due = top.any(customer => history.last_items(4).count(earlier => earlier.has(customer)) == 4)
     expected: List<Need> = if is_due { [:isolate(top)] } else { [] }
-    expect controller.refusals.keys() == expected
+    expect controller.refusals.needs() == expected
   }
 }
 
@@ -238,18 +238,18 @@ test "giving up is never turned into saying that there's no set, until a search 
 }
 
 // Why each newcomer was refused in the latest review.
-fn Controller.reasons(self) -> List<NoSet> {
-  @refusals.filter_map((need, refusal) => if need is :place(_) { refusal.why } else { none })
+fn Controller.reasons(self) -> List<Reason> {
+  @refusals.latest.filter_map((need, refusal) => if need is :place(_) { refusal.why } else { none })
 }
 
 test "after ten searches in a row give up, newcomers get none until there may be new room" {
   var controller = one_set_short(8)
   for index in 8..16 { controller.join(CustomerId(index)) }
   controller.review(0s)
-  expect controller.reasons() == List.filled(9, NoSet.gave_up)
+  expect controller.reasons() == List.filled(9, Reason.gave_up)
 
   // The count carries on in a later review, and the first nine aren't searched for again.
-  expected = List.filled(10, NoSet.gave_up) + [NoSet.not_searched]
+  expected = List.filled(10, Reason.gave_up) + [Reason.not_searched]
   for index in 16..18 { controller.join(CustomerId(index)) }
   controller.review(0s)
   expect controller.reasons() == expected
@@ -258,7 +258,7 @@ test "after ten searches in a row give up, newcomers get none until there may be
   controller.join(CustomerId(18))
   controller.review(0s)
   expect controller.rng.stand_in() == before
-  expect controller.reasons() == expected + [NoSet.not_searched]
+  expect controller.reasons() == expected + [Reason.not_searched]
 
   // A server that's heard again may be new room, so the count starts again.
   others = List.filled_by(55, index => index + 1)
@@ -267,7 +267,7 @@ test "after ten searches in a row give up, newcomers get none until there may be
   expect controller.rng.stand_in() == before
   controller.review_hearing(6s, [0])
   expect controller.rng.stand_in() != before
-  expect controller.reasons() == expected + [NoSet.not_searched]
+  expect controller.reasons() == expected + [Reason.not_searched]
 }
 
 // A search draws random numbers, so the generator shows whether there has been one.
@@ -280,11 +280,11 @@ test "a refused search isn't repeated while nothing has changed" {
   controller.review(0s)
   controller.retire(ServerId(0))
   controller.review(0s)
-  expect controller.refusals.keys() == [:replace(acme, ServerId(0)), :place(initech)]
+  expect controller.refusals.needs() == [:replace(acme, ServerId(0)), :place(initech)]
 
   before = controller.rng.stand_in()
   controller.review(0s)
-  expect controller.rng.stand_in() == before and controller.refusals.size == 2
+  expect controller.rng.stand_in() == before and controller.refusals.latest.size == 2
 }
 
 // What a review says about which servers are dead, after these have been heard.

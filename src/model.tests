@@ -2,11 +2,12 @@
 // they say and do. The model remembers no refusals, and tries every subset in every review. It only
 // follows the controller's choice among acceptable sets, and shares its ledger's code.
 import random { Rng }
-import ./controller { Controller, Need, Notice }
+import ./controller { Controller, Notice }
 import ./fleet { CustomerId, Fleet, Node, Pool, ServerId }
 import ./helpers { all_servers, fleet_of, has_room_for_all }
 import ./ledger { Ledger, Policy }
 import ./messages { Heartbeat, Message }
+import ./need { Need }
 import ./start { Start }
 import ./suspicion { Tier }
 
@@ -290,7 +291,7 @@ fn Model.review(edit self, edit controller: Controller) {
 
   expect said == expected
   expect controller.ledger == @ledger and controller.suspects == @tiers
-  expect controller.refusals.keys() == @refused
+  expect controller.refusals.needs() == @refused
   expect controller.isolated.keys().sorted() == @calm_reviews.keys().sorted()
 }
 

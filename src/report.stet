@@ -1,9 +1,11 @@
 // Puts a finished run into words.
 import unicode
-import ./controller { Controller, Need, Notice }
+import ./controller { Controller, Notice }
 import ./fleet { CustomerId, Fleet, Node, ServerId }
+import ./need { Need }
+import ./refusals { Reason, max_give_ups }
 import ./scenario { Action }
-import ./search { NoSet, max_tries }
+import ./search { max_tries }
 import ./simulation { Simulation }
 import ./suspicion { Tier }
 import ./worst_day { Impact, worst_day }
@@ -16,7 +18,7 @@ pub fn report(run: Simulation) -> Text {
       "Still suspect",
       run.controller.suspects.map(tier => describe_tier(run.controller.fleet, tier)),
     ),
-    section("Still refused", refusals(run.controller)),
+    section("Still refused", still_refused(run.controller)),
     section("Still moving", unfinished_moves(run.controller)),
     section("Worst days", worst_days(run.controller, run.now)),
     section("Summary", summary(run)),
@@ -122,7 +124,7 @@ fn describe_move(fleet: Fleet, need: Need) -> Text {
   }
 }
 
-fn describe_refusal(fleet: Fleet, need: Need, why: NoSet) -> Text {
+fn describe_refusal(fleet: Fleet, need: Need, why: Reason) -> Text {
   job = match need {
     :place(customer) => "place {fleet.customers[customer]}"
     :release(customer) => "release {fleet.customers[customer]}"
@@ -134,7 +136,10 @@ fn describe_refusal(fleet: Fleet, need: Need, why: NoSet) -> Text {
   reason = match why {
     :none_exists => "there is no acceptable set"
     :gave_up => "no acceptable set was found in {max_tries.with_commas()} tries"
-    :not_searched => "ten searches in a row found no acceptable set"
+    :not_searched => {
+      prove max_give_ups == 10  // The next line spells it out.
+      "ten searches in a row found no acceptable set"
+    }
     :held_up => "its first set is held up"
   }
 
@@ -168,8 +173,10 @@ fn set_row(controller: Controller, customer: CustomerId) -> List<Text> {
   [fleet.customers[customer], servers, notes.join("; ")]
 }
 
-fn refusals(controller: Controller) -> List<Text> {
-  controller.refusals.map((need, refusal) => describe_refusal(controller.fleet, need, refusal.why))
+fn still_refused(controller: Controller) -> List<Text> {
+  controller.refusals.latest.map(
+    (need, refusal) => describe_refusal(controller.fleet, need, refusal.why)
+  )
 }
 
 fn unfinished_moves(controller: Controller) -> List<Text> {

@@ -19,12 +19,8 @@ pub data Request {
   candidates: List<ServerId>,  // Servers that may fill the rest of the set.
 }
 
-// Why a customer can't move. Only the first two come from a search.
-pub type NoSet =
-  | none_exists
-  | gave_up
-  | not_searched  // Too many other newcomers' searches have given up.
-  | held_up       // Its first set is waiting for a defunct server.
+// Why a search found nothing.
+pub type NoSet = none_exists | gave_up
 
 // Whether the ledger would accept this set, and it's made up as the request asks.
 pub spec fn answers(ledger: Ledger, request: Request, set: [ServerId]) -> Bool {

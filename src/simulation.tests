@@ -154,7 +154,8 @@ test "a replacement is refused if it would break the limit only during the move"
   common = before.route_of("a").first_where(server => before.route_of("b").has(server))
     else panic("two pairs out of three servers overlap")
   after = run_lines([fleet, "at 10s retire {common}"], seed)
-  expect after.controller.ledger == before.controller.ledger and after.controller.refusals.size == 2
+  expect after.controller.ledger == before.controller.ledger
+    and after.controller.refusals.latest.size == 2
 }
 
 test "a dead server is replaced, stays counted until it answers, and doesn't block the next move" {
@@ -291,7 +292,7 @@ test "equal suspects are isolated together or not at all" {
   cramped = run_lines([triangle, "quarantine east q1 q2 q3 q4 q5", two_attackers])
   expect cramped.controller.ledger
     == run_lines([triangle, "quarantine east q1 q2 q3 q4 q5"]).controller.ledger
-  expect cramped.controller.refusals.keys() is [:isolate(customers)] and customers.size == 3
+  expect cramped.controller.refusals.needs() is [:isolate(customers)] and customers.size == 3
 
   roomy = run_lines([
     triangle,
@@ -338,7 +339,7 @@ test "an isolated customer's server isn't shared, even within the overlap limit"
   ]
   end = run_lines(lines)
   expect end.isolated() == ["a"]
-  expect end.controller.refusals.keys() == [:isolate([end.customer("b")])]
+  expect end.controller.refusals.needs() == [:isolate([end.customer("b")])]
 }
 
 test "a retired quarantine server isn't replaced by another isolated customer's" {
@@ -348,7 +349,7 @@ test "a retired quarantine server isn't replaced by another isolated customer's"
     "at 30s calm b\nat 39s retire q1\nuntil 45s",
   ])
   expect end.route_of("a") == ["q1", "q2"] and end.route_of("b") == ["q3", "q4"]
-  expect end.controller.refusals.keys() == [:replace(end.customer("a"), ServerId(4))]
+  expect end.controller.refusals.needs() == [:replace(end.customer("a"), ServerId(4))]
 }
 
 test "a retired quarantine server is replaced from the quarantine pool" {
@@ -404,7 +405,7 @@ test "a cleared customer stays in quarantine if there's no acceptable set outsid
     "at 30s join b",
   ])
   expect end.route_of("a") == ["q1", "q2"]
-  expect end.controller.refusals.keys() == [:release(end.customer("a"))]
+  expect end.controller.refusals.needs() == [:release(end.customer("a"))]
 }
 
 // The server that's left may be one that the scenario has cut off, so a neighbor can have an
@@ -563,7 +564,7 @@ fn decay(seed: Int) -> Text {
 
 // Whether the controller is saying that it can't replace one of this customer's servers.
 fn Simulation.is_stranded(self, customer: CustomerId) -> Bool {
-  @controller.refusals.any((need, _) => need is :replace(whose, _) and whose == customer)
+  @controller.refusals.latest.any((need, _) => need is :replace(whose, _) and whose == customer)
 }
 
 test "long after servers die, everyone is off them and outlasts an attack, or has been refused" (
@@ -670,7 +671,7 @@ test "a server that starts dead can be repaired at 0 s, by an earlier line too" 
 
 test "servers that start dead stay so, even if they're the whole fleet" {
   end = run_lines([one_customer, "set a e1 e2\ndead e1\ndead e2"])
-  expect end.controller.refusals.size == 2 and end.audit.outages[end.customer("a")] == 1m
+  expect end.controller.refusals.latest.size == 2 and end.audit.outages[end.customer("a")] == 1m
 }
 
 // The servers on the line that begins with these words, in alphabetical order.
@@ -728,7 +729,7 @@ test "a written-off server that's running, or comes back, accepts nobody who has
 test "a written-off server serves those who can't move, and takes no newcomer" {
   end = run_lines([one_customer, "at 5s write-off e1\nat 6s join b"])
   expect end.route_of("a") == ["e1", "e2"] and end.is_at_rest() and end.victims().is_empty()
-  expect end.controller.refusals.keys()
+  expect end.controller.refusals.needs()
     == [:replace(end.customer("a"), ServerId(0)), :place(end.customer("b"))]
 }
 
@@ -1039,7 +1040,7 @@ test "a refusal names the dead server of a client whose first set was never conf
   stuck = run_lines(lines)
   customer = stuck.customer("a")
   expect stuck.route_of("a") == ["e1"]
-  expect stuck.controller.refusals.keys()
+  expect stuck.controller.refusals.needs()
     == [:replace(customer, ServerId(1)), :replace(customer, ServerId(0))]
 
   freed = run_lines([lines.join("\n"), "at 2m add zone east e3"])

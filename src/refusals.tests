@@ -1,0 +1,28 @@
+import ./fleet { CustomerId }
+
+const newcomer = Need.place(CustomerId(0))
+const release = Need.release(CustomerId(1))
+
+test "a refusal is remembered for as long as each review repeats it, until there's an opening" {
+  var refusals = Refusals()
+  expect refusals.add(release, :gave_up)
+  refusals.begin_review()
+  expect refusals.is_empty() and refusals.remembered(release) == :gave_up
+  expect not refusals.add(release, :gave_up)
+
+  refusals.begin_review()
+  refusals.note_opening()
+  expect refusals.remembered(release) is none
+  expect refusals.add(release, :none_exists)
+}
+
+test "only newcomers' searches count toward giving up, and only newcomers go without one" {
+  var refusals = Refusals()
+  for _ in 0..9 { _ = refusals.note_no_set(newcomer, :gave_up) }
+  _ = refusals.note_no_set(release, each(NoSet.all))
+  refusals.note_set_found(release)
+  expect refusals.remembered(newcomer) is none
+
+  _ = refusals.note_no_set(newcomer, :gave_up)
+  expect refusals.remembered(newcomer) == :not_searched and refusals.remembered(release) is none
+}
