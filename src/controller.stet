@@ -1,5 +1,7 @@
 // The rules that the controller follows. It learns about the other nodes only from their messages,
 // apart from what the operator sees at a written-off server.
+part controller/isolation, controller/roll_call, controller/write_offs
+
 import random { Rng }
 import ./fleet { CustomerId, Fleet, Pool, ServerId }
 import ./ledger {
@@ -14,15 +16,6 @@ import ./refusals { Reason, Refusal, Refusals }
 import ./search { NoSet, Request, find_set }
 import ./start { Start }
 import ./suspicion { Evidence, Tier, are_equally_suspect, prime_suspects, rank }
-
-// Reports of one attack arrive at different times. Waiting lets a tie show before anyone is moved.
-const wait_for_evidence = 3s
-
-// How long an isolated customer's servers have to stay sound before it may leave quarantine.
-const probation = 20s
-
-// How long a server can go without a heartbeat before its customers are moved off it.
-const presumed_dead_after = 30s
 
 // What the controller tells its operators.
 pub type Notice =
@@ -123,108 +116,6 @@ pub fn Controller.add(edit self, server: ServerId) {
 
 // A retired server gets no new customers, and serves the ones it has until they've moved.
 pub fn Controller.retire(edit self, server: ServerId) { @in_service.swap_remove(server) }
-
-// Retires the server, and stops waiting for it to drop anyone.
-pub fn Controller.write_off(edit self, now: Duration, server: ServerId) {
-  claim @written_off.has(server)
-
-  // Everyone who was waiting for it has left, unless they have to stay.
-  claim every customer: CustomerId { not is_due_to_leave(self, customer, server) }
-
-  @retire(server)
-  @written_off.add(server)
-
-  var waiting = List<CustomerId>()
-  for index, placement in @ledger.placements {
-    invariant every customer: CustomerId {
-      if Int(customer) < index and is_due_to_leave(self, customer, server) { waiting.has(customer) }
-    }
-
-    if placement.is_draining(server) { waiting.push(CustomerId(index)) }
-  }
-
-  // At 0 s, some of the start's customers may be yet to join, which they do in order of their ids.
-  waiting.sort_by(customer => @customers.find(customer) else @customers.size)
-  for at, leaver in waiting {
-    invariant every customer: CustomerId {
-      if is_due_to_leave(self, customer, server) {
-        waiting.has(customer) and not waiting[..at].has(customer)
-      }
-    }
-
-    @leave_written_off(now, leaver)
-  }
-}
-
-// The operator says whose traffic has a written-off server down, if anyone's. Heartbeats can't
-// tell that from a server that has just burned out.
-pub fn Controller.note_inspection(
-  edit self,
-  now: Duration,
-  server: ServerId,
-  crashed_by: CustomerId?,
-) {
-  // Whoever had it down leaves it now, unless it still has to stay.
-  claim @crashed_by.get(server) == crashed_by
-  claim if (old @crashed_by).get(server) is some(customer) {
-    not is_due_to_leave(self, customer, server)
-  }
-
-  earlier = @crashed_by.swap_remove(server)
-  if crashed_by is some(customer) { @crashed_by[server] = customer }
-  if earlier is some(customer) { @leave_written_off(now, customer) }
-}
-
-// Has the customer leave each written-off server that it would otherwise wait for.
-fn Controller.leave_written_off(edit self, now: Duration, customer: CustomerId) {
-  // It leaves just those that are due, and the monitor is told when.
-  claim every server: ServerId {
-    is_due = is_due_to_leave(old self, customer, server)
-    held_by(@ledger, customer).has(server)
-        == (held_by(old @ledger, customer).has(server) and not is_due)
-      and @monitor.left_at(server) == if is_due { now } else { (old @monitor).left_at(server) }
-  }
-
-  claim keeps_moves(old @ledger, @ledger, customer)
-
-  placement = @ledger.placement(customer)
-  version = placement.version
-  servers = placement.held.filter(server => {
-    @written_off.has(server)
-      and placement.is_draining(server)
-      and not @has_to_stay(customer, server)
-  })
-
-  in_order = servers.sorted()
-  prove every server: ServerId {
-    in_order.has(server) == is_due_to_leave(self, customer, server)
-  }
-
-  prove is_distinct(in_order)
-  for at, left in in_order {
-    invariant keeps_moves(old @ledger, @ledger, customer)
-    invariant every server: ServerId {
-      is_done = in_order[..at].has(server)
-      held_by(@ledger, customer).has(server)
-          == (held_by(old @ledger, customer).has(server) and not is_done)
-        and @monitor.left_at(server) == if is_done { now } else { (old @monitor).left_at(server) }
-    }
-
-    prove @ledger.placement(customer).is_draining(left)
-    @confirm_order(now, customer, left, version)
-  }
-}
-
-// A customer stays counted on a server that it has down, if anyone needs that server. Otherwise it
-// could come to share another of theirs, and have both down at once.
-fn Controller.has_to_stay(self, customer: CustomerId, server: ServerId) -> Bool {
-  claim result
-    == (@crashed_by.get(server) == customer
-      and any other in @ledger.placements { is_needed_by(other, server) })
-
-  @crashed_by.get(server) == customer
-    and @ledger.placements.any(other => other.in_use.has(server) or other.target.has(server))
-}
 
 fn Controller.confirm_order(
   edit self,
@@ -651,107 +542,6 @@ fn Controller.meet_first(edit self, now: Duration, needs: [Need]) -> Bool {
   false
 }
 
-// Decides which servers are presumed dead, and which are back.
-fn Controller.call_roll(edit self, now: Duration) {
-  claim @all_silent_at
-    == if every server in @in_service { @monitor.is_unheard_for(5s, now, server) } {
-      now
-    } else {
-      old @all_silent_at
-    }
-
-  // A server is presumed dead once its count reaches 30 s, and stays so until it's heard.
-  claim every server in @in_service {
-    if Int(server) < @fleet.servers.size {
-      @presumed_dead.has(server) == is_due_dead(old self, now, @all_silent_at, server)
-    }
-  }
-
-  // If nobody can be heard, it's probably the controller that's cut off, so every count restarts.
-  if @in_service.all(server => @monitor.is_silent(now, server)) { @all_silent_at = now }
-
-  for server: ServerId, _ in @fleet.servers {
-    invariant every other: ServerId {
-      @presumed_dead.has(other)
-        == if Int(other) < Int(server) and @in_service.has(other) {
-          is_due_dead(old self, now, @all_silent_at, other)
-        } else {
-          (old @presumed_dead).has(other)
-        }
-    }
-
-    if not @in_service.has(server) { continue }
-    if now - @monitor.heard_at(server) < presumed_dead_after {
-      if @presumed_dead.swap_remove(server) { @notices.push(:back(server)) }
-    } else if now - @all_silent_at >= presumed_dead_after {
-      if @presumed_dead.add(server) { @notices.push(:presumed_dead(server)) }
-    }
-  }
-}
-
-fn Controller.find_defunct(self, now: Duration) -> Set<ServerId> {
-  claim every server: ServerId {
-    result.has(server) == (Int(server) < @fleet.servers.size and is_due_defunct(self, now, server))
-  }
-
-  var defunct = Set<ServerId>()
-  for server: ServerId, _ in @fleet.servers {
-    invariant every other: ServerId {
-      defunct.has(other) == (Int(other) < Int(server) and is_due_defunct(self, now, other))
-    }
-
-    is_defunct = if @in_service.has(server) {
-      @presumed_dead.has(server)
-    } else {
-      @written_off.has(server) or @monitor.is_silent(now, server)
-    }
-
-    if is_defunct { defunct.add(server) }
-  }
-
-  defunct
-}
-
-fn Controller.report_suspects(edit self, evidence: Evidence) {
-  suspects = rank(evidence, @ledger, @customers)
-  if suspects != @suspects { @notices.push(:suspects(suspects)) }
-  @suspects = suspects
-}
-
-fn Controller.restart_probations(edit self, now: Duration, evidence: Evidence) {
-  // Probation only runs once the customer has switched, while its servers are seen to be sound.
-  claim every customer, since in old @isolated {
-    @isolated.get(customer) == if is_sound(@ledger, evidence, customer) { since } else { now }
-  }
-
-  claim every customer, _ in @isolated { (old @isolated).has(customer) }
-
-  for customer, edit since in @isolated {
-    placement = @ledger.placement(customer)
-    if placement.stage is not :steady or not evidence.shows_calm(placement.route) { since = now }
-  }
-}
-
-// Equal suspects make up one need, so they're all isolated or none is.
-fn Controller.isolation_due(edit self, now: Duration, evidence: Evidence) -> Need? {
-  // Each suspect's wait runs from when it was accused, whoever else joins or drops out.
-  claim every customer, since in @accused { since == ((old @accused).get(customer) else now) }
-
-  // As soon as one of them has waited 3 s, they're all due.
-  claim (result is not none) == any _, since in @accused { now - since >= 3s }
-  claim result is none
-    or (result is some(:isolate(customers))
-      and every customer: CustomerId { customers.has(customer) == @accused.has(customer) })
-
-  accused =
-    prime_suspects(evidence, @ledger, @customers.filter(customer => not @isolated.has(customer)))
-
-  // Each has its own wait, or a stream of other suspects could put off isolation forever.
-  @accused = Map.of(accused, customer => (customer, @accused.get(customer) else now))
-  is_due = @accused.any((_, since) => now - since >= wait_for_evidence)
-  if is_due { :isolate(accused) } else { none }
-}
-
 // The defunct members that this customer is ready to have replaced. During a move those are the new
 // ones, even if they've accepted it, or its client would be sent to them.
 fn Controller.defunct_to_replace(self, now: Duration, placement: Placement) -> List<ServerId> {
@@ -1036,15 +826,6 @@ fn Controller.pool_of(self, customer: CustomerId) -> Pool {
   if @isolated.has(customer) { :quarantine } else { :ordinary }
 }
 
-// Nobody else holds any server of an isolated customer's set, even one that's on its way out.
-pub proof fn isolation_is_exclusive(controller: Controller, customer: CustomerId) {
-  require controller.isolated.has(customer)
-  claim every index, other in controller.ledger.placements {
-    index == Int(customer)
-      or every server in target_of(controller.ledger, customer) { not other.held.has(server) }
-  }
-}
-
 // Just the customers that the need is about have begun a move, and are isolated as it calls for.
 spec fn has_met(before: Controller, after: Controller, now: Duration, need: Need) -> Bool {
   every customer: CustomerId {
@@ -1115,21 +896,6 @@ spec fn is_answered(controller: Controller, customer: CustomerId) -> Bool {
   has_set(controller.ledger, customer) or controller.refusals.has(:place(customer))
 }
 
-// Whether a review should leave this server presumed dead, if every count began at `start` or
-// later.
-spec fn is_due_dead(before: Controller, now: Duration, start: Duration, server: ServerId) -> Bool {
-  before.monitor.is_unheard_for(30s, now, server)
-    and (before.presumed_dead.has(server) or now - start >= 30s)
-}
-
-// It's presumed dead, written off, or both retired and silent.
-spec fn is_due_defunct(controller: Controller, now: Duration, server: ServerId) -> Bool {
-  is_retired = not controller.in_service.has(server)
-  (controller.presumed_dead.has(server) and not is_retired)
-    or controller.written_off.has(server)
-    or (is_retired and controller.monitor.is_unheard_for(5s, now, server))
-}
-
 // The customer is in the middle of a move, or a refusal is on record for each of its dead servers.
 spec fn is_seen_to(controller: Controller, now: Duration, customer: CustomerId) -> Bool {
   is_busy(controller.ledger, controller.monitor, now, customer)
@@ -1191,37 +957,6 @@ spec fn only_begins_moves(before: Controller, after: Controller) -> Bool {
     }
 }
 
-// The customer is only waiting for this written-off server's drop, and doesn't have it down while
-// somebody needs it.
-spec fn is_due_to_leave(controller: Controller, customer: CustomerId, server: ServerId) -> Bool {
-  placement = controller.ledger.placements.get(Int(customer)) else return false
-  controller.written_off.has(server)
-    and placement.held.has(server)
-    and not is_needed_by(placement, server)
-    and (controller.crashed_by.get(server) != customer
-      or every other in controller.ledger.placements { not is_needed_by(other, server) })
-}
-
-spec fn is_needed_by(placement: Placement, server: ServerId) -> Bool {
-  placement.in_use.has(server) or placement.target.has(server)
-}
-
-// Everyone's move stands where it did, and only this customer's old servers may have changed.
-spec fn keeps_moves(before: Ledger, after: Ledger, customer: CustomerId) -> Bool {
-  after.placements.size == before.placements.size and every index, was in before.placements {
-    placement = after.placements[index]
-    if index == Int(customer) {
-      placement.version == was.version
-        and placement.stage == was.stage
-        and placement.target == was.target
-        and placement.confirmed == was.confirmed
-        and placement.in_use == was.in_use
-    } else {
-      identical(placement, was)
-    }
-  }
-}
-
 // Each server in the set is usable, or is one of the other members that a replacement keeps.
 spec fn is_fresh(before: Controller, need: Need, customer: CustomerId, set: [ServerId]) -> Bool {
   every server in set {
@@ -1234,13 +969,6 @@ spec fn is_fresh(before: Controller, need: Need, customer: CustomerId, set: [Ser
 
 spec fn has_set(ledger: Ledger, customer: CustomerId) -> Bool {
   not target_of(ledger, customer).is_empty()
-}
-
-spec fn is_sound(ledger: Ledger, evidence: Evidence, customer: CustomerId) -> Bool {
-  placement = ledger.placements.get(Int(customer)) else return false
-  placement.stage is :steady
-    and (any server in placement.route { evidence.healthy.has(server) })
-    and (every server in placement.route { not evidence.failing.has(server) })
 }
 
 spec fn has_moved(before: Ledger, after: Ledger, customer: CustomerId) -> Bool {
