@@ -1,6 +1,10 @@
 // The rules that the controller follows. It learns about the other nodes only from their messages,
 // apart from what the operator sees at a written-off server.
-part controller/isolation, controller/roll_call, controller/write_offs
+part controller/isolation
+part controller/moves
+part controller/planning
+part controller/roll_call
+part controller/write_offs
 
 import random { Rng }
 import ./fleet { CustomerId, Fleet, Pool, ServerId }
@@ -521,27 +525,6 @@ fn Controller.call_off(edit self, now: Duration, customer: CustomerId) {
   @leave_written_off(now, customer)
 }
 
-// Meets the first of these needs that it can, and refuses those before it.
-fn Controller.meet_first(edit self, now: Duration, needs: [Need]) -> Bool {
-  claim only_begins_moves(old self, self)
-  claim if result {
-    any need in needs { has_met(old self, self, now, need) }
-  } else {
-    identical(@ledger, old @ledger)
-      and identical(@isolated, old @isolated)
-      and every need in needs { @refusals.has(need) }
-  }
-
-  for at, need in needs {
-    invariant identical(@ledger, old @ledger) and identical(@isolated, old @isolated)
-    invariant every refused in needs[..at] { @refusals.has(refused) }
-
-    if @attempt(now, need) { return true }
-  }
-
-  false
-}
-
 // The defunct members that this customer is ready to have replaced. During a move those are the new
 // ones, even if they've accepted it, or its client would be sent to them.
 fn Controller.defunct_to_replace(self, now: Duration, placement: Placement) -> List<ServerId> {
@@ -600,243 +583,6 @@ fn Controller.has_finished_move(self, now: Duration, placement: Placement) -> Bo
   placement.stage is :steady and placement.held.all(server => {
     not placement.is_draining(server) or @monitor.is_silent(now, server)
   })
-}
-
-// Begins the moves that meet this need, or records a refusal and returns false.
-fn Controller.attempt(edit self, now: Duration, need: Need) -> Bool {
-  // A refusal is on record, and moves nobody, not even part of a group.
-  claim result
-    or (@refusals.has(need)
-      and identical(@ledger, old @ledger)
-      and identical(@isolated, old @isolated))
-
-  // It's announced, unless the last review refused the same need for the same reason.
-  claim result
-    or (old @refusals).previous.get(need)?.why == @refusals.latest[need].why
-    or @notices == old @notices + [:refused(need, @refusals.latest[need].why)]
-
-  // It only refuses if a search fails, or others have since the last change that could have made
-  // room.
-  claim result
-    or find_set failed
-    or find_room returned none
-    or (old @refusals).remembered(need) is not none
-
-  // It only says that a search gave up if this need's own did, since there was last new room.
-  claim if not result and @refusals.latest[need].why is :gave_up {
-    find_set failed
-      or (old @refusals).previous.get(need)
-        == Refusal { why: :gave_up, openings: old @refusals.openings }
-  }
-
-  // If it has searched for one customer, and says that there's no acceptable set, there is none.
-  claim if not result
-      and (old @refusals).remembered(need) is none
-      and @refusals.latest[need].why is :none_exists {
-    every set: List<ServerId> { not would_meet(old self, need, set) }
-  }
-
-  // Unless it refuses, each customer that the need is about begins a move, and nobody else does.
-  claim if result { has_met(old self, self, now, need) }
-
-  claim every customer: CustomerId {
-    if has_set(old @ledger, customer) or (result and is_about(need, customer)) {
-      has_set(@ledger, customer)
-    }
-  }
-
-  // A move adds only usable servers, and a replacement drops the one that it's for.
-  claim every customer: CustomerId {
-    if result and is_about(need, customer) {
-      is_moving(@ledger, customer)
-        and is_fresh(old self, need, customer, target_of(@ledger, customer))
-    } else {
-      is_left_alone(old @ledger, @ledger, customer)
-    }
-  }
-
-  claim every other, _ in old @refusals.latest { @refusals.has(other) }
-  claim every customer: CustomerId {
-    confirmed_by(@ledger, customer) == confirmed_by(old @ledger, customer)
-  }
-
-  if @refusals.remembered(need) is some(why) {
-    @refuse(need, why)
-    return false
-  }
-
-  moves = @plan(need) catch failure {
-    why = @refusals.note_no_set(need, failure)
-    @refuse(need, why)
-    return false
-  }
-
-  @refusals.note_set_found(need)
-  for at, (mover, set) in moves {
-    invariant every customer: CustomerId {
-      is_done = any move in moves[..at] { move.0 == customer }
-      version_of(@ledger, customer) >= version_of(old @ledger, customer)
-        and confirmed_by(@ledger, customer) == confirmed_by(old @ledger, customer)
-        and has_moved(old @ledger, @ledger, customer) == is_done
-        and @isolated.get(customer)
-          == if is_done {
-            probation_after(need, now, (old @isolated).get(customer))
-          } else {
-            (old @isolated).get(customer)
-          }
-    }
-
-    invariant every customer: CustomerId {
-      if has_set(old @ledger, customer) or has_moved(old @ledger, @ledger, customer) {
-        has_set(@ledger, customer)
-      }
-    }
-
-    invariant every customer: CustomerId {
-      if has_moved(old @ledger, @ledger, customer) {
-        is_moving(@ledger, customer)
-          and is_fresh(old self, need, customer, target_of(@ledger, customer))
-      } else {
-        is_left_alone(old @ledger, @ledger, customer)
-      }
-    }
-
-    @begin_move(now, need, mover, set)
-  }
-
-  true
-}
-
-fn Controller.begin_move(
-  edit self,
-  now: Duration,
-  need: Need,
-  customer: CustomerId,
-  set: [ServerId],
-) {
-  proved require is_in_pool(@ledger, set, ends_isolated(need, @isolated.has(customer)))
-  claim every other: CustomerId {
-    version_of(@ledger, other) == version_of(old @ledger, other) + Int(other == customer)
-      and @isolated.get(other)
-        == if other == customer {
-          probation_after(need, now, (old @isolated).get(other))
-        } else {
-          (old @isolated).get(other)
-        }
-  }
-
-  claim every other: CustomerId {
-    has_set(@ledger, other) == (other == customer or has_set(old @ledger, other))
-  }
-
-  claim is_moving(@ledger, customer) and target_of(@ledger, customer) == set
-  claim confirmed_by(@ledger, customer) == confirmed_by(old @ledger, customer)
-  claim every other: CustomerId {
-    other == customer or is_left_alone(old @ledger, @ledger, other)
-  }
-
-  claim every server: ServerId { not is_due_to_leave(self, customer, server) }
-
-  if not @ledger.try_move(customer, set) { panic("the search only proposes acceptable sets") }
-  if need is :isolate(_) { @isolated[customer] = now }
-  if need is :release(_) { @isolated.swap_remove(customer) }
-  @notices.push(:moving(need, customer, set))
-
-  // The move may have given up on a new server that the client was never told to use.
-  @leave_written_off(now, customer)
-}
-
-fn Controller.refuse(edit self, need: Need, why: Reason) {
-  is_news = @refusals.add(need, why)
-  if is_news { @notices.push(:refused(need, why)) }
-}
-
-// Finds a set for each customer that the need is about, without changing the ledger.
-fn Controller.plan(edit self, need: Need) -> List<(CustomerId, List<ServerId>)> {
-  claim if fails { find_set failed or find_room returned none }
-  claim if fails :none_exists {
-    every set: List<ServerId> { not would_meet(old self, need, set) }
-  }
-
-  claim if succeeds {
-    every move in result {
-      is_in_pool(@ledger, move.1, ends_isolated(need, @isolated.has(move.0)))
-    }
-  }
-
-  claim if succeeds {
-    every customer: CustomerId {
-      is_about(need, customer) == any move in result { move.0 == customer }
-    }
-  }
-
-  claim if succeeds {
-    every move in result { is_fresh(old self, need, move.0, move.1) }
-  }
-
-  match need {
-    :place(customer) => [(customer, @find(customer, [], @pool_of(customer)))]
-    :release(customer) => [(customer, @find(customer, [], :ordinary))]
-    :replace(customer, server) => {
-      keep = @ledger.placement(customer).target.filter(member => member != server)
-      [(customer, @find(customer, keep, @pool_of(customer)))]
-    }
-    :isolate(customers) => {
-      sets = find_room(@fleet, @ledger, customers, @usable_in(:quarantine), edit @rng)
-        else fail NoSet.none_exists
-      List.filled_by(customers.size, at => (customers[at], sets[at]))
-    }
-  }
-}
-
-fn Controller.find(
-  edit self,
-  customer: CustomerId,
-  keep: [ServerId],
-  pool: Pool,
-) -> List<ServerId> {
-  proved require is_distinct(keep), is_within(keep, held_by(@ledger, customer))
-  claim if fails :none_exists {
-    every set: List<ServerId> {
-      not can_move_to(old self, customer, keep, pool is :quarantine, set)
-    }
-  }
-
-  claim if succeeds {
-    every server in result {
-      keep.has(server)
-        or (@usable.has(server)
-          and is_quarantine(@ledger.machines, server) == (pool is :quarantine))
-    }
-  }
-
-  find_set(@fleet, @ledger, Request { customer, keep, candidates: @usable_in(pool) }, edit @rng)
-}
-
-fn Controller.usable_in(self, pool: Pool) -> List<ServerId> {
-  claim every server: ServerId {
-    result.has(server)
-      == (@usable.has(server) and is_quarantine(@ledger.machines, server) == (pool is :quarantine))
-  }
-
-  @usable.keys().filter(server => @ledger.machines[Int(server)].pool == pool)
-}
-
-fn Controller.pool_of(self, customer: CustomerId) -> Pool {
-  if @isolated.has(customer) { :quarantine } else { :ordinary }
-}
-
-// Just the customers that the need is about have begun a move, and are isolated as it calls for.
-spec fn has_met(before: Controller, after: Controller, now: Duration, need: Need) -> Bool {
-  every customer: CustomerId {
-    has_moved(before.ledger, after.ledger, customer) == is_about(need, customer)
-      and after.isolated.get(customer)
-        == if is_about(need, customer) {
-          probation_after(need, now, before.isolated.get(customer))
-        } else {
-          before.isolated.get(customer)
-        }
-  }
 }
 
 // The customer hasn't been isolated, and hasn't been released if its probation has only just begun.
@@ -935,90 +681,10 @@ spec fn is_moving(ledger: Ledger, customer: CustomerId) -> Bool {
   ledger.placements.get(Int(customer)) is some(placement) and placement.stage is not :steady
 }
 
-spec fn is_left_alone(before: Ledger, after: Ledger, customer: CustomerId) -> Bool {
-  identical(after.placements.get(Int(customer)), before.placements.get(Int(customer)))
-}
-
-// No refusal has been lost. Each customer is either left alone, or has begun a move that adds only
-// usable servers, or ones from its last confirmed set.
-spec fn only_begins_moves(before: Controller, after: Controller) -> Bool {
-  (every need, _ in before.refusals.latest { after.refusals.has(need) })
-    and every customer: CustomerId {
-      is_left_alone(before.ledger, after.ledger, customer)
-        or (has_moved(before.ledger, after.ledger, customer)
-          and is_moving(after.ledger, customer)
-          and has_set(after.ledger, customer)
-          and confirmed_by(after.ledger, customer) == confirmed_by(before.ledger, customer)
-          and every server in target_of(after.ledger, customer) {
-            before.usable.has(server)
-              or target_of(before.ledger, customer).has(server)
-              or confirmed_by(before.ledger, customer).has(server)
-          })
-    }
-}
-
-// Each server in the set is usable, or is one of the other members that a replacement keeps.
-spec fn is_fresh(before: Controller, need: Need, customer: CustomerId, set: [ServerId]) -> Bool {
-  every server in set {
-    before.usable.has(server)
-      or (need is :replace(_, gone)
-        and server != gone
-        and target_of(before.ledger, customer).has(server))
-  }
-}
-
 spec fn has_set(ledger: Ledger, customer: CustomerId) -> Bool {
   not target_of(ledger, customer).is_empty()
 }
 
-spec fn has_moved(before: Ledger, after: Ledger, customer: CustomerId) -> Bool {
-  version_of(after, customer) > version_of(before, customer)
-}
-
-// When a customer's probation began, once this need of its own is met. It's none if it isn't
-// isolated.
-spec fn probation_after(need: Need, now: Duration, before: Duration?) -> Duration? {
-  match need {
-    :isolate(_) => now
-    :release(_) => none
-    :place(_) | :replace(_, _) => before
-  }
-}
-
 spec fn is_in_pool(ledger: Ledger, set: [ServerId], in_quarantine: Bool) -> Bool {
   every server in set { is_quarantine(ledger.machines, server) == in_quarantine }
-}
-
-spec fn ends_isolated(need: Need, was_isolated: Bool) -> Bool {
-  need is :isolate(_) or (was_isolated and need is not :release(_))
-}
-
-// Whether a move to this set would meet a need of one customer's. It says nothing about a group.
-spec fn would_meet(controller: Controller, need: Need, set: [ServerId]) -> Bool {
-  match need {
-    :place(customer) =>
-      can_move_to(controller, customer, [], controller.isolated.has(customer), set)
-    :release(customer) => can_move_to(controller, customer, [], false, set)
-    :replace(customer, server) => {
-      keep = target_of(controller.ledger, customer).filter(member => member != server)
-      can_move_to(controller, customer, keep, controller.isolated.has(customer), set)
-    }
-    :isolate(_) => false
-  }
-}
-
-// Whether the ledger would accept the set, which has the kept servers and usable ones from the
-// pool.
-spec fn can_move_to(
-  controller: Controller,
-  customer: CustomerId,
-  keep: [ServerId],
-  in_quarantine: Bool,
-  set: [ServerId],
-) -> Bool {
-  is_acceptable(controller.ledger, customer, set) and is_within(keep, set) and every server in set {
-    keep.has(server)
-      or (controller.usable.has(server)
-        and is_quarantine(controller.ledger.machines, server) == in_quarantine)
-  }
 }
