@@ -1,0 +1,273 @@
+// The review, in which the controller decides once a second which moves to begin.
+part of controller
+
+// Decides which moves to begin.
+pub fn Controller.review(edit self, now: Duration) {
+  // Customers who are equally consistent with the failures are isolated together or not at all,
+  // apart from any whose release may be called off.
+  claim every first in @customers {
+    every second in @customers {
+      if not (old @isolated).has(first)
+          and not (old @isolated).has(second)
+          and not is_release_in_doubt(@defunct, old @ledger, first)
+          and not is_release_in_doubt(@defunct, old @ledger, second)
+          and are_equally_suspect((old @monitor).evidence(now), old @ledger, first, second) {
+        @isolated.has(first) == @isolated.has(second)
+      }
+    }
+  }
+
+  // If one customer holds every failing server, nobody else is isolated, on the same terms.
+  claim every culprit, placement in old @ledger.placements {
+    if every server in (old @monitor).evidence(now).failing { placement.held.has(server) } {
+      every customer, _ in @isolated {
+        (old @isolated).has(customer)
+          or Int(customer) == culprit
+          or is_release_in_doubt(@defunct, old @ledger, customer)
+      }
+    }
+  }
+
+  // The servers that may get new customers are the healthy ones that aren't retired.
+  claim every server: ServerId {
+    @usable.has(server)
+      == (@in_service.has(server) and (old @monitor).evidence(now).healthy.has(server))
+  }
+
+  // A written-off server gets no new customers, though one who never left may go back to it.
+  claim every server in @written_off {
+    every customer: CustomerId {
+      if target_of(@ledger, customer).has(server) {
+        target_of(old @ledger, customer).has(server)
+          or confirmed_by(old @ledger, customer).has(server)
+      }
+    }
+  }
+
+  // Both clocks are looked at in every review, and an isolation that's due is attempted.
+  claim Controller.restart_probations called and Controller.isolation_due called
+  claim after Controller.isolation_due returned some(due) { Controller.attempt(need: due) called }
+
+  // No newcomer is passed over in silence.
+  claim every customer in @customers { is_answered(self, customer) }
+
+  // The roll is called in every review, and what it decides stands.
+  claim Controller.call_roll called
+  claim every server in @in_service {
+    if Int(server) < @fleet.servers.size {
+      @presumed_dead.has(server) == is_due_dead(old self, now, @all_silent_at, server)
+    }
+  }
+
+  // No server is presumed dead within 30 s of being heard, and none that is gets new customers.
+  claim every server: ServerId, _ in @fleet.servers {
+    if @in_service.has(server) and @presumed_dead.has(server) {
+      @monitor.is_unheard_for(30s, now, server) and not @usable.has(server)
+    }
+  }
+
+  // Nobody is left on such a server in silence.
+  claim every customer in @customers { is_seen_to(self, now, customer) }
+
+  // The servers that it takes for defunct are just those that are.
+  claim every server: ServerId, _ in @fleet.servers {
+    @defunct.has(server) == is_due_defunct(self, now, server)
+  }
+
+  // No move to such a server is left hanging.
+  claim every customer in @customers {
+    has_moved(old @ledger, @ledger, customer) or is_not_hanging(self, customer)
+  }
+
+  @call_roll(now)
+  @defunct = @find_defunct(now)
+  evidence = @monitor.evidence(now)
+  @report_suspects(evidence)
+  @restart_probations(now, evidence)
+
+  usable = @in_service.intersection(evidence.healthy)
+  if not @usable.has_all(usable) { @refusals.note_opening() }
+  @usable = usable
+  prove every server in @usable { not @defunct.has(server) }
+
+  @refusals.begin_review()
+  isolation = @isolation_due(now, evidence)
+  @begin_moves(now, isolation)
+}
+
+// An isolation comes before any other move.
+fn Controller.begin_moves(edit self, now: Duration, isolation: Need?) {
+  proved require isolation is none or isolation is some(:isolate(_))
+  proved require every server in @usable { not @defunct.has(server) }
+  claim if isolation is some(due) { Controller.attempt(need: due) called }
+  claim only_begins_moves(old self, self)
+
+  // Of those who weren't isolated, and can't go back to quarantine, only that group is now, and
+  // it's all of them or none.
+  claim every first: CustomerId {
+    if is_free(old self, first) and @isolated.has(first) {
+      isolation is some(due) and is_about(due, first) and every second: CustomerId {
+        if is_about(due, second) and is_free(old self, second) { @isolated.has(second) }
+      }
+    }
+  }
+
+  claim every customer in @customers { is_answered(self, customer) }
+  claim every customer in @customers { is_seen_to(self, now, customer) }
+  claim every customer in @customers {
+    has_moved(old @ledger, @ledger, customer) or is_not_hanging(self, customer)
+  }
+
+  if isolation is some(need) { _ = @attempt(now, need) }
+
+  // A set that has only just been picked has no defunct server, so that isolation isn't called off.
+  prove every customer: CustomerId {
+    if has_moved(old @ledger, @ledger, customer) {
+      @isolated.get(customer) == now and not is_in_doubt(@defunct, @ledger, customer)
+    } else {
+      is_left_alone(old @ledger, @ledger, customer)
+        and @isolated.has(customer) == (old @isolated).has(customer)
+    }
+  }
+
+  spec picked = @isolated
+  @meet_needs(now)
+  prove every customer: CustomerId {
+    if is_free(old self, customer) { @isolated.has(customer) == picked.has(customer) }
+  }
+}
+
+fn Controller.meet_needs(edit self, now: Duration) {
+  proved require every server in @usable { not @defunct.has(server) }
+  claim only_begins_moves(old self, self)
+  claim every customer: CustomerId {
+    keeps_isolation(old @isolated, @isolated, now, customer)
+      or may_have_gone_back(old self, self, customer)
+  }
+
+  claim every customer in @customers { is_answered(self, customer) }
+  claim every customer in @customers { is_seen_to(self, now, customer) }
+  claim every customer in @customers {
+    has_moved(old @ledger, @ledger, customer) or is_not_hanging(self, customer)
+  }
+
+  // Defunct servers get the first pick of the room. Each customer begins one move at most.
+  moved = if @defunct.is_empty() { Set<CustomerId>() } else { @replace_all_defunct(now) }
+  @meet_other_needs(now, moved)
+}
+
+fn Controller.meet_other_needs(edit self, now: Duration, moved: Set<CustomerId>) {
+  claim only_begins_moves(old self, self)
+  claim every customer: CustomerId { keeps_isolation(old @isolated, @isolated, now, customer) }
+  claim every customer in @customers {
+    moved.has(customer) or (is_answered(self, customer) and names_other_dead(self, now, customer))
+  }
+
+  for at, customer in copy @customers {
+    invariant every done in @customers[..at] {
+      moved.has(done) or (is_answered(self, done) and names_other_dead(self, now, done))
+    }
+
+    if not moved.has(customer) { _ = @meet_first(now, @other_needs(now, customer)) }
+  }
+}
+
+// The other moves that this customer is ready for, most pressing first.
+fn Controller.other_needs(self, now: Duration, customer: CustomerId) -> List<Need> {
+  claim every need in result { need is not :isolate(_) and is_about(need, customer) }
+  claim has_set(@ledger, customer) or result == [:place(customer)]
+
+  // A release is asked for exactly when probation has run for 20 s.
+  claim if has_set(@ledger, customer) {
+    result.has(:release(customer))
+      == (@isolated.get(customer) is some(since) and now - since >= 20s)
+  }
+
+  claim is_busy(@ledger, @monitor, now, customer) or every server in target_of(@ledger, customer) {
+    if @presumed_dead.has(server) and not @defunct.has(server) {
+      result.has(:replace(customer, server))
+    }
+  }
+
+  placement = @ledger.placement(customer)
+  if placement.target.is_empty() { return [:place(customer)] }
+
+  // Members are replaced one at a time, which adds the least overlap during the move.
+  var to_replace = if @has_finished_move(now, placement) {
+    placement.target.filter(server => @is_gone(server))
+  } else {
+    placement.awaited.filter(
+      server => not @in_service.has(server) or @monitor.is_silent(now, server)
+    )
+  }
+
+  to_replace.retain(server => not @defunct.has(server))
+  var needs: List<Need> = to_replace.map(server => :replace(customer, server))
+  if @isolated.get(customer) is some(since) and now - since >= probation {
+    needs.insert(0, :release(customer))
+  }
+
+  needs
+}
+
+// A silent server may never confirm that it has stopped, so the next move doesn't wait for it.
+fn Controller.has_finished_move(self, now: Duration, placement: Placement) -> Bool {
+  placement.stage is :steady and placement.held.all(server => {
+    not placement.is_draining(server) or @monitor.is_silent(now, server)
+  })
+}
+
+spec fn is_answered(controller: Controller, customer: CustomerId) -> Bool {
+  has_set(controller.ledger, customer) or controller.refusals.has(:place(customer))
+}
+
+// The customer is in the middle of a move, or a refusal is on record for each of its dead servers.
+spec fn is_seen_to(controller: Controller, now: Duration, customer: CustomerId) -> Bool {
+  is_busy(controller.ledger, controller.monitor, now, customer)
+    or every server in target_of(controller.ledger, customer) {
+      if controller.presumed_dead.has(server) {
+        controller.refusals.has(:replace(customer, server))
+      }
+    }
+}
+
+// The two halves of that, one for each pass of a review.
+spec fn names_defunct(controller: Controller, now: Duration, customer: CustomerId) -> Bool {
+  is_busy(controller.ledger, controller.monitor, now, customer)
+    or every server in target_of(controller.ledger, customer) {
+      if controller.defunct.has(server) { controller.refusals.has(:replace(customer, server)) }
+    }
+}
+
+spec fn names_other_dead(controller: Controller, now: Duration, customer: CustomerId) -> Bool {
+  is_busy(controller.ledger, controller.monitor, now, customer)
+    or every server in target_of(controller.ledger, customer) {
+      if controller.presumed_dead.has(server) and not controller.defunct.has(server) {
+        controller.refusals.has(:replace(customer, server))
+      }
+    }
+}
+
+// It's still moving, or is waiting to leave an old server that isn't silent.
+spec fn is_busy(ledger: Ledger, monitor: Monitor, now: Duration, customer: CustomerId) -> Bool {
+  placement = ledger.placements.get(Int(customer)) else return false
+  placement.stage is not :steady or any server in placement.held {
+    not placement.target.has(server) and not monitor.is_unheard_for(5s, now, server)
+  }
+}
+
+spec fn is_free(controller: Controller, customer: CustomerId) -> Bool {
+  not controller.isolated.has(customer)
+    and not is_release_in_doubt(controller.defunct, controller.ledger, customer)
+}
+
+// The customer hasn't been isolated, and hasn't been released if its probation has only just begun.
+spec fn keeps_isolation(
+  before: Map<CustomerId, Duration>,
+  after: Map<CustomerId, Duration>,
+  now: Duration,
+  customer: CustomerId,
+) -> Bool {
+  after.get(customer) == before.get(customer)
+    or (not after.has(customer) and before.get(customer) != now)
+}
