@@ -2,7 +2,7 @@
 part of controller
 
 // Returns those who have begun a move.
-fn Controller.replace_all_defunct(edit self, now: Duration) -> Set<CustomerId> {
+fn Controller.evacuate_defunct(edit self, now: Duration) -> Set<CustomerId> {
   proved require every server in @usable { not @defunct.has(server) }
   claim only_begins_moves(old self, self)
   claim every customer: CustomerId {
@@ -17,6 +17,10 @@ fn Controller.replace_all_defunct(edit self, now: Duration) -> Set<CustomerId> {
   claim every customer in @customers { result.has(customer) or is_not_hanging(self, customer) }
   claim every customer in @customers { names_defunct(self, now, customer) }
 
+  // This is only for speed. Going through the customers for nothing would cost a long, quiet run
+  // about a tenth of its time.
+  if @defunct.is_empty() { return Set() }
+
   var moved = Set<CustomerId>()
   for at, customer in copy @customers {
     invariant only_begins_moves(old self, self)
@@ -24,7 +28,7 @@ fn Controller.replace_all_defunct(edit self, now: Duration) -> Set<CustomerId> {
     invariant every done in @customers[..at] { moved.has(done) or is_not_hanging(self, done) }
     invariant every done in @customers[..at] { names_defunct(self, now, done) }
 
-    if @replace_defunct(now, customer) { moved.add(customer) }
+    if @replace_or_call_off(now, customer) { moved.add(customer) }
   }
 
   moved
@@ -32,7 +36,7 @@ fn Controller.replace_all_defunct(edit self, now: Duration) -> Set<CustomerId> {
 
 // Replaces one of the customer's defunct servers, or else calls off the move that they're holding
 // up. Returns whether the customer has begun a move.
-fn Controller.replace_defunct(edit self, now: Duration, customer: CustomerId) -> Bool {
+fn Controller.replace_or_call_off(edit self, now: Duration, customer: CustomerId) -> Bool {
   claim only_begins_moves(old self, self)
   claim every other: CustomerId {
     has_moved(old @ledger, @ledger, other) == (result and other == customer)
@@ -58,7 +62,7 @@ fn Controller.replace_defunct(edit self, now: Duration, customer: CustomerId) ->
   if servers.is_empty() { return false }
   needs: List<Need> = servers.map(server => :replace(customer, server))
   prove every server in servers { needs.has(:replace(customer, server)) }
-  if @meet_first(now, needs) { return true }
+  if @try_in_turn(now, needs) { return true }
 
   if @is_confirmed(customer) { return false }
   if @ledger.placement(customer).confirmed.is_empty() {

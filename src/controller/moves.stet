@@ -2,7 +2,7 @@
 part of controller
 
 // Meets the first of these needs that it can, and refuses those before it.
-fn Controller.meet_first(edit self, now: Duration, needs: [Need]) -> Bool {
+fn Controller.try_in_turn(edit self, now: Duration, needs: [Need]) -> Bool {
   claim only_begins_moves(old self, self)
   claim if result {
     any need in needs { has_met(old self, self, now, need) }
@@ -16,14 +16,14 @@ fn Controller.meet_first(edit self, now: Duration, needs: [Need]) -> Bool {
     invariant identical(@ledger, old @ledger) and identical(@isolated, old @isolated)
     invariant every refused in needs[..at] { @refusals.has(refused) }
 
-    if @attempt(now, need) { return true }
+    if @move_or_refuse(now, need) { return true }
   }
 
   false
 }
 
 // Begins the moves that meet this need, or records a refusal and returns false.
-fn Controller.attempt(edit self, now: Duration, need: Need) -> Bool {
+fn Controller.move_or_refuse(edit self, now: Duration, need: Need) -> Bool {
   // A refusal is on record, and moves nobody, not even part of a group.
   claim result
     or (@refusals.has(need)
@@ -121,13 +121,14 @@ fn Controller.attempt(edit self, now: Duration, need: Need) -> Bool {
       }
     }
 
-    @begin_move(now, need, mover, set)
+    @record_move(now, need, mover, set)
   }
 
   true
 }
 
-fn Controller.begin_move(
+// Enters the move in the ledger, and announces it. `unconfirmed` then has the orders to send.
+fn Controller.record_move(
   edit self,
   now: Duration,
   need: Need,

@@ -46,7 +46,9 @@ pub fn Controller.review(edit self, now: Duration) {
 
   // Both clocks are looked at in every review, and an isolation that's due is attempted.
   claim Controller.restart_probations called and Controller.isolation_due called
-  claim after Controller.isolation_due returned some(due) { Controller.attempt(need: due) called }
+  claim after Controller.isolation_due returned some(due) {
+    Controller.move_or_refuse(need: due) called
+  }
 
   // No newcomer is passed over in silence.
   claim every customer in @customers { is_answered(self, customer) }
@@ -92,14 +94,18 @@ pub fn Controller.review(edit self, now: Duration) {
 
   @refusals.begin_review()
   isolation = @isolation_due(now, evidence)
-  @begin_moves(now, isolation)
+  @share_out_room(now, isolation)
 }
 
-// An isolation comes before any other move.
-fn Controller.begin_moves(edit self, now: Duration, isolation: Need?) {
+// Room goes to the first move that asks for it, so moves are tried in order of urgency:
+//
+// 1. The isolation that's due, if there is one.
+// 2. Getting each customer off its defunct servers.
+// 3. The routine moves of those who didn't begin one in step 2.
+fn Controller.share_out_room(edit self, now: Duration, isolation: Need?) {
   proved require isolation is none or isolation is some(:isolate(_))
   proved require every server in @usable { not @defunct.has(server) }
-  claim if isolation is some(due) { Controller.attempt(need: due) called }
+  claim if isolation is some(due) { Controller.move_or_refuse(need: due) called }
   claim only_begins_moves(old self, self)
 
   // Of those who weren't isolated, and can't go back to quarantine, only that group is now, and
@@ -118,7 +124,7 @@ fn Controller.begin_moves(edit self, now: Duration, isolation: Need?) {
     has_moved(old @ledger, @ledger, customer) or is_not_hanging(self, customer)
   }
 
-  if isolation is some(need) { _ = @attempt(now, need) }
+  if isolation is some(need) { _ = @move_or_refuse(now, need) }
 
   // A set that has only just been picked has no defunct server, so that isolation isn't called off.
   prove every customer: CustomerId {
@@ -131,32 +137,15 @@ fn Controller.begin_moves(edit self, now: Duration, isolation: Need?) {
   }
 
   spec picked = @isolated
-  @meet_needs(now)
+  moved = @evacuate_defunct(now)
+  @make_routine_moves(now, moved)
   prove every customer: CustomerId {
     if is_free(old self, customer) { @isolated.has(customer) == picked.has(customer) }
   }
 }
 
-fn Controller.meet_needs(edit self, now: Duration) {
-  proved require every server in @usable { not @defunct.has(server) }
-  claim only_begins_moves(old self, self)
-  claim every customer: CustomerId {
-    keeps_isolation(old @isolated, @isolated, now, customer)
-      or may_have_gone_back(old self, self, customer)
-  }
-
-  claim every customer in @customers { is_answered(self, customer) }
-  claim every customer in @customers { is_seen_to(self, now, customer) }
-  claim every customer in @customers {
-    has_moved(old @ledger, @ledger, customer) or is_not_hanging(self, customer)
-  }
-
-  // Defunct servers get the first pick of the room. Each customer begins one move at most.
-  moved = if @defunct.is_empty() { Set<CustomerId>() } else { @replace_all_defunct(now) }
-  @meet_other_needs(now, moved)
-}
-
-fn Controller.meet_other_needs(edit self, now: Duration, moved: Set<CustomerId>) {
+// Places newcomers, releases those who are cleared, and replaces servers that aren't defunct.
+fn Controller.make_routine_moves(edit self, now: Duration, moved: Set<CustomerId>) {
   claim only_begins_moves(old self, self)
   claim every customer: CustomerId { keeps_isolation(old @isolated, @isolated, now, customer) }
   claim every customer in @customers {
@@ -168,12 +157,12 @@ fn Controller.meet_other_needs(edit self, now: Duration, moved: Set<CustomerId>)
       moved.has(done) or (is_answered(self, done) and names_other_dead(self, now, done))
     }
 
-    if not moved.has(customer) { _ = @meet_first(now, @other_needs(now, customer)) }
+    if not moved.has(customer) { _ = @try_in_turn(now, @routine_needs(now, customer)) }
   }
 }
 
-// The other moves that this customer is ready for, most pressing first.
-fn Controller.other_needs(self, now: Duration, customer: CustomerId) -> List<Need> {
+// The routine moves that this customer is ready for, most pressing first.
+fn Controller.routine_needs(self, now: Duration, customer: CustomerId) -> List<Need> {
   claim every need in result { need is not :isolate(_) and is_about(need, customer) }
   claim has_set(@ledger, customer) or result == [:place(customer)]
 
