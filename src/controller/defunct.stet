@@ -15,7 +15,7 @@ fn Controller.evacuate_defunct(edit self, now: Duration) -> Set<CustomerId> {
   }
 
   claim every customer in @customers { result.has(customer) or is_not_hanging(self, customer) }
-  claim every customer in @customers { names_defunct(self, now, customer) }
+  claim every customer in @customers { is_moving_or_refused(self, now, customer, @defunct) }
 
   // This is only for speed. Going through the customers for nothing would cost a long, quiet run
   // about a tenth of its time.
@@ -26,7 +26,7 @@ fn Controller.evacuate_defunct(edit self, now: Duration) -> Set<CustomerId> {
     invariant only_begins_moves(old self, self)
     invariant every other: CustomerId { moved.has(other) == has_moved(old @ledger, @ledger, other) }
     invariant every done in @customers[..at] { moved.has(done) or is_not_hanging(self, done) }
-    invariant every done in @customers[..at] { names_defunct(self, now, done) }
+    invariant every done in @customers[..at] { is_moving_or_refused(self, now, done, @defunct) }
 
     if @replace_or_call_off(now, customer) { moved.add(customer) }
   }
@@ -47,9 +47,11 @@ fn Controller.replace_or_call_off(edit self, now: Duration, customer: CustomerId
   }
 
   claim result or is_not_hanging(self, customer)
-  claim names_defunct(self, now, customer)
+  claim is_moving_or_refused(self, now, customer, @defunct)
   claim every other: CustomerId {
-    if names_defunct(old self, now, other) { names_defunct(self, now, other) }
+    if is_moving_or_refused(old self, now, other, @defunct) {
+      is_moving_or_refused(self, now, other, @defunct)
+    }
   }
 
   claim every other: CustomerId {
@@ -70,7 +72,7 @@ fn Controller.replace_or_call_off(edit self, now: Duration, customer: CustomerId
     return false
   }
 
-  prove @defunct.has(servers[0]) and is_in_doubt(@defunct, @ledger, customer)
+  prove @defunct.has(servers[0]) and is_moving_to_defunct(@defunct, @ledger, customer)
   @call_off(now, customer)
   true
 }
@@ -142,26 +144,33 @@ fn Controller.call_off(edit self, now: Duration, customer: CustomerId) {
 }
 
 // Its newest set has a defunct server that its last confirmed one doesn't.
-spec fn is_in_doubt(defunct: Set<ServerId>, ledger: Ledger, customer: CustomerId) -> Bool {
+spec fn is_moving_to_defunct(defunct: Set<ServerId>, ledger: Ledger, customer: CustomerId) -> Bool {
   any server in target_of(ledger, customer) {
     defunct.has(server) and not confirmed_by(ledger, customer).has(server)
   }
 }
 
-spec fn is_release_in_doubt(defunct: Set<ServerId>, ledger: Ledger, customer: CustomerId) -> Bool {
-  is_in_doubt(defunct, ledger, customer)
+// Its move may be called off, which would isolate it again.
+spec fn is_released_to_defunct(
+  defunct: Set<ServerId>,
+  ledger: Ledger,
+  customer: CustomerId,
+) -> Bool {
+  is_moving_to_defunct(defunct, ledger, customer)
     and any server in confirmed_by(ledger, customer) { is_quarantine(ledger.machines, server) }
 }
 
-// Its move was in doubt, and it's only isolated if it had a set in quarantine to go back to.
+// It was moving to a defunct server, and it's only isolated if it had a set in quarantine to go
+// back to.
 spec fn may_have_gone_back(before: Controller, after: Controller, customer: CustomerId) -> Bool {
-  is_in_doubt(before.defunct, before.ledger, customer)
+  is_moving_to_defunct(before.defunct, before.ledger, customer)
     and (not after.isolated.has(customer)
-      or is_release_in_doubt(before.defunct, before.ledger, customer))
+      or is_released_to_defunct(before.defunct, before.ledger, customer))
 }
 
-// Only a first set is still in doubt, and a refusal names each of its defunct servers. If it's
-// waiting for one, a refusal also names each presumed-dead server that its client may be on.
+// If it's still moving to a defunct server, that's in a first set, and a refusal names the server.
+// If it's waiting for one, a refusal also names each presumed-dead server that its client may be
+// on.
 spec fn is_not_hanging(controller: Controller, customer: CustomerId) -> Bool {
   placement = controller.ledger.placements.get(Int(customer)) else return true
   (every server in placement.target {

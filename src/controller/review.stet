@@ -9,8 +9,8 @@ pub fn Controller.review(edit self, now: Duration) {
     every second in @customers {
       if not (old @isolated).has(first)
           and not (old @isolated).has(second)
-          and not is_release_in_doubt(@defunct, old @ledger, first)
-          and not is_release_in_doubt(@defunct, old @ledger, second)
+          and not is_released_to_defunct(@defunct, old @ledger, first)
+          and not is_released_to_defunct(@defunct, old @ledger, second)
           and are_equally_suspect((old @monitor).evidence(now), old @ledger, first, second) {
         @isolated.has(first) == @isolated.has(second)
       }
@@ -23,7 +23,7 @@ pub fn Controller.review(edit self, now: Duration) {
       every customer, _ in @isolated {
         (old @isolated).has(customer)
           or Int(customer) == culprit
-          or is_release_in_doubt(@defunct, old @ledger, customer)
+          or is_released_to_defunct(@defunct, old @ledger, customer)
       }
     }
   }
@@ -69,7 +69,7 @@ pub fn Controller.review(edit self, now: Duration) {
   }
 
   // Nobody is left on such a server in silence.
-  claim every customer in @customers { is_seen_to(self, now, customer) }
+  claim every customer in @customers { is_moving_or_refused(self, now, customer, @presumed_dead) }
 
   // The servers that it takes for defunct are just those that are.
   claim every server: ServerId, _ in @fleet.servers {
@@ -111,15 +111,17 @@ fn Controller.share_out_room(edit self, now: Duration, isolation: Need?) {
   // Of those who weren't isolated, and can't go back to quarantine, only that group is now, and
   // it's all of them or none.
   claim every first: CustomerId {
-    if is_free(old self, first) and @isolated.has(first) {
+    if is_out_of_quarantine_to_stay(old self, first) and @isolated.has(first) {
       isolation is some(due) and is_about(due, first) and every second: CustomerId {
-        if is_about(due, second) and is_free(old self, second) { @isolated.has(second) }
+        if is_about(due, second) and is_out_of_quarantine_to_stay(old self, second) {
+          @isolated.has(second)
+        }
       }
     }
   }
 
   claim every customer in @customers { is_answered(self, customer) }
-  claim every customer in @customers { is_seen_to(self, now, customer) }
+  claim every customer in @customers { is_moving_or_refused(self, now, customer, @presumed_dead) }
   claim every customer in @customers {
     has_moved(old @ledger, @ledger, customer) or is_not_hanging(self, customer)
   }
@@ -129,7 +131,7 @@ fn Controller.share_out_room(edit self, now: Duration, isolation: Need?) {
   // A set that has only just been picked has no defunct server, so that isolation isn't called off.
   prove every customer: CustomerId {
     if has_moved(old @ledger, @ledger, customer) {
-      @isolated.get(customer) == now and not is_in_doubt(@defunct, @ledger, customer)
+      @isolated.get(customer) == now and not is_moving_to_defunct(@defunct, @ledger, customer)
     } else {
       is_left_alone(old @ledger, @ledger, customer)
         and @isolated.has(customer) == (old @isolated).has(customer)
@@ -140,7 +142,9 @@ fn Controller.share_out_room(edit self, now: Duration, isolation: Need?) {
   moved = @evacuate_defunct(now)
   @make_routine_moves(now, moved)
   prove every customer: CustomerId {
-    if is_free(old self, customer) { @isolated.has(customer) == picked.has(customer) }
+    if is_out_of_quarantine_to_stay(old self, customer) {
+      @isolated.has(customer) == picked.has(customer)
+    }
   }
 }
 
@@ -149,12 +153,16 @@ fn Controller.make_routine_moves(edit self, now: Duration, moved: Set<CustomerId
   claim only_begins_moves(old self, self)
   claim every customer: CustomerId { keeps_isolation(old @isolated, @isolated, now, customer) }
   claim every customer in @customers {
-    moved.has(customer) or (is_answered(self, customer) and names_other_dead(self, now, customer))
+    moved.has(customer)
+      or (is_answered(self, customer)
+        and is_moving_or_refused(self, now, customer, @presumed_dead.difference(@defunct)))
   }
 
   for at, customer in copy @customers {
     invariant every done in @customers[..at] {
-      moved.has(done) or (is_answered(self, done) and names_other_dead(self, now, done))
+      moved.has(done)
+        or (is_answered(self, done)
+          and is_moving_or_refused(self, now, done, @presumed_dead.difference(@defunct)))
     }
 
     if not moved.has(customer) { _ = @try_in_turn(now, @routine_needs(now, customer)) }
@@ -210,30 +218,17 @@ spec fn is_answered(controller: Controller, customer: CustomerId) -> Bool {
   has_set(controller.ledger, customer) or controller.refusals.has(:place(customer))
 }
 
-// The customer is in the middle of a move, or a refusal is on record for each of its dead servers.
-spec fn is_seen_to(controller: Controller, now: Duration, customer: CustomerId) -> Bool {
+// The customer is in the middle of a move, or a refusal is on record for each of these servers
+// that's in its newest set.
+spec fn is_moving_or_refused(
+  controller: Controller,
+  now: Duration,
+  customer: CustomerId,
+  servers: Set<ServerId>,
+) -> Bool {
   is_busy(controller.ledger, controller.monitor, now, customer)
     or every server in target_of(controller.ledger, customer) {
-      if controller.presumed_dead.has(server) {
-        controller.refusals.has(:replace(customer, server))
-      }
-    }
-}
-
-// The two halves of that, one for each pass of a review.
-spec fn names_defunct(controller: Controller, now: Duration, customer: CustomerId) -> Bool {
-  is_busy(controller.ledger, controller.monitor, now, customer)
-    or every server in target_of(controller.ledger, customer) {
-      if controller.defunct.has(server) { controller.refusals.has(:replace(customer, server)) }
-    }
-}
-
-spec fn names_other_dead(controller: Controller, now: Duration, customer: CustomerId) -> Bool {
-  is_busy(controller.ledger, controller.monitor, now, customer)
-    or every server in target_of(controller.ledger, customer) {
-      if controller.presumed_dead.has(server) and not controller.defunct.has(server) {
-        controller.refusals.has(:replace(customer, server))
-      }
+      if servers.has(server) { controller.refusals.has(:replace(customer, server)) }
     }
 }
 
@@ -245,9 +240,10 @@ spec fn is_busy(ledger: Ledger, monitor: Monitor, now: Duration, customer: Custo
   }
 }
 
-spec fn is_free(controller: Controller, customer: CustomerId) -> Bool {
+// It isn't isolated, and calling off its move wouldn't put it back in quarantine.
+spec fn is_out_of_quarantine_to_stay(controller: Controller, customer: CustomerId) -> Bool {
   not controller.isolated.has(customer)
-    and not is_release_in_doubt(controller.defunct, controller.ledger, customer)
+    and not is_released_to_defunct(controller.defunct, controller.ledger, customer)
 }
 
 // The customer hasn't been isolated, and hasn't been released if its probation has only just begun.
