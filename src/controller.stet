@@ -7,6 +7,7 @@ part controller/planning
 part controller/review
 part controller/roll_call
 part controller/write_offs
+part proofs/controller
 
 import random { Rng }
 import ./fleet { CustomerId, Fleet, Pool, ServerId }

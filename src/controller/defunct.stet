@@ -28,7 +28,10 @@ fn Controller.evacuate_defunct(edit self, now: Duration) -> Set<CustomerId> {
     invariant every done in @customers[..at] { moved.has(done) or is_not_hanging(self, done) }
     invariant every done in @customers[..at] { is_moving_or_refused(self, now, done, @defunct) }
 
+    spec before = self
     if @replace_or_call_off(now, customer) { moved.add(customer) }
+    proof stays_moving_or_refused(before, self, now, @defunct)
+    proof stays_not_hanging(before, self)
   }
 
   moved
@@ -48,17 +51,6 @@ fn Controller.replace_or_call_off(edit self, now: Duration, customer: CustomerId
 
   claim result or is_not_hanging(self, customer)
   claim is_moving_or_refused(self, now, customer, @defunct)
-  claim every other: CustomerId {
-    if is_moving_or_refused(old self, now, other, @defunct) {
-      is_moving_or_refused(self, now, other, @defunct)
-    }
-  }
-
-  claim every other: CustomerId {
-    if is_not_hanging(old self, other) and not has_moved(old @ledger, @ledger, other) {
-      is_not_hanging(self, other)
-    }
-  }
 
   servers = @defunct_to_replace(now, @ledger.placement(customer))
   if servers.is_empty() { return false }

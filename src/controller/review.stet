@@ -140,7 +140,10 @@ fn Controller.share_out_room(edit self, now: Duration, isolation: Need?) {
 
   spec picked = @isolated
   moved = @evacuate_defunct(now)
+  spec evacuated = self
   @make_routine_moves(now, moved)
+  proof stays_not_hanging(evacuated, self)
+  prove every customer in moved { is_moving(@ledger, customer) }
   prove every customer: CustomerId {
     if is_out_of_quarantine_to_stay(old self, customer) {
       @isolated.has(customer) == picked.has(customer)
@@ -150,22 +153,32 @@ fn Controller.share_out_room(edit self, now: Duration, isolation: Need?) {
 
 // Places newcomers, releases those who are cleared, and replaces servers that aren't defunct.
 fn Controller.make_routine_moves(edit self, now: Duration, moved: Set<CustomerId>) {
+  proved require every customer in @customers {
+    is_moving_or_refused(self, now, customer, @defunct)
+  }
+
   claim only_begins_moves(old self, self)
   claim every customer: CustomerId { keeps_isolation(old @isolated, @isolated, now, customer) }
   claim every customer in @customers {
     moved.has(customer)
-      or (is_answered(self, customer)
-        and is_moving_or_refused(self, now, customer, @presumed_dead.difference(@defunct)))
+      or (is_answered(self, customer) and is_moving_or_refused(self, now, customer, @presumed_dead))
   }
 
   for at, customer in copy @customers {
+    invariant only_begins_moves(old self, self)
+    invariant every other in @customers { is_moving_or_refused(self, now, other, @defunct) }
+    invariant every done in @customers[..at] { moved.has(done) or is_answered(self, done) }
     invariant every done in @customers[..at] {
-      moved.has(done)
-        or (is_answered(self, done)
-          and is_moving_or_refused(self, now, done, @presumed_dead.difference(@defunct)))
+      moved.has(done) or is_moving_or_refused(self, now, done, @presumed_dead)
     }
 
-    if not moved.has(customer) { _ = @try_in_turn(now, @routine_needs(now, customer)) }
+    if moved.has(customer) { continue }
+    spec before = self
+    _ = @try_in_turn(now, @routine_needs(now, customer))
+    proof stays_moving_or_refused(before, self, now, @defunct)
+    proof stays_moving_or_refused(before, self, now, @presumed_dead)
+    prove is_answered(self, customer)
+    prove is_moving_or_refused(self, now, customer, @presumed_dead)
   }
 }
 
