@@ -136,15 +136,15 @@ fn describe_refusal(fleet: Fleet, need: Need, why: Reason) -> Text {
   reason = match why {
     :none_exists => "there is no acceptable set"
     :gave_up => "no acceptable set was found in {max_tries.with_commas()} tries"
-    :not_searched => {
-      prove max_give_ups == 10  // The next line spells it out.
-      "ten searches in a row found no acceptable set"
-    }
+    :not_searched => "ten searches in a row found no acceptable set"
     :held_up => "its first set is held up"
   }
 
   "can't {job}: {reason}, so nothing changes"
 }
+
+// The line for :not_searched spells this number out.
+claim max_give_ups == 10
 
 fn sets(controller: Controller) -> List<Text> {
   columns(controller.customers.map(customer => set_row(controller, customer)))
