@@ -1,7 +1,7 @@
 // These tests run the real main on a simulated machine.
 import server/scenarios { CommandResult, run_command }
 import ./fleet { CustomerId, ServerId }
-import ./helpers { interrupted_run }
+import ./generators { interrupted_run }
 
 const one_too_many = """
   zone east e1

@@ -1,6 +1,5 @@
-import ./helpers { fleet_of, interrupted_run }
-import ./scenario { parse }
-import ./simulation
+import ./generators { interrupted_run }
+import ./helpers { fleet_of, run_lines }
 
 // The lines under this title, without the section's indent.
 fn lines_under(title: Str, run: Simulation) -> List<Text> {
@@ -12,8 +11,10 @@ fn lines_under(title: Str, run: Simulation) -> List<Text> {
   []
 }
 
-fn section_of(title: Str, lines: [Str]) -> Text {
-  lines_under(title, simulation.run(parse(lines.join("\n")), 1)).join("\n")
+fn section_of(title: Str, lines: [Str]) -> Text { lines_under(title, run_lines(lines)).join("\n") }
+
+fn timeline_of(lines: [Str]) -> Text {
+  section_of("Timeline", lines).lines().map(line => line.trim()).join("\n")
 }
 
 // Acme has e1 and e2, and Globex has e2 and e3.
@@ -157,7 +158,7 @@ test "the timeline tells of a customer's isolation, release and move" {
     "at 14s cut controller\nat 15s reconnect controller\nat 35s repair e1",
     "at 40s cut acme\nat 41s add zone east e3\nat 41s retire e2\nat 43s reconnect acme",
   ]
-  expect section_of("Timeline", lines).lines().map(line => line.trim()).join("\n") == """
+  expect timeline_of(lines) == """
     0.00s  acme is assigned e1 e2
     0.27s  acme has switched to its new set
     2.00s  * acme starts sending destructive traffic
@@ -256,7 +257,7 @@ test "a large tie is named in full, in the suspects, the sets and the summary" {
     == "a, b, c, d, e, f are equally suspect, with 2 failing servers each"
 
   lines_with_room = [lines.join("\n"), "quarantine east q1 q2 q3 q4 q5 q6 q7 q8 q9 q10 q11 q12"]
-  run = simulation.run(parse(lines_with_room.join("\n")), 1)
+  run = run_lines(lines_with_room)
   expect lines_under("Sets", run).count(line => line.contains("  isolated")) == 6
   summary_lines = lines_under("Summary", run)
   expect ["a", "b", "c", "d", "e", "f"].all(name => summary_lines[1].contains(" {name} for "))
@@ -279,10 +280,6 @@ test "the dead and the returned come first in a review, in the order that they w
     40.00s  acme is suspect, with 1 failing server
     40.00s  acme is replacing e1, by moving to e2 e3
     """)
-}
-
-fn timeline_of(lines: [Str]) -> Text {
-  section_of("Timeline", lines).lines().map(line => line.trim()).join("\n")
 }
 
 test "those who wait leave a written-off server in order of joining, and not of declaring" {

@@ -1,10 +1,10 @@
 import sim
-import ./helpers {
-  has_room_for_all, ids, panics, turmoil, turmoil_with_start, turmoil_with_write_offs,
+import ./generators {
+  decay, mishaps, scramble_for_room, turmoil, turmoil_with_start, turmoil_with_write_offs,
 }
+import ./helpers { has_room_for_all, ids, panics, run_lines }
 import ./messages { Order }
 import ./scenario { parse }
-import ./state { state }
 import ./worst_day { worst_day }
 
 const twelve_servers = """
@@ -17,8 +17,6 @@ const twelve_servers = """
   """
 
 const bad_network = "loss 30%\nduplicates 20%\ndelay 1ms 1s"
-
-fn run_lines(lines: [Str], seed: Int = 1) -> Simulation { run(parse(lines.join("\n")), seed) }
 
 fn Simulation.customer(self, name: Str) -> CustomerId {
   CustomerId(@controller.fleet.customers.find(name) else panic("no such customer"))
@@ -541,27 +539,6 @@ test "an outage is just the ticks in which none of a customer's servers could an
   }
 }
 
-// A random fleet in which a few servers, in either pool, break or are cut off for good in the first
-// 30 s. There may or may not be room to replace them.
-fn decay(seed: Int) -> Text {
-  var rng = random.new(seed)
-  var servers = ["e1", "e2", "e3", "e4", "e5", "w1", "w2", "w3", "w4", "w5", "q1", "q2", "q3", "q4"]
-  set_size = rng.between(2, 3)
-  var lines: List<Text> = [
-    "zone east e1 e2 e3 e4 e5\nzone west w1 w2 w3 w4 w5\nquarantine east q1 q2\nquarantine west q3 q4",
-    "customers {["a", "b", "c", "d", "e"][..rng.between(2, 5)].join(" ")}",
-    "set-size {set_size}\nmax-overlap {rng.below(set_size)}",
-    "loss {rng.below(30)}%\nduplicates {rng.below(30)}%\ndelay 0s {rng.below(500)}ms",
-  ]
-
-  rng.shuffle(edit servers)
-  for server in servers[..rng.between(1, 4)] {
-    lines.push("at {rng.below(30_000)}ms {if rng.chance(0.5) { "break" } else { "cut" }} {server}")
-  }
-
-  lines.join("\n")
-}
-
 // Whether the controller is saying that it can't replace one of this customer's servers.
 fn Simulation.is_stranded(self, customer: CustomerId) -> Bool {
   @controller.refusals.latest.any((need, _) => need is :replace(whose, _) and whose == customer)
@@ -833,35 +810,6 @@ test "a written-off server accepts only those it counts, and only its attacker w
   })
 }
 
-// A tight fleet in which, as the run begins, some servers are lost in each of the three ways, some
-// that work are retired, and a newcomer wants a set. The lost ones are returned too.
-fn scramble_for_room(seed: Int) -> (Text, List<ServerId>) {
-  var rng = random.new(seed), lost = List<ServerId>()
-  set_size = rng.between(1, 3)
-  settled = run_lines([
-    "zone east e1 e2 e3 e4 e5\nzone west w1 w2 w3 w4\ncustomers a b c\nuntil 2s",
-    "set-size {set_size}\nmax-overlap {rng.below(set_size)}",
-  ])
-
-  var lines: List<Text> = [state(settled), "at 0s join d\nuntil 1ms"]
-  for server: ServerId, machine in settled.controller.fleet.servers {
-    name = machine.name
-    fates: List<Text> = [
-      "dead {name}",
-      "at 0s write-off {name}",
-      "dead {name}\nat 0s retire {name}",
-    ]
-    if rng.chance(0.25) {
-      lines.push(fates[rng.below(fates.size)])
-      lost.push(server)
-    } else if rng.chance(0.25) {
-      lines.push("at 0s retire {name}")
-    }
-  }
-
-  (lines.join("\n"), lost)
-}
-
 test "nobody is kept on a defunct server because the room went to a less pressing move" (
   seed: u32,
 ) {
@@ -887,45 +835,6 @@ test "nobody is kept on a defunct server because the room went to a less pressin
       expect not has_room_for_all(ledger, [customer], spares, keep)
     }
   }
-}
-
-// A tight fleet in which everyone has settled by 8 s. For the next 100 s, moves are set off and
-// servers are lost for good, often as a move to them begins. Clients may be cut off meanwhile.
-fn mishaps(seed: Int, clients_are_cut: Bool) -> Text {
-  var rng = random.new(seed)
-  set_size = rng.between(1, 3)
-  ordinary = List.filled_by(2 * set_size + rng.between(1, 2), index => "s{index}")
-  quarantine = List.filled_by(set_size + rng.below(2), index => "q{index}")
-  var lines: List<Text> = [
-    "zone east {ordinary.join(" ")}\nquarantine east {quarantine.join(" ")}",
-    "customers a b\nset-size {set_size}\nmax-overlap {rng.below(set_size)}",
-    "loss {rng.below(20)}%\nduplicates {rng.below(20)}%\ndelay 0s {rng.below(300)}ms",
-    "at {rng.between(10, 110)}s add zone east spare\nuntil 4m",
-  ]
-
-  for _ in 0..rng.between(1, 3) {
-    at = rng.between(10, 90)
-    customer = if rng.chance(0.5) { "a" } else { "b" }
-    is_attack = rng.chance(0.3)
-    if is_attack {
-      lines.push("at {at}s attack {customer}\nat {at + 7}s calm {customer}")
-    } else {
-      lines.push("at {at}s retire {ordinary[rng.below(ordinary.size)]}")
-    }
-
-    move_at = if is_attack { at + 6 } else { at }
-    if clients_are_cut {
-      lines.push("at {move_at}s cut {customer}\nat {move_at + rng.below(70)}s reconnect {customer}")
-    }
-
-    for server in ordinary + quarantine {
-      if not rng.chance(0.25) { continue }
-      fate = ["break", "cut", "write-off"][rng.below(3)]
-      lines.push("at {move_at * 1000 + rng.between(-2000, 2000)}ms {fate} {server}")
-    }
-  }
-
-  lines.join("\n")
 }
 
 // This asks the clients which servers they really use.

@@ -1,4 +1,5 @@
-import ./helpers { interrupt, interrupted_run, turmoil_with_start, turmoil_with_write_offs }
+import ./generators { interrupt, interrupted_run, turmoil_with_start, turmoil_with_write_offs }
+import ./helpers { run_lines }
 import ./scenario { Scenario, parse }
 import ./simulation
 
@@ -6,7 +7,7 @@ const limits = "set-size 1\nmax-overlap 0\nmax-per-zone 1\n"
 
 // The state after these lines, without the limits that it begins with.
 fn state_after(lines: Str) -> Text {
-  state(simulation.run(parse(limits + lines), 1)).strip_prefix(limits) else panic("no limits")
+  state(run_lines([limits + lines])).strip_prefix(limits) else panic("no limits")
 }
 
 test "a fleet with no customers has no line for them, and faults and settings aren't written" {
@@ -102,7 +103,7 @@ fn expect_round_trip(end: Simulation) {
     return
   }
 
-  next = simulation.run(parse(text + "until 0s"), 1)
+  next = run_lines([text + "until 0s"])
   expect standings(next) == standings(end) and state(next) == text
   expect next.controller.written_off == end.controller.written_off
   expect next.controller.in_service == end.controller.in_service
@@ -156,8 +157,8 @@ test "an attacker who is still counted on a written-off server leaves it as the 
     at 6s write-off s1
     until 7s
     """
-  end = simulation.run(parse(lines), 1)
+  end = run_lines([lines])
   text = state(end)
   expect text.ends_with("set a s2 s5\nleaving a s1\nset b s1 s3\nat 0s write-off s1\n")
-  expect state(simulation.run(parse(text + "until 0s"), 1)) == text.replace("leaving a s1\n", "")
+  expect state(run_lines([text + "until 0s"])) == text.replace("leaving a s1\n", "")
 }
