@@ -33,6 +33,11 @@ pub type Simulation {
 
 // The same scenario and seed always give the same run.
 pub fn run(scenario: Scenario, seed: Int) -> Simulation {
+  watch(scenario, seed, _ => {})
+}
+
+// Runs the scenario, and looks at it just after each tick.
+pub fn watch(scenario: Scenario, seed: Int, look: fn(Simulation)) -> Simulation {
   fleet = scenario.fleet
   var simulation = Simulation {
     controller: Controller(fleet, scenario.start, random.stream(seed, 0)),
@@ -44,11 +49,11 @@ pub fn run(scenario: Scenario, seed: Int) -> Simulation {
 
   simulation.set_up(scenario.start)
   for event in scenario.events {
-    simulation.run_until(event.at)
+    simulation.run_until(event.at, look)
     simulation.apply(event.action)
   }
 
-  simulation.run_until(scenario.until)
+  simulation.run_until(scenario.until, look)
   simulation
 }
 
@@ -87,11 +92,12 @@ fn Simulation.apply(edit self, action: Action) {
   @pass_on_notices()
 }
 
-fn Simulation.run_until(edit self, time: Duration) {
+fn Simulation.run_until(edit self, time: Duration, look: fn(Simulation)) {
   while tick * @ticks < time {
     @deliver_until(tick * @ticks)
     @run_tick()
     @ticks += 1
+    look(self)
   }
 
   @deliver_until(time)

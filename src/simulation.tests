@@ -77,7 +77,7 @@ test "an attacker who is cut off crashes nothing" {
 // Delivers an order that the controller never gave, and goes on for one more tick.
 fn Simulation.forge_order(edit self, server: ServerId, customer: CustomerId, accept: Bool) {
   @deliver(:order(server, Order { customer, version: 99, accept }))
-  @run_until(@now + tick)
+  @run_until(@now + tick, _ => {})
 }
 
 test "a run stops within a tick if any customer's server drops it" {
@@ -421,7 +421,7 @@ test "from any start, a lone attacker leaves the others a server up, and none is
 }
 
 fn expect_others_are_spared(text: Str, seed: Int) {
-  end = watch(text, seed, seen => {
+  end = watch(parse(text), seed, seen => {
     for customer in seen.controller.customers {
       route = seen.clients[customer].route.servers
       expect customer == seen.customer("a")
@@ -482,30 +482,9 @@ fn expect_needs_are_answered(end: Simulation) {
   }
 }
 
-// Runs the scenario, and looks at it just after each tick.
-fn watch(text: Str, seed: Int, look: fn(Simulation)) -> Simulation {
-  scenario = parse(text)
-  var simulation = run(Scenario { ..scenario, events: [], until: 0s }, seed), applied = 0
-  while tick * simulation.ticks < scenario.until {
-    next_tick = tick * simulation.ticks
-    while scenario.events.get(applied) is some(event) and event.at <= next_tick {
-      simulation.run_until(event.at)
-      simulation.apply(event.action)
-      applied += 1
-    }
-
-    simulation.deliver_until(next_tick)
-    simulation.run_tick()
-    simulation.ticks += 1
-    look(simulation)
-  }
-
-  simulation
-}
-
 // This asks the clients which servers they really use, and not the controller's records.
 test "a worst day never leaves anyone more servers than it would really have" (seed: u32) {
-  _ = watch(turmoil(seed, ["a", "b", "c"], servers_break: true), seed, seen => {
+  _ = watch(parse(turmoil(seed, ["a", "b", "c"], servers_break: true)), seed, seen => {
     healthy = seen.controller.monitor.evidence(seen.now).healthy
     for culprit in seen.controller.customers {
       for impact in worst_day(seen.controller.ledger, healthy, culprit) {
@@ -526,7 +505,7 @@ fn Simulation.was_cut(self, server: ServerId) -> Bool {
 
 test "an outage is just the ticks in which none of a customer's servers could answer" (seed: u32) {
   var outages = Map<CustomerId, Duration>()
-  end = watch(turmoil(seed, ["a", "b", "c"], servers_break: true), seed, seen => {
+  end = watch(parse(turmoil(seed, ["a", "b", "c"], servers_break: true)), seed, seen => {
     for customer in seen.controller.customers {
       route = seen.clients[customer].route.servers
       is_served = route.any(server => seen.servers[server].is_up() and not seen.was_cut(server))
@@ -799,15 +778,19 @@ test "after any turmoil with write-offs, each need has been met or is being refu
 test "a written-off server accepts only those it counts, and only its attacker waits for it" (
   seed: u32,
 ) {
-  _ = watch(turmoil_with_write_offs(seed, ["a", "b", "c"], servers_break: true), seed, seen => {
-    for server in seen.controller.written_off {
-      for customer in seen.controller.customers {
-        placement = seen.controller.ledger.placement(customer)
-        expect placement.held.has(server) or not seen.servers[server].accepts(customer)
-        expect not placement.is_draining(server) or seen.servers[server].crashed_by == customer
+  _ = watch(
+    parse(turmoil_with_write_offs(seed, ["a", "b", "c"], servers_break: true)),
+    seed,
+    seen => {
+      for server in seen.controller.written_off {
+        for customer in seen.controller.customers {
+          placement = seen.controller.ledger.placement(customer)
+          expect placement.held.has(server) or not seen.servers[server].accepts(customer)
+          expect not placement.is_draining(server) or seen.servers[server].crashed_by == customer
+        }
       }
-    }
-  })
+    },
+  )
 }
 
 test "nobody is kept on a defunct server because the room went to a less pressing move" (
@@ -881,7 +864,7 @@ test "no client is switched to a new server that has long been presumed dead or 
   seed: u32,
 ) {
   var used = Set<(CustomerId, ServerId)>()
-  _ = watch(mishaps(seed, clients_are_cut: true), seed, seen => {
+  _ = watch(parse(mishaps(seed, clients_are_cut: true)), seed, seen => {
     for customer in seen.controller.customers {
       for server in seen.clients[customer].route.servers {
         if not used.add((customer, server)) { continue }
