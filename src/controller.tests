@@ -6,18 +6,26 @@ const acme = CustomerId(0)
 const globex = CustomerId(1)
 const initech = CustomerId(2)
 
+// A controller for a fleet that's all in one zone. Only the first so many servers are in service,
+// and the first so many customers have joined.
+fn controller_for(
+  fleet: Fleet,
+  set_size: Size,
+  max_overlap: Size,
+  in_service: Size,
+  joined: Size,
+) -> Controller {
+  policy = Policy { set_size, max_overlap, max_per_zone: set_size }
+  var controller = Controller(fleet, Start(fleet, policy), random.new(1))
+  for server in all_servers(fleet)[..in_service] { controller.add(server) }
+  for index in 0..joined { controller.join(CustomerId(index)) }
+  controller
+}
+
 // Three customers want two servers each, with no overlap. Only the first two servers are in
 // service.
 fn crowded() -> Controller {
-  fleet = fleet_of([4], 3)
-  var controller = Controller(
-    fleet,
-    Start(fleet, Policy { set_size: 2, max_overlap: 0, max_per_zone: 2 }),
-    random.new(1),
-  )
-  for server in all_servers(fleet)[..2] { controller.add(server) }
-  for customer in [acme, globex, initech] { controller.join(customer) }
-  controller
+  controller_for(fleet_of([4], 3), set_size: 2, max_overlap: 0, in_service: 2, joined: 3)
 }
 
 test "a refusal is said once, changes nothing, and is tried again when there's room" {
@@ -84,20 +92,14 @@ fn Controller.review_hearing(edit self, now: Duration, servers: [Int]) {
   @review(now)
 }
 
-const spares = [4, 5, 6, 7]
+const quarantine_servers = [4, 5, 6, 7]
 
 // Acme and Globex are on these servers out of the first four, and the other four are for
 // quarantine.
 fn settled_on(acme_set: [Int], globex_set: [Int]) -> Controller {
   var fleet = fleet_of([8], 2)
-  for server in spares { fleet.servers[ServerId(server)].pool = :quarantine }
-  var controller = Controller(
-    fleet,
-    Start(fleet, Policy { set_size: 2, max_overlap: 1, max_per_zone: 2 }),
-    random.new(1),
-  )
-  for server in all_servers(fleet) { controller.add(server) }
-  for customer in [acme, globex] { controller.join(customer) }
+  for server in quarantine_servers { fleet.servers[ServerId(server)].pool = :quarantine }
+  var controller = controller_for(fleet, set_size: 2, max_overlap: 1, in_service: 8, joined: 2)
   expect controller.ledger.try_move(acme, ids(acme_set))
   expect controller.ledger.try_move(globex, ids(globex_set))
   controller.confirm_all(0s)
@@ -107,13 +109,13 @@ fn settled_on(acme_set: [Int], globex_set: [Int]) -> Controller {
 test "the crashes of a customer who has left aren't held against one who stayed" {
   var controller = settled_on([0, 1], [1, 2])
   controller.hear_crash(10s, [0, 1])
-  for second in 10..=13 { controller.review_hearing(second * 1s, spares) }
+  for second in 10..=13 { controller.review_hearing(second * 1s, quarantine_servers) }
   expect controller.isolated.keys() == [acme] and controller.suspects.size == 2
 
   // With server 1 still counted against it, this would be enough to isolate Globex.
   controller.confirm_all(13s)
   controller.hear_crash(14s, [2])
-  for second in 14..=19 { controller.review_hearing(second * 1s, spares) }
+  for second in 14..=19 { controller.review_hearing(second * 1s, quarantine_servers) }
   expect controller.suspects == [Tier { failing: 1, customers: [globex] }]
   expect controller.isolated.keys() == [acme]
 }
@@ -121,25 +123,25 @@ test "the crashes of a customer who has left aren't held against one who stayed"
 test "a new suspect joins the wait for evidence, and doesn't restart it" {
   var controller = settled_on([0, 1], [2, 3])
   controller.hear_crash(10s, [0, 1])
-  for second in 10..=11 { controller.review_hearing(second * 1s, spares) }
+  for second in 10..=11 { controller.review_hearing(second * 1s, quarantine_servers) }
   controller.hear_crash(12s, [2, 3])
-  controller.review_hearing(12s, spares)
-  controller.review_hearing(12999ms, spares)
+  controller.review_hearing(12s, quarantine_servers)
+  controller.review_hearing(12999ms, quarantine_servers)
   expect controller.isolated.is_empty()
 
-  controller.review_hearing(13s, spares)
+  controller.review_hearing(13s, quarantine_servers)
   expect controller.isolated.keys() == [acme, globex]
 }
 
 test "a suspect who is cleared neither lengthens nor shortens another's wait" {
   var controller = settled_on([0, 1], [2, 3])
   controller.hear_crash(1s, [0, 1])
-  for second in 8..=9 { controller.review_hearing(second * 1s, spares) }
+  for second in 8..=9 { controller.review_hearing(second * 1s, quarantine_servers) }
   controller.hear_crash(10s, [2, 3])
-  for second in 10..=12 { controller.review_hearing(second * 1s, spares) }
+  for second in 10..=12 { controller.review_hearing(second * 1s, quarantine_servers) }
   expect controller.isolated.is_empty()
 
-  controller.review_hearing(13s, spares)
+  controller.review_hearing(13s, quarantine_servers)
   expect controller.isolated.keys() == [globex]
 }
 
@@ -148,13 +150,7 @@ test "a suspect who is cleared neither lengthens nor shortens another's wait" {
 test "isolation is attempted just when someone has been a top suspect for 3 s" (seed: u32) {
   var rng = random.new(seed)
   fleet = fleet_of([6], 6)
-  var controller = Controller(
-    fleet,
-    Start(fleet, Policy { set_size: 1, max_overlap: 0, max_per_zone: 1 }),
-    random.new(1),
-  )
-  for server in all_servers(fleet) { controller.add(server) }
-  for customer: CustomerId, _ in fleet.customers { controller.join(customer) }
+  var controller = controller_for(fleet, set_size: 1, max_overlap: 0, in_service: 6, joined: 6)
   controller.review(0s)
   controller.confirm_all(0s)
 
@@ -191,7 +187,7 @@ test "probation doesn't run while the client hasn't confirmed its move into quar
   controller.hear_crash(10s, [0, 1])
   for second in 10..=60 {
     controller.review_hearing(second * 1s, [0, 1, 4, 5, 6, 7])
-    for server in ids(spares) {
+    for server in ids(quarantine_servers) {
       controller.receive(second * 1s, :order_confirmed(server, acme, 2))
     }
   }
@@ -203,10 +199,13 @@ test "probation doesn't run while the client hasn't confirmed its move into quar
 // only have one server from each, which is one too few, and a search has to try the combinations.
 fn one_set_short(set_size: Size) -> Controller {
   fleet = fleet_of([set_size * (set_size - 1)], set_size + 12)
-  policy = Policy { set_size, max_overlap: 1, max_per_zone: set_size }
-  var controller = Controller(fleet, Start(fleet, policy), random.new(1))
-  for server in all_servers(fleet) { controller.add(server) }
-  for index in 0..set_size - 1 { controller.join(CustomerId(index)) }
+  var controller = controller_for(
+    fleet,
+    set_size,
+    max_overlap: 1,
+    in_service: fleet.servers.size,
+    joined: set_size - 1,
+  )
   controller.review(0s)
   _ = controller.take_notices()
   controller.join(CustomerId(set_size - 1))
