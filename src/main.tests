@@ -13,18 +13,18 @@ const one_too_many = """
   until 1s
   """
 
-fn with_tool(scene: fn()) {
+pub fn with_tool(scene: fn()) {
   scenarios.run(main, autostart: false, files: [("full.txt", one_too_many)], scene)
 }
 
 // Checks all that the command prints for this scenario, and its exit code.
-fn expect_report(input: Str, stdout: Str, exit_code: u8) {
+pub fn expect_report(input: Str, stdout: Str, exit_code: u8) {
   with_tool(() => {
     expect run_command("-", input: input) == CommandResult { exit_code, stdout }
   })
 }
 
-fn usage_error(message: Str) -> CommandResult {
+pub fn usage_error(message: Str) -> CommandResult {
   CommandResult { exit_code: 2, stderr: "tenants: {message}\n" }
 }
 

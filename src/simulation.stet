@@ -178,7 +178,7 @@ fn Simulation.audit_routes(edit self) {
   }
 }
 
-fn Simulation.is_working(self, server: ServerId) -> Bool {
+pub fn Simulation.is_working(self, server: ServerId) -> Bool {
   @servers[server].is_up() and not @network.is_cut_off(:server(server))
 }
 

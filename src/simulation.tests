@@ -4,55 +4,28 @@ import ./generators {
 }
 import ./helpers { has_room_for_all, ids, panics, run_lines }
 import ./messages { Order }
+import ./runs/support {
+  bad_network, customer_named, ever_isolated, has_settled, is_at_rest, is_stranded, isolated_now,
+  notices_of, one_customer, one_spare, route_of, triangle, twelve_servers, two_attackers,
+  victims_of,
+}
 import ./scenario { parse }
 import ./worst_day { worst_day }
 
-const twelve_servers = """
-  zone east e1 e2 e3 e4
-  zone west w1 w2 w3 w4
-  zone north n1 n2 n3 n4
-  set-size 3
-  max-overlap 1
-  customers a b c d e f
-  """
-
-const bad_network = "loss 30%\nduplicates 20%\ndelay 1ms 1s"
-
-fn Simulation.customer(self, name: Str) -> CustomerId {
-  CustomerId(@controller.fleet.customers.find(name) else panic("no such customer"))
-}
-
-// The names of the servers that this customer's client uses.
-fn Simulation.route_of(self, name: Str) -> List<Text> {
-  @clients[@customer(name)].route.servers.map(server => @controller.fleet.servers[server].name)
-}
-
-// Whether every move has finished, so that the servers, the clients and the controller all agree.
-fn Simulation.is_at_rest(self) -> Bool {
-  @controller.unconfirmed().is_empty()
-    and @controller.customers.all(customer => @has_settled(customer))
-}
-
-fn Simulation.has_settled(self, customer: CustomerId) -> Bool {
-  route = @clients[customer].route.servers
-  route == @controller.ledger.placement(customer).held.sorted()
-    and @servers.items.count(server => server.accepts(customer)) == route.size
-}
-
 test "every customer gets a server in each zone, over a bad network" (seed: u32) {
   end = run_lines([twelve_servers, bad_network], seed)
-  expect end.is_at_rest() and end.audit.peak_overlap == 1
+  expect is_at_rest(end) and end.audit.peak_overlap == 1
   for name in end.controller.fleet.customers {
-    expect end.route_of(name).map(server => server[0]) == "ewn".bytes
+    expect route_of(end, name).map(server => server[0]) == "ewn".bytes
   }
 }
 
 test "nothing is served while the controller is cut off, and it catches up afterward" {
   cut = run_lines([twelve_servers, "at 0s cut controller"])
-  expect cut.servers.items.all(server => server.orders.is_empty()) and cut.route_of("a").is_empty()
+  expect cut.servers.items.all(server => server.orders.is_empty()) and route_of(cut, "a").is_empty()
 
   mended = run_lines([twelve_servers, "at 0s cut controller", "at 30s reconnect controller"])
-  expect mended.is_at_rest() and mended.route_of("a").size == 3
+  expect is_at_rest(mended) and route_of(mended, "a").size == 3
 }
 
 test "a seed repeats a run exactly" {
@@ -71,7 +44,7 @@ test "the seed decides both the controller's choices and the network's" {
 
 test "an attacker who is cut off crashes nothing" {
   end = run_lines([one_customer, "at 5s cut a", "at 5s attack a"])
-  expect end.victims().is_empty() and end.notices().size == 2
+  expect victims_of(end).is_empty() and notices_of(end).size == 2
 }
 
 // Delivers an order that the controller never gave, and goes on for one more tick.
@@ -97,17 +70,13 @@ test "a run stops within a tick if any customer's server drops it" {
 test "a run stops if a server's new customer would share too many with another" {
   sim.allow_panics(1)
   sound = run_lines([twelve_servers, "until 2s"])
-  servers = sound.clients[sound.customer("a")].route.servers
+  servers = sound.clients[customer_named(sound, "a")].route.servers
   expect panics(() => {
     var tampered = copy sound
     for server in servers[..2] {
-      tampered.forge_order(server, sound.customer("f"), accept: true)
+      tampered.forge_order(server, customer_named(sound, "f"), accept: true)
     }
   })
-}
-
-fn Simulation.notices(self) -> List<Notice> {
-  @timeline.filter_map(entry => if entry.what is :notice(notice) { notice } else { none })
 }
 
 test "a retired server is replaced for all of its customers, over a bad network" (seed: u32) {
@@ -115,18 +84,16 @@ test "a retired server is replaced for all of its customers, over a bad network"
     [twelve_servers, bad_network, "at 20s add zone east e5 e6", "at 20s retire e1"],
     seed,
   )
-  expect end.is_at_rest() and end.controller.refusals.is_empty()
+  expect is_at_rest(end) and end.controller.refusals.is_empty()
   for name in end.controller.fleet.customers {
-    expect end.route_of(name).size == 3 and not end.route_of(name).has("e1")
+    expect route_of(end, name).size == 3 and not route_of(end, name).has("e1")
   }
 }
 
-const one_customer = "zone east e1 e2\nset-size 2\nmax-overlap 1\ncustomers a"
-
 test "two retired members are replaced one after the other" {
   end = run_lines([one_customer, "at 5s add zone east e3 e4", "at 5s retire e1", "at 5s retire e2"])
-  expect end.route_of("a") == ["e3", "e4"]
-  expect end.notices()[2..] is [
+  expect route_of(end, "a") == ["e3", "e4"]
+  expect notices_of(end)[2..] is [
     :moving(_, _, _),
     :switched(_),
     :drained(_, _),
@@ -138,18 +105,18 @@ test "two retired members are replaced one after the other" {
 
 test "a retired server keeps serving until there's an acceptable replacement" {
   stuck = run_lines([one_customer, "at 5s retire e1"])
-  expect stuck.route_of("a") == ["e1", "e2"] and stuck.is_at_rest()
-  expect stuck.notices()[2..] == [:refused(:replace(CustomerId(0), ServerId(0)), :none_exists)]
+  expect route_of(stuck, "a") == ["e1", "e2"] and is_at_rest(stuck)
+  expect notices_of(stuck)[2..] == [:refused(:replace(CustomerId(0), ServerId(0)), :none_exists)]
 
   freed = run_lines([one_customer, "at 5s retire e1", "at 30s add zone east e3"])
-  expect freed.route_of("a") == ["e2", "e3"] and freed.controller.refusals.is_empty()
+  expect route_of(freed, "a") == ["e2", "e3"] and freed.controller.refusals.is_empty()
 }
 
 test "a replacement is refused if it would break the limit only during the move" (seed: u32) {
   // The only replacement for the server that they share is the other one's second server.
   fleet = "zone east e1 e2 e3\nset-size 2\nmax-overlap 1\ncustomers a b"
   before = run_lines([fleet], seed)
-  common = before.route_of("a").first_where(server => before.route_of("b").has(server))
+  common = route_of(before, "a").first_where(server => route_of(before, "b").has(server))
     else panic("two pairs out of three servers overlap")
   after = run_lines([fleet, "at 10s retire {common}"], seed)
   expect after.controller.ledger == before.controller.ledger
@@ -165,14 +132,14 @@ test "a dead server is replaced, stays counted until it answers, and doesn't blo
     "at 20s retire e2",
   ]
   dead = run_lines(lines)
-  expect dead.route_of("a") == ["e3", "e4"]
-  expect dead.controller.ledger.placement(dead.customer("a")).is_draining(ServerId(0))
-  expect run_lines([lines.join("\n"), "at 40s repair e1"]).is_at_rest()
+  expect route_of(dead, "a") == ["e3", "e4"]
+  expect dead.controller.ledger.placement(customer_named(dead, "a")).is_draining(ServerId(0))
+  expect is_at_rest(run_lines([lines.join("\n"), "at 40s repair e1"]))
 }
 
 test "a move to a server that turns out to be dead goes elsewhere" {
   end = run_lines([one_customer, "at 0s break e2", "at 2s add zone east e3"])
-  expect end.route_of("a") == ["e1", "e3"]
+  expect route_of(end, "a") == ["e1", "e3"]
 }
 
 test "a server that's silent or has just crashed gets no new customers" (seed: u32) {
@@ -183,19 +150,13 @@ test "a server that's silent or has just crashed gets no new customers" (seed: u
     ],
     seed,
   )
-  expect end.route_of("a") == ["e3", "e4"] and end.notices()[2..] == [:presumed_dead(ServerId(0))]
-}
-
-// The customers who at some time had no working server.
-fn Simulation.victims(self) -> List<Text> {
-  @controller.customers
-    .filter(customer => @audit.outages[customer] > 0s)
-    .map(customer => @controller.fleet.customers[customer])
+  expect route_of(end, "a") == ["e3", "e4"]
+    and notices_of(end)[2..] == [:presumed_dead(ServerId(0))]
 }
 
 test "an attacker takes down its own servers, and leaves everyone else one" (seed: u32) {
   end = run_lines([twelve_servers, bad_network, "at 20s attack c"], seed)
-  expect end.victims() == ["c"]
+  expect victims_of(end) == ["c"]
 }
 
 test "a server that crashes again as soon as it's up is never taken for silent" (seed: u32) {
@@ -208,7 +169,7 @@ test "a newcomer gets its set beside an attacker, on a network with no delay" {
     one_customer,
     "delay 0s 0s\nat 1s add zone east e3\nat 10s attack a\nat 10s join b",
   ])
-  expect end.is_at_rest() and end.route_of("b").size == 2
+  expect is_at_rest(end) and route_of(end, "b").size == 2
 }
 
 // A fixed delay keeps the attack in step with the ticks, so it can't miss an order by luck.
@@ -220,17 +181,17 @@ test "every move finishes during an attack that never ends, whatever the delay" 
     "zone east e1 e2 e3 e4\nset-size 3\nmax-overlap 2\ncustomers a b\ndelay {delay}ms {delay}ms",
     "at 10s attack a\nat {start}s add zone east e5\nat {start}s {move}",
   ])
-  expect end.is_at_rest()
+  expect is_at_rest(end)
 }
 
 test "a server that's cut off is lost to its customers, like one that's down" {
   end = run_lines([one_customer, "at 10s cut e1\nat 20s break e2\nat 30s reconnect e1"])
-  expect end.audit.outages[end.customer("a")] == 10s
+  expect end.audit.outages[customer_named(end, "a")] == 10s
 }
 
 test "an outage ends soon after the attack does" {
   end = run_lines([one_customer, "delay 10ms 10ms", "at 10s attack a", "at 11s calm a"])
-  expect end.audit.outages[end.customer("a")] == 2s
+  expect end.audit.outages[customer_named(end, "a")] == 2s
 }
 
 // The names of the customers in the top tier of suspects.
@@ -248,11 +209,8 @@ test "the attacker is the prime suspect, until it stops" {
 
 test "a network that loses most messages makes nobody suspect" (seed: u32) {
   end = run_lines([twelve_servers, "loss 90%", "at 30s cut controller"], seed)
-  expect not end.notices().any(notice => notice is :suspects(_))
+  expect not notices_of(end).any(notice => notice is :suspects(_))
 }
-
-// There are only three pairs, so any two customers cover both servers of the third.
-const triangle = "zone east e1 e2 e3\nset-size 2\nmax-overlap 1\ncustomers a b c"
 
 test "a bystander whose servers two attackers cover is as suspect as they are" {
   end = run_lines([triangle, "at 10s attack a", "at 10s attack c"])
@@ -261,18 +219,10 @@ test "a bystander whose servers two attackers cover is as suspect as they are" {
 
 const room_for_one = "quarantine east qe\nquarantine west qw\nquarantine north qn"
 
-// Everyone who has been isolated at some time, in that order.
-fn Simulation.ever_isolated(self) -> List<Text> {
-  @notices().filter_map(notice => {
-    :moving(:isolate(_), customer, _) = notice else return none
-    @controller.fleet.customers[customer]
-  })
-}
-
 test "the attacker alone is isolated, and the ordinary servers recover" (seed: u32) {
   end = run_lines([twelve_servers, room_for_one, bad_network, "at 20s attack c", "until 2m"], seed)
-  expect end.ever_isolated() == ["c"] and end.route_of("c") == ["qe", "qw", "qn"]
-  expect end.is_at_rest() and end.victims() == ["c"]
+  expect ever_isolated(end) == ["c"] and route_of(end, "c") == ["qe", "qw", "qn"]
+  expect is_at_rest(end) and victims_of(end) == ["c"]
   expect end.servers.items[..12].all(server => server.is_up())
 }
 
@@ -281,10 +231,8 @@ test "an attacker is isolated even though one of its servers is dead" {
     "zone east e1 e2 e3\nquarantine east q1 q2 q3\nset-size 3\nmax-overlap 1\ncustomers a",
     "at 5s break e1\nat 5s attack a",
   ])
-  expect end.route_of("a") == ["q1", "q2", "q3"]
+  expect route_of(end, "a") == ["q1", "q2", "q3"]
 }
-
-const two_attackers = "at 10s attack a\nat 10s attack c"
 
 test "equal suspects are isolated together or not at all" {
   cramped = run_lines([triangle, "quarantine east q1 q2 q3 q4 q5", two_attackers])
@@ -298,7 +246,7 @@ test "equal suspects are isolated together or not at all" {
     two_attackers,
     "at 30s add quarantine east q6",
   ])
-  expect roomy.ever_isolated() == ["a", "b", "c"] and roomy.prime_suspects() == ["a", "c"]
+  expect ever_isolated(roomy) == ["a", "b", "c"] and roomy.prime_suspects() == ["a", "c"]
 }
 
 test "a steady attacker is isolated even though other suspects keep coming and going" {
@@ -312,7 +260,7 @@ test "a steady attacker is isolated even though other suspects keep coming and g
     lines.push("at {turn * 2}s attack b{turn % 6}\nat {turn * 2 + 1}s calm b{turn % 6}")
   }
 
-  expect run_lines([lines.join("\n")]).isolated().has("a")
+  expect isolated_now(run_lines([lines.join("\n")])).has("a")
 }
 
 test "a tie is isolated if it only fits with a member back on the servers it still holds" (
@@ -327,7 +275,7 @@ test "a tie is isolated if it only fits with a member back on the servers it sti
     ],
     seed,
   )
-  expect end.ever_isolated() == ["a", "a", "b", "c"] and end.controller.refusals.is_empty()
+  expect ever_isolated(end) == ["a", "a", "b", "c"] and end.controller.refusals.is_empty()
 }
 
 test "an isolated customer's server isn't shared, even within the overlap limit" {
@@ -336,8 +284,8 @@ test "an isolated customer's server isn't shared, even within the overlap limit"
     "at 5s attack a\nat 12s calm a\nat 12s attack b\nuntil 30s",
   ]
   end = run_lines(lines)
-  expect end.isolated() == ["a"]
-  expect end.controller.refusals.needs() == [:isolate([end.customer("b")])]
+  expect isolated_now(end) == ["a"]
+  expect end.controller.refusals.needs() == [:isolate([customer_named(end, "b")])]
 }
 
 test "a retired quarantine server isn't replaced by another isolated customer's" {
@@ -346,8 +294,8 @@ test "a retired quarantine server isn't replaced by another isolated customer's"
     "at 5s attack a\nat 20s add quarantine east q3 q4\nat 20s attack b",
     "at 30s calm b\nat 39s retire q1\nuntil 45s",
   ])
-  expect end.route_of("a") == ["q1", "q2"] and end.route_of("b") == ["q3", "q4"]
-  expect end.controller.refusals.needs() == [:replace(end.customer("a"), ServerId(4))]
+  expect route_of(end, "a") == ["q1", "q2"] and route_of(end, "b") == ["q3", "q4"]
+  expect end.controller.refusals.needs() == [:replace(customer_named(end, "a"), ServerId(4))]
 }
 
 test "a retired quarantine server is replaced from the quarantine pool" {
@@ -356,11 +304,7 @@ test "a retired quarantine server is replaced from the quarantine pool" {
     "quarantine east q1 q2\nat 5s attack a",
     "at 30s add zone east e3\nat 30s retire q1\nat 40s add quarantine east q3",
   ])
-  expect end.route_of("a") == ["q2", "q3"]
-}
-
-fn Simulation.isolated(self) -> List<Text> {
-  @controller.isolated.map((customer, _) => @controller.fleet.customers[customer]).sorted()
+  expect route_of(end, "a") == ["q2", "q3"]
 }
 
 test "quarantine tells a bystander from the attackers, and lets it go" (seed: u32) {
@@ -368,7 +312,8 @@ test "quarantine tells a bystander from the attackers, and lets it go" (seed: u3
     [triangle, "quarantine east q1 q2 q3 q4 q5 q6", bad_network, two_attackers, "until 3m"],
     seed,
   )
-  expect end.isolated() == ["a", "c"] and end.route_of("b").all(server => server.starts_with("e"))
+  expect isolated_now(end) == ["a", "c"]
+    and route_of(end, "b").all(server => server.starts_with("e"))
 }
 
 test "a customer who calms down is released, and its quarantine servers take the next attacker" {
@@ -380,7 +325,7 @@ test "a customer who calms down is released, and its quarantine servers take the
     "at 40s attack e",
     "until 2m",
   ])
-  expect end.ever_isolated() == ["c", "e"] and end.isolated() == ["e"] and end.is_at_rest()
+  expect ever_isolated(end) == ["c", "e"] and isolated_now(end) == ["e"] and is_at_rest(end)
 }
 
 test "an attacker isn't released while the controller can't hear its servers" {
@@ -391,7 +336,7 @@ test "an attacker isn't released while the controller can't hear its servers" {
     "at 30s cut q1",
     "at 30s cut q2",
   ])
-  expect end.isolated() == ["a"]
+  expect isolated_now(end) == ["a"]
 }
 
 test "a cleared customer stays in quarantine if there's no acceptable set outside it" {
@@ -402,8 +347,8 @@ test "a cleared customer stays in quarantine if there's no acceptable set outsid
     "at 30s calm a",
     "at 30s join b",
   ])
-  expect end.route_of("a") == ["q1", "q2"]
-  expect end.controller.refusals.needs() == [:release(end.customer("a"))]
+  expect route_of(end, "a") == ["q1", "q2"]
+  expect end.controller.refusals.needs() == [:release(customer_named(end, "a"))]
 }
 
 // The server that's left may be one that the scenario has cut off, so a neighbor can have an
@@ -424,13 +369,13 @@ fn expect_others_are_spared(text: Str, seed: Int) {
   end = watch(parse(text), seed, seen => {
     for customer in seen.controller.customers {
       route = seen.clients[customer].route.servers
-      expect customer == seen.customer("a")
+      expect customer == customer_named(seen, "a")
         or route.is_empty()
         or route.any(server => seen.servers[server].is_up())
     }
   })
 
-  expect end.ever_isolated().all(name => name == "a")
+  expect ever_isolated(end).all(name => name == "a")
 }
 
 test "an attacker does take out a neighbor whose other server is broken or cut off" {
@@ -439,7 +384,7 @@ test "an attacker does take out a neighbor whose other server is broken or cut o
     one_customer,
     "at 1s add zone east e3\nat 1s join b\nat 5s {fault} e3\nat 10s attack a",
   ])
-  expect end.victims() == ["a", "b"]
+  expect victims_of(end) == ["a", "b"]
 }
 
 // The audit checks the overlap and the routes all through these runs.
@@ -467,7 +412,7 @@ fn expect_needs_are_answered(end: Simulation) {
       continue
     }
 
-    expect end.has_settled(customer)
+    expect has_settled(end, customer)
     route = end.clients[customer].route.servers
     expect route.is_empty() == controller.refusals.has(:place(customer))
     expect controller.isolated.has(customer) == controller.refusals.has(:release(customer))
@@ -518,20 +463,15 @@ test "an outage is just the ticks in which none of a customer's servers could an
   }
 }
 
-// Whether the controller is saying that it can't replace one of this customer's servers.
-fn Simulation.is_stranded(self, customer: CustomerId) -> Bool {
-  @controller.refusals.latest.any((need, _) => need is :replace(whose, _) and whose == customer)
-}
-
 test "long after servers die, everyone is off them and outlasts an attack, or has been refused" (
   seed: u32,
 ) {
   before = run_lines([decay(seed), "until 90s"], seed)
   after = run_lines([decay(seed), "at 90s attack a\nuntil 110s"], seed)
   for customer in before.controller.customers {
-    if before.is_stranded(customer) { continue }
+    if is_stranded(before, customer) { continue }
     expect before.clients[customer].route.servers.all(server => before.is_working(server))
-    expect customer == after.customer("a")
+    expect customer == customer_named(after, "a")
       or after.audit.outages[customer] == before.audit.outages[customer]
   }
 }
@@ -540,17 +480,17 @@ test "an attacker who never stops is isolated or refused a move, whichever serve
   seed: u32,
 ) {
   end = run_lines([decay(seed), "at {seed % 60}s attack a\nuntil 2m"], seed)
-  attacker = end.customer("a")
-  expect end.ever_isolated().all(name => name == "a")
-  expect end.isolated() == ["a"]
-    or end.notices().has(:refused(:isolate([attacker]), :none_exists))
-    or end.is_stranded(attacker)
+  attacker = customer_named(end, "a")
+  expect ever_isolated(end).all(name => name == "a")
+  expect isolated_now(end) == ["a"]
+    or notices_of(end).has(:refused(:isolate([attacker]), :none_exists))
+    or is_stranded(end, attacker)
     or end.controller.refusals.has(:place(attacker))
 }
 
 test "two dead members are replaced one after the other, though neither confirms its drop" {
   end = run_lines([one_customer, "at 5s add zone east e3 e4", "at 5s break e1", "at 5s cut e2"])
-  expect end.route_of("a") == ["e3", "e4"] and end.controller.refusals.is_empty()
+  expect route_of(end, "a") == ["e3", "e4"] and end.controller.refusals.is_empty()
 }
 
 test "a dead quarantine server is replaced from the quarantine pool" {
@@ -559,7 +499,7 @@ test "a dead quarantine server is replaced from the quarantine pool" {
     "quarantine east q1 q2\nat 5s attack a",
     "at 20s add zone east e3\nat 20s add quarantine east q3\nat 20s break q1",
   ])
-  expect end.route_of("a") == ["q2", "q3"] and end.isolated() == ["a"]
+  expect route_of(end, "a") == ["q2", "q3"] and isolated_now(end) == ["a"]
 }
 
 test "a move carries on if the dead server comes back, which then takes new customers" {
@@ -568,7 +508,7 @@ test "a move carries on if the dead server comes back, which then takes new cust
     "at 5s add zone east e3\nat 5s cut e1\nat 30s cut a",
     "at 40s reconnect e1\nat 45s reconnect a\nat 50s join b",
   ])
-  expect end.route_of("a") == ["e2", "e3"] and end.route_of("b").has("e1") and end.is_at_rest()
+  expect route_of(end, "a") == ["e2", "e3"] and route_of(end, "b").has("e1") and is_at_rest(end)
 }
 
 test "a server that's presumed dead counts toward the overlap until it confirms the drop" {
@@ -578,11 +518,11 @@ test "a server that's presumed dead counts toward the overlap until it confirms 
     "at 1s add zone west w2\nat 1s join b\nat 5s add zone east e2\nat 10s cut e1",
   ]
   away = run_lines(lines)
-  expect away.route_of("a") == ["w1", "e2"] and away.route_of("b") == ["e1", "w2"]
-  expect away.is_stranded(away.customer("b"))
+  expect route_of(away, "a") == ["w1", "e2"] and route_of(away, "b") == ["e1", "w2"]
+  expect is_stranded(away, customer_named(away, "b"))
 
   back = run_lines([lines.join("\n"), "at 60s reconnect e1"])
-  expect back.is_at_rest() and back.controller.refusals.is_empty() and back.audit.peak_overlap == 1
+  expect is_at_rest(back) and back.controller.refusals.is_empty() and back.audit.peak_overlap == 1
 }
 
 test "a server that's being left accepts the customer, and counts, until it's told to drop it" {
@@ -591,11 +531,11 @@ test "a server that's being left accepts the customer, and counts, until it's to
     "set a e1 e2\nset b e3 e4\nleaving b e1",
   ]
   start = run_lines([lines.join("\n"), "until 0s"])
-  expect start.route_of("b") == ["e3", "e4"] and start.audit.peak_overlap == 1
-  expect start.servers[ServerId(0)].accepts(start.customer("b"))
+  expect route_of(start, "b") == ["e3", "e4"] and start.audit.peak_overlap == 1
+  expect start.servers[ServerId(0)].accepts(customer_named(start, "b"))
 
   end = run_lines(lines)
-  expect end.is_at_rest() and end.notices() == [:drained(end.customer("b"), ServerId(0))]
+  expect is_at_rest(end) and notices_of(end) == [:drained(customer_named(end, "b"), ServerId(0))]
 }
 
 test "a server that starts dead is replaced at once, gets nobody new, and isn't announced" (
@@ -607,9 +547,9 @@ test "a server that starts dead is replaced at once, gets nobody new, and isn't 
     entry.at == 0s and entry.what is :notice(:moving(:replace(_, _), _, _))
   })
 
-  expect not end.route_of("a").has("e1") and not end.route_of("b").has("e1")
-  expect not end.notices().any(notice => notice is :presumed_dead(_) | :back(_))
-  expect end.servers[ServerId(0)].accepts(end.customer("a"))
+  expect not route_of(end, "a").has("e1") and not route_of(end, "b").has("e1")
+  expect not notices_of(end).any(notice => notice is :presumed_dead(_) | :back(_))
+  expect end.servers[ServerId(0)].accepts(customer_named(end, "a"))
 }
 
 test "a move doesn't wait for a server that starts dead to confirm a drop" {
@@ -617,17 +557,18 @@ test "a move doesn't wait for a server that starts dead to confirm a drop" {
     "zone east e1 e2 e3\nset-size 1\nmax-overlap 0\ncustomers a",
     "set a e2\nleaving a e1\ndead e1\nat 0s retire e2\nuntil 1s",
   ])
-  expect end.route_of("a") == ["e3"]
+  expect route_of(end, "a") == ["e3"]
 }
 
 test "a server that starts dead can be repaired at 0 s, by an earlier line too" {
   end = run_lines([one_customer, "at 0s repair e1\nset a e1 e2\ndead e1"])
-  expect end.notices().has(:back(ServerId(0))) and end.controller.refusals.is_empty()
+  expect notices_of(end).has(:back(ServerId(0))) and end.controller.refusals.is_empty()
 }
 
 test "servers that start dead stay so, even if they're the whole fleet" {
   end = run_lines([one_customer, "set a e1 e2\ndead e1\ndead e2"])
-  expect end.controller.refusals.latest.size == 2 and end.audit.outages[end.customer("a")] == 1m
+  expect end.controller.refusals.latest.size == 2
+    and end.audit.outages[customer_named(end, "a")] == 1m
 }
 
 // The servers on the line that begins with these words, in alphabetical order.
@@ -647,7 +588,7 @@ test "a start that's accepted is used exactly as it's given" (seed: u32) {
   for customer: CustomerId, name in fleet.customers {
     set = servers_on_line(text, "set {name}")
     held = set + servers_on_line(text, "leaving {name}")
-    expect start.route_of(name).sorted() == set
+    expect route_of(start, name).sorted() == set
     expect start.controller.isolated.has(customer) == set.any(server => server.starts_with("q"))
     for server: ServerId, machine in fleet.servers {
       expect start.servers[server].accepts(customer) == held.has(machine.name)
@@ -664,29 +605,18 @@ test "a start that's accepted is used exactly as it's given" (seed: u32) {
   expect start.audit.peak_overlap == most_shared
 }
 
-// They share e1, and e2 is the only spare.
-const one_spare = """
-  zone east e1 e2
-  zone west w1 w2
-  set-size 2
-  max-overlap 1
-  customers a b
-  set a e1 w1
-  set b e1 w2
-  """
-
 test "a written-off server that's running, or comes back, accepts nobody who has left" (seed: u32) {
   fate = each("", "at 0s cut e1\nat 40s reconnect e1", "at 0s break e1\nat 40s repair e1")
   end = run_lines([one_spare, bad_network, fate, "at 2s write-off e1"], seed)
-  expect end.route_of("a") == ["e2", "w1"] and end.route_of("b") == ["e2", "w2"]
-  expect end.is_working(ServerId(0)) and end.is_at_rest() and end.audit.peak_overlap == 1
+  expect route_of(end, "a") == ["e2", "w1"] and route_of(end, "b") == ["e2", "w2"]
+  expect end.is_working(ServerId(0)) and is_at_rest(end) and end.audit.peak_overlap == 1
 }
 
 test "a written-off server serves those who can't move, and takes no newcomer" {
   end = run_lines([one_customer, "at 5s write-off e1\nat 6s join b"])
-  expect end.route_of("a") == ["e1", "e2"] and end.is_at_rest() and end.victims().is_empty()
+  expect route_of(end, "a") == ["e1", "e2"] and is_at_rest(end) and victims_of(end).is_empty()
   expect end.controller.refusals.needs()
-    == [:replace(end.customer("a"), ServerId(0)), :place(end.customer("b"))]
+    == [:replace(customer_named(end, "a"), ServerId(0)), :place(customer_named(end, "b"))]
 }
 
 test "a written-off server's earlier crash isn't held against those who stay on it" {
@@ -694,7 +624,7 @@ test "a written-off server's earlier crash isn't held against those who stay on 
     one_spare,
     "at 0s break e1\nat 0s cut b\nat 1s write-off e1\nat 2s repair e1\nuntil 5s",
   ])
-  expect end.route_of("b") == ["e1", "w2"]
+  expect route_of(end, "b") == ["e1", "w2"]
   expect end.controller.monitor.health(end.now, ServerId(0)) is :unknown
 }
 
@@ -716,14 +646,14 @@ const crashed_on_the_way_out = """
   """
 
 test "a write-off doesn't let an attacker take down all of a neighbor's servers" (seed: u32) {
-  expect run_lines([crashed_on_the_way_out], seed).victims() == ["a"]
+  expect victims_of(run_lines([crashed_on_the_way_out], seed)) == ["a"]
 }
 
 // When a leaves w1, which it has down from 3.01 s to 5.25 s. It switches at 3.27 s.
 fn attacker_leaves_at(events: Str) -> Duration? {
   end = run_lines([crashed_on_the_way_out, "delay 10ms 10ms", events])
   end.timeline.first_where(
-    entry => entry.what == :notice(:drained(end.customer("a"), ServerId(2)))
+    entry => entry.what == :notice(:drained(customer_named(end, "a"), ServerId(2)))
   )?.at
 }
 
@@ -737,21 +667,21 @@ test attacker_leaves_at {
 
 test "a written-off server isn't asked to drop the customer who has it down" {
   end = run_lines([crashed_on_the_way_out.replace("until 8s", "until 5s")])
-  expect end.controller.ledger.placement(end.customer("a")).is_draining(ServerId(2))
+  expect end.controller.ledger.placement(customer_named(end, "a")).is_draining(ServerId(2))
   expect end.controller.unconfirmed().is_empty()
 }
 
 test "a bystander leaves a written-off server that an attacker has down" {
   end = run_lines([one_spare, "at 7s attack b\nat 7s write-off e1\nuntil 8s"])
-  expect end.servers[ServerId(0)].crashed_by == end.customer("b")
-  expect end.notices().has(:drained(end.customer("a"), ServerId(0)))
+  expect end.servers[ServerId(0)].crashed_by == customer_named(end, "b")
+  expect notices_of(end).has(:drained(customer_named(end, "a"), ServerId(0)))
 }
 
 // Late requests could otherwise crash it, and that would be held against those who are still on it.
 test "nobody can crash a written-off server after leaving it" {
   var end = run_lines([one_spare, "at 0s cut b\nat 1s write-off e1\nuntil 2s"])
-  end.deliver(:destructive_request(end.customer("a"), ServerId(0)))
-  expect end.route_of("b") == ["e1", "w2"] and end.servers[ServerId(0)].is_up()
+  end.deliver(:destructive_request(customer_named(end, "a"), ServerId(0)))
+  expect route_of(end, "b") == ["e1", "w2"] and end.servers[ServerId(0)].is_up()
 }
 
 test "an attacker stops waiting for a written-off server once nobody else needs it" {
@@ -759,8 +689,8 @@ test "an attacker stops waiting for a written-off server once nobody else needs 
     one_spare,
     "delay 10ms 10ms\nat 0s add zone east e3\nat 3s attack a\nat 3s write-off e1\nuntil 3600ms",
   ])
-  expect end.servers[ServerId(0)].crashed_by == end.customer("a")
-  expect end.is_at_rest()
+  expect end.servers[ServerId(0)].crashed_by == customer_named(end, "a")
+  expect is_at_rest(end)
 }
 
 test "whatever is written off, a lone attacker leaves the others a server up, and none is isolated" (
@@ -802,7 +732,7 @@ test "nobody is kept on a defunct server because the room went to a less pressin
 
   // These are the records as they'd be if nobody had moved but to get off a lost server.
   var ledger = copy scenario.start.ledger, rescued = Set<CustomerId>()
-  for notice in end.notices() {
+  for notice in notices_of(end) {
     if notice is :moving(:replace(_, server), customer, set) and lost.has(server) {
       expect ledger.try_move(customer, set)
       rescued.add(customer)
@@ -843,9 +773,9 @@ test "calling off an isolation ends it for that customer alone, even in a tie" {
     "zone east e1 e2\nquarantine east q1 q2\nset-size 1\nmax-overlap 0\ncustomers a b",
     "at 10s attack a\nat 10s attack b\nat 15s break q1\nuntil 46s",
   ])
-  expect end.ever_isolated() == ["a", "b"] and end.isolated().size == 1
+  expect ever_isolated(end) == ["a", "b"] and isolated_now(end).size == 1
   for name in ["a", "b"] {
-    expect end.route_of(name)[0].starts_with("e") != end.isolated().has(name)
+    expect route_of(end, name)[0].starts_with("e") != isolated_now(end).has(name)
   }
 }
 
@@ -854,8 +784,8 @@ test "a move is called off even to a set that's dead, which is then replaced as 
     "zone east e1 e2\nzone west w1\nset-size 1\nmax-overlap 0\ncustomers a b\nset a e1\nset b w1",
     "dead e1\nat 0s break e2\nat 40s add zone east e3",
   ])
-  expect end.notices().has(:called_off(end.customer("a"), [ServerId(0)]))
-  expect end.route_of("a") == ["e3"] and end.controller.refusals.is_empty()
+  expect notices_of(end).has(:called_off(customer_named(end, "a"), [ServerId(0)]))
+  expect route_of(end, "a") == ["e3"] and end.controller.refusals.is_empty()
 }
 
 // This goes by the timeline and the clients. The 5 s allow for a review for each member of a set,
@@ -883,9 +813,10 @@ test "a first set isn't called off, even to an earlier one that its client never
     "zone east e1\nset-size 1\nmax-overlap 0\ncustomers a\nat 0s cut a\nat 2s add zone east e2",
     "at 10s break e1\nat 10s retire e1\nat 20s break e2\nat 20s retire e2",
   ])
-  expect end.controller.ledger.placement(end.customer("a")).older_routes == [[ServerId(0)]]
-  expect end.notices().last() == :refused(:replace(end.customer("a"), ServerId(1)), :none_exists)
-  expect not end.notices().any(notice => notice is :called_off(_, _))
+  expect end.controller.ledger.placement(customer_named(end, "a")).older_routes == [[ServerId(0)]]
+  expect notices_of(end).last()
+    == :refused(:replace(customer_named(end, "a"), ServerId(1)), :none_exists)
+  expect not notices_of(end).any(notice => notice is :called_off(_, _))
 }
 
 test "a move isn't called off while one of its defunct servers can still be replaced" {
@@ -894,7 +825,7 @@ test "a move isn't called off while one of its defunct servers can still be repl
     "quarantine east q1 q2\nat 10s attack a\nat 15s cut a\nat 18s add quarantine east q3",
     "at 20s write-off q1\nat 20s write-off q2\nuntil 22s",
   ])
-  customer = end.customer("a")
+  customer = customer_named(end, "a")
   expect end.timeline.last_items(3) == [
     Entry {
       at: 20s,
@@ -917,7 +848,7 @@ test "a move to a written-off server stands only if it's asked for before, and c
     "at 10s retire e1",
     events,
   ])
-  expect end.route_of("a") == [route] and end.is_at_rest()
+  expect route_of(end, "a") == [route] and is_at_rest(end)
 }
 
 // The client hears of its first set, but is cut off before it can confirm.
@@ -930,13 +861,13 @@ test "a refusal names the dead server of a client whose first set was never conf
     "at 1s break e1\nat 30s break e2\nat 40s reconnect a",
   ]
   stuck = run_lines(lines)
-  customer = stuck.customer("a")
-  expect stuck.route_of("a") == ["e1"]
+  customer = customer_named(stuck, "a")
+  expect route_of(stuck, "a") == ["e1"]
   expect stuck.controller.refusals.needs()
     == [:replace(customer, ServerId(1)), :replace(customer, ServerId(0))]
 
   freed = run_lines([lines.join("\n"), "at 2m add zone east e3"])
-  expect freed.route_of("a") == ["e3"] and freed.controller.refusals.is_empty()
+  expect route_of(freed, "a") == ["e3"] and freed.controller.refusals.is_empty()
 }
 
 // Servers are lost in waves, each just as the last wave's are presumed dead and replaced.
@@ -958,7 +889,7 @@ test "a refusal names each dead server in use, whatever becomes of an unconfirme
   }
 
   end = run_lines([lines.join("\n")], seed)
-  customer = end.customer("a")
+  customer = customer_named(end, "a")
   for server in end.clients[customer].route.servers {
     expect end.is_working(server) or end.controller.refusals.has(:replace(customer, server))
   }
@@ -973,8 +904,8 @@ test "one search that gives up doesn't turn away the next newcomer" {
 
   lines.push("customers {List.filled_by(100, index => "c{index + 1}").join(" ")}")
   end = run_lines([lines.join("\n")])
-  expect end.notices().first_where(notice => notice is :refused(_, _))
-    == :refused(:place(end.customer("c59")), :gave_up)
+  expect notices_of(end).first_where(notice => notice is :refused(_, _))
+    == :refused(:place(customer_named(end, "c59")), :gave_up)
   expect end.controller.customers[59..].any(customer => {
     not end.clients[customer].route.servers.is_empty()
   })
