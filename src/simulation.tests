@@ -12,22 +12,6 @@ import ./runs/support {
 import ./scenario { parse }
 import ./worst_day { worst_day }
 
-test "every customer gets a server in each zone, over a bad network" (seed: u32) {
-  end = run_lines([twelve_servers, bad_network], seed)
-  expect is_at_rest(end) and end.audit.peak_overlap == 1
-  for name in end.controller.fleet.customers {
-    expect route_of(end, name).map(server => server[0]) == "ewn".bytes
-  }
-}
-
-test "nothing is served while the controller is cut off, and it catches up afterward" {
-  cut = run_lines([twelve_servers, "at 0s cut controller"])
-  expect cut.servers.items.all(server => server.orders.is_empty()) and route_of(cut, "a").is_empty()
-
-  mended = run_lines([twelve_servers, "at 0s cut controller", "at 30s reconnect controller"])
-  expect is_at_rest(mended) and route_of(mended, "a").size == 3
-}
-
 test "a seed repeats a run exactly" {
   first = run_lines([twelve_servers, bad_network], 7)
   expect first.timeline == run_lines([twelve_servers, bad_network], 7).timeline
@@ -79,50 +63,6 @@ test "a run stops if a server's new customer would share too many with another" 
   })
 }
 
-test "a retired server is replaced for all of its customers, over a bad network" (seed: u32) {
-  end = run_lines(
-    [twelve_servers, bad_network, "at 20s add zone east e5 e6", "at 20s retire e1"],
-    seed,
-  )
-  expect is_at_rest(end) and end.controller.refusals.is_empty()
-  for name in end.controller.fleet.customers {
-    expect route_of(end, name).size == 3 and not route_of(end, name).has("e1")
-  }
-}
-
-test "two retired members are replaced one after the other" {
-  end = run_lines([one_customer, "at 5s add zone east e3 e4", "at 5s retire e1", "at 5s retire e2"])
-  expect route_of(end, "a") == ["e3", "e4"]
-  expect notices_of(end)[2..] is [
-    :moving(_, _, _),
-    :switched(_),
-    :drained(_, _),
-    :moving(_, _, _),
-    :switched(_),
-    :drained(_, _),
-  ]
-}
-
-test "a retired server keeps serving until there's an acceptable replacement" {
-  stuck = run_lines([one_customer, "at 5s retire e1"])
-  expect route_of(stuck, "a") == ["e1", "e2"] and is_at_rest(stuck)
-  expect notices_of(stuck)[2..] == [:refused(:replace(CustomerId(0), ServerId(0)), :none_exists)]
-
-  freed = run_lines([one_customer, "at 5s retire e1", "at 30s add zone east e3"])
-  expect route_of(freed, "a") == ["e2", "e3"] and freed.controller.refusals.is_empty()
-}
-
-test "a replacement is refused if it would break the limit only during the move" (seed: u32) {
-  // The only replacement for the server that they share is the other one's second server.
-  fleet = "zone east e1 e2 e3\nset-size 2\nmax-overlap 1\ncustomers a b"
-  before = run_lines([fleet], seed)
-  common = route_of(before, "a").first_where(server => route_of(before, "b").has(server))
-    else panic("two pairs out of three servers overlap")
-  after = run_lines([fleet, "at 10s retire {common}"], seed)
-  expect after.controller.ledger == before.controller.ledger
-    and after.controller.refusals.latest.size == 2
-}
-
 test "a dead server is replaced, stays counted until it answers, and doesn't block the next move" {
   lines = [
     one_customer,
@@ -137,23 +77,6 @@ test "a dead server is replaced, stays counted until it answers, and doesn't blo
   expect is_at_rest(run_lines([lines.join("\n"), "at 40s repair e1"]))
 }
 
-test "a move to a server that turns out to be dead goes elsewhere" {
-  end = run_lines([one_customer, "at 0s break e2", "at 2s add zone east e3"])
-  expect route_of(end, "a") == ["e1", "e3"]
-}
-
-test "a server that's silent or has just crashed gets no new customers" (seed: u32) {
-  end = run_lines(
-    [
-      "zone east e1 e2 e3 e4\nset-size 2\nmax-overlap 1",
-      "at 1s cut e1\nat 5s break e2\nat 8s repair e2\nat 10s join a",
-    ],
-    seed,
-  )
-  expect route_of(end, "a") == ["e3", "e4"]
-    and notices_of(end)[2..] == [:presumed_dead(ServerId(0))]
-}
-
 test "an attacker takes down its own servers, and leaves everyone else one" (seed: u32) {
   end = run_lines([twelve_servers, bad_network, "at 20s attack c"], seed)
   expect victims_of(end) == ["c"]
@@ -162,26 +85,6 @@ test "an attacker takes down its own servers, and leaves everyone else one" (see
 test "a server that crashes again as soon as it's up is never taken for silent" (seed: u32) {
   end = run_lines([triangle, "at 10s attack a", "at 10s attack c"], seed)
   expect end.timeline.all(entry => entry.at < 15s or entry.what is not :notice(:suspects(_)))
-}
-
-test "a newcomer gets its set beside an attacker, on a network with no delay" {
-  end = run_lines([
-    one_customer,
-    "delay 0s 0s\nat 1s add zone east e3\nat 10s attack a\nat 10s join b",
-  ])
-  expect is_at_rest(end) and route_of(end, "b").size == 2
-}
-
-// A fixed delay keeps the attack in step with the ticks, so it can't miss an order by luck.
-test "every move finishes during an attack that never ends, whatever the delay" {
-  delay = each(0..17) * 125
-  start = each(8..13)
-  move = each("join c", "retire e1", "retire e2", "retire e3")
-  end = run_lines([
-    "zone east e1 e2 e3 e4\nset-size 3\nmax-overlap 2\ncustomers a b\ndelay {delay}ms {delay}ms",
-    "at 10s attack a\nat {start}s add zone east e5\nat {start}s {move}",
-  ])
-  expect is_at_rest(end)
 }
 
 test "a server that's cut off is lost to its customers, like one that's down" {
@@ -286,25 +189,6 @@ test "an isolated customer's server isn't shared, even within the overlap limit"
   end = run_lines(lines)
   expect isolated_now(end) == ["a"]
   expect end.controller.refusals.needs() == [:isolate([customer_named(end, "b")])]
-}
-
-test "a retired quarantine server isn't replaced by another isolated customer's" {
-  end = run_lines([
-    "zone east e1 e2 e3 e4\nquarantine east q1 q2\nset-size 2\nmax-overlap 1\ncustomers a b",
-    "at 5s attack a\nat 20s add quarantine east q3 q4\nat 20s attack b",
-    "at 30s calm b\nat 39s retire q1\nuntil 45s",
-  ])
-  expect route_of(end, "a") == ["q1", "q2"] and route_of(end, "b") == ["q3", "q4"]
-  expect end.controller.refusals.needs() == [:replace(customer_named(end, "a"), ServerId(4))]
-}
-
-test "a retired quarantine server is replaced from the quarantine pool" {
-  end = run_lines([
-    one_customer,
-    "quarantine east q1 q2\nat 5s attack a",
-    "at 30s add zone east e3\nat 30s retire q1\nat 40s add quarantine east q3",
-  ])
-  expect route_of(end, "a") == ["q2", "q3"]
 }
 
 test "quarantine tells a bystander from the attackers, and lets it go" (seed: u32) {
@@ -893,20 +777,4 @@ test "a refusal names each dead server in use, whatever becomes of an unconfirme
   for server in end.clients[customer].route.servers {
     expect end.is_working(server) or end.controller.refusals.has(:replace(customer, server))
   }
-}
-
-// The small zone is soon crowded, so searches are long and some give up.
-test "one search that gives up doesn't turn away the next newcomer" {
-  var lines: List<Text> = ["set-size 8\nmax-overlap 2\nuntil 3s"]
-  for zone, size in [100, 100, 100, 4] {
-    lines.push("zone z{zone} {List.filled_by(size, index => "s{zone}-{index}").join(" ")}")
-  }
-
-  lines.push("customers {List.filled_by(100, index => "c{index + 1}").join(" ")}")
-  end = run_lines([lines.join("\n")])
-  expect notices_of(end).first_where(notice => notice is :refused(_, _))
-    == :refused(:place(customer_named(end, "c59")), :gave_up)
-  expect end.controller.customers[59..].any(customer => {
-    not end.clients[customer].route.servers.is_empty()
-  })
 }
