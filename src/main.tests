@@ -1563,104 +1563,6 @@ test "a first set that's held up is refused for the dead server that its client 
   expect_report(input, stdout, exit_code: 1)
 }
 
-test "a tie that doesn't fit in quarantine is refused whole, and stays suspect" with scenarios {
-  input = """
-    zone z s1 s2 s3
-    quarantine z q1 q2 q3 q4 q5
-    customers a b c
-    set a s1 s2
-    set b s2 s3
-    set c s1 s3
-    set-size 2
-    max-overlap 1
-    delay 10ms 10ms
-    at 1s attack a
-    at 1s attack c
-    at 2s calm a
-    at 2s calm c
-    until 9s
-    """
-  stdout = """
-    Timeline
-      1.00s  * a starts sending destructive traffic
-      1.00s  * c starts sending destructive traffic
-      2.00s  * a stops sending destructive traffic
-      2.00s  * c stops sending destructive traffic
-      4.00s  a, b, c are equally suspect, with 2 failing servers each
-      7.00s  can't isolate a, b, c: there is no acceptable set, so nothing changes
-
-    Sets at 9.00s
-      a  s1 s2
-      b  s2 s3
-      c  s1 s3
-
-    Still suspect
-      a, b, c are equally suspect, with 2 failing servers each
-
-    Still refused
-      can't isolate a, b, c: there is no acceptable set, so nothing changes
-
-    Worst days
-      a would take down s1 s2, affecting 2 customers
-        left with NO healthy server: b (loses s2), c (loses s1)
-      b would take down s2 s3, affecting 2 customers
-        left with NO healthy server: a (loses s2), c (loses s3)
-      c would take down s1 s3, affecting 2 customers
-        left with NO healthy server: a (loses s1), b (loses s3)
-
-    Summary
-      Most servers that two customers ever shared: 1 (the limit is 1)
-      Lost every server: a for 2.00s, b for 2.00s, c for 2.00s
-      Messages: 268 sent, 0 lost, 0 duplicated
-
-    """
-  expect_report(input, stdout, exit_code: 1)
-}
-
-test "a neighbor with a silent server is suspect too, but less so" with scenarios {
-  input = """
-    zone z s1 s2 s3
-    customers a b
-    set a s1 s2
-    set b s2 s3
-    set-size 2
-    max-overlap 1
-    delay 10ms 10ms
-    at 0s cut s3
-    at 5s attack a
-    at 6s calm a
-    until 10s
-    """
-  stdout = """
-    Timeline
-      0.00s  * s3 is cut off
-      5.00s  * a starts sending destructive traffic
-      6.00s  * a stops sending destructive traffic
-      8.00s  a is suspect, with 2 failing servers; less so, b is suspect, with 1 failing server
-
-    Sets at 10.00s
-      a  s1 s2
-      b  s2 s3
-
-    Still suspect
-      a is suspect, with 2 failing servers
-      b is suspect, with 1 failing server
-
-    Worst days
-      a would take down s1 s2, affecting 1 customer
-        left with NO healthy server: b (loses s2)
-      b would take down s2 s3, affecting 1 customer
-        left with NO healthy server: a (loses s2)
-
-    Summary
-      Most servers that two customers ever shared: 1 (the limit is 1)
-      Lost every server: a for 2.00s, b for 2.00s
-      Messages: 106 sent, 40 lost, 0 duplicated
-
-    """
-  expect_report(input, stdout, exit_code: 0)
-}
-
 test "the exit code is 0 when every server has died, and only the summary shows it" with scenarios {
   input = """
     zone z s1 s2

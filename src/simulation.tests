@@ -26,11 +26,6 @@ test "the seed decides both the controller's choices and the network's" {
   expect run_lines(forced, 7).network.totals != run_lines(forced, 8).network.totals
 }
 
-test "an attacker who is cut off crashes nothing" {
-  end = run_lines([one_customer, "at 5s cut a", "at 5s attack a"])
-  expect victims_of(end).is_empty() and notices_of(end).size == 2
-}
-
 // Delivers an order that the controller never gave, and goes on for one more tick.
 fn Simulation.forge_order(edit self, server: ServerId, customer: CustomerId, accept: Bool) {
   @deliver(:order(server, Order { customer, version: 99, accept }))
@@ -77,164 +72,6 @@ test "a dead server is replaced, stays counted until it answers, and doesn't blo
   expect is_at_rest(run_lines([lines.join("\n"), "at 40s repair e1"]))
 }
 
-test "an attacker takes down its own servers, and leaves everyone else one" (seed: u32) {
-  end = run_lines([twelve_servers, bad_network, "at 20s attack c"], seed)
-  expect victims_of(end) == ["c"]
-}
-
-test "a server that crashes again as soon as it's up is never taken for silent" (seed: u32) {
-  end = run_lines([triangle, "at 10s attack a", "at 10s attack c"], seed)
-  expect end.timeline.all(entry => entry.at < 15s or entry.what is not :notice(:suspects(_)))
-}
-
-test "a server that's cut off is lost to its customers, like one that's down" {
-  end = run_lines([one_customer, "at 10s cut e1\nat 20s break e2\nat 30s reconnect e1"])
-  expect end.audit.outages[customer_named(end, "a")] == 10s
-}
-
-test "an outage ends soon after the attack does" {
-  end = run_lines([one_customer, "delay 10ms 10ms", "at 10s attack a", "at 11s calm a"])
-  expect end.audit.outages[customer_named(end, "a")] == 2s
-}
-
-// The names of the customers in the top tier of suspects.
-fn Simulation.prime_suspects(self) -> List<Text> {
-  tier = @controller.suspects.first() else return []
-  tier.customers.map(customer => @controller.fleet.customers[customer])
-}
-
-test "the attacker is the prime suspect, until it stops" {
-  expect run_lines([twelve_servers, bad_network, "at 20s attack c"]).prime_suspects() == ["c"]
-  expect run_lines([twelve_servers, bad_network, "at 20s attack c", "at 40s calm c"])
-      .prime_suspects()
-    == []
-}
-
-test "a network that loses most messages makes nobody suspect" (seed: u32) {
-  end = run_lines([twelve_servers, "loss 90%", "at 30s cut controller"], seed)
-  expect not notices_of(end).any(notice => notice is :suspects(_))
-}
-
-test "a bystander whose servers two attackers cover is as suspect as they are" {
-  end = run_lines([triangle, "at 10s attack a", "at 10s attack c"])
-  expect end.prime_suspects() == ["a", "b", "c"]
-}
-
-const room_for_one = "quarantine east qe\nquarantine west qw\nquarantine north qn"
-
-test "the attacker alone is isolated, and the ordinary servers recover" (seed: u32) {
-  end = run_lines([twelve_servers, room_for_one, bad_network, "at 20s attack c", "until 2m"], seed)
-  expect ever_isolated(end) == ["c"] and route_of(end, "c") == ["qe", "qw", "qn"]
-  expect is_at_rest(end) and victims_of(end) == ["c"]
-  expect end.servers.items[..12].all(server => server.is_up())
-}
-
-test "an attacker is isolated even though one of its servers is dead" {
-  end = run_lines([
-    "zone east e1 e2 e3\nquarantine east q1 q2 q3\nset-size 3\nmax-overlap 1\ncustomers a",
-    "at 5s break e1\nat 5s attack a",
-  ])
-  expect route_of(end, "a") == ["q1", "q2", "q3"]
-}
-
-test "equal suspects are isolated together or not at all" {
-  cramped = run_lines([triangle, "quarantine east q1 q2 q3 q4 q5", two_attackers])
-  expect cramped.controller.ledger
-    == run_lines([triangle, "quarantine east q1 q2 q3 q4 q5"]).controller.ledger
-  expect cramped.controller.refusals.needs() is [:isolate(customers)] and customers.size == 3
-
-  roomy = run_lines([
-    triangle,
-    "quarantine east q1 q2 q3 q4 q5",
-    two_attackers,
-    "at 30s add quarantine east q6",
-  ])
-  expect ever_isolated(roomy) == ["a", "b", "c"] and roomy.prime_suspects() == ["a", "c"]
-}
-
-test "a steady attacker is isolated even though other suspects keep coming and going" {
-  var lines: List<Text> = [
-    "zone east e1 e2 e3 e4 e5 e6 e7\nset-size 1\nmax-overlap 0\ncustomers a b0 b1 b2 b3 b4 b5",
-    "at 20s attack a\nat 30s add quarantine east q1 q2 q3 q4 q5 q6 q7\nuntil 2m",
-  ]
-
-  // The others take turns to attack for a second, so one of them is cleared every two seconds.
-  for turn in 1..60 {
-    lines.push("at {turn * 2}s attack b{turn % 6}\nat {turn * 2 + 1}s calm b{turn % 6}")
-  }
-
-  expect isolated_now(run_lines([lines.join("\n")])).has("a")
-}
-
-test "a tie is isolated if it only fits with a member back on the servers it still holds" (
-  seed: u32,
-) {
-  // A's client is cut off as it's released, so its quarantine servers can't go to anyone else.
-  end = run_lines(
-    [
-      triangle,
-      "quarantine east q1 q2 q3 q4 q5 q6",
-      "at 5s attack a\nat 12s calm a\nat 25s cut a\nat 50s attack b\nat 50s attack c\nuntil 60s",
-    ],
-    seed,
-  )
-  expect ever_isolated(end) == ["a", "a", "b", "c"] and end.controller.refusals.is_empty()
-}
-
-test "an isolated customer's server isn't shared, even within the overlap limit" {
-  lines = [
-    "zone east e1 e2 e3 e4\nquarantine east q1 q2 q3\nset-size 2\nmax-overlap 1\ncustomers a b",
-    "at 5s attack a\nat 12s calm a\nat 12s attack b\nuntil 30s",
-  ]
-  end = run_lines(lines)
-  expect isolated_now(end) == ["a"]
-  expect end.controller.refusals.needs() == [:isolate([customer_named(end, "b")])]
-}
-
-test "quarantine tells a bystander from the attackers, and lets it go" (seed: u32) {
-  end = run_lines(
-    [triangle, "quarantine east q1 q2 q3 q4 q5 q6", bad_network, two_attackers, "until 3m"],
-    seed,
-  )
-  expect isolated_now(end) == ["a", "c"]
-    and route_of(end, "b").all(server => server.starts_with("e"))
-}
-
-test "a customer who calms down is released, and its quarantine servers take the next attacker" {
-  end = run_lines([
-    twelve_servers,
-    room_for_one,
-    "at 5s attack c",
-    "at 30s calm c",
-    "at 40s attack e",
-    "until 2m",
-  ])
-  expect ever_isolated(end) == ["c", "e"] and isolated_now(end) == ["e"] and is_at_rest(end)
-}
-
-test "an attacker isn't released while the controller can't hear its servers" {
-  end = run_lines([
-    one_customer,
-    "quarantine east q1 q2",
-    "at 5s attack a",
-    "at 30s cut q1",
-    "at 30s cut q2",
-  ])
-  expect isolated_now(end) == ["a"]
-}
-
-test "a cleared customer stays in quarantine if there's no acceptable set outside it" {
-  end = run_lines([
-    one_customer,
-    "quarantine east q1 q2",
-    "at 5s attack a",
-    "at 30s calm a",
-    "at 30s join b",
-  ])
-  expect route_of(end, "a") == ["q1", "q2"]
-  expect end.controller.refusals.needs() == [:release(customer_named(end, "a"))]
-}
-
 // The server that's left may be one that the scenario has cut off, so a neighbor can have an
 // outage.
 test "in any turmoil, a lone attacker leaves the others a server up, and none is isolated" (
@@ -260,15 +97,6 @@ fn expect_others_are_spared(text: Str, seed: Int) {
   })
 
   expect ever_isolated(end).all(name => name == "a")
-}
-
-test "an attacker does take out a neighbor whose other server is broken or cut off" {
-  fault = each("break", "cut")
-  end = run_lines([
-    one_customer,
-    "at 1s add zone east e3\nat 1s join b\nat 5s {fault} e3\nat 10s attack a",
-  ])
-  expect victims_of(end) == ["a", "b"]
 }
 
 // The audit checks the overlap and the routes all through these runs.

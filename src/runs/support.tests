@@ -71,6 +71,12 @@ pub fn victims_of(run: Simulation) -> List<Text> {
     .map(customer => run.controller.fleet.customers[customer])
 }
 
+// The names of the customers in the top tier of suspects.
+pub fn prime_suspects_of(run: Simulation) -> List<Text> {
+  tier = run.controller.suspects.first() else return []
+  tier.customers.map(customer => run.controller.fleet.customers[customer])
+}
+
 pub fn isolated_now(run: Simulation) -> List<Text> {
   run.controller.isolated.map((customer, _) => run.controller.fleet.customers[customer]).sorted()
 }
