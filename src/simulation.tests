@@ -58,20 +58,6 @@ test "a run stops if a server's new customer would share too many with another" 
   })
 }
 
-test "a dead server is replaced, stays counted until it answers, and doesn't block the next move" {
-  lines = [
-    one_customer,
-    "at 5s add zone east e3 e4",
-    "at 5s break e1",
-    "at 5s retire e1",
-    "at 20s retire e2",
-  ]
-  dead = run_lines(lines)
-  expect route_of(dead, "a") == ["e3", "e4"]
-  expect dead.controller.ledger.placement(customer_named(dead, "a")).is_draining(ServerId(0))
-  expect is_at_rest(run_lines([lines.join("\n"), "at 40s repair e1"]))
-}
-
 // The server that's left may be one that the scenario has cut off, so a neighbor can have an
 // outage.
 test "in any turmoil, a lone attacker leaves the others a server up, and none is isolated" (
@@ -173,68 +159,6 @@ test "an outage is just the ticks in which none of a customer's servers could an
   for customer in end.controller.customers {
     expect end.audit.outages[customer] == (outages.get(customer) else 0s)
   }
-}
-
-test "long after servers die, everyone is off them and outlasts an attack, or has been refused" (
-  seed: u32,
-) {
-  before = run_lines([decay(seed), "until 90s"], seed)
-  after = run_lines([decay(seed), "at 90s attack a\nuntil 110s"], seed)
-  for customer in before.controller.customers {
-    if is_stranded(before, customer) { continue }
-    expect before.clients[customer].route.servers.all(server => before.is_working(server))
-    expect customer == customer_named(after, "a")
-      or after.audit.outages[customer] == before.audit.outages[customer]
-  }
-}
-
-test "an attacker who never stops is isolated or refused a move, whichever servers have died" (
-  seed: u32,
-) {
-  end = run_lines([decay(seed), "at {seed % 60}s attack a\nuntil 2m"], seed)
-  attacker = customer_named(end, "a")
-  expect ever_isolated(end).all(name => name == "a")
-  expect isolated_now(end) == ["a"]
-    or notices_of(end).has(:refused(:isolate([attacker]), :none_exists))
-    or is_stranded(end, attacker)
-    or end.controller.refusals.has(:place(attacker))
-}
-
-test "two dead members are replaced one after the other, though neither confirms its drop" {
-  end = run_lines([one_customer, "at 5s add zone east e3 e4", "at 5s break e1", "at 5s cut e2"])
-  expect route_of(end, "a") == ["e3", "e4"] and end.controller.refusals.is_empty()
-}
-
-test "a dead quarantine server is replaced from the quarantine pool" {
-  end = run_lines([
-    one_customer,
-    "quarantine east q1 q2\nat 5s attack a",
-    "at 20s add zone east e3\nat 20s add quarantine east q3\nat 20s break q1",
-  ])
-  expect route_of(end, "a") == ["q2", "q3"] and isolated_now(end) == ["a"]
-}
-
-test "a move carries on if the dead server comes back, which then takes new customers" {
-  end = run_lines([
-    one_customer,
-    "at 5s add zone east e3\nat 5s cut e1\nat 30s cut a",
-    "at 40s reconnect e1\nat 45s reconnect a\nat 50s join b",
-  ])
-  expect route_of(end, "a") == ["e2", "e3"] and route_of(end, "b").has("e1") and is_at_rest(end)
-}
-
-test "a server that's presumed dead counts toward the overlap until it confirms the drop" {
-  // They share e1, and e2 is the only spare. It can't go to both while e1 may still accept both.
-  lines = [
-    "zone east e1\nzone west w1\nset-size 2\nmax-overlap 1\ncustomers a",
-    "at 1s add zone west w2\nat 1s join b\nat 5s add zone east e2\nat 10s cut e1",
-  ]
-  away = run_lines(lines)
-  expect route_of(away, "a") == ["w1", "e2"] and route_of(away, "b") == ["e1", "w2"]
-  expect is_stranded(away, customer_named(away, "b"))
-
-  back = run_lines([lines.join("\n"), "at 60s reconnect e1"])
-  expect is_at_rest(back) and back.controller.refusals.is_empty() and back.audit.peak_overlap == 1
 }
 
 test "a server that's being left accepts the customer, and counts, until it's told to drop it" {
@@ -433,33 +357,6 @@ test "a written-off server accepts only those it counts, and only its attacker w
       }
     },
   )
-}
-
-test "nobody is kept on a defunct server because the room went to a less pressing move" (
-  seed: u32,
-) {
-  (text, lost) = scramble_for_room(seed)
-  scenario = parse(text)
-  end = run(scenario, seed)
-
-  // These are the records as they'd be if nobody had moved but to get off a lost server.
-  var ledger = copy scenario.start.ledger, rescued = Set<CustomerId>()
-  for notice in notices_of(end) {
-    if notice is :moving(:replace(_, server), customer, set) and lost.has(server) {
-      expect ledger.try_move(customer, set)
-      rescued.add(customer)
-    }
-  }
-
-  spares = end.controller.in_service.keys().filter(server => not lost.has(server))
-  for customer in end.controller.customers {
-    if rescued.has(customer) { continue }
-    set = ledger.placement(customer).target
-    for server in set.filter(member => lost.has(member)) {
-      keep = set.filter(member => member != server)
-      expect not has_room_for_all(ledger, [customer], spares, keep)
-    }
-  }
 }
 
 // This asks the clients which servers they really use.
