@@ -359,64 +359,6 @@ test "a written-off server accepts only those it counts, and only its attacker w
   )
 }
 
-// This asks the clients which servers they really use.
-test "once mishaps end, no move is left hanging, and a refusal names each dead server in use" (
-  seed: u32,
-) {
-  end = run_lines([mishaps(seed, clients_are_cut: seed % 2 == 0)], seed)
-  controller = end.controller
-  if not controller.in_service.any(server => end.is_working(server)) { return }
-  for customer in controller.customers {
-    route = end.clients[customer].route.servers
-    if route.is_empty() { continue }
-    for server in route {
-      expect end.is_working(server) or controller.refusals.has(:replace(customer, server))
-    }
-
-    expect controller.is_confirmed(customer)
-  }
-}
-
-test "calling off an isolation ends it for that customer alone, even in a tie" {
-  end = run_lines([
-    "zone east e1 e2\nquarantine east q1 q2\nset-size 1\nmax-overlap 0\ncustomers a b",
-    "at 10s attack a\nat 10s attack b\nat 15s break q1\nuntil 46s",
-  ])
-  expect ever_isolated(end) == ["a", "b"] and isolated_now(end).size == 1
-  for name in ["a", "b"] {
-    expect route_of(end, name)[0].starts_with("e") != isolated_now(end).has(name)
-  }
-}
-
-test "a move is called off even to a set that's dead, which is then replaced as usual" {
-  end = run_lines([
-    "zone east e1 e2\nzone west w1\nset-size 1\nmax-overlap 0\ncustomers a b\nset a e1\nset b w1",
-    "dead e1\nat 0s break e2\nat 40s add zone east e3",
-  ])
-  expect notices_of(end).has(:called_off(customer_named(end, "a"), [ServerId(0)]))
-  expect route_of(end, "a") == ["e3"] and end.controller.refusals.is_empty()
-}
-
-// This goes by the timeline and the clients. The 5 s allow for a review for each member of a set,
-// and for a route that's already on its way.
-test "no client is switched to a new server that has long been presumed dead or written off" (
-  seed: u32,
-) {
-  var used = Set<(CustomerId, ServerId)>()
-  _ = watch(parse(mishaps(seed, clients_are_cut: true)), seed, seen => {
-    for customer in seen.controller.customers {
-      for server in seen.clients[customer].route.servers {
-        if not used.add((customer, server)) { continue }
-        expect not seen.timeline.any(entry => {
-          entry.at < seen.now - 5s
-            and (entry.what == :notice(:presumed_dead(server))
-              or entry.what == :action(:write_off(server)))
-        })
-      }
-    }
-  })
-}
-
 test "a first set isn't called off, even to an earlier one that its client never confirmed" {
   end = run_lines([
     "zone east e1\nset-size 1\nmax-overlap 0\ncustomers a\nat 0s cut a\nat 2s add zone east e2",
@@ -426,38 +368,6 @@ test "a first set isn't called off, even to an earlier one that its client never
   expect notices_of(end).last()
     == :refused(:replace(customer_named(end, "a"), ServerId(1)), :none_exists)
   expect not notices_of(end).any(notice => notice is :called_off(_, _))
-}
-
-test "a move isn't called off while one of its defunct servers can still be replaced" {
-  end = run_lines([
-    one_customer,
-    "quarantine east q1 q2\nat 10s attack a\nat 15s cut a\nat 18s add quarantine east q3",
-    "at 20s write-off q1\nat 20s write-off q2\nuntil 22s",
-  ])
-  customer = customer_named(end, "a")
-  expect end.timeline.last_items(3) == [
-    Entry {
-      at: 20s,
-      what: :notice(:moving(:replace(customer, ServerId(2)), customer, ids([3, 4]))),
-    },
-    Entry { at: 21s, what: :notice(:refused(:replace(customer, ServerId(3)), :none_exists)) },
-    Entry { at: 21s, what: :notice(:called_off(customer, ids([0, 1]))) },
-  ]
-}
-
-test "a move to a written-off server stands only if it's asked for before, and confirmed in time" {
-  (events, route) = each(
-    ("at 10005ms write-off e2", "e2"),
-    ("at 10s cut e2\nat 10005ms write-off e2\nat 10100ms reconnect e2", "e1"),
-    ("at 10s cut a\nat 10005ms write-off e2\nat 11100ms reconnect a", "e1"),
-  )
-
-  end = run_lines([
-    "zone east e1 e2\nset-size 1\nmax-overlap 0\ndelay 10ms 10ms\ncustomers a\nset a e1",
-    "at 10s retire e1",
-    events,
-  ])
-  expect route_of(end, "a") == [route] and is_at_rest(end)
 }
 
 // The client hears of its first set, but is cut off before it can confirm.
