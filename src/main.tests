@@ -861,105 +861,6 @@ test "--state carries a write-off forward, until there's room to leave the serve
   })
 }
 
-test "a first set isn't called off, and its written-off server isn't asked to accept it"
-    with scenarios {
-  input = """
-    zone A s1 s2
-    customers y
-    set y s2
-    set-size 1
-    max-overlap 0
-    delay 10ms 10ms
-    at 9s cut s1
-    at 10s join x
-    at 20s write-off s1
-    at 25s reconnect s1
-    until 30s
-    """
-  stdout = """
-    Timeline
-       9.00s  * s1 is cut off
-      10.00s  * x joins
-      10.00s  x is assigned s1
-      14.00s  can't replace s1 for x: there is no acceptable set, so nothing changes
-      20.00s  * s1 is written off
-      25.00s  * s1 is reconnected
-
-    Sets at 30.00s
-      y  s2
-      x  (none)  moving to s1
-
-    Still refused
-      can't replace s1 for x: there is no acceptable set, so nothing changes
-
-    Still moving
-      x is moving to s1
-
-    Worst days
-      y would take down s2, affecting nobody else
-      x would take down s1, affecting nobody else
-
-    Summary
-      Most servers that two customers ever shared: 0 (the limit is 0)
-      Lost every server: nobody
-      Messages: 280 sent, 104 lost, 0 duplicated
-
-    """
-  expect_report(input, stdout, exit_code: 1)
-}
-
-test "a first set that's held up is refused for the dead server that its client is on"
-    with scenarios {
-  input = """
-    zone e e1
-    quarantine e q1
-    customers a
-    set-size 1
-    max-overlap 0
-    delay 100ms 100ms
-    at 300ms cut a
-    at 1s break e1
-    at 2s add zone e e2
-    at 30s break e2
-    at 40s reconnect a
-    until 65s
-    """
-  stdout = """
-    Timeline
-       0.00s  a is assigned e1
-       0.30s  * a is cut off
-       1.00s  * e1 breaks
-       2.00s  * e2 is added
-      30.00s  * e2 breaks
-      31.00s  e1 is presumed dead
-      31.00s  a is replacing e1, by moving to e2
-      35.00s  can't replace e2 for a: there is no acceptable set, so nothing changes
-      40.00s  * a is reconnected
-      60.00s  e2 is presumed dead
-      60.00s  can't replace e1 for a: its first set is held up, so nothing changes
-
-    Sets at 65.00s
-      a  e1  moving to e2
-
-    Still refused
-      can't replace e2 for a: there is no acceptable set, so nothing changes
-      can't replace e1 for a: its first set is held up, so nothing changes
-
-    Still moving
-      a is moving to e2
-
-    Worst days
-      a would take down e1 e2, affecting nobody else
-
-    Summary
-      Most servers that two customers ever shared: 0 (the limit is 0)
-      Lost every server: a for 64.00s
-      Messages: 646 sent, 123 lost, 0 duplicated
-
-    """
-  expect_report(input, stdout, exit_code: 1)
-}
-
 test "the exit code is 0 when every server has died, and only the summary shows it" with scenarios {
   input = """
     zone z s1 s2

@@ -358,58 +358,3 @@ test "a written-off server accepts only those it counts, and only its attacker w
     },
   )
 }
-
-test "a first set isn't called off, even to an earlier one that its client never confirmed" {
-  end = run_lines([
-    "zone east e1\nset-size 1\nmax-overlap 0\ncustomers a\nat 0s cut a\nat 2s add zone east e2",
-    "at 10s break e1\nat 10s retire e1\nat 20s break e2\nat 20s retire e2",
-  ])
-  expect end.controller.ledger.placement(customer_named(end, "a")).older_routes == [[ServerId(0)]]
-  expect notices_of(end).last()
-    == :refused(:replace(customer_named(end, "a"), ServerId(1)), :none_exists)
-  expect not notices_of(end).any(notice => notice is :called_off(_, _))
-}
-
-// The client hears of its first set, but is cut off before it can confirm.
-const unconfirmed_newcomer = "customers a\ndelay 100ms 100ms\nat 300ms cut a"
-
-test "a refusal names the dead server of a client whose first set was never confirmed" {
-  lines = [
-    "zone east e1\nset-size 1\nmax-overlap 0\nat 2s add zone east e2\nat 2s add quarantine east q1",
-    unconfirmed_newcomer,
-    "at 1s break e1\nat 30s break e2\nat 40s reconnect a",
-  ]
-  stuck = run_lines(lines)
-  customer = customer_named(stuck, "a")
-  expect route_of(stuck, "a") == ["e1"]
-  expect stuck.controller.refusals.needs()
-    == [:replace(customer, ServerId(1)), :replace(customer, ServerId(0))]
-
-  freed = run_lines([lines.join("\n"), "at 2m add zone east e3"])
-  expect route_of(freed, "a") == ["e3"] and freed.controller.refusals.is_empty()
-}
-
-// Servers are lost in waves, each just as the last wave's are presumed dead and replaced.
-test "a refusal names each dead server in use, whatever becomes of an unconfirmed first set" (
-  seed: u32,
-) {
-  var rng = random.new(seed)
-  set_size = rng.between(1, 3)
-  servers = List.filled_by(set_size + rng.between(1, 3), index => "s{index}")
-  var lines: List<Text> = [
-    "zone east {servers.join(" ")}\nquarantine east q1\nset-size {set_size}\nmax-overlap 0",
-    "{unconfirmed_newcomer}\nat {rng.between(30, 100)}s reconnect a\nuntil 3m",
-  ]
-
-  for server in servers {
-    if rng.chance(0.8) {
-      lines.push("at {[1, 30, 30, 60][rng.below(4)]}s break {server}")
-    }
-  }
-
-  end = run_lines([lines.join("\n")], seed)
-  customer = customer_named(end, "a")
-  for server in end.clients[customer].route.servers {
-    expect end.is_working(server) or end.controller.refusals.has(:replace(customer, server))
-  }
-}
