@@ -1,7 +1,7 @@
 import tasks
-import ./fleet { CustomerId, Fleet, Machine, Pool, ServerId, ZoneId }
+import ./fleet { CustomerId, Fleet, Machine, ServerId, ZoneId }
 import ./ledger { Ledger }
-import ./scenario { RefusedStart, Scenario, parse }
+import ./scenario { parse }
 import ./simulation { Simulation }
 
 pub fn ids(numbers: [Int]) -> List<ServerId> { numbers.map(number => ServerId(number)) }

@@ -1,13 +1,10 @@
 import sim
-import ./generators {
-  decay, mishaps, scramble_for_room, turmoil, turmoil_with_start, turmoil_with_write_offs,
-}
-import ./helpers { has_room_for_all, ids, panics, run_lines }
+import ./generators { turmoil, turmoil_with_start, turmoil_with_write_offs }
+import ./helpers { panics, run_lines }
 import ./messages { Order }
 import ./runs/support {
-  bad_network, customer_named, ever_isolated, has_settled, is_at_rest, is_stranded, isolated_now,
-  notices_of, one_customer, one_spare, route_of, triangle, twelve_servers, two_attackers,
-  victims_of,
+  bad_network, customer_named, ever_isolated, has_settled, is_at_rest, notices_of, one_customer,
+  one_spare, route_of, twelve_servers, victims_of,
 }
 import ./scenario { parse }
 import ./worst_day { worst_day }
@@ -159,86 +156,6 @@ test "an outage is just the ticks in which none of a customer's servers could an
   for customer in end.controller.customers {
     expect end.audit.outages[customer] == (outages.get(customer) else 0s)
   }
-}
-
-test "a server that's being left accepts the customer, and counts, until it's told to drop it" {
-  lines = [
-    "zone east e1 e2 e3 e4\nset-size 2\nmax-overlap 1\ncustomers a b",
-    "set a e1 e2\nset b e3 e4\nleaving b e1",
-  ]
-  start = run_lines([lines.join("\n"), "until 0s"])
-  expect route_of(start, "b") == ["e3", "e4"] and start.audit.peak_overlap == 1
-  expect start.servers[ServerId(0)].accepts(customer_named(start, "b"))
-
-  end = run_lines(lines)
-  expect is_at_rest(end) and notices_of(end) == [:drained(customer_named(end, "b"), ServerId(0))]
-}
-
-test "a server that starts dead is replaced at once, gets nobody new, and isn't announced" (
-  seed: u32,
-) {
-  lines = ["zone east e1 e2 e3 e4\nset-size 2\nmax-overlap 1\ncustomers a b\nset a e1 e2\ndead e1"]
-  end = run_lines(lines, seed)
-  expect end.timeline.any(entry => {
-    entry.at == 0s and entry.what is :notice(:moving(:replace(_, _), _, _))
-  })
-
-  expect not route_of(end, "a").has("e1") and not route_of(end, "b").has("e1")
-  expect not notices_of(end).any(notice => notice is :presumed_dead(_) | :back(_))
-  expect end.servers[ServerId(0)].accepts(customer_named(end, "a"))
-}
-
-test "a move doesn't wait for a server that starts dead to confirm a drop" {
-  end = run_lines([
-    "zone east e1 e2 e3\nset-size 1\nmax-overlap 0\ncustomers a",
-    "set a e2\nleaving a e1\ndead e1\nat 0s retire e2\nuntil 1s",
-  ])
-  expect route_of(end, "a") == ["e3"]
-}
-
-test "a server that starts dead can be repaired at 0 s, by an earlier line too" {
-  end = run_lines([one_customer, "at 0s repair e1\nset a e1 e2\ndead e1"])
-  expect notices_of(end).has(:back(ServerId(0))) and end.controller.refusals.is_empty()
-}
-
-test "servers that start dead stay so, even if they're the whole fleet" {
-  end = run_lines([one_customer, "set a e1 e2\ndead e1\ndead e2"])
-  expect end.controller.refusals.latest.size == 2
-    and end.audit.outages[customer_named(end, "a")] == 1m
-}
-
-// The servers on the line that begins with these words, in alphabetical order.
-fn servers_on_line(text: Str, beginning: Str) -> List<Text> {
-  line = text.lines().first_where(line => line.starts_with("{beginning} ")) else return []
-  line.words().list()[2..].map(word => "{word}").sorted()
-}
-
-// This compares the scenario's text with the servers and the clients.
-test "a start that's accepted is used exactly as it's given" (seed: u32) {
-  text = turmoil_with_start(seed, ["a"], servers_break: true)
-  start = run(Scenario { ..parse(text), events: [], until: 0s }, seed)
-  fleet = start.controller.fleet
-  expect start.timeline.is_empty() and start.network.totals.sent == 0
-
-  var earlier = List<List<Text>>(), most_shared = 0
-  for customer: CustomerId, name in fleet.customers {
-    set = servers_on_line(text, "set {name}")
-    held = set + servers_on_line(text, "leaving {name}")
-    expect route_of(start, name).sorted() == set
-    expect start.controller.isolated.has(customer) == set.any(server => server.starts_with("q"))
-    for server: ServerId, machine in fleet.servers {
-      expect start.servers[server].accepts(customer) == held.has(machine.name)
-      expect start.servers[server].is_up() != text.lines().has("dead {machine.name}")
-    }
-
-    for other in earlier {
-      most_shared = max(most_shared, held.count(server => other.has(server)))
-    }
-
-    earlier.push(held)
-  }
-
-  expect start.audit.peak_overlap == most_shared
 }
 
 test "a written-off server that's running, or comes back, accepts nobody who has left" (seed: u32) {

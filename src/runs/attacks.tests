@@ -2,7 +2,6 @@
 import server/scenarios
 import ../helpers { run_lines }
 import ../main { expect_report }
-import ../simulation { Simulation }
 import ./support {
   bad_network, customer_named, notices_of, one_customer, prime_suspects_of, triangle,
   twelve_servers, victims_of,
