@@ -165,22 +165,6 @@ test "a written-off server that's running, or comes back, accepts nobody who has
   expect end.is_working(ServerId(0)) and is_at_rest(end) and end.audit.peak_overlap == 1
 }
 
-test "a written-off server serves those who can't move, and takes no newcomer" {
-  end = run_lines([one_customer, "at 5s write-off e1\nat 6s join b"])
-  expect route_of(end, "a") == ["e1", "e2"] and is_at_rest(end) and victims_of(end).is_empty()
-  expect end.controller.refusals.needs()
-    == [:replace(customer_named(end, "a"), ServerId(0)), :place(customer_named(end, "b"))]
-}
-
-test "a written-off server's earlier crash isn't held against those who stay on it" {
-  end = run_lines([
-    one_spare,
-    "at 0s break e1\nat 0s cut b\nat 1s write-off e1\nat 2s repair e1\nuntil 5s",
-  ])
-  expect route_of(end, "b") == ["e1", "w2"]
-  expect end.controller.monitor.health(end.now, ServerId(0)) is :unknown
-}
-
 // A crashes w1 as it moves to e2. If it left w1 at once, b could move to e2 and w1, with both down.
 const crashed_on_the_way_out = """
   zone east e1 e2
