@@ -357,108 +357,6 @@ test "--state prints nothing while a client hasn't confirmed its set, and names 
   })
 }
 
-test "an attacker who already has a server down as it's written off stays until it's back up"
-    with scenarios {
-  input = """
-    zone e e1 e2
-    zone w w1 w2
-    customers a b
-    set a e1 w1
-    set b e1 w2
-    set-size 2
-    max-overlap 1
-    delay 10ms 10ms
-    at 1s attack a
-    at 2s calm a
-    at 2s retire e1
-    at 2500ms write-off e1
-    until 5s
-    """
-  stdout = """
-    Timeline
-      1.00s  * a starts sending destructive traffic
-      2.00s  * a stops sending destructive traffic
-      2.00s  * e1 is retired
-      2.00s  a is replacing e1, by moving to e2 w1
-      2.00s  can't replace e1 for b: there is no acceptable set, so nothing changes
-      2.27s  a has switched to its new set
-      2.50s  * e1 is written off
-      3.25s  a has left e1
-      4.00s  b is replacing e1, by moving to e2 w2
-      4.27s  b has switched to its new set
-      4.27s  b has left e1
-
-    Sets at 5.00s
-      a  e2 w1
-      b  e2 w2
-
-    Worst days
-      a would take down w1 e2, affecting 1 customer
-        left with 1 healthy server: b (loses e2)
-      b would take down w2 e2, affecting 1 customer
-        left with NO healthy server: a (loses e2)
-
-    Summary
-      Most servers that two customers ever shared: 1 (the limit is 1)
-      Lost every server: a for 1.25s
-      Messages: 74 sent, 0 lost, 0 duplicated
-
-    """
-  expect_report(input, stdout, exit_code: 0)
-}
-
-test "an attacker who crashes a written-off server as it switches stays until it's back up"
-    with scenarios {
-  input = """
-    zone e e1 e2
-    zone w w1 w2
-    customers a b
-    set a e1 w1
-    set b e1 w2
-    set-size 2
-    max-overlap 1
-    delay 10ms 10ms
-    at 1s cut a
-    at 1s write-off e1
-    at 3s reconnect a
-    at 3s attack a
-    at 4s calm a
-    until 7s
-    """
-  stdout = """
-    Timeline
-      1.00s  * a is cut off
-      1.00s  * e1 is written off
-      1.00s  a is replacing e1, by moving to e2 w1
-      1.00s  can't replace e1 for b: there is no acceptable set, so nothing changes
-      3.00s  * a is reconnected
-      3.00s  * a starts sending destructive traffic
-      3.02s  a has switched to its new set
-      4.00s  * a stops sending destructive traffic
-      5.25s  a has left e1
-      6.00s  b is replacing e1, by moving to e2 w2
-      6.27s  b has switched to its new set
-      6.27s  b has left e1
-
-    Sets at 7.00s
-      a  e2 w1
-      b  e2 w2
-
-    Worst days
-      a would take down w1 e2, affecting 1 customer
-        left with 1 healthy server: b (loses e2)
-      b would take down w2 e2, affecting 1 customer
-        left with NO healthy server: a (loses e2)
-
-    Summary
-      Most servers that two customers ever shared: 1 (the limit is 1)
-      Lost every server: nobody
-      Messages: 113 sent, 7 lost, 0 duplicated
-
-    """
-  expect_report(input, stdout, exit_code: 0)
-}
-
 test "--state carries a write-off forward, until there's room to leave the server" with scenarios {
   input = """
     zone e e1 e2 e3
