@@ -1,4 +1,4 @@
-// These tests run the real main on a simulated machine.
+// These tests run the real main on a simulated machine. Those in runs/ use its helpers too.
 import server/scenarios { CommandResult, run_command }
 import ./fleet { CustomerId, ServerId }
 import ./generators { interrupted_run }
@@ -27,6 +27,28 @@ pub fn expect_report(input: Str, stdout: Str, exit_code: u8) {
 pub fn usage_error(message: Str) -> CommandResult {
   CommandResult { exit_code: 2, stderr: "tenants: {message}\n" }
 }
+
+// Options and input
+
+test "the seed is 1 unless another is given" with scenarios {
+  input = one_too_many.replace("until 1s", "loss 50%")
+  with_tool(() => {
+    usual = run_command("-", input: input)
+    expect usual == run_command("- --seed 1", input: input)
+    expect usual != run_command("- --seed 2", input: input)
+  })
+}
+
+test "a scenario that can't be read is explained, and the exit code is 2" with scenarios {
+  with_tool(() => {
+    expect run_command("x") == usage_error("\"x\": no such file or folder")
+    expect run_command("-", input: "\nzone") == usage_error("line 2: can't understand `zone`")
+    expect run_command("-", input: "") == usage_error("set-size is missing")
+    expect run_command("--help").stdout.contains("usage")
+  })
+}
+
+// Exit codes
 
 test "a refusal is reported, and the exit code is 1" with scenarios {
   stdout = """
@@ -80,37 +102,6 @@ test "the exit code is 1 for any kind of refusal that's left" with scenarios {
   })
 }
 
-test "the seed is 1 unless another is given" with scenarios {
-  input = one_too_many.replace("until 1s", "loss 50%")
-  with_tool(() => {
-    usual = run_command("-", input: input)
-    expect usual == run_command("- --seed 1", input: input)
-    expect usual != run_command("- --seed 2", input: input)
-  })
-}
-
-test "a worst day warns of a neighbor whose other server is already dead" with scenarios {
-  input = one_too_many.replace("until 1s", "at 1s add zone east e2\nat 5s break e2")
-  with_tool(() => {
-    expect run_command("-", input: input).stdout.contains("""
-      Worst days
-        acme would take down e1 w1, affecting 1 customer
-          left with NO healthy server: globex (loses w1)
-        globex would take down w1 e2, affecting 1 customer
-          left with 1 healthy server: acme (loses w1)
-      """)
-  })
-}
-
-test "a scenario that can't be read is explained, and the exit code is 2" with scenarios {
-  with_tool(() => {
-    expect run_command("x") == usage_error("\"x\": no such file or folder")
-    expect run_command("-", input: "\nzone") == usage_error("line 2: can't understand `zone`")
-    expect run_command("-", input: "") == usage_error("set-size is missing")
-    expect run_command("--help").stdout.contains("usage")
-  })
-}
-
 test "a client that's still on a retired server is still moving, and the exit code is 1"
     with scenarios {
   input = """
@@ -149,20 +140,6 @@ test "a client that's still on a retired server is still moving, and the exit co
 
     """
   expect_report(input, stdout, exit_code: 1)
-}
-
-// This asks the clients which servers they really use.
-test "whenever a run stops with exit code 0, every client is on the last set that it was given" (
-  seed: u32,
-) {
-  run = interrupted_run(seed)
-  if exit_code_for(run.controller) != 0 { return }
-  expect not report(run).contains("Still refused")
-  for customer in run.controller.customers {
-    placement = run.controller.ledger.placement(customer)
-    expect run.clients[customer].route.servers == placement.route
-      and placement.route == placement.target
-  }
 }
 
 test "a customer whose first set isn't confirmed is still moving" with scenarios {
@@ -220,26 +197,6 @@ test "a run that ends before a needed move has begun exits with 1" with scenario
   })
 }
 
-// This goes by the timeline and the clients, and not by the controller's records.
-test "whenever a run stops with exit code 0, nobody is on a retired or presumed-dead server" (
-  seed: u32,
-) {
-  run = interrupted_run(seed)
-  if exit_code_for(run.controller) != 0 { return }
-  var retired = Set<ServerId>(), dead = Set<ServerId>(), joined = List<CustomerId>()
-  for entry in run.timeline {
-    if entry.what is :action(:join(customer)) { joined.push(customer) }
-    if entry.what is :action(:retire(server)) { retired.add(server) }
-    if entry.what is :notice(:presumed_dead(server)) { dead.add(server) }
-    if entry.what is :notice(:back(server)) { dead.swap_remove(server) }
-  }
-
-  for customer in joined {
-    route = run.clients[customer].route.servers
-    expect not route.is_empty() and not route.any(server => retired.has(server) or dead.has(server))
-  }
-}
-
 test "a run that ends between two replacements says who is waiting to move" with scenarios {
   input = """
     zone e e1 e2
@@ -278,6 +235,131 @@ test "a run that ends between two replacements says who is waiting to move" with
     """
   expect_report(input, stdout, exit_code: 1)
 }
+
+test "the exit code is 0 when every server has died, and only the summary shows it" with scenarios {
+  input = """
+    zone z s1 s2
+    customers a
+    set a s1 s2
+    set-size 2
+    max-overlap 1
+    delay 10ms 10ms
+    at 10s break s1
+    at 10s break s2
+    until 50s
+    """
+  stdout = """
+    Timeline
+      10.00s  * s1 breaks
+      10.00s  * s2 breaks
+
+    Sets at 50.00s
+      a  s1 s2
+
+    Worst days
+      a would take down s1 s2, affecting nobody else
+
+    Summary
+      Most servers that two customers ever shared: 0 (the limit is 1)
+      Lost every server: a for 40.00s
+      Messages: 80 sent, 0 lost, 0 duplicated
+
+    """
+  expect_report(input, stdout, exit_code: 0)
+}
+
+// This asks the clients which servers they really use.
+test "whenever a run stops with exit code 0, every client is on the last set that it was given" (
+  seed: u32,
+) {
+  run = interrupted_run(seed)
+  if exit_code_for(run.controller) != 0 { return }
+  expect not report(run).contains("Still refused")
+  for customer in run.controller.customers {
+    placement = run.controller.ledger.placement(customer)
+    expect run.clients[customer].route.servers == placement.route
+      and placement.route == placement.target
+  }
+}
+
+// This goes by the timeline and the clients, and not by the controller's records.
+test "whenever a run stops with exit code 0, nobody is on a retired or presumed-dead server" (
+  seed: u32,
+) {
+  run = interrupted_run(seed)
+  if exit_code_for(run.controller) != 0 { return }
+  var retired = Set<ServerId>(), dead = Set<ServerId>(), joined = List<CustomerId>()
+  for entry in run.timeline {
+    if entry.what is :action(:join(customer)) { joined.push(customer) }
+    if entry.what is :action(:retire(server)) { retired.add(server) }
+    if entry.what is :notice(:presumed_dead(server)) { dead.add(server) }
+    if entry.what is :notice(:back(server)) { dead.swap_remove(server) }
+  }
+
+  for customer in joined {
+    route = run.clients[customer].route.servers
+    expect not route.is_empty() and not route.any(server => retired.has(server) or dead.has(server))
+  }
+}
+
+// Worst days
+
+test "a worst day warns of a neighbor whose other server is already dead" with scenarios {
+  input = one_too_many.replace("until 1s", "at 1s add zone east e2\nat 5s break e2")
+  with_tool(() => {
+    expect run_command("-", input: input).stdout.contains("""
+      Worst days
+        acme would take down e1 w1, affecting 1 customer
+          left with NO healthy server: globex (loses w1)
+        globex would take down w1 e2, affecting 1 customer
+          left with 1 healthy server: acme (loses w1)
+      """)
+  })
+}
+
+test "a worst day leaves out a customer who hasn't yet been told to use its new server"
+    with scenarios {
+  input = """
+    zone e e1 e2
+    zone w w1 w2
+    customers x y
+    set x e1 w1
+    set y e2 w2
+    set-size 2
+    max-overlap 1
+    delay 10ms 10ms
+    at 1s cut e2
+    at 1s retire e1
+    until 2s
+    """
+  stdout = """
+    Timeline
+      1.00s  * e2 is cut off
+      1.00s  * e1 is retired
+      1.00s  x is replacing e1, by moving to e2 w1
+
+    Sets at 2.00s
+      x  e1 w1  moving to e2 w1
+      y  e2 w2
+
+    Still moving
+      x is moving to e2 w1
+
+    Worst days
+      x would take down e1 w1 e2, affecting 1 customer
+        left with 1 healthy server: y (loses e2)
+      y would take down e2 w2, affecting nobody else
+
+    Summary
+      Most servers that two customers ever shared: 0 (the limit is 1)
+      Lost every server: nobody
+      Messages: 36 sent, 8 lost, 0 duplicated
+
+    """
+  expect_report(input, stdout, exit_code: 1)
+}
+
+// --state
 
 test "--state prints where a run ended, with the run's exit code" with scenarios {
   input = """
@@ -420,78 +502,4 @@ test "--state carries a write-off forward, until there's room to leave the serve
       input: stuck + "delay 10ms 10ms\nat 1s add zone e e4\nuntil 3s\n",
     ) == CommandResult { exit_code: 0, stdout: freed }
   })
-}
-
-test "the exit code is 0 when every server has died, and only the summary shows it" with scenarios {
-  input = """
-    zone z s1 s2
-    customers a
-    set a s1 s2
-    set-size 2
-    max-overlap 1
-    delay 10ms 10ms
-    at 10s break s1
-    at 10s break s2
-    until 50s
-    """
-  stdout = """
-    Timeline
-      10.00s  * s1 breaks
-      10.00s  * s2 breaks
-
-    Sets at 50.00s
-      a  s1 s2
-
-    Worst days
-      a would take down s1 s2, affecting nobody else
-
-    Summary
-      Most servers that two customers ever shared: 0 (the limit is 1)
-      Lost every server: a for 40.00s
-      Messages: 80 sent, 0 lost, 0 duplicated
-
-    """
-  expect_report(input, stdout, exit_code: 0)
-}
-
-test "a worst day leaves out a customer who hasn't yet been told to use its new server"
-    with scenarios {
-  input = """
-    zone e e1 e2
-    zone w w1 w2
-    customers x y
-    set x e1 w1
-    set y e2 w2
-    set-size 2
-    max-overlap 1
-    delay 10ms 10ms
-    at 1s cut e2
-    at 1s retire e1
-    until 2s
-    """
-  stdout = """
-    Timeline
-      1.00s  * e2 is cut off
-      1.00s  * e1 is retired
-      1.00s  x is replacing e1, by moving to e2 w1
-
-    Sets at 2.00s
-      x  e1 w1  moving to e2 w1
-      y  e2 w2
-
-    Still moving
-      x is moving to e2 w1
-
-    Worst days
-      x would take down e1 w1 e2, affecting 1 customer
-        left with 1 healthy server: y (loses e2)
-      y would take down e2 w2, affecting nobody else
-
-    Summary
-      Most servers that two customers ever shared: 0 (the limit is 1)
-      Lost every server: nobody
-      Messages: 36 sent, 8 lost, 0 duplicated
-
-    """
-  expect_report(input, stdout, exit_code: 1)
 }
