@@ -51,15 +51,26 @@ pub fn Refusals.note_opening(edit self) {
   @give_ups_in_a_row = 0
 }
 
-// Why there's no point in a search, if nothing since the ones that failed could have made room.
-pub fn Refusals.remembered(self, need: Need) -> Reason? {
+// Adds the previous review's refusal of this need again, unless there has been an opening since.
+// Returns whether it did.
+pub fn Refusals.repeat(edit self, need: Need) -> Bool {
+  claim if result {
+    @previous.get(need) == Refusal { why: @latest[need].why, openings: @openings }
+  }
+
+  refusal = @previous.get(need) else return false
+  if refusal.openings != @openings { return false }
+  @latest[need] = refusal
+  true
+}
+
+// Why a newcomer goes without a search, if the other newcomers' searches have answered for it.
+pub fn Refusals.reason_not_to_search(self, need: Need) -> Reason? {
   claim if result is some(why) {
-    @previous.get(need) == Refusal { why, openings: @openings }
-      or (need is :place(_) and why is :none_exists and @is_full)
+    (need is :place(_) and why is :none_exists and @is_full)
       or (need is :place(_) and why is :not_searched and @give_ups_in_a_row >= 10)
   }
 
-  if @previous.get(need) is some(refusal) and refusal.openings == @openings { return refusal.why }
   if need is not :place(_) { return none }
   if @is_full { return :none_exists }
   if @give_ups_in_a_row >= max_give_ups { :not_searched } else { none }
@@ -81,4 +92,10 @@ pub fn Refusals.note_no_set(edit self, need: Need, failure: NoSet) -> Reason {
       :gave_up
     }
   }
+}
+
+// Whether searches that have failed since the latest opening answer for this need.
+pub spec fn Refusals.remembers(self, need: Need) -> Bool {
+  @previous.get(need)?.openings == @openings
+    or (need is :place(_) and (@is_full or @give_ups_in_a_row >= 10))
 }

@@ -7,12 +7,14 @@ test "a refusal is remembered for as long as each review repeats it, until there
   var refusals = Refusals()
   expect refusals.add(release, :gave_up)
   refusals.begin_review()
-  expect refusals.is_empty() and refusals.remembered(release) == :gave_up
-  expect not refusals.add(release, :gave_up)
+  expect refusals.is_empty()
+  expect refusals.repeat(release)
+  expect refusals.latest[release].why == :gave_up
 
   refusals.begin_review()
   refusals.note_opening()
-  expect refusals.remembered(release) is none
+  expect not refusals.repeat(release)
+  expect not refusals.add(release, :gave_up)
   expect refusals.add(release, :none_exists)
 }
 
@@ -21,8 +23,9 @@ test "only newcomers' searches count toward giving up, and only newcomers go wit
   for _ in 0..9 { _ = refusals.note_no_set(newcomer, :gave_up) }
   _ = refusals.note_no_set(release, each(NoSet.all))
   refusals.note_set_found(release)
-  expect refusals.remembered(newcomer) is none
+  expect refusals.reason_not_to_search(newcomer) is none
 
   _ = refusals.note_no_set(newcomer, :gave_up)
-  expect refusals.remembered(newcomer) == :not_searched and refusals.remembered(release) is none
+  expect refusals.reason_not_to_search(newcomer) == :not_searched
+    and refusals.reason_not_to_search(release) is none
 }

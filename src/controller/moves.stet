@@ -37,10 +37,7 @@ fn Controller.move_or_refuse(edit self, now: Duration, need: Need) -> Bool {
 
   // It only refuses if a search fails, or others have since the last change that could have made
   // room.
-  claim result
-    or find_set failed
-    or find_room returned none
-    or (old @refusals).remembered(need) is not none
+  claim result or find_set failed or find_room returned none or (old @refusals).remembers(need)
 
   // It only says that a search gave up if this need's own did, since there was last new room.
   claim if not result and @refusals.latest[need].why is :gave_up {
@@ -51,7 +48,7 @@ fn Controller.move_or_refuse(edit self, now: Duration, need: Need) -> Bool {
 
   // If it has searched for one customer, and says that there's no acceptable set, there is none.
   claim if not result
-      and (old @refusals).remembered(need) is none
+      and not (old @refusals).remembers(need)
       and @refusals.latest[need].why is :none_exists {
     every set: List<ServerId> { not would_meet(old self, need, set) }
   }
@@ -80,7 +77,8 @@ fn Controller.move_or_refuse(edit self, now: Duration, need: Need) -> Bool {
     confirmed_by(@ledger, customer) == confirmed_by(old @ledger, customer)
   }
 
-  if @refusals.remembered(need) is some(why) {
+  if @refusals.repeat(need) { return false }
+  if @refusals.reason_not_to_search(need) is some(why) {
     @refuse(need, why)
     return false
   }
