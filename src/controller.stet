@@ -1,5 +1,8 @@
 // The rules that the controller follows. It learns about the other nodes only from their messages,
 // apart from what the operator sees at a written-off server.
+//
+// This file has its records, and the messages that it sends and receives. Its decisions are in
+// controller/, and review.stet there is the place to start.
 part controller/defunct
 part controller/isolation
 part controller/moves
