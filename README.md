@@ -1,27 +1,103 @@
 # Keeping Tenants Apart
 
-Simulates a service that gives each customer a small, mostly distinct set of servers, so that one customer's destructive traffic leaves everyone else a working server. A controller assigns the sets, replaces retired and dead servers in stages, and isolates suspects, all over a network that loses, repeats and reorders messages. At the end it reports who would be affected by each customer's worst day.
+This program simulates a service that gives each customer a small set of servers, and limits how many servers any two customers share. One customer's destructive traffic then leaves everyone else a working server. A reliability engineer can use it to rehearse retirements, failures and attacks, and to see who would be affected by each customer's worst day.
+
+## Running a scenario
+A scenario describes a fleet and what happens to it. This one is examples/busy-day.txt:
+
+    # A server is retired, and then a customer starts to crash its servers.
+    zone east  e1 e2 e3
+    zone west  w1 w2 w3
+    zone north n1 n2 n3
+    quarantine east  qe
+    quarantine west  qw
+    quarantine north qn
+    customers acme globex hooli initech
+
+    set-size 3
+    max-overlap 1
+    loss 20%
+    duplicates 5%
+    delay 5ms 200ms
+
+    at 10s retire e1
+    at 20s attack hooli
+    until 45s
+
+Build the program and run the scenario:
 
     stet build
     tmp/main examples/busy-day.txt
-    tmp/main examples/tie.txt --seed 2
 
-The first run prints, among other lines:
+It prints this report, in which a `*` marks an event from the scenario:
 
-    10.00s  * e1 is retired
-    10.00s  hooli is replacing e1, by moving to e3 w1 n3
-    20.00s  * hooli starts sending destructive traffic
-    23.00s  hooli is suspect, with 3 failing servers
-    26.00s  hooli is being isolated on qe qw qn
+    Timeline
+       0.00s  acme is assigned e3 w2 n1
+       0.00s  globex is assigned e2 w3 n2
+       0.00s  hooli is assigned e1 w1 n3
+       0.00s  initech is assigned e2 w2 n3
+       0.60s  hooli has switched to its new set
+       0.70s  initech has switched to its new set
+       0.88s  globex has switched to its new set
+       1.72s  acme has switched to its new set
+      10.00s  * e1 is retired
+      10.00s  hooli is replacing e1, by moving to e3 w1 n3
+      11.08s  hooli has switched to its new set
+      11.47s  hooli has left e1
+      20.00s  * hooli starts sending destructive traffic
+      23.00s  hooli is suspect, with 3 failing servers
+      26.00s  hooli is being isolated on qe qw qn
+      26.75s  hooli has switched to its new set
+      27.00s  nobody is suspect
+      27.12s  hooli has left n3
+      27.38s  hooli has left e3
+      28.29s  hooli has left w1
+      31.00s  hooli is suspect, with 3 failing servers
 
-    initech would take down e2 w2 n3, affecting 2 customers
-      left with 2 healthy servers: acme (loses w2), globex (loses e2)
+    Sets at 45.00s
+      acme     e3 w2 n1
+      globex   e2 w3 n2
+      hooli    qe qw qn  isolated
+      initech  e2 w2 n3
 
-A `*` marks an event from the scenario. The same scenario and seed always give the same run, and `-` reads the scenario from standard input. The exit code is 0, or 1 if something is still refused or a customer is still moving at the end, 2 for a bad scenario or option, and 3 if output was lost. A customer is still moving if it has been given a set, its first included, that its client hasn't confirmed, or if it's `waiting to move`: it has no set, or has a retired or presumed-dead server in it, and isn't named in `Still refused`. The section `Still moving` lists both kinds in order of joining. Waiting only for an old server to confirm a drop doesn't count.
+    Still suspect
+      hooli is suspect, with 3 failing servers
 
-10,000 customers on 1,000 servers take about 7 seconds, and the time grows with the square of the number of customers. Reading their sets from a scenario takes about a tenth as long as drawing them. Refused moves are searched for again in each second in which there may be new room, so retiring a whole zone of that fleet and adding a server every second takes over a minute. So does a loss of 90%.
+    Worst days
+      acme would take down e3 w2 n1, affecting 1 customer
+        left with 2 healthy servers: initech (loses w2)
+      globex would take down e2 w3 n2, affecting 1 customer
+        left with 2 healthy servers: initech (loses e2)
+      hooli would take down qe qw qn, affecting nobody else
+      initech would take down e2 w2 n3, affecting 2 customers
+        left with 2 healthy servers: acme (loses w2), globex (loses e2)
 
-## Scenarios
+    Summary
+      Most servers that two customers ever shared: 1 (the limit is 1)
+      Lost every server: hooli for 8.00s
+      Messages: 2139 sent, 406 lost, 82 duplicated
+
+A customer's *worst day* is what would happen if it took down every server that it holds. The same scenario and seed always give the same run. Add `--seed 2` for another run, or give `-` as the file to read standard input.
+
+| Exit code | Meaning |
+|-|-|
+| 0 | Nothing is refused, and nobody is still moving |
+| 1 | The report has a section `Still refused` or `Still moving` |
+| 2 | The scenario or an option is bad |
+| 3 | Some of the output was lost |
+
+## How it works
+A controller decides which servers each customer uses. It talks to the servers, and to each customer's client, over a network that loses, repeats and reorders messages. Once a second it holds a *review*, in which it decides which moves to begin. If it finds no acceptable set for a move, it reports a *refusal* and changes nothing, and it tries again when there may be new room.
+
+**A move has three stages,** and each is repeated until it's confirmed. The new servers accept the customer, its client switches to the new set, and the old servers drop it. The customer *holds* both the old and the new servers meanwhile, and they all count toward the overlap limit.
+
+**Attackers are isolated.** Servers report their crashes in heartbeats. A customer is *suspect* if it has a server that has just crashed and no healthy one. The top suspects move to quarantine servers of their own. Those whose servers then stay sound for a *probation* of 20 s are cleared and released.
+
+**Lost servers are replaced.** A server is *silent* once it has gone unheard for 5 s, and is *presumed dead* after 30 s, until it's heard again. It's *defunct* if it's presumed dead, written off by the operator, or both retired and silent. Defunct servers are replaced before any other move but an isolation. If a customer is moving to one that can't be replaced, the move is *called off*, and the customer goes back to the set that its client last confirmed.
+
+NOTES.md has the finer rules.
+
+## The scenario format
 A scenario has one statement on each line, and `#` starts a comment. Declare a name before you use it.
 
 | Line | Meaning |
@@ -41,119 +117,98 @@ A scenario has one statement on each line, and `#` starts a comment. Declare a n
 | `at 10s join NAME...` | New customers |
 | `at 10s add zone ZONE SERVER...`, `at 10s add quarantine ZONE SERVER...` | New servers |
 | `at 10s retire SERVER` | The server keeps working until its customers have been moved |
-| `at 10s write-off SERVER` | The server is retired, and nobody waits for it to confirm a drop. See below |
+| `at 10s write-off SERVER` | The server is retired, and nobody waits for it to confirm that it has dropped them |
 | `at 10s attack CUSTOMER`, `at 30s calm CUSTOMER` | The customer starts or stops crashing the servers that it uses |
 | `at 10s break SERVER`, `at 30s repair SERVER` | The server dies, or comes back |
 | `at 10s cut NAME`, `at 30s reconnect NAME` | A server, a customer or `controller` loses or regains the network |
 
 ### Starting from a real fleet
-`set`, `leaving` and `dead` lines describe the start, and add nothing to the timeline. The order of servers on a line makes no difference, and customers without a `set` are placed around the others. It's a bad scenario to name anything that arrives after 0 s, to give a customer the same server or kind of line twice, or to put its `leaving` before its `set`.
+The `set`, `leaving` and `dead` lines describe the start, and add nothing to the timeline. The order of servers on a line makes no difference, and customers without a `set` are placed around the others. It's a bad scenario if such a line names anything that arrives after 0 s, gives a customer the same server or kind of line twice, or is a `leaving` with no `set` before it.
 
-The `set` and `leaving` lines are judged in order, each with the earlier ones that passed. A line fails if it breaks the set size, zone limit or overlap limit, mixes pools in a set, or takes a quarantine server that another customer holds. A `leaving` also fails if its `set` did. If any fails, nothing runs, the exit code is 2, and standard error has a message for each. Deleting just those lines gives a start that's accepted.
-
-    tenants: line 5: globex breaks the overlap limit of 1 with acme
-    tenants: line 8: hooli's set breaks the zone limit of 1
+The `set` and `leaving` lines are judged in order, each with the earlier ones that passed. A line fails if it breaks the set size, zone limit or overlap limit, mixes ordinary and quarantine servers in a set, or takes a quarantine server that another customer holds. A `leaving` also fails if its `set` did. If any line fails, nothing runs, and standard error has a message for each. Deleting just those lines gives a start that's accepted.
 
 ### Writing off a server
-A server that has burned out never confirms a drop, so its customers stay `still counted on` it, and may have no room to move. `write-off` ends that. It works in either pool, retires the server if it isn't retired yet, and can be repeated. From then on the server isn't asked to accept or drop anyone, and a customer leaves it at the moment that it would begin to wait:
+A server that has burned out never confirms a drop, so its customers stay `still counted on` it, and may have no room to move. A `write-off` ends that wait. From then on the server isn't asked to accept or drop anyone, and each customer leaves it as soon as only the drop remains. Any server can be written off, and more than once.
 
-- Those who are already waiting leave right after the event, in order of joining.
-- One who is using it leaves on confirming a set without it. Until then it's counted there, also if its replacement is refused.
-- One who leaves several at once leaves them in declared order.
-
-A move to it stands if the client confirms it before the next review, which can only happen if the server had already been asked. Otherwise the server is replaced, or the move is called off. A first set that can't do without it stays unfinished, even if the server works.
-
-Refused moves are tried again in the next review. A server that a customer has left is no longer in its set or its worst day, and doesn't add to the summary's overlap.
-
-**If the server is still alive,** or comes back, the limits depend on the operator, who does two things by hand. Each customer who leaves is struck off the server itself, so it can't crash it later. And a customer whose own traffic has the server down, while another is using it or moving to it, stays counted until it's back up, breaks or is no longer needed. That takes at most 2.25 s. Without that wait, one attacker could have all of a neighbor's servers down at once.
+In case the server is still alive, or comes back, the simulated operator does two things by hand. Each customer who leaves is struck off the server itself, so that it can't crash it later. And a customer whose own traffic has the server down, while another is using it or moving to it, stays counted until the server is back up, breaks or is no longer needed.
 
 ### Carrying a run forward
-With `--state`, it prints a scenario that starts where the run ended, in place of the report:
+With `--state`, the program prints a scenario that starts where the run ended, in place of the report:
 
     tmp/main examples/busy-day.txt --state > tomorrow.txt
 
-1. `set-size`, `max-overlap` and `max-per-zone`.
-2. One `zone` or `quarantine` line for each server.
-3. One `customers` line, in order of joining, if there are any.
-4. Each one's `set`, if it has one, and then its `leaving`, if it's still counted elsewhere.
-5. `dead` for each broken server.
-6. `at 0s retire s1` for each retired one, followed by ` # empty` if nobody is counted on it, so it may be switched off. One that's written off has `at 0s write-off s1` instead, on the same terms.
+It has the limits, the servers, the customers and their sets, and the servers that are dead, retired or written off. A server that's marked `# empty` has nobody counted on it, and may be switched off. Attacks, cuts, network settings and `until` aren't written, so add those that still apply.
 
-Servers are in declared order throughout. **Attacks, cuts, network settings and `until` aren't written,** so add those that still apply. The exit code is as without the option. But if any client hasn't confirmed its newest set, it prints nothing, names those customers on standard error, and exits with 1. A customer who is only waiting to move doesn't stop it.
+The exit code is the same as without the option. But if any client hasn't confirmed its newest set, the program prints nothing, names those customers on standard error, and exits with 1.
 
-## How it works
-A move has three stages, and each is repeated until it's confirmed: the new servers accept the customer, its client switches to the new set, and the old servers drop it. A server counts toward the overlap from before it's asked to accept a customer until it confirms that it has dropped it, or the customer leaves it after a write-off.
+## Limits
+**Dead servers**
+- Silence can't tell a dead server from one that's cut off, so the customers of either are moved. If every server is silent, none is newly presumed dead. So the exit code can be 0 when every server has died.
+- Until a dead server has been replaced, which takes room and usually 30 s, one attacker can take a neighbor's last working server.
+- A dead server counts toward the overlap until it confirms the drop or is written off, and it can block later moves until then. If a written-off server is alive, the guarantees depend on the operator's two steps.
+- No room is held back. A spare that has gone to a retirement isn't there for a server that dies later, and a less pressing move can take the room between two of a customer's replacements.
+- A move to a dead server hangs until that server is defunct. A client can be sent to one before then, by a message that's already on its way, or while another member is replaced first.
+- A first set has nothing to go back to. If its defunct server can't be replaced, the move stays unfinished, or the client is sent to that server.
+- Calling off a move can put a customer back on dead servers, or an attacker back among its neighbors.
 
-Servers report their crashes in heartbeats. A customer is suspect if it has a failing server and no healthy one, and more so the more are failing. The top suspects move to quarantine servers of their own, where the innocent stop looking guilty and are released. NOTES.md has the details.
+**Isolation**
+- An isolated customer stays on dead quarantine servers if there are no spare ones.
+- An attacker whose dead server can't be replaced may never be isolated.
+- With delays of 20 s, an attacker who never stops can be cleared.
 
-A server in service, in either pool, is presumed dead in the first review that comes at least 30 s after its last heartbeat arrived, or after the start if none has. It's then defunct, and its customers are moved (see below). The first review after another heartbeat says that it's back, and it serves as before: moves that have begun carry on, nobody is moved back, and refusals to replace it lapse. If every server in service has been silent for 5 s, it's probably the controller that's cut off, so nobody is newly presumed dead in that review, and every count of 30 s starts again.
+**Searches**
+- A search for one customer's set gives up after trying 100,000 servers. Once ten newcomers' searches in a row have given up, other newcomers are refused without one. Either refusal can come while there's still room, and it stands until the fleet changes. Another seed may place more customers.
 
-**The limit of that rule** is that silence can't tell a dead server from one that's cut off. A server that's only cut off, or whose heartbeats are all lost for 30 s, has its customers moved too, and if every server really has died, none is newly presumed dead. Until a dead server has been replaced, which takes at least 30 s and needs room, one attacker can still take a neighbor's last working server. And a dead server counts toward the overlap until it comes back and confirms the drop, or is written off, and can block later moves until then.
+**Output**
+- A worst day leaves out a customer who hasn't yet been told to use the server that it's moving to.
+- A `--state` file that's cut short may be accepted.
+- A crowded fleet's report is huge. It's about 90 MB for 3,000 customers on 100 servers, with sets of 8 and an overlap of 4.
 
-### Defunct servers
-A server is *defunct* if it's presumed dead, written off, or both retired and silent (unheard for 5 s). In each review, defunct servers are replaced before any other move but an isolation, with customers in order of joining. `Still refused` follows that order.
+**Speed**
+- A run with 10,000 customers on 1,000 servers takes about 7 s, and the time grows with the square of the number of customers. Reading their sets from a scenario takes about a tenth as long. With a loss of 90%, the run takes over a minute.
+- Refused moves are searched for again whenever there may be new room, as when a silent server comes back. With 10,000 customers and a zone retired, twenty brief cuts take a run from 16 s to 107 s, and adding a server every second takes over a minute.
+- Searches that gave up are repeated too, which can take several seconds with hundreds of newcomers to a nearly full fleet.
 
-Until a client confirms its newest set, a defunct member that wasn't in its last confirmed set is replaced, even one that has already accepted it. If there are such members and none can be replaced, the move is called off in that review, after any new refusal lines:
-
-    40.00s  x's move is called off, and it's going back to a1 b1
-
-That's an ordinary move, to the set that the client last confirmed, even if that has retired or defunct servers. Those are replaced in later reviews, as usual. Calling off an isolation ends it for that customer alone, even in a tie. Calling off a release isolates the customer again, on a new probation. A first set has nothing to go back to, so it's never called off. If it's waiting for a defunct server that can't be replaced, and the client may be on a presumed-dead server of an earlier set that it never confirmed, a refusal names that one too: `can't replace s1 for x: its first set is held up, so nothing changes`.
-
-**The limits of these rules:**
-
-- No room is held back. A spare that has gone to a retirement isn't there for a server that dies later, or that's broken but not yet defunct. A customer begins one move in a review, and the next once that has finished, so a less pressing move can take the room in between.
-- A move to a dead server hangs until that's defunct, which takes 30 s unless it's retired or written off. While no server in service can be heard, none is newly presumed dead, but every retired one that's silent is defunct.
-- A client can still be sent to a server that's dead but not yet defunct, or by a message that's already on its way. It can also be sent to a defunct one in a first set that can't be mended, or in the second or so that it takes to replace another member first.
-- Going back can put a customer on servers that are dead, or an attacker among its neighbors again until there's room to isolate it. The server that it gave up on counts toward the overlap until it confirms the drop or is written off.
-
-### Searches that give up
-A search for one customer's set gives up after trying 100,000 servers. That answers only for its own newcomer, who is tried again when there may be new room: when a customer leaves a server, or another server becomes usable. Once ten in a row have given up, other newcomers are refused without a search until then:
-
-    can't place c70: ten searches in a row found no acceptable set, so nothing changes
-
-**The limit of that rule** is that either refusal can come while there's still room, and stands for as long as the fleet doesn't change. Another seed may place more. Whenever there may be new room, the searches that gave up are repeated, at some hundredths of a second each. With hundreds of newcomers to a nearly full fleet, that can take several seconds.
-
-### The code
-In src/, the nodes' rules are in controller.stet, server.stet and client.stet. search.stet proposes a set for one customer, and quarantine.stet for a group of suspects. ledger.stet refuses any that would break a limit, and simulation.stet joins the nodes to network.stet. start.stet judges the sets that a scenario gives, and state.stet writes them out again.
-
-## What's proved
+## What's proved and what's tested
 The proofs are about the controller's records and decisions, and the rules that servers and clients follow. These gaps apply to all of them:
 
-- Reading a scenario, running a review every second, and printing the results are only tested.
-- The proof about the network (src/protocol.stet) uses the real server, client and record of a customer's move, but joins them with steps of its own. That the controller and the simulator set them up, pass their messages, call off a move and carry out a write-off in the same way is only tested.
-- "Healthy" and "failing" mean what the controller makes of the heartbeats. It's proved that a healthy server isn't silent, and that a failing one has crashed since a customer last left it. The rest of that judgment is only tested.
-- Nothing proves that a move finishes. A first set whose server dies, and can't be replaced, stays unfinished.
+- Reading a scenario, holding a review every second and printing the results are only tested.
+- The proof about the network joins the real server, client and record of a move with steps of its own. That the controller and the simulator take the same steps is only tested.
+- "Healthy" and "failing" mean what the controller makes of the heartbeats, and most of that judgment is only tested.
+- Nothing proves that a move finishes.
 
-With those gaps, this is proved:
+| Subject | What's proved | What's only tested |
+|-|-|-|
+| Overlap and zones | In the controller's records, no two customers ever share more servers than the limit, even during a move or when one is called off. Every set keeps to the zone limit. An isolated customer's newest set is in quarantine, and nobody else holds any of it. | A lone attacker leaves the others a server that's up, if none is broken. |
+| The network | Whatever is lost, repeated or delayed, a server only accepts customers who are counted on it, and a client that has servers has a full set that accepts it. | Once faults end, every move finishes or is reported as refused. |
+| Crashes | A customer can only crash a server that accepts it, and stays counted there until it's back up. The exception is a written-off server that has since broken, or that nobody else needs. | The summary's outages match what the servers and the network did. |
+| Moves | A move for a customer or a group either begins for all of them, or is refused and moves nobody. After each review, every newcomer has a set or a refusal. A move adds only healthy servers that aren't retired, unless it's a calling off. | Every retirement is acted on, a replacement keeps the rest of the set, and the least loaded servers come first. |
+| Refusals | When a search for one customer says that there's no acceptable set, there is none among the healthy servers in service, with everyone else left where they are. A search is only said to have given up if that move's own did. | A remembered refusal is still right, a refused group really has no room, a search doesn't give up early, and the count of ten is right. |
+| Suspects | Customers with the same numbers of failing and healthy servers rank equally, and those not yet isolated are isolated together or not at all. If one customer holds every failing server, nobody else is isolated. The rules on isolation leave out a customer whose release may be called off. | The top suspects do get picked. |
+| Timing | An isolation is attempted once one of its suspects has waited 3 s. A release is only called for after 20 s of probation, which starts again while the customer's set is unconfirmed or unsound. | Nothing else restarts a suspect's wait, and the release is then attempted. |
+| Dead servers | Going by the times noted for heartbeats, no server is presumed dead within 30 s of being heard. After each review, a customer with a presumed-dead server in its newest set is moving, or has a refusal for that server. | Only a heartbeat changes those times, and defunct servers are replaced first. |
+| Calling off | After each review, a customer who is moving to a defunct server has only just been given that set, or it's a first set and a refusal names the server. A move that's called off goes back to just the last confirmed set, and changes nobody else's isolation. | A move is only called off when none of its defunct servers can be replaced. |
+| Write-offs | A written-off server stays retired, is never asked to accept or drop anyone, and is added to nobody's set, though a customer who never left it may go back to it. A customer leaves it as soon as only the drop remains, unless its own traffic has the server down while another needs it. | The operator takes both steps, and customers leave in the right order. |
+| The start | A `set` or `leaving` line is refused just if it breaks a limit, and is otherwise recorded as given. | The lines are judged in order, and the servers and clients begin as they say. |
+| `--state` | There's a state just when every client has confirmed its newest set. | The printed scenario is accepted, and starts where the run ended. |
+| Worst days | A worst day lists exactly the others whose clients may be using one of the customer's servers, with the servers that each loses and the fewest healthy ones that it could have left. | The report passes in the right healthy servers, and prints the answer whole. |
+| The exit code | A finished run's code is 0 just when nothing is refused, and every customer has confirmed a set with no retired or presumed-dead server. | The command exits with that code, and with the other codes when it should. |
 
-- **The limits.** In the controller's records, no two customers ever share more servers than the limit, counting old and new ones during a move, or when one is called off. So whatever one customer takes down, any other's full set has a server outside it, though that server may be broken or cut off. Every set keeps to the zone limit. An isolated customer's newest set is in quarantine, and nobody else holds any of it.
-- **The nodes.** Whatever the network loses, repeats or delays, a server only accepts customers who are counted on it, and a client that has servers has a full set that accepts it, also when a move is called off at any stage. The client is on a set that the records allow for, and on its newest once that's recorded as confirmed.
-- **Crashes.** A customer can only crash a server that accepts it, and stays counted there until it's back up. The exception is a written-off server that has since broken, or that nobody else is using or moving to.
-- **The start.** A `set` or `leaving` line is refused just if it breaks a rule under "Starting from a real fleet", and then changes nothing. Each clash that's named is real. Any other line is recorded as given. The controller begins with those records, with just the customers in quarantine isolated, and just the `dead` servers presumed dead. Judging the lines in order is only tested.
-- **`--state`.** There's a state just when every client has confirmed its newest set. A run's records can't break the overlap limit or share a quarantine server when they're read back. That the printed scenario is accepted, and starts where the run ended, is only tested.
-- **Moves and refusals.** When the controller tries to place, move, isolate or release customers, it either begins a move for all of them, or records a refusal and moves nobody. After each review, every newcomer has a set or a refusal. A move adds only healthy servers that aren't retired, unless it goes back to the last confirmed set. That a replacement keeps the rest of the set, that every retirement is acted on, and that each new refusal reaches the timeline, are only tested.
-- **"There is no acceptable set."** When a search for one customer says so, there is none among the healthy servers that aren't retired, with everyone else left where they are. It's only said that a search gave up if that need's own did. Apart from a first set that's held up, the controller only refuses after a failed search, by repeating a refusal that it remembers, or, for a newcomer, when its count of searches that gave up has reached ten. That this count is right, that a remembered refusal is still right, that there's really no room for a group of suspects, and that a search doesn't give up early, are only tested.
-- **Dead servers.** Going by the times noted for heartbeats, each review presumes dead just the servers that the rule under "How it works" calls for. None of them was heard in the last 30 s, and none gets new customers. That only a heartbeat changes those times is only tested.
-- **Getting off a dead server.** After each review, a customer with such a server in its newest set is in the middle of a move, or has a refusal for that server. If a customer's newest set has a defunct server that its last confirmed set doesn't, it was only given that set in this review, so no such move is left hanging. The exception is a first set, where refusals name each such server and, while it's waiting for one, each presumed-dead server that the client may be on. The servers that are taken for defunct are just those that are. That they're replaced first, that a move is only called off when none can be replaced, and that the other moves finish, are only tested.
-- **Calling off.** The customer goes back to just the set that's recorded as last confirmed. It's isolated, on a new probation, just if that set is in quarantine, and nobody else's isolation changes.
-- **Write-offs.** A written-off server stays retired, is never asked to accept or drop anyone, and is added to nobody's set, though a customer who never left it may go back to it. An order that was sent before the write-off can still put a customer on it. A customer leaves it as soon as only the drop remains, and no sooner, unless its own traffic has the server down while another needs it. Then it leaves once the controller is told that the crash is over. Telling the controller who has a server down, and the order of leaving, are only tested.
-- **Suspects.** Every suspect is ranked, and customers with the same numbers of failing and healthy servers rank equally. Those equals who aren't yet isolated are isolated together or not at all. If one customer holds every failing server, nobody else is isolated. Both leave out a customer who is being released to a set with a defunct server, since calling that off isolates it again. That the top suspects do get picked is only tested.
-- **Timing.** An isolation is attempted once any one of its suspects has waited 3 s, whoever else has joined them or been cleared. Probation starts again in any review in which the customer hasn't switched to its set, or has a failing server or no healthy one. A release is only called for after 20 s of probation. That nothing else restarts a suspect's wait, and that the release is then attempted, are only tested.
-- **Worst days.** One is worked out for every customer who holds a server. It lists exactly the others whose clients may be using one of those servers, once each, with the servers that each loses and the number of healthy ones that it has left. During a move, that number is for the worst of the sets that the client may be on. That the report hands it the right list of healthy servers is only tested.
-- **The exit code.** A finished run's code is 0 just when nothing is refused, and every customer has confirmed its newest set, which has no retired or presumed-dead server. That doesn't mean that its servers are working. That the command exits with that code is only tested.
+Two things are also checked as the program runs, and stop it if they fail. An audit of the servers' and clients' own state checks the overlap, and that each client's servers accept it. And the ledger, which records who holds what, checks each set that a search proposes. That no search proposes a bad one is only tested.
 
-## What's checked at run time
-- Every run is audited from the servers' and clients' own state. It stops if two customers share too many servers, which is checked whenever a server accepts one, or if a client's servers don't all accept it, which is checked every 250 ms. That the simulator calls those checks is proved, and that they stop a run is tested.
-- A proposed set is checked by the ledger on every move, and the run stops if it isn't acceptable. That this never happens is only tested.
+The tests include random runs with every kind of fault. Some compare the controller with a slow, plain model of its rules, which tries every subset of servers but shares the ledger's code. To run the proofs and the tests:
 
-## What's only tested
-- In random runs, the controller says and does just what a plain model of its rules does (src/model.tests). The model tries every subset for every need in every review, so this covers remembered refusals and whole ties, servers that are presumed dead and come back, given starts, write-offs, the order of moves, calling them off, and who is waiting to move. It uses the real ledger.
-- In random runs with one attacker and no broken servers, everyone else always has a server that's up, and nobody else is isolated. In those with any faults, once the faults end, every move finishes or is reported as refused, and the summary's outages match what the servers and the network did.
-- In random runs in which servers die for good, everyone is off them a minute later and outlasts a neighbor's attack, unless a replacement is refused. An attacker who never stops is isolated, or is refused a move.
-- When servers are lost just as moves to them begin, no move is left hanging, a refusal names each dead server that a client ends up on, and no client is switched to a new one that has long been lost. In random tight fleets, no less pressing move takes the room to replace a defunct server.
-- Among 10,000 newcomers to a lopsided fleet, one goes without a search just when the last ten gave up (test/lopsided.sh).
-- From random starts, the servers and clients begin just as the text says, a lone attacker leaves the others a server, and every need is met or refused. Random runs that are stopped partway read back from `--state` unchanged, and no server that's marked `# empty` accepts anyone.
-- With random write-offs of servers in any state, a lone attacker leaves the others a server, every need is met or refused, and a written-off server accepts nobody who has left it. Those runs are carried forward by `--state` too.
-- Moves finish during an attack that never ends, with fixed delays from 0 to 2 s.
-- In random runs that are stopped partway, the printed worst days match a plain version, and the timeline names every tier of suspects.
-- The preference for the least loaded servers, the network's faults, reading a scenario, the rest of the report, and the other exit codes.
+    stet prove --thorough
+    stet test --thorough --scripts
+
+## Where the code is
+| In src/ | What it does |
+|-|-|
+| controller.stet, server.stet and client.stet | These have the nodes' rules. The controller's decisions are in controller/, starting from review.stet. |
+| search.stet and quarantine.stet | These propose sets, for one customer and for a group of suspects. |
+| ledger.stet and placement.stet | These record each customer's servers, and refuse a set that would break a limit. |
+| refusals.stet | This remembers what was refused, so that a search isn't repeated for nothing. |
+| simulation.stet, network.stet and operator.stet | These run the nodes over the network, and play the operator's part in a write-off. |
+| scenario.stet, start.stet, report.stet and state.stet | These read a scenario and write the results. |
+| protocol.stet | This is the proof about the network. |
+| runs/, generators.tests and model.tests | These have the tests of whole runs by subject, the random scenarios and the plain model. |

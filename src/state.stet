@@ -1,4 +1,4 @@
-// Writes a scenario that starts where a run ended. README.md gives the format.
+// Writes a scenario that starts where a run ended. NOTES.md gives the order of its lines.
 import ./controller { Controller }
 import ./fleet { CustomerId, ServerId }
 import ./simulation { Simulation }

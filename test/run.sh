@@ -31,6 +31,15 @@ expect_exit 0 "$PROGRAM" "$examples/busy-day.txt"
 expect_text out 'hooli is being isolated on qe qw qn'
 expect_text out 'Lost every server: hooli for 8.00s'
 
+# README.md shows that scenario and its report in full.
+shown=$(sed 's/^    //' "$examples/../README.md")
+for file in "$examples/busy-day.txt" out; do
+  case $shown in
+    *"$(cat "$file")"*) ;;
+    *) echo "README.md doesn't show this: $(cat "$file")"; exit 1 ;;
+  esac
+done
+
 expect_exit 0 "$PROGRAM" "$examples/tie.txt"
 expect_text out 'acme, globex, hooli are equally suspect'
 expect_text out 'globex is cleared'
