@@ -78,6 +78,7 @@ proof fn overlaps_are_bounded(placements: [Placement], customer: CustomerId, bou
     max(overlap(held, other.held), overlap(other.held, held))
       <= min(overlap(bound, other.held), overlap(other.held, bound))
   } by {
+    // There is one step for each pair of an overlap and a bound.
     overlap_is_at_most(held, other.held, bound, other.held)
     overlap_is_at_most(held, other.held, other.held, bound)
     overlap_is_at_most(other.held, held, bound, other.held)

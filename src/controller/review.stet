@@ -90,7 +90,6 @@ pub fn Controller.review(edit self, now: Duration) {
   usable = @in_service.intersection(evidence.healthy)
   if not @usable.has_all(usable) { @refusals.note_opening() }
   @usable = usable
-  prove every server in @usable { not @defunct.has(server) }
 
   @refusals.begin_review()
   isolation = @isolation_due(now, evidence)

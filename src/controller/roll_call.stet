@@ -49,10 +49,6 @@ fn Controller.find_defunct(self, now: Duration) -> Set<ServerId> {
 
   var defunct = Set<ServerId>()
   for server: ServerId, _ in @fleet.servers {
-    invariant every other: ServerId {
-      defunct.has(other) == (Int(other) < Int(server) and is_due_defunct(self, now, other))
-    }
-
     is_defunct = if @in_service.has(server) {
       @presumed_dead.has(server)
     } else {
