@@ -117,7 +117,7 @@ A scenario has one statement on each line, and `#` starts a comment. Declare a n
 | `at 10s join NAME...` | New customers |
 | `at 10s add zone ZONE SERVER...`, `at 10s add quarantine ZONE SERVER...` | New servers |
 | `at 10s retire SERVER` | The server keeps working until its customers have been moved |
-| `at 10s write-off SERVER` | The server is retired, and nobody waits for it to confirm that it has dropped them |
+| `at 10s write-off SERVER` | The server is retired, and nobody waits for it to confirm a drop |
 | `at 10s attack CUSTOMER`, `at 30s calm CUSTOMER` | The customer starts or stops crashing the servers that it uses |
 | `at 10s break SERVER`, `at 30s repair SERVER` | The server dies, or comes back |
 | `at 10s cut NAME`, `at 30s reconnect NAME` | A server, a customer or `controller` loses or regains the network |
@@ -179,17 +179,17 @@ The proofs are about the controller's records and decisions, and the rules that 
 
 | Subject | What's proved | What's only tested |
 |-|-|-|
-| Overlap and zones | In the controller's records, no two customers ever share more servers than the limit, even during a move or when one is called off. Every set keeps to the zone limit. An isolated customer's newest set is in quarantine, and nobody else holds any of it. | A lone attacker leaves the others a server that's up, if none is broken. |
+| Overlap and zones | In the controller's records, no two customers ever share more servers than the limit, even during a move or when one is called off. So whatever one customer takes down, any other's full set has a server outside it, though that one may be broken or cut off. Every set keeps to the zone limit. An isolated customer's newest set is in quarantine, and nobody else holds any of it. | A lone attacker leaves the others a server that's up, if none is broken. |
 | The network | Whatever is lost, repeated or delayed, a server only accepts customers who are counted on it, and a client that has servers has a full set that accepts it. | Once faults end, every move finishes or is reported as refused. |
 | Crashes | A customer can only crash a server that accepts it, and stays counted there until it's back up. The exception is a written-off server that has since broken, or that nobody else needs. | The summary's outages match what the servers and the network did. |
-| Moves | A move for a customer or a group either begins for all of them, or is refused and moves nobody. After each review, every newcomer has a set or a refusal. A move adds only healthy servers that aren't retired, unless it's a calling off. | Every retirement is acted on, a replacement keeps the rest of the set, and the least loaded servers come first. |
+| Moves | A move for a customer or a group either begins for all of them, or is refused and moves nobody. After each review, every newcomer has a set or a refusal. A move adds only healthy servers that aren't retired, unless it goes back to the last confirmed set. | Every retirement is acted on, a replacement keeps the rest of the set, and the least loaded servers come first. |
 | Refusals | When a search for one customer says that there's no acceptable set, there is none among the healthy servers in service, with everyone else left where they are. A search is only said to have given up if that move's own did. | A remembered refusal is still right, a refused group really has no room, a search doesn't give up early, and the count of ten is right. |
 | Suspects | Customers with the same numbers of failing and healthy servers rank equally, and those not yet isolated are isolated together or not at all. If one customer holds every failing server, nobody else is isolated. The rules on isolation leave out a customer whose release may be called off. | The top suspects do get picked. |
 | Timing | An isolation is attempted once one of its suspects has waited 3 s. A release is only called for after 20 s of probation, which starts again while the customer's set is unconfirmed or unsound. | Nothing else restarts a suspect's wait, and the release is then attempted. |
-| Dead servers | Going by the times noted for heartbeats, no server is presumed dead within 30 s of being heard. After each review, a customer with a presumed-dead server in its newest set is moving, or has a refusal for that server. | Only a heartbeat changes those times, and defunct servers are replaced first. |
+| Dead servers | Going by the times noted for heartbeats, no server is presumed dead within 30 s of being heard. After each review, a customer with a presumed-dead server in its newest set is in the middle of a move, or has a refusal for that server. | Only a heartbeat changes those times, and defunct servers are replaced first. |
 | Calling off | After each review, a customer who is moving to a defunct server has only just been given that set, or it's a first set and a refusal names the server. A move that's called off goes back to just the last confirmed set, and changes nobody else's isolation. | A move is only called off when none of its defunct servers can be replaced. |
 | Write-offs | A written-off server stays retired, is never asked to accept or drop anyone, and is added to nobody's set, though a customer who never left it may go back to it. A customer leaves it as soon as only the drop remains, unless its own traffic has the server down while another needs it. | The operator takes both steps, and customers leave in the right order. |
-| The start | A `set` or `leaving` line is refused just if it breaks a limit, and is otherwise recorded as given. | The lines are judged in order, and the servers and clients begin as they say. |
+| The start | A `set` or `leaving` line is refused just if it breaks a rule under "Starting from a real fleet", and is otherwise recorded as given. | The lines are judged in order, and the servers and clients begin as they say. |
 | `--state` | There's a state just when every client has confirmed its newest set. | The printed scenario is accepted, and starts where the run ended. |
 | Worst days | A worst day lists exactly the others whose clients may be using one of the customer's servers, with the servers that each loses and the fewest healthy ones that it could have left. | The report passes in the right healthy servers, and prints the answer whole. |
 | The exit code | A finished run's code is 0 just when nothing is refused, and every customer has confirmed a set with no retired or presumed-dead server. | The command exits with that code, and with the other codes when it should. |
